@@ -1,0 +1,63 @@
+// Days, and the lengths of time that a seat is sold for.
+import time
+
+// Days are counted from January 1, 1970, so that they can be compared and subtracted. The upper
+// limit leaves room for a term to end before the calendar does.
+pub type Day = Int where 0 <= it <= 1_000_000
+
+// A day that can be entered in the log. The limits turn away a mistyped year, from which a
+// subscription would otherwise have renewed for centuries.
+pub type LogDay = Int where 10_957 <= it <= 47_481, "must be in the years 2000 to 2099"
+
+pub table Term | title: Str | noun: Str {
+  day          | "Day pass" | "day"
+  month        | "Monthly"  | "month"
+  year         | "Yearly"   | "year"
+}
+
+pub fn date_of(day: time.DayNumber) -> time.Date { time.Date.from_day_number(day) }
+
+pub fn monday_of(day: Day) -> Day {
+  // Day 0 was a Thursday.
+  day - (day + 3).floor_mod(7)
+}
+
+// Months follow the calendar, so a month from January 31 is the last day of February.
+fn months_after(start: Day, months: Int) -> time.Date {
+  date_of(start).plus_months(months) else panic("the calendar ends with the year 9999")
+}
+
+// The first day that `count` terms in a row don't cover, if they begin on `start`.
+pub fn Term.after(self, start: Day, count: Size = 1) -> time.DayNumber {
+  match self {
+    :day => start + count
+    :month => months_after(start, count).day_number()
+    :year => months_after(start, 12 * count).day_number()
+  }
+}
+
+// The first day that one term doesn't cover.
+pub fn Term.end_from(self, start: Day) -> time.DayNumber {
+  claim never panics
+  claim result > start
+
+  proof time.date_round_trip_from_day(start)
+  proof time.epoch_day_is_monotonic(date_of(start), time.Date { year: 5000, month: 1, day: 1 })
+  proof time.epoch_day_is_monotonic(date_of(start), months_after(start, 1))
+  proof time.epoch_day_is_monotonic(date_of(start), months_after(start, 12))
+  @after(start)
+}
+
+// A pass that's bought later never runs out sooner, even at the end of a month.
+pub proof fn later_ends_later(term: Term, early: Day, late: Day) {
+  require early <= late
+
+  claim term.end_from(early) <= term.end_from(late)
+
+  time.date_round_trip_from_day(early)
+  time.date_round_trip_from_day(late)
+  time.epoch_day_is_monotonic(date_of(late), time.Date { year: 5000, month: 1, day: 1 })
+  time.epoch_day_is_monotonic(date_of(late), date_of(early))
+  time.epoch_day_is_monotonic(months_after(late, 1), months_after(early, 1))
+  time.epoch_day_is_monotonic(months_after(late, 12), months_after(early, 12))
+}

@@ -1,0 +1,18 @@
+import time
+import ./calendar { Day }
+import ./passes { Pass, Prices }
+
+// A month is worth seven days and a bit, and a year is worth eight months.
+pub const prices = Prices { day: 40_00, month: 300_00, year: 2400_00 }
+
+pub fn on(date: Str) -> Day {
+  (time.Date.parse(date) else panic("{date} isn't a date")).day_number()
+}
+
+pub fn days_from(first: Str, count: Size, step: Size = 1) -> List<Day> {
+  List.filled_by(count, i => on(first) + i * step)
+}
+
+pub fn outline(plan: [Pass]) -> List<Text> {
+  plan.map(pass => "{pass.term.name} {time.Date.from_day_number(pass.start)}")
+}
