@@ -1,6 +1,7 @@
 import time
-import ./calendar { Day }
+import ./calendar { Day, Term }
 import ./passes { Pass, Prices }
+import ./purchases { Notice, Purchase, TermCount }
 
 // A month is worth seven days and a bit, and a year is worth eight months.
 pub const prices = Prices { day: 40_00, month: 300_00, year: 2400_00 }
@@ -15,4 +16,12 @@ pub fn days_from(first: Str, count: Size, step: Size = 1) -> List<Day> {
 
 pub fn outline(plan: [Pass]) -> List<Text> {
   plan.map(pass => "{pass.term.name} {time.Date.from_day_number(pass.start)}")
+}
+
+pub fn renewing(term: Term, start: Str, notice: Notice = 1) -> Purchase {
+  Purchase { id: 0, term, start: on(start), price: prices.for_term(term), run: :renewing(notice) }
+}
+
+pub fn bought(term: Term, start: Str, count: TermCount = 1) -> Purchase {
+  Purchase { id: 0, term, start: on(start), price: prices.for_term(term), run: :fixed(count) }
 }

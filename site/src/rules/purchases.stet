@@ -1,0 +1,95 @@
+// What the purchaser bought, and how much of it can no longer be called off.
+import time
+import ./calendar { LogDay, Term }
+import ./passes { Cents, Pass }
+
+// The limit allows for a monthly subscription that lasts for the log's whole century.
+pub type TermCount = Int where 1 <= it <= 1300, "must be from 1 to 1,300"
+
+// How many days before a renewal it has to be canceled. With 1, the day before is the last chance.
+pub type Notice = Int where 1 <= it <= 365, "must be from 1 to 365 days"
+
+pub type Run = fixed(count: TermCount) | renewing(notice: Notice)
+
+// Terms that follow each other from `start`, each at `price`. They are numbered from 0.
+pub data Purchase { key id: Int, term: Term, start: LogDay, price: Cents, run: Run }
+  where term != :day or run is :fixed(_), "a day pass can't renew"
+
+pub fn Purchase.is_renewing(self) -> Bool { @run is :renewing(_) }
+
+pub fn Purchase.start_of(self, number: Size) -> time.DayNumber {
+  @term.after(@start, count: number)
+}
+
+pub fn Purchase.pass(self, number: Size) -> Pass {
+  Pass { term: @term, start: @start_of(number), end: @start_of(number + 1), cost: @price }
+}
+
+// Whether a term has to be paid for, whatever is decided today. The first one was bought outright,
+// and a renewal is committed as soon as its deadline has gone, even if it hasn't begun.
+pub spec fn Purchase.is_committed(self, number: Size, today: LogDay) -> Bool {
+  match @run {
+    :fixed(count) => number < count
+    :renewing(notice) => number == 0 or @start_of(number) - notice < today
+  }
+}
+
+// This is also the number of the first renewal that can still be canceled.
+pub fn Purchase.committed_count(self, today: LogDay) -> TermCount {
+  claim every number in 0..result { @is_committed(number, today) }
+  claim not @is_committed(result, today)
+
+  match @run {
+    :fixed(count) => count
+    :renewing(notice) => {
+      var count: TermCount = 1
+      while @start_of(count) - notice < today { count += 1 }
+      count
+    }
+  }
+}
+
+pub fn Purchase.committed_passes(self, today: LogDay) -> List<Pass> {
+  claim result.size == @committed_count(today)
+  claim every number, pass in result { pass == @pass(number) }
+
+  List.filled_by(@committed_count(today), number => @pass(number))
+}
+
+// The next renewal that can still be stopped, and the last day on which to stop it.
+pub data Renewal { starts: Int, deadline: Int }
+
+pub fn Purchase.next_renewal(self, today: LogDay) -> Renewal? {
+  claim (result is none) == (@run is :fixed(_))
+  claim if result is some(renewal) { today <= renewal.deadline < renewal.starts }
+
+  :renewing(notice) = @run else return none
+  starts = @start_of(@committed_count(today))
+  Renewal { starts, deadline: starts - notice }
+}
+
+// The renewals that canceling today would stop, of those that begin before `limit`.
+pub fn Purchase.avoidable_passes(self, today: LogDay, limit: Int) -> List<Pass> {
+  claim match @run {
+    :fixed(_) => result.is_empty()
+    :renewing(notice) => every pass in result { pass.start - notice >= today }
+  }
+
+  claim every at, pass in result { pass == @pass(@committed_count(today) + at) }
+
+  :renewing(notice) = @run else return []
+  first = @committed_count(today)
+  var passes = List<Pass>()
+  while @start_of(first + passes.size) < limit {
+    invariant @start_of(first + passes.size) - notice >= today
+
+    passes.push(@pass(first + passes.size))
+  }
+
+  passes
+}
+
+// Canceling stops every renewal that it can, and gets nothing back.
+pub fn Purchase.canceled(self, today: LogDay) -> Purchase {
+  Purchase { ..self, run: :fixed(@committed_count(today)) }
+}
