@@ -1,6 +1,7 @@
 import time
-import ./calendar { Day, Term }
+import ./calendar { Day, LogDay, Term }
 import ./passes { Pass, Prices }
+import ./people { Person }
 import ./purchases { Notice, Purchase, TermCount }
 
 // A month is worth seven days and a bit, and a year is worth eight months.
@@ -24,4 +25,14 @@ pub fn renewing(term: Term, start: Str, notice: Notice = 1) -> Purchase {
 
 pub fn bought(term: Term, start: Str, count: TermCount = 1) -> Purchase {
   Purchase { id: 0, term, start: on(start), price: prices.for_term(term), run: :fixed(count) }
+}
+
+pub fn person(since: Str, days: [Day], purchases: List<Purchase> = []) -> Person {
+  Person {
+    id: 0,
+    name: "Ann",
+    since: on(since),
+    days: Set.of(days.map(day => LogDay(day))),
+    purchases,
+  }
 }

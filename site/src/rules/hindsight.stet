@@ -1,0 +1,114 @@
+// Compares what was bought for a person with what would have been enough.
+import ./calendar { Day, LogDay, Term }
+import ./cheapest { Shop }
+import ./passes { Cents, Pass, Prices, cost_of, covers_all, exact_cost, is_covered }
+import ./people { Period, Person }
+
+// A plan that makes do with one kind of pass.
+pub data SimplePlan { key term: Term, passes: List<Pass> }
+
+pub type Review {
+  pub readonly period: Period,
+  pub readonly days: List<Day>,
+  // The passes that were paid for, each at the share of its price that falls in the period.
+  pub readonly spent: List<Pass>,
+  // The days of use that no purchase covers, and the cheapest way to put that right.
+  pub readonly unpaid_days: List<Day>,
+  pub readonly owed: List<Pass>,
+  pub readonly as_bought: List<Pass>,
+  pub readonly cheapest: List<Pass>,
+  pub readonly simple_plans: List<SimplePlan>,
+  // What has been paid or promised for the days still to come.
+  pub readonly committed: Int,
+}
+  claim @as_bought == @spent + @owed
+  // Every plan that's compared covers every day of use.
+  claim covers_all(@as_bought, @days) and covers_all(@cheapest, @days)
+  claim every plan in @simple_plans { covers_all(plan.passes, @days) }
+  // None of them beats the hindsight plan.
+  claim exact_cost(@cheapest) <= exact_cost(@spent) + exact_cost(@owed)
+  claim every plan in @simple_plans { exact_cost(@cheapest) <= exact_cost(plan.passes) }
+  // What's owed never counts as overspent, since nobody has spent it.
+  claim exact_cost(@owed) <= exact_cost(@cheapest)
+
+pub fn Review.overspent(self) -> Int {
+  claim result == exact_cost(@spent) + exact_cost(@owed) - exact_cost(@cheapest)
+  claim 0 <= result <= exact_cost(@spent)
+
+  cost_of(@spent) + cost_of(@owed) - cost_of(@cheapest)
+}
+
+pub fn review(person: Person, prices: Prices, today: LogDay) -> Review {
+  spec paid = person.paid_passes(today)
+  claim every day in person.days { result.days.has(day) }
+
+  // When the purchases cover every day, the hindsight plan costs no more than they did.
+  claim if covers_all(paid, result.days) {
+    exact_cost(result.owed) == 0 and exact_cost(result.cheapest) <= exact_cost(paid)
+  }
+
+  // Money that's committed to later days is no part of what was spent, or overspent.
+  claim result.committed >= 0 and exact_cost(result.spent) + result.committed <= exact_cost(paid)
+  claim every other: List<Pass> {
+    if Shop { prices, held: result.spent }.sells_all(other) and covers_all(other, result.days) {
+      exact_cost(result.cheapest) <= exact_cost(other)
+    }
+  }
+
+  (period, days) = (person.period(today), person.used_days())
+  (spent, committed) = split_costs(person.paid_passes(today), period)
+
+  // The hindsight plan may keep any real purchase at its real price. Otherwise a discount, or a
+  // price that has gone up since, could make it dearer than what was paid.
+  shop = Shop { prices, held: spent }
+  unpaid_days = days.filter(day => not is_covered(day, spent))
+  owed = shop.cheapest_plan(unpaid_days)
+  as_bought = spent + owed
+  cheapest = shop.cheapest_plan(days)
+  simple_plans = Term.all.map(term => simple_plan(shop, term, days))
+  prove shop.sells_all(as_bought) and covers_all(as_bought, days)
+  prove covers_all(cheapest, unpaid_days)
+  prove if covers_all(paid, days) { unpaid_days.is_empty() and covers_all([], unpaid_days) }
+  Review { period, days, spent, unpaid_days, owed, as_bought, cheapest, simple_plans, committed }
+}
+
+fn simple_plan(shop: Shop, term: Term, days: [Day]) -> SimplePlan {
+  proved require shop.terms.has(term)
+  claim covers_all(result.passes, days) and shop.sells_all(result.passes)
+  claim every pass in result.passes { pass.term == term }
+
+  held = shop.held.filter(pass => pass.term == term)
+  SimplePlan { term, passes: Shop { prices: shop.prices, terms: [term], held }.cheapest_plan(days) }
+}
+
+// Gives the passes that touch the period, each at its share, and the cost of all that comes after.
+fn split_costs(paid: [Pass], period: Period) -> (List<Pass>, Int) {
+  claim result.1 == paid.sum(pass => pass.cost - cost_before(pass, period.end))
+  claim result.1 >= 0 and exact_cost(result.0) + result.1 <= exact_cost(paid)
+  claim every day in period.start..period.end { is_covered(day, paid) == is_covered(day, result.0) }
+
+  var spent = List<Pass>(), committed = 0
+  for at, pass in paid {
+    invariant committed >= 0 and exact_cost(spent) + committed <= exact_cost(paid[..at])
+    invariant every day in period.start..period.end {
+      is_covered(day, paid[..at]) == is_covered(day, spent)
+    }
+
+    committed += pass.cost - cost_before(pass, period.end)
+    if pass.start < period.end and period.start < pass.end {
+      cost = cost_before(pass, period.end) - cost_before(pass, period.start)
+      spent.push(Pass { ..pass, cost })
+    }
+  }
+
+  (spent, committed)
+}
+
+// The part of a pass's price that belongs to its days before `day`.
+pub fn cost_before(pass: Pass, day: Day) -> Cents {
+  claim result <= pass.cost
+  claim if day <= pass.start { result == 0 }
+  claim if day >= pass.end { result == pass.cost }
+
+  pass.cost * (day.clamp(pass.start, pass.end) - pass.start) / (pass.end - pass.start)
+}

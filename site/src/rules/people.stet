@@ -1,0 +1,41 @@
+// One person's side of the log: the days they used the program, and what was bought for them.
+import ./calendar { Day, LogDay }
+import ./passes { Pass }
+import ./purchases { Purchase }
+
+pub type Name = Text where 1 <= it.size <= 120, "must be 1 to 120 bytes"
+
+// `since` is when their log begins. A day before that with no tick says nothing about their use.
+pub data Person {
+  key id: Int,
+  name: Name,
+  since: LogDay,
+  days: Set<LogDay> = Set(),
+  purchases: List<Purchase> = [],
+}
+
+// `end` is the first day that isn't in the period.
+pub data Period { start: Day, end: Day } where start < end
+
+pub fn Person.used_days(self) -> List<Day> {
+  claim every day in @days { result.has(day) }
+  claim every day in result {
+    any logged in @days { logged == day }
+  }
+
+  @days.keys().sorted().map(day => Day(day))
+}
+
+// The stretch that the log can speak for. It widens to take in any tick outside it.
+pub fn Person.period(self, today: LogDay) -> Period {
+  claim result.start <= today < result.end
+  claim every day in @days { result.start <= day < result.end }
+
+  days = @days.keys() + [today]
+  Period { start: min(@since, days.min() else today), end: (days.max() else today) + 1 }
+}
+
+// Every pass that has been paid for, or that will have to be.
+pub fn Person.paid_passes(self, today: LogDay) -> List<Pass> {
+  @purchases.flat_map(purchase => purchase.committed_passes(today))
+}
