@@ -36,3 +36,8 @@ pub fn person(since: Str, days: [Day], purchases: List<Purchase> = []) -> Person
     purchases,
   }
 }
+
+// The first `per_week` weekdays of each week, starting on a Monday.
+pub fn weekly(monday: Str, weeks: Size, per_week: Size) -> List<Day> {
+  days_from(monday, weeks, step: 7).flat_map(start => List.filled_by(per_week, i => Day(start + i)))
+}

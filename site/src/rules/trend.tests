@@ -1,0 +1,50 @@
+import ./helpers { on, person, weekly }
+
+// September 14 and December 7 are 24 and 12 weeks before Monday, March 1.
+fn trend_after(earlier: Size, recent: Size) -> Trend {
+  days = weekly("2026-09-14", 12, earlier) + weekly("2026-12-07", 12, recent)
+  trend_of(person("2026-09-14", days), on("2027-03-01"))
+}
+
+test "the latest twelve weeks are compared with the twelve before" {
+  found = trend_after(1, 4)
+  expect (found.weeks, found.earlier, found.recent) == (12, 12, 48)
+  expect found.direction == :growing
+  expect trend_after(3, 2).direction == :fading
+  expect trend_after(4, 3).direction == :steady
+  expect trend_after(4, 0).direction == :stopped
+  expect trend_after(0, 0).direction == :unused
+}
+
+test "a few days more or less are no trend" {
+  expect direction_of(1, 6, 12) == :steady and direction_of(1, 7, 12) == :growing
+  expect direction_of(3, 1, 2) == :steady and direction_of(4, 1, 2) == :fading
+}
+
+test "four whole weeks are needed" {
+  ann = person("2027-02-01", weekly("2027-02-01", 3, 5))
+  expect trend_of(ann, on("2027-02-28")).direction == :too_early
+  expect trend_of(ann, on("2027-03-01")).direction == :fading
+  expect trend_of(person("2027-06-01", []), on("2027-03-03")).direction == :too_early
+}
+
+test "a week that isn't filled in yet isn't a quiet week" {
+  ann = person("2026-09-14", weekly("2026-09-14", 24, 5))
+  expect trend_of(ann, on("2027-03-05")).recent == 60
+}
+
+test "a tick this week ends a stop" {
+  ann = person("2026-01-05", weekly("2026-01-05", 10, 5) + [on("2027-03-02")])
+  expect trend_of(ann, on("2027-03-05")).direction == :steady
+}
+
+test "a forecast keeps the days of the week" {
+  expect trend_after(2, 2).pace.forecast(on("2027-06-01"), on("2027-06-09"))
+    == [on("2027-06-01"), on("2027-06-07"), on("2027-06-08")]
+}
+
+test "use that ended six weeks ago isn't expected again" {
+  found = trend_of(person("2026-09-14", weekly("2026-09-14", 18, 5)), on("2027-03-01"))
+  expect found.direction == :fading
+  expect found.pace.forecast(on("2027-04-01"), on("2028-04-01")).is_empty()
+}
