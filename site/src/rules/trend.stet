@@ -66,7 +66,7 @@ pub fn Pace.forecast(self, start: Day, end: Day) -> List<Day> {
   if length == 0 { return [] }
   var expected = List<Day>()
   for day in start..end {
-    if @days.has(@end - length + (day - @end).floor_mod(length)) { expected.push(day) }
+    if @days.has(Day(@end - length + (day - @end).floor_mod(length))) { expected.push(day) }
   }
 
   expected

@@ -1,0 +1,121 @@
+// What to do before each deadline. Carrying on as before is compared with the cheapest passes for
+// the same year of expected use. That year begins where the committed money ends.
+import ./calendar { Day, LogDay, Term }
+import ./cheapest { Shop }
+import ./passes { Pass, Prices, cost_of, covers_all, exact_cost, is_covered }
+import ./people { Person }
+import ./purchases { Purchase, Renewal }
+import ./trend { Trend }
+
+// A forecast is rough, so a change that saves less than this isn't worth the trouble.
+pub const least_percent_saved = 5
+
+pub type Habit = subscription(purchase: Purchase, renewal: Renewal) | day_passes
+
+pub type Verdict = too_early | keep | drop | go_daily | go_mixed | go_yearly
+
+pub type Advice {
+  pub readonly habit: Habit,
+  pub readonly verdict: Verdict,
+  // The days of use that are expected, apart from those that something else will cover.
+  pub readonly needed: List<Day>,
+  // What the habit would go on to buy, and the cheapest passes that would do in its place.
+  pub readonly as_before: List<Pass>,
+  pub readonly instead: List<Pass>,
+}
+  claim covers_all(@instead, @needed)
+  claim if @is_change() { exact_cost(@instead) < exact_cost(@as_before) }
+
+pub fn Advice.is_change(self) -> Bool { @verdict is not (:too_early | :keep) }
+
+pub fn Advice.saving(self) -> Int {
+  claim 0 <= result <= exact_cost(@as_before)
+  claim (result > 0) == @is_change()
+
+  if @is_change() { cost_of(@as_before) - cost_of(@instead) } else { 0 }
+}
+
+// A saving comes out of `as_before`, so nothing there may be committed. A renewal's deadline has to
+// be still to come, and a day pass has to be for a later day that nothing has been bought for.
+pub spec fn Advice.spares_committed(self, paid: [Pass], today: LogDay) -> Bool {
+  match @habit {
+    :subscription(purchase, _) => purchase.run is :renewing(notice)
+      and every pass in @as_before { pass.start - notice >= today }
+    :day_passes => every pass in @as_before {
+      pass.start > today and not is_covered(pass.start, paid)
+    }
+  }
+}
+
+pub spec fn Advice.is_about(self, purchase: Purchase) -> Bool {
+  @habit is :subscription(subject, _) and subject == purchase
+}
+
+pub fn advise(person: Person, trend: Trend, prices: Prices, today: LogDay) -> List<Advice> {
+  claim every advice in result { advice.spares_committed(person.paid_passes(today), today) }
+  claim every purchase in person.purchases {
+    if purchase.is_renewing() {
+      any advice in result { advice.is_about(purchase) }
+    }
+  }
+
+  paid = person.paid_passes(today)
+  var all = List<Advice>(), cover = copy paid
+
+  // Each subscription may lean on what's advised for the ones before it. So of two that overlap,
+  // one is kept and the other dropped, and their savings can be added up.
+  in_turn = person.purchases.sorted_by(purchase => (-Int(purchase.term), purchase.price))
+  for at, purchase in in_turn {
+    invariant every advice in all { advice.spares_committed(paid, today) }
+    invariant every done in in_turn[..at] {
+      if done.is_renewing() {
+        any advice in all { advice.is_about(done) }
+      }
+    }
+
+    renewal = purchase.next_renewal(today) else continue
+    end = Term.year.end_from(renewal.starts)
+    needed = trend.pace.forecast(renewal.starts, end).filter(day => not is_covered(day, cover))
+    renewals = purchase.avoidable_passes(today, end)
+    advice = weigh(:subscription(purchase, renewal), renewals, needed, trend, prices)
+    cover.extend(if advice.is_change() { advice.instead } else { advice.as_before })
+    all.push(advice)
+  }
+
+  if all.is_empty() and person.purchases.max_by(purchase => purchase.start)?.term == :day {
+    advice = weigh_day_passes(paid, trend, prices, today)
+    if advice.is_change() { all.push(advice) }
+  }
+
+  all
+}
+
+fn weigh_day_passes(paid: [Pass], trend: Trend, prices: Prices, today: LogDay) -> Advice {
+  claim result.spares_committed(paid, today)
+
+  expected = trend.pace.forecast(today + 1, Term.year.end_from(today + 1))
+  needed = expected.filter(day => not is_covered(day, paid))
+  weigh(:day_passes, needed.map(day => prices.pass(:day, day)), needed, trend, prices)
+}
+
+fn weigh(habit: Habit, as_before: [Pass], needed: [Day], trend: Trend, prices: Prices) -> Advice {
+  claim result.habit == habit and result.as_before == as_before and result.needed == needed
+
+  instead = Shop { prices }.cheapest_plan(needed)
+  saved = cost_of(as_before) - cost_of(instead)
+  verdict = if trend.direction == :too_early {
+    Verdict.too_early
+  } else if saved <= 0 or 100 * saved < least_percent_saved * cost_of(as_before) {
+    :keep
+  } else {
+    change_to(instead)
+  }
+
+  Advice { habit, verdict, needed, as_before, instead }
+}
+
+fn change_to(plan: [Pass]) -> Verdict {
+  if plan.is_empty() { return :drop }
+  if plan.any(pass => pass.term == :year) { return :go_yearly }
+  if plan.any(pass => pass.term == :month) { :go_mixed } else { :go_daily }
+}

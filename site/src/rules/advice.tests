@@ -1,0 +1,71 @@
+import ./helpers { bought, on, outline, person, prices, renewing, weekly }
+import ./trend { trend_of }
+
+// The advice on Monday, March 1, 2027, for someone whose log began 24 weeks before.
+fn advice_for(days: [Day], purchases: List<Purchase>) -> List<Advice> {
+  ann = person("2026-09-14", days, purchases)
+  advise(ann, trend_of(ann, on("2027-03-01")), prices, on("2027-03-01"))
+}
+
+fn verdicts(per_week: Size, purchases: List<Purchase>) -> List<(Verdict, Int)> {
+  advice_for(weekly("2026-09-14", 24, per_week), purchases).map(it => (it.verdict, it.saving()))
+}
+
+test "a yearly seat is kept, swapped for day passes or dropped, by how much it's used" {
+  yearly = renewing(:year, "2026-04-01", notice: 30)
+  expect verdicts(5, [yearly]) == [(:keep, 0)]
+  expect verdicts(0, [yearly]) == [(:drop, 2400_00)]
+
+  // There are 52 Mondays in the year from April 1, 2027.
+  expect verdicts(1, [yearly]) == [(:go_daily, 2400_00 - 52 * 40_00)]
+}
+
+test "a monthly seat in daily use should be yearly" {
+  expect verdicts(5, [renewing(:month, "2026-09-14")]) == [(:go_yearly, 1200_00)]
+}
+
+test "use that comes in bursts gets a month for each" {
+  days = weekly("2026-10-05", 3, 5) + weekly("2027-01-04", 3, 5)
+  expect advice_for(days, [renewing(:year, "2026-04-01")]).map(it => it.verdict) == [:go_mixed]
+}
+
+test "once a deadline has gone, only the renewal after that can be saved" {
+  [advice] = advice_for([], [renewing(:year, "2026-03-15", notice: 30)]) else panic("one is due")
+  expect outline(advice.as_before) == ["year 2028-03-15"] and advice.saving() == 2400_00
+}
+
+test "a fixed purchase has no deadline and nothing to save" {
+  expect verdicts(0, [bought(:year, "2027-02-01", count: 3)]).is_empty()
+}
+
+test "a change has to save a twentieth" {
+  yearly = renewing(:year, "2026-04-01")
+  expect verdicts(1, [Purchase { ..yearly, price: 2189_00 }]) == [(:keep, 0)]
+  expect verdicts(1, [Purchase { ..yearly, price: 2190_00 }]) == [(:go_daily, 110_00)]
+}
+
+test "of two seats for one person, only one is dropped" {
+  yearly = renewing(:year, "2026-09-14")
+  expect verdicts(5, [renewing(:month, "2026-09-14"), yearly]) == [(:keep, 0), (:drop, 3600_00)]
+  expect verdicts(5, [yearly, yearly]) == [(:keep, 0), (:drop, 2400_00)]
+}
+
+test "someone on day passes is only told to change when it pays" {
+  pass = bought(:day, "2027-02-22")
+  expect verdicts(1, [pass]).is_empty()
+
+  // There are 53 Tuesdays and 52 Mondays in the year from March 2, 2027.
+  expect verdicts(2, [pass]) == [(:go_yearly, 105 * 40_00 - 2400_00)]
+}
+
+test "day passes that are bought already aren't a saving" {
+  [advice] = advice_for(weekly("2026-09-14", 24, 2), [bought(:day, "2027-03-02", count: 7)])
+    else panic("a year is still cheaper")
+  expect advice.saving() == 103 * 40_00 - 2400_00
+}
+
+test "a new log gets its deadline, but no verdict" {
+  ann = person("2027-02-22", [], [renewing(:year, "2026-04-01")])
+  all = advise(ann, trend_of(ann, on("2027-03-01")), prices, on("2027-03-01"))
+  expect all.map(it => (it.verdict, it.saving())) == [(:too_early, 0)]
+}
