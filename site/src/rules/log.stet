@@ -1,0 +1,97 @@
+// The whole log, as it's saved, and the changes that can be made to it. A change to something that
+// isn't there does nothing, since another tab may have just removed it.
+import json { Json }
+import ./calendar { LogDay }
+import ./passes { Prices, is_covered }
+import ./people { Name, Person }
+import ./purchases { Purchase }
+
+// All of these are divided into hundredths.
+pub type Currency = usd | eur | gbp | cad | aud | nzd | chf | sek | inr
+
+pub data Log {
+  program: Name,
+  currency: Currency,
+  prices: Prices,
+  people: List<Person> = [],
+  // People and purchases get their ids from this one count, so that none is ever used again.
+  next_id: Size = 1,
+  is_sample: Bool = false,
+}
+
+pub Log is Json
+
+// Reads a saved log or a backup. It's none unless every value is in range and every id is sound.
+pub fn Log.read(text: Str) -> Log? {
+  log = try json.try_decode<Log>(text)
+  ids = log.people.flat_map(person => person.purchases.map(purchase => purchase.id) + [person.id])
+  if Set.of(ids).size == ids.size and ids.all(id => 0 < id < log.next_id) { log } else { none }
+}
+
+fn Log.new_id(edit self) -> Int {
+  @next_id += 1
+  @next_id - 1
+}
+
+fn Log.change_person(edit self, id: Int, change: fn(edit Person)) {
+  at = @people.find_where(person => person.id == id) else return
+  change(edit @people[at])
+}
+
+pub fn Log.add_person(edit self, name: Name, since: LogDay) -> ignorable Int {
+  id = @new_id()
+  @people.push(Person { id, name, since })
+  id
+}
+
+pub fn Log.correct_person(edit self, id: Int, name: Name, since: LogDay) {
+  @change_person(id, person => (person.name, person.since) = (name, since))
+}
+
+pub fn Log.remove_person(edit self, id: Int) { @people.retain(person => person.id != id) }
+
+pub fn Log.set_used(edit self, id: Int, days: [LogDay], is_used: Bool) {
+  @change_person(
+    id,
+    person => for day in days {
+      if is_used { person.days.add(day) } else { person.days.swap_remove(day) }
+    },
+  )
+}
+
+// The purchase gets a new id, whichever one it came with.
+pub fn Log.add_purchase(edit self, owner: Int, purchase: Purchase) {
+  id = @new_id()
+  @change_person(owner, person => person.purchases.push(Purchase { ..purchase, id }))
+}
+
+// Replaces the purchase that has this one's id, and hands it to `owner` if it was someone else's.
+pub fn Log.correct_purchase(edit self, owner: Int, purchase: Purchase) {
+  is_there = @people.any(person => person.purchases.any(other => other.id == purchase.id))
+  if not is_there or not @people.any(person => person.id == owner) { return }
+  @remove_purchase(purchase.id)
+  @change_person(owner, person => person.purchases.push(purchase))
+}
+
+pub fn Log.remove_purchase(edit self, id: Int) {
+  for edit person in @people { person.purchases.retain(purchase => purchase.id != id) }
+}
+
+pub fn Log.cancel_purchase(edit self, id: Int, today: LogDay) {
+  for edit person in @people {
+    for edit purchase in person.purchases {
+      if purchase.id == id { purchase = purchase.canceled(today) }
+    }
+  }
+}
+
+// Logs a day pass at the list price for each of these days that was used and isn't covered.
+pub fn Log.add_day_passes(edit self, owner: Int, days: [LogDay], today: LogDay) {
+  for day in days {
+    person = @people.first_where(person => person.id == owner) else return
+    if person.days.has(day) and not is_covered(day, person.paid_passes(today)) {
+      pass = Purchase { id: 0, term: :day, start: day, price: @prices.day, run: :fixed(1) }
+      @add_purchase(owner, pass)
+    }
+  }
+}
