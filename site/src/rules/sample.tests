@@ -1,0 +1,13 @@
+import ./helpers { on }
+import ./report { reports_for }
+
+test "the sample tells the same story on any day" {
+  today = on("2027-01-25") + each(0, 3, 6, 34, 400)
+  reports = reports_for(sample_log(today), today)
+  expect reports.map(it => it.trend.direction)
+    == [:steady, :fading, :steady, :stopped, :steady, :growing]
+  expect reports.flat_map(it => it.advice.map(advice => advice.verdict))
+    == [:keep, :go_daily, :go_yearly, :drop, :go_mixed, :go_yearly]
+  expect reports.map(it => it.review.unpaid_days.is_empty())
+    == [true, true, true, true, true, false]
+}
