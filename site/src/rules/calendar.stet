@@ -5,9 +5,12 @@ import time
 // limit leaves room for a term to end before the calendar does.
 pub type Day = Int where 0 <= it <= 1_000_000
 
+pub const first_log_day = 10_957
+pub const last_log_day = 47_481
+
 // A day that can be entered in the log. The limits turn away a mistyped year, from which a
 // subscription would otherwise have renewed for centuries.
-pub type LogDay = Int where 10_957 <= it <= 47_481, "must be in the years 2000 to 2099"
+pub type LogDay = Int where first_log_day <= it <= last_log_day, "must be in the years 2000 to 2099"
 
 pub table Term | title: Str | noun: Str {
   day          | "Day pass" | "day"

@@ -1,0 +1,40 @@
+// A firm that's small enough to work out by hand. In a page test, today is Monday, March 1, 2027.
+// A day pass costs $40, a month $300 and a year $2,400.
+import json
+import test_tabs { BrowserTab, open_blank_tab }
+import ./rules/calendar { Day, LogDay }
+import ./rules/helpers { bought, on, prices, renewing, weekly }
+import ./rules/log { Log }
+import ./rules/purchases { Purchase }
+
+fn add(edit log: Log, name: Str, since: Str, days: [Day], purchases: [Purchase]) {
+  id = log.add_person(name, on(since))
+  log.set_used(id, days.map(day => LogDay(day)), true)
+  for purchase in purchases { log.add_purchase(id, purchase) }
+}
+
+pub fn empty_firm() -> Log { Log { program: "Draftline", currency: :usd, prices } }
+
+pub fn small_firm() -> Log {
+  var log = empty_firm()
+
+  // Ann's year costs $10 a day. It has run for 335 days, and today is its deadline. She has only
+  // used it on the last 24 Mondays, which would have cost $960.
+  yearly = Purchase { ..renewing(:year, "2026-04-01", notice: 31), price: 3650_00 }
+  add(edit log, "Ann", "2026-04-01", weekly("2026-09-14", 24, 1), [yearly])
+
+  // Bo needs every month, at $280. Five have gone, and 24 days of February's 28.
+  monthly = Purchase { ..renewing(:month, "2026-09-06"), price: 280_00 }
+  add(edit log, "Bo", "2026-09-06", weekly("2026-09-07", 25, 5), [monthly])
+
+  // Cy began last week, and only one of two days has been paid for.
+  add(edit log, "Cy", "2027-02-22", weekly("2027-02-22", 1, 2), [bought(:day, "2027-02-22")])
+  log
+}
+
+pub fn open_with(log: Log, address: Str) -> BrowserTab {
+  tab = open_blank_tab()
+  tab.store(:local, "seat-log", json.encode(log))
+  tab.visit(address)
+  tab
+}

@@ -1,0 +1,55 @@
+import ../parts/layout { Layout }
+import ../parts/people_table { PeopleTable }
+import ../state
+import ../words { date, money }
+
+view Overview() at "/" in Layout {
+  live since = state.reports.map(report => report.review.period.start).min() else state.today
+
+  <title>"Seat Log"</title>
+  <header>
+    <hgroup>
+      <h1>"What {state.log.program} has cost you"</h1>
+      <p>"{state.reports.size.with_noun("person", "people")}, logged since {date(@since)}"</p>
+    </hgroup>
+  </header>
+  <Figures/>
+  <section>
+    <h2>"Person by person"</h2>
+    <PeopleTable/>
+  </section>
+}
+
+view Figures() {
+  live totals = state.totals
+
+  <dl class="stats">
+    <div>
+      <dt>"As bought"</dt>
+      <dd>{money(@totals.as_bought)}</dd>
+      <dd>
+        if @totals.owed > 0 { "Includes {money(@totals.owed)} owed" } else { "Up to today" }
+      </dd>
+    </div>
+    <div>
+      <dt>"Cheapest in hindsight"</dt>
+      <dd>{money(@totals.cheapest)}</dd>
+      <dd>"For the same days"</dd>
+    </div>
+    <div>
+      <dt>"Overspent"</dt>
+      <dd class="overspent">{money(@totals.overspent)}</dd>
+      <dd>"Already gone"</dd>
+    </div>
+    <div>
+      <dt>"Committed"</dt>
+      <dd>{money(@totals.committed)}</dd>
+      <dd>"Too late to cancel"</dd>
+    </div>
+    <div>
+      <dt>"You could still save"</dt>
+      <dd class="saving">{money(@totals.saving)}</dd>
+      <dd>"A year, at the recent pace"</dd>
+    </div>
+  </dl>
+}
