@@ -1,5 +1,6 @@
 // How amounts and dates are written on the page.
 import locale
+import time
 import ./rules/calendar { date_of }
 import ./state
 
@@ -10,3 +11,8 @@ pub fn money(cents: Int) -> Text {
 }
 
 pub fn date(day: Int) -> Text { locale.date(date_of(day)) }
+
+// An axis names the year in place of January.
+pub fn month_label(first: time.Date) -> Text {
+  if first.month == 1 { "{first.year}" } else { locale.month_name(first.month, short: true) }
+}

@@ -13,8 +13,8 @@ type Character = regular | drifting | busy | gone | rising | seasonal
 // The chance in a hundred that they use the program on a weekday, so many weeks ago.
 table chance(character: Character, weeks_ago: Int) -> Int {
   :regular  | _                           => 88
-  :drifting | 0..=8                       => 9
-  :drifting | 9..=40                      => 26
+  :drifting | 0..=11                      => 6
+  :drifting | 12..=48                     => 18
   :drifting | _                           => 60
   :busy     | _                           => 76
   :gone     | 0..=19                      => 0

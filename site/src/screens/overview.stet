@@ -1,10 +1,13 @@
 import ../parts/layout { Layout }
 import ../parts/people_table { PeopleTable }
+import ../parts/spending_chart { SpendingChart }
+import ../rules/spending { running_totals }
 import ../state
 import ../words { date, money }
 
 view Overview() at "/" in Layout {
   live since = state.reports.map(report => report.review.period.start).min() else state.today
+  live points = running_totals(state.reports.map(report => report.review))
 
   <title>"Seat Log"</title>
   <header>
@@ -14,6 +17,10 @@ view Overview() at "/" in Layout {
     </hgroup>
   </header>
   <Figures/>
+  <section>
+    <h2>"How the overspending built up"</h2>
+    <SpendingChart points={@points}/>
+  </section>
   <section>
     <h2>"Person by person"</h2>
     <PeopleTable/>

@@ -25,3 +25,23 @@ test "each person's figures, with the most overspent first" {
     "C Cy Too early to say 2 $80 $80 $0",
   ]
 }
+
+test "the chart's lines end at the totals, on an axis of $6,000" {
+  tab = open_with(small_firm(), "/")
+  expect tab.texts(css(".level")) == ["$0", "$2,000", "$4,000", "$6,000"]
+  expect tab.texts(css(".month")) == ["May", "Jul", "Sep", "Nov", "2027", "Mar"]
+  bought = tab.attribute(css("polyline.bought"), "points") else ""
+  cheapest = tab.attribute(css("polyline.cheapest"), "points") else ""
+  expect bought.starts_with("0,100 ") and bought.ends_with(" 100,15.5")
+  expect cheapest.starts_with("0,100 ") and cheapest.ends_with(" 100,55.33")
+}
+
+test "pointing at the chart reads off a day, until the pointer leaves" {
+  tab = open_with(small_firm(), "/")
+  tab.hover(css(".slice[style*='left: 0%']"))
+  expect tab.texts(css("figcaption > *"))
+    == ["By Apr 6, 2026", "As bought $60", "Cheapest $0", "Overspent $60"]
+  tab.hover(css("h1"))
+  expect tab.texts(css("figcaption > *"))
+    == ["By Mar 1, 2027", "As bought $5,070", "Cheapest $2,680", "Overspent $2,390"]
+}

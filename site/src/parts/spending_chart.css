@@ -1,0 +1,46 @@
+.chart { margin: 0 }
+
+figcaption {
+  display: flex;
+  flex-wrap: wrap;
+  gap: 0.25rem 1.1rem;
+  font-size: 0.85rem;
+  font-variant-numeric: tabular-nums;
+  color: var(--foreground);
+}
+
+.key::before {
+  content: "";
+  display: inline-block;
+  width: 0.9rem;
+  height: 3px;
+  margin-right: 0.35rem;
+  border-radius: 2px;
+  vertical-align: middle;
+}
+.key.bought::before { background: var(--overspent) }
+.key.cheapest::before { background: var(--cheapest) }
+.key.gap::before { height: 0.7rem; background: var(--overspent-fill) }
+
+.plot {
+  position: relative;
+  height: 17rem;
+  margin: 1.5rem 0.25rem 2rem 3.75rem;
+  font-size: 0.75rem;
+  color: var(--muted-foreground);
+  white-space: nowrap;
+}
+.plot > * { position: absolute }
+
+svg { inset: 0; width: 100%; height: 100%; overflow: visible }
+polygon.needed { fill: var(--cheapest); opacity: 0.1 }
+polygon.gap { fill: var(--overspent-fill); opacity: 0.75 }
+polyline { fill: none; stroke-width: 2.5; stroke-linejoin: round; vector-effect: non-scaling-stroke }
+polyline.bought { stroke: var(--overspent) }
+polyline.cheapest { stroke: var(--cheapest) }
+
+.level { inset-inline: 0; border-top: 1px solid var(--border) }
+.level span { position: absolute; right: calc(100% + 0.5rem); translate: 0 -50% }
+.month { top: calc(100% + 0.4rem); translate: -50% }
+.slice { inset-block: 0 }
+.slice.pointed { border-right: 1px dashed var(--foreground) }

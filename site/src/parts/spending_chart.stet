@@ -1,0 +1,73 @@
+// Two running totals. The gap between them is the overspending.
+import ../rules/spending { Point }
+import ../words { date, money, month_label }
+import ./axes { amount_ticks, month_ticks, percent_along }
+
+pub view SpendingChart(points: List<Point>) {
+  var pointed_day: Int? = none
+
+  first = points.first() else return
+  last = points.last() else return
+  shown = points.first_where(point => point.day == @pointed_day) else last
+  ticks = amount_ticks(points.map(point => max(point.as_bought, point.cheapest)).max() else 0)
+  frame = Frame { start: first.day, end: last.day, top: ticks[ticks.size - 1] }
+  bought = points.map(point => frame.corner(point.day, point.as_bought))
+  cheapest = points.map(point => frame.corner(point.day, point.cheapest))
+
+  <figure class="chart">
+    <Readout point={shown}/>
+    <div class="plot" on.pointerleave={@pointed_day = none}>
+      for tick in ticks {
+        <span class="level" style.top="{frame.y(tick)}%"><span>{money(tick)}</span></span>
+      }
+      <svg
+        viewBox="0 0 100 100"
+        preserveAspectRatio="none"
+        role="img"
+        aria-label="Running cost as bought, and of the cheapest plan"
+      >
+        <polygon class="needed" points="{cheapest.join(" ")} 100,100"/>
+        <polygon class="gap" points={(bought + cheapest.reversed()).join(" ")}/>
+        <polyline class="bought" points={bought.join(" ")}/>
+        <polyline class="cheapest" points={cheapest.join(" ")}/>
+      </svg>
+      for at in 1..points.size {
+        (left, right) = (frame.x(points[at - 1].day), frame.x(points[at].day))
+        <span
+          class="slice"
+          class.pointed={points[at].day == @pointed_day}
+          style.left="{left}%"
+          style.width="{right - left}%"
+          on.pointerenter={@pointed_day = points[at].day}
+        ></span>
+      }
+      for month in month_ticks(first.day, last.day, 6) key month.day_number() {
+        <span class="month" style.left="{frame.x(month.day_number())}%">{month_label(month)}</span>
+      }
+    </div>
+  </figure>
+}
+
+view Readout(point: Point) {
+  gap = point.as_bought - point.cheapest
+
+  <figcaption>
+    <span class="muted">"By {date(point.day - 1)}"</span>
+    <span class="key bought">"As bought " <b>{money(point.as_bought)}</b></span>
+    <span class="key cheapest">"Cheapest " <b>{money(point.cheapest)}</b></span>
+
+    // Partway through, the cheapest plan may have just paid for a pass that pays off later.
+    if gap >= 0 {
+      <span class="key gap">"Overspent " <b>{money(gap)}</b></span>
+    }
+  </figcaption>
+}
+
+// The drawing is 100 units each way, and is stretched to fit.
+data Frame { start: Int, end: Int, top: Int }
+
+fn Frame.x(self, day: Int) -> F64 { percent_along(day, @start, @end) }
+
+fn Frame.y(self, amount: Int) -> F64 { percent_along(@top - amount, 0, @top) }
+
+fn Frame.corner(self, day: Int, amount: Int) -> Text { "{@x(day)},{@y(amount)}" }
