@@ -8,6 +8,7 @@
 
   /* Each color means one thing, wherever it's drawn. */
   --cheapest: light-dark(#0f766e, #45c4b4);
+  --cheapest-fill: light-dark(#d5ebe6, #17403b);
   --overspent: light-dark(#c2410c, #fb9a63);
   --overspent-fill: light-dark(#f9c9a8, #7a3c1b);
   --quiet-fill: color-mix(in srgb, var(--foreground) 7%, transparent);
@@ -19,3 +20,8 @@ h3, .stats dd { font-family: var(--font-sans) }
 
 .overspent { color: var(--overspent) }
 .saving { color: var(--cheapest) }
+
+.who { display: inline-flex; align-items: center; gap: 0.6rem; font-weight: 600 }
+
+.legend { display: flex; flex-wrap: wrap; gap: 0.25rem 1.25rem; font-size: 0.85rem }
+.legend > span { display: inline-flex; align-items: center; gap: 0.4rem }

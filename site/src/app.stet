@@ -2,6 +2,7 @@
 import calls { CallError }
 import ./parts/layout { Layout }
 import ./screens/overview
+import ./screens/week
 
 view NotFound(error: CallError) at else in Layout {
   <title>"Not found"</title>

@@ -2,6 +2,7 @@
 import locale
 import storage
 import time
+import extra/undo
 import ./rules/calendar { LogDay, first_log_day, last_log_day }
 import ./rules/log { Log }
 import ./rules/report { reports_for, totals_of }
@@ -9,12 +10,42 @@ import ./rules/sample { sample_log }
 
 pub var today = read_today()
 
-// The sample stands in until something is saved.
-live saved = storage.slot("seat-log", sample_log(@today), from_text: Log.read)
+var history = undo.History<Log>.new(max_steps: 100)
+
+// The sample stands in until something is saved. Undo mustn't erase what another tab has done.
+live saved = storage.slot(
+  "seat-log",
+  sample_log(@today),
+  from_text: Log.read,
+  on.outside_change: @history.clear(),
+)
 
 pub live log = @saved.value
 pub live reports = reports_for(@log, @today)
 pub live totals = totals_of(@reports)
+pub live can_undo = @history.can_undo()
+pub live can_redo = @history.can_redo()
+
+// Saves a change as one step that can be undone.
+pub fn change(make_change: pure fn(edit Log)) {
+  (before, after) = @saved.change(log => {
+    was = copy log
+    make_change(edit log)
+    (was, copy log)
+  })
+
+  if after != before { @history.record(before) }
+}
+
+pub fn step_back() {
+  var version = copy @log
+  if @history.undo(edit version) { @saved.set(version) }
+}
+
+pub fn step_forward() {
+  var version = copy @log
+  if @history.redo(edit version) { @saved.set(version) }
+}
 
 fn read_today() -> LogDay {
   date = locale.local_date(Clock.now()) else time.date(Clock.now())

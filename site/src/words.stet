@@ -12,6 +12,8 @@ pub fn money(cents: Int) -> Text {
 
 pub fn date(day: Int) -> Text { locale.date(date_of(day)) }
 
+pub fn short_date(day: Int) -> Text { locale.date(date_of(day), :month_and_day) }
+
 // An axis names the year in place of January.
 pub fn month_label(first: time.Date) -> Text {
   if first.month == 1 { "{first.year}" } else { locale.month_name(first.month, short: true) }

@@ -1,15 +1,50 @@
 import icons { Icon }
 import router
+import widgets/shortcuts
+import widgets/toasts
+import widgets/tooltips
+import ../state
+
+type Command = undo | redo
 
 pub view Layout(children: view()) {
-  <div class="shell side">
+  var listener = shortcuts.Listener()
+  live commands = [
+    shortcuts.Command { id: Command.undo, label: "Undo", keys: "mod+z" },
+    shortcuts.Command { id: Command.redo, label: "Redo", keys: "mod+shift+z" },
+  ]
+
+  <div
+    class="shell side"
+    on.keydown={match @listener.press(event, @commands) else return {
+      :undo => state.step_back()
+      :redo => state.step_forward()
+    }}
+  >
     <header>
       <a class="brand" href="/"><Icon name={icons.armchair}/>"Seat Log"</a>
       <nav>
         <a href="/" aria-current={current("")}><Icon name={icons.chart_line}/>"Overview"</a>
+        <a href="/week" aria-current={current("week")}>
+          <Icon name={icons.calendar_check}/>"Tick days"
+        </a>
       </nav>
+      <UndoButtons/>
     </header>
     <main class="flow">children()</main>
+    <toasts.ToastList/>
+    <tooltips.Tooltips/>
+  </div>
+}
+
+view UndoButtons() {
+  <div class="row">
+    <button class="ghost small" disabled={not state.can_undo} on.click={state.step_back()}>
+      <Icon name={icons.undo_2}/>"Undo"
+    </button>
+    <button class="ghost small" disabled={not state.can_redo} on.click={state.step_forward()}>
+      <Icon name={icons.redo_2}/>"Redo"
+    </button>
   </div>
 }
 

@@ -1,5 +1,3 @@
-.who { display: inline-flex; align-items: center; gap: 0.6rem; font-weight: 600 }
-
 .split-bar { display: flex; gap: 2px; min-width: 10rem; height: 0.7rem }
 .split-bar i { border-radius: 3px }
 .needed { background: var(--cheapest) }

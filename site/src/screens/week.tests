@@ -1,0 +1,80 @@
+import test_tabs { BrowserTab, css, in_row, open_tab, wait }
+import ../firm { open_with, small_firm }
+
+with test_tabs
+
+fn days_of(tab: BrowserTab, name: Str, kind: Str) -> List<Text> {
+  tab.texts(css("[aria-label={name}] .day{kind} small"))
+}
+
+test "the sheet shows which days were used, and which were paid for" {
+  tab = open_with(small_firm(), "/week")
+  tab.click("Previous week")
+  expect tab.texts(css("h2")) == ["Feb 22 – Feb 28, 2027"]
+  expect days_of(tab, "Ann", ".used.covered") == ["Mon"]
+  expect days_of(tab, "Ann", ".covered").size == 7
+  expect days_of(tab, "Cy", ".used") == ["Mon", "Tue"] and days_of(tab, "Cy", ".covered") == ["Mon"]
+}
+
+test "a tick is saved, and changes the figures" {
+  tab = open_with(small_firm(), "/week")
+  tab.click("Ann, Mon Mar 1")
+  tab.reload()
+  expect tab.is_checked("Ann, Mon Mar 1") and not tab.is_checked("Bo, Mon Mar 1")
+  tab.click("Overview")
+  expect tab.texts(css(".stats .overspent")) == ["$2,350"]
+}
+
+test "days to come can't be ticked, even by filling the week or by its address" {
+  tab = open_with(small_firm(), "/week?of=2031-01-01")
+  expect tab.is_disabled("Ann, Tue Mar 2") and tab.is_disabled("Next week")
+  tab.click(in_row("Ann", "All weekdays"))
+  expect days_of(tab, "Ann", ".used") == ["Mon"]
+  tab.visit("/week?of=0202-01-01")
+  expect tab.texts(css("h2")) == ["Jan 3 – Jan 9, 2000"] and tab.is_disabled("Previous week")
+}
+
+test "filling and clearing the weekdays leaves the weekend alone" {
+  tab = open_with(small_firm(), "/week")
+  tab.type("Go to a date", "2027-02-17")
+  tab.click("Ann, Sat Feb 20")
+  tab.click(in_row("Ann", "All weekdays"))
+  expect days_of(tab, "Ann", ".used") == ["Mon", "Tue", "Wed", "Thu", "Fri", "Sat"]
+  tab.click(in_row("Ann", "Clear weekdays"))
+  expect days_of(tab, "Ann", ".used") == ["Sat"]
+}
+
+test "day passes for the unpaid days are logged in one press" {
+  tab = open_with(small_firm(), "/week?of=2027-02-22")
+  tab.click("Cy, Fri Feb 26")
+  tab.click("Log 2 day passes, $80")
+  expect days_of(tab, "Cy", ".used.covered") == ["Mon", "Tue", "Fri"]
+  expect tab.count(css(".unpaid")) == 0
+}
+
+test "a change can be undone and redone" {
+  tab = open_with(small_firm(), "/week?of=2027-02-22")
+  expect tab.is_disabled("Undo")
+  tab.click(in_row("Bo", "Clear weekdays"))
+  tab.click("Undo")
+  expect days_of(tab, "Bo", ".used").size == 5
+  tab.press("ctrl+shift+z")
+  tab.reload()
+  expect days_of(tab, "Bo", ".used").is_empty()
+}
+
+test "two tabs keep each other's ticks, and neither can undo past them" {
+  first = open_with(small_firm(), "/week")
+  second = open_tab("/week")
+  first.click("Ann, Mon Mar 1")
+  second.click("Bo, Mon Mar 1")
+  expect first.is_checked("Bo, Mon Mar 1") and first.is_disabled("Undo")
+  second.click("Undo")
+  expect first.is_checked("Ann, Mon Mar 1") and not first.is_checked("Bo, Mon Mar 1")
+}
+
+test "a tab that's left open moves on to the next day" {
+  tab = open_with(small_firm(), "/week")
+  wait(16h)
+  expect tab.is_enabled("Ann, Tue Mar 2")
+}
