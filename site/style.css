@@ -25,3 +25,5 @@ h3, .stats dd { font-family: var(--font-sans) }
 
 .legend { display: flex; flex-wrap: wrap; gap: 0.25rem 1.25rem; font-size: 0.85rem }
 .legend > span { display: inline-flex; align-items: center; gap: 0.4rem }
+
+.cost-bars { display: grid; gap: 0.75rem; margin: 0; padding: 0; list-style: none }

@@ -2,6 +2,7 @@
 import calls { CallError }
 import ./parts/layout { Layout }
 import ./screens/overview
+import ./screens/renewals
 import ./screens/week
 
 view NotFound(error: CallError) at else in Layout {

@@ -5,7 +5,7 @@ import time
 import extra/undo
 import ./rules/calendar { LogDay, first_log_day, last_log_day }
 import ./rules/log { Log }
-import ./rules/report { reports_for, totals_of }
+import ./rules/report { decisions_in, reports_for, totals_of }
 import ./rules/sample { sample_log }
 
 pub var today = read_today()
@@ -23,6 +23,7 @@ live saved = storage.slot(
 pub live log = @saved.value
 pub live reports = reports_for(@log, @today)
 pub live totals = totals_of(@reports)
+pub live decisions = decisions_in(@reports)
 pub live can_undo = @history.can_undo()
 pub live can_redo = @history.can_redo()
 

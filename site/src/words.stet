@@ -1,7 +1,8 @@
 // How amounts and dates are written on the page.
 import locale
 import time
-import ./rules/calendar { date_of }
+import ./rules/calendar { Term, date_of }
+import ./rules/passes { Pass }
 import ./state
 
 // Cents are left off a whole amount.
@@ -17,4 +18,30 @@ pub fn short_date(day: Int) -> Text { locale.date(date_of(day), :month_and_day) 
 // An axis names the year in place of January.
 pub fn month_label(first: time.Date) -> Text {
   if first.month == 1 { "{first.year}" } else { locale.month_name(first.month, short: true) }
+}
+
+pub fn days(count: Int) -> Text { count.with_noun("day", "days") }
+
+// How long there is until a deadline.
+pub fn time_left(deadline: Int) -> Text {
+  match deadline - state.today {
+    0 => "Today"
+    1 => "Tomorrow"
+    else => "In {days(deadline - state.today)}"
+  }
+}
+
+// What a plan is made of, as in "1 year and 3 day passes".
+pub fn mix(plan: [Pass]) -> Text {
+  kinds = [
+    (Term.year, "year", "years"),
+    (:month, "month", "months"),
+    (:day, "day pass", "day passes"),
+  ]
+  parts = kinds.filter_map(((term, one, many)) => {
+    count = plan.count(pass => pass.term == term)
+    if count > 0 { count.with_noun(one, many) } else { none }
+  })
+
+  if parts.is_empty() { "Nothing" } else { locale.list(parts) }
 }

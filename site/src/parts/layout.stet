@@ -1,8 +1,8 @@
 import icons { Icon }
 import router
+import widgets/dialog
 import widgets/shortcuts
 import widgets/toasts
-import widgets/tooltips
 import ../state
 
 type Command = undo | redo
@@ -28,12 +28,15 @@ pub view Layout(children: view()) {
         <a href="/week" aria-current={current("week")}>
           <Icon name={icons.calendar_check}/>"Tick days"
         </a>
+        <a href="/renewals" aria-current={current("renewals")}>
+          <Icon name={icons.alarm_clock}/>"Renewals"
+        </a>
       </nav>
       <UndoButtons/>
     </header>
     <main class="flow">children()</main>
     <toasts.ToastList/>
-    <tooltips.Tooltips/>
+    <dialog.ConfirmDialog/>
   </div>
 }
 

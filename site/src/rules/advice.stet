@@ -28,6 +28,10 @@ pub type Advice {
 
 pub fn Advice.is_change(self) -> Bool { @verdict is not (:too_early | :keep) }
 
+pub fn Advice.deadline(self) -> Int? {
+  if @habit is :subscription(_, renewal) { renewal.deadline } else { none }
+}
+
 pub fn Advice.saving(self) -> Int {
   claim 0 <= result <= exact_cost(@as_before)
   claim (result > 0) == @is_change()

@@ -36,3 +36,19 @@ pub fn totals_of(reports: [Report]) -> Totals {
     saving: reports.sum(report => report.advice.sum(advice => advice.saving())),
   }
 }
+
+// One piece of advice, and whom it's for. Its key is its subscription's id, or else the person's.
+pub data Decision { key id: Int, person_id: Int, name: Text, trend: Trend, advice: Advice }
+
+// The nearest deadline comes first, and advice that has none comes last.
+pub fn decisions_in(reports: [Report]) -> List<Decision> {
+  all = reports.flat_map(report => report.advice.map(advice => Decision {
+    id: if advice.habit is :subscription(purchase, _) { purchase.id } else { report.id },
+    person_id: report.id,
+    name: report.person.name,
+    trend: report.trend,
+    advice,
+  }))
+
+  all.sorted_by(decision => decision.advice.deadline() else Int.max_value())
+}

@@ -1,0 +1,64 @@
+// Advice, put into sentences.
+import ./rules/advice { Advice, least_percent_saved }
+import ./rules/passes { cost_of }
+import ./rules/trend { Trend, least_weeks }
+import ./words { date, days, money }
+
+pub fn headline(advice: Advice) -> Str {
+  is_subscribed = advice.habit is :subscription(_, _)
+  match advice.verdict {
+    :too_early => "Too early to advise"
+    :keep => "Let it renew"
+    :drop => "Cancel it"
+    :go_daily => "Cancel, and buy day passes"
+    :go_mixed if is_subscribed => "Cancel, and buy months as they're needed"
+    :go_mixed => "Buy a month for each busy spell"
+    :go_yearly if is_subscribed => "Cancel, and buy a year at the list price"
+    :go_yearly => "Buy a year"
+  }
+}
+
+pub fn habit_line(advice: Advice) -> Text {
+  match advice.habit {
+    :subscription(purchase, renewal) =>
+      "{purchase.term.title} at {money(purchase.price)}, renewing on {date(renewal.starts)}"
+    :day_passes => "Buys day passes"
+  }
+}
+
+pub fn trend_line(trend: Trend) -> Text {
+  match trend.direction {
+    :too_early => "Advice needs {least_weeks} whole weeks in the log."
+    :unused => "No day of use has been logged."
+    else => "Used on {days(trend.recent)} in the last {trend.weeks} weeks, "
+      + "against {trend.earlier} in the {trend.weeks} before."
+  }
+}
+
+pub fn forecast_line(advice: Advice, trend: Trend) -> Text {
+  if advice.needed.is_empty() and not trend.pace.days.is_empty() {
+    return "Other purchases cover the days that are expected."
+  }
+
+  starts = if advice.habit is :subscription(_, renewal) {
+    "from {date(renewal.starts)}"
+  } else {
+    "ahead"
+  }
+
+  "If the last {trend.pace.weeks} weeks repeat, the year {starts} will have {days(advice.needed.size)} of use."
+}
+
+// What someone should know before they act on the verdict, if anything.
+pub fn caution(advice: Advice) -> Text? {
+  (before, instead) = (cost_of(advice.as_before), cost_of(advice.instead))
+  match advice.verdict {
+    :keep if instead < before =>
+      "A change would save under {least_percent_saved}%, which is less than a forecast can promise."
+    :go_yearly => {
+      months = (12 * instead).ceil_div(before).with_noun("month", "months")
+      "A year only pays off if this pace lasts for about {months}."
+    }
+    else => none
+  }
+}

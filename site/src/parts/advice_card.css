@@ -1,0 +1,33 @@
+.advice {
+  display: grid;
+  grid-template-columns: auto minmax(0, 3fr) minmax(0, 2fr);
+  gap: 0.9rem 1.5rem;
+}
+
+.story { display: grid; align-content: start; gap: 0.35rem }
+h3 { margin: 0; font-family: var(--font-heading); font-size: 1.4rem }
+p { margin: 0 }
+.habit b { font-weight: 600 }
+.reasons { font-size: 0.875rem }
+
+.comparison { display: grid; align-content: center; gap: 0.75rem }
+.saving { font-size: 1.05rem; font-weight: 700 }
+
+footer {
+  grid-column: 1 / -1;
+  display: flex;
+  align-items: center;
+  gap: 0.5rem;
+  margin: 0;
+  padding-top: 0.75rem;
+  border-top: 1px solid var(--border);
+  color: var(--muted-foreground);
+}
+footer small { flex: 1 }
+
+@media (max-width: 60rem) {
+  .advice { grid-template-columns: auto minmax(0, 1fr); column-gap: 0.9rem }
+  .comparison { grid-column: 1 / -1 }
+  footer { flex-wrap: wrap }
+  footer small { flex-basis: 80% }
+}

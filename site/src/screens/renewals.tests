@@ -1,0 +1,60 @@
+import test_tabs { BrowserTab, css, in_row, wait }
+import ../firm { empty_firm, open_with, small_firm }
+
+with test_tabs
+
+fn card(tab: BrowserTab, name: Str, part: Str) -> List<Text> {
+  tab.texts(css("[aria-label='Advice for {name}'] {part}"))
+}
+
+test "each subscription has its advice, with the nearest deadline first" {
+  tab = open_with(small_firm(), "/renewals")
+  expect tab.texts(css("h3"))
+    == ["Cancel, and buy day passes", "Cancel, and buy a year at the list price"]
+  expect tab.texts(css(".habit")) == [
+    "Yearly at $3,650, renewing on Apr 1, 2027. The last day to cancel is Mar 1, 2027 (today).",
+    "Monthly at $280, renewing on Mar 6, 2027. The last day to cancel is Mar 5, 2027 (in 4 days).",
+  ]
+}
+
+test "the advice shows its working" {
+  tab = open_with(small_firm(), "/renewals")
+  expect card(tab, "Ann", "li") == ["Carry on 1 year $3,650", "Buy afresh 52 day passes $2,080"]
+  expect card(tab, "Ann", ".saving") == ["Could save $1,570 in that year"]
+  expect card(tab, "Bo", "li") == ["Carry on 12 months $3,360", "Buy afresh 1 year $2,400"]
+  expect card(tab, "Bo", ".reasons") == [
+    "Used on 60 days in the last 12 weeks, against 60 in the 12 before. If the last 24 weeks "
+      + "repeat, the year from Mar 6, 2027 will have 260 days of use. A year only pays off "
+      + "if this pace lasts for about 9 months.",
+  ]
+}
+
+test "a deadline that goes by overnight turns that renewal into committed money" {
+  tab = open_with(small_firm(), "/renewals")
+  wait(16h)
+  expect card(tab, "Ann", ".habit b") == ["The last day to cancel is Mar 1, 2028 (in 365 days)."]
+  expect card(tab, "Ann", "footer small") == [
+    "It's too late to stop the $3,650 due from Apr 1, 2027. Everything up to Mar 31, 2028 is "
+      + "committed, and isn't counted as a saving.",
+  ]
+}
+
+test "a canceled subscription has no more to save, and stays committed to its end" {
+  tab = open_with(small_firm(), "/renewals")
+  tab.click(in_row("Ann", "Mark as canceled"))
+  tab.click("Not yet")
+  expect tab.count(css(".advice")) == 2
+  tab.click(in_row("Ann", "Mark as canceled"))
+  tab.click("Yes, it's canceled")
+  expect tab.count(css(".advice")) == 1
+  wait(16h)
+  tab.click("Overview")
+
+  // Ann has 29 days left at $10, and Bo has 3. Only Bo's $960 is still to be saved.
+  expect tab.texts(css(".stats dd:first-of-type"))[3..] == ["$320", "$960"]
+}
+
+test "with no subscriptions there's no deadline" {
+  tab = open_with(empty_firm(), "/renewals")
+  expect tab.is_visible("Nothing is set to renew, so there's no deadline to miss.")
+}
