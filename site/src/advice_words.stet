@@ -2,13 +2,14 @@
 import ./rules/advice { Advice, least_percent_saved }
 import ./rules/passes { cost_of }
 import ./rules/trend { Trend, least_weeks }
-import ./words { date, days, money }
+import ./words { date, days, mix, money }
 
-pub fn headline(advice: Advice) -> Str {
+pub fn headline(advice: Advice) -> Text {
   is_subscribed = advice.habit is :subscription(_, _)
   match advice.verdict {
     :too_early => "Too early to advise"
     :keep => "Let it renew"
+    :buy_next => "Plan on {mix(advice.instead)}"
     :drop => "Cancel it"
     :go_daily => "Cancel, and buy day passes"
     :go_mixed if is_subscribed => "Cancel, and buy months as they're needed"
@@ -23,6 +24,7 @@ pub fn habit_line(advice: Advice) -> Text {
     :subscription(purchase, renewal) =>
       "{purchase.term.title} at {money(purchase.price)}, renewing on {date(renewal.starts)}"
     :day_passes => "Buys day passes"
+    :lapsing(starts) => "Nothing renews, and nothing is paid for from {date(starts)}"
   }
 }
 
@@ -40,10 +42,10 @@ pub fn forecast_line(advice: Advice, trend: Trend) -> Text {
     return "Other purchases cover the days that are expected."
   }
 
-  starts = if advice.habit is :subscription(_, renewal) {
-    "from {date(renewal.starts)}"
-  } else {
-    "ahead"
+  starts = match advice.habit {
+    :subscription(_, renewal) => "from {date(renewal.starts)}"
+    :lapsing(day) => "from {date(day)}"
+    :day_passes => "ahead"
   }
 
   "If the last {trend.pace.weeks} weeks repeat, the year {starts} will have {days(advice.needed.size)} of use."

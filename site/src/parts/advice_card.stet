@@ -46,13 +46,17 @@ view Comparison(advice: Advice) {
 
   <div class="comparison">
     <ul class="cost-bars">
-      <CostBar
-        label="Carry on"
-        plan={advice.as_before}
-        most={most}
-        is_best={not advice.is_change()}
-      />
-      <CostBar label="Buy afresh" plan={advice.instead} most={most} is_best={advice.is_change()}/>
+      if advice.verdict == :buy_next {
+        <CostBar label="Cheapest" plan={advice.instead} most={most} is_best={true}/>
+      } else {
+        <CostBar
+          label="Carry on"
+          plan={advice.as_before}
+          most={most}
+          is_best={not advice.is_change()}
+        />
+        <CostBar label="Buy afresh" plan={advice.instead} most={most} is_best={advice.is_change()}/>
+      }
     </ul>
     if advice.is_change() {
       <p class="saving">"Could save {money(advice.saving())} in that year"</p>

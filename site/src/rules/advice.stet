@@ -10,9 +10,13 @@ import ./trend { Trend }
 // A forecast is rough, so a change that saves less than this isn't worth the trouble.
 pub const least_percent_saved = 5
 
-pub type Habit = subscription(purchase: Purchase, renewal: Renewal) | day_passes
+// With `lapsing`, nothing renews, and `starts` is the first day to come that isn't paid for.
+pub type Habit =
+  | subscription(purchase: Purchase, renewal: Renewal)
+  | day_passes
+  | lapsing(starts: Day)
 
-pub type Verdict = too_early | keep | drop | go_daily | go_mixed | go_yearly
+pub type Verdict = too_early | keep | buy_next | drop | go_daily | go_mixed | go_yearly
 
 pub type Advice {
   pub readonly habit: Habit,
@@ -26,7 +30,7 @@ pub type Advice {
   claim covers_all(@instead, @needed)
   claim if @is_change() { exact_cost(@instead) < exact_cost(@as_before) }
 
-pub fn Advice.is_change(self) -> Bool { @verdict is not (:too_early | :keep) }
+pub fn Advice.is_change(self) -> Bool { @verdict is not (:too_early | :keep | :buy_next) }
 
 pub fn Advice.deadline(self) -> Int? {
   if @habit is :subscription(_, renewal) { renewal.deadline } else { none }
@@ -48,6 +52,7 @@ pub spec fn Advice.spares_committed(self, paid: [Pass], today: LogDay) -> Bool {
     :day_passes => every pass in @as_before {
       pass.start > today and not is_covered(pass.start, paid)
     }
+    :lapsing(_) => @as_before.is_empty()
   }
 }
 
@@ -86,9 +91,14 @@ pub fn advise(person: Person, trend: Trend, prices: Prices, today: LogDay) -> Li
     all.push(advice)
   }
 
-  if all.is_empty() and person.purchases.max_by(purchase => purchase.start)?.term == :day {
+  if not all.is_empty() or trend.direction == :too_early { return all }
+
+  if person.purchases.max_by(purchase => purchase.start)?.term == :day {
     advice = weigh_day_passes(paid, trend, prices, today)
     if advice.is_change() { all.push(advice) }
+  } else {
+    advice = plan_next_purchase(paid, trend, prices, today)
+    if not advice.needed.is_empty() { all.push(advice) }
   }
 
   all
@@ -100,6 +110,16 @@ fn weigh_day_passes(paid: [Pass], trend: Trend, prices: Prices, today: LogDay) -
   expected = trend.pace.forecast(today + 1, Term.year.end_from(today + 1))
   needed = expected.filter(day => not is_covered(day, paid))
   weigh(:day_passes, needed.map(day => prices.pass(:day, day)), needed, trend, prices)
+}
+
+// There's no habit to compare this with, so it promises no saving.
+fn plan_next_purchase(paid: [Pass], trend: Trend, prices: Prices, today: LogDay) -> Advice {
+  var starts: Day = today + 1
+  while paid.first_where(pass => pass.covers(starts)) is some(pass) { starts = pass.end }
+  expected = trend.pace.forecast(starts, Term.year.end_from(starts))
+  needed = expected.filter(day => not is_covered(day, paid))
+  instead = Shop { prices }.cheapest_plan(needed)
+  Advice { habit: :lapsing(starts), verdict: :buy_next, needed, as_before: [], instead }
 }
 
 fn weigh(habit: Habit, as_before: [Pass], needed: [Day], trend: Trend, prices: Prices) -> Advice {

@@ -38,6 +38,13 @@ test "a fixed purchase has no deadline and nothing to save" {
   expect verdicts(0, [bought(:year, "2027-02-01", count: 3)]).is_empty()
 }
 
+test "when nothing renews, the next purchase is planned from where the cover ends" {
+  purchases = [bought(:month, "2027-02-10", count: 2)]
+  [advice] = advice_for(weekly("2026-09-14", 24, 5), purchases) else panic("the use goes on")
+  expect advice.habit == :lapsing(on("2027-04-10")) and advice.saving() == 0
+  expect outline(advice.instead) == ["year 2027-04-12"]
+}
+
 test "a change has to save a twentieth" {
   yearly = renewing(:year, "2026-04-01")
   expect verdicts(1, [Purchase { ..yearly, price: 2189_00 }]) == [(:keep, 0)]

@@ -46,7 +46,8 @@ test "a canceled subscription has no more to save, and stays committed to its en
   expect tab.count(css(".advice")) == 2
   tab.click(in_row("Ann", "Mark as canceled"))
   tab.click("Yes, it's canceled")
-  expect tab.count(css(".advice")) == 1
+  expect card(tab, "Ann", "h3") == ["Plan on 52 day passes"] and card(tab, "Ann", ".saving") == []
+  expect card(tab, "Ann", ".habit") == ["Nothing renews, and nothing is paid for from Apr 1, 2027."]
   wait(16h)
   tab.click("Overview")
 
