@@ -27,3 +27,9 @@ h3, .stats dd { font-family: var(--font-sans) }
 .legend > span { display: inline-flex; align-items: center; gap: 0.4rem }
 
 .cost-bars { display: grid; gap: 0.75rem; margin: 0; padding: 0; list-style: none }
+
+.alert { max-width: none }
+
+@media (min-width: 70rem) {
+  .two-to-one { display: grid; grid-template-columns: minmax(0, 2fr) minmax(20rem, 1fr) }
+}

@@ -1,21 +1,22 @@
 // Advice, put into sentences.
 import ./rules/advice { Advice, least_percent_saved }
+import ./rules/calendar { Term }
 import ./rules/passes { cost_of }
 import ./rules/trend { Trend, least_weeks }
 import ./words { date, days, mix, money }
 
 pub fn headline(advice: Advice) -> Text {
-  is_subscribed = advice.habit is :subscription(_, _)
+  term = if advice.habit is :subscription(purchase, _) { purchase.term } else { Term.day }
   match advice.verdict {
     :too_early => "Too early to advise"
     :keep => "Let it renew"
     :buy_next => "Plan on {mix(advice.instead)}"
     :drop => "Cancel it"
     :go_daily => "Cancel, and buy day passes"
-    :go_mixed if is_subscribed => "Cancel, and buy months as they're needed"
-    :go_mixed => "Buy a month for each busy spell"
-    :go_yearly if is_subscribed => "Cancel, and buy a year at the list price"
-    :go_yearly => "Buy a year"
+    :go_mixed if term == :day => "Buy a month for each busy spell"
+    :go_mixed => "Cancel, and buy months as they're needed"
+    :go_yearly if term == :year => "Cancel, and buy again at the list price"
+    :go_yearly => "Switch to yearly"
   }
 }
 

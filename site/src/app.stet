@@ -1,11 +1,10 @@
 // Each screen names its own address. The rules are in rules/, and what's saved is in state.stet.
-import calls { CallError }
 import ./parts/layout { Layout }
 import ./screens/overview
 import ./screens/renewals
 import ./screens/week
 
-view NotFound(error: CallError) at else in Layout {
+view NotFound() at else in Layout {
   <title>"Not found"</title>
   <div class="empty"><h1>"There's no such page"</h1><a href="/">"Go to the overview"</a></div>
 }

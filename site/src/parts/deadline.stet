@@ -3,7 +3,7 @@ import ../rules/calendar { date_of }
 import ../state
 
 // A deadline is called near from this many days ahead.
-pub const near_days = 14
+const near_days = 14
 
 // A leaf from a desk calendar.
 pub view DeadlineLeaf(deadline: Int?) {

@@ -1,3 +1,5 @@
+import ../parts/coming_up { ComingUp }
+import ../parts/warnings { StaleWarning, UnpaidWarning }
 import ../parts/layout { Layout }
 import ../parts/people_table { PeopleTable }
 import ../parts/spending_chart { SpendingChart }
@@ -16,14 +18,22 @@ view Overview() at "/" in Layout {
       <p>"{state.reports.size.with_noun("person", "people")}, logged since {date(@since)}"</p>
     </hgroup>
   </header>
+  <StaleWarning/>
   <Figures/>
-  <section>
-    <h2>"How the overspending built up"</h2>
-    <SpendingChart points={@points}/>
-  </section>
+  <div class="columns two-to-one">
+    <section>
+      <h2>"How the overspending built up"</h2>
+      <SpendingChart points={@points}/>
+    </section>
+    <section>
+      <h2>"Next deadlines"</h2>
+      <ComingUp/>
+    </section>
+  </div>
   <section>
     <h2>"Person by person"</h2>
     <PeopleTable/>
+    for report in state.reports { <UnpaidWarning report={report}/> }
   </section>
 }
 

@@ -45,3 +45,13 @@ test "pointing at the chart reads off a day, until the pointer leaves" {
   expect tab.texts(css("figcaption > *"))
     == ["By Mar 1, 2027", "As bought $5,070", "Cheapest $2,680", "Overspent $2,390"]
 }
+
+test "the next deadlines, and the days that nothing was bought for" {
+  tab = open_with(small_firm(), "/")
+  expect tab.texts(css(".coming-up li")) == [
+    "Mar 1 Ann Today Cancel, and buy day passes to save $1,570",
+    "Mar 5 Bo In 4 days Switch to yearly to save $960",
+  ]
+  expect tab.texts(css(".alert"))
+    == ["Cy has 1 day of use with nothing bought. That's counted as $40 owed. Go to Feb 23, 2027"]
+}

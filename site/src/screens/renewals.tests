@@ -1,5 +1,6 @@
 import test_tabs { BrowserTab, css, in_row, wait }
 import ../firm { empty_firm, open_with, small_firm }
+import ../rules/helpers { on }
 
 with test_tabs
 
@@ -9,8 +10,7 @@ fn card(tab: BrowserTab, name: Str, part: Str) -> List<Text> {
 
 test "each subscription has its advice, with the nearest deadline first" {
   tab = open_with(small_firm(), "/renewals")
-  expect tab.texts(css("h3"))
-    == ["Cancel, and buy day passes", "Cancel, and buy a year at the list price"]
+  expect tab.texts(css("h3")) == ["Cancel, and buy day passes", "Switch to yearly"]
   expect tab.texts(css(".habit")) == [
     "Yearly at $3,650, renewing on Apr 1, 2027. The last day to cancel is Mar 1, 2027 (today).",
     "Monthly at $280, renewing on Mar 6, 2027. The last day to cancel is Mar 5, 2027 (in 4 days).",
@@ -58,4 +58,28 @@ test "a canceled subscription has no more to save, and stays committed to its en
 test "with no subscriptions there's no deadline" {
   tab = open_with(empty_firm(), "/renewals")
   expect tab.is_visible("Nothing is set to renew, so there's no deadline to miss.")
+}
+
+test "the deadlines can be put in a calendar" {
+  tab = open_with(small_firm(), "/renewals")
+  tab.click("Add deadlines to my calendar")
+  lines = tab.downloads()[0].text().lines()
+  expect lines.filter(line => line.starts_with("DTSTART") or line.starts_with("SUMMARY")) == [
+    "DTSTART;VALUE=DATE:20270301",
+    "SUMMARY:Last day to cancel Draftline for Ann",
+    "DTSTART;VALUE=DATE:20270305",
+    "SUMMARY:Last day to cancel Draftline for Bo",
+  ]
+}
+
+test "a sheet that hasn't been filled in for over two weeks is pointed out" {
+  var log = small_firm()
+  log.remove_person(3)
+  log.remove_person(5)
+  log.set_used(1, [on("2027-02-22")], false)
+  tab = open_with(log, "/renewals")
+  expect not tab.is_visible("Catch up on the sheet")
+  wait(16h)
+  tab.click("Catch up on the sheet")
+  expect tab.address() == "/week?of=2027-02-15"
 }

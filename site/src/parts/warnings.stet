@@ -1,0 +1,38 @@
+// Gaps in the log that would make its figures mislead.
+import icons { Icon }
+import ../rules/calendar { date_of }
+import ../rules/report { Report }
+import ../state
+import ../words { date, days, money }
+import ../rules/passes { cost_of }
+
+const most_quiet_days = 14
+
+// A sheet that nobody has filled in looks just like a program that nobody needs.
+pub view StaleWarning() {
+  live latest = state.reports.filter_map(report => report.review.days.last()).max()
+
+  if @latest is some(day) and state.today - day > most_quiet_days {
+    <p class="alert warning">
+      <Icon name={icons.calendar_clock}/>
+      <span>
+        "Nobody has ticked a day since {date(day)}, and the advice takes that to mean no use. "
+        <a href="/week?of={date_of(day)}">"Catch up on the sheet"</a>
+      </span>
+    </p>
+  }
+}
+
+pub view UnpaidWarning(report: Report) {
+  unpaid = report.review.unpaid_days
+  latest = unpaid.last() else return
+
+  <p class="alert warning">
+    <Icon name={icons.receipt}/>
+    <span>
+      "{report.person.name} has {days(unpaid.size)} of use with nothing bought. "
+      "That's counted as {money(cost_of(report.review.owed))} owed. "
+      <a href="/week?of={date_of(latest)}">"Go to {date(latest)}"</a>
+    </span>
+  </p>
+}
