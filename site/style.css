@@ -21,12 +21,21 @@ h3, .stats dd { font-family: var(--font-sans) }
 .overspent { color: var(--overspent) }
 .saving { color: var(--cheapest) }
 
-.who { display: inline-flex; align-items: center; gap: 0.6rem; font-weight: 600 }
+.who {
+  display: inline-flex;
+  align-items: center;
+  gap: 0.6rem;
+  color: inherit;
+  font-weight: 600;
+  text-decoration: none;
+  overflow-wrap: anywhere;
+}
+.who:hover { color: var(--primary-text) }
 
 .legend { display: flex; flex-wrap: wrap; gap: 0.25rem 1.25rem; font-size: 0.85rem }
 .legend > span { display: inline-flex; align-items: center; gap: 0.4rem }
 
-.cost-bars { display: grid; gap: 0.75rem; margin: 0; padding: 0; list-style: none }
+.cost-bars { display: grid; gap: 0.75rem; padding: 0; list-style: none }
 
 .alert { max-width: none }
 

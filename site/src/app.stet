@@ -1,6 +1,7 @@
 // Each screen names its own address. The rules are in rules/, and what's saved is in state.stet.
 import ./parts/layout { Layout }
 import ./screens/overview
+import ./screens/person
 import ./screens/renewals
 import ./screens/week
 

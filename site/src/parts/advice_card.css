@@ -11,6 +11,7 @@ p { margin: 0 }
 .reasons { font-size: 0.875rem }
 
 .comparison { display: grid; align-content: center; gap: 0.75rem }
+.cost-bars { margin: 0 }
 .saving { font-size: 1.05rem; font-weight: 700 }
 
 footer {

@@ -18,7 +18,7 @@ pub view AdviceCard(decision: Decision) {
     <DeadlineLeaf deadline={advice.deadline()}/>
     <div class="story">
       <p class="row">
-        <b>{decision.name}</b>
+        <a class="who" href="/people/{decision.person_id}">{decision.name}</a>
         <TrendBadge direction={trend.direction}/>
       </p>
       <h3>{headline(advice)}</h3>

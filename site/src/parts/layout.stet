@@ -3,6 +3,7 @@ import router
 import widgets/dialog
 import widgets/shortcuts
 import widgets/toasts
+import widgets/tooltips
 import ../state
 
 type Command = undo | redo
@@ -36,6 +37,7 @@ pub view Layout(children: view()) {
     </header>
     <main class="flow">children()</main>
     <toasts.ToastList/>
+    <tooltips.Tooltips/>
     <dialog.ConfirmDialog/>
   </div>
 }

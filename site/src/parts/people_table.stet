@@ -49,7 +49,10 @@ pub view PeopleTable() {
   <data_table.Table table={@table} label="People">
     view cell(row, field) {
       match field {
-        "name" => <span class="who"><Avatar name={row.name} aria-hidden="true"/>{row.name}</span>
+        "name" => <a class="who row-link" href="/people/{row.id}">
+          <Avatar name={row.name} aria-hidden="true"/>
+          {row.name}
+        </a>
         "trend" => <TrendBadge direction={row.trend}/>
         "days" => "{row.days}"
         "bought" => "{money(row.bought)}"

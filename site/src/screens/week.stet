@@ -78,7 +78,10 @@ view PersonWeek(person: Person, monday: Int) {
   }
 
   <div class="person" role="group" aria-label={person.name}>
-    <span class="who"><Avatar name={person.name} aria-hidden="true"/>{person.name}</span>
+    <a class="who" href="/people/{person.id}">
+      <Avatar name={person.name} aria-hidden="true"/>
+      {person.name}
+    </a>
     <div class="days">
       for day in monday..monday + 7 {
         is_used = LogDay.of(day) is some(logged) and person.days.has(logged)

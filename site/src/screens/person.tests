@@ -1,0 +1,58 @@
+import test_tabs { css }
+import ../firm { open_with, small_firm }
+import ../rules/helpers { on }
+
+with test_tabs
+
+test "every way to cover a person's days is priced" {
+  tab = open_with(small_firm(), "/")
+  tab.click("Ann")
+
+  // Her 24 Mondays fall five to a month, and a new year is cheaper than 335 days of her own.
+  expect tab.is_visible("Ways to cover 24 days")
+  expect tab.texts(css(".plans li")) == [
+    "Cheapest mix 24 day passes $960",
+    "As bought 1 year $3,350",
+    "Only days 24 day passes $960",
+    "Only months 5 months $1,500",
+    "Only years 1 year $2,400",
+  ]
+  expect tab.has_text(css("main"), "Another $300 is committed to later days.")
+  expect tab.texts(css("figcaption b")) == ["$3,350", "$960", "$2,390"]
+  expect tab.texts(css("h3")) == ["Cancel, and buy day passes"]
+}
+
+test "the cheapest purchases are listed, and an unpaid day is among them" {
+  tab = open_with(small_firm(), "/people/5")
+  expect tab.texts(css("tbody tr")) == [
+    "Day pass As bought Feb 22, 2027 Feb 22, 2027 1 $40",
+    "Day pass Feb 23, 2027 Feb 23, 2027 1 $40",
+  ]
+  expect tab.texts(css(".plans li"))[1] == "As bought and owed 2 day passes $80"
+  expect tab.attribute(css(".calendar .unpaid"), "data-tip") == "Feb 23, 2027"
+}
+
+test "the timeline draws each day and pass where it belongs" {
+  tab = open_with(small_firm(), "/people/1")
+  expect tab.count(css(".calendar .used")) == 24
+  expect tab.count(css(".calendar .used:nth-child(7n+1)")) == 24
+  expect tab.count(css("[aria-label=Cheapest] .pass")) == 24
+
+  // The drawing begins on March 9, 2026, and her year begins 23 of its 364 days later.
+  style = tab.attribute(css("[aria-label=Bought] .pass"), "style") else ""
+  expect style.contains("left: 6.32%") and style.contains("width: 93.68%")
+  expect tab.is_disabled("Earlier year") and tab.is_disabled("Later year")
+}
+
+test "a longer log is paged by the year" {
+  var log = small_firm()
+  log.set_used(1, [on("2026-03-08")], true)
+  tab = open_with(log, "/people/1")
+  tab.click("Earlier year")
+  expect tab.is_visible("Days used, Mar 8, 2026 to Mar 8, 2026")
+  expect tab.attribute(css(".calendar .used:last-child"), "data-tip") == "Mar 8, 2026"
+}
+
+test "an address for nobody says so" {
+  expect open_with(small_firm(), "/people/99").is_visible("This person isn't in the log")
+}
