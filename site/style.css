@@ -42,3 +42,6 @@ h3, .stats dd { font-family: var(--font-sans) }
 @media (min-width: 70rem) {
   .two-to-one { display: grid; grid-template-columns: minmax(0, 2fr) minmax(20rem, 1fr) }
 }
+
+.pair { display: grid; grid-template-columns: repeat(2, minmax(0, 1fr)); gap: 1rem }
+.pair > label { margin: 0; align-content: start }

@@ -2,6 +2,7 @@
 import ./parts/layout { Layout }
 import ./screens/overview
 import ./screens/person
+import ./screens/purchases
 import ./screens/renewals
 import ./screens/week
 

@@ -29,6 +29,9 @@ pub view Layout(children: view()) {
         <a href="/week" aria-current={current("week")}>
           <Icon name={icons.calendar_check}/>"Tick days"
         </a>
+        <a href="/purchases" aria-current={current("purchases")}>
+          <Icon name={icons.receipt}/>"Purchases"
+        </a>
         <a href="/renewals" aria-current={current("renewals")}>
           <Icon name={icons.alarm_clock}/>"Renewals"
         </a>

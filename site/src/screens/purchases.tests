@@ -1,0 +1,86 @@
+import test_tabs { BrowserTab, css, open_tab, role }
+import ../firm { empty_firm, open_with, small_firm }
+
+with test_tabs
+
+fn rows(tab: BrowserTab) -> List<Text> { tab.texts(css("tbody tr")) }
+
+fn field(label: Str) -> Text { role(:field, label) }
+
+test "the ledger counts each subscription's renewals" {
+  expect rows(open_with(small_firm(), "/purchases")) == [
+    "Ann Yearly Apr 1, 2026 Mar 31, 2027 $3,650 $3,650 Renewing",
+    "Bo Monthly Sep 6, 2026 Mar 5, 2027 $280 $1,680 Renewing",
+    "Cy Day pass Feb 22, 2027 Feb 22, 2027 $40 $40 Over",
+  ]
+}
+
+test "a subscription is logged, and the form says what it commits to" {
+  tab = open_with(small_firm(), "/purchases")
+  tab.click("Log a purchase")
+  tab.type("For", "Cy")
+  tab.type(field("Kind"), "Yearly")
+  expect tab.value("Price per year") == "2400.00" and tab.value("Days of notice to cancel") == "30"
+  tab.type("Price per year", "1999.99")
+  tab.type("First day", "2027-02-23")
+  expect tab.texts(css("dialog .alert")) == [
+    "That comes to $1,999.99, up to Feb 22, 2028. It renews unless it's canceled by Jan 24, 2028.",
+  ]
+  tab.click("Save")
+  tab.reload()
+  expect rows(tab)[0] == "Cy Yearly Feb 23, 2027 Feb 22, 2028 $1,999.99 $1,999.99 Renewing"
+}
+
+test "day passes never renew, even if the box was ticked" {
+  tab = open_with(small_firm(), "/purchases")
+  tab.click("Log a purchase")
+  tab.type(field("Kind"), "Day pass")
+  tab.type("Number of days in a row", "3")
+  tab.click("Save")
+  expect rows(tab).has("Ann Day pass Mar 1, 2027 Mar 3, 2027 $40 $120 Ending")
+}
+
+test "a form with a mistake in it isn't saved" {
+  (label, text) = each(
+    ("Price per month", ""),
+    ("Price per month", "-5"),
+    ("Price per month", "lots"),
+    ("Days of notice to cancel", "0"),
+    ("First day", "1927-03-01"),
+  )
+  tab = open_with(small_firm(), "/purchases")
+  tab.click("Log a purchase")
+  tab.type(label, text)
+  tab.click("Save")
+  expect tab.is_visible("Fill in each field to see what this comes to.")
+  tab.click("Close")
+  expect rows(tab).size == 3
+}
+
+test "a subscription that was canceled long ago is put right" {
+  tab = open_with(small_firm(), "/purchases")
+  tab.click("Correct Bo's purchase of Sep 6, 2026")
+  tab.click("Renews until it's canceled")
+  expect tab.value("Number of months in a row") == "6"
+  tab.type("Number of months in a row", "2")
+  tab.click("Save")
+  expect rows(tab)[2..] == ["Bo Monthly Sep 6, 2026 Nov 5, 2026 $280 $560 Over"]
+}
+
+test "a deleted purchase comes back with Undo, and not by saving it in another tab" {
+  tab = open_with(small_firm(), "/purchases")
+  tab.click("Correct Ann's purchase of Apr 1, 2026")
+  tab.click("Delete")
+  expect rows(tab).size == 2
+  tab.click("Undo")
+  tab.click("Correct Ann's purchase of Apr 1, 2026")
+  other = open_tab("/purchases")
+  other.click("Correct Ann's purchase of Apr 1, 2026")
+  other.click("Delete")
+  tab.click("Save")
+  expect rows(tab).size == 2
+}
+
+test "an empty ledger says so" {
+  expect open_with(empty_firm(), "/purchases").is_visible("Nothing has been bought yet.")
+}
