@@ -3,7 +3,7 @@ import ./calendar { Day, LogDay }
 import ./passes { Pass }
 import ./purchases { Purchase }
 
-pub type Name = Text where 1 <= it.size <= 120, "must be 1 to 120 bytes"
+pub type Name = Text where not it.is_empty(), "must not be empty"
 
 // `since` is when their log begins. A day before that with no tick says nothing about their use.
 pub data Person {

@@ -1,5 +1,6 @@
 import ../parts/coming_up { ComingUp }
 import ../parts/warnings { StaleWarning, UnpaidWarning }
+import ../parts/person_dialog { AddPersonButton, NobodyYet }
 import ../parts/layout { Layout }
 import ../parts/people_table { PeopleTable }
 import ../parts/spending_chart { SpendingChart }
@@ -8,16 +9,24 @@ import ../state
 import ../words { date, money }
 
 view Overview() at "/" in Layout {
-  live since = state.reports.map(report => report.review.period.start).min() else state.today
-  live points = running_totals(state.reports.map(report => report.review))
+  live since = state.reports.map(report => report.review.period.start).min()
 
   <title>"Seat Log"</title>
   <header>
     <hgroup>
       <h1>"What {state.log.program} has cost you"</h1>
-      <p>"{state.reports.size.with_noun("person", "people")}, logged since {date(@since)}"</p>
+      if @since is some(day) {
+        <p>"{state.reports.size.with_noun("person", "people")}, logged since {date(day)}"</p>
+      }
     </hgroup>
+    if not state.reports.is_empty() { <AddPersonButton/> }
   </header>
+  if state.reports.is_empty() { <NobodyYet/> } else { <Findings/> }
+}
+
+view Findings() {
+  live points = running_totals(state.reports.map(report => report.review))
+
   <StaleWarning/>
   <Figures/>
   <div class="columns two-to-one">

@@ -1,4 +1,7 @@
 // One person's use, and the plans that would have covered it.
+import icons { Icon }
+import ../parts/person_dialog { PersonDialog }
+import ../parts/purchase_dialog { PurchaseDialog, new_draft }
 import ../advice_words { trend_line }
 import ../parts/advice_card { AdviceCard }
 import ../parts/cost_bar { CostBar }
@@ -15,6 +18,8 @@ import ../rules/spending { running_totals }
 import ../state
 import ../words { date, days, money }
 
+type Form = person | purchase
+
 view PersonScreen(id: Int) at "/people/{id}" in Layout {
   if state.reports.first_where(report => report.id == id) is some(report) {
     <PersonReport report={report}/>
@@ -27,6 +32,7 @@ view PersonScreen(id: Int) at "/people/{id}" in Layout {
 }
 
 view PersonReport(report: Report) {
+  var open: Form? = none
   live review = report.review
   live points = running_totals([@review])
 
@@ -36,6 +42,8 @@ view PersonReport(report: Report) {
       <h1>{report.person.name}</h1>
       <p><TrendBadge direction={report.trend.direction}/> " {trend_line(report.trend)}"</p>
     </hgroup>
+    <button class="ghost" on.click={@open = :person}><Icon name={icons.pencil}/>"Correct"</button>
+    <button on.click={@open = :purchase}><Icon name={icons.plus}/>"Log a purchase"</button>
   </header>
   <UnpaidWarning report={report}/>
   <section><Timeline review={@review}/></section>
@@ -56,6 +64,12 @@ view PersonReport(report: Report) {
     <h2>"The cheapest purchases, in hindsight"</h2>
     <PlanTable review={@review}/>
   </section>
+  if @open == :person {
+    <PersonDialog key={report.id} person={report.person} on.close={@open = none}/>
+  }
+  if @open == :purchase {
+    <PurchaseDialog draft={new_draft(report.id)} on.close={@open = none}/>
+  }
 }
 
 view Plans(review: Review) {

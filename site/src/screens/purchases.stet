@@ -3,6 +3,7 @@ import fields
 import icons { Icon }
 import time
 import extra/data_table
+import ../parts/person_dialog { AddPersonButton }
 import ../parts/layout { Layout }
 import ../parts/purchase_dialog { Draft, PurchaseDialog, new_draft }
 import ../rules/calendar { date_of }
@@ -80,6 +81,8 @@ view Purchases() at "/purchases" in Layout {
       <button class="primary" on.click={@draft = new_draft(person.id)}>
         <Icon name={icons.plus}/>"Log a purchase"
       </button>
+    } else {
+      <AddPersonButton is_primary={true}/>
     }
   </header>
   <data_table.DataTable table={@table} label="Purchases" empty="Nothing has been bought yet.">

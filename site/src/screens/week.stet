@@ -3,6 +3,7 @@ import avatar { Avatar }
 import icons { Icon }
 import locale
 import time
+import ../parts/person_dialog { AddPersonButton, NobodyYet }
 import ../parts/layout { Layout }
 import ../rules/calendar { LogDay, date_of, first_log_day, monday_of }
 import ../rules/passes { is_covered }
@@ -12,6 +13,18 @@ import ../words { date, money, short_date }
 
 // `of` is any date in the week. Without one, the sheet follows the present week.
 view Week(edit of: time.Date? = none) at "/week" in Layout {
+  <title>"Tick days · Seat Log"</title>
+  <header>
+    <hgroup>
+      <h1>"Who used {state.log.program}?"</h1>
+      <p>"Tick each day that you needed it, even for a few minutes."</p>
+    </hgroup>
+    if not state.log.people.is_empty() { <AddPersonButton/> }
+  </header>
+  if state.log.people.is_empty() { <NobodyYet/> } else { <Sheet of={edit @of}/> }
+}
+
+view Sheet(edit of: time.Date?) {
   live this_monday = monday_of(state.today)
   live first_monday = monday_of(first_log_day + 6)
   live monday = monday_of((@of?.day_number() else state.today).clamp(@first_monday, state.today))
@@ -20,13 +33,6 @@ view Week(edit of: time.Date? = none) at "/week" in Layout {
     @of = if day >= @this_monday { none } else { date_of(day) }
   }
 
-  <title>"Tick days · Seat Log"</title>
-  <header>
-    <hgroup>
-      <h1>"Who used {state.log.program}?"</h1>
-      <p>"Tick each day that you needed it, even for a few minutes."</p>
-    </hgroup>
-  </header>
   <div class="row">
     <button
       class="icon"

@@ -1,0 +1,101 @@
+import icons { Icon }
+import router
+import time
+import unicode
+import widgets/dialog
+import widgets/toasts
+import ../entries { log_day, name_in }
+import ../rules/calendar { date_of, monday_of }
+import ../rules/people { Person }
+import ../state
+
+pub view AddPersonButton(is_primary: Bool = false) {
+  var is_open = false
+
+  <button class.primary={is_primary} on.click={@is_open = true}>
+    <Icon name={icons.user_plus}/>"Add a person"
+  </button>
+  if @is_open {
+    <PersonDialog key="new" person={none} on.close={@is_open = false}/>
+  }
+}
+
+// With no `person`, it adds one.
+pub view PersonDialog(person: Person?, on.close) {
+  var name: Text = person?.name else ""
+  var since: time.Date? = date_of(person?.since else monday_of(state.today))
+  var problem = ""
+  live title = if person is none { "Add a person" } else { "Correct this person" }
+
+  // Two rows with one name would get each other's ticks.
+  live is_taken = state.log.people.any(other => {
+    other.id != person?.id and unicode.name_key(other.name) == unicode.name_key(unicode.trim(@name))
+  })
+
+  fn save() {
+    first_day = log_day(@since) else return
+    chosen = name_in(@name) else {
+      @problem = "Give them a name."
+      return
+    }
+
+    if @is_taken {
+      @problem = "Someone in the log has that name already."
+      return
+    }
+
+    known_id = person?.id
+    state.change(log => match known_id {
+      some(id) => log.correct_person(id, chosen, first_day)
+      none => { log.add_person(chosen, first_day) }
+    })
+
+    on.close()
+  }
+
+  fn remove(leaver: Person) {
+    id = leaver.id
+    toasts.show("{leaver.name} was removed, with their days and purchases. Undo brings them back.")
+    state.change(log => log.remove_person(id))
+    router.replace("/")
+  }
+
+  <dialog.AlertDialog aria-label={@title} on.close={on.close()}>
+    <form on.submit={save()}>
+      <h2>{@title}</h2>
+      <label>
+        "Name" <input autofocus maxlength="60" value={edit @name} on.input={@problem = ""}/>
+      </label>
+      <label>
+        "Logged since"
+        <input
+          type="date"
+          required
+          min="2000-01-01"
+          max="{date_of(state.today)}"
+          value={edit @since}
+        />
+        <small>"From this day on, no tick means no use. Money spent before it isn't judged."</small>
+      </label>
+      if not @problem.is_empty() { <p class="alert danger" role="alert">{@problem}</p> }
+      <footer>
+        if person is some(leaver) {
+          <button type="button" class="ghost danger" on.click={remove(leaver)}>"Remove"</button>
+        }
+        <button type="button" on.click={on.close()}>"Close"</button>
+        <button class="primary">"Save"</button>
+      </footer>
+    </form>
+  </dialog.AlertDialog>
+}
+
+pub view NobodyYet() {
+  <div class="empty">
+    <Icon name={icons.users}/>
+    <h2>"Nobody is in the log yet"</h2>
+    <p>
+      "Add the people who use {state.log.program}. Then tick their days, and log what was bought."
+    </p>
+    <AddPersonButton is_primary={true}/>
+  </div>
+}
