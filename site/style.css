@@ -45,3 +45,4 @@ h3, .stats dd { font-family: var(--font-sans) }
 
 .pair { display: grid; grid-template-columns: repeat(2, minmax(0, 1fr)); gap: 1rem }
 .pair > label { margin: 0; align-content: start }
+.trio { grid-template-columns: repeat(auto-fit, minmax(7rem, 1fr)) }

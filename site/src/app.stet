@@ -4,6 +4,7 @@ import ./screens/overview
 import ./screens/person
 import ./screens/purchases
 import ./screens/renewals
+import ./screens/settings
 import ./screens/week
 
 view NotFound() at else in Layout {

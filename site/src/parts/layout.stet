@@ -5,6 +5,7 @@ import widgets/shortcuts
 import widgets/toasts
 import widgets/tooltips
 import ../state
+import ./program_form { NewLogDialog }
 
 type Command = undo | redo
 
@@ -35,14 +36,35 @@ pub view Layout(children: view()) {
         <a href="/renewals" aria-current={current("renewals")}>
           <Icon name={icons.alarm_clock}/>"Renewals"
         </a>
+        <a href="/settings" aria-current={current("settings")}><Icon name={icons.tag}/>"Prices"</a>
       </nav>
       <UndoButtons/>
     </header>
-    <main class="flow">children()</main>
+    <main class="flow">
+      <SampleNotice/>
+      children()
+    </main>
     <toasts.ToastList/>
     <tooltips.Tooltips/>
     <dialog.ConfirmDialog/>
   </div>
+}
+
+view SampleNotice() {
+  var is_starting = false
+
+  if state.is_unreadable {
+    <p class="alert danger">
+      "The saved log couldn't be read, so this is the sample. Restore a backup under Prices. The "
+      "damaged text stays in this browser's storage."
+    </p>
+  } else if state.log.is_sample {
+    <aside class="sample">
+      <span>"This is a made-up studio, so try anything."</span>
+      <button class="primary small" on.click={@is_starting = true}>"Start my own log"</button>
+    </aside>
+  }
+  if @is_starting { <NewLogDialog on.close={@is_starting = false}/> }
 }
 
 view UndoButtons() {

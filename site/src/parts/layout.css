@@ -1,0 +1,10 @@
+.sample {
+  display: flex;
+  align-items: center;
+  justify-content: space-between;
+  gap: 1rem;
+  padding: 0.5rem 0.5rem 0.5rem 1rem;
+  border-radius: var(--radius);
+  background: var(--cheapest-fill);
+}
+.sample button { flex: none }

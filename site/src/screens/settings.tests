@@ -1,0 +1,84 @@
+import test_tabs { BrowserTab, css, open_blank_tab, open_tab }
+import ../firm { empty_firm, open_with, small_firm }
+
+with test_tabs
+
+fn figures(tab: BrowserTab) -> List<Text> {
+  tab.click("Overview")
+  tab.texts(css(".stats dd:first-of-type"))[..3]
+}
+
+fn choose_backup(tab: BrowserTab, contents: [u8]) {
+  tab.add_file("backup.json", "application/json", contents)
+  tab.click("Restore a backup")
+  tab.type(css("[type=file]"), "backup.json")
+}
+
+test "a new price list changes the hindsight, and not what was paid" {
+  tab = open_with(small_firm(), "/settings")
+  tab.type("Price of a day", "10")
+  tab.type("Currency", "EUR")
+  tab.click("Save prices")
+
+  // All 151 days are now cheapest at €10, and Cy's unpaid one is owed at that.
+  expect figures(tab) == ["€5,040", "€1,510", "€3,530"]
+}
+
+test "prices that have soared can't make the hindsight dearer than what was paid" {
+  var log = small_firm()
+  log.remove_person(5)
+  tab = open_with(log, "/settings")
+  for term in ["day", "month", "year"] { tab.type("Price of a {term}", "99999") }
+  tab.click("Save prices")
+  expect figures(tab) == ["$4,990", "$4,990", "$0"]
+}
+
+test "the form follows Undo, and a blank price isn't saved" {
+  tab = open_with(small_firm(), "/settings")
+  tab.type("Price of a day", "10")
+  tab.click("Save prices")
+  tab.click("Undo")
+  expect tab.value("Price of a day") == "40.00"
+  tab.type("Price of a year", "")
+  tab.click("Save prices")
+  expect tab.is_disabled("Undo")
+}
+
+test "the sample gives way to a log of one's own" {
+  tab = open_tab("/renewals")
+  tab.click("Start my own log")
+  tab.type("Program", "Inkwell")
+  for term in ["day", "month", "year"] { tab.type("Price of a {term}", "10") }
+  tab.click("Start the log")
+  tab.reload()
+  expect tab.is_visible("What Inkwell has cost you") and tab.is_visible("Nobody is in the log yet")
+  expect not tab.is_visible("Start my own log")
+}
+
+test "a backup restores the log in another browser" {
+  first = open_with(small_firm(), "/settings")
+  first.click("Save a backup")
+  second = open_tab("/settings", browser: "laptop")
+  choose_backup(second, first.downloads()[0].body)
+  expect second.is_visible("It's for Draftline, and has 3 people.")
+  second.click("Replace")
+  expect figures(second) == ["$5,070", "$2,680", "$2,390"]
+}
+
+test "a wrong file, or a change of mind, leaves the log alone" {
+  tab = open_with(small_firm(), "/settings")
+  choose_backup(tab, `{"people": []}`)
+  expect tab.is_visible("That file isn't a Seat Log backup, so nothing was changed.")
+  choose_backup(tab, json.encode(empty_firm()))
+  tab.click("Cancel")
+  expect figures(tab) == ["$5,070", "$2,680", "$2,390"]
+}
+
+test "a damaged log is reported, and its text isn't thrown away" {
+  tab = open_blank_tab()
+  tab.store(:local, "seat-log", `{"program":"Draf`)
+  tab.visit("/week")
+  expect tab.has_text(css(".alert"), "The saved log couldn't be read")
+  tab.click("Maya Okafor, Mon Mar 1")
+  expect tab.stored(:local, "seat-log.unread") == `{"program":"Draf`
+}
