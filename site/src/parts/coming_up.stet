@@ -19,7 +19,7 @@ pub view ComingUp() {
           <p>
             {headline(decision.advice)}
             if decision.advice.is_change() {
-              " " <span class="saving">"to save {money(decision.advice.saving())}"</span>
+              " " <span class="saving">"to save {money(decision.advice.saving())} a year"</span>
             }
           </p>
         </div>

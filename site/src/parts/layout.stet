@@ -60,7 +60,7 @@ view SampleNotice() {
     </p>
   } else if state.log.is_sample {
     <aside class="sample">
-      <span>"This is a made-up studio, so try anything."</span>
+      <span>"This is a made-up studio. Look around, and change whatever you like."</span>
       <button class="primary small" on.click={@is_starting = true}>"Start my own log"</button>
     </aside>
   }

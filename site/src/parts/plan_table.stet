@@ -4,7 +4,7 @@ import extra/data_table
 import ../rules/hindsight { Review }
 import ../words { date, money }
 
-data Row { place: Int, kind: Text, from: Int, until: Int, days: Int, cost: Int, is_kept: Bool }
+data Row { place: Int, kind: Text, from: Int, days: Int, cost: Int, is_kept: Bool }
 Row is fields.Fields
 
 fn rows_for(review: Review) -> List<Row> {
@@ -14,7 +14,6 @@ fn rows_for(review: Review) -> List<Row> {
       place,
       kind: pass.term.title,
       from: pass.start,
-      until: pass.end - 1,
       days: review.days.count(day => pass.covers(day)),
       cost: pass.cost,
       is_kept: review.spent.has(pass),
@@ -27,8 +26,7 @@ pub view PlanTable(review: Review) {
   live columns = [
     data_table.column("kind", "Pass"),
     data_table.column("from", "From"),
-    data_table.column("until", "Until"),
-    data_table.column("days", "Days used"),
+    data_table.column("days", "Days"),
     data_table.column("cost", "Cost"),
   ]
   live table = data_table.table(@rows, row => "{row.place}", @columns, default_sort: "from")
@@ -36,16 +34,16 @@ pub view PlanTable(review: Review) {
   <data_table.Table
     table={@table}
     label="Cheapest purchases"
+    cards={false}
     empty="No days are ticked, so nothing was needed."
   >
     view cell(row, field) {
       match field {
         "kind" => {
           "{row.kind} "
-          if row.is_kept { <span class="badge">"As bought"</span> }
+          if row.is_kept { <span class="badge wide-only">"As bought"</span> }
         }
         "from" => "{date(row.from)}"
-        "until" => "{date(row.until)}"
         "days" => "{row.days}"
         else => "{money(row.cost)}"
       }

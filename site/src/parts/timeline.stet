@@ -15,9 +15,7 @@ pub view Timeline(review: Review) {
   live start = @end - days_shown
 
   <header>
-    <h2>
-      "Days used, {date(max(@start, review.period.start))} to {date(min(@end, review.period.end) - 1)}"
-    </h2>
+    <h2>"{date(max(@start, review.period.start))} to {date(min(@end, review.period.end) - 1)}"</h2>
     <button
       class="icon"
       aria-label="Earlier year"

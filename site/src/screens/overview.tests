@@ -49,8 +49,8 @@ test "pointing at the chart reads off a day, until the pointer leaves" {
 test "the next deadlines, and the days that nothing was bought for" {
   tab = open_with(small_firm(), "/")
   expect tab.texts(css(".coming-up li")) == [
-    "Mar 1 Ann Today Cancel, and buy day passes to save $1,570",
-    "Mar 5 Bo In 4 days Switch to yearly to save $960",
+    "Mar 1 Ann Today Cancel, and buy day passes to save $1,570 a year",
+    "Mar 5 Bo In 4 days Switch to yearly to save $960 a year",
   ]
   expect tab.texts(css(".alert"))
     == ["Cy has 1 day of use with nothing bought. That's counted as $40 owed. Go to Feb 23, 2027"]

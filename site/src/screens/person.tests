@@ -24,10 +24,8 @@ test "every way to cover a person's days is priced" {
 
 test "the cheapest purchases are listed, and an unpaid day is among them" {
   tab = open_with(small_firm(), "/people/5")
-  expect tab.texts(css("tbody tr")) == [
-    "Day pass As bought Feb 22, 2027 Feb 22, 2027 1 $40",
-    "Day pass Feb 23, 2027 Feb 23, 2027 1 $40",
-  ]
+  expect tab.texts(css("tbody tr"))
+    == ["Day pass As bought Feb 22, 2027 1 $40", "Day pass Feb 23, 2027 1 $40"]
   expect tab.texts(css(".plans li"))[1] == "As bought and owed 2 day passes $80"
   expect tab.attribute(css(".calendar .unpaid"), "data-tip") == "Feb 23, 2027"
 }
@@ -49,7 +47,7 @@ test "a longer log is paged by the year" {
   log.set_used(1, [on("2026-03-08")], true)
   tab = open_with(log, "/people/1")
   tab.click("Earlier year")
-  expect tab.is_visible("Days used, Mar 8, 2026 to Mar 8, 2026")
+  expect tab.is_visible("Mar 8, 2026 to Mar 8, 2026")
   expect tab.attribute(css(".calendar .used:last-child"), "data-tip") == "Mar 8, 2026"
 }
 

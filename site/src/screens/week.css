@@ -42,8 +42,10 @@ h2 { margin: 0 0.5rem; font-size: 1.15rem }
 
 .legend .day { width: 1rem; height: 1rem; border-radius: 4px }
 
+/* The button for day passes goes under the tiles, so that they stay put when it appears. */
 @media (max-width: 60rem) {
-  .person { grid-template-columns: auto 1fr }
-  .days { grid-area: 2 / 1 / auto / -1 }
-  .actions { justify-content: end }
+  .person { grid-template-columns: minmax(0, 1fr) auto }
+  .days, .unpaid { grid-column: 1 / -1 }
+  .days { grid-row: 2 }
+  .actions { display: contents }
 }

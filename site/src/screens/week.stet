@@ -51,7 +51,7 @@ view Sheet(edit of: time.Date?) {
       <Icon name={icons.chevron_right}/>
     </button>
     <h2 aria-live="polite">"{short_date(@monday)} – {date(@monday + 6)}"</h2>
-    <button class="ghost end" disabled={@monday == @this_monday} on.click={@of = none}>
+    <button class="ghost end wide-only" disabled={@monday == @this_monday} on.click={@of = none}>
       "This week"
     </button>
     <input type="date" class="jump wide-only" aria-label="Go to a date" value={edit @of}/>
