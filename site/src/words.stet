@@ -5,10 +5,15 @@ import ./rules/calendar { Term, date_of }
 import ./rules/passes { Pass }
 import ./state
 
+fn currency() -> Text { state.log.currency.name.upper_ascii() }
+
 // Cents are left off a whole amount.
 pub fn money(cents: Int) -> Text {
-  currency = state.log.currency.name.upper_ascii()
-  locale.money(F64(cents) / 100.0, currency, decimals: if cents % 100 == 0 { 0 } else { 2 })
+  locale.money(F64(cents) / 100.0, currency(), decimals: if cents % 100 == 0 { 0 } else { 2 })
+}
+
+pub fn short_money(cents: Int) -> Text {
+  locale.money(F64(cents) / 100.0, currency(), compact: true)
 }
 
 pub fn date(day: Int) -> Text { locale.date(date_of(day)) }

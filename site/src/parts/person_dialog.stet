@@ -25,7 +25,7 @@ pub view PersonDialog(person: Person?, on.close) {
   var name: Text = person?.name else ""
   var since: time.Date? = date_of(person?.since else monday_of(state.today))
   var problem = ""
-  live title = if person is none { "Add a person" } else { "Correct this person" }
+  live title = if person is none { "Add a person" } else { "Edit this person" }
 
   // Two rows with one name would get each other's ticks.
   live is_taken = state.log.people.any(other => {

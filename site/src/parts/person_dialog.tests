@@ -9,7 +9,7 @@ test "the first person is added, ticks a day and has a pass bought" {
   tab.type("Name", "  Dee ")
   tab.press("enter")
   expect tab.is_visible("1 person, logged since Mar 1, 2027")
-  tab.click("Tick days")
+  tab.click("Tick some days")
   tab.click("Dee, Mon Mar 1")
   tab.click("Dee")
   tab.click("Log a purchase")
@@ -36,7 +36,7 @@ test "a name has to be given, and can't be someone else's" {
 
 test "moving the start of someone's log leaves the earlier money out" {
   tab = open_with(small_firm(), "/people/1")
-  tab.click("Correct")
+  tab.click("Edit")
   tab.type(css("dialog [type=date]"), "2026-09-14")
   tab.click("Save")
 
@@ -46,7 +46,7 @@ test "moving the start of someone's log leaves the earlier money out" {
 
 test "a person who's removed comes back with Undo" {
   tab = open_with(small_firm(), "/people/1")
-  tab.click("Correct")
+  tab.click("Edit")
   tab.click("Remove")
   expect tab.is_visible("2 people, logged since Sep 6, 2026")
   tab.click("Undo")

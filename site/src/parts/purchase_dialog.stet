@@ -37,7 +37,7 @@ pub view PurchaseDialog(draft: Draft, on.close) {
 
   live renews = @is_renewing and @term != :day
   live entered = read_form()
-  live title = if draft.is_new { "Log a purchase" } else { "Correct a purchase" }
+  live title = if draft.is_new { "Log a purchase" } else { "Edit a purchase" }
 
   fn read_form() -> Purchase? {
     run = if @renews { Run.renewing(try @notice) } else { Run.fixed(try @count) }

@@ -42,5 +42,6 @@ polyline.cheapest { stroke: var(--cheapest) }
 .level { inset-inline: 0; border-top: 1px solid var(--border) }
 .level span { position: absolute; right: calc(100% + 0.5rem); translate: 0 -50% }
 .month { top: calc(100% + 0.4rem); translate: -50% }
+.month.last { right: 0; translate: none }
 .slice { inset-block: 0 }
 .slice.pointed { border-right: 1px dashed var(--foreground) }

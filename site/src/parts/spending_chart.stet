@@ -1,6 +1,6 @@
 // Two running totals. The gap between them is the overspending.
 import ../rules/spending { Point }
-import ../words { date, money, month_label }
+import ../words { date, money, month_label, short_date, short_money }
 import ./axes { amount_ticks, month_ticks, percent_along }
 
 pub view SpendingChart(points: List<Point>) {
@@ -8,6 +8,17 @@ pub view SpendingChart(points: List<Point>) {
 
   first = points.first() else return
   last = points.last() else return
+
+  if last.as_bought == 0 {
+    <p class="empty">
+      <span>
+        "There's nothing to chart yet. " <a href="/week">"Tick some days"</a> ", even from past "
+        "weeks, and " <a href="/purchases">"log what was bought"</a> "."
+      </span>
+    </p>
+    return
+  }
+
   shown = points.first_where(point => point.day == @pointed_day) else last
   ticks = amount_ticks(points.map(point => max(point.as_bought, point.cheapest)).max() else 0)
   frame = Frame { start: first.day, end: last.day, top: ticks[ticks.size - 1] }
@@ -18,7 +29,7 @@ pub view SpendingChart(points: List<Point>) {
     <Readout point={shown}/>
     <div class="plot" on.pointerleave={@pointed_day = none}>
       for tick in ticks {
-        <span class="level" style.top="{frame.y(tick)}%"><span>{money(tick)}</span></span>
+        <span class="level" style.top="{frame.y(tick)}%"><span>{short_money(tick)}</span></span>
       }
       <svg
         viewBox="0 0 100 100"
@@ -41,11 +52,23 @@ pub view SpendingChart(points: List<Point>) {
           on.pointerenter={@pointed_day = points[at].day}
         ></span>
       }
-      for month in month_ticks(first.day, last.day, 6) key month.day_number() {
-        <span class="month" style.left="{frame.x(month.day_number())}%">{month_label(month)}</span>
-      }
+      <DateLabels frame={frame}/>
     </div>
   </figure>
+}
+
+// A log of a few weeks has too few months to go by.
+view DateLabels(frame: Frame) {
+  months = month_ticks(frame.start, frame.end, 6)
+
+  if months.size < 2 {
+    <span class="month" style.left="0%">{short_date(frame.start)}</span>
+    <span class="month last">{short_date(frame.end - 1)}</span>
+  } else {
+    for month in months key month.day_number() {
+      <span class="month" style.left="{frame.x(month.day_number())}%">{month_label(month)}</span>
+    }
+  }
 }
 
 view Readout(point: Point) {

@@ -28,7 +28,7 @@ test "each person's figures, with the most overspent first" {
 
 test "the chart's lines end at the totals, on an axis of $6,000" {
   tab = open_with(small_firm(), "/")
-  expect tab.texts(css(".level")) == ["$0", "$2,000", "$4,000", "$6,000"]
+  expect tab.texts(css(".level")) == ["$0", "$2K", "$4K", "$6K"]
   expect tab.texts(css(".month")) == ["May", "Jul", "Sep", "Nov", "2027", "Mar"]
   bought = tab.attribute(css("polyline.bought"), "points") else ""
   cheapest = tab.attribute(css("polyline.cheapest"), "points") else ""

@@ -42,7 +42,7 @@ view PersonReport(report: Report) {
       <h1>{report.person.name}</h1>
       <p><TrendBadge direction={report.trend.direction}/> " {trend_line(report.trend)}"</p>
     </hgroup>
-    <button class="ghost" on.click={@open = :person}><Icon name={icons.pencil}/>"Correct"</button>
+    <button class="ghost" on.click={@open = :person}><Icon name={icons.pencil}/>"Edit"</button>
     <button on.click={@open = :purchase}><Icon name={icons.plus}/>"Log a purchase"</button>
   </header>
   <UnpaidWarning report={report}/>

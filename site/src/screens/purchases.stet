@@ -60,7 +60,7 @@ view Purchases() at "/purchases" in Layout {
     data_table.column("price", "Price", searchable: false),
     data_table.column("total", "Total", searchable: false),
     data_table.column("status", "Status"),
-    data_table.actions_column("Correct"),
+    data_table.actions_column("Edit"),
   ]
   live table = data_table.table(@rows, row => "{row.id}", @columns, default_sort: "-until")
 
@@ -95,7 +95,7 @@ view Purchases() at "/purchases" in Layout {
         "status" => <StatusBadge status={row.status}/>
         "actions" => <button
           class="ghost icon small"
-          aria-label="Correct {row.name}'s purchase of {date(row.from.day_number())}"
+          aria-label="Edit {row.name}'s purchase of {date(row.from.day_number())}"
           on.click={correct(row.id)}
         >
           <Icon name={icons.pencil}/>

@@ -59,7 +59,7 @@ test "a form with a mistake in it isn't saved" {
 
 test "a subscription that was canceled long ago is put right" {
   tab = open_with(small_firm(), "/purchases")
-  tab.click("Correct Bo's purchase of Sep 6, 2026")
+  tab.click("Edit Bo's purchase of Sep 6, 2026")
   tab.click("Renews until it's canceled")
   expect tab.value("Number of months in a row") == "6"
   tab.type("Number of months in a row", "2")
@@ -69,13 +69,13 @@ test "a subscription that was canceled long ago is put right" {
 
 test "a deleted purchase comes back with Undo, and not by saving it in another tab" {
   tab = open_with(small_firm(), "/purchases")
-  tab.click("Correct Ann's purchase of Apr 1, 2026")
+  tab.click("Edit Ann's purchase of Apr 1, 2026")
   tab.click("Delete")
   expect rows(tab).size == 2
   tab.click("Undo")
-  tab.click("Correct Ann's purchase of Apr 1, 2026")
+  tab.click("Edit Ann's purchase of Apr 1, 2026")
   other = open_tab("/purchases")
-  other.click("Correct Ann's purchase of Apr 1, 2026")
+  other.click("Edit Ann's purchase of Apr 1, 2026")
   other.click("Delete")
   tab.click("Save")
   expect rows(tab).size == 2
