@@ -39,16 +39,20 @@ pub fn Advice.deadline(self) -> Int? {
 pub fn Advice.saving(self) -> Int {
   claim 0 <= result <= exact_cost(@as_before)
   claim (result > 0) == @is_change()
+  claim if @is_change() { result == exact_cost(@as_before) - exact_cost(@instead) }
 
   if @is_change() { cost_of(@as_before) - cost_of(@instead) } else { 0 }
 }
 
-// A saving comes out of `as_before`, so nothing there may be committed. A renewal's deadline has to
-// be still to come, and a day pass has to be for a later day that nothing has been bought for.
+// A saving comes out of `as_before`, so nothing there may be committed. A renewal has to come after
+// every committed term, with its deadline still ahead. A day pass has to be for a later day that
+// nothing has been bought for.
 pub spec fn Advice.spares_committed(self, paid: [Pass], today: LogDay) -> Bool {
   match @habit {
-    :subscription(purchase, _) => purchase.run is :renewing(notice)
-      and every pass in @as_before { pass.start - notice >= today }
+    :subscription(purchase, _) => purchase.run is :renewing(notice) and every pass in @as_before {
+      pass.start - notice >= today
+        and pass.start >= purchase.start_of(purchase.committed_count(today))
+    }
     :day_passes => every pass in @as_before {
       pass.start > today and not is_covered(pass.start, paid)
     }

@@ -76,3 +76,22 @@ test "a new log gets its deadline, but no verdict" {
   all = advise(ann, trend_of(ann, on("2027-03-01")), prices, on("2027-03-01"))
   expect all.map(it => (it.verdict, it.saving())) == [(:too_early, 0)]
 }
+
+type DaysAgo = Int where -400 <= it <= 1200
+
+// This doesn't ask how a saving was worked out. It cancels everything, and sees what's left to pay.
+test "no saving is more than canceling would take off the bills" (
+  used: [DaysAgo],
+  held: [(DaysAgo, Purchase)],
+) {
+  (today, much_later) = (on("2027-03-01"), on("2032-03-01"))
+  purchases = held.map(((ago, purchase)) => Purchase { ..purchase, start: today - ago })
+  for advice in advice_for(used.map(ago => Day(today - ago)), purchases) {
+    :subscription(purchase, _) = advice.habit else continue
+    (kept, canceled) =
+      (purchase.committed_passes(much_later), purchase.canceled(today).committed_passes(much_later))
+    expect advice.saving() <= cost_of(kept) - cost_of(canceled)
+    expect advice.as_before.all(pass => kept.has(pass) and not canceled.has(pass))
+    expect advice.needed.all(day => is_covered(day, advice.as_before))
+  }
+}

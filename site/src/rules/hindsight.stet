@@ -48,6 +48,8 @@ pub fn review(person: Person, prices: Prices, today: LogDay) -> Review {
   }
 
   // Money that's committed to later days is no part of what was spent, or overspent.
+  claim result.period == person.period(today)
+  claim result.committed == paid.sum(pass => pass.cost - cost_before(pass, result.period.end))
   claim result.committed >= 0 and exact_cost(result.spent) + result.committed <= exact_cost(paid)
   claim every other: List<Pass> {
     if Shop { prices, held: result.spent }.sells_all(other) and covers_all(other, result.days) {

@@ -29,6 +29,7 @@ pub fn Person.used_days(self) -> List<Day> {
 // The stretch that the log can speak for. It widens to take in any tick outside it.
 pub fn Person.period(self, today: LogDay) -> Period {
   claim result.start <= today < result.end
+  claim if every day in @days { day <= today } { result.end == today + 1 }
   claim every day in @days { result.start <= day < result.end }
 
   days = @days.keys() + [today]

@@ -75,13 +75,14 @@ pub fn Purchase.avoidable_passes(self, today: LogDay, limit: Int) -> List<Pass> 
     :renewing(notice) => every pass in result { pass.start - notice >= today }
   }
 
+  claim every pass in result { pass.start >= @start_of(@committed_count(today)) }
   claim every at, pass in result { pass == @pass(@committed_count(today) + at) }
 
   :renewing(notice) = @run else return []
   first = @committed_count(today)
   var passes = List<Pass>()
   while @start_of(first + passes.size) < limit {
-    invariant @start_of(first + passes.size) - notice >= today
+    invariant @start_of(first + passes.size) >= @start_of(first)
 
     passes.push(@pass(first + passes.size))
   }
