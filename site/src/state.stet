@@ -3,10 +3,10 @@ import locale
 import storage
 import time
 import extra/undo
-import ./rules/calendar { LogDay, first_log_day, last_log_day }
+import ./rules/calendar { LogDay, last_log_day }
 import ./rules/log { Log }
 import ./rules/report { decisions_in, reports_for, totals_of }
-import ./rules/sample { sample_log }
+import ./rules/sample { earliest_today, sample_log }
 
 pub var today = read_today()
 
@@ -49,9 +49,10 @@ pub fn step_forward() {
   if @history.redo(edit version) { @saved.set(version) }
 }
 
+// A device whose clock is decades out still has to open the log.
 fn read_today() -> LogDay {
   date = locale.local_date(Clock.now()) else time.date(Clock.now())
-  date.day_number().clamp(first_log_day, last_log_day)
+  date.day_number().clamp(earliest_today, last_log_day)
 }
 
 // A tab that's left open overnight mustn't go on offering a saving whose deadline has gone.

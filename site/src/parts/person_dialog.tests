@@ -41,7 +41,7 @@ test "moving the start of someone's log leaves the earlier money out" {
   tab.click("Save")
 
   // That leaves 169 days at $10.
-  expect tab.texts(css("figcaption b")) == ["$1,690", "$960", "$730"]
+  expect tab.texts(css("figcaption .key b")) == ["$1,690", "$960", "$730"]
 }
 
 test "a person who's removed comes back with Undo" {

@@ -1,13 +1,15 @@
 .chart { margin: 0 }
 
+/* The columns are fixed, so that the plot stays put as the figures change under the pointer. */
 figcaption {
-  display: flex;
-  flex-wrap: wrap;
-  gap: 0.25rem 1.1rem;
+  display: grid;
+  grid-template-columns: repeat(auto-fill, minmax(8rem, 1fr));
+  gap: 0.25rem 0.5rem;
   font-size: 0.85rem;
   font-variant-numeric: tabular-nums;
-  color: var(--foreground);
+  color: var(--muted-foreground);
 }
+figcaption b { display: block; color: var(--foreground) }
 
 .key::before {
   content: "";
@@ -24,8 +26,8 @@ figcaption {
 
 .plot {
   position: relative;
-  height: 17rem;
-  margin: 1.5rem 0.25rem 2rem 3.75rem;
+  height: 16rem;
+  margin: 1.5rem 0.25rem 2rem 4rem;
   font-size: 0.75rem;
   color: var(--muted-foreground);
   white-space: nowrap;

@@ -75,14 +75,12 @@ view Readout(point: Point) {
   gap = point.as_bought - point.cheapest
 
   <figcaption>
-    <span class="muted">"By {date(point.day - 1)}"</span>
+    <span>"By " <b>{date(point.day - 1)}</b></span>
     <span class="key bought">"As bought " <b>{money(point.as_bought)}</b></span>
     <span class="key cheapest">"Cheapest " <b>{money(point.cheapest)}</b></span>
 
     // Partway through, the cheapest plan may have just paid for a pass that pays off later.
-    if gap >= 0 {
-      <span class="key gap">"Overspent " <b>{money(gap)}</b></span>
-    }
+    <span class="key gap">"Overspent " <b>{money(max(0, gap))}</b></span>
   </figcaption>
 }
 

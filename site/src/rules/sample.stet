@@ -1,12 +1,15 @@
 // A made-up studio for the first visit. Its dates are counted back from today, so there's always a
 // deadline coming up.
 import random
-import ./calendar { LogDay, Term, date_of, monday_of }
+import ./calendar { LogDay, Term, date_of, first_log_day, monday_of }
 import ./log { Log }
 import ./passes { Prices }
 import ./purchases { Notice, Purchase }
 
 const weeks_logged = 90
+
+// From any earlier day, the sample's first purchases would fall before the log's first year.
+pub const earliest_today = first_log_day + 800
 
 type Character = regular | drifting | busy | gone | rising | seasonal
 

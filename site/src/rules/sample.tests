@@ -2,7 +2,8 @@ import ./helpers { on }
 import ./report { reports_for }
 
 test "the sample tells the same story on any day" {
-  today = on("2027-01-25") + each(0, 3, 6, 34, 400)
+  today =
+    each(earliest_today, on("2027-01-25"), on("2027-01-31"), on("2028-02-29"), on("2099-12-31"))
   reports = reports_for(sample_log(today), today)
   expect reports.map(it => it.trend.direction)
     == [:steady, :fading, :steady, :stopped, :steady, :growing]

@@ -48,34 +48,26 @@ view Findings() {
 
 view Figures() {
   live totals = state.totals
+  live owed = if @totals.owed > 0 { "Includes {money(@totals.owed)} owed" } else { "Up to today" }
 
-  <dl class="stats">
-    <div>
-      <dt>"As bought"</dt>
-      <dd>{money(@totals.as_bought)}</dd>
-      <dd>
-        if @totals.owed > 0 { "Includes {money(@totals.owed)} owed" } else { "Up to today" }
-      </dd>
-    </div>
-    <div>
-      <dt>"Cheapest in hindsight"</dt>
-      <dd>{money(@totals.cheapest)}</dd>
-      <dd>"For the same days"</dd>
-    </div>
-    <div>
-      <dt>"Overspent"</dt>
-      <dd class="overspent">{money(@totals.overspent)}</dd>
-      <dd>"Already gone"</dd>
-    </div>
-    <div>
-      <dt>"Committed"</dt>
-      <dd>{money(@totals.committed)}</dd>
-      <dd>"Too late to cancel"</dd>
-    </div>
-    <div>
-      <dt>"You could still save"</dt>
-      <dd class="saving">{money(@totals.saving)}</dd>
-      <dd>"A year, at the recent pace"</dd>
-    </div>
+  // The figures shrink together, to fit the largest with cents after it.
+  live largest = max(@totals.as_bought, max(@totals.committed, @totals.saving))
+  live characters = money(@largest / 100 * 100 + 99).char_count()
+
+  <dl class="stats" style.--characters="{@characters}">
+    <Figure name="As bought" cents={@totals.as_bought} note={@owed}/>
+    <Figure name="Cheapest in hindsight" cents={@totals.cheapest} note="For the same days"/>
+    <Figure name="Overspent" cents={@totals.overspent} note="Already gone" class="overspent"/>
+    <Figure name="Committed" cents={@totals.committed} note="Too late to cancel"/>
+    <Figure
+      name="You could still save"
+      cents={@totals.saving}
+      note="A year, at the recent pace"
+      class="saving"
+    />
   </dl>
+}
+
+view Figure(name: Str, cents: Int, note: Str, ...dd) {
+  <div><dt>{name}</dt><dd ...>{money(cents)}</dd><dd>{note}</dd></div>
 }

@@ -1,4 +1,5 @@
 import test_tabs { css }
+import ../rules/passes { Prices }
 import ../firm { open_with, small_firm }
 
 with test_tabs
@@ -24,6 +25,10 @@ test "each person's figures, with the most overspent first" {
     "B Bo Steady 125 $1,640 $1,640 $0",
     "C Cy Too early to say 2 $80 $80 $0",
   ]
+
+  // The longest bar is Ann's $3,350.
+  expect tab.attribute(css("tr:first-of-type .needed"), "style") == "width: 28%;"
+  expect tab.attribute(css("tr:first-of-type .wasted"), "style") == "width: 71%;"
 }
 
 test "the chart's lines end at the totals, on an axis of $6,000" {
@@ -54,4 +59,13 @@ test "the next deadlines, and the days that nothing was bought for" {
   ]
   expect tab.texts(css(".alert"))
     == ["Cy has 1 day of use with nothing bought. That's counted as $40 owed. Go to Feb 23, 2027"]
+}
+
+test "long figures stay in their columns" {
+  var log = small_firm()
+  (log.currency, log.prices) =
+    (:chf, Prices { day: 999_999_99, month: 999_999_99, year: 999_999_99 })
+  tab = open_with(log, "/")
+  tab.resize(each(360, 1280), 800)
+  expect not tab.overflows_horizontally(css(".stats dd"))
 }

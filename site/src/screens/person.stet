@@ -65,7 +65,7 @@ view PersonReport(report: Report) {
     <PlanTable review={@review}/>
   </section>
   if @open == :person {
-    <PersonDialog key={report.id} person={report.person} on.close={@open = none}/>
+    <PersonDialog key={report.id} person={copy report.person} on.close={@open = none}/>
   }
   if @open == :purchase {
     <PurchaseDialog draft={new_draft(report.id)} on.close={@open = none}/>

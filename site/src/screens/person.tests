@@ -8,7 +8,7 @@ test "every way to cover a person's days is priced" {
   tab = open_with(small_firm(), "/")
   tab.click("Ann")
 
-  // Her 24 Mondays fall five to a month, and a new year is cheaper than 335 days of her own.
+  // Her 24 Mondays fall into five months, and a new year is cheaper than 335 days of her own.
   expect tab.is_visible("Ways to cover 24 days")
   expect tab.texts(css(".plans li")) == [
     "Cheapest mix 24 day passes $960",
@@ -17,8 +17,10 @@ test "every way to cover a person's days is priced" {
     "Only months 5 months $1,500",
     "Only years 1 year $2,400",
   ]
+  expect tab.texts(css(".plans .best b")) == ["$960", "$960"]
+  expect tab.attribute(css(".plans li:nth-child(4) i"), "style") == "width: 44%;"
   expect tab.has_text(css("main"), "Another $300 is committed to later days.")
-  expect tab.texts(css("figcaption b")) == ["$3,350", "$960", "$2,390"]
+  expect tab.texts(css("figcaption .key b")) == ["$3,350", "$960", "$2,390"]
   expect tab.texts(css("h3")) == ["Cancel, and buy day passes"]
 }
 

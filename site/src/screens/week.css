@@ -43,7 +43,7 @@ h2 { margin: 0 0.5rem; font-size: 1.15rem }
 .legend .day { width: 1rem; height: 1rem; border-radius: 4px }
 
 /* The button for day passes goes under the tiles, so that they stay put when it appears. */
-@media (max-width: 60rem) {
+@media (max-width: 72rem) {
   .person { grid-template-columns: minmax(0, 1fr) auto }
   .days, .unpaid { grid-column: 1 / -1 }
   .days { grid-row: 2 }
