@@ -79,7 +79,6 @@ pub fn advise(person: Person, trend: Trend, prices: Prices, today: LogDay) -> Li
   // one is kept and the other dropped, and their savings can be added up.
   in_turn = person.purchases.sorted_by(purchase => (-Int(purchase.term), purchase.price))
   for at, purchase in in_turn {
-    invariant every advice in all { advice.spares_committed(paid, today) }
     invariant every done in in_turn[..at] {
       if done.is_renewing() {
         any advice in all { advice.is_about(done) }

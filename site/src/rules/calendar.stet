@@ -44,10 +44,6 @@ pub fn Term.end_from(self, start: Day) -> time.DayNumber {
   claim never panics
   claim result > start
 
-  proof time.date_round_trip_from_day(start)
-  proof time.epoch_day_is_monotonic(date_of(start), time.Date { year: 5000, month: 1, day: 1 })
-  proof time.epoch_day_is_monotonic(date_of(start), months_after(start, 1))
-  proof time.epoch_day_is_monotonic(date_of(start), months_after(start, 12))
   @after(start)
 }
 
@@ -56,11 +52,4 @@ pub proof fn later_ends_later(term: Term, early: Day, late: Day) {
   require early <= late
 
   claim term.end_from(early) <= term.end_from(late)
-
-  time.date_round_trip_from_day(early)
-  time.date_round_trip_from_day(late)
-  time.epoch_day_is_monotonic(date_of(late), time.Date { year: 5000, month: 1, day: 1 })
-  time.epoch_day_is_monotonic(date_of(late), date_of(early))
-  time.epoch_day_is_monotonic(months_after(late, 1), months_after(early, 1))
-  time.epoch_day_is_monotonic(months_after(late, 12), months_after(early, 12))
 }

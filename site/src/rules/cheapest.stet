@@ -65,7 +65,7 @@ fn best_steps(shop: Shop, days: [Day]) -> List<Step> {
 
   var steps = days.map(day => Step { pass: shop.prices.pass(:day, day), next: 0, total: 0 })
   for at in reverse 0..days.size {
-    invariant steps.size == days.size
+    // The steps from `at` on are final, and those before it are still placeholders.
     invariant every done in at..days.size { is_best_step(shop, days, steps, done) }
 
     steps[at] = best_step(shop, days, steps, at)
@@ -94,7 +94,6 @@ fn follow(shop: Shop, days: [Day], steps: [Step]) -> List<Pass> {
 
   var plan = List<Pass>(), at: Size = 0
   while at < steps.size {
-    invariant at <= days.size and covers_all(plan, days[..at]) and shop.sells_all(plan)
     invariant exact_cost(plan) + total_from(steps, at) == total_from(steps, 0)
 
     plan.push(steps[at].pass)

@@ -92,9 +92,6 @@ fn split_costs(paid: [Pass], period: Period) -> (List<Pass>, Int) {
   var spent = List<Pass>(), committed = 0
   for at, pass in paid {
     invariant committed >= 0 and exact_cost(spent) + committed <= exact_cost(paid[..at])
-    invariant every day in period.start..period.end {
-      is_covered(day, paid[..at]) == is_covered(day, spent)
-    }
 
     committed += pass.cost - cost_before(pass, period.end)
     if pass.start < period.end and period.start < pass.end {

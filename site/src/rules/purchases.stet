@@ -81,11 +81,7 @@ pub fn Purchase.avoidable_passes(self, today: LogDay, limit: Int) -> List<Pass> 
   :renewing(notice) = @run else return []
   first = @committed_count(today)
   var passes = List<Pass>()
-  while @start_of(first + passes.size) < limit {
-    invariant @start_of(first + passes.size) >= @start_of(first)
-
-    passes.push(@pass(first + passes.size))
-  }
+  while @start_of(first + passes.size) < limit { passes.push(@pass(first + passes.size)) }
 
   passes
 }

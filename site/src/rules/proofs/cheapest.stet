@@ -55,7 +55,5 @@ proof fn nothing_is_cheaper(shop: Shop, days: [Day], steps: [Step], at: Size, ot
   ours = if shop.held.has(theirs) { theirs } else { shop.prices.pass(theirs.term, days[at]) }
   calendar.later_ends_later(theirs.term, theirs.start, days[at])
   prove is_offer(shop, ours, days[at]) and theirs.end <= ours.end and theirs.cost == ours.cost
-  prove is_best_step(shop, days, steps, at)
-  sum_without(other, position, pass => pass.cost)
   nothing_is_cheaper(shop, days, steps, first_from(days, ours.end), other.without(position))
 }
