@@ -29,6 +29,7 @@ test "the cheapest purchases are listed, and an unpaid day is among them" {
   expect tab.texts(css("tbody tr"))
     == ["Day pass As bought Feb 22, 2027 1 $40", "Day pass Feb 23, 2027 1 $40"]
   expect tab.texts(css(".plans li"))[1] == "As bought and owed 2 day passes $80"
+  expect tab.count(css("[aria-label=Bought] .pass")) == 1
   expect tab.texts(css(".chart .month")) == ["Feb 22", "Mar 1"]
   expect tab.attribute(css(".calendar .unpaid"), "data-tip") == "Feb 23, 2027"
 }

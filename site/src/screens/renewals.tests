@@ -20,6 +20,7 @@ test "each subscription has its advice, with the nearest deadline first" {
 test "the advice shows its working" {
   tab = open_with(small_firm(), "/renewals")
   expect card(tab, "Ann", "li") == ["Carry on 1 year $3,650", "Buy afresh 52 day passes $2,080"]
+  expect card(tab, "Ann", ".best b") == ["$2,080"]
   expect card(tab, "Ann", ".saving") == ["Could save $1,570 in that year"]
   expect card(tab, "Bo", "li") == ["Carry on 12 months $3,360", "Buy afresh 1 year $2,400"]
   expect card(tab, "Bo", ".reasons") == [
@@ -31,7 +32,10 @@ test "the advice shows its working" {
 
 test "a deadline that goes by overnight turns that renewal into committed money" {
   tab = open_with(small_firm(), "/renewals")
+  expect tab.texts(css(".leaf.near")) == ["Mar 1", "Mar 5"]
   wait(16h)
+  expect tab.texts(css(".leaf.near")) == ["Mar 5"]
+  expect tab.texts(css(".advice .who")) == ["Bo", "Ann"]
   expect card(tab, "Ann", ".habit b") == ["The last day to cancel is Mar 1, 2028 (in 365 days)."]
   expect card(tab, "Ann", "footer small") == [
     "It's too late to stop the $3,650 due from Apr 1, 2027. Everything up to Mar 31, 2028 is "
