@@ -30,8 +30,26 @@ fn months_after(start: Day, months: Int) -> time.Date {
   date_of(start).plus_months(months) else panic("the calendar ends with the year 9999")
 }
 
+// `end` has the same day of the month as `start`, or is the last day of a month that's too short.
+spec fn are_months_apart(start: Int, end: Int, months: Int) -> Bool {
+  (from, to) = (time.date_of_epoch_day(start), time.date_of_epoch_day(end))
+  12 * (to.year - from.year) + to.month - from.month == months
+    and to.day == min(from.day, time.month_length(to.year, to.month))
+}
+
+// By the calendar, it's `count` of these terms from `start` to `end`.
+pub spec fn Term.spans(self, start: Int, end: Int, count: Int) -> Bool {
+  match self {
+    :day => end == start + count
+    :month => are_months_apart(start, end, count)
+    :year => are_months_apart(start, end, 12 * count)
+  }
+}
+
 // The first day that `count` terms in a row don't cover, if they begin on `start`.
 pub fn Term.after(self, start: Day, count: Size = 1) -> time.DayNumber {
+  claim @spans(start, result, count)
+
   match self {
     :day => start + count
     :month => months_after(start, count).day_number()
@@ -42,7 +60,8 @@ pub fn Term.after(self, start: Day, count: Size = 1) -> time.DayNumber {
 // The first day that one term doesn't cover.
 pub fn Term.end_from(self, start: Day) -> time.DayNumber {
   claim never panics
-  claim result > start
+  claim start < result <= start + 366
+  claim @spans(start, result, 1)
 
   @after(start)
 }

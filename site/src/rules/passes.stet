@@ -12,7 +12,11 @@ pub data Prices { day: Cents, month: Cents, year: Cents }
 
 pub fn Pass.covers(self, day: Day) -> Bool { @start <= day < @end }
 
-pub fn is_covered(day: Day, plan: [Pass]) -> Bool { plan.any(pass => pass.covers(day)) }
+pub fn is_covered(day: Day, plan: [Pass]) -> Bool {
+  claim result == any pass in plan { pass.start <= day < pass.end }
+
+  plan.any(pass => pass.covers(day))
+}
 
 pub spec fn covers_all(plan: [Pass], days: [Day]) -> Bool {
   every day in days {
@@ -37,5 +41,10 @@ pub fn Prices.for_term(self, term: Term) -> Cents {
 }
 
 pub fn Prices.pass(self, term: Term, start: Day) -> Pass {
+  claim result.term == term and result.start == start and result.end == term.end_from(start)
+  claim if term == :day { result.cost == @day }
+  claim if term == :month { result.cost == @month }
+  claim if term == :year { result.cost == @year }
+
   Pass { term, start, end: term.end_from(start), cost: @for_term(term) }
 }
