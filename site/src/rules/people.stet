@@ -1,6 +1,6 @@
 // One person's side of the log: the days they used the program, and what was bought for them.
 import ./calendar { Day, LogDay }
-import ./passes { Pass }
+import ./passes { Pass, exact_cost }
 import ./purchases { Purchase }
 
 pub type Name = Text where not it.is_empty(), "must not be empty"
@@ -38,5 +38,21 @@ pub fn Person.period(self, today: LogDay) -> Period {
 
 // Every pass that has been paid for, or that will have to be.
 pub fn Person.paid_passes(self, today: LogDay) -> List<Pass> {
+  // It has every committed term of every purchase, and nothing else.
+  claim every purchase in @purchases {
+    every number in 0..purchase.committed_count(today) { result.has(purchase.pass(number)) }
+  }
+
+  claim every pass in result {
+    any purchase in @purchases {
+      any number in 0..purchase.committed_count(today) { pass == purchase.pass(number) }
+    }
+  }
+
+  // Each is there once, so none is charged twice, even if two purchases are alike.
+  claim result.size == @purchases.sum(purchase => purchase.committed_count(today))
+  claim exact_cost(result)
+    == @purchases.sum(purchase => purchase.committed_count(today) * purchase.price)
+
   @purchases.flat_map(purchase => purchase.committed_passes(today))
 }

@@ -18,10 +18,15 @@ pub data Purchase { key id: Int, term: Term, start: LogDay, price: Cents, run: R
 pub fn Purchase.is_renewing(self) -> Bool { @run is :renewing(_) }
 
 pub fn Purchase.start_of(self, number: Size) -> time.DayNumber {
+  claim @term.spans(@start, result, number)
+
   @term.after(@start, count: number)
 }
 
 pub fn Purchase.pass(self, number: Size) -> Pass {
+  claim result.term == @term and result.cost == @price
+  claim @term.spans(@start, result.start, number) and @term.spans(@start, result.end, number + 1)
+
   Pass { term: @term, start: @start_of(number), end: @start_of(number + 1), cost: @price }
 }
 
@@ -36,8 +41,10 @@ pub spec fn Purchase.is_committed(self, number: Size, today: LogDay) -> Bool {
 
 // This is also the number of the first renewal that can still be canceled.
 pub fn Purchase.committed_count(self, today: LogDay) -> TermCount {
+  claim never panics
   claim every number in 0..result { @is_committed(number, today) }
   claim not @is_committed(result, today)
+  claim every number: TermCount { @is_committed(number, today) == (number < result) }
 
   match @run {
     :fixed(count) => count
@@ -50,6 +57,7 @@ pub fn Purchase.committed_count(self, today: LogDay) -> TermCount {
 }
 
 pub fn Purchase.committed_passes(self, today: LogDay) -> List<Pass> {
+  claim never panics
   claim result.size == @committed_count(today)
   claim every number, pass in result { pass == @pass(number) }
 
@@ -62,6 +70,10 @@ pub data Renewal { starts: Int, deadline: Int }
 pub fn Purchase.next_renewal(self, today: LogDay) -> Renewal? {
   claim (result is none) == (@run is :fixed(_))
   claim if result is some(renewal) { today <= renewal.deadline < renewal.starts }
+  claim if result is some(renewal) and @run is :renewing(notice) {
+    renewal.starts == @start_of(@committed_count(today))
+      and renewal.deadline == renewal.starts - notice
+  }
 
   :renewing(notice) = @run else return none
   starts = @start_of(@committed_count(today))
@@ -88,5 +100,17 @@ pub fn Purchase.avoidable_passes(self, today: LogDay, limit: Int) -> List<Pass> 
 
 // Canceling stops every renewal that it can, and gets nothing back.
 pub fn Purchase.canceled(self, today: LogDay) -> Purchase {
+  claim result == Purchase { ..self, run: result.run } and result.run is :fixed(_)
+
+  // Whenever it's looked at again, it has just the terms that were committed on this day.
+  claim every later: LogDay { result.committed_passes(later) == @committed_passes(today) }
+
   Purchase { ..self, run: :fixed(@committed_count(today)) }
+}
+
+// Waiting never frees money that was committed.
+pub proof fn stays_committed(purchase: Purchase, today: LogDay, later: LogDay) {
+  require today <= later
+
+  claim purchase.committed_passes(later).starts_with(purchase.committed_passes(today))
 }
