@@ -28,6 +28,7 @@ pub type Advice {
   pub readonly instead: List<Pass>,
 }
   claim covers_all(@instead, @needed)
+  claim if @habit is not :lapsing(_) { covers_all(@as_before, @needed) }
   claim if @is_change() { exact_cost(@instead) < exact_cost(@as_before) }
 
 pub fn Advice.is_change(self) -> Bool { @verdict is not (:too_early | :keep | :buy_next) }
@@ -60,12 +61,31 @@ pub spec fn Advice.spares_committed(self, paid: [Pass], today: LogDay) -> Bool {
   }
 }
 
+// Nor may `as_before` be padded. For a subscription it's that one's own renewals, in order from the
+// first that can be stopped, each once and at its price, for just one year. For day passes it's one
+// at the list price for each day that's needed.
+pub spec fn Advice.carries_on(self, prices: Prices, today: LogDay) -> Bool {
+  match @habit {
+    :subscription(purchase, renewal) => purchase.next_renewal(today) == renewal
+      and @as_before.size == purchase.renewals_a_year()
+      and exact_cost(@as_before) == purchase.renewals_a_year() * purchase.price
+      and every at, pass in @as_before {
+        pass == purchase.pass(purchase.committed_count(today) + at)
+          and renewal.starts <= pass.start < Term.year.end_from(renewal.starts)
+      }
+    :day_passes => @as_before.size == @needed.size
+      and every at, pass in @as_before { pass == prices.pass(:day, @needed[at]) }
+    :lapsing(_) => @as_before.is_empty()
+  }
+}
+
 pub spec fn Advice.is_about(self, purchase: Purchase) -> Bool {
   @habit is :subscription(subject, _) and subject == purchase
 }
 
 pub fn advise(person: Person, trend: Trend, prices: Prices, today: LogDay) -> List<Advice> {
   claim every advice in result { advice.spares_committed(person.paid_passes(today), today) }
+  claim every advice in result { advice.carries_on(prices, today) }
   claim every purchase in person.purchases {
     if purchase.is_renewing() {
       any advice in result { advice.is_about(purchase) }
@@ -86,10 +106,7 @@ pub fn advise(person: Person, trend: Trend, prices: Prices, today: LogDay) -> Li
     }
 
     renewal = purchase.next_renewal(today) else continue
-    end = Term.year.end_from(renewal.starts)
-    needed = trend.pace.forecast(renewal.starts, end).filter(day => not is_covered(day, cover))
-    renewals = purchase.avoidable_passes(today, end)
-    advice = weigh(:subscription(purchase, renewal), renewals, needed, trend, prices)
+    advice = weigh_subscription(purchase, renewal, cover, trend, prices, today)
     cover.extend(if advice.is_change() { advice.instead } else { advice.as_before })
     all.push(advice)
   }
@@ -107,8 +124,26 @@ pub fn advise(person: Person, trend: Trend, prices: Prices, today: LogDay) -> Li
   all
 }
 
+fn weigh_subscription(
+  purchase: Purchase,
+  renewal: Renewal,
+  cover: [Pass],
+  trend: Trend,
+  prices: Prices,
+  today: LogDay,
+) -> Advice {
+  proved require purchase.next_renewal(today) == renewal
+  claim result.habit == :subscription(purchase, renewal)
+  claim result.spares_committed(cover, today) and result.carries_on(prices, today)
+
+  end = Term.year.end_from(renewal.starts)
+  needed = trend.pace.forecast(renewal.starts, end).filter(day => not is_covered(day, cover))
+  renewals = purchase.avoidable_passes(today, end)
+  weigh(:subscription(purchase, renewal), renewals, needed, trend, prices)
+}
+
 fn weigh_day_passes(paid: [Pass], trend: Trend, prices: Prices, today: LogDay) -> Advice {
-  claim result.spares_committed(paid, today)
+  claim result.spares_committed(paid, today) and result.carries_on(prices, today)
 
   expected = trend.pace.forecast(today + 1, Term.year.end_from(today + 1))
   needed = expected.filter(day => not is_covered(day, paid))
@@ -117,6 +152,8 @@ fn weigh_day_passes(paid: [Pass], trend: Trend, prices: Prices, today: LogDay) -
 
 // There's no habit to compare this with, so it promises no saving.
 fn plan_next_purchase(paid: [Pass], trend: Trend, prices: Prices, today: LogDay) -> Advice {
+  claim result.habit is :lapsing(_) and result.as_before.is_empty()
+
   var starts: Day = today + 1
   while paid.first_where(pass => pass.covers(starts)) is some(pass) { starts = pass.end }
   expected = trend.pace.forecast(starts, Term.year.end_from(starts))
@@ -126,6 +163,7 @@ fn plan_next_purchase(paid: [Pass], trend: Trend, prices: Prices, today: LogDay)
 }
 
 fn weigh(habit: Habit, as_before: [Pass], needed: [Day], trend: Trend, prices: Prices) -> Advice {
+  proved require covers_all(as_before, needed)
   claim result.habit == habit and result.as_before == as_before and result.needed == needed
 
   instead = Shop { prices }.cheapest_plan(needed)

@@ -1,7 +1,7 @@
 // What the purchaser bought, and how much of it can no longer be called off.
 import time
 import ./calendar { LogDay, Term }
-import ./passes { Cents, Pass }
+import ./passes { Cents, Pass, exact_cost }
 
 // The limit allows for a monthly subscription that lasts for the log's whole century.
 pub type TermCount = Int where 1 <= it <= 1300, "must be from 1 to 1,300"
@@ -89,13 +89,36 @@ pub fn Purchase.avoidable_passes(self, today: LogDay, limit: Int) -> List<Pass> 
 
   claim every pass in result { pass.start >= @start_of(@committed_count(today)) }
   claim every at, pass in result { pass == @pass(@committed_count(today) + at) }
+  claim every pass in result { pass.start < limit }
+
+  // They leave no gap before `limit`.
+  claim if @run is :renewing(_) { @start_of(@committed_count(today) + result.size) >= limit }
+  claim if @run is :renewing(_) {
+    every day in @start_of(@committed_count(today))..limit {
+      any pass in result { pass.start <= day < pass.end }
+    }
+  }
+
+  claim exact_cost(result) == result.size * @price
+  claim if limit == Term.year.end_from(@start_of(@committed_count(today))) {
+    result.size == @renewals_a_year()
+  }
 
   :renewing(notice) = @run else return []
   first = @committed_count(today)
   var passes = List<Pass>()
   while @start_of(first + passes.size) < limit { passes.push(@pass(first + passes.size)) }
 
+  prove if limit == Term.year.end_from(@start_of(first)) { passes.size == @renewals_a_year() } by {
+    fills_a_year(self, first, passes.size)
+  }
+
   passes
+}
+
+// How many renewals a year of carrying on has.
+pub spec fn Purchase.renewals_a_year(self) -> Int {
+  if @run is :fixed(_) { 0 } else if @term == :month { 12 } else { 1 }
 }
 
 // Canceling stops every renewal that it can, and gets nothing back.
@@ -113,4 +136,15 @@ pub proof fn stays_committed(purchase: Purchase, today: LogDay, later: LogDay) {
   require today <= later
 
   claim purchase.committed_passes(later).starts_with(purchase.committed_passes(today))
+}
+
+// The year from any renewal has just a year's renewals in it, even when a short month or a leap day
+// moves their dates.
+proof fn fills_a_year(purchase: Purchase, first: TermCount, count: Size) {
+  spec end = Term.year.end_from(purchase.start_of(first))
+
+  require purchase.run is :renewing(_) and count >= 1
+  require purchase.start_of(first + count - 1) < end <= purchase.start_of(first + count)
+
+  claim count == purchase.renewals_a_year()
 }
