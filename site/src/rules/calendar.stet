@@ -21,6 +21,8 @@ pub table Term | title: Str | noun: Str {
 pub fn date_of(day: time.DayNumber) -> time.Date { time.Date.from_day_number(day) }
 
 pub fn monday_of(day: Day) -> Day {
+  claim day - 7 < result <= day and date_of(result).weekday() == 1
+
   // Day 0 was a Thursday.
   day - (day + 3).floor_mod(7)
 }

@@ -23,6 +23,10 @@ pub fn Person.used_days(self) -> List<Day> {
     any logged in @days { logged == day }
   }
 
+  // The page counts these, and takes the last for the latest.
+  claim result.size == @days.size
+  claim every at in 1..result.size { result[at - 1] < result[at] }
+
   @days.keys().sorted().map(day => Day(day))
 }
 
@@ -31,6 +35,11 @@ pub fn Person.period(self, today: LogDay) -> Period {
   claim result.start <= today < result.end
   claim if every day in @days { day <= today } { result.end == today + 1 }
   claim every day in @days { result.start <= day < result.end }
+
+  // It's no wider than it has to be, or money from outside the log would be judged.
+  claim result.start <= @since
+  claim result.start == @since or result.start == today or any day in @days { day == result.start }
+  claim result.end == today + 1 or any day in @days { day + 1 == result.end }
 
   days = @days.keys() + [today]
   Period { start: min(@since, days.min() else today), end: (days.max() else today) + 1 }

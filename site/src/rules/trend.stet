@@ -20,9 +20,37 @@ pub table Direction | title: Str {
 pub data Trend { direction: Direction, weeks: Int, recent: Int, earlier: Int, pace: Pace }
 
 // The weeks that end just before `end`, which a forecast repeats, and the days of use in them.
-pub data Pace { end: Day, weeks: Int, days: List<Day> }
+pub data Pace { end: Day, weeks: Size, days: List<Day> }
 
 pub fn trend_of(person: Person, today: LogDay) -> Trend {
+  spec pace = result.pace
+
+  // A forecast repeats the person's own days of use, from whole weeks that the log speaks for.
+  claim every day in pace.days {
+    any logged in person.days { logged == day }
+  }
+
+  claim every day in person.days {
+    pace.days.has(day) == (pace.end - 7 * pace.weeks <= day < pace.end)
+  }
+
+  claim 0 <= pace.weeks <= 24 and monday_of(today) <= pace.end <= today + 1
+  claim pace.weeks == 0 or person.period(today).start <= pace.end - 7 * pace.weeks
+  claim (result.direction == :too_early) == (pace.end - person.period(today).start < 28)
+
+  // The direction never contradicts the two counts that are shown beside it.
+  claim result.recent == person.used_days().count(day => 0 < pace.end - day <= 7 * result.weeks)
+  claim result.earlier
+    == person.used_days().count(day => 7 * result.weeks < pace.end - day <= 14 * result.weeks)
+  claim match result.direction {
+    :too_early => pace.weeks < 4
+    :unused => person.days.is_empty()
+    :stopped => result.recent == 0 and not person.days.is_empty()
+    :fading => 0 < result.recent < result.earlier
+    :steady => result.recent > 0
+    :growing => result.recent > result.earlier
+  }
+
   days = person.used_days()
 
   // This week may not have been filled in yet, so it only counts as far as its last tick.
@@ -58,9 +86,21 @@ fn direction_of(earlier: Int, recent: Int, weeks: Int) -> Direction {
   if recent > earlier { :growing } else { :fading }
 }
 
+// Whether the day would be used, if these weeks went on repeating.
+pub spec fn Pace.expects(self, day: Int) -> Bool {
+  @weeks > 0 and any used in @days {
+    @end - 7 * @weeks <= used < @end and (day - used).floor_mod(7 * @weeks) == 0
+  }
+}
+
 // The days from `start` until `end` that would be used if these weeks went on repeating.
 pub fn Pace.forecast(self, start: Day, end: Day) -> List<Day> {
-  claim every day in result { start <= day < end }
+  claim every day in result { start <= day < end and @expects(day) }
+  claim every day in start..end {
+    if @expects(day) { result.has(day) }
+  }
+
+  claim every at in 1..result.size { result[at - 1] < result[at] }
 
   length = 7 * @weeks
   if length == 0 { return [] }
