@@ -7,6 +7,8 @@ import ./people { Person }
 import ./purchases { Purchase, Renewal }
 import ./trend { Trend }
 
+part proofs/advice
+
 // A forecast is rough, so a change that saves less than this isn't worth the trouble.
 pub const least_percent_saved = 5
 
@@ -30,10 +32,34 @@ pub type Advice {
   claim covers_all(@instead, @needed)
   claim if @habit is not :lapsing(_) { covers_all(@as_before, @needed) }
   claim if @is_change() { exact_cost(@instead) < exact_cost(@as_before) }
+  // The verdict says what the figures beside it do. So a seat that's needed is never just dropped.
+  claim (@verdict == :buy_next) == (@habit is :lapsing(_))
+  claim match @verdict {
+    :too_early | :buy_next => true
+    :keep => not is_worth_changing(@as_before, @instead)
+    :drop => @needed.is_empty() and @instead.is_empty()
+    :go_daily => not @instead.is_empty() and every pass in @instead { pass.term == :day }
+    :go_mixed => (any pass in @instead { pass.term == :month })
+      and every pass in @instead { pass.term != :year }
+    :go_yearly => any pass in @instead { pass.term == :year }
+  }
+  claim if @is_change() { is_worth_changing(@as_before, @instead) }
 
-pub fn Advice.is_change(self) -> Bool { @verdict is not (:too_early | :keep | :buy_next) }
+// The new plan is cheaper, by a twentieth or more.
+spec fn is_worth_changing(before: [Pass], after: [Pass]) -> Bool {
+  exact_cost(after) < exact_cost(before) and 20 * exact_cost(after) <= 19 * exact_cost(before)
+}
+
+pub fn Advice.is_change(self) -> Bool {
+  claim result == (@verdict is (:drop | :go_daily | :go_mixed | :go_yearly))
+
+  @verdict is not (:too_early | :keep | :buy_next)
+}
 
 pub fn Advice.deadline(self) -> Int? {
+  claim (result is none) == (@habit is not :subscription(_, _))
+  claim if @habit is :subscription(_, renewal) { result == renewal.deadline }
+
   if @habit is :subscription(_, renewal) { renewal.deadline } else { none }
 }
 
@@ -45,47 +71,22 @@ pub fn Advice.saving(self) -> Int {
   if @is_change() { cost_of(@as_before) - cost_of(@instead) } else { 0 }
 }
 
-// A saving comes out of `as_before`, so nothing there may be committed. A renewal has to come after
-// every committed term, with its deadline still ahead. A day pass has to be for a later day that
-// nothing has been bought for.
-pub spec fn Advice.spares_committed(self, paid: [Pass], today: LogDay) -> Bool {
-  match @habit {
-    :subscription(purchase, _) => purchase.run is :renewing(notice) and every pass in @as_before {
-      pass.start - notice >= today
-        and pass.start >= purchase.start_of(purchase.committed_count(today))
-    }
-    :day_passes => every pass in @as_before {
-      pass.start > today and not is_covered(pass.start, paid)
-    }
-    :lapsing(_) => @as_before.is_empty()
-  }
-}
-
-// Nor may `as_before` be padded. For a subscription it's that one's own renewals, in order from the
-// first that can be stopped, each once and at its price, for just one year. For day passes it's one
-// at the list price for each day that's needed.
-pub spec fn Advice.carries_on(self, prices: Prices, today: LogDay) -> Bool {
-  match @habit {
-    :subscription(purchase, renewal) => purchase.next_renewal(today) == renewal
-      and @as_before.size == purchase.renewals_a_year()
-      and exact_cost(@as_before) == purchase.renewals_a_year() * purchase.price
-      and every at, pass in @as_before {
-        pass == purchase.pass(purchase.committed_count(today) + at)
-          and renewal.starts <= pass.start < Term.year.end_from(renewal.starts)
-      }
-    :day_passes => @as_before.size == @needed.size
-      and every at, pass in @as_before { pass == prices.pass(:day, @needed[at]) }
-    :lapsing(_) => @as_before.is_empty()
-  }
-}
-
-pub spec fn Advice.is_about(self, purchase: Purchase) -> Bool {
-  @habit is :subscription(subject, _) and subject == purchase
-}
-
 pub fn advise(person: Person, trend: Trend, prices: Prices, today: LogDay) -> List<Advice> {
   claim every advice in result { advice.spares_committed(person.paid_passes(today), today) }
   claim every advice in result { advice.carries_on(prices, today) }
+  claim every advice in result { advice.offers_the_cheapest(prices) }
+  claim every advice in result {
+    (advice.verdict == :too_early) == (trend.direction == :too_early)
+  }
+
+  claim every advice in result {
+    advice.needs_only_unpaid(trend, person.paid_passes(today), today)
+  }
+
+  claim every advice in result {
+    advice.strands_nobody(result, trend, person.paid_passes(today), today)
+  }
+
   claim every purchase in person.purchases {
     if purchase.is_renewing() {
       any advice in result { advice.is_about(purchase) }
@@ -99,6 +100,16 @@ pub fn advise(person: Person, trend: Trend, prices: Prices, today: LogDay) -> Li
   // one is kept and the other dropped, and their savings can be added up.
   in_turn = person.purchases.sorted_by(purchase => (-Int(purchase.term), purchase.price))
   for at, purchase in in_turn {
+    invariant every pass in paid { cover.has(pass) }
+    invariant every pass in cover {
+      paid.has(pass) or any advice in all { advice.advised().has(pass) }
+    }
+
+    invariant every advice in all { advice.needs_only_unpaid(trend, paid, today) }
+    invariant every advice in all {
+      advice.leans_on(trend, cover, today) and covers_all(cover, advice.needed)
+    }
+
     invariant every done in in_turn[..at] {
       if done.is_renewing() {
         any advice in all { advice.is_about(done) }
@@ -135,6 +146,9 @@ fn weigh_subscription(
   proved require purchase.next_renewal(today) == renewal
   claim result.habit == :subscription(purchase, renewal)
   claim result.spares_committed(cover, today) and result.carries_on(prices, today)
+  claim result.needs_only_unpaid(trend, cover, today) and result.leans_on(trend, cover, today)
+  claim result.offers_the_cheapest(prices)
+  claim (result.verdict == :too_early) == (trend.direction == :too_early)
 
   end = Term.year.end_from(renewal.starts)
   needed = trend.pace.forecast(renewal.starts, end).filter(day => not is_covered(day, cover))
@@ -144,6 +158,10 @@ fn weigh_subscription(
 
 fn weigh_day_passes(paid: [Pass], trend: Trend, prices: Prices, today: LogDay) -> Advice {
   claim result.spares_committed(paid, today) and result.carries_on(prices, today)
+  claim result.needs_only_unpaid(trend, paid, today) and result.leans_on(trend, paid, today)
+  claim result.offers_the_cheapest(prices)
+  claim result.habit == :day_passes
+  claim (result.verdict == :too_early) == (trend.direction == :too_early)
 
   expected = trend.pace.forecast(today + 1, Term.year.end_from(today + 1))
   needed = expected.filter(day => not is_covered(day, paid))
@@ -153,6 +171,10 @@ fn weigh_day_passes(paid: [Pass], trend: Trend, prices: Prices, today: LogDay) -
 // There's no habit to compare this with, so it promises no saving.
 fn plan_next_purchase(paid: [Pass], trend: Trend, prices: Prices, today: LogDay) -> Advice {
   claim result.habit is :lapsing(_) and result.as_before.is_empty()
+  claim result.needs_only_unpaid(trend, paid, today) and result.leans_on(trend, paid, today)
+  claim result.offers_the_cheapest(prices)
+  claim not is_covered(result.starts(today), paid)
+  claim every day in today + 1..result.starts(today) { is_covered(day, paid) }
 
   var starts: Day = today + 1
   while paid.first_where(pass => pass.covers(starts)) is some(pass) { starts = pass.end }
@@ -163,7 +185,9 @@ fn plan_next_purchase(paid: [Pass], trend: Trend, prices: Prices, today: LogDay)
 }
 
 fn weigh(habit: Habit, as_before: [Pass], needed: [Day], trend: Trend, prices: Prices) -> Advice {
-  proved require covers_all(as_before, needed)
+  proved require covers_all(as_before, needed) and habit is not :lapsing(_)
+  claim result.offers_the_cheapest(prices)
+  claim (result.verdict == :too_early) == (trend.direction == :too_early)
   claim result.habit == habit and result.as_before == as_before and result.needed == needed
 
   instead = Shop { prices }.cheapest_plan(needed)

@@ -100,7 +100,9 @@ pub fn Pace.forecast(self, start: Day, end: Day) -> List<Day> {
     if @expects(day) { result.has(day) }
   }
 
-  claim every at in 1..result.size { result[at - 1] < result[at] }
+  claim every late in 0..result.size {
+    every early in 0..late { result[early] < result[late] }
+  }
 
   length = 7 * @weeks
   if length == 0 { return [] }
