@@ -93,6 +93,15 @@ pub fn advise(person: Person, trend: Trend, prices: Prices, today: LogDay) -> Li
     }
   }
 
+  // No saving is offered twice. There's one entry for each subscription, and for nothing else. With
+  // no subscription there's at most one entry.
+  claim is_permutation(subjects_of(result), person.purchases.filter(it => it.is_renewing()))
+  claim if any advice in result { advice.habit is not :subscription(_, _) } {
+    result.size == 1 and every purchase in person.purchases { purchase.run is :fixed(_) }
+  }
+
+  claim result.sum(advice => advice.saving()) <= most_to_save(person, trend, prices)
+
   paid = person.paid_passes(today)
   var all = List<Advice>(), cover = copy paid
 
@@ -100,6 +109,9 @@ pub fn advise(person: Person, trend: Trend, prices: Prices, today: LogDay) -> Li
   // one is kept and the other dropped, and their savings can be added up.
   in_turn = person.purchases.sorted_by(purchase => (-Int(purchase.term), purchase.price))
   for at, purchase in in_turn {
+    invariant subjects_of(all) == in_turn[..at].filter(it => it.is_renewing())
+    invariant all.sum(advice => advice.saving())
+      <= in_turn[..at].sum(it => it.renewals_a_year() * it.price)
     invariant every pass in paid { cover.has(pass) }
     invariant every pass in cover {
       paid.has(pass) or any advice in all { advice.advised().has(pass) }
@@ -122,6 +134,15 @@ pub fn advise(person: Person, trend: Trend, prices: Prices, today: LogDay) -> Li
     all.push(advice)
   }
 
+  prove every advice in all { advice.strands_nobody(all, trend, paid, today) } by {
+    advised_cover_will_do(advice, all, trend, paid, cover, today)
+  }
+
+  proof permutation_filter(in_turn, person.purchases, it => it.is_renewing())
+  proof permutation_sum(in_turn, person.purchases, it => it.renewals_a_year() * it.price)
+  prove all.sum(advice => advice.saving())
+    <= person.purchases.sum(it => it.renewals_a_year() * it.price)
+  prove all.is_empty() == every purchase in person.purchases { purchase.run is :fixed(_) }
   if not all.is_empty() or trend.direction == :too_early { return all }
 
   if person.purchases.max_by(purchase => purchase.start)?.term == :day {
@@ -161,11 +182,16 @@ fn weigh_day_passes(paid: [Pass], trend: Trend, prices: Prices, today: LogDay) -
   claim result.needs_only_unpaid(trend, paid, today) and result.leans_on(trend, paid, today)
   claim result.offers_the_cheapest(prices)
   claim result.habit == :day_passes
+  claim exact_cost(result.as_before)
+    <= if trend.pace.days.is_empty() { 0 } else { 366 * prices.day }
   claim (result.verdict == :too_early) == (trend.direction == :too_early)
 
   expected = trend.pace.forecast(today + 1, Term.year.end_from(today + 1))
   needed = expected.filter(day => not is_covered(day, paid))
-  weigh(:day_passes, needed.map(day => prices.pass(:day, day)), needed, trend, prices)
+  day_passes = needed.map(day => prices.pass(:day, day))
+  proof sum_bounds(day_passes, pass => pass.cost, 0, prices.day)
+  prove needed.size <= if trend.pace.days.is_empty() { 0 } else { 366 }
+  weigh(:day_passes, day_passes, needed, trend, prices)
 }
 
 // There's no habit to compare this with, so it promises no saving.

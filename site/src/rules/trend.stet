@@ -100,6 +100,7 @@ pub fn Pace.forecast(self, start: Day, end: Day) -> List<Day> {
     if @expects(day) { result.has(day) }
   }
 
+  claim result.size <= if @days.is_empty() { 0 } else { max(0, end - start) }
   claim every late in 0..result.size {
     every early in 0..late { result[early] < result[late] }
   }

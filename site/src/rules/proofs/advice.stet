@@ -46,7 +46,7 @@ pub spec fn Advice.starts(self, today: LogDay) -> Int {
 
 // The day is in that year, and use is expected on it.
 pub spec fn Advice.is_expected(self, day: Day, trend: Trend, today: LogDay) -> Bool {
-  @starts(today) <= day < Term.year.end_from(@starts(today)) and trend.pace.expects(day)
+  0 <= @starts(today) <= day < Term.year.end_from(@starts(today)) and trend.pace.expects(day)
 }
 
 // `needed` has only expected days that aren't paid for, each once.
@@ -94,4 +94,38 @@ pub spec fn Advice.offers_the_cheapest(self, prices: Prices) -> Bool {
 
 pub spec fn Advice.is_about(self, purchase: Purchase) -> Bool {
   @habit is :subscription(subject, _) and subject == purchase
+}
+
+// The subscriptions that the advice is about.
+pub spec fn subjects_of(all: [Advice]) -> [Purchase] {
+  all.filter_map(advice => if advice.habit is :subscription(purchase, _) { purchase } else { none })
+}
+
+// What a person's habit could cost in a year, out of money that nobody has promised yet. A purchase
+// that doesn't renew adds nothing to it, however much is committed there.
+pub spec fn most_to_save(person: Person, trend: Trend, prices: Prices) -> Int {
+  if any purchase in person.purchases { purchase.run is :renewing(_) } {
+    person.purchases.sum(purchase => purchase.renewals_a_year() * purchase.price)
+  } else if trend.pace.days.is_empty() {
+    0
+  } else {
+    366 * prices.day
+  }
+}
+
+// Advice may lean on `cover`, as long as each pass there is paid for or is advised.
+proof fn advised_cover_will_do(
+  advice: Advice,
+  all: [Advice],
+  trend: Trend,
+  paid: [Pass],
+  cover: [Pass],
+  today: LogDay,
+) {
+  require advice.leans_on(trend, cover, today) and covers_all(cover, advice.needed)
+  require every pass in cover {
+    paid.has(pass) or any other in all { other.advised().has(pass) }
+  }
+
+  claim advice.strands_nobody(all, trend, paid, today)
 }
