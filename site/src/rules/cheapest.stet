@@ -20,6 +20,13 @@ pub spec fn Shop.sells_all(self, plan: [Pass]) -> Bool {
   every pass in plan { @sells(pass) }
 }
 
+// The plan covers the days with passes that the shop sells, and no other such plan costs less.
+pub spec fn Shop.is_cheapest(self, plan: [Pass], days: [Day]) -> Bool {
+  covers_all(plan, days) and @sells_all(plan) and every other: List<Pass> {
+    if @sells_all(other) and covers_all(other, days) { exact_cost(plan) <= exact_cost(other) }
+  }
+}
+
 // The best way to go on from one day of use: buy `pass`, and go on from the day at position `next`.
 // `total` is the cost of that pass and of all those after it.
 data Step { pass: Pass, next: Size, total: Int }

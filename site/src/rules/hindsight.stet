@@ -25,6 +25,10 @@ pub type Review {
   // Every plan that's compared covers every day of use.
   claim covers_all(@as_bought, @days) and covers_all(@cheapest, @days)
   claim every plan in @simple_plans { covers_all(plan.passes, @days) }
+  claim @simple_plans.map(plan => plan.term) == [:day, :month, :year]
+  claim every plan in @simple_plans {
+    every pass in plan.passes { pass.term == plan.term }
+  }
   // None of them beats the hindsight plan.
   claim exact_cost(@cheapest) <= exact_cost(@spent) + exact_cost(@owed)
   claim every plan in @simple_plans { exact_cost(@cheapest) <= exact_cost(plan.passes) }
@@ -40,7 +44,20 @@ pub fn Review.overspent(self) -> Int {
 
 pub fn review(person: Person, prices: Prices, today: LogDay) -> Review {
   spec paid = person.paid_passes(today)
+  spec on_sale = Shop { prices, held: result.spent }
   claim every day in person.days { result.days.has(day) }
+  claim result.days == person.used_days()
+
+  // "As bought" is the real purchases, and the least that would cover the days which they miss.
+  claim result.spent == shares_in(paid, result.period)
+  claim result.unpaid_days == result.days.filter(day => not is_covered(day, paid))
+  claim on_sale.is_cheapest(result.owed, result.unpaid_days)
+
+  // The hindsight plan could really have been bought, and so could those with one kind of pass.
+  claim on_sale.is_cheapest(result.cheapest, result.days)
+  claim every plan in result.simple_plans {
+    on_sale.sells_all(plan.passes) and plan.is_cheapest(on_sale, result.days)
+  }
 
   // When the purchases cover every day, the hindsight plan costs no more than they did.
   claim if covers_all(paid, result.days) {
@@ -51,11 +68,6 @@ pub fn review(person: Person, prices: Prices, today: LogDay) -> Review {
   claim result.period == person.period(today)
   claim result.committed == paid.sum(pass => pass.cost - cost_before(pass, result.period.end))
   claim result.committed >= 0 and exact_cost(result.spent) + result.committed <= exact_cost(paid)
-  claim every other: List<Pass> {
-    if Shop { prices, held: result.spent }.sells_all(other) and covers_all(other, result.days) {
-      exact_cost(result.cheapest) <= exact_cost(other)
-    }
-  }
 
   (period, days) = (person.period(today), person.used_days())
   (spent, committed) = split_costs(person.paid_passes(today), period)
@@ -78,13 +90,32 @@ fn simple_plan(shop: Shop, term: Term, days: [Day]) -> SimplePlan {
   proved require shop.terms.has(term)
   claim covers_all(result.passes, days) and shop.sells_all(result.passes)
   claim every pass in result.passes { pass.term == term }
+  claim result.term == term and result.is_cheapest(shop, days)
 
   held = shop.held.filter(pass => pass.term == term)
   SimplePlan { term, passes: Shop { prices: shop.prices, terms: [term], held }.cheapest_plan(days) }
 }
 
+// The plan is the cheapest that the shop has with just its one kind of pass.
+spec fn SimplePlan.is_cheapest(self, shop: Shop, days: [Day]) -> Bool {
+  every other: List<Pass> {
+    if shop.sells_all(other) and covers_all(other, days) and other.all(pass => pass.term == @term) {
+      exact_cost(@passes) <= exact_cost(other)
+    }
+  }
+}
+
+// The passes that have a day in the period, each at the share of its price for those days.
+pub spec fn shares_in(paid: [Pass], period: Period) -> [Pass] {
+  paid.filter(pass => max(pass.start, period.start) < min(pass.end, period.end)).map(pass => Pass {
+    ..pass,
+    cost: cost_before(pass, period.end) - cost_before(pass, period.start),
+  })
+}
+
 // Gives the passes that touch the period, each at its share, and the cost of all that comes after.
 fn split_costs(paid: [Pass], period: Period) -> (List<Pass>, Int) {
+  claim result.0 == shares_in(paid, period)
   claim result.1 == paid.sum(pass => pass.cost - cost_before(pass, period.end))
   claim result.1 >= 0 and exact_cost(result.0) + result.1 <= exact_cost(paid)
   claim every day in period.start..period.end { is_covered(day, paid) == is_covered(day, result.0) }
@@ -108,6 +139,11 @@ pub fn cost_before(pass: Pass, day: Day) -> Cents {
   claim result <= pass.cost
   claim if day <= pass.start { result == 0 }
   claim if day >= pass.end { result == pass.cost }
+
+  // Each day of the pass has an equal share, and the sum is rounded down to a cent.
+  claim if pass.start <= day <= pass.end {
+    0 <= pass.cost * (day - pass.start) - result * (pass.end - pass.start) < pass.end - pass.start
+  }
 
   pass.cost * (day.clamp(pass.start, pass.end) - pass.start) / (pass.end - pass.start)
 }

@@ -85,11 +85,7 @@ pub spec fn Advice.strands_nobody(
 
 // `instead` can be bought at the list prices, and nothing cheaper can.
 pub spec fn Advice.offers_the_cheapest(self, prices: Prices) -> Bool {
-  Shop { prices }.sells_all(@instead) and every other: List<Pass> {
-    if Shop { prices }.sells_all(other) and covers_all(other, @needed) {
-      exact_cost(@instead) <= exact_cost(other)
-    }
-  }
+  Shop { prices }.is_cheapest(@instead, @needed)
 }
 
 pub spec fn Advice.is_about(self, purchase: Purchase) -> Bool {
