@@ -32,6 +32,7 @@ pub type Review {
   // None of them beats the hindsight plan.
   claim exact_cost(@cheapest) <= exact_cost(@spent) + exact_cost(@owed)
   claim every plan in @simple_plans { exact_cost(@cheapest) <= exact_cost(plan.passes) }
+  claim if @unpaid_days.is_empty() { exact_cost(@owed) == 0 }
   // What's owed never counts as overspent, since nobody has spent it.
   claim exact_cost(@owed) <= exact_cost(@cheapest)
 
@@ -51,6 +52,7 @@ pub fn review(person: Person, prices: Prices, today: LogDay) -> Review {
   // "As bought" is the real purchases, and the least that would cover the days which they miss.
   claim result.spent == shares_in(paid, result.period)
   claim result.unpaid_days == result.days.filter(day => not is_covered(day, paid))
+  claim result.unpaid_days.is_empty() == every day in person.days { is_covered(day, paid) }
   claim on_sale.is_cheapest(result.owed, result.unpaid_days)
 
   // The hindsight plan could really have been bought, and so could those with one kind of pass.
@@ -68,6 +70,7 @@ pub fn review(person: Person, prices: Prices, today: LogDay) -> Review {
   claim result.period == person.period(today)
   claim result.committed == paid.sum(pass => pass.cost - cost_before(pass, result.period.end))
   claim result.committed >= 0 and exact_cost(result.spent) + result.committed <= exact_cost(paid)
+  claim exact_cost(result.spent) + result.committed <= person.total_paid(today)
 
   (period, days) = (person.period(today), person.used_days())
   (spent, committed) = split_costs(person.paid_passes(today), period)

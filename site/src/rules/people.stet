@@ -45,6 +45,10 @@ pub fn Person.period(self, today: LogDay) -> Period {
   Period { start: min(@since, days.min() else today), end: (days.max() else today) + 1 }
 }
 
+pub spec fn Person.total_paid(self, today: LogDay) -> Int {
+  @purchases.sum(purchase => purchase.committed_count(today) * purchase.price)
+}
+
 // Every pass that has been paid for, or that will have to be.
 pub fn Person.paid_passes(self, today: LogDay) -> List<Pass> {
   // It has every committed term of every purchase, and nothing else.
@@ -60,8 +64,7 @@ pub fn Person.paid_passes(self, today: LogDay) -> List<Pass> {
 
   // Each is there once, so none is charged twice, even if two purchases are alike.
   claim result.size == @purchases.sum(purchase => purchase.committed_count(today))
-  claim exact_cost(result)
-    == @purchases.sum(purchase => purchase.committed_count(today) * purchase.price)
+  claim exact_cost(result) == @total_paid(today)
 
   @purchases.flat_map(purchase => purchase.committed_passes(today))
 }

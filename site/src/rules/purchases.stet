@@ -42,6 +42,7 @@ pub spec fn Purchase.is_committed(self, number: Size, today: LogDay) -> Bool {
 // This is also the number of the first renewal that can still be canceled.
 pub fn Purchase.committed_count(self, today: LogDay) -> TermCount {
   claim never panics
+  claim terminates
   claim every number in 0..result { @is_committed(number, today) }
   claim not @is_committed(result, today)
   claim every number: TermCount { @is_committed(number, today) == (number < result) }
@@ -65,7 +66,7 @@ pub fn Purchase.committed_passes(self, today: LogDay) -> List<Pass> {
 }
 
 // The next renewal that can still be stopped, and the last day on which to stop it.
-pub data Renewal { starts: Int, deadline: Int }
+pub data Renewal { starts: time.DayNumber, deadline: time.DayNumber }
 
 pub fn Purchase.next_renewal(self, today: LogDay) -> Renewal? {
   claim (result is none) == (@run is :fixed(_))

@@ -1,11 +1,13 @@
 // All that's worked out from the log, for each person and for the firm.
-import ./advice { Advice, advise }
+import ./advice { Advice, advise, most_to_save }
 import ./calendar { LogDay }
 import ./hindsight { Review, review }
 import ./log { Log }
-import ./passes { cost_of }
+import ./passes { Prices, cost_of, exact_cost, is_covered }
 import ./people { Person }
 import ./trend { Trend, trend_of }
+
+part specs/report
 
 pub data Report { key id: Int, person: Person, review: Review, trend: Trend, advice: List<Advice> }
 
@@ -19,14 +21,35 @@ pub data Totals {
 }
 
 pub fn reports_for(log: Log, today: LogDay) -> List<Report> {
-  log.people.map(person => {
-    trend = trend_of(person, today)
-    advice = advise(person, trend, log.prices, today)
-    Report { id: person.id, person, review: review(person, log.prices, today), trend, advice }
-  })
+  claim result.size == log.people.size
+  claim every at, report in result { report.person == log.people[at] }
+  claim every report in result { report.is_worked_out(log.prices, today) }
+  claim every report in result { report.covers_every_day() and report.is_within_paid(today) }
+  claim every report in result { report.spares_committed(log.prices, today) }
+
+  log.people.map(person => report_for(person, log.prices, today))
+}
+
+fn report_for(person: Person, prices: Prices, today: LogDay) -> Report {
+  claim result.person == person and result.is_worked_out(prices, today)
+  claim result.covers_every_day()
+  claim result.is_within_paid(today)
+  claim result.spares_committed(prices, today)
+
+  trend = trend_of(person, today)
+  advice = advise(person, trend, prices, today)
+  Report { id: person.id, person, review: review(person, prices, today), trend, advice }
 }
 
 pub fn totals_of(reports: [Report]) -> Totals {
+  claim result.as_bought == reports.sum(it => exact_cost(it.review.spent)) + result.owed
+  claim result.owed == reports.sum(it => exact_cost(it.review.owed))
+  claim result.cheapest == reports.sum(it => exact_cost(it.review.cheapest))
+  claim result.overspent == result.as_bought - result.cheapest
+  claim 0 <= result.overspent <= result.as_bought - result.owed
+  claim result.committed == reports.sum(it => it.review.committed)
+  claim result.saving == reports.sum(it => it.advice.sum(advice => advice.saving()))
+
   Totals {
     as_bought: reports.sum(report => cost_of(report.review.as_bought)),
     owed: reports.sum(report => cost_of(report.review.owed)),

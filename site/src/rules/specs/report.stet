@@ -1,0 +1,47 @@
+// The brief's three rules, carried from the saved log to the figures that the page is given.
+part of report
+
+// Each part is for this report's own person, so all that's claimed of that part holds here too.
+spec fn Report.is_worked_out(self, prices: Prices, today: LogDay) -> Bool {
+  @id == @person.id
+    and @review == review(@person, prices, today)
+    and @trend == trend_of(@person, today)
+    and @advice == advise(@person, @trend, prices, today)
+}
+
+// Every compared plan covers every day that was ticked.
+spec fn Report.covers_every_day(self) -> Bool {
+  every day in @person.days {
+    is_covered(day, @review.cheapest)
+      and is_covered(day, @review.as_bought)
+      and every plan in @review.simple_plans { is_covered(day, plan.passes) }
+  }
+}
+
+// What's spent and what's committed are separate parts of what was paid. Money is only owed for a
+// ticked day that nothing was bought for.
+spec fn Report.is_within_paid(self, today: LogDay) -> Bool {
+  exact_cost(@review.spent) + @review.committed <= @person.total_paid(today)
+    and @review.unpaid_days.is_empty()
+      == every day in @person.days { is_covered(day, @person.paid_passes(today)) }
+}
+
+// No saving comes out of committed money, and no use is expected of someone who has had none.
+spec fn Report.spares_committed(self, prices: Prices, today: LogDay) -> Bool {
+  paid = @person.paid_passes(today)
+  (every advice in @advice {
+    advice.spares_committed(paid, today) and advice.carries_on(prices, today)
+  })
+    and @advice.sum(advice => advice.saving()) <= most_to_save(@person, @trend, prices)
+    and if @person.days.is_empty() { @trend.pace.days.is_empty() }
+}
+
+// The last two rules hold for the firm's totals as well.
+pub proof fn totals_keep_the_rules(log: Log, today: LogDay) {
+  claim if reports_for(log, today) returns reports and totals_of(reports) returns totals {
+    paid = reports.sum(it => it.person.total_paid(today))
+    totals.cheapest + totals.overspent + totals.committed <= paid + totals.owed
+      and (if reports.all(it => it.review.unpaid_days.is_empty()) { totals.owed == 0 })
+      and totals.saving <= reports.sum(it => most_to_save(it.person, it.trend, log.prices))
+  }
+}
