@@ -65,6 +65,21 @@ pub data Decision { key id: Int, person_id: Int, name: Text, trend: Trend, advic
 
 // The nearest deadline comes first, and advice that has none comes last.
 pub fn decisions_in(reports: [Report]) -> List<Decision> {
+  // Each piece of advice is listed once, under the name of the person that it's for.
+  spec given = reports.flat_map(report => report.advice.map(advice => (report.id, advice)))
+  claim is_permutation(result.map(it => (it.person_id, it.advice)), given)
+  claim every decision in result {
+    any report in reports { decision.is_from(report) }
+  }
+
+  claim every late in 0..result.size {
+    every early in 0..late {
+      if result[late].advice.deadline() is some(later) {
+        result[early].advice.deadline() is some(earlier) and earlier <= later
+      }
+    }
+  }
+
   all = reports.flat_map(report => report.advice.map(advice => Decision {
     id: if advice.habit is :subscription(purchase, _) { purchase.id } else { report.id },
     person_id: report.id,
@@ -73,5 +88,6 @@ pub fn decisions_in(reports: [Report]) -> List<Decision> {
     advice,
   }))
 
+  prove all.map(it => (it.person_id, it.advice)) == given
   all.sorted_by(decision => decision.advice.deadline() else Int.max_value())
 }

@@ -36,6 +36,14 @@ spec fn Report.spares_committed(self, prices: Prices, today: LogDay) -> Bool {
     and if @person.days.is_empty() { @trend.pace.days.is_empty() }
 }
 
+spec fn Decision.is_from(self, report: Report) -> Bool {
+  @person_id == report.id
+    and @name == report.person.name
+    and @trend == report.trend
+    and report.advice.has(@advice)
+    and @id == if @advice.habit is :subscription(purchase, _) { purchase.id } else { report.id }
+}
+
 // The last two rules hold for the firm's totals as well.
 pub proof fn totals_keep_the_rules(log: Log, today: LogDay) {
   claim if reports_for(log, today) returns reports and totals_of(reports) returns totals {
