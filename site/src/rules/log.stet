@@ -51,6 +51,16 @@ pub fn Log.correct_person(edit self, id: Int, name: Name, since: LogDay) {
 pub fn Log.remove_person(edit self, id: Int) { @people.retain(person => person.id != id) }
 
 pub fn Log.set_used(edit self, id: Int, days: [LogDay], is_used: Bool) {
+  // Just these days change, and only for this person.
+  claim identical(self, Log { ..old self, people: @people }) and @people.size == old @people.size
+  claim every at, was in old @people {
+    now = @people[at]
+    is_theirs = (old @people).find_where(person => person.id == id) == at
+    identical(now, Person { ..was, days: now.days }) and every day: LogDay {
+      now.days.has(day) == if is_theirs and days.has(day) { is_used } else { was.days.has(day) }
+    }
+  }
+
   @change_person(
     id,
     person => for day in days {
@@ -78,11 +88,10 @@ pub fn Log.remove_purchase(edit self, id: Int) {
 }
 
 pub fn Log.cancel_purchase(edit self, id: Int, today: LogDay) {
-  for edit person in @people {
-    for edit purchase in person.purchases {
-      if purchase.id == id { purchase = purchase.canceled(today) }
-    }
-  }
+  claim identical(self, Log { ..old self, people: @people }) and @people.size == old @people.size
+  claim every at, was in old @people { @people[at].has_canceled(was, id, today) }
+
+  for edit person in @people { person.cancel(id, today) }
 }
 
 // Logs a day pass at the list price for each of these days that was used and isn't covered.
