@@ -25,7 +25,8 @@ pub Log is Json
 pub fn Log.read(text: Str) -> Log? {
   log = try json.try_decode<Log>(text)
   ids = log.people.flat_map(person => person.purchases.map(purchase => purchase.id) + [person.id])
-  if Set.of(ids).size == ids.size and ids.all(id => 0 < id < log.next_id) { log } else { none }
+  is_in_range = log.next_id > 0 and ids.all(id => 0 < id < log.next_id)
+  if is_in_range and Set.of(ids).size == ids.size { log } else { none }
 }
 
 fn Log.new_id(edit self) -> Int {
@@ -71,6 +72,7 @@ pub fn Log.set_used(edit self, id: Int, days: [LogDay], is_used: Bool) {
 
 // The purchase gets a new id, whichever one it came with.
 pub fn Log.add_purchase(edit self, owner: Int, purchase: Purchase) {
+  if not @people.any(person => person.id == owner) { return }
   id = @new_id()
   @change_person(owner, person => person.purchases.push(Purchase { ..purchase, id }))
 }

@@ -1,4 +1,5 @@
 import ./helpers { bought, on, outline, prices, renewing }
+import ./report { decisions_in, reports_for }
 
 // Ann's id is 1, Bo's is 2, and Ann's subscription's is 3.
 fn small_firm() -> Log {
@@ -29,6 +30,8 @@ test "a change to something that has gone loses nothing and brings nothing back"
   log.correct_purchase(9, Purchase { ..bought(:year, "2027-01-04"), id: 3 })
   log.correct_purchase(1, Purchase { ..bought(:year, "2027-01-04"), id: 9 })
   log.set_used(9, [on("2027-01-05")], true)
+  log.add_purchase(9, bought(:year, "2027-01-04"))
+  log.add_day_passes(9, [on("2027-01-05")], on("2027-01-10"))
   expect log == small_firm()
 }
 
@@ -55,4 +58,151 @@ test "a log reads back, unless an id is repeated" {
   text = json.encode(log)
   expect Log.read(text) == log
   expect Log.read(text.replace(`"id":2`, `"id":1`)) is none
+}
+
+test "a backup with an id or a value that's out of range is refused" {
+  (sound, damaged) = each(
+    (`"id":1`, `"id":0`),
+    (`"id":3`, `"id":2`),
+    (`"next_id":4`, `"next_id":3`),
+    (`"price":30000`, `"price":-1`),
+    (`"term":"month"`, `"term":"day"`),
+    (`"since":20822`, `"since":47482`),
+  )
+  text = json.encode(small_firm())
+  expect text.contains(sound) and Log.read(text.replace(sound, damaged)) is none
+}
+
+// If it didn't, the next visit would show the sample in place of the firm's own log.
+test "a backup that's accepted can still be read after someone is added" {
+  empty = Log { program: "Draftline", currency: :usd, prices, next_id: each(0, 1, 2) }
+  var log = Log.read(json.encode(empty)) else {
+    expect empty.next_id == 0
+    return
+  }
+
+  log.add_person("Ann", on("2027-01-04"))
+  expect Log.read(json.encode(log)) == log
+}
+
+// With so few ids and days, steps often meet. Some ids are for something that has gone.
+type Id = Int where 1 <= it <= 6
+type DaysAgo = Int where 0 <= it <= 3
+
+type Step =
+  | add_person
+  | correct_person(Id, Name, LogDay)
+  | remove_person(Id)
+  | tick(Id, DaysAgo, Bool)
+  | buy(Id, Purchase)
+  | correct(owner: Id, id: Id, Purchase)
+  | remove_purchase(Id)
+  | cancel(Id)
+  | add_day_passes(Id)
+
+// The log as three flat lists.
+data Model {
+  people: List<(Int, Text, Int)> = [],
+  ticks: List<(Int, Int)> = [],
+  bought: List<(Int, Purchase)> = [],
+  next_id: Int = 1,
+}
+
+const today: LogDay = on("2027-03-01")
+const last_days: List<LogDay> = [today - 3, today - 2, today - 1, today]
+
+fn Model.has_person(self, id: Int) -> Bool { @people.any(it => it.0 == id) }
+
+fn Model.buy(edit self, owner: Int, purchase: Purchase) {
+  if not @has_person(owner) { return }
+  @bought.push((owner, Purchase { ..purchase, id: @next_id }))
+  @next_id += 1
+}
+
+fn take_step(edit log: Log, edit model: Model, step: Step) {
+  match step {
+    :add_person => {
+      log.add_person("New", today - 40)
+      model.people.push((model.next_id, "New", today - 40))
+      model.next_id += 1
+    }
+    :correct_person(id, name, since) => {
+      log.correct_person(id, name, since)
+      for edit it in model.people {
+        if it.0 == id { it = (id, name, since) }
+      }
+    }
+    :remove_person(id) => {
+      log.remove_person(id)
+      model.people.retain(it => it.0 != id)
+      model.ticks.retain(it => it.0 != id)
+      model.bought.retain(it => it.0 != id)
+    }
+    :tick(id, ago, is_used) => {
+      log.set_used(id, [today - ago], is_used)
+      model.ticks.retain(it => it != (id, today - ago))
+      if is_used and model.has_person(id) { model.ticks.push((id, today - ago)) }
+    }
+    :buy(owner, purchase) => {
+      log.add_purchase(owner, purchase)
+      model.buy(owner, purchase)
+    }
+    :correct(owner, id, purchase) => {
+      log.correct_purchase(owner, Purchase { ..purchase, id })
+      for edit it in model.bought {
+        if it.1.id == id and model.people.any(person => person.0 == owner) {
+          it = (owner, Purchase { ..purchase, id })
+        }
+      }
+    }
+    :remove_purchase(id) => {
+      log.remove_purchase(id)
+      model.bought.retain(it => it.1.id != id)
+    }
+    :cancel(id) => {
+      log.cancel_purchase(id, today)
+      for edit it in model.bought {
+        if it.1.id == id { it.1.run = :fixed(it.1.committed_count(today)) }
+      }
+    }
+    :add_day_passes(owner) => {
+      log.add_day_passes(owner, last_days, today)
+      for day in last_days {
+        is_paid = model.bought.any(
+          it => it.0 == owner and it.1.start <= day < it.1.start_of(it.1.committed_count(today))
+        )
+        if model.ticks.has((owner, day)) and not is_paid {
+          model.buy(owner, Purchase { id: 0, term: :day, start: day, price: 40_00, run: :fixed(1) })
+        }
+      }
+    }
+  }
+}
+
+fn flattened(log: Log) -> Model {
+  Model {
+    people: log.people.map(it => (it.id, Text(it.name), Int(it.since))),
+    ticks: log.people.flat_map(it => it.used_days().map(day => (it.id, Int(day)))),
+    bought: log.people
+      .flat_map(it => it.purchases.map(purchase => (it.id, purchase)))
+      .sorted_by(it => it.1.id),
+    next_id: log.next_id,
+  }
+}
+
+test "the log agrees with three plain lists, and always reads back" (steps: List<Step>) {
+  var log = Log { program: "Draftline", currency: :usd, prices }, model = Model {}
+  setup: List<Step> = [
+    :add_person, :add_person, :buy(2, renewing(:month, "2027-01-04")),
+    :buy(1, renewing(:year, "2027-02-28")), :tick(1, 2, true), :tick(1, 1, true),
+  ]
+  for step in setup + steps {
+    take_step(edit log, edit model, step)
+    expect flattened(log) == Model { ..model, ticks: model.ticks.sorted() }
+    expect Log.read(json.encode(log)) == log
+  }
+
+  // The page tells the cards of advice apart by these.
+  ids = decisions_in(reports_for(log, today)).map(decision => decision.id)
+  expect Set.of(ids).size == ids.size
 }
