@@ -1,11 +1,16 @@
 // Each screen names its own address. The rules are in rules/, and what's saved is in state.stet.
+import widgets/dialog
 import ./parts/layout { Layout }
+import ./rules/log { Log }
 import ./screens/overview
 import ./screens/person
 import ./screens/purchases
 import ./screens/renewals
 import ./screens/settings
 import ./screens/week
+
+// Marking a subscription as canceled hides its deadline, so no screen does that without asking.
+claim before Log.cancel_purchase(_, _, _) { dialog.confirm returned true }
 
 view NotFound() at else in Layout {
   <title>"Not found"</title>

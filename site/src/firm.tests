@@ -32,8 +32,9 @@ pub fn small_firm() -> Log {
   log
 }
 
-pub fn open_with(log: Log, address: Str) -> BrowserTab {
+pub fn open_with(log: Log, address: Str, zone: Str = "UTC") -> BrowserTab {
   tab = open_blank_tab()
+  tab.set_time_zone(zone)
   tab.store(:local, "seat-log", json.encode(log))
   tab.visit(address)
   tab

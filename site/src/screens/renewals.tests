@@ -59,6 +59,25 @@ test "a canceled subscription has no more to save, and stays committed to its en
   expect tab.texts(css(".stats dd:first-of-type"))[3..] == ["$320", "$960"]
 }
 
+test "a cancellation that's confirmed after the deadline doesn't undo the renewal" {
+  tab = open_with(small_firm(), "/renewals")
+  tab.click(in_row("Ann", "Mark as canceled"))
+  wait(16h)
+  tab.click("Yes, it's canceled")
+  expect card(tab, "Ann", ".habit") == ["Nothing renews, and nothing is paid for from Apr 1, 2028."]
+}
+
+test "a deadline goes by at the purchaser's own midnight" {
+  // At 13:00 UTC it's March 2 in Auckland. Sixteen hours later it's still March 1 in Honolulu.
+  (zone, hours, deadline) = each(
+    ("Pacific/Auckland", 4h, "Mar 1, 2028 (in 365 days)"),
+    ("Pacific/Honolulu", 20h, "Mar 1, 2027 (today)"),
+  )
+  tab = open_with(small_firm(), "/renewals", zone: zone)
+  wait(hours)
+  expect card(tab, "Ann", ".habit b") == ["The last day to cancel is {deadline}."]
+}
+
 test "with no subscriptions there's no deadline" {
   tab = open_with(empty_firm(), "/renewals")
   expect tab.is_visible("Nothing is set to renew, so there's no deadline to miss.")
