@@ -39,3 +39,22 @@ pub fn open_with(log: Log, address: Str, zone: Str = "UTC") -> BrowserTab {
   tab.visit(address)
   tab
 }
+
+// Each of these gets advice that the small firm doesn't, or has committed money that isn't a saving.
+pub fn awkward_firm() -> Log {
+  var log = empty_firm()
+  every_day = weekly("2026-09-14", 24, 5)
+
+  // Di has never used it. Her year costs $10 a day, and it's too late to stop the next one.
+  too_late = Purchase { ..renewing(:year, "2026-03-15", notice: 30), price: 3650_00 }
+  add(edit log, "Di", "2026-03-15", [], [too_late])
+
+  // Ed needs a seat, but has two. His year is dearer than the list price.
+  dear = Purchase { ..renewing(:year, "2026-09-03"), price: 3650_00 }
+  add(edit log, "Ed", "2026-09-14", every_day, [dear, renewing(:month, "2026-09-03")])
+
+  // Flo's 52 Mondays would cost $2,080, which is only $20 less than her year.
+  cheap = Purchase { ..renewing(:year, "2026-04-01"), price: 2100_00 }
+  add(edit log, "Flo", "2026-09-14", weekly("2026-09-14", 24, 1), [cheap])
+  log
+}

@@ -1,5 +1,7 @@
+import ./calendar { Term }
 import ./helpers { bought, on, person, prices, renewing }
-import ./purchases { Purchase }
+import ./purchases { Purchase, Run }
+import ./spending { running_totals }
 
 const today: LogDay = on("2027-03-01")
 
@@ -20,4 +22,29 @@ test "what's committed for someone who never used the program isn't a saving" {
   // Only the renewal of March 2028 can still be stopped.
   both = totals_of(reports_for(idle_firm([three_years, too_late]), today))
   expect (both.overspent, both.committed, both.saving) == (7040_00, 260_00 + 10_950_00, 3650_00)
+}
+
+// The proofs say nothing of a calculation that panics, and one that did would blank every screen.
+test "any log can be worked out, on any day" (log: Log, day: LogDay) {
+  reports = reports_for(log, day)
+  totals = totals_of(reports)
+  expect decisions_in(reports).sum(decision => decision.advice.saving()) == totals.saving
+  expect (running_totals(reports.map(report => report.review)).last()?.as_bought else 0)
+    == totals.as_bought
+}
+
+test "the longest and dearest purchases can be worked out, at either end of the century" {
+  (first, last) = (on("2000-01-01"), on("2099-12-31"))
+  term = each(Term.month, :year)
+  run = each(Run.fixed(1300), :renewing(365))
+  purchase = Purchase { id: 2, term, start: each(first, last), price: 1_000_000_00, run }
+  day = each(first, last)
+  ann = person("2000-01-01", [first, last - 8, last - 1, last], [purchase])
+  reports = reports_for(Log { program: "Draftline", currency: :usd, prices, people: [ann] }, day)
+  totals = totals_of(reports)
+
+  // Her log runs for the whole century, so all that's paid is either spent or committed.
+  expect totals.as_bought - totals.owed + totals.committed
+    == purchase.committed_count(day) * 1_000_000_00
+  expect running_totals([reports[0].review]).last()?.cheapest == totals.cheapest
 }

@@ -1,5 +1,5 @@
 import test_tabs { BrowserTab, css, in_row, wait }
-import ../firm { empty_firm, open_with, small_firm }
+import ../firm { awkward_firm, empty_firm, open_with, small_firm }
 import ../rules/helpers { on }
 
 with test_tabs
@@ -105,4 +105,54 @@ test "a sheet that hasn't been filled in for over two weeks is pointed out" {
   wait(16h)
   tab.click("Catch up on the sheet")
   expect tab.address() == "/week?of=2027-02-15"
+}
+
+test "someone who never used it can only save the renewal that isn't committed" {
+  tab = open_with(awkward_firm(), "/renewals")
+  expect card(tab, "Di", "h3") == ["Cancel it"]
+  expect card(tab, "Di", ".saving") == ["Could save $3,650 in that year"]
+  expect card(tab, "Di", ".reasons") == [
+    "No day of use has been logged. If the last 6 weeks repeat, the year from Mar 15, 2028 will have 0 days of use.",
+  ]
+  expect card(tab, "Di", "footer small") == [
+    "It's too late to stop the $3,650 due from Mar 15, 2027. Everything up to Mar 14, 2028 is "
+      + "committed, and isn't counted as a saving.",
+  ]
+}
+
+test "a change that saves too little isn't offered as a saving" {
+  tab = open_with(awkward_firm(), "/renewals")
+  expect card(tab, "Flo", "h3") == ["Let it renew"] and card(tab, "Flo", ".saving") == []
+  expect card(tab, "Flo", "li") == ["Carry on 1 year $2,100", "Buy afresh 52 day passes $2,080"]
+  expect card(tab, "Flo", ".best b") == ["$2,100"]
+  expect card(tab, "Flo", ".reasons")[0]
+    .ends_with("A change would save under 5%, which is less than a forecast can promise.")
+}
+
+test "each of a person's two seats has a card, and the cards add up to the overview's saving" {
+  tab = open_with(awkward_firm(), "/renewals")
+  expect tab.texts(css(".advice .who")) == ["Ed", "Flo", "Ed", "Di"]
+  expect card(tab, "Ed", "h3") == ["Cancel it", "Cancel, and buy again at the list price"]
+  expect card(tab, "Ed", ".reasons")[0]
+    .ends_with("Other purchases cover the days that are expected.")
+  expect tab.texts(css(".saving")) == [
+    "Could save $3,600 in that year",
+    "Could save $1,250 in that year",
+    "Could save $3,650 in that year",
+  ]
+  tab.click("Overview")
+  expect tab.texts(css(".stats .saving")) == ["$8,500"]
+  expect tab.texts(css(".coming-up li")) == [
+    "Mar 2 Ed Tomorrow Cancel it to save $3,600 a year",
+    "Mar 31 Flo In 30 days Let it renew",
+    "Sep 2 Ed In 185 days Cancel, and buy again at the list price to save $1,250 a year",
+    "Feb 14 Di In 350 days Cancel it to save $3,650 a year",
+  ]
+}
+
+test "marking one of two seats as canceled leaves the other" {
+  tab = open_with(awkward_firm(), "/renewals")
+  tab.click(css(".advice:first-of-type button"))
+  tab.click("Yes, it's canceled")
+  expect card(tab, "Ed", "h3") == ["Cancel, and buy again at the list price"]
 }
