@@ -7,6 +7,7 @@ import ./people { Person }
 import ./purchases { Purchase, Renewal }
 import ./trend { Trend }
 
+part specs/advice
 part proofs/advice
 
 // A forecast is rough, so a change that saves less than this isn't worth the trouble.

@@ -1,0 +1,110 @@
+// What it means for advice to be right. The claims in ../advice.stet are stated in these terms.
+part of advice
+
+// A saving comes out of `as_before`, so nothing there may be committed. A renewal has to come after
+// every committed term, with its deadline still ahead. A day pass has to be for a later day that
+// nothing has been bought for.
+pub spec fn Advice.spares_committed(self, paid: [Pass], today: LogDay) -> Bool {
+  match @habit {
+    :subscription(purchase, _) => purchase.run is :renewing(notice) and every pass in @as_before {
+      pass.start - notice >= today
+        and pass.start >= purchase.start_of(purchase.committed_count(today))
+    }
+    :day_passes => every pass in @as_before {
+      pass.start > today and not is_covered(pass.start, paid)
+    }
+    :lapsing(_) => @as_before.is_empty()
+  }
+}
+
+// Nor may `as_before` be padded. For a subscription it's that one's own renewals, in order from the
+// first that can be stopped, each once and at its price, for just one year. For day passes it's one
+// at the list price for each day that's needed.
+pub spec fn Advice.carries_on(self, prices: Prices, today: LogDay) -> Bool {
+  match @habit {
+    :subscription(purchase, renewal) => purchase.next_renewal(today) == renewal
+      and @as_before.size == purchase.renewals_a_year()
+      and exact_cost(@as_before) == purchase.renewals_a_year() * purchase.price
+      and every at, pass in @as_before {
+        pass == purchase.pass(purchase.committed_count(today) + at)
+          and renewal.starts <= pass.start < Term.year.end_from(renewal.starts)
+      }
+    :day_passes => @as_before.size == @needed.size
+      and every at, pass in @as_before { pass == prices.pass(:day, @needed[at]) }
+    :lapsing(_) => @as_before.is_empty()
+  }
+}
+
+// The first day of the year that's compared.
+pub spec fn Advice.starts(self, today: LogDay) -> Int {
+  match @habit {
+    :subscription(_, renewal) => renewal.starts
+    :day_passes => today + 1
+    :lapsing(starts) => starts
+  }
+}
+
+// The day is in that year, and use is expected on it.
+pub spec fn Advice.is_expected(self, day: Day, trend: Trend, today: LogDay) -> Bool {
+  0 <= @starts(today) <= day < Term.year.end_from(@starts(today)) and trend.pace.expects(day)
+}
+
+// `needed` has only expected days that aren't paid for, each once.
+pub spec fn Advice.needs_only_unpaid(self, trend: Trend, paid: [Pass], today: LogDay) -> Bool {
+  @starts(today) > today and @needed.all_distinct(day => day) and every day in @needed {
+    @is_expected(day, trend, today) and not is_covered(day, paid)
+  }
+}
+
+// Each other expected day has a pass in `cover`.
+spec fn Advice.leans_on(self, trend: Trend, cover: [Pass], today: LogDay) -> Bool {
+  every day: Day {
+    if @is_expected(day, trend, today) { @needed.has(day) or is_covered(day, cover) }
+  }
+}
+
+// What someone who follows the advice goes on to buy.
+pub spec fn Advice.advised(self) -> [Pass] {
+  if @verdict is (:too_early | :keep) { @as_before } else { @instead }
+}
+
+// Someone who follows `all` the advice has a pass for each expected day of this one's year.
+pub spec fn Advice.strands_nobody(
+  self,
+  all: [Advice],
+  trend: Trend,
+  paid: [Pass],
+  today: LogDay,
+) -> Bool {
+  every day: Day {
+    if @is_expected(day, trend, today) {
+      is_covered(day, paid) or any advice in all { is_covered(day, advice.advised()) }
+    }
+  }
+}
+
+// `instead` can be bought at the list prices, and nothing cheaper can.
+pub spec fn Advice.offers_the_cheapest(self, prices: Prices) -> Bool {
+  Shop { prices }.is_cheapest(@instead, @needed)
+}
+
+pub spec fn Advice.is_about(self, purchase: Purchase) -> Bool {
+  @habit is :subscription(subject, _) and subject == purchase
+}
+
+// The subscriptions that the advice is about.
+pub spec fn subjects_of(all: [Advice]) -> [Purchase] {
+  all.filter_map(advice => if advice.habit is :subscription(purchase, _) { purchase } else { none })
+}
+
+// What a person's habit could cost in a year, out of money that nobody has promised yet. A purchase
+// that doesn't renew adds nothing to it, however much is committed there.
+pub spec fn most_to_save(person: Person, trend: Trend, prices: Prices) -> Int {
+  if any purchase in person.purchases { purchase.run is :renewing(_) } {
+    person.purchases.sum(purchase => purchase.renewals_a_year() * purchase.price)
+  } else if trend.pace.days.is_empty() {
+    0
+  } else {
+    366 * prices.day
+  }
+}
