@@ -40,7 +40,8 @@ pub fn open_with(log: Log, address: Str, zone: Str = "UTC") -> BrowserTab {
   tab
 }
 
-// Each of these gets advice that the small firm doesn't, or has committed money that isn't a saving.
+// Each of these gets advice that the small firm doesn't, or has committed money that isn't a
+// saving.
 pub fn awkward_firm() -> Log {
   var log = empty_firm()
   every_day = weekly("2026-09-14", 24, 5)

@@ -75,6 +75,31 @@ pub fn review(person: Person, prices: Prices, today: LogDay) -> Review {
   (period, days) = (person.period(today), person.used_days())
   (spent, committed) = split_costs(person.paid_passes(today), period)
 
+  // Every day of use is in the period, where the shares cover just what the passes do.
+  prove every day in days { is_covered(day, spent) == is_covered(day, paid) }
+  proof filter_same(days, day => not is_covered(day, spent), day => not is_covered(day, paid))
+  prove covers_all(paid, days) == every day in person.days { is_covered(day, paid) }
+  compare_plans(period, days, spent, committed, prices)
+}
+
+fn compare_plans(
+  period: Period,
+  days: [Day],
+  spent: [Pass],
+  committed: Int,
+  prices: Prices,
+) -> Review {
+  spec on_sale = Shop { prices, held: spent }
+  claim result.period == period and result.committed == committed
+  claim result.days == days and result.spent == spent
+  claim result.unpaid_days == days.filter(day => not is_covered(day, spent))
+  claim result.unpaid_days.is_empty() == covers_all(spent, days)
+  claim on_sale.is_cheapest(result.owed, result.unpaid_days)
+    and on_sale.is_cheapest(result.cheapest, days)
+  claim every plan in result.simple_plans {
+    on_sale.sells_all(plan.passes) and plan.is_cheapest(on_sale, days)
+  }
+
   // The hindsight plan may keep any real purchase at its real price. Otherwise a discount, or a
   // price that has gone up since, could make it dearer than what was paid.
   shop = Shop { prices, held: spent }
@@ -85,7 +110,7 @@ pub fn review(person: Person, prices: Prices, today: LogDay) -> Review {
   simple_plans = Term.all.map(term => simple_plan(shop, term, days))
   prove shop.sells_all(as_bought) and covers_all(as_bought, days)
   prove covers_all(cheapest, unpaid_days)
-  prove if covers_all(paid, days) { unpaid_days.is_empty() and covers_all([], unpaid_days) }
+  prove if unpaid_days.is_empty() { covers_all([], unpaid_days) }
   Review { period, days, spent, unpaid_days, owed, as_bought, cheapest, simple_plans, committed }
 }
 
