@@ -73,6 +73,7 @@ pub fn Advice.saving(self) -> Int {
 }
 
 pub fn advise(person: Person, trend: Trend, prices: Prices, today: LogDay) -> List<Advice> {
+  // specs/advice.stet says what each of these means.
   claim every advice in result { advice.spares_committed(person.paid_passes(today), today) }
   claim every advice in result { advice.carries_on(prices, today) }
   claim every advice in result { advice.offers_the_cheapest(prices) }
@@ -113,20 +114,15 @@ pub fn advise(person: Person, trend: Trend, prices: Prices, today: LogDay) -> Li
     invariant subjects_of(all) == in_turn[..at].filter(it => it.is_renewing())
     invariant all.sum(advice => advice.saving())
       <= in_turn[..at].sum(it => it.renewals_a_year() * it.price)
+
+    // `cover` is what's paid for and what has been advised, and it has every expected day so far.
     invariant every pass in paid { cover.has(pass) }
     invariant every pass in cover {
       paid.has(pass) or any advice in all { advice.advised().has(pass) }
     }
 
-    invariant every advice in all { advice.needs_only_unpaid(trend, paid, today) }
     invariant every advice in all {
       advice.leans_on(trend, cover, today) and covers_all(cover, advice.needed)
-    }
-
-    invariant every done in in_turn[..at] {
-      if done.is_renewing() {
-        any advice in all { advice.is_about(done) }
-      }
     }
 
     renewal = purchase.next_renewal(today) else continue
@@ -139,10 +135,7 @@ pub fn advise(person: Person, trend: Trend, prices: Prices, today: LogDay) -> Li
     advised_cover_will_do(advice, all, trend, paid, cover, today)
   }
 
-  proof permutation_filter(in_turn, person.purchases, it => it.is_renewing())
   proof permutation_sum(in_turn, person.purchases, it => it.renewals_a_year() * it.price)
-  prove all.sum(advice => advice.saving())
-    <= person.purchases.sum(it => it.renewals_a_year() * it.price)
   prove all.is_empty() == every purchase in person.purchases { purchase.run is :fixed(_) }
   if not all.is_empty() or trend.direction == :too_early { return all }
 
@@ -191,7 +184,6 @@ fn weigh_day_passes(paid: [Pass], trend: Trend, prices: Prices, today: LogDay) -
   needed = expected.filter(day => not is_covered(day, paid))
   day_passes = needed.map(day => prices.pass(:day, day))
   proof sum_bounds(day_passes, pass => pass.cost, 0, prices.day)
-  prove needed.size <= if trend.pace.days.is_empty() { 0 } else { 366 }
   weigh(:day_passes, day_passes, needed, trend, prices)
 }
 

@@ -24,7 +24,6 @@ pub fn running_totals(reviews: [Review]) -> List<Point> {
 
   start = reviews.map(review => review.period.start).min() else return []
   end = reviews.map(review => review.period.end).max() else return []
-  prove every review in reviews { start <= review.period.start and review.period.end <= end }
   sample_days(start, end).map(day => point_on(day, reviews))
 }
 

@@ -53,6 +53,8 @@ proof fn nothing_is_cheaper(shop: Shop, days: [Day], steps: [Step], at: Size, ot
   position = other.find_where(pass => pass.covers(days[at])) else return
   theirs = other[position]
   ours = if shop.held.has(theirs) { theirs } else { shop.prices.pass(theirs.term, days[at]) }
+
+  // Ours starts no earlier than theirs, so it ends no earlier.
   calendar.later_ends_later(theirs.term, theirs.start, days[at])
   prove is_offer(shop, ours, days[at]) and theirs.end <= ours.end and theirs.cost == ours.cost
   nothing_is_cheaper(shop, days, steps, first_from(days, ours.end), other.without(position))
