@@ -57,6 +57,18 @@ test "of two seats for one person, only one is dropped" {
   expect verdicts(5, [yearly, yearly]) == [(:keep, 0), (:drop, 2400_00)]
 }
 
+test "of two seats of one kind, the dearer is dropped" {
+  yearly = renewing(:year, "2026-09-14")
+  expect verdicts(5, [yearly, Purchase { ..yearly, price: 2000_00 }])
+    == [(:keep, 0), (:drop, 2400_00)]
+}
+
+test "the latest purchase says whether someone is on day passes" {
+  expect verdicts(2, [bought(:day, "2027-02-22"), bought(:month, "2026-10-01")])
+    == [(:go_yearly, 1800_00)]
+  expect verdicts(2, [bought(:month, "2027-01-04"), bought(:day, "2026-10-01")]) == [(:buy_next, 0)]
+}
+
 test "someone on day passes is only told to change when it pays" {
   pass = bought(:day, "2027-02-22")
   expect verdicts(1, [pass]).is_empty()

@@ -1,5 +1,6 @@
 import test_tabs { BrowserTab, css, open_tab, role }
 import ../firm { empty_firm, open_with, small_firm }
+import ../rules/helpers { bought }
 
 with test_tabs
 
@@ -29,6 +30,24 @@ test "a subscription is logged, and the form says what it commits to" {
   tab.click("Save")
   tab.reload()
   expect rows(tab)[0] == "Cy Yearly Feb 23, 2027 Feb 22, 2028 $1,999.99 $1,999.99 Renewing"
+}
+
+test "the notice that's typed sets the deadline, and a longer one can commit a renewal" {
+  tab = open_with(small_firm(), "/purchases")
+  tab.click("Edit Ann's purchase of Apr 1, 2026")
+  expect tab.value("Days of notice to cancel") == "31"
+  tab.type("Days of notice to cancel", "32")
+  expect tab.texts(css("dialog .alert"))
+    == ["That comes to $7,300, up to Mar 31, 2028. It renews unless it's canceled by Feb 29, 2028."]
+  tab.click("Save")
+  expect rows(tab)[0] == "Ann Yearly Apr 1, 2026 Mar 31, 2028 $3,650 $7,300 Renewing"
+}
+
+test "a pass isn't over on its last day" {
+  var log = small_firm()
+  log.add_purchase(5, bought(:day, "2027-03-01"))
+  expect rows(open_with(log, "/purchases"))
+    .has("Cy Day pass Mar 1, 2027 Mar 1, 2027 $40 $40 Ending")
 }
 
 test "day passes never renew, even if the box was ticked" {

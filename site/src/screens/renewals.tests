@@ -1,6 +1,6 @@
 import test_tabs { BrowserTab, css, in_row, wait }
 import ../firm { awkward_firm, empty_firm, open_with, small_firm }
-import ../rules/helpers { on }
+import ../rules/helpers { on, renewing }
 
 with test_tabs
 
@@ -155,4 +155,11 @@ test "marking one of two seats as canceled leaves the other" {
   tab.click(css(".advice:first-of-type button"))
   tab.click("Yes, it's canceled")
   expect card(tab, "Ed", "h3") == ["Cancel, and buy again at the list price"]
+}
+
+test "a term that began today isn't called due" {
+  var log = small_firm()
+  log.add_purchase(5, renewing(:month, "2027-02-01"))
+  expect card(open_with(log, "/renewals"), "Cy", "footer small")
+    == ["Everything up to Mar 31, 2027 is committed, and isn't counted as a saving."]
 }
