@@ -23,25 +23,36 @@ Undo takes back a change, until the page is reloaded or another tab changes the 
 
 ## The rules it keeps
 
-These are proved, for calculations that finish without a panic. The code is in site/src/rules.
+These are proved for every log and every date, for calculations that finish without a panic. The code is in site/src/rules, and specs/report.stet there has the brief's three rules.
 
-1. **Every compared plan covers every logged day of that person's use.** That's the cheapest mix, the plan as bought, and the plans with only one kind of pass.
-2. **The hindsight plan never costs more than was paid,** when the purchases cover the days. If some days have no purchase, it never costs more than what was spent plus what's owed for them. The overspending is never below zero, or above what was spent.
-3. **Committed money is never a possible saving.** A saving is at most the cost of renewals that come after every committed term and whose deadlines haven't passed, or of day passes for later days that nothing has been bought for. Money for the days after a person's log ends is no part of the overspending either.
-4. **The hindsight plan is the cheapest there is,** among all mixes of the real purchases and of passes at the list price, starting on any day.
-5. **Every subscription that renews gets an entry of advice,** and its next deadline is never in the past. A change is only advised if it covers the forecast days that it's given and costs less than carrying on.
+1. **Every compared plan covers every logged day of that person's use.** That's the cheapest mix, the plan as bought, and one plan for each kind of pass. In advice, both carrying on and buying afresh cover the expected days that are compared.
+2. **The hindsight plan never costs more than was paid,** when the purchases cover the days. If some days have no purchase, it never costs more than what was spent plus the least that would cover them. The overspending is never below zero, or above what was spent. "Paid" is every committed term of every purchase, each once and at its own price, and nothing else.
+3. **Committed money is never a possible saving.** A saving is what carrying on would cost, less the passes that are advised in its place.
+   - For a subscription, carrying on is its own next 12 monthly renewals or one yearly one, at its price. They follow the last committed term, and their deadlines haven't passed.
+   - For someone on day passes, it's one at the list price for each expected day of the next year that nothing has been bought for.
+   - No saving is offered twice. Money for the days after a person's log ends is no part of the overspending either.
+4. **The hindsight plan is the cheapest there is,** among all mixes of the real purchases and of passes at the list price, starting on any day. It's such a mix itself, and each plan with one kind of pass is the cheapest of that kind.
+5. **Every subscription that renews gets just one entry of advice,** with its next deadline, which is never in the past. Once the log has 4 weeks, a change is advised exactly when the cheapest passes at the list price save at least 5%. Someone who follows all their advice has a pass for each expected day of each year that's compared.
+6. **Canceling stops every renewal that it can, and no committed term.** It changes no other purchase, and the page only does it after a yes. A term that's committed stays so as the days go by.
+7. **The firm's figures are the sums of each person's,** and each person's come from their own log, so rules 2 and 3 hold for the totals too. Each piece of advice is listed once, for the right person, with the nearest deadline first. The chart's points start at zero and end at the totals.
+8. **The figures are made of the right days.** Months and years follow the calendar, and a price is shared equally over its days, to the cent. A forecast repeats the person's own recent weeks, and a trend never contradicts the two counts beside it. A tick changes only that person's day.
 
-The rest is only tested:
+The proofs start from the log and today's date, and stop at the values that the screens are given. The rest is only tested:
 
-- that months and years follow the calendar, that a person's passes are gathered from all their purchases, and how a price is shared out over its days;
-- the trends, the forecasts, and which advice is chosen;
-- the firm's totals, the charts, and all else that's drawn. The page tests read these back against a firm that was worked out by hand;
+- that no calculation panics, on generated logs and at the ends of the century. That's proved only for the end of one term and for a purchase's committed terms;
+- how many weeks a trend or a forecast looks at, and how large a change has to be to count;
+- which of two overlapping seats is dropped, and whether someone with no subscription gets any advice;
+- all that's drawn or written, which includes the chart between its ends, the figures that a table works out for its rows, and the calendar file. The page tests read these back against firms that were worked out by hand;
+- that today's date follows the device's clock and time zone. It's read every 20 seconds;
+- adding, correcting and removing people and purchases, and that the log always reads back afterward. These are compared with a plain model;
 - the forms, saving, backups, Undo, and two tabs at once.
+
+A saved log or a backup is checked each time that it's read. It's refused if a value is out of range or an id is repeated.
 
 ## What the brief left open
 
 - **A day of use with nothing bought** would leave the real plan short of rule 1. So it's pointed out, and the cheapest way to cover it is added to "As bought" as money owed. That never counts as overspent.
-- **A real purchase counts only for its days in the log,** from the person's "Logged since" date or first tick up to today. The rest of a running term is shown as committed. The hindsight plan may keep a real purchase at that same share, but pays in full for any other pass, so the overspending errs on the low side.
+- **A real purchase counts only for its days in the log,** from the person's "Logged since" date or first tick up to today. The rest of a running term is shown as committed. The hindsight plan may keep a real purchase at that same share, but pays in full for any other pass, so the overspending errs on the low side. The sheet can't tick a day after today, but a backup or a wrong clock can bring one, and that person's log then runs up to it.
 - **There's one price list,** which is used for the past too. A subscription has one price for all its terms, so when that rises, end it and log a new one.
 - **A deadline** is the renewal date less the days of notice, and canceling on that day is in time. After it, the whole renewal is committed. Canceling never brings a refund.
 - **A trend** compares the last 12 weeks with the 12 before, or the two halves of a shorter log. It takes a gap of a third of the busier count, and of 3 to 6 days, to be called a change. There's no verdict until the log has 4 whole weeks.
