@@ -33,7 +33,7 @@ These are proved for every log and every date, for calculations that finish with
    - No saving is offered twice. Money for the days after a person's log ends is no part of the overspending either.
 4. **The hindsight plan is the cheapest there is,** among all mixes of the real purchases and of passes at the list price, starting on any day. It's such a mix itself, and each plan with one kind of pass is the cheapest of that kind.
 5. **Every subscription that renews gets just one entry of advice,** with its next deadline, which is never in the past. Once the log has 4 weeks, a change is advised exactly when the cheapest passes at the list price save at least 5%. Someone who follows all their advice has a pass for each expected day of each year that's compared.
-6. **Canceling stops every renewal that it can, and no committed term.** It changes no other purchase, and the page only does it after a yes. A term that's committed stays so as the days go by.
+6. **Canceling stops every renewal that it can, and no committed term.** That's **Mark as canceled**, which changes no other purchase, and only acts after a yes. A term that's committed stays so as the days go by, unless the purchase is corrected or removed.
 7. **The firm's figures are the sums of each person's,** and each person's come from their own log, so rules 2 and 3 hold for the totals too. Each piece of advice is listed once, for the right person, with the nearest deadline first. The chart's points start at zero and end at the totals.
 8. **The figures are made of the right days.** Months and years follow the calendar, and a price is shared equally over its days, to the cent. A forecast repeats the person's own recent weeks, and a trend never contradicts the two counts beside it. A tick changes only that person's day.
 
