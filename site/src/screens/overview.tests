@@ -1,4 +1,5 @@
 import test_tabs { css }
+import ../rules/helpers { on }
 import ../rules/passes { Prices }
 import ../firm { open_with, small_firm }
 
@@ -16,6 +17,15 @@ test "the firm's figures" {
     "Committed $340 Too late to cancel",
     "You could still save $2,530 A year, at the recent pace",
   ]
+}
+
+test "a tick that's dated after today leaves the money for later days committed" {
+  var log = small_firm()
+  log.set_used(1, [on("2027-03-30")], true)
+
+  // Ann's cheapest plan needs one more day pass, and her year still has 30 days to run.
+  expect open_with(log, "/").texts(css(".stats dd:first-of-type"))[..4]
+    == ["$5,070", "$2,720", "$2,350", "$340"]
 }
 
 test "each person's figures, with the most overspent first" {
