@@ -1,7 +1,7 @@
 // All that's worked out from the log, for each person and for the firm.
 import ./advice { Advice, advise, most_to_save }
 import ./calendar { LogDay }
-import ./hindsight { Review, review }
+import ./hindsight { Review, cost_before, review }
 import ./log { Log }
 import ./passes { Prices, cost_of, exact_cost, is_covered }
 import ./people { Person }
@@ -25,6 +25,7 @@ pub fn reports_for(log: Log, today: LogDay) -> List<Report> {
   claim every at, report in result { report.person == log.people[at] }
   claim every report in result { report.is_worked_out(log.prices, today) }
   claim every report in result { report.covers_every_day() and report.is_within_paid(today) }
+  claim every report in result { report.judges_only_the_past(today) }
   claim every report in result { report.spares_committed(log.prices, today) }
 
   log.people.map(person => report_for(person, log.prices, today))
@@ -34,6 +35,7 @@ fn report_for(person: Person, prices: Prices, today: LogDay) -> Report {
   claim result.person == person and result.is_worked_out(prices, today)
   claim result.covers_every_day()
   claim result.is_within_paid(today)
+  claim result.judges_only_the_past(today)
   claim result.spares_committed(prices, today)
 
   trend = trend_of(person, today)

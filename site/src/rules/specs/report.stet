@@ -26,6 +26,12 @@ spec fn Report.is_within_paid(self, today: LogDay) -> Bool {
       == every day in @person.days { is_covered(day, @person.paid_passes(today)) }
 }
 
+// Whatever is ticked, all the money for the days after today is committed, and none of it is spent.
+spec fn Report.judges_only_the_past(self, today: LogDay) -> Bool {
+  to_come = @person.paid_passes(today).sum(pass => pass.cost - cost_before(pass, today + 1))
+  @review.committed == to_come and exact_cost(@review.spent) + to_come <= @person.total_paid(today)
+}
+
 // No saving comes out of committed money, and no use is expected of someone who has had none.
 spec fn Report.spares_committed(self, prices: Prices, today: LogDay) -> Bool {
   paid = @person.paid_passes(today)
