@@ -30,7 +30,7 @@ These are proved for every log and every date, for calculations that finish with
 3. **Committed money is never a possible saving.** A saving is what carrying on would cost, less the passes that are advised in its place.
    - For a subscription, carrying on is its own next 12 monthly renewals or one yearly one, at its price. They follow the last committed term, and their deadlines haven't passed.
    - For someone on day passes, it's one at the list price for each expected day of the next year that nothing has been bought for.
-   - No saving is offered twice. Money for the days after a person's log ends is no part of the overspending either.
+   - No saving is offered twice. Money for the days after today is no part of the overspending either, whatever is ticked.
 4. **The hindsight plan is the cheapest there is,** among all mixes of the real purchases and of passes at the list price, starting on any day. It's such a mix itself, and each plan with one kind of pass is the cheapest of that kind.
 5. **Every subscription that renews gets just one entry of advice,** with its next deadline, which is never in the past. Once the log has 4 weeks, a change is advised exactly when the cheapest passes at the list price save at least 5%. Someone who follows all their advice has a pass for each expected day of each year that's compared.
 6. **Canceling stops every renewal that it can, and no committed term.** That's **Mark as canceled**, which changes no other purchase, and only acts after a yes. A term that's committed stays so as the days go by, unless the purchase is corrected or removed.
@@ -52,7 +52,7 @@ A saved log or a backup is checked each time that it's read. It's refused if a v
 ## What the brief left open
 
 - **A day of use with nothing bought** would leave the real plan short of rule 1. So it's pointed out, and the cheapest way to cover it is added to "As bought" as money owed. That never counts as overspent.
-- **A real purchase counts only for its days in the log,** from the person's "Logged since" date or first tick up to today. The rest of a running term is shown as committed. The hindsight plan may keep a real purchase at that same share, but pays in full for any other pass, so the overspending errs on the low side. The sheet can't tick a day after today, but a backup or a wrong clock can bring one, and that person's log then runs up to it.
+- **A real purchase counts only for its days in the log,** from the person's "Logged since" date or first tick up to today. The rest of a running term is shown as committed. The hindsight plan may keep a real purchase at that same share, but pays in full for any other pass, so the overspending errs on the low side. The sheet can't tick a day after today, but a backup or a wrong clock can bring one, and every plan then covers it, though the money for later days stays committed.
 - **There's one price list,** which is used for the past too. A subscription has one price for all its terms, so when that rises, end it and log a new one.
 - **A deadline** is the renewal date less the days of notice, and canceling on that day is in time. After it, the whole renewal is committed. Canceling never brings a refund.
 - **A trend** compares the last 12 weeks with the 12 before, or the two halves of a shorter log. It takes a gap of a third of the busier count, and of 3 to 6 days, to be called a change. There's no verdict until the log has 4 whole weeks.

@@ -50,7 +50,7 @@ pub fn review(person: Person, prices: Prices, today: LogDay) -> Review {
   claim result.days == person.used_days()
 
   // "As bought" is the real purchases, and the least that would cover the days which they miss.
-  claim result.spent == shares_in(paid, result.period)
+  claim result.spent == shares_in(paid, result.period, result.days)
   claim result.unpaid_days == result.days.filter(day => not is_covered(day, paid))
   claim result.unpaid_days.is_empty() == every day in person.days { is_covered(day, paid) }
   claim on_sale.is_cheapest(result.owed, result.unpaid_days)
@@ -73,9 +73,9 @@ pub fn review(person: Person, prices: Prices, today: LogDay) -> Review {
   claim exact_cost(result.spent) + result.committed <= person.total_paid(today)
 
   (period, days) = (person.period(today), person.used_days())
-  (spent, committed) = split_costs(person.paid_passes(today), period)
+  (spent, committed) = split_costs(person.paid_passes(today), period, days)
 
-  // Every day of use is in the period, where the shares cover just what the passes do.
+  // On a day of use, the shares cover just what the passes do.
   prove every day in days { is_covered(day, spent) == is_covered(day, paid) }
   proof filter_same(days, day => not is_covered(day, spent), day => not is_covered(day, paid))
   prove covers_all(paid, days) == every day in person.days { is_covered(day, paid) }
@@ -133,27 +133,33 @@ spec fn SimplePlan.is_cheapest(self, shop: Shop, days: [Day]) -> Bool {
   }
 }
 
-// The passes that have a day in the period, each at the share of its price for those days.
-pub spec fn shares_in(paid: [Pass], period: Period) -> [Pass] {
-  paid.filter(pass => max(pass.start, period.start) < min(pass.end, period.end)).map(pass => Pass {
-    ..pass,
-    cost: cost_before(pass, period.end) - cost_before(pass, period.start),
-  })
+// The passes that have a day in the period or a day of use, each at the share of its price for the
+// period. So one that has yet to begin still covers a tick that's dated after today, at no cost.
+pub spec fn shares_in(paid: [Pass], period: Period, days: [Day]) -> [Pass] {
+  paid
+    .filter(
+      pass => max(pass.start, period.start) < min(pass.end, period.end)
+        or days.any(day => pass.start <= day < pass.end)
+    )
+    .map(pass => Pass {
+      ..pass,
+      cost: cost_before(pass, period.end) - cost_before(pass, period.start),
+    })
 }
 
-// Gives the passes that touch the period, each at its share, and the cost of all that comes after.
-fn split_costs(paid: [Pass], period: Period) -> (List<Pass>, Int) {
-  claim result.0 == shares_in(paid, period)
+// Gives the passes that count, each at its share, and the cost of all that comes after the period.
+fn split_costs(paid: [Pass], period: Period, days: [Day]) -> (List<Pass>, Int) {
+  claim result.0 == shares_in(paid, period, days)
   claim result.1 == paid.sum(pass => pass.cost - cost_before(pass, period.end))
   claim result.1 >= 0 and exact_cost(result.0) + result.1 <= exact_cost(paid)
-  claim every day in period.start..period.end { is_covered(day, paid) == is_covered(day, result.0) }
+  claim every day in days { is_covered(day, paid) == is_covered(day, result.0) }
 
   var spent = List<Pass>(), committed = 0
   for at, pass in paid {
     invariant committed >= 0 and exact_cost(spent) + committed <= exact_cost(paid[..at])
 
     committed += pass.cost - cost_before(pass, period.end)
-    if pass.start < period.end and period.start < pass.end {
+    if (pass.start < period.end and period.start < pass.end) or days.any(day => pass.covers(day)) {
       cost = cost_before(pass, period.end) - cost_before(pass, period.start)
       spent.push(Pass { ..pass, cost })
     }

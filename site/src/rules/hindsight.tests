@@ -51,6 +51,13 @@ test "ticks from before the log began, or after today, are covered too" {
   expect outline(found.cheapest) == ["day 2026-01-05", "day 2099-12-31"]
 }
 
+test "a committed term covers a tick that's dated after today, and none of it is spent yet" {
+  ann = person("2026-03-01", [on("2026-07-06")], [bought(:month, "2026-07-01")])
+  found = review(ann, prices, on("2026-06-01"))
+  expect found.unpaid_days.is_empty() and outline(found.cheapest) == ["month 2026-07-01"]
+  expect cost_of(found.as_bought) == 0 and found.committed == 300_00
+}
+
 test "a person with nothing logged has nothing to pay" {
   found = review(person("2027-01-01", []), prices, on("2026-06-01"))
   expect found.as_bought.is_empty() and found.cheapest.is_empty() and found.committed == 0

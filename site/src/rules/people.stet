@@ -30,19 +30,17 @@ pub fn Person.used_days(self) -> List<Day> {
   @days.keys().sorted().map(day => Day(day))
 }
 
-// The stretch that the log can speak for. It widens to take in any tick outside it.
+// The stretch whose money is judged. It reaches back to the first tick, and always ends with today.
 pub fn Person.period(self, today: LogDay) -> Period {
-  claim result.start <= today < result.end
-  claim if every day in @days { day <= today } { result.end == today + 1 }
-  claim every day in @days { result.start <= day < result.end }
+  claim result.start <= today and result.end == today + 1
+  claim every day in @days { result.start <= day }
 
   // It's no wider than it has to be, or money from outside the log would be judged.
   claim result.start <= @since
   claim result.start == @since or result.start == today or any day in @days { day == result.start }
-  claim result.end == today + 1 or any day in @days { day + 1 == result.end }
 
   days = @days.keys() + [today]
-  Period { start: min(@since, days.min() else today), end: (days.max() else today) + 1 }
+  Period { start: min(@since, days.min() else today), end: today + 1 }
 }
 
 pub spec fn Person.total_paid(self, today: LogDay) -> Int {

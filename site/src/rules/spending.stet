@@ -48,13 +48,14 @@ fn sample_days(start: Day, end: Day) -> List<Day> {
   List.filled_by(count + 1, i => Day(max(start, end - (count - i) * step)))
 }
 
-// A pass's cost is spread over its days in the period, so that a yearly bill isn't a cliff.
+// A pass's cost is spread over its days in the period, so that a yearly bill isn't a cliff. One
+// for a tick that's dated after today falls on the last day.
 fn cost_by(day: Day, plan: [Pass], period: Period) -> Int {
   claim if day <= period.start { result == 0 }
   claim if day >= period.end { result == exact_cost(plan) }
 
   plan.sum(pass => {
-    (start, end) = (max(pass.start, period.start), min(pass.end, period.end))
+    (start, end) = (pass.start.clamp(period.start, period.end - 1), min(pass.end, period.end))
     cost_before(Pass { ..pass, start, end }, day)
   })
 }
