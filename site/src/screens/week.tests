@@ -1,5 +1,6 @@
 import test_tabs { BrowserTab, css, in_row, open_tab, wait }
 import ../firm { open_with, small_firm }
+import ../rules/helpers { on }
 
 with test_tabs
 
@@ -32,6 +33,19 @@ test "days to come can't be ticked, even by filling the week or by its address" 
   expect days_of(tab, "Ann", ".used") == ["Mon"]
   tab.visit("/week?of=0202-01-01")
   expect tab.texts(css("h2")) == ["Jan 3 – Jan 9, 2000"] and tab.is_disabled("Previous week")
+}
+
+test "a tick that's dated after today is pointed out, and can be taken back" {
+  var log = small_firm()
+  log.set_used(1, [on("2027-03-30")], true)
+  tab = open_with(log, each("/", "/people/1"))
+  expect tab.texts(css(".alert")).has("Ann has 1 day ticked after today. Go to Mar 30, 2027")
+  tab.click("Go to Mar 30, 2027")
+  expect tab.is_disabled("Ann, Wed Mar 31") and tab.is_disabled(in_row("Ann", "All weekdays"))
+  tab.click("Ann, Tue Mar 30")
+  expect tab.texts(css("h2")) == ["Mar 1 – Mar 7, 2027"]
+  tab.click("Overview")
+  expect tab.texts(css(".stats .overspent")) == ["$2,390"]
 }
 
 test "filling and clearing the weekdays leaves the weekend alone" {
