@@ -1,5 +1,7 @@
+import json
 import test_tabs { BrowserTab, css, in_row, open_tab, wait }
-import ../firm { open_with, small_firm }
+import ../firm { empty_firm, open_with, small_firm }
+import ../rules/calendar { LogDay, date_of }
 import ../rules/helpers { on }
 
 with test_tabs
@@ -46,6 +48,16 @@ test "a tick that's dated after today is pointed out, and can be taken back" {
   expect tab.texts(css("h2")) == ["Mar 1 – Mar 7, 2027"]
   tab.click("Overview")
   expect tab.texts(css(".stats .overspent")) == ["$2,390"]
+}
+
+test "any tick that a log can hold can be taken back on the sheet" (day: LogDay) {
+  var log = empty_firm()
+  id = log.add_person("Di", on("2027-03-01"))
+  untouched = json.encode(log)
+  log.set_used(id, [day], true)
+  tab = open_with(log, "/week?of={date_of(day)}")
+  tab.click(css(".day.used input"))
+  expect tab.stored(:local, "seat-log") == untouched
 }
 
 test "filling and clearing the weekdays leaves the weekend alone" {
