@@ -36,3 +36,17 @@ pub view UnpaidWarning(report: Report) {
     </span>
   </p>
 }
+
+// Only a backup or a wrong clock can bring such a tick.
+pub view LaterTickWarning(report: Report) {
+  later = report.review.days.filter(day => day > state.today)
+  first = later.first() else return
+
+  <p class="alert warning">
+    <Icon name={icons.calendar_clock}/>
+    <span>
+      "{report.person.name} has {days(later.size)} ticked after today. "
+      <a href="/week?of={date_of(first)}">"Go to {date(first)}"</a>
+    </span>
+  </p>
+}

@@ -1,5 +1,5 @@
 import ../parts/coming_up { ComingUp }
-import ../parts/warnings { StaleWarning, UnpaidWarning }
+import ../parts/warnings { LaterTickWarning, StaleWarning, UnpaidWarning }
 import ../parts/person_dialog { AddPersonButton, NobodyYet }
 import ../parts/layout { Layout }
 import ../parts/people_table { PeopleTable }
@@ -42,7 +42,10 @@ view Findings() {
   <section>
     <h2>"Person by person"</h2>
     <PeopleTable/>
-    for report in state.reports { <UnpaidWarning report={report}/> }
+    for report in state.reports {
+      <UnpaidWarning report={report}/>
+      <LaterTickWarning report={report}/>
+    }
   </section>
 }
 

@@ -10,7 +10,7 @@ import ../parts/plan_table { PlanTable }
 import ../parts/spending_chart { SpendingChart }
 import ../parts/timeline { Timeline }
 import ../parts/trend_badge { TrendBadge }
-import ../parts/warnings { UnpaidWarning }
+import ../parts/warnings { LaterTickWarning, UnpaidWarning }
 import ../rules/hindsight { Review }
 import ../rules/passes { cost_of }
 import ../rules/report { Report }
@@ -46,6 +46,7 @@ view PersonReport(report: Report) {
     <button on.click={@open = :purchase}><Icon name={icons.plus}/>"Log a purchase"</button>
   </header>
   <UnpaidWarning report={report}/>
+  <LaterTickWarning report={report}/>
   <section><Timeline review={@review}/></section>
   <div class="columns two-to-one">
     <section>

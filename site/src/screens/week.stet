@@ -26,11 +26,16 @@ view Week(edit of: time.Date? = none) at "/week" in Layout {
 
 view Sheet(edit of: time.Date?) {
   live this_monday = monday_of(state.today)
-  live first_monday = monday_of(first_log_day + 6)
-  live monday = monday_of((@of?.day_number() else state.today).clamp(@first_monday, state.today))
+
+  // The sheet reaches every tick, even one that it couldn't have made, so that it can be taken
+  // back.
+  live ticks = state.log.people.flat_map(person => person.days.keys())
+  live first_monday = monday_of(min(first_log_day + 6, @ticks.min() else state.today))
+  live last_monday = monday_of(max(state.today, @ticks.max() else state.today))
+  live monday = monday_of((@of?.day_number() else state.today).clamp(@first_monday, @last_monday))
 
   fn go_to(day: Int) {
-    @of = if day >= @this_monday { none } else { date_of(day) }
+    @of = if day == @this_monday { none } else { date_of(day) }
   }
 
   <div class="row">
@@ -45,7 +50,7 @@ view Sheet(edit of: time.Date?) {
     <button
       class="icon"
       aria-label="Next week"
-      disabled={@monday >= @this_monday}
+      disabled={@monday >= @last_monday}
       on.click={go_to(@monday + 7)}
     >
       <Icon name={icons.chevron_right}/>
@@ -68,10 +73,11 @@ view Sheet(edit of: time.Date?) {
 
 view PersonWeek(person: Person, monday: Int) {
   live paid = person.paid_passes(state.today)
-  live past = List.filled_by(min(7, state.today + 1 - monday), i => LogDay(monday + i))
+  live week = List.filled_by(7, i => monday + i).filter_map(day => LogDay.of(day))
+  live past = @week.filter(day => day <= state.today)
   live workdays = @past.filter(day => day < monday + 5)
   live unpaid = @past.filter(day => person.days.has(day) and not is_covered(day, @paid))
-  live has_every_workday = @workdays.all(day => person.days.has(day))
+  live has_every_workday = not @workdays.is_empty() and @workdays.all(day => person.days.has(day))
 
   fn set_used(days: [LogDay], is_used: Bool) {
     id = person.id
@@ -102,7 +108,7 @@ view PersonWeek(person: Person, monday: Int) {
             type="checkbox"
             aria-label="{person.name}, {weekday} {short_date(day)}"
             checked={is_used}
-            disabled={day > state.today and not is_used}
+            disabled={not is_used and not @past.any(it => it == day)}
             on.change={set_used([day], checked)}
           />
           <small>{weekday}</small>
@@ -111,7 +117,11 @@ view PersonWeek(person: Person, monday: Int) {
       }
     </div>
     <div class="row actions">
-      <button class="ghost small" on.click={set_used(@workdays, not @has_every_workday)}>
+      <button
+        class="ghost small"
+        disabled={@workdays.is_empty()}
+        on.click={set_used(@workdays, not @has_every_workday)}
+      >
         if @has_every_workday { "Clear weekdays" } else { "All weekdays" }
       </button>
       if not @unpaid.is_empty() {

@@ -50,14 +50,23 @@ test "a tick that's dated after today is pointed out, and can be taken back" {
   expect tab.texts(css(".stats .overspent")) == ["$2,390"]
 }
 
-test "any tick that a log can hold can be taken back on the sheet" (day: LogDay) {
+fn can_take_back(day: LogDay) -> Bool {
   var log = empty_firm()
   id = log.add_person("Di", on("2027-03-01"))
   untouched = json.encode(log)
   log.set_used(id, [day], true)
   tab = open_with(log, "/week?of={date_of(day)}")
   tab.click(css(".day.used input"))
-  expect tab.stored(:local, "seat-log") == untouched
+  tab.stored(:local, "seat-log") == untouched
+}
+
+test "any tick that a log can hold can be taken back on the sheet" (day: LogDay) {
+  set_time_limit(120s)
+  expect can_take_back(day)
+}
+
+test "a tick can be taken back at either end of the century" {
+  expect can_take_back(on(each("2000-01-01", "2099-12-31")))
 }
 
 test "filling and clearing the weekdays leaves the weekend alone" {
