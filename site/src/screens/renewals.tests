@@ -107,6 +107,16 @@ test "a sheet that hasn't been filled in for over two weeks is pointed out" {
   expect tab.address() == "/week?of=2027-02-15"
 }
 
+test "a sheet that has never been filled in is pointed out too" {
+  var log = empty_firm()
+  log.add_purchase(log.add_person("Di", on("2026-09-14")), renewing(:year, "2026-04-01"))
+  tab = open_with(log, "/renewals")
+  expect card(tab, "Di", "h3") == ["Cancel it"]
+  expect tab.texts(css(".alert")) == [
+    "Nobody has ticked a day since Sep 14, 2026, and the advice takes that to mean no use. Catch up on the sheet",
+  ]
+}
+
 test "someone who never used it can only save the renewal that isn't committed" {
   tab = open_with(awkward_firm(), "/renewals")
   expect card(tab, "Di", "h3") == ["Cancel it"]
