@@ -1,5 +1,6 @@
 import test_tabs { BrowserTab, css, in_row, wait }
 import ../firm { awkward_firm, empty_firm, open_with, small_firm }
+import ../rules/calendar { LogDay }
 import ../rules/helpers { on, renewing }
 
 with test_tabs
@@ -115,6 +116,19 @@ test "a sheet that has never been filled in is pointed out too" {
   expect tab.texts(css(".alert")) == [
     "Nobody has ticked a day since Sep 14, 2026, and the advice takes that to mean no use. Catch up on the sheet",
   ]
+}
+
+test "wherever there's advice, a sheet with no tick in the last two weeks is pointed out" {
+  var log = empty_firm()
+  (today, logged) = (on("2027-03-01"), each(14, 100))
+  id = log.add_person("Di", today - logged)
+  log.add_purchase(id, renewing(:year, "2026-04-01"))
+  ticks: List<Int> = each([], [0], [14], [15], [-1], [40, -30], [40, 3])
+  log.set_used(id, ticks.map(ago => LogDay(today - ago)), true)
+  tab = open_with(log, each("/", "/renewals", "/people/{id}"))
+
+  is_new = logged <= 14 and ticks.all(ago => ago <= 14)
+  expect tab.is_visible("Catch up on the sheet") == not (is_new or ticks.any(ago => 0 <= ago <= 14))
 }
 
 test "someone who never used it can only save the renewal that isn't committed" {
