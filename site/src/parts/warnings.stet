@@ -10,9 +10,11 @@ const most_quiet_days = 14
 
 // A sheet that nobody has filled in looks just like a program that nobody needs.
 pub view StaleWarning() {
-  live latest = state.reports.filter_map(report => report.review.days.last()).max()
+  live ticks = state.reports.flat_map(report => report.review.days)
+  live log_start = state.reports.map(report => report.review.period.start).min()
+  live quiet_since = @ticks.filter(day => day <= state.today).max() else @log_start
 
-  if @latest is some(day) and state.today - day > most_quiet_days {
+  if @quiet_since is some(day) and state.today - day > most_quiet_days {
     <p class="alert warning">
       <Icon name={icons.calendar_clock}/>
       <span>

@@ -10,7 +10,7 @@ import ../parts/plan_table { PlanTable }
 import ../parts/spending_chart { SpendingChart }
 import ../parts/timeline { Timeline }
 import ../parts/trend_badge { TrendBadge }
-import ../parts/warnings { LaterTickWarning, UnpaidWarning }
+import ../parts/warnings { LaterTickWarning, StaleWarning, UnpaidWarning }
 import ../rules/hindsight { Review }
 import ../rules/passes { cost_of }
 import ../rules/report { Report }
@@ -45,6 +45,7 @@ view PersonReport(report: Report) {
     <button class="ghost" on.click={@open = :person}><Icon name={icons.pencil}/>"Edit"</button>
     <button on.click={@open = :purchase}><Icon name={icons.plus}/>"Log a purchase"</button>
   </header>
+  <StaleWarning/>
   <UnpaidWarning report={report}/>
   <LaterTickWarning report={report}/>
   <section><Timeline review={@review}/></section>
