@@ -63,6 +63,16 @@ test "of two seats of one kind, the dearer is dropped" {
     == [(:keep, 0), (:drop, 2400_00)]
 }
 
+test "of two years that renew six months apart, one is kept and the other dropped" {
+  expect verdicts(5, [renewing(:year, "2026-04-01"), renewing(:year, "2026-10-01")])
+    == [(:keep, 0), (:drop, 2400_00)]
+}
+
+test "a monthly seat that's cheaper than a year is the one that's kept" {
+  bargain = Purchase { ..renewing(:month, "2026-09-14"), price: 100_00 }
+  expect verdicts(5, [renewing(:year, "2026-10-01"), bargain]) == [(:keep, 0), (:drop, 2400_00)]
+}
+
 test "the latest purchase says whether someone is on day passes" {
   expect verdicts(2, [bought(:day, "2027-02-22"), bought(:month, "2026-10-01")])
     == [(:go_yearly, 1800_00)]
