@@ -117,3 +117,34 @@ test "no saving is more than canceling would take off the bills" (
     expect advice.needed.all(day => is_covered(day, advice.as_before))
   }
 }
+
+type Age = Int where 0 <= it <= 800
+type Percent = Int where 10 <= it <= 200
+type PerWeek = Int where 0 <= it <= 5
+
+// A subscription that has begun, at some share of the list price.
+data Seat { is_yearly: Bool, age: Age, price: Percent }
+
+fn Seat.purchase(self) -> Purchase {
+  listed = renewing(if @is_yearly { :year } else { :month }, "2027-03-01")
+  Purchase { ..listed, start: listed.start - @age, price: listed.price * @price / 100 }
+}
+
+test "however many seats someone has, the advice pays for one, and drops no bargain" (
+  per_week: PerWeek,
+  seats: [Seat],
+) {
+  days = weekly("2026-09-14", 24, per_week)
+  purchases = seats.map(seat => seat.purchase())
+  all = advice_for(days, purchases)
+  expect all.count(advice => advice.verdict != :drop) <= 1
+
+  // A seat that would be worth keeping if the others were canceled isn't given up for more.
+  still_to_pay = all.sum(advice => cost_of(advice.as_before) - advice.saving())
+  for at, purchase in purchases {
+    var with_one = purchases.map(it => it.canceled(on("2027-03-01")))
+    with_one[at] = purchase
+    alone = advice_for(days, with_one)[0]
+    if alone.verdict == :keep { expect still_to_pay <= cost_of(alone.as_before) }
+  }
+}
