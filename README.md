@@ -32,7 +32,7 @@ These are proved for every log and every date, for calculations that finish with
    - For someone on day passes, it's one at the list price for each expected day of the next year that nothing has been bought for.
    - No saving is offered twice. Money for the days after today is no part of the overspending either, whatever is ticked.
 4. **The hindsight plan is the cheapest there is,** among all mixes of the real purchases and of passes at the list price, starting on any day. It's such a mix itself, and each plan with one kind of pass is the cheapest of that kind.
-5. **Every subscription that renews gets just one entry of advice,** with its next deadline, which is never in the past. Once the log has 4 weeks, a change is advised exactly when the cheapest passes at the list price save at least 5%. Someone who follows all their advice has a pass for each expected day of each year that's compared.
+5. **Every subscription that renews gets just one entry of advice,** with its next deadline, which is never in the past. Once the log has 4 weeks, a change is advised exactly when the cheapest passes at the list price save at least 5%. Someone who follows all their advice has a pass for each expected day of each year that's compared, given that a seat which is kept goes on renewing.
 6. **Canceling stops every renewal that it can, and no committed term.** That's **Mark as canceled**, which changes no other purchase, and only acts after a yes. A term that's committed stays so as the days go by, unless the purchase is corrected or removed.
 7. **The firm's figures are the sums of each person's,** and each person's come from their own log, so rules 2 and 3 hold for the totals too. Each piece of advice is listed once, for the right person, with the nearest deadline first. The chart's points start at zero and end at the totals.
 8. **The figures are made of the right days.** Months and years follow the calendar, and a price is shared equally over its days, to the cent. A forecast repeats the person's own recent weeks, and a trend never contradicts the two counts beside it. A tick changes only that person's day.
@@ -41,7 +41,8 @@ The proofs start from the log and today's date, and stop at the values that the 
 
 - that no calculation panics, on generated logs and at the ends of the century. That's proved only for the end of one term and for a purchase's committed terms;
 - how many weeks a trend or a forecast looks at, and how large a change has to be to count;
-- which of two overlapping seats is dropped, and whether someone with no subscription gets any advice;
+- which of several overlapping seats is kept. Generated tests check that the advice pays for just one of those that have begun, and never for more than one that's worth keeping would cost;
+- whether someone with no subscription gets any advice;
 - all that's drawn or written, which includes the chart between its ends, the figures that a table works out for its rows, and the calendar file. The page tests read these back against firms that were worked out by hand;
 - that today's date follows the device's clock and time zone. It's read every 20 seconds;
 - adding, correcting and removing people and purchases, and that the log always reads back afterward. These are compared with a plain model;
@@ -57,6 +58,7 @@ A saved log or a backup is checked each time that it's read. It's refused if a v
 - **A deadline** is the renewal date less the days of notice, and canceling on that day is in time. After it, the whole renewal is committed. Canceling never brings a refund.
 - **A trend** compares the last 12 weeks with the 12 before, or the two halves of a shorter log. It takes a gap of a third of the busier count, and of 3 to 6 days, to be called a change. There's no verdict until the log has 4 whole weeks.
 - **Advice** repeats the last 24 weeks of steady use, or the last 6 of changing use, over the year from the first renewal that can still be stopped. It only suggests a change that saves at least 5%. It knows nothing of projects to come.
+- **Of overlapping seats,** the cheapest that's worth keeping is kept, and the others are dropped. If none is, the one that renews last is replaced.
 - **A log is for one program,** with weeks that begin on Monday and dates from 2000 to 2099. Changing its currency converts nothing.
 
 ## Stet's parts

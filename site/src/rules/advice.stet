@@ -8,7 +8,6 @@ import ./purchases { Purchase, Renewal }
 import ./trend { Trend }
 
 part specs/advice
-part proofs/advice
 
 // A forecast is rough, so a change that saves less than this isn't worth the trouble.
 pub const least_percent_saved = 5
@@ -105,34 +104,19 @@ pub fn advise(person: Person, trend: Trend, prices: Prices, today: LogDay) -> Li
   claim result.sum(advice => advice.saving()) <= most_to_save(person, trend, prices)
 
   paid = person.paid_passes(today)
-  var all = List<Advice>(), cover = copy paid
+  var all = List<Advice>()
 
   // Each subscription may lean on what's advised for the ones before it. So of two that overlap,
   // one is kept and the other dropped, and their savings can be added up.
-  in_turn = person.purchases.sorted_by(purchase => (-Int(purchase.term), purchase.price))
+  in_turn = person.purchases.sorted_by(purchase => turn_of(purchase, paid, trend, prices, today))
   for at, purchase in in_turn {
     invariant subjects_of(all) == in_turn[..at].filter(it => it.is_renewing())
     invariant all.sum(advice => advice.saving())
       <= in_turn[..at].sum(it => it.renewals_a_year() * it.price)
-
-    // `cover` is what's paid for and what has been advised, and it has every expected day so far.
-    invariant every pass in paid { cover.has(pass) }
-    invariant every pass in cover {
-      paid.has(pass) or any advice in all { advice.advised().has(pass) }
-    }
-
-    invariant every advice in all {
-      advice.leans_on(trend, cover, today) and covers_all(cover, advice.needed)
-    }
+    invariant every advice in all { advice.strands_nobody(all, trend, paid, today) }
 
     renewal = purchase.next_renewal(today) else continue
-    advice = weigh_subscription(purchase, renewal, cover, trend, prices, today)
-    cover.extend(if advice.is_change() { advice.instead } else { advice.as_before })
-    all.push(advice)
-  }
-
-  prove every advice in all { advice.strands_nobody(all, trend, paid, today) } by {
-    advised_cover_will_do(advice, all, trend, paid, cover, today)
+    all.push(weigh_subscription(purchase, renewal, paid, all, trend, prices, today))
   }
 
   proof permutation_sum(in_turn, person.purchases, it => it.renewals_a_year() * it.price)
@@ -150,30 +134,56 @@ pub fn advise(person: Person, trend: Trend, prices: Prices, today: LogDay) -> Li
   all
 }
 
+// The cheapest seat that's worth keeping goes first. If there's none, it's the one that renews
+// last, since that one is paid for until then, and what replaces it will do for the others too.
+fn turn_of(
+  purchase: Purchase,
+  paid: [Pass],
+  trend: Trend,
+  prices: Prices,
+  today: LogDay,
+) -> (Int, Int) {
+  renewal = purchase.next_renewal(today) else return (0, 0)
+  alone = weigh_subscription(purchase, renewal, paid, [], trend, prices, today)
+  (if alone.is_change() { Int.max_value() } else { cost_of(alone.as_before) }, -renewal.starts)
+}
+
+// A seat that's kept goes on renewing, even after the year that was compared.
+fn Advice.leaves_covered(self, day: Day) -> Bool {
+  claim result == @provides_for(day)
+
+  if @is_change() or @verdict == :buy_next { return is_covered(day, @instead) }
+  is_covered(day, @as_before) or (@habit is :subscription(_, renewal) and renewal.starts <= day)
+}
+
 fn weigh_subscription(
   purchase: Purchase,
   renewal: Renewal,
-  cover: [Pass],
+  paid: [Pass],
+  earlier: [Advice],
   trend: Trend,
   prices: Prices,
   today: LogDay,
 ) -> Advice {
   proved require purchase.next_renewal(today) == renewal
   claim result.habit == :subscription(purchase, renewal)
-  claim result.spares_committed(cover, today) and result.carries_on(prices, today)
-  claim result.needs_only_unpaid(trend, cover, today) and result.leans_on(trend, cover, today)
+  claim result.spares_committed(paid, today) and result.carries_on(prices, today)
+  claim result.needs_only_unpaid(trend, paid, today)
+    and result.leans_on(earlier, trend, paid, today)
   claim result.offers_the_cheapest(prices)
   claim (result.verdict == :too_early) == (trend.direction == :too_early)
 
   end = Term.year.end_from(renewal.starts)
-  needed = trend.pace.forecast(renewal.starts, end).filter(day => not is_covered(day, cover))
+  needed = trend.pace.forecast(renewal.starts, end).filter(
+    day => not is_covered(day, paid) and not earlier.any(advice => advice.leaves_covered(day))
+  )
   renewals = purchase.avoidable_passes(today, end)
   weigh(:subscription(purchase, renewal), renewals, needed, trend, prices)
 }
 
 fn weigh_day_passes(paid: [Pass], trend: Trend, prices: Prices, today: LogDay) -> Advice {
   claim result.spares_committed(paid, today) and result.carries_on(prices, today)
-  claim result.needs_only_unpaid(trend, paid, today) and result.leans_on(trend, paid, today)
+  claim result.needs_only_unpaid(trend, paid, today) and result.leans_on([], trend, paid, today)
   claim result.offers_the_cheapest(prices)
   claim result.habit == :day_passes
   claim exact_cost(result.as_before)
@@ -190,7 +200,7 @@ fn weigh_day_passes(paid: [Pass], trend: Trend, prices: Prices, today: LogDay) -
 // There's no habit to compare this with, so it promises no saving.
 fn plan_next_purchase(paid: [Pass], trend: Trend, prices: Prices, today: LogDay) -> Advice {
   claim result.habit is :lapsing(_) and result.as_before.is_empty()
-  claim result.needs_only_unpaid(trend, paid, today) and result.leans_on(trend, paid, today)
+  claim result.needs_only_unpaid(trend, paid, today) and result.leans_on([], trend, paid, today)
   claim result.offers_the_cheapest(prices)
   claim not is_covered(result.starts(today), paid)
   claim every day in today + 1..result.starts(today) { is_covered(day, paid) }

@@ -56,16 +56,31 @@ pub spec fn Advice.needs_only_unpaid(self, trend: Trend, paid: [Pass], today: Lo
   }
 }
 
-// Each other expected day has a pass in `cover`.
-spec fn Advice.leans_on(self, trend: Trend, cover: [Pass], today: LogDay) -> Bool {
+// Each other expected day is paid for, or is left to the `earlier` advice.
+spec fn Advice.leans_on(
+  self,
+  earlier: [Advice],
+  trend: Trend,
+  paid: [Pass],
+  today: LogDay,
+) -> Bool {
   every day: Day {
-    if @is_expected(day, trend, today) { @needed.has(day) or is_covered(day, cover) }
+    if @is_expected(day, trend, today) {
+      @needed.has(day)
+        or is_covered(day, paid)
+        or any advice in earlier { advice.provides_for(day) }
+    }
   }
 }
 
-// What someone who follows the advice goes on to buy.
-pub spec fn Advice.advised(self) -> [Pass] {
-  if @verdict is (:too_early | :keep) { @as_before } else { @instead }
+// Someone who follows the advice has a pass for this day. A subscription that isn't canceled has
+// one for every day from its next renewal on.
+pub spec fn Advice.provides_for(self, day: Day) -> Bool {
+  if @verdict is (:too_early | :keep) {
+    is_covered(day, @as_before) or (@habit is :subscription(_, renewal) and renewal.starts <= day)
+  } else {
+    is_covered(day, @instead)
+  }
 }
 
 // Someone who follows `all` the advice has a pass for each expected day of this one's year.
@@ -78,7 +93,7 @@ pub spec fn Advice.strands_nobody(
 ) -> Bool {
   every day: Day {
     if @is_expected(day, trend, today) {
-      is_covered(day, paid) or any advice in all { is_covered(day, advice.advised()) }
+      is_covered(day, paid) or any advice in all { advice.provides_for(day) }
     }
   }
 }
