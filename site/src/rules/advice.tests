@@ -79,6 +79,11 @@ test "the latest purchase says whether someone is on day passes" {
   expect verdicts(2, [bought(:month, "2027-01-04"), bought(:day, "2026-10-01")]) == [(:buy_next, 0)]
 }
 
+test "one day pass from long ago doesn't make a habit of them" {
+  months = bought(:month, "2026-03-01", count: 12)
+  expect verdicts(5, [months, bought(:day, "2026-03-05")]) == [(:buy_next, 0)]
+}
+
 test "someone on day passes is only told to change when it pays" {
   pass = bought(:day, "2027-02-22")
   expect verdicts(1, [pass]).is_empty()
