@@ -101,6 +101,10 @@ pub fn advise(person: Person, trend: Trend, prices: Prices, today: LogDay) -> Li
     result.size == 1 and every purchase in person.purchases { purchase.run is :fixed(_) }
   }
 
+  claim if any advice in result { advice.habit == :day_passes } {
+    has_moved_to_day_passes(person.paid_passes(today))
+  }
+
   claim result.sum(advice => advice.saving()) <= most_to_save(person, trend, prices)
 
   paid = person.paid_passes(today)

@@ -35,6 +35,14 @@ pub spec fn Advice.carries_on(self, prices: Prices, today: LogDay) -> Bool {
   }
 }
 
+// A saving on day passes is only real for someone who has bought one since their last month or year
+// ran out.
+pub spec fn has_moved_to_day_passes(paid: [Pass]) -> Bool {
+  any latest in paid {
+    latest.term == :day and every pass in paid { pass.term == :day or pass.end < latest.end }
+  }
+}
+
 // The first day of the year that's compared.
 pub spec fn Advice.starts(self, today: LogDay) -> Int {
   match @habit {
