@@ -29,7 +29,7 @@ These are proved for every log and every date, for calculations that finish with
 2. **The hindsight plan never costs more than was paid,** when the purchases cover the days. If some days have no purchase, it never costs more than what was spent plus the least that would cover them. The overspending is never below zero, or above what was spent. "Paid" is every committed term of every purchase, each once and at its own price, and nothing else.
 3. **Committed money is never a possible saving.** A saving is what carrying on would cost, less the passes that are advised in its place.
    - For a subscription, carrying on is its own next 12 monthly renewals or one yearly one, at its price. They follow the last committed term, and their deadlines haven't passed.
-   - For someone on day passes, it's one at the list price for each expected day of the next year that nothing has been bought for.
+   - For someone on day passes, it's one at the list price for each expected day of the next year that nothing has been bought for. Nobody is taken to be on day passes unless they have one from after their last month or year ran out.
    - No saving is offered twice. Money for the days after today is no part of the overspending either, whatever is ticked.
 4. **The hindsight plan is the cheapest there is,** among all mixes of the real purchases and of passes at the list price, starting on any day. It's such a mix itself, and each plan with one kind of pass is the cheapest of that kind.
 5. **Every subscription that renews gets just one entry of advice,** with its next deadline, which is never in the past. Once the log has 4 weeks, a change is advised exactly when the cheapest passes at the list price save at least 5%. Someone who follows all their advice has a pass for each expected day of each year that's compared, given that a seat which is kept goes on renewing.

@@ -127,7 +127,8 @@ pub fn advise(person: Person, trend: Trend, prices: Prices, today: LogDay) -> Li
   prove all.is_empty() == every purchase in person.purchases { purchase.run is :fixed(_) }
   if not all.is_empty() or trend.direction == :too_early { return all }
 
-  if person.purchases.max_by(purchase => purchase.start)?.term == :day {
+  // The habit is whatever runs out last, and on a tie it's the longer pass.
+  if paid.max_by(pass => (pass.end, Int(pass.term)))?.term == :day {
     advice = weigh_day_passes(paid, trend, prices, today)
     if advice.is_change() { all.push(advice) }
   } else {
