@@ -1,7 +1,8 @@
 import test_tabs { BrowserTab, css, in_row, wait }
 import ../firm { awkward_firm, empty_firm, open_with, small_firm }
 import ../rules/calendar { LogDay }
-import ../rules/helpers { on, renewing }
+import ../rules/helpers { bought, on, renewing, weekly }
+import ../rules/purchases { Purchase }
 
 with test_tabs
 
@@ -186,4 +187,20 @@ test "a term that began today isn't called due" {
   log.add_purchase(5, renewing(:month, "2027-02-01"))
   expect card(open_with(log, "/renewals"), "Cy", "footer small")
     == ["Everything up to Mar 31, 2027 is committed, and isn't counted as a saving."]
+}
+
+// Di has used it on every weekday.
+fn reasons_with(purchases: [Purchase]) -> Text {
+  var log = empty_firm()
+  id = log.add_person("Di", on("2026-09-14"))
+  log.set_used(id, weekly("2026-09-14", 24, 5).map(day => LogDay(day)), true)
+  for purchase in purchases { log.add_purchase(id, purchase) }
+  card(open_with(log, "/renewals"), "Di", ".reasons")[0]
+}
+
+test "the forecast counts the days that another purchase covers" {
+  // There are 144 weekdays from March 14 to the end of September.
+  expect reasons_with([bought(:year, "2026-10-01"), renewing(:month, "2026-09-14")]).ends_with(
+    "the year from Mar 14, 2027 will have 261 days of use. Other purchases cover 144 of them."
+  )
 }
