@@ -204,3 +204,12 @@ test "the forecast counts the days that another purchase covers" {
     "the year from Mar 14, 2027 will have 261 days of use. Other purchases cover 144 of them."
   )
 }
+
+test "what has been bought never changes how much use is forecast" {
+  habit =
+    each(renewing(:month, "2026-09-02"), bought(:day, "2027-03-01"), bought(:month, "2027-02-02"))
+  ahead = each(bought(:day, "2027-06-01", count: 30), bought(:month, "2027-04-01", count: 3))
+
+  // Each habit's year begins on March 2.
+  expect reasons_with([habit, ahead]).contains(" will have 262 days of use.")
+}
