@@ -1,8 +1,9 @@
 // Advice, put into sentences.
 import ./rules/advice { Advice, least_percent_saved }
-import ./rules/calendar { Term }
+import ./rules/calendar { Day, Term }
 import ./rules/passes { cost_of }
 import ./rules/trend { Trend, least_weeks }
+import ./state
 import ./words { date, days, mix, money }
 
 pub fn headline(advice: Advice) -> Text {
@@ -43,13 +44,16 @@ pub fn forecast_line(advice: Advice, trend: Trend) -> Text {
     return "Other purchases cover the days that are expected."
   }
 
-  starts = match advice.habit {
-    :subscription(_, renewal) => "from {date(renewal.starts)}"
-    :lapsing(day) => "from {date(day)}"
-    :day_passes => "ahead"
+  (starts, which) = match advice.habit {
+    :subscription(_, renewal) => (Day(renewal.starts), "from {date(renewal.starts)}")
+    :lapsing(day) => (day, "from {date(day)}")
+    :day_passes => (Day(state.today + 1), "ahead")
   }
 
-  "If the last {trend.pace.weeks} weeks repeat, the year {starts} will have {days(advice.needed.size)} of use."
+  expected = trend.pace.forecast(starts, Term.year.end_from(starts)).size
+  covered = expected - advice.needed.size
+  line = "If the last {trend.pace.weeks} weeks repeat, the year {which} will have {days(expected)} of use."
+  if covered == 0 { line } else { "{line} Other purchases cover {covered} of them." }
 }
 
 // What someone should know before they act on the verdict, if anything.
