@@ -213,3 +213,8 @@ test "what has been bought never changes how much use is forecast" {
   // Each habit's year begins on March 2.
   expect reasons_with([habit, ahead]).contains(" will have 262 days of use.")
 }
+
+test "a cheaper year in place of a dearer one comes with no warning that it may not pay" {
+  dear = Purchase { ..renewing(:year, "2026-09-03"), price: 3650_00 }
+  expect not reasons_with([dear]).contains("A year only pays off")
+}
