@@ -1,6 +1,6 @@
 import test_tabs { BrowserTab, css, in_row, wait }
 import ../firm { awkward_firm, empty_firm, open_with, small_firm }
-import ../rules/calendar { LogDay }
+import ../rules/calendar { LogDay, Term }
 import ../rules/helpers { bought, on, renewing, weekly }
 import ../rules/purchases { Purchase }
 
@@ -217,4 +217,11 @@ test "what has been bought never changes how much use is forecast" {
 test "a cheaper year in place of a dearer one comes with no warning that it may not pay" {
   dear = Purchase { ..renewing(:year, "2026-09-03"), price: 3650_00 }
   expect not reasons_with([dear]).contains("A year only pays off")
+}
+
+test "a year is called a risk just when carrying on could be stopped sooner" {
+  term = each(Term.day, :month, :year)
+  habit = if term == :day { bought(term, "2027-02-26") } else { renewing(term, "2026-09-03") }
+  dearer = Purchase { ..habit, price: habit.price * each(2, 10) }
+  expect reasons_with([dearer]).contains("A year only pays off") == (term != :year)
 }
