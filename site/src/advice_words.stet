@@ -62,7 +62,7 @@ pub fn caution(advice: Advice) -> Text? {
   match advice.verdict {
     :keep if instead < before =>
       "A change would save under {least_percent_saved}%, which is less than a forecast can promise."
-    :go_yearly => {
+    :go_yearly if advice.as_before.all(pass => pass.term != :year) => {
       months = (12 * instead).ceil_div(before).with_noun("month", "months")
       "A year only pays off if this pace lasts for about {months}."
     }
