@@ -64,6 +64,15 @@ test "pointing at the chart reads off a day, until the pointer leaves" {
     == ["By Mar 1, 2027", "As bought $5,070", "Cheapest $2,680", "Overspent $2,390"]
 }
 
+test "the keyboard reads off a day too, until the focus leaves" {
+  tab = open_with(small_firm(), "/")
+  tab.press_in("Day to read off", "home")
+  expect tab.texts(css("figcaption > *"))
+    == ["By Apr 6, 2026", "As bought $60", "Cheapest $0", "Overspent $60"]
+  tab.focus("Add a person")
+  expect tab.texts(css("figcaption b"))[0] == "Mar 1, 2027"
+}
+
 test "the next deadlines, and the days that nothing was bought for" {
   tab = open_with(small_firm(), "/")
   expect tab.texts(css(".coming-up li")) == [
