@@ -73,6 +73,26 @@ test "the keyboard reads off a day too, until the focus leaves" {
   expect tab.texts(css("figcaption b"))[0] == "Mar 1, 2027"
 }
 
+test "the arrow keys reach all that pointing at a chart can show" {
+  tab = open_with(small_firm(), each("/", "/people/5"))
+  var pointed = List<List<Text>>()
+  for at in 1..=tab.count(css(".slice")) {
+    tab.hover(css(":nth-child({at} of .slice)"))
+    pointed.push(tab.texts(css("figcaption b")))
+  }
+
+  tab.hover(css("h1"))
+  for figures in reverse pointed {
+    expect tab.texts(css("figcaption b")) == figures
+    tab.press_in("Day to read off", "left")
+  }
+
+  for figures in pointed {
+    expect tab.texts(css("figcaption b")) == figures
+    tab.press("right")
+  }
+}
+
 test "the next deadlines, and the days that nothing was bought for" {
   tab = open_with(small_firm(), "/")
   expect tab.texts(css(".coming-up li")) == [
