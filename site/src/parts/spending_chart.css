@@ -47,3 +47,7 @@ polyline.cheapest { stroke: var(--cheapest) }
 .month.last { right: 0; translate: none }
 .slice { inset-block: 0 }
 .slice.pointed { border-right: 1px dashed var(--foreground) }
+
+/* The slider is there for the keyboard. It's unseen, and leaves the pointer to the slices. */
+.plot input { inset: 0; width: 100%; height: 100%; margin: 0; opacity: 0; pointer-events: none }
+.plot:has(:focus-visible) { outline: 3px solid var(--ring); outline-offset: 2px }

@@ -19,7 +19,8 @@ pub view SpendingChart(points: List<Point>) {
     return
   }
 
-  shown = points.first_where(point => point.day == @pointed_day) else last
+  shown_at = points.find_where(point => point.day == @pointed_day) else (points.size - 1)
+  shown = points[shown_at]
   ticks = amount_ticks(points.map(point => max(point.as_bought, point.cheapest)).max() else 0)
   frame = Frame { start: first.day, end: last.day, top: ticks[ticks.size - 1] }
   bought = points.map(point => frame.corner(point.day, point.as_bought))
@@ -53,6 +54,16 @@ pub view SpendingChart(points: List<Point>) {
         ></span>
       }
       <DateLabels frame={frame}/>
+      <input
+        type="range"
+        aria-label="Day to read off"
+        aria-valuetext="{date(shown.day - 1)}: {money(shown.as_bought)} as bought, {money(shown.cheapest)} at the cheapest"
+        min="1"
+        max="{points.size - 1}"
+        value={Int(shown_at)}
+        on.input={@pointed_day = points[value].day}
+        on.blur={@pointed_day = none}
+      />
     </div>
   </figure>
 }
