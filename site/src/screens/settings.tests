@@ -44,6 +44,16 @@ test "the form follows Undo, and a blank price isn't saved" {
   expect tab.is_disabled("Undo")
 }
 
+test "the prices are only said to be saved if they were" {
+  tab = open_with(small_firm(), "/settings")
+  is_full = each(false, true)
+  tab.set_storage_full(is_full)
+  tab.type("Price of a day", "10")
+  tab.click("Save prices")
+  expect tab.is_visible("The prices are saved.") == not is_full
+  expect tab.has_text(css("body"), "Your changes couldn't be saved on this device.") == is_full
+}
+
 test "the sample gives way to a log of one's own" {
   tab = open_tab("/renewals")
   tab.click("Start my own log")
