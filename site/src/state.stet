@@ -25,6 +25,7 @@ pub live reports = reports_for(@log, @today)
 pub live totals = totals_of(@reports)
 pub live decisions = decisions_in(@reports)
 pub live is_unreadable = @saved.is_unreadable
+pub live has_failed_to_save = @saved.has_failed
 pub live can_undo = @history.can_undo()
 pub live can_redo = @history.can_redo()
 

@@ -56,7 +56,7 @@ fn save_program(program: Program) {
     log => (log.program, log.currency, log.prices) =
       (program.name, program.currency, program.prices)
   )
-  toasts.show("The prices are saved.", kind: :success)
+  if not state.has_failed_to_save { toasts.show("The prices are saved.", kind: :success) }
 }
 
 fn download_backup() {
