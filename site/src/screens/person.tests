@@ -73,6 +73,17 @@ test "a longer log is paged by the year" {
   expect tab.attribute(css(".calendar .used:last-child"), "data-tip") == "Mar 8, 2026"
 }
 
+test "the timeline doesn't stay on a year that has left the log" {
+  var log = small_firm()
+  log.correct_person(1, "Ann", on("2025-01-01"))
+  tab = open_with(log, "/people/1")
+  tab.click("Earlier year")
+  tab.click("Edit")
+  tab.type(css("dialog [type=date]"), "2026-09-14")
+  tab.click("Save")
+  expect tab.texts(css("h2"))[0] == "Sep 14, 2026 to Mar 1, 2027"
+}
+
 test "an address for nobody says so" {
   expect open_with(small_firm(), "/people/99").is_visible("This person isn't in the log")
 }
