@@ -1,3 +1,4 @@
+import json
 import test_tabs { css }
 import ../firm { empty_firm, open_with, small_firm }
 import ../rules/helpers { bought, on }
@@ -82,6 +83,16 @@ test "the timeline doesn't stay on a year that has left the log" {
   tab.type(css("dialog [type=date]"), "2026-09-14")
   tab.click("Save")
   expect tab.texts(css("h2"))[0] == "Sep 14, 2026 to Mar 1, 2027"
+}
+
+test "the timeline shows a year of the log, however another tab changes where it begins" {
+  var log = small_firm()
+  log.correct_person(1, "Ann", on("2023-01-01"))
+  tab = open_with(log, "/people/1")
+  for _ in 0..each(0..4) { tab.click("Earlier year") }
+  log.correct_person(1, "Ann", on(each("2020-01-01", "2025-03-10", "2026-03-08", "2026-03-09")))
+  tab.store(:local, "seat-log", json.encode(log))
+  expect tab.count(css(".calendar i:not(.unlogged)")) > 0
 }
 
 test "an address for nobody says so" {
