@@ -48,7 +48,7 @@ view PersonReport(report: Report) {
   <StaleWarning/>
   <UnpaidWarning report={report}/>
   <LaterTickWarning report={report}/>
-  <section><Timeline review={@review}/></section>
+  <section><Timeline key={@review.period.start} review={@review}/></section>
   <div class="columns two-to-one">
     <section>
       <h2>"Running cost"</h2>
