@@ -2,6 +2,7 @@ import test_tabs { BrowserTab, css, in_row, wait }
 import ../firm { awkward_firm, empty_firm, open_with, small_firm }
 import ../rules/calendar { LogDay, Term }
 import ../rules/helpers { bought, on, renewing, weekly }
+import ../rules/log { Log }
 import ../rules/purchases { Purchase }
 
 with test_tabs
@@ -95,6 +96,18 @@ test "the deadlines can be put in a calendar" {
     "DTSTART;VALUE=DATE:20270305",
     "SUMMARY:Last day to cancel Draftline for Bo",
   ]
+}
+
+fn event_ids(log: Log) -> List<Text> {
+  tab = open_with(log, "/renewals")
+  tab.click("Add deadlines to my calendar")
+  file = tab.downloads().last() else panic("a calendar was downloaded")
+  lines = file.text().replace("\r\n ", "").lines()
+  lines.filter(line => line.starts_with("UID:")).map(line => Text(line))
+}
+
+test "another program's deadline on the same day is another event" {
+  expect event_ids(small_firm())[0] != event_ids(Log { ..small_firm(), program: "Inkwell" })[0]
 }
 
 test "a sheet that hasn't been filled in for over two weeks is pointed out" {
