@@ -110,6 +110,20 @@ test "another program's deadline on the same day is another event" {
   expect event_ids(small_firm())[0] != event_ids(Log { ..small_firm(), program: "Inkwell" })[0]
 }
 
+test "two events have one id just when they're the same deadline of the same program" {
+  names: List<Text> = ["Draftline", "Draftline-2", "2-Draftline", "Draft,\nline", "é".repeat(60)]
+  var ids = List<Text>()
+  for name in names {
+    var log = Log { ..small_firm(), program: name }
+    before = event_ids(log)
+    log.prices.day = 1_00
+    expect event_ids(log) == before
+    ids.extend(before)
+  }
+
+  expect Set.of(ids).size == 2 * names.size
+}
+
 test "a sheet that hasn't been filled in for over two weeks is pointed out" {
   var log = small_firm()
   log.remove_person(3)
