@@ -16,7 +16,7 @@ pub fn calendar_file(reminders: [Reminder], today: Int) -> Text {
 fn event_lines(reminder: Reminder, today: Int) -> List<Text> {
   [
     "BEGIN:VEVENT",
-    "UID:{reminder.uid}",
+    "UID:{escape(reminder.uid)}",
     "DTSTAMP:{compact(today)}T000000Z",
     "DTSTART;VALUE=DATE:{compact(reminder.day)}",
     "SUMMARY:{escape(reminder.title)}",

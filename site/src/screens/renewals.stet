@@ -40,7 +40,7 @@ view Renewals() at "/renewals" in Layout {
 fn reminder_for(decision: Decision) -> Reminder? {
   day = try decision.advice.deadline()
   Reminder {
-    uid: "seat-log-{decision.id}-{day}",
+    uid: "seat-log-{decision.id}-{day}-{state.log.program}",
     day,
     title: "Last day to cancel {state.log.program} for {decision.name}",
     detail: "The advice on {date(state.today)} was: {headline(decision.advice)}.",
