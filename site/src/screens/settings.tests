@@ -1,5 +1,6 @@
 import test_tabs { BrowserTab, css, open_blank_tab, open_tab }
 import ../firm { empty_firm, open_with, small_firm }
+import ../rules/log { Log }
 
 with test_tabs
 
@@ -63,6 +64,13 @@ test "the sample gives way to a log of one's own" {
   tab.reload()
   expect tab.is_visible("What Inkwell has cost you") and tab.is_visible("Nobody is in the log yet")
   expect not tab.is_visible("Start my own log")
+}
+
+test "starting over always says what it erases, even from the sample" {
+  tab = open_with(Log { ..small_firm(), is_sample: each(true, false) }, "/settings")
+  tab.click("Start a new log")
+  expect tab.has_text(css("dialog"), "erases")
+    and tab.has_text(css("dialog"), "save a backup first")
 }
 
 test "a backup restores the log in another browser" {
