@@ -54,7 +54,8 @@ pub view NewLogDialog(on.close) {
     <h2>"Start a new log"</h2>
     <p>
       if state.log.is_sample {
-        "It takes the sample's place. Which program is it for, and what does one seat cost?"
+        "This erases the sample, so if you've put anything of your own in it, save a backup first. "
+        "Which program is the log for, and what does one seat cost?"
       } else {
         "This erases everyone's days and purchases for {state.log.program}, so save a backup first."
       }
