@@ -75,7 +75,10 @@ pub view PersonDialog(person: Person?, on.close) {
           max="{date_of(state.today)}"
           value={edit @since}
         />
-        <small>"From this day on, no tick means no use. Money spent before it isn't judged."</small>
+        <small>
+          "From this day on, or from their first tick if that's earlier, no tick means no use. "
+          "Money spent before then isn't judged."
+        </small>
       </label>
       if not @problem.is_empty() { <p class="alert danger" role="alert">{@problem}</p> }
       <footer>

@@ -5,7 +5,7 @@ import ./purchases { Purchase }
 
 pub type Name = Text where not it.is_empty(), "must not be empty"
 
-// `since` is when their log begins. A day before that with no tick says nothing about their use.
+// Their log begins on `since`, or with their first tick if that's earlier.
 pub data Person {
   key id: Int,
   name: Name,
