@@ -41,7 +41,7 @@ pub view PlanTable(review: Review) {
       match field {
         "kind" => {
           "{row.kind} "
-          if row.is_kept { <span class="badge wide-only">"As bought"</span> }
+          if row.is_kept { <span class="badge kept wide-only">"As bought"</span> }
         }
         "from" => "{date(row.from)}"
         "days" => "{row.days}"
