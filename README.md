@@ -4,13 +4,25 @@ A small firm buys design software by the day, month or year, and renews out of h
 
 It has no server, and keeps the log in the browser. It's written in Stet, whose pages are experimental, and has only been tried in Chromium.
 
+## Questions for the owner
+
+The brief doesn't settle these. Each says what the page does today, and then the alternative.
+
+1. **Should "Mark as canceled" ask for the date?** It takes today's. Someone who cancels in time, and marks it after the deadline, is shown a renewal as committed until they correct the number of terms under Purchases.
+2. **Should a price rise be logged with a date?** Editing a subscription's price changes all its past terms, and so what was "actually paid". The way round is to end it and log a new one.
+3. **May the hindsight plan cost more than was paid when some days have no purchase?** It does, since it has to cover them, and they're added to "As bought" as owed. They could be left out of both.
+4. **Should six quiet weeks be enough for "Cancel it"?** They are for any use that isn't steady, even beside a "Growing" badge. And if one person stops ticking while others go on, there's no warning. The forecast could look further back.
+5. **Is someone who mixes months and day passes "on day passes"?** They are whenever their last pass was one. They can then be offered a saving for buying a month in each busy spell, though they do that already. They could get a plan with no saving.
+6. **Should a tick from before "Logged since" move the start of the log?** It does, so filling in one old week makes all the weeks after it count as unused. The gap could be left unjudged.
+7. **Is the browser's plain storage safe enough?** A browser that's killed can lose its last minute of changes. If two tabs edit one purchase, the later Save wins, even over a cancellation. A damaged log's text is kept, but the page can't hand it over. Sturdier storage would mean moving the logs that people have saved.
+
 ## Using it
 
 The first visit shows a made-up studio. Press **Start my own log**, enter the prices and add your people.
 
 - **Tick days** is the weekly sheet. Past weeks can be filled in too.
 - **Purchases** is what was bought. Log a subscription once, and its renewals are counted for you.
-- **Overview** has the totals and the chart. Each name leads to that person's timeline and cheapest plan.
+- **Overview** has the totals and the chart, which the pointer or the arrow keys read off. Each name leads to that person's timeline and cheapest plan.
 - **Renewals** has the advice, and can put the deadlines in your calendar.
 - **Prices** has the price list, and saves or restores a backup. A backup is the only way to move the log to another computer.
 
