@@ -7,7 +7,7 @@ import ./rules/helpers { bought, on, prices, renewing, weekly }
 import ./rules/log { Log }
 import ./rules/purchases { Purchase }
 
-fn add(edit log: Log, name: Str, since: Str, days: [Day], purchases: [Purchase]) {
+pub fn add(edit log: Log, name: Str, since: Str, days: [Day], purchases: [Purchase]) {
   id = log.add_person(name, on(since))
   log.set_used(id, days.map(day => LogDay(day)), true)
   for purchase in purchases { log.add_purchase(id, purchase) }

@@ -1,6 +1,6 @@
 import test_tabs { BrowserTab, css, in_row, wait }
-import ../firm { awkward_firm, empty_firm, open_with, small_firm }
-import ../rules/calendar { LogDay, Term }
+import ../firm { add, awkward_firm, empty_firm, open_with, small_firm }
+import ../rules/calendar { Day, LogDay, Term }
 import ../rules/helpers { bought, on, renewing, weekly }
 import ../rules/log { Log }
 import ../rules/purchases { Purchase }
@@ -251,4 +251,23 @@ test "a year is called a risk just when carrying on could be stopped sooner" {
   habit = if term == :day { bought(term, "2027-02-26") } else { renewing(term, "2026-09-03") }
   dearer = Purchase { ..habit, price: habit.price * each(2, 10) }
   expect reasons_with([dearer]).contains("A year only pays off") == (term != :year)
+}
+
+// Di has two busy spells, and two odd days. Her forecast repeats the 24 weeks from September 14.
+const busy_spells: List<Day> =
+  weekly("2026-10-05", 4, 5) + weekly("2027-01-04", 4, 5) + [on("2026-11-16"), on("2027-02-15")]
+
+fn open_with_busy_spells(purchases: [Purchase]) -> BrowserTab {
+  var log = empty_firm()
+  add(edit log, "Di", "2026-09-14", busy_spells, purchases)
+  open_with(log, "/renewals")
+}
+
+test "someone who buys a month for each busy spell isn't offered a saving for doing so" {
+  months = [bought(:month, "2026-10-05"), bought(:month, "2027-01-04")]
+  tab = open_with_busy_spells(months + [bought(:day, "2026-11-16"), bought(:day, "2027-02-15")])
+  expect card(tab, "Di", "h3") == ["Plan on 5 months and 4 day passes"]
+  expect card(tab, "Di", "li") == ["Cheapest 5 months and 4 day passes $1,660"]
+  tab.click("Overview")
+  expect tab.texts(css(".stats .saving")) == ["$0"]
 }
