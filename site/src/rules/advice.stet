@@ -5,7 +5,7 @@ import ./cheapest { Shop }
 import ./passes { Pass, Prices, cost_of, covers_all, exact_cost, is_covered }
 import ./people { Person }
 import ./purchases { Purchase, Renewal }
-import ./trend { Trend }
+import ./trend { Pace, Trend }
 
 part specs/advice
 
@@ -102,7 +102,7 @@ pub fn advise(person: Person, trend: Trend, prices: Prices, today: LogDay) -> Li
   }
 
   claim if any advice in result { advice.habit == :day_passes } {
-    has_moved_to_day_passes(person.paid_passes(today))
+    is_on_day_passes(person.paid_passes(today), trend.pace)
   }
 
   claim result.sum(advice => advice.saving()) <= most_to_save(person, trend, prices)

@@ -1,3 +1,4 @@
+import ./calendar { date_of }
 import ./helpers { bought, on, outline, person, prices, renewing, weekly }
 import ./trend { trend_of }
 
@@ -82,6 +83,19 @@ test "the latest purchase says whether someone is on day passes" {
 test "one day pass from long ago doesn't make a habit of them" {
   months = bought(:month, "2026-03-01", count: 12)
   expect verdicts(5, [months, bought(:day, "2026-03-05")]) == [(:buy_next, 0)]
+}
+
+test "a month or year from the first of the repeated weeks on rules out a saving on day passes" {
+  // Steady use repeats 24 weeks, and growing use 6.
+  (days, first_repeated) = each(
+    (weekly("2026-09-14", 24, 3), on("2026-09-14")),
+    (weekly("2027-01-04", 8, 3), on("2027-01-18")),
+  )
+  (term, last_day) = (each(Term.month, :year), first_repeated + each(-40, -1, 0, 1, 30, 200))
+  start = date_of(last_day + 1).plus_months(if term == :year { -12 } else { -1 }) else panic("fits")
+  all = advice_for(days, [bought(term, "{start}"), bought(:day, "2027-02-24")])
+  expect all.map(it => it.verdict)
+    == [if last_day < first_repeated { :go_yearly } else { :buy_next }]
 }
 
 test "someone on day passes is only told to change when it pays" {

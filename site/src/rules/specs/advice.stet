@@ -36,10 +36,12 @@ pub spec fn Advice.carries_on(self, prices: Prices, today: LogDay) -> Bool {
 }
 
 // A saving on day passes is only real for someone who has bought one since their last month or year
-// ran out.
-pub spec fn has_moved_to_day_passes(paid: [Pass]) -> Bool {
+// ran out. Nor may a month or year cover any day from the start of the weeks that are repeated.
+pub spec fn is_on_day_passes(paid: [Pass], pace: Pace) -> Bool {
   any latest in paid {
-    latest.term == :day and every pass in paid { pass.term == :day or pass.end < latest.end }
+    latest.term == :day and every pass in paid {
+      pass.term == :day or (pass.end < latest.end and pass.end <= pace.end - 7 * pace.weeks)
+    }
   }
 }
 
