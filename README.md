@@ -12,7 +12,6 @@ The brief doesn't settle these. Each says what the page does today, and then the
 2. **Should a price rise be logged with a date?** Editing a subscription's price changes all its past terms, and so what was "actually paid". The way round is to end it and log a new one.
 3. **May the hindsight plan cost more than was paid when some days have no purchase?** It does, since it has to cover them, and they're added to "As bought" as owed. They could be left out of both.
 4. **Should six quiet weeks be enough for "Cancel it"?** They are for any use that isn't steady, even beside a "Growing" badge. And if one person stops ticking while others go on, there's no warning. The forecast could look further back.
-5. **Is someone who mixes months and day passes "on day passes"?** They are whenever their last pass was one. They can then be offered a saving for buying a month in each busy spell, though they do that already. They could get a plan with no saving.
 6. **Should a tick from before "Logged since" move the start of the log?** It does, so filling in one old week makes all the weeks after it count as unused. The gap could be left unjudged.
 7. **Is the browser's plain storage safe enough?** A browser that's killed can lose its last minute of changes. If two tabs edit one purchase, the later Save wins, even over a cancellation. A damaged log's text is kept, but the page can't hand it over. Sturdier storage would mean moving the logs that people have saved.
 
@@ -41,7 +40,7 @@ These are proved for every log and every date, for calculations that finish with
 2. **The hindsight plan never costs more than was paid,** when the purchases cover the days. If some days have no purchase, it never costs more than what was spent plus the least that would cover them. The overspending is never below zero, or above what was spent. "Paid" is every committed term of every purchase, each once and at its own price, and nothing else.
 3. **Committed money is never a possible saving.** A saving is what carrying on would cost, less the passes that are advised in its place.
    - For a subscription, carrying on is its own next 12 monthly renewals or one yearly one, at its price. They follow the last committed term, and their deadlines haven't passed.
-   - For someone on day passes, it's one at the list price for each expected day of the next year that nothing has been bought for. Nobody is taken to be on day passes unless they have one from after their last month or year ran out.
+   - For someone on day passes, it's one at the list price for each expected day of the next year that nothing has been bought for. Nobody is taken to be on day passes unless they have one from after their last month or year ran out, and no month or year of theirs covers the first day of the weeks that their forecast repeats, or any later day.
    - No saving is offered twice. Money for the days after today is no part of the overspending either, whatever is ticked.
 4. **The hindsight plan is the cheapest there is,** among all mixes of the real purchases and of passes at the list price, starting on any day. It's such a mix itself, and each plan with one kind of pass is the cheapest of that kind.
 5. **Every subscription that renews gets just one entry of advice,** with its next deadline, which is never in the past. Once the log has 4 weeks, a change is advised exactly when the cheapest passes at the list price save at least 5%. Someone who follows all their advice has a pass for each expected day of each year that's compared, given that a seat which is kept goes on renewing.

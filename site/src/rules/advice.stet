@@ -127,8 +127,7 @@ pub fn advise(person: Person, trend: Trend, prices: Prices, today: LogDay) -> Li
   prove all.is_empty() == every purchase in person.purchases { purchase.run is :fixed(_) }
   if not all.is_empty() or trend.direction == :too_early { return all }
 
-  // The habit is whatever runs out last, and on a tie it's the longer pass.
-  if paid.max_by(pass => (pass.end, Int(pass.term)))?.term == :day {
+  if buys_day_passes(paid, trend.pace) {
     advice = weigh_day_passes(paid, trend, prices, today)
     if advice.is_change() { all.push(advice) }
   } else {
@@ -137,6 +136,15 @@ pub fn advise(person: Person, trend: Trend, prices: Prices, today: LogDay) -> Li
   }
 
   all
+}
+
+// The habit is whatever runs out last, and on a tie it's the longer pass. But the forecast's days
+// can't all be priced as day passes if a month or year was held for the weeks that it repeats.
+fn buys_day_passes(paid: [Pass], pace: Pace) -> Bool {
+  claim result == is_on_day_passes(paid, pace)
+
+  paid.max_by(pass => (pass.end, Int(pass.term)))?.term == :day
+    and paid.all(pass => pass.term == :day or pass.end <= pace.end - 7 * pace.weeks)
 }
 
 // The cheapest seat that's worth keeping goes first. If there's none, it's the one that renews

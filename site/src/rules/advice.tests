@@ -74,9 +74,11 @@ test "a monthly seat that's cheaper than a year is the one that's kept" {
   expect verdicts(5, [renewing(:year, "2026-10-01"), bargain]) == [(:keep, 0), (:drop, 2400_00)]
 }
 
-test "the latest purchase says whether someone is on day passes" {
-  expect verdicts(2, [bought(:day, "2027-02-22"), bought(:month, "2026-10-01")])
+test "someone is on day passes if one came last, and the repeated weeks had no month" {
+  expect verdicts(2, [bought(:day, "2027-02-22"), bought(:month, "2026-08-01")])
     == [(:go_yearly, 1800_00)]
+  expect verdicts(2, [bought(:day, "2027-02-22"), bought(:month, "2026-10-01")]) == [(:buy_next, 0)]
+  expect verdicts(2, [bought(:month, "2026-08-01"), bought(:day, "2026-07-01")]) == [(:buy_next, 0)]
   expect verdicts(2, [bought(:month, "2027-01-04"), bought(:day, "2026-10-01")]) == [(:buy_next, 0)]
 }
 
