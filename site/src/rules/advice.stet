@@ -36,18 +36,20 @@ pub type Advice {
   claim (@verdict == :buy_next) == (@habit is :lapsing(_))
   claim match @verdict {
     :too_early | :buy_next => true
-    :keep => not is_worth_changing(@as_before, @instead)
+    :keep => not is_worth_changing(exact_cost(@as_before), exact_cost(@instead))
     :drop => @needed.is_empty() and @instead.is_empty()
     :go_daily => not @instead.is_empty() and every pass in @instead { pass.term == :day }
     :go_mixed => (any pass in @instead { pass.term == :month })
       and every pass in @instead { pass.term != :year }
     :go_yearly => any pass in @instead { pass.term == :year }
   }
-  claim if @is_change() { is_worth_changing(@as_before, @instead) }
+  claim if @is_change() {
+    is_worth_changing(exact_cost(@as_before), exact_cost(@instead))
+  }
 
 // The new plan is cheaper, by a twentieth or more.
-spec fn is_worth_changing(before: [Pass], after: [Pass]) -> Bool {
-  exact_cost(after) < exact_cost(before) and 20 * exact_cost(after) <= 19 * exact_cost(before)
+spec fn is_worth_changing(before: Int, after: Int) -> Bool {
+  after < before and 20 * after <= 19 * before
 }
 
 pub fn Advice.is_change(self) -> Bool {
@@ -103,6 +105,11 @@ pub fn advise(person: Person, trend: Trend, prices: Prices, today: LogDay) -> Li
 
   claim if any advice in result { advice.habit == :day_passes } {
     is_on_day_passes(person.paid_passes(today), trend.pace)
+  }
+
+  // With no subscription, there's advice just when there's something to change or to buy.
+  claim if trend.direction != :too_early and person.purchases.all(it => it.run is :fixed(_)) {
+    result.is_empty() != has_cause_for_advice(person.paid_passes(today), trend.pace, prices, today)
   }
 
   claim result.sum(advice => advice.saving()) <= most_to_save(person, trend, prices)
@@ -198,7 +205,8 @@ fn weigh_day_passes(paid: [Pass], trend: Trend, prices: Prices, today: LogDay) -
   claim result.spares_committed(paid, today) and result.carries_on(prices, today)
   claim result.needs_only_unpaid(trend, paid, today) and result.leans_on([], trend, paid, today)
   claim result.offers_the_cheapest(prices)
-  claim result.habit == :day_passes
+  claim result.habit == :day_passes and result.needed == unpaid_in_year(today + 1, paid, trend.pace)
+  claim exact_cost(result.as_before) == result.needed.size * prices.day
   claim exact_cost(result.as_before)
     <= if trend.pace.days.is_empty() { 0 } else { 366 * prices.day }
   claim (result.verdict == :too_early) == (trend.direction == :too_early)
@@ -215,8 +223,9 @@ fn plan_next_purchase(paid: [Pass], trend: Trend, prices: Prices, today: LogDay)
   claim result.habit is :lapsing(_) and result.as_before.is_empty()
   claim result.needs_only_unpaid(trend, paid, today) and result.leans_on([], trend, paid, today)
   claim result.offers_the_cheapest(prices)
-  claim not is_covered(result.starts(today), paid)
-  claim every day in today + 1..result.starts(today) { is_covered(day, paid) }
+  claim result.habit is :lapsing(first)
+    and is_end_of_cover(first, paid, today)
+    and result.needed == unpaid_in_year(first, paid, trend.pace)
 
   var starts: Day = today + 1
   while paid.first_where(pass => pass.covers(starts)) is some(pass) { starts = pass.end }

@@ -1,6 +1,6 @@
 import test_tabs { BrowserTab, css, in_row, wait }
 import ../firm { add, awkward_firm, empty_firm, open_with, small_firm }
-import ../rules/calendar { Day, LogDay, Term }
+import ../rules/calendar { Day, LogDay, Term, date_of }
 import ../rules/helpers { bought, on, renewing, weekly }
 import ../rules/log { Log }
 import ../rules/purchases { Purchase }
@@ -257,6 +257,8 @@ test "a year is called a risk just when carrying on could be stopped sooner" {
 const busy_spells: List<Day> =
   weekly("2026-10-05", 4, 5) + weekly("2027-01-04", 4, 5) + [on("2026-11-16"), on("2027-02-15")]
 
+fn day_passes_for(days: [Day]) -> List<Purchase> { days.map(day => bought(:day, "{date_of(day)}")) }
+
 fn open_with_busy_spells(purchases: [Purchase]) -> BrowserTab {
   var log = empty_firm()
   add(edit log, "Di", "2026-09-14", busy_spells, purchases)
@@ -270,4 +272,26 @@ test "someone who buys a month for each busy spell isn't offered a saving for do
   expect card(tab, "Di", "li") == ["Cheapest 5 months and 4 day passes $1,660"]
   tab.click("Overview")
   expect tab.texts(css(".stats .saving")) == ["$0"]
+}
+
+test "someone who buys a day pass for each day of a busy spell is told to buy months" {
+  earlier: List<Purchase> = each([], [bought(:month, "2026-08-14")])
+  tab = open_with_busy_spells(earlier + day_passes_for(busy_spells))
+  expect card(tab, "Di", "h3") == ["Buy a month for each busy spell"]
+  expect card(tab, "Di", ".saving") == ["Could save $2,020 in that year"]
+}
+
+test "a month that ends on the first of the repeated days takes that saving away" {
+  tab = open_with_busy_spells([bought(:month, "2026-08-15")] + day_passes_for(busy_spells))
+  expect card(tab, "Di", "h3") == ["Plan on 5 months and 4 day passes"]
+  expect card(tab, "Di", ".saving") == []
+}
+
+test "someone whose months have lapsed gets a plan, however few days are expected" {
+  var log = empty_firm()
+  months = [bought(:month, "2026-10-05"), bought(:month, "2027-02-22")]
+  add(edit log, "Eve", "2026-09-14", [on("2026-10-05"), on("2027-02-22")], months)
+  tab = open_with(log, "/renewals")
+  expect card(tab, "Eve", "h3") == ["Plan on 5 day passes"]
+  expect card(tab, "Eve", "li") == ["Cheapest 5 day passes $200"]
 }

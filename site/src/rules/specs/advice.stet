@@ -45,6 +45,35 @@ pub spec fn is_on_day_passes(paid: [Pass], pace: Pace) -> Bool {
   }
 }
 
+// For someone on day passes, other passes would save a twentieth of the year ahead. For anyone
+// else, use is expected on an unpaid day of the year from where their cover ends.
+pub spec fn has_cause_for_advice(paid: [Pass], pace: Pace, prices: Prices, today: LogDay) -> Bool {
+  if is_on_day_passes(paid, pace) {
+    unpaid = unpaid_in_year(today + 1, paid, pace)
+    any plan: List<Pass> {
+      Shop { prices }.sells_all(plan)
+        and covers_all(plan, unpaid)
+        and is_worth_changing(unpaid.size * prices.day, exact_cost(plan))
+    }
+  } else {
+    any starts: Day {
+      is_end_of_cover(starts, paid, today) and not unpaid_in_year(starts, paid, pace).is_empty()
+    }
+  }
+}
+
+// The days of the year from `starts` on which use is expected, and nothing is paid for.
+spec fn unpaid_in_year(starts: Day, paid: [Pass], pace: Pace) -> [Day] {
+  pace.forecast(starts, Term.year.end_from(starts)).filter(day => not is_covered(day, paid))
+}
+
+// It's the first day after today that isn't paid for.
+spec fn is_end_of_cover(starts: Day, paid: [Pass], today: LogDay) -> Bool {
+  starts > today
+    and not is_covered(starts, paid)
+    and every day in today + 1..starts { is_covered(day, paid) }
+}
+
 // The first day of the year that's compared.
 pub spec fn Advice.starts(self, today: LogDay) -> Int {
   match @habit {
