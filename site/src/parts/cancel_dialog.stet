@@ -1,0 +1,1 @@
+// Asks when a subscription was canceled with the vendor.
