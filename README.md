@@ -8,7 +8,6 @@ It has no server, and keeps the log in the browser. It's written in Stet, whose 
 
 The brief doesn't settle these. Each says what the page does today, and then the alternative.
 
-1. **Should "Mark as canceled" ask for the date?** It takes today's. Someone who cancels in time, and marks it after the deadline, is shown a renewal as committed until they correct the number of terms under Purchases.
 2. **Should a price rise be logged with a date?** Editing a subscription's price changes all its past terms, and so what was "actually paid". The way round is to end it and log a new one.
 3. **May the hindsight plan cost more than was paid when some days have no purchase?** It does, since it has to cover them, and they're added to "As bought" as owed. They could be left out of both.
 4. **Should six quiet weeks be enough for "Cancel it"?** They are for any use that isn't steady, even beside a "Growing" badge. And if one person stops ticking while others go on, there's no warning. The forecast could look further back.
@@ -45,7 +44,7 @@ These are proved for every log and every date, for calculations that finish with
 4. **The hindsight plan is the cheapest there is,** among all mixes of the real purchases and of passes at the list price, starting on any day. It's such a mix itself, and each plan with one kind of pass is the cheapest of that kind.
 5. **Every subscription that renews gets just one entry of advice,** with its next deadline, which is never in the past. Once the log has 4 weeks, a change is advised exactly when the cheapest passes at the list price save at least 5%. Someone who follows all their advice has a pass for each expected day of each year that's compared, given that a seat which is kept goes on renewing.
    - Someone with no subscription and 4 weeks of log gets advice just when they're on day passes and a change saves at least 5%, or they're not and some expected day of their compared year isn't paid for. In that case it's a plan with no saving, for the year from where their cover ends.
-6. **Canceling stops every renewal that it can, and no committed term.** That's **Mark as canceled**, which changes no other purchase, and only acts after a yes. A term that's committed stays so as the days go by, unless the purchase is corrected or removed.
+6. **Canceling keeps every term that was committed on the date that you give, and no other.** The first term always stays. That's **Mark as canceled**, which changes no other purchase, and only acts on the date that its question about that purchase came back with. That the question takes a yes, and shows the last day that's paid for, is only tested. A term that's committed stays so as the days go by, unless the purchase is corrected, removed, or marked as canceled on an earlier date.
 7. **The firm's figures are the sums of each person's,** and each person's come from their own log, so rules 2 and 3 hold for the totals too. Each piece of advice is listed once, for the right person, with the nearest deadline first. The chart's points start at zero and end at the totals.
 8. **The figures are made of the right days.** Months and years follow the calendar, and a price is shared equally over its days, to the cent. A forecast repeats the person's own recent weeks, and a trend never contradicts the two counts beside it. A tick changes only that person's day.
 
@@ -67,6 +66,7 @@ A saved log or a backup is checked each time that it's read. It's refused if a v
 - **A real purchase counts only for its days in the log,** from the person's "Logged since" date or first tick up to today. The rest of a running term is shown as committed. The hindsight plan may keep a real purchase at that same share, but pays in full for any other pass, so the overspending errs on the low side. The sheet can't tick a day after today, but a backup or a wrong clock can bring one, and it's then pointed out so that it can be taken back. Until then every plan covers it, and the money for later days stays committed.
 - **There's one price list,** which is used for the past too. A subscription has one price for all its terms, so when that rises, end it and log a new one.
 - **A deadline** is the renewal date less the days of notice, and canceling on that day is in time. After it, the whole renewal is committed. Canceling never brings a refund.
+- **Mark as canceled** asks for the date on which you canceled with the vendor. It offers today, and refuses a later date, an empty one, or one before 2000. If it's left open overnight, it keeps the date that it shows.
 - **A trend** compares the last 12 weeks with the 12 before, or the two halves of a shorter log. It takes a gap of a third of the busier count, and of 3 to 6 days, to be called a change. There's no verdict until the log has 4 whole weeks.
 - **Advice** repeats the last 24 weeks of steady use, or the last 6 of changing use, over the year from the first renewal that can still be stopped. It only suggests a change that saves at least 5%. It knows nothing of projects to come.
 - **Of overlapping seats,** the cheapest that's worth keeping is kept, and the others are dropped. If none is, the one that renews last is replaced.

@@ -1,5 +1,5 @@
 // Each screen names its own address. The rules are in rules/, and what's saved is in state.stet.
-import widgets/dialog
+import ./parts/cancel_dialog { ask_when_canceled }
 import ./parts/layout { Layout }
 import ./rules/log { Log }
 import ./screens/overview
@@ -9,8 +9,9 @@ import ./screens/renewals
 import ./screens/settings
 import ./screens/week
 
-// Marking a subscription as canceled hides its deadline, so no screen does that without asking.
-claim before Log.cancel_purchase(_, _, _) { dialog.confirm returned true }
+// Marking a subscription as canceled hides its deadline, so no screen does that without asking. The
+// date is the one that came with the yes for that subscription.
+claim before Log.cancel_purchase(_, canceled, day) { ask_when_canceled(canceled) returned some(day) }
 
 view NotFound() at else in Layout {
   <title>"Not found"</title>

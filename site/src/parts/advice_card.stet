@@ -1,5 +1,4 @@
 import icons { Icon }
-import widgets/dialog
 import ../advice_words { caution, forecast_line, habit_line, headline, trend_line }
 import ../rules/advice { Advice }
 import ../rules/passes { cost_of }
@@ -7,6 +6,7 @@ import ../rules/purchases { Purchase, Renewal }
 import ../rules/report { Decision }
 import ../state
 import ../words { date, money, time_left }
+import ./cancel_dialog { ask_when_canceled }
 import ./cost_bar { CostBar }
 import ./deadline { DeadlineLeaf }
 import ./trend_badge { TrendBadge }
@@ -36,7 +36,7 @@ pub view AdviceCard(decision: Decision) {
     </div>
     if advice.verdict != :too_early { <Comparison advice={advice}/> }
     if advice.habit is :subscription(purchase, renewal) {
-      <Commitment name={decision.name} purchase={purchase} renewal={renewal}/>
+      <Commitment key={purchase.id} purchase={purchase} renewal={renewal}/>
     }
   </article>
 }
@@ -64,22 +64,17 @@ view Comparison(advice: Advice) {
   </div>
 }
 
-view Commitment(name: Text, purchase: Purchase, renewal: Renewal) {
+view Commitment(purchase: Purchase, renewal: Renewal) {
+  var is_asking = false
   live not_begun = purchase.committed_passes(state.today).filter(pass => pass.start > state.today)
 
-  action cancel() {
-    skip if running
+  // A task stops if the card goes, and takes its question with it.
+  task cancel {
+    run while @is_asking
 
     id = purchase.id
-    is_canceled = await dialog.confirm(
-      "Have you canceled {name}'s subscription with the vendor?",
-      detail: "This page can't do that for you. The seat stays paid for until its committed term ends.",
-      accept: "Yes, it's canceled",
-      decline: "Not yet",
-    )
-    if not is_canceled { return }
-    today = state.today
-    state.change(log => log.cancel_purchase(id, today))
+    if await ask_when_canceled(id) is some(day) { state.change(log => log.cancel_purchase(id, day)) }
+    @is_asking = false
   }
 
   <footer>
@@ -90,6 +85,6 @@ view Commitment(name: Text, purchase: Purchase, renewal: Renewal) {
       }
       "Everything up to {date(renewal.starts - 1)} is committed, and isn't counted as a saving."
     </small>
-    <button class="small" on.click={cancel()}>"Mark as canceled"</button>
+    <button class="small" on.click={@is_asking = true}>"Mark as canceled"</button>
   </footer>
 }

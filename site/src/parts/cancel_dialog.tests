@@ -1,4 +1,4 @@
-import test_tabs { BrowserTab, css }
+import test_tabs { BrowserTab, css, open_tab }
 import ../firm { add, empty_firm, open_with }
 import ../rules/calendar { Term, date_of }
 import ../rules/helpers { on, renewing, weekly }
@@ -28,6 +28,71 @@ test "a seat that was canceled on its deadline can be marked the next morning" {
   tab.click("Yes, it's canceled")
   expect tab.texts(css("h3")) == ["Plan on 52 day passes"]
   expect committed(tab) == "$184.11"
+}
+
+test "today is offered, and it's too late for a deadline that has gone" {
+  tab = begin_canceling_for_ana()
+  expect tab.value("Canceled on") == "2027-03-01"
+  expect tab.texts(css("dialog .alert")) == ["That comes to $4,800, paid for up to Mar 29, 2028."]
+  tab.click("Yes, it's canceled")
+  expect committed(tab) == "$2,584.11"
+}
+
+test "a date that's later than today, empty or before 2000 is refused" {
+  tab = begin_canceling_for_ana()
+  before = tab.stored(:local, "seat-log")
+  tab.type("Canceled on", each("2027-03-02", "", "1999-12-31"))
+  tab.click("Yes, it's canceled")
+  expect tab.texts(css("dialog .alert")) == ["Enter a date from the year 2000 up to today."]
+  tab.press("escape")
+  expect tab.stored(:local, "seat-log") == before and tab.is_disabled("Undo")
+
+  // The next question starts afresh.
+  tab.click("Mark as canceled")
+  expect tab.value("Canceled on") == "2027-03-01"
+}
+
+test "an old cancellation leaves a later tick owed, and one Undo takes it back" {
+  var log = empty_firm()
+  add(edit log, "Flo", "2026-10-05", [on("2027-01-11")], [renewing(:month, "2026-10-05")])
+  tab = open_with(log, "/people/1")
+  tab.click("Mark as canceled")
+  tab.type("Canceled on", "2026-12-20")
+  expect tab.texts(css("dialog .alert")) == ["That comes to $900, paid for up to Jan 4, 2027."]
+  tab.click("Yes, it's canceled")
+  expect tab.has_text(css("main"), "That's counted as $40 owed.")
+  tab.click("Purchases")
+  expect tab.texts(css("tbody tr")) == ["Flo Monthly Oct 5, 2026 Jan 4, 2027 $300 $900 Over"]
+  tab.click("Undo")
+  expect tab.texts(css("tbody tr")) == ["Flo Monthly Oct 5, 2026 Mar 4, 2027 $300 $1,500 Renewing"]
+
+  // That yes doesn't answer the next question.
+  tab.click("Renewals")
+  tab.click("Mark as canceled")
+  tab.click("Not yet")
+  expect tab.is_disabled("Undo")
+}
+
+test "the question follows another tab's edit, and goes once that tab has canceled the seat" {
+  tab = begin_canceling_for_ana()
+  other = open_tab("/purchases")
+  other.click("Edit Ana's purchase of Mar 30, 2026")
+  other.type("Days of notice to cancel", "29")
+  other.click("Save")
+  expect tab.texts(css("dialog .alert")) == ["That comes to $2,400, paid for up to Mar 29, 2027."]
+  other.click("Renewals")
+  other.click("Mark as canceled")
+  other.click("Yes, it's canceled")
+  expect tab.count(css("dialog")) == 0
+}
+
+test "the question goes when its screen is left" {
+  tab = begin_canceling_for_ana()
+  tab.click("Not yet")
+  tab.click("Ana")
+  tab.click("Mark as canceled")
+  tab.back()
+  expect tab.count(css("dialog")) == 0 and tab.is_disabled("Undo")
 }
 
 test "the terms that stay are the first, and those whose deadline was before the date given" {

@@ -5,6 +5,7 @@ import widgets/shortcuts
 import widgets/toasts
 import widgets/tooltips
 import ../state
+import ./cancel_dialog { CancelDialog }
 import ./program_form { NewLogDialog }
 
 type Command = undo | redo
@@ -47,6 +48,7 @@ pub view Layout(children: view()) {
     <toasts.ToastList/>
     <tooltips.Tooltips/>
     <dialog.ConfirmDialog/>
+    <CancelDialog/>
   </div>
 }
 

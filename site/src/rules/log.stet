@@ -89,11 +89,11 @@ pub fn Log.remove_purchase(edit self, id: Int) {
   for edit person in @people { person.purchases.retain(purchase => purchase.id != id) }
 }
 
-pub fn Log.cancel_purchase(edit self, id: Int, today: LogDay) {
+pub fn Log.cancel_purchase(edit self, id: Int, day: LogDay) {
   claim identical(self, Log { ..old self, people: @people }) and @people.size == old @people.size
-  claim every at, was in old @people { @people[at].has_canceled(was, id, today) }
+  claim every at, was in old @people { @people[at].has_canceled(was, id, day) }
 
-  for edit person in @people { person.cancel(id, today) }
+  for edit person in @people { person.cancel(id, day) }
 }
 
 // Logs a day pass at the list price for each of these days that was used and isn't covered.

@@ -67,15 +67,16 @@ pub fn Person.paid_passes(self, today: LogDay) -> List<Pass> {
   @purchases.flat_map(purchase => purchase.committed_passes(today))
 }
 
-// This is `was` with that one purchase canceled, if it's theirs. What they paid is all still there.
-pub spec fn Person.has_canceled(self, was: Person, id: Int, today: LogDay) -> Bool {
+// This is `was` with that one purchase canceled on `day`, if it's theirs. What was committed by then
+// is all still there.
+pub spec fn Person.has_canceled(self, was: Person, id: Int, day: LogDay) -> Bool {
   identical(self, Person { ..was, purchases: @purchases })
-    and @purchases == was.purchases.map(it => if it.id == id { it.canceled(today) } else { it })
-    and @total_paid(today) == was.total_paid(today)
+    and @purchases == was.purchases.map(it => if it.id == id { it.canceled(day) } else { it })
+    and @total_paid(day) == was.total_paid(day)
 }
 
-pub fn Person.cancel(edit self, id: Int, today: LogDay) {
-  claim @has_canceled(old self, id, today)
+pub fn Person.cancel(edit self, id: Int, day: LogDay) {
+  claim @has_canceled(old self, id, day)
 
-  @purchases = @purchases.map(it => if it.id == id { it.canceled(today) } else { it })
+  @purchases = @purchases.map(it => if it.id == id { it.canceled(day) } else { it })
 }

@@ -122,14 +122,14 @@ pub spec fn Purchase.renewals_a_year(self) -> Int {
   if @run is :fixed(_) { 0 } else if @term == :month { 12 } else { 1 }
 }
 
-// Canceling stops every renewal that it can, and gets nothing back.
-pub fn Purchase.canceled(self, today: LogDay) -> Purchase {
+// Canceling on `day` stops every renewal that it can, and gets nothing back.
+pub fn Purchase.canceled(self, day: LogDay) -> Purchase {
   claim result == Purchase { ..self, run: result.run } and result.run is :fixed(_)
 
   // Whenever it's looked at again, it has just the terms that were committed on this day.
-  claim every later: LogDay { result.committed_passes(later) == @committed_passes(today) }
+  claim every later: LogDay { result.committed_passes(later) == @committed_passes(day) }
 
-  Purchase { ..self, run: :fixed(@committed_count(today)) }
+  Purchase { ..self, run: :fixed(@committed_count(day)) }
 }
 
 // Waiting never frees money that was committed.

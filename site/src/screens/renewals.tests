@@ -62,12 +62,17 @@ test "a canceled subscription has no more to save, and stays committed to its en
   expect tab.texts(css(".stats dd:first-of-type"))[3..] == ["$320", "$960"]
 }
 
-test "a cancellation that's confirmed after the deadline doesn't undo the renewal" {
+test "a cancellation that's confirmed after midnight goes by the date in the form" {
   tab = open_with(small_firm(), "/renewals")
   tab.click(in_row("Ann", "Mark as canceled"))
   wait(16h)
+  expect tab.value("Canceled on") == "2027-03-01"
+  is_late = each(false, true)
+  if is_late { tab.type("Canceled on", "2027-03-02") }
   tab.click("Yes, it's canceled")
-  expect card(tab, "Ann", ".habit") == ["Nothing renews, and nothing is paid for from Apr 1, 2028."]
+  year = if is_late { 2028 } else { 2027 }
+  expect card(tab, "Ann", ".habit")
+    == ["Nothing renews, and nothing is paid for from Apr 1, {year}."]
 }
 
 test "a deadline goes by at the purchaser's own midnight" {
