@@ -1,7 +1,7 @@
-import test_tabs { BrowserTab, css }
+import test_tabs { BrowserTab, css, wait }
 import ../firm { add, empty_firm, open_with }
 import ../rules/calendar { Day }
-import ../rules/helpers { on, renewing, weekly }
+import ../rules/helpers { bought, on, renewing, weekly }
 import ../rules/log { Log }
 import ../rules/purchases { Purchase }
 
@@ -40,4 +40,39 @@ test "advice to cancel says that the person has stopped ticking, while others go
   for said in everywhere(tab) {
     expect said.contains("Cancel it") and said.contains("Cy hasn't ticked since Jan 15, 2027")
   }
+}
+
+test "wherever a saving is advised, two weeks with no tick are pointed out, and nothing else is" {
+  (days, warning): (List<Day>, Text?) = each(
+    (until_january + [on("2027-02-14")], "Cy hasn't ticked since Feb 14, 2027"),
+    (until_january + [on("2027-02-15")], none),
+    (until_january + [on("2027-03-01")], none),
+    ([on("2027-03-02")] + until_january.reversed(), "Cy hasn't ticked since Jan 15, 2027"),
+    ([on("2027-03-02")], "Cy hasn't ticked any day so far"),
+    ([], "Cy hasn't ticked any day so far"),
+  )
+
+  // A seat that's free is always kept.
+  is_saving = each(true, false)
+  seat = Purchase { ..yearly, price: if is_saving { 2400_00 } else { 0 } }
+  for said in everywhere(open_with(firm_with_cy(days, seat), "/")) {
+    expect said.contains("Let it renew") != is_saving
+    expect said.contains("hasn't ticked") == (is_saving and warning is not none)
+    if is_saving and warning is some(words) { expect said.contains(words) }
+  }
+}
+
+test "a saving on day passes has the warning too, from the day that it's due" {
+  days = weekly("2026-09-14", 22, 5) + [on("2027-02-15")]
+  tab = open_with(firm_with_cy(days, bought(:day, "2027-02-15")), "/people/2")
+  expect tab.count(css(".advice .saving")) == 1 and tab.count(css(".advice .alert")) == 0
+  wait(16h)
+  expect tab.has_text(css(".advice .alert"), "Cy hasn't ticked since Feb 15, 2027")
+}
+
+test "a card's warning leads to the week of the last tick, or else to this week" {
+  (days, address): (List<Day>, Text) = each((until_january, "/week?of=2027-01-15"), ([], "/week"))
+  tab = open_with(firm_with_cy(days, yearly), each("/renewals", "/people/2"))
+  tab.click("Check the sheet")
+  expect tab.address() == address
 }
