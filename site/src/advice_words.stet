@@ -2,6 +2,7 @@
 import ./rules/advice { Advice, least_percent_saved }
 import ./rules/calendar { Day, Term }
 import ./rules/passes { cost_of }
+import ./rules/people { Silence }
 import ./rules/trend { Trend, least_weeks }
 import ./state
 import ./words { date, days, mix, money }
@@ -68,4 +69,13 @@ pub fn caution(advice: Advice) -> Text? {
     }
     else => none
   }
+}
+
+pub fn silence_line(name: Str, silence: Silence) -> Text {
+  when = match silence {
+    :since(last_tick) => "since {date(last_tick)}"
+    :never_ticked => "any day so far"
+  }
+
+  "{name} hasn't ticked {when}, and the advice takes that to mean no use."
 }

@@ -11,7 +11,9 @@ import ./screens/week
 
 // Marking a subscription as canceled hides its deadline, so no screen does that without asking. The
 // date is the one that came with the yes for that subscription.
-claim before Log.cancel_purchase(_, canceled, day) { ask_when_canceled(canceled) returned some(day) }
+claim before Log.cancel_purchase(_, canceled, day) {
+  ask_when_canceled(canceled) returned some(day)
+}
 
 view NotFound() at else in Layout {
   <title>"Not found"</title>

@@ -10,6 +10,7 @@ import ./cancel_dialog { ask_when_canceled }
 import ./cost_bar { CostBar }
 import ./deadline { DeadlineLeaf }
 import ./trend_badge { TrendBadge }
+import ./warnings { SilenceWarning }
 
 pub view AdviceCard(decision: Decision) {
   (advice, trend) = (decision.advice, decision.trend)
@@ -33,6 +34,9 @@ pub view AdviceCard(decision: Decision) {
         if advice.verdict != :too_early { " {forecast_line(advice, trend)}" }
         if caution(advice) is some(words) { " {words}" }
       </p>
+      if decision.silence is some(silence) {
+        <SilenceWarning name={decision.name} silence={silence}/>
+      }
     </div>
     if advice.verdict != :too_early { <Comparison advice={advice}/> }
     if advice.habit is :subscription(purchase, renewal) {
@@ -73,7 +77,10 @@ view Commitment(purchase: Purchase, renewal: Renewal) {
     run while @is_asking
 
     id = purchase.id
-    if await ask_when_canceled(id) is some(day) { state.change(log => log.cancel_purchase(id, day)) }
+    if await ask_when_canceled(id) is some(day) {
+      state.change(log => log.cancel_purchase(id, day))
+    }
+
     @is_asking = false
   }
 

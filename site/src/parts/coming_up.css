@@ -6,3 +6,4 @@ li p:first-child { display: flex; justify-content: space-between; gap: 0.5rem }
 b { font-weight: 600 }
 .muted { font-size: 0.85rem; white-space: nowrap }
 .saving { font-weight: 600; white-space: nowrap }
+.warning { font-size: 0.85rem }

@@ -1,4 +1,4 @@
-import ../advice_words { headline }
+import ../advice_words { headline, silence_line }
 import ../state
 import ../words { money, time_left }
 import ./deadline { DeadlineLeaf }
@@ -22,6 +22,9 @@ pub view ComingUp() {
               " " <span class="saving">"to save {money(decision.advice.saving())} a year"</span>
             }
           </p>
+          if decision.silence is some(silence) {
+            <p class="warning">{silence_line(decision.name, silence)}</p>
+          }
         </div>
       </li>
     }

@@ -1,12 +1,12 @@
 // Gaps in the log that would make its figures mislead.
 import icons { Icon }
+import ../advice_words { silence_line }
 import ../rules/calendar { date_of }
+import ../rules/people { Silence, most_quiet_days }
 import ../rules/report { Report }
 import ../state
 import ../words { date, days, money }
 import ../rules/passes { cost_of }
-
-const most_quiet_days = 14
 
 // A sheet that nobody has filled in looks just like a program that nobody needs.
 pub view StaleWarning() {
@@ -23,6 +23,20 @@ pub view StaleWarning() {
       </span>
     </p>
   }
+}
+
+// So does one person's row, while the others go on ticking.
+pub view SilenceWarning(name: Str, silence: Silence) {
+  <p class="alert warning">
+    <Icon name={icons.calendar_clock}/>
+    <span>
+      "{silence_line(name, silence)} "
+      match silence {
+        :since(last_tick) => <a href="/week?of={date_of(last_tick)}">"Check the sheet"</a>
+        :never_ticked => <a href="/week">"Check the sheet"</a>
+      }
+    </span>
+  </p>
 }
 
 pub view UnpaidWarning(report: Report) {

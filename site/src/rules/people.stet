@@ -30,6 +30,23 @@ pub fn Person.used_days(self) -> List<Day> {
   @days.keys().sorted().map(day => Day(day))
 }
 
+// After this many days with no tick, the sheet may just have been forgotten.
+pub const most_quiet_days = 14
+
+pub type Silence = since(last_tick: LogDay) | never_ticked
+
+// It's none if they have ticked lately. A tick after today doesn't count.
+pub fn Person.silence(self, today: LogDay) -> Silence? {
+  claim (result is none) == any day in @days { today - 14 <= day <= today }
+  claim (result is some(:never_ticked)) == every day in @days { day > today }
+  claim if result is some(:since(last)) {
+    @days.has(last) and last <= today and every day in @days { day <= last or day > today }
+  }
+
+  last_tick = @days.keys().filter(day => day <= today).max() else return :never_ticked
+  if today - last_tick > most_quiet_days { :since(last_tick) } else { none }
+}
+
 // The stretch whose money is judged. It reaches back to the first tick, and always ends with today.
 pub fn Person.period(self, today: LogDay) -> Period {
   claim result.start <= today and result.end == today + 1
@@ -67,8 +84,8 @@ pub fn Person.paid_passes(self, today: LogDay) -> List<Pass> {
   @purchases.flat_map(purchase => purchase.committed_passes(today))
 }
 
-// This is `was` with that one purchase canceled on `day`, if it's theirs. What was committed by then
-// is all still there.
+// This is `was` with that one purchase canceled on `day`, if it's theirs. What was committed by
+// then is all still there.
 pub spec fn Person.has_canceled(self, was: Person, id: Int, day: LogDay) -> Bool {
   identical(self, Person { ..was, purchases: @purchases })
     and @purchases == was.purchases.map(it => if it.id == id { it.canceled(day) } else { it })

@@ -4,12 +4,19 @@ import ./calendar { LogDay }
 import ./hindsight { Review, cost_before, review }
 import ./log { Log }
 import ./passes { Prices, cost_of, exact_cost, is_covered }
-import ./people { Person }
+import ./people { Person, Silence }
 import ./trend { Trend, trend_of }
 
 part specs/report
 
-pub data Report { key id: Int, person: Person, review: Review, trend: Trend, advice: List<Advice> }
+pub data Report {
+  key id: Int,
+  person: Person,
+  review: Review,
+  trend: Trend,
+  silence: Silence?,
+  advice: List<Advice>,
+}
 
 pub data Totals {
   as_bought: Int,
@@ -40,7 +47,8 @@ fn report_for(person: Person, prices: Prices, today: LogDay) -> Report {
 
   trend = trend_of(person, today)
   advice = advise(person, trend, prices, today)
-  Report { id: person.id, person, review: review(person, prices, today), trend, advice }
+  silence = person.silence(today)
+  Report { id: person.id, person, review: review(person, prices, today), trend, silence, advice }
 }
 
 pub fn totals_of(reports: [Report]) -> Totals {
@@ -63,7 +71,15 @@ pub fn totals_of(reports: [Report]) -> Totals {
 }
 
 // One piece of advice, and whom it's for. Its key is its subscription's id, or else the person's.
-pub data Decision { key id: Int, person_id: Int, name: Text, trend: Trend, advice: Advice }
+// It has a `silence` to warn of only if it offers a saving.
+pub data Decision {
+  key id: Int,
+  person_id: Int,
+  name: Text,
+  trend: Trend,
+  silence: Silence?,
+  advice: Advice,
+}
 
 // The nearest deadline comes first, and advice that has none comes last.
 pub fn decisions_in(reports: [Report]) -> List<Decision> {
@@ -87,6 +103,7 @@ pub fn decisions_in(reports: [Report]) -> List<Decision> {
     person_id: report.id,
     name: report.person.name,
     trend: report.trend,
+    silence: if advice.is_change() { report.silence } else { none },
     advice,
   }))
 

@@ -1,6 +1,6 @@
 import browser
 import icons { Icon }
-import ../advice_words { headline }
+import ../advice_words { headline, silence_line }
 import ../parts/warnings { StaleWarning }
 import ../reminders { Reminder, calendar_file }
 import ../words { date }
@@ -39,10 +39,11 @@ view Renewals() at "/renewals" in Layout {
 
 fn reminder_for(decision: Decision) -> Reminder? {
   day = try decision.advice.deadline()
+  warning = decision.silence.map(silence => " {silence_line(decision.name, silence)}") else ""
   Reminder {
     uid: "seat-log-{decision.id}-{day}-{state.log.program}",
     day,
     title: "Last day to cancel {state.log.program} for {decision.name}",
-    detail: "The advice on {date(state.today)} was: {headline(decision.advice)}.",
+    detail: "The advice on {date(state.today)} was: {headline(decision.advice)}.{warning}",
   }
 }

@@ -148,6 +148,7 @@ test "a sheet that has never been filled in is pointed out too" {
   expect card(tab, "Di", "h3") == ["Cancel it"]
   expect tab.texts(css(".alert")) == [
     "Nobody has ticked a day since Sep 14, 2026, and the advice takes that to mean no use. Catch up on the sheet",
+    "Di hasn't ticked any day so far, and the advice takes that to mean no use. Check the sheet",
   ]
 }
 
@@ -203,7 +204,8 @@ test "each of a person's two seats has a card, and the cards add up to the overv
     "Mar 2 Ed Tomorrow Cancel it to save $3,600 a year",
     "Mar 31 Flo In 30 days Let it renew",
     "Sep 2 Ed In 185 days Cancel, and buy again at the list price to save $1,250 a year",
-    "Feb 14 Di In 350 days Cancel it to save $3,650 a year",
+    "Feb 14 Di In 350 days Cancel it to save $3,650 a year Di hasn't ticked any day so far, and "
+      + "the advice takes that to mean no use.",
   ]
 }
 
