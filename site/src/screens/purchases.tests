@@ -1,6 +1,6 @@
 import test_tabs { BrowserTab, css, open_tab, role }
-import ../firm { empty_firm, open_with, small_firm }
-import ../rules/helpers { bought }
+import ../firm { add, empty_firm, open_with, small_firm }
+import ../rules/helpers { bought, renewing, weekly }
 
 with test_tabs
 
@@ -98,6 +98,20 @@ test "a deleted purchase comes back with Undo, and not by saving it in another t
   other.click("Delete")
   tab.click("Save")
   expect rows(tab).size == 2
+}
+
+test "Save doesn't undo a cancellation that was marked in another tab" {
+  var log = empty_firm()
+  yearly = renewing(:year, "2026-04-15", notice: 30)
+  add(edit log, "Cy", "2026-04-15", weekly("2026-04-13", 40, 5)[2..], [yearly])
+  tab = open_with(log, "/purchases")
+  tab.click("Edit Cy's purchase of Apr 15, 2026")
+  other = open_tab("/renewals")
+  other.click("Mark as canceled")
+  other.click("Yes, it's canceled")
+  tab.click("Save")
+  expect rows(tab) == ["Cy Yearly Apr 15, 2026 Apr 14, 2027 $2,400 $2,400 Ending"]
+  expect tab.has_text(css("dialog"), "This purchase has changed")
 }
 
 test "an empty ledger says so" {
