@@ -1,4 +1,4 @@
-import test_tabs { css }
+import test_tabs { css, open_tab }
 import ../firm { empty_firm, open_with, small_firm }
 
 with test_tabs
@@ -51,4 +51,17 @@ test "a person who's removed comes back with Undo" {
   expect tab.is_visible("2 people, logged since Sep 6, 2026")
   tab.click("Undo")
   expect tab.texts(css(".stats .overspent")) == ["$2,390"]
+}
+
+test "Save doesn't undo another tab's correction of the same person" {
+  (field, text) = each(("Name", "Anne"), (css("dialog [type=date]"), "2026-09-14"))
+  tab = open_with(small_firm(), "/people/1")
+  tab.click("Edit")
+  other = open_tab("/people/1")
+  other.click("Edit")
+  other.type(field, text)
+  other.click("Save")
+  tab.click("Save")
+  other.click("Edit")
+  expect other.value(field) == text
 }

@@ -1,6 +1,8 @@
+import json
 import test_tabs { BrowserTab, css, open_tab, role }
 import ../firm { add, empty_firm, open_with, small_firm }
-import ../rules/helpers { bought, renewing, weekly }
+import ../rules/helpers { bought, on, renewing, weekly }
+import ../rules/log { Log }
 
 with test_tabs
 
@@ -112,6 +114,67 @@ test "Save doesn't undo a cancellation that was marked in another tab" {
   tab.click("Save")
   expect rows(tab) == ["Cy Yearly Apr 15, 2026 Apr 14, 2027 $2,400 $2,400 Ending"]
   expect tab.has_text(css("dialog"), "This purchase has changed")
+}
+
+// What another tab does while Ann's year is open in the form.
+table Meanwhile | refusal: Str? {
+  cancel        | "This purchase has changed"
+  reprice       | "This purchase has changed"
+  move_start    | "This purchase has changed"
+  change_term   | "This purchase has changed"
+  change_notice | "This purchase has changed"
+  give_to_bo    | "This purchase has changed"
+  delete        | "This purchase is no longer in the log"
+  remove_ann    | "This purchase is no longer in the log"
+  start_over    | "This purchase is no longer in the log"
+  tick          | none
+  rename_ann    | none
+  buy_for_ann   | none
+  cancel_for_bo | none
+}
+
+fn small_firm_after(meanwhile: Meanwhile) -> Log {
+  var log = small_firm()
+  match meanwhile {
+    :cancel => log.cancel_purchase(2, on("2027-03-01"))
+    :reprice => log.people[0].purchases[0].price += 1
+    :move_start => log.people[0].purchases[0].start += 1
+    :change_term => log.people[0].purchases[0].term = :month
+    :change_notice => log.people[0].purchases[0].run = :renewing(30)
+    :give_to_bo => {
+      moved = log.people[0].purchases.remove(0)
+      log.people[1].purchases.push(moved)
+    }
+    :delete => log.remove_purchase(2)
+    :remove_ann => log.remove_person(1)
+    :start_over => log = empty_firm()
+    :tick => log.set_used(1, [on("2027-03-01")], true)
+    :rename_ann => log.people[0].name = "Anne"
+    :buy_for_ann => log.add_purchase(1, bought(:day, "2026-03-02"))
+    :cancel_for_bo => log.cancel_purchase(4, on("2027-03-01"))
+  }
+
+  log
+}
+
+test "whatever another tab has done, Save keeps it, and is refused just if it was to that purchase" {
+  tab = open_with(small_firm(), "/purchases")
+  tab.click("Edit Ann's purchase of Apr 1, 2026")
+  tab.type("Price per year", "1000")
+  meanwhile = each(Meanwhile.all)
+  var expected = small_firm_after(meanwhile)
+  tab.store(:local, "seat-log", json.encode(expected))
+  tab.click("Save")
+  if meanwhile.refusal is some(reason) {
+    expect tab.has_text(css("dialog"), reason) and tab.is_disabled("Undo")
+  } else {
+    expect tab.count(css("dialog")) == 0
+    var saved = expected.people[0].purchases.remove(0)
+    saved.price = 1000_00
+    expected.people[0].purchases.push(saved)
+  }
+
+  expect Log.read(tab.stored(:local, "seat-log") else "") == expected
 }
 
 test "an empty ledger says so" {
