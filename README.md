@@ -11,7 +11,7 @@ The brief doesn't settle these. Each says what the page does today, and then the
 2. **Should a price rise be logged with a date?** Editing a subscription's price changes all its past terms, and so what was "actually paid". The way round is to end it and log a new one.
 3. **May the hindsight plan cost more than was paid when some days have no purchase?** It does, since it has to cover them, and they're added to "As bought" as owed. They could be left out of both.
 6. **Should a tick from before "Logged since" move the start of the log?** It does, so filling in one old week makes all the weeks after it count as unused. The gap could be left unjudged.
-7. **Is the browser's plain storage safe enough?** A browser that's killed can lose its last minute of changes. If two tabs edit one purchase, the later Save wins, even over a cancellation. A damaged log's text is kept, but the page can't hand it over. Sturdier storage would mean moving the logs that people have saved.
+7. **Is the browser's plain storage safe enough?** A browser that's killed can lose its last minute of changes. A damaged log's text is kept, but the page can't hand it over. Sturdier storage would mean moving the logs that people have saved.
 
 ## Using it
 
@@ -23,7 +23,7 @@ The first visit shows a made-up studio. Press **Start my own log**, enter the pr
 - **Renewals** has the advice, and can put the deadlines in your calendar.
 - **Prices** has the price list, and saves or restores a backup. A backup is the only way to move the log to another computer.
 
-Undo takes back a change, until the page is reloaded or another tab changes the log.
+Undo takes back a change, until the page is reloaded or another tab changes the log. An open form for the prices or a person is refilled when another tab changes what it's about.
 
     stet run --watch    # serves it at http://127.0.0.1:8080
     stet test           # needs Node 22.15 or later, and Chromium
@@ -47,6 +47,7 @@ These are proved for every log and every date, for calculations that finish with
 7. **The firm's figures are the sums of each person's,** and each person's come from their own log, so rules 2 and 3 hold for the totals too. Each piece of advice is listed once, for the right person, with the nearest deadline first. The chart's points start at zero and end at the totals.
 8. **The figures are made of the right days.** Months and years follow the calendar, and a price is shared equally over its days, to the cent. A forecast repeats the person's own recent weeks, and a trend never contradicts the two counts beside it. A tick changes only that person's day.
 9. **A saving comes with a warning just when its person has no tick from 14 days ago up to today.** The warning has the date of their last tick up to today, or says that they have none. It changes no verdict and no figure. That it's shown on the cards, among the overview's deadlines and in the calendar file is only tested.
+10. **Saving a purchase never undoes a change that its form didn't show.** It's refused, and the log stays as it was, just when the purchase has changed, gone to someone else or left the log. Otherwise it takes away nothing but the purchase that was shown. That the form remembers what it showed, says why it can't save, and otherwise saves what was typed, is only tested.
 
 The proofs start from the log and today's date, and stop at the values that the screens are given. The rest is only tested:
 

@@ -29,8 +29,8 @@ pub live has_failed_to_save = @saved.has_failed
 pub live can_undo = @history.can_undo()
 pub live can_redo = @history.can_redo()
 
-// Saves a change as one step that can be undone.
-pub fn change(make_change: pure fn(edit Log)) {
+// Saves a change as one step that can be undone. If it fails, nothing is saved.
+pub fn change<E>(make_change: pure fn(edit Log) fails E) fails E {
   (before, after) = @saved.change(log => {
     was = copy log
     make_change(edit log)

@@ -3,6 +3,7 @@ import widgets/dialog
 import widgets/toasts
 import ../entries { Amount, amount_of, log_day }
 import ../rules/calendar { Term, date_of }
+import ../rules/log { Conflict, Holding }
 import ../rules/passes { cost_of }
 import ../rules/purchases { Notice, Purchase, Run, TermCount }
 import ../state
@@ -37,6 +38,8 @@ pub view PurchaseDialog(draft: Draft, on.close) {
 
   live renews = @is_renewing and @term != :day
   live entered = read_form()
+  live shown = Holding { owner: draft.owner, purchase: draft.purchase }
+  live conflict = if draft.is_new { none } else { state.log.conflict_with(@shown) }
   live title = if draft.is_new { "Log a purchase" } else { "Edit a purchase" }
 
   fn read_form() -> Purchase? {
@@ -59,12 +62,16 @@ pub view PurchaseDialog(draft: Draft, on.close) {
 
   fn save() {
     purchase = @entered else return
-    (id, is_new) = (@owner, draft.is_new)
+    (id, is_new, was) = (@owner, draft.is_new, @shown)
+
+    // The form stays open on a conflict, and says what it is.
     state.change(log => if is_new {
       log.add_purchase(id, purchase)
     } else {
-      log.correct_purchase(id, purchase)
-    })
+      log.correct_purchase(was, Holding { owner: id, purchase })
+    }) catch _ {
+      return
+    }
 
     on.close()
   }
@@ -115,8 +122,10 @@ pub view PurchaseDialog(draft: Draft, on.close) {
           <input required inputmode="numeric" value={edit @count}/>
         </label>
       }
-      <p class="alert" role="status">
-        if @entered is some(purchase) {
+      <p class="alert" class.danger={@conflict is not none} role="status">
+        if @conflict is some(conflict) {
+          "{refusal(conflict)}"
+        } else if @entered is some(purchase) {
           "{consequence(purchase)}"
         } else {
           "Fill in each field to see what this comes to."
@@ -138,4 +147,9 @@ fn consequence(purchase: Purchase) -> Text {
   total = "That comes to {money(cost_of(passes))}, up to {date(passes[passes.size - 1].end - 1)}."
   renewal = purchase.next_renewal(state.today) else return total
   "{total} It renews unless it's canceled by {date(renewal.deadline)}."
+}
+
+table refusal(conflict: Conflict) -> Str {
+  :changed => "This purchase has changed since you opened it, so it can't be saved. Close the form, and open it again."
+  :gone    => "This purchase is no longer in the log, so it can't be saved."
 }

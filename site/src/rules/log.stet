@@ -1,5 +1,5 @@
 // The whole log, as it's saved, and the changes that can be made to it. A change to something that
-// isn't there does nothing, since another tab may have just removed it.
+// isn't there changes nothing, since another tab may have just removed it.
 import json { Json }
 import ./calendar { LogDay }
 import ./passes { Prices, is_covered }
@@ -77,12 +77,50 @@ pub fn Log.add_purchase(edit self, owner: Int, purchase: Purchase) {
   @change_person(owner, person => person.purchases.push(Purchase { ..purchase, id }))
 }
 
-// Replaces the purchase that has this one's id, and hands it to `owner` if it was someone else's.
-pub fn Log.correct_purchase(edit self, owner: Int, purchase: Purchase) {
-  is_there = @people.any(person => person.purchases.any(other => other.id == purchase.id))
-  if not is_there or not @people.any(person => person.id == owner) { return }
-  @remove_purchase(purchase.id)
-  @change_person(owner, person => person.purchases.push(purchase))
+// A purchase, and the id of the person that it's for.
+pub data Holding { owner: Int, purchase: Purchase }
+
+pub type Conflict = changed | gone
+
+// What has become of a purchase since a form showed it. It's none if that's still how it is.
+pub fn Log.conflict_with(self, shown: Holding) -> Conflict? {
+  claim (result is none) == any person in @people {
+    person.id == shown.owner and person.purchases.has(shown.purchase)
+  }
+
+  claim (result is some(:gone)) == every person in @people {
+    every purchase in person.purchases { purchase.id != shown.purchase.id }
+  }
+
+  for person in @people {
+    if person.id == shown.owner and person.purchases.has(shown.purchase) { return none }
+  }
+
+  is_there = @people.any(person => person.purchases.any(it => it.id == shown.purchase.id))
+  if is_there { :changed } else { :gone }
+}
+
+// Replaces what a form showed with what was entered, which may be for someone else.
+pub fn Log.correct_purchase(edit self, shown: Holding, entered: Holding) {
+  claim fails == ((old self).conflict_with(shown) is not none)
+  claim if fails { identical(self, old self) }
+
+  // Nothing is lost but the very purchase that was shown.
+  claim identical(self, Log { ..old self, people: @people }) and @people.size == old @people.size
+  claim every at, was in old @people {
+    now = @people[at]
+    identical(now, Person { ..was, purchases: now.purchases }) and every purchase in was.purchases {
+      now.purchases.has(purchase) or (was.id == shown.owner and purchase == shown.purchase)
+    }
+  }
+
+  if @conflict_with(shown) is some(conflict) { fail conflict }
+  if not @people.any(person => person.id == entered.owner) { return }
+  corrected = Purchase { ..entered.purchase, id: shown.purchase.id }
+  for edit person in @people {
+    if person.id == shown.owner { person.purchases.retain(it => it != shown.purchase) }
+    if person.id == entered.owner { person.purchases.push(corrected) }
+  }
 }
 
 pub fn Log.remove_purchase(edit self, id: Int) {

@@ -18,17 +18,23 @@ test "ticking twice is the same as once, and is only for that person" {
   expect log.people.map(person => person.used_days()) == [[], [on("2027-01-05")]]
 }
 
+const subscription = Holding {
+  owner: 1,
+  purchase: Purchase { ..renewing(:month, "2027-01-04"), id: 3 },
+}
+
 test "a corrected purchase can move to someone else" {
   var log = small_firm()
   yearly = Purchase { ..bought(:year, "2027-01-04"), id: 3 }
-  log.correct_purchase(2, yearly)
+  log.correct_purchase(subscription, Holding { owner: 2, purchase: yearly })
   expect log.people.map(person => person.purchases) == [[], [yearly]]
 }
 
 test "a change to something that has gone loses nothing and brings nothing back" {
   var log = small_firm()
-  log.correct_purchase(9, Purchase { ..bought(:year, "2027-01-04"), id: 3 })
-  log.correct_purchase(1, Purchase { ..bought(:year, "2027-01-04"), id: 9 })
+  log.correct_purchase(subscription, Holding { ..subscription, owner: 9 })
+  gone = Holding { owner: 1, purchase: Purchase { ..bought(:year, "2027-01-04"), id: 9 } }
+  expect log.correct_purchase(gone, gone) fails :gone
   log.set_used(9, [on("2027-01-05")], true)
   log.add_purchase(9, bought(:year, "2027-01-04"))
   log.add_day_passes(9, [on("2027-01-05")], on("2027-01-10"))
@@ -95,7 +101,7 @@ type Step =
   | remove_person(Id)
   | tick(Id, DaysAgo, Bool)
   | buy(Id, Purchase)
-  | correct(owner: Id, id: Id, Purchase)
+  | correct(owner: Id, form: u8, Purchase)
   | remove_purchase(Id)
   | cancel(Id)
   | add_day_passes(Id)
@@ -119,7 +125,8 @@ fn Model.buy(edit self, owner: Int, purchase: Purchase) {
   @next_id += 1
 }
 
-fn take_step(edit log: Log, edit model: Model, step: Step) {
+// `forms` has every purchase as it has ever been, since a form may have been open from any time.
+fn take_step(edit log: Log, edit model: Model, step: Step, forms: [(Int, Purchase)]) {
   match step {
     :add_person => {
       log.add_person("New", today - 40)
@@ -147,11 +154,22 @@ fn take_step(edit log: Log, edit model: Model, step: Step) {
       log.add_purchase(owner, purchase)
       model.buy(owner, purchase)
     }
-    :correct(owner, id, purchase) => {
-      log.correct_purchase(owner, Purchase { ..purchase, id })
+    :correct(owner, form, purchase) => {
+      shown = forms[form % forms.size]
+      var refusal: Conflict? = none
+      log.correct_purchase(
+        Holding { owner: shown.0, purchase: shown.1 },
+        Holding { owner, purchase },
+      ) catch conflict {
+        refusal = conflict
+      }
+
+      now = model.bought.first_where(it => it.1.id == shown.1.id)
+      expect refusal
+        == if now is none { some(:gone) } else if now != shown { some(:changed) } else { none }
       for edit it in model.bought {
-        if it.1.id == id and model.people.any(person => person.0 == owner) {
-          it = (owner, Purchase { ..purchase, id })
+        if it == shown and model.people.any(person => person.0 == owner) {
+          it = (owner, Purchase { ..purchase, id: shown.1.id })
         }
       }
     }
@@ -196,8 +214,10 @@ test "the log agrees with three plain lists, and always reads back" (steps: List
     :add_person, :add_person, :buy(2, renewing(:month, "2027-01-04")),
     :buy(1, renewing(:year, "2027-02-28")), :tick(1, 2, true), :tick(1, 1, true),
   ]
+  var forms = Set<(Int, Purchase)>()
   for step in setup + steps {
-    take_step(edit log, edit model, step)
+    take_step(edit log, edit model, step, forms.keys())
+    for it in model.bought { forms.add(it) }
     expect flattened(log) == Model { ..model, ticks: model.ticks.sorted() }
     expect Log.read(json.encode(log)) == log
   }

@@ -67,7 +67,12 @@ view PersonReport(report: Report) {
     <PlanTable review={@review}/>
   </section>
   if @open == :person {
-    <PersonDialog key={report.id} person={copy report.person} on.close={@open = none}/>
+    // The key refills the form when another tab changes what it's about.
+    <PersonDialog
+      key={(report.id, report.person.name, report.person.since)}
+      person={copy report.person}
+      on.close={@open = none}
+    />
   }
   if @open == :purchase {
     <PurchaseDialog draft={new_draft(report.id)} on.close={@open = none}/>
