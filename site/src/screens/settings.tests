@@ -100,3 +100,30 @@ test "a damaged log is reported, and its text isn't thrown away" {
   tab.click("Maya Okafor, Mon Mar 1")
   expect tab.stored(:local, "seat-log.unread") == `{"program":"Draf`
 }
+
+fn open_damaged(text: Str) -> BrowserTab {
+  tab = open_blank_tab()
+  tab.store(:local, "seat-log", text)
+  tab.visit("/settings")
+  tab
+}
+
+fn start_a_log(tab: BrowserTab) {
+  tab.click("Start a new log")
+  tab.type(css("dialog input[maxlength]"), "Inkwell")
+  for at in 1..=3 {
+    tab.type(css("dialog .trio label:nth-child({at}) input"), "10")
+  }
+
+  tab.click("Start the log")
+  tab.click("Prices")
+}
+
+test "a damaged log's text can be saved as a file, even after a new log is started" {
+  tab = open_damaged(`{"program":"Draf`)
+  tab.click("Save the damaged text")
+  start_a_log(tab)
+  tab.reload()
+  tab.click("Save the damaged text")
+  expect tab.downloads().map(file => file.text()) == [`{"program":"Draf`, `{"program":"Draf`]
+}
