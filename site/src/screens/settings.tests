@@ -127,3 +127,51 @@ test "a damaged log's text can be saved as a file, even after a new log is start
   tab.click("Save the damaged text")
   expect tab.downloads().map(file => file.text()) == [`{"program":"Draf`, `{"program":"Draf`]
 }
+
+// Presses each button that offers a damaged text, and gives what was downloaded.
+fn offered(tab: BrowserTab) -> List<Text> {
+  before = tab.downloads().size
+  for label in tab.texts(css("button")) {
+    if label.contains("damaged text") { tab.click(label) }
+  }
+
+  tab.downloads()[before..].map(file => file.text())
+}
+
+test "whatever the damage, the file has exactly the text that was stored" {
+  unsound = json.encode(small_firm()).replace(`"id":3`, `"id":1`)
+  text: Text = each("", " \r\n\t\n", "\u{feff}é\u{0}🪑", `"quoted \n"`, "null", unsound)
+  tab = open_damaged(text)
+  expect offered(tab) == [text]
+  start_a_log(tab)
+  expect offered(tab) == [text]
+}
+
+type Event = damage | save | fill_storage | reload
+type Events = List<Event> where it.size <= 8
+
+test "every damaged text that's kept is offered, and nothing else is" (events: Events) {
+  tab = open_with(small_firm(), "/settings")
+  var damaged = List<Text>()
+  for at, event in [Event.save, :damage, :save] + events {
+    match event {
+      :damage => {
+        damaged.push("damage {at}")
+        tab.store(:local, "seat-log", "damage {at}")
+      }
+      :save | :fill_storage => {
+        tab.set_storage_full(event == :fill_storage)
+        tab.type("Price of a day", "{at + 1}")
+        tab.click("Save prices")
+        tab.set_storage_full(false)
+      }
+      :reload => tab.reload()
+    }
+
+    keys: List<Text> = ["seat-log", "seat-log.unread"]
+    stored = (keys + List.filled_by(9, n => "seat-log.unread.{n}")).filter_map(
+      key => tab.stored(:local, key)
+    )
+    expect offered(tab) == damaged.filter(text => stored.has(text))
+  }
+}
