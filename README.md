@@ -11,7 +11,7 @@ The brief doesn't settle these. Each says what the page does today, and then the
 2. **Should a price rise be logged with a date?** Editing a subscription's price changes all its past terms, and so what was "actually paid". The way round is to end it and log a new one.
 3. **May the hindsight plan cost more than was paid when some days have no purchase?** It does, since it has to cover them, and they're added to "As bought" as owed. They could be left out of both.
 6. **Should a tick from before "Logged since" move the start of the log?** It does, so filling in one old week makes all the weeks after it count as unused. The gap could be left unjudged.
-7. **Is the browser's plain storage safe enough?** A browser that's killed can lose its last minute of changes. A damaged log's text is kept, but the page can't hand it over. Sturdier storage would mean moving the logs that people have saved.
+7. **Is the browser's plain storage safe enough?** A browser that's killed can lose its last minute of changes. Sturdier storage would mean moving the logs that people have saved.
 
 ## Using it
 
@@ -57,9 +57,9 @@ The proofs start from the log and today's date, and stop at the values that the 
 - all that's drawn or written, which includes the chart between its ends, the figures that a table works out for its rows, and the calendar file. The page tests read these back against firms that were worked out by hand;
 - that today's date follows the device's clock and time zone. It's read every 20 seconds;
 - adding, correcting and removing people and purchases, and that the log always reads back afterward. These are compared with a plain model;
-- the forms, saving, backups, Undo, and two tabs at once.
+- the forms, saving, backups, damaged logs, Undo, and two tabs at once.
 
-A saved log or a backup is checked each time that it's read. It's refused if a value is out of range or an id is repeated.
+A saved log or a backup is checked each time that it's read. It's refused if a value is out of range or an id is repeated. A saved log that's refused is kept, and for as long as it is, **Prices** offers its text as a file, exactly as it was stored. If that has happened more than once, each text is offered.
 
 ## What the brief left open
 

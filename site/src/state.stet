@@ -12,9 +12,11 @@ pub var today = read_today()
 
 var history = undo.History<Log>.new(max_steps: 100)
 
+pub const storage_key = "seat-log"
+
 // The sample stands in until something is saved. Undo mustn't erase what another tab has done.
 live saved = storage.slot(
-  "seat-log",
+  storage_key,
   sample_log(@today),
   from_text: Log.read,
   on.outside_change: @history.clear(),
@@ -48,6 +50,18 @@ pub fn step_back() {
 pub fn step_forward() {
   var version = copy @log
   if @history.redo(edit version) { @saved.set(version) }
+}
+
+// The text of each log that couldn't be read, oldest first. It stays under the log's key until the
+// next save, when the slot copies it to "seat-log.unread", or "seat-log.unread.2" and so on.
+pub fn damaged_texts() -> List<Text> {
+  keys = Storage.keys(:local).filter(key => key.starts_with("{storage_key}.unread"))
+  var texts = keys.sorted_by(key => key.size).filter_map(key => Storage.get(:local, key))
+  if Storage.get(:local, storage_key) is some(text) and Log.read(text) is none and not texts.has(text) {
+    texts.push(text)
+  }
+
+  texts
 }
 
 // A device whose clock is decades out still has to open the log.

@@ -57,8 +57,8 @@ view SampleNotice() {
 
   if state.is_unreadable {
     <p class="alert danger">
-      "The saved log couldn't be read, so this is the sample. Restore a backup under Prices. The "
-      "damaged text stays in this browser's storage."
+      "The saved log couldn't be read, so this is the sample. Under Prices, you can restore a "
+      "backup, and save the damaged text as a file."
     </p>
   } else if state.log.is_sample {
     <aside class="sample">

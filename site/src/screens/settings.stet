@@ -2,6 +2,7 @@
 import browser
 import icons { Icon }
 import json
+import storage
 import uploads
 import widgets/dialog
 import widgets/toasts
@@ -48,7 +49,36 @@ view Settings() at "/settings" in Layout {
       <button class="ghost danger" on.click={@is_starting_over = true}>"Start a new log"</button>
     </div>
   </section>
+  <DamagedTexts/>
   if @is_starting_over { <NewLogDialog on.close={@is_starting_over = false}/> }
+}
+
+view DamagedTexts() {
+  var texts = List<Text>()
+  live other_tabs = storage.watch(state.storage_key, on.outside_change: read_texts.restart())
+
+  task read_texts {
+    restart on state.log
+
+    @texts = state.damaged_texts()
+  }
+
+  if not @texts.is_empty() {
+    <section>
+      <h2>"A saved log couldn't be read"</h2>
+      <p>
+        "Its text is kept in this browser, just as it was stored. If it can be mended, restore it as a backup."
+      </p>
+      <div class="row">
+        for at, text in @texts key at {
+          <button on.click={Files.download(File([text], "seat-log-damaged-{at + 1}.json"))}>
+            <Icon name={icons.download}/>
+            if @texts.size == 1 { "Save the damaged text" } else { "Save damaged text {at + 1}" }
+          </button>
+        }
+      </div>
+    </section>
+  }
 }
 
 fn save_program(program: Program) {

@@ -1,4 +1,4 @@
-import test_tabs { BrowserTab, css, open_blank_tab, open_tab }
+import test_tabs { BrowserTab, css, open_blank_tab, open_tab, wait }
 import ../firm { empty_firm, open_with, small_firm }
 import ../rules/log { Log }
 
@@ -135,6 +135,8 @@ fn offered(tab: BrowserTab) -> List<Text> {
     if label.contains("damaged text") { tab.click(label) }
   }
 
+  // A browser only begins ten downloads at a time.
+  wait(2s)
   tab.downloads()[before..].map(file => file.text())
 }
 
@@ -148,12 +150,21 @@ test "whatever the damage, the file has exactly the text that was stored" {
 }
 
 type Event = damage | save | fill_storage | reload
-type Events = List<Event> where it.size <= 8
 
-test "every damaged text that's kept is offered, and nothing else is" (events: Events) {
+test "every damaged text that's kept is offered, and nothing else is" {
   tab = open_with(small_firm(), "/settings")
   var damaged = List<Text>()
-  for at, event in [Event.save, :damage, :save] + events {
+  events: List<Event> = [
+    :save,
+    :damage,
+    :save,
+    each(Event.all),
+    each(Event.all),
+    :damage,
+    :save,
+    :reload,
+  ]
+  for at, event in events {
     match event {
       :damage => {
         damaged.push("damage {at}")
