@@ -57,7 +57,9 @@ pub fn step_forward() {
 pub fn damaged_texts() -> List<Text> {
   keys = Storage.keys(:local).filter(key => key.starts_with("{storage_key}.unread"))
   var texts = keys.sorted_by(key => key.size).filter_map(key => Storage.get(:local, key))
-  if Storage.get(:local, storage_key) is some(text) and Log.read(text) is none and not texts.has(text) {
+  if Storage.get(:local, storage_key) is some(text)
+      and Log.read(text) is none
+      and not texts.has(text) {
     texts.push(text)
   }
 

@@ -43,7 +43,9 @@ view Question(name: Str, purchase: Purchase) {
   <dialog.AlertDialog aria-label="Mark as canceled" on.close={@asked = none}>
     <form on.submit={say_yes()}>
       <h2>"Have you canceled {name}'s subscription with the vendor?"</h2>
-      <p>"This page can't do that for you. The terms that were committed on that day stay."</p>
+      <p>
+        "This page can't do that for you. What was committed when you canceled still has to be paid."
+      </p>
       <label>
         "Canceled on"
         <input
