@@ -4,14 +4,15 @@ A small firm buys design software by the day, month or year, and renews out of h
 
 It has no server, and keeps the log in the browser. It's written in Stet, whose pages are experimental, and has only been tried in Chromium.
 
-## Questions for the owner
+## Limits
 
-The brief doesn't settle these. Each says what the page does today, and then the alternative.
-
-2. **Should a price rise be logged with a date?** Editing a subscription's price changes all its past terms, and so what was "actually paid". The way round is to end it and log a new one.
-3. **May the hindsight plan cost more than was paid when some days have no purchase?** It does, since it has to cover them, and they're added to "As bought" as owed. They could be left out of both.
-6. **Should a tick from before "Logged since" move the start of the log?** It does, so filling in one old week makes all the weeks after it count as unused. The gap could be left unjudged.
-7. **Is the browser's plain storage safe enough?** A browser that's killed can lose its last minute of changes. Sturdier storage would mean moving the logs that people have saved.
+- **A subscription has one price.** Editing it changes all its past terms, and so what was "actually paid". When it rises, end the subscription and log a new one.
+- **The hindsight plan can cost more than was paid when some days have no purchase,** since it has to cover them. They count as owed.
+- **A forecast only repeats recent weeks.** Six quiet ones give "Cancel it" for any use that isn't steady, even beside a "Growing" badge. The page can't tell a forgotten sheet from no use, so it warns of two weeks with no tick.
+- **A tick from before "Logged since" moves the start of the log,** so filling in one old week makes all the blank weeks after it count as unused.
+- **The log is in the browser's plain storage.** A browser that's killed can lose its last minute of changes, and of two tabs that save within a few milliseconds, one may lose its change.
+- **A term's share of its price on the timeline** is only in a tooltip for the pointer.
+- **A backup whose `next_id` was edited by hand to 2^56** can be restored, but adding a person or a purchase to it fails, and changes nothing.
 
 ## Using it
 
@@ -65,7 +66,7 @@ A saved log or a backup is checked each time that it's read. It's refused if a v
 
 - **A day of use with nothing bought** would leave the real plan short of rule 1. So it's pointed out, and the cheapest way to cover it is added to "As bought" as money owed. That never counts as overspent.
 - **A real purchase counts only for its days in the log,** from the person's "Logged since" date or first tick up to today. The rest of a running term is shown as committed. The hindsight plan may keep a real purchase at that same share, but pays in full for any other pass, so the overspending errs on the low side. The sheet can't tick a day after today, but a backup or a wrong clock can bring one, and it's then pointed out so that it can be taken back. Until then every plan covers it, and the money for later days stays committed.
-- **There's one price list,** which is used for the past too. A subscription has one price for all its terms, so when that rises, end it and log a new one.
+- **There's one price list,** which is used for the past too.
 - **A deadline** is the renewal date less the days of notice, and canceling on that day is in time. After it, the whole renewal is committed. Canceling never brings a refund.
 - **Mark as canceled** asks for the date on which you canceled with the vendor. It offers today, and refuses a later date, an empty one, or one before 2000. If it's left open overnight, it keeps the date that it shows.
 - **A trend** compares the last 12 weeks with the 12 before, or the two halves of a shorter log. It takes a gap of a third of the busier count, and of 3 to 6 days, to be called a change. There's no verdict until the log has 4 whole weeks.
