@@ -43,7 +43,7 @@ These are proved for every log and every date, for calculations that finish with
    - No saving is offered twice. Money for the days after today is no part of the overspending either, whatever is ticked.
 4. **The hindsight plan is the cheapest there is,** among all mixes of the real purchases and of passes at the list price, starting on any day. It's such a mix itself, and each plan with one kind of pass is the cheapest of that kind.
 5. **Every subscription that renews gets just one entry of advice,** with its next deadline, which is never in the past. Once the log has 4 weeks, a change is advised exactly when the cheapest passes at the list price save at least 5%. Someone who follows all their advice has a pass for each expected day of each year that's compared, given that a seat which is kept goes on renewing.
-   - Someone with no subscription and 4 weeks of log gets advice just when they're on day passes and a change saves at least 5%, or they're not and some expected day of their compared year isn't paid for. In that case it's a plan with no saving, for the year from where their cover ends.
+   - Someone with no subscription and 4 weeks of log gets advice just when they're on day passes and a change saves at least 5%, or they're not and some expected day of their compared year isn't paid for. On day passes, it's that change. Otherwise it's a plan with no saving, for the year from where their cover ends.
 6. **Canceling keeps every term that was committed on the date that you give, and no other.** The first term always stays. That's **Mark as canceled**, which changes no other purchase, and only acts on the date that its question about that purchase came back with. That the question takes a yes, and shows the last day that's paid for, is only tested. A term that's committed stays so as the days go by, unless the purchase is corrected, removed, or marked as canceled on an earlier date.
 7. **The firm's figures are the sums of each person's,** and each person's come from their own log, so rules 2 and 3 hold for the totals too. Each piece of advice is listed once, for the right person, with the nearest deadline first. The chart's points start at zero and end at the totals.
 8. **The figures are made of the right days.** Months and years follow the calendar, and a price is shared equally over its days, to the cent. A forecast repeats the person's own recent weeks, and a trend never contradicts the two counts beside it. A tick changes only that person's day.

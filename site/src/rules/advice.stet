@@ -112,6 +112,17 @@ pub fn advise(person: Person, trend: Trend, prices: Prices, today: LogDay) -> Li
     result.is_empty() != has_cause_for_advice(person.paid_passes(today), trend.pace, prices, today)
   }
 
+  // That's the change for someone on day passes, and for anyone else a plan from where cover ends.
+  claim every advice in result {
+    paid_for = person.paid_passes(today)
+    match advice.habit {
+      :subscription(_, _) => true
+      :day_passes => advice.is_change()
+      :lapsing(starts) =>
+        not is_on_day_passes(paid_for, trend.pace) and is_end_of_cover(starts, paid_for, today)
+    }
+  }
+
   claim result.sum(advice => advice.saving()) <= most_to_save(person, trend, prices)
 
   paid = person.paid_passes(today)
