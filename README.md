@@ -8,7 +8,8 @@ It has no server, and keeps the log in the browser. It's written in Stet, whose 
 
 - **A subscription has one price.** Editing it changes all its past terms, and so what was "actually paid". When it rises, end the subscription and log a new one.
 - **The hindsight plan can cost more than was paid when some days have no purchase,** since it has to cover them. They count as owed.
-- **A forecast only repeats recent weeks.** Six quiet ones give "Cancel it" for any use that isn't steady, even beside a "Growing" badge. The page can't tell a forgotten sheet from no use, so it warns of two weeks with no tick.
+- **A forecast only knows recent weeks and your notes.** Six quiet weeks with no note give "Cancel it" for any use that isn't steady, even beside a "Growing" badge. The page can't tell a forgotten sheet from no use, so it warns of two weeks with no tick.
+- **No week is skipped if fewer than 4 weeks of the log would remain.** Weeks of leave or of a project then count as ordinary ones, and are repeated.
 - **A tick from before "Logged since" moves the start of the log,** so filling in one old week makes all the blank weeks after it count as unused.
 - **The log is in the browser's plain storage.** A browser that's killed can lose its last minute of changes, and of two tabs that save within a few milliseconds, one may lose its change.
 - **A term's share of its price on the timeline** is only in a tooltip for the pointer.
@@ -20,7 +21,7 @@ The first visit shows a made-up studio. Press **Start my own log**, enter the pr
 
 - **Tick days** is the weekly sheet. Past weeks can be filled in too.
 - **Purchases** is what was bought. Log a subscription once, and its renewals are counted for you.
-- **Overview** has the totals and the chart, which the pointer or the arrow keys read off. Each name leads to that person's timeline and cheapest plan.
+- **Overview** has the totals and the chart, which the pointer or the arrow keys read off. Each name leads to that person's timeline, cheapest plan and notes.
 - **Renewals** has the advice, and can put the deadlines in your calendar.
 - **Prices** has the price list, and saves or restores a backup. A backup is the only way to move the log to another computer.
 
@@ -30,6 +31,24 @@ Undo takes back a change, until the page is reloaded or another tab changes the 
     stet test           # needs Node 22.15 or later, and Chromium
     stet prove
     stet release        # writes site/dist, to serve at the top of a site, with index.html for any path
+
+## Notes
+
+On a person's screen you add, correct and remove dated notes, past or future. They may overlap, and both ends count.
+
+- **Away** has a start and an end.
+- **Project** has those, and at least one day of the week on which it needs the program.
+- **Leaving** has the last working day, after which they have left. A person has one at most, so a second is refused.
+
+A note changes the advice, and never what was bought, owed, overspent or committed, or the hindsight plan.
+
+- **Days to come.** No use is expected while someone is away or has left. Otherwise it's expected on each project day, and on the days that the repeated weeks give.
+- **Past weeks.** Trends and forecasts skip each week that overlaps an Away or a Project, and reach further back instead. The weeks that are taken repeat in order.
+- **A log of under 4 weeks** is too early for advice, with two exceptions. A subscription gets its verdict if its compared year begins when the person has left. Someone with no subscription gets a plan for their project days alone, with no saving.
+- **The warning** that a person hasn't ticked is left out if they have left, or were away on any day from 14 days ago up to today.
+- **The sheet** drops a leaver from the weeks that begin after their last working day, unless they have a tick in that week. Any day on it up to today can be ticked, whatever a note says.
+- **The badge** is "Left", or else "Away", or else "On a project", while that's so today. Otherwise it's the trend.
+- **A card** names the notes that bear on its year, and says if weeks were skipped. If it advises buying passes, it opens to list them by date.
 
 ## The rules it keeps
 
@@ -70,7 +89,7 @@ A saved log or a backup is checked each time that it's read. It's refused if a v
 - **A deadline** is the renewal date less the days of notice, and canceling on that day is in time. After it, the whole renewal is committed. Canceling never brings a refund.
 - **Mark as canceled** asks for the date on which you canceled with the vendor. It offers today, and refuses a later date, an empty one, or one before 2000. If it's left open overnight, it keeps the date that it shows.
 - **A trend** compares the last 12 weeks with the 12 before, or the two halves of a shorter log. It takes a gap of a third of the busier count, and of 3 to 6 days, to be called a change. There's no verdict until the log has 4 whole weeks.
-- **Advice** repeats the last 24 weeks of steady use, or the last 6 of changing use, over the year from the first renewal that can still be stopped. It only suggests a change that saves at least 5%. It knows nothing of projects to come.
+- **Advice** repeats the last 24 weeks of steady use, or the last 6 of changing use, over the year from the first renewal that can still be stopped. It only suggests a change that saves at least 5%.
 - **Of overlapping seats,** the cheapest that's worth keeping is kept, and the others are dropped. If none is, the one that renews last is replaced.
 - **A log is for one program,** with weeks that begin on Monday and dates from 2000 to 2099. Changing its currency converts nothing.
 
