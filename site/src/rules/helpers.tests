@@ -1,5 +1,6 @@
 import time
 import ./calendar { Day, LogDay, Term }
+import ./notes { Circumstance, Span, Weekday }
 import ./passes { Pass, Prices }
 import ./people { Person }
 import ./purchases { Notice, Purchase, TermCount }
@@ -41,3 +42,11 @@ pub fn person(since: Str, days: [Day], purchases: List<Purchase> = []) -> Person
 pub fn weekly(monday: Str, weeks: Size, per_week: Size) -> List<Day> {
   days_from(monday, weeks, step: 7).flat_map(start => List.filled_by(per_week, i => Day(start + i)))
 }
+
+pub fn away(first: Str, last: Str) -> Circumstance { :away(Span { first: on(first), last: on(last) }) }
+
+pub fn project(first: Str, last: Str, weekdays: List<Weekday> = [1, 2, 3, 4, 5]) -> Circumstance {
+  :project(Span { first: on(first), last: on(last) }, weekdays)
+}
+
+pub fn leaving(last_day: Str) -> Circumstance { :leaving(on(last_day)) }

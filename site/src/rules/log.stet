@@ -2,6 +2,7 @@
 // isn't there changes nothing, since another tab may have just removed it.
 import json { Json }
 import ./calendar { LogDay }
+import ./notes { Circumstance, Note, Notes }
 import ./passes { Prices, is_covered }
 import ./people { Name, Person }
 import ./purchases { Purchase }
@@ -14,7 +15,7 @@ pub data Log {
   currency: Currency,
   prices: Prices,
   people: List<Person> = [],
-  // People and purchases get their ids from this one count, so that none is ever used again.
+  // People, purchases and notes get their ids from this one count, so that none is ever used again.
   next_id: Size = 1,
   is_sample: Bool = false,
 }
@@ -24,7 +25,9 @@ pub Log is Json
 // Reads a saved log or a backup. It's none unless every value is in range and every id is sound.
 pub fn Log.read(text: Str) -> Log? {
   log = try json.try_decode<Log>(text)
-  ids = log.people.flat_map(person => person.purchases.map(purchase => purchase.id) + [person.id])
+  ids = log.people.flat_map(
+    person => person.purchases.map(it => it.id) + person.notes.map(it => it.id) + [person.id]
+  )
   is_in_range = log.next_id > 0 and ids.all(id => 0 < id < log.next_id)
   if is_in_range and Set.of(ids).size == ids.size { log } else { none }
 }
@@ -143,4 +146,59 @@ pub fn Log.add_day_passes(edit self, owner: Int, days: [LogDay], today: LogDay) 
       @add_purchase(owner, pass)
     }
   }
+}
+
+// This is `was`, apart from the notes of the person whose id is `owner`.
+spec fn Log.differs_only_in_notes(self, was: Log, owner: Int) -> Bool {
+  identical(self, Log { ..was, people: @people, next_id: @next_id })
+    and @people.size == was.people.size
+    and every at, person in was.people {
+      identical(@people[at], Person { ..person, notes: @people[at].notes })
+        and (person.id == owner or @people[at].notes == person.notes)
+    }
+}
+
+pub type NoteRefusal = changed | gone | leaves_twice
+
+// The owner's notes with `entered` in place of the one that a form showed, or added if it showed
+// none.
+pub fn Log.notes_with(self, owner: Int, shown: Note?, entered: Circumstance) -> Notes {
+  person = @people.first_where(person => person.id == owner) else fail NoteRefusal.gone
+  if shown is some(was) and not person.notes.has(was) {
+    fail if person.notes.any(note => note.id == was.id) { NoteRefusal.changed } else { :gone }
+  }
+
+  others = person.notes.filter(note => note != shown)
+  Notes.of(others + [Note { id: shown?.id else @next_id, says: entered }])
+    else fail NoteRefusal.leaves_twice
+}
+
+pub fn Log.save_note(edit self, owner: Int, shown: Note?, entered: Circumstance) {
+  claim @differs_only_in_notes(old self, owner)
+  claim if fails { identical(self, old self) }
+
+  // It's refused unless the note is still as the form showed it, and no other note is lost.
+  claim if succeeds and shown is some(note) {
+    any person in old @people { person.id == owner and person.notes.has(note) }
+  }
+
+  claim every at, was in old @people {
+    every note in was.notes { note == shown or @people[at].notes.has(note) }
+  }
+
+  claim if succeeds {
+    any person in @people {
+      person.id == owner and person.notes.any(note => note.says == entered)
+    }
+  }
+
+  notes = @notes_with(owner, shown, entered)
+  if shown is none { @next_id += 1 }
+  @change_person(owner, person => person.notes = copy notes)
+}
+
+pub fn Log.remove_note(edit self, owner: Int, id: Int) {
+  claim @differs_only_in_notes(old self, owner)
+
+  @change_person(owner, person => person.notes = person.notes.filter(note => note.id != id))
 }

@@ -1,4 +1,4 @@
-import ./helpers { bought, on, outline, prices, renewing }
+import ./helpers { away, bought, leaving, on, outline, prices, project, renewing }
 import ./report { decisions_in, reports_for }
 
 // Ann's id is 1, Bo's is 2, and Ann's subscription's is 3.
@@ -79,6 +79,47 @@ test "a backup with an id or a value that's out of range is refused" {
   expect text.contains(sound) and Log.read(text.replace(sound, damaged)) is none
 }
 
+test "a log from before there were notes opens with none" {
+  old_text =
+    `{"program":"Draftline","currency":"usd","prices":{"day":4000,"month":30000,"year":240000},`
+      + `"people":[{"id":1,"name":"Ann","since":20822,"days":[20823],"purchases":[]}],"next_id":2}`
+  expect Log.read(old_text)?.people.map(it => (it.days.size, it.notes.size)) == [(1, 0)]
+}
+
+test "a backup with a note that no form would take is refused" {
+  var log = small_firm()
+  log.save_note(1, none, away("2027-03-10", "2027-03-10"))
+  log.save_note(1, none, project("2027-04-01", "2027-04-02", [3]))
+  log.save_note(1, none, leaving("2027-06-16"))
+  (sound, damaged) = each(
+    (`"last":20887`, `"last":20886`),
+    (`"first":20887`, `"first":10956`),
+    (`"last":20910`, `"last":47482`),
+    (`,[3]]`, `,[]]`),
+    (`,[3]]`, `,[8]]`),
+    (`"leaving":20985`, `"leaving":47482`),
+    (`"away":{"first":20887,"last":20887}`, `"leaving":20887`),
+    (`"id":4`, `"id":3`),
+    (`"id":6`, `"id":7`),
+  )
+  text = json.encode(log)
+  expect Log.read(text) == log
+  expect text.contains(sound) and Log.read(text.replace(sound, damaged)) is none
+}
+
+test "a person has one last working day, which can be corrected" {
+  var log = small_firm()
+  log.save_note(1, none, leaving("2027-06-16"))
+  log.save_note(1, none, away("2027-03-10", "2027-03-10"))
+  [last_day, leave] = copy log.people[0].notes else panic("both were saved")
+  expect log.save_note(1, none, leaving("2027-04-15")) fails :leaves_twice
+  expect log.save_note(1, leave, leaving("2027-04-15")) fails :leaves_twice
+  log.save_note(1, last_day, leaving("2027-04-15"))
+  log.save_note(2, none, leaving("2027-06-16"))
+  expect log.people.map(person => person.notes.map(note => note.says))
+    == [[leave.says, leaving("2027-04-15")], [leaving("2027-06-16")]]
+}
+
 // If it didn't, the next visit would show the sample in place of the firm's own log.
 test "a backup that's accepted can still be read after someone is added" {
   empty = Log { program: "Draftline", currency: :usd, prices, next_id: each(0, 1, 2) }
@@ -105,12 +146,16 @@ type Step =
   | remove_purchase(Id)
   | cancel(Id)
   | add_day_passes(Id)
+  | add_note(Id, Circumstance)
+  | correct_note(form: u8, Circumstance)
+  | remove_note(form: u8)
 
-// The log as three flat lists.
+// The log as four flat lists.
 data Model {
   people: List<(Int, Text, Int)> = [],
   ticks: List<(Int, Int)> = [],
   bought: List<(Int, Purchase)> = [],
+  notes: List<(Int, Note)> = [],
   next_id: Int = 1,
 }
 
@@ -125,8 +170,37 @@ fn Model.buy(edit self, owner: Int, purchase: Purchase) {
   @next_id += 1
 }
 
-// `forms` has every purchase as it has ever been, since a form may have been open from any time.
-fn take_step(edit log: Log, edit model: Model, step: Step, forms: [(Int, Purchase)]) {
+fn Model.save_note(edit self, owner: Int, shown: Note?, says: Circumstance) -> NoteRefusal? {
+  if not @has_person(owner) { return :gone }
+  id = shown?.id else @next_id
+  now = @notes.first_where(it => it.1.id == id)?.1
+  if now != shown {
+    return if now is none { :gone } else { :changed }
+  }
+
+  leaves = @notes.any(it => it.0 == owner and it.1.id != id and it.1.says is :leaving(_))
+  if leaves and says is :leaving(_) { return :leaves_twice }
+  @notes =
+    (@notes.filter(it => it.1.id != id) + [(owner, Note { id, says })]).sorted_by(it => it.1.id)
+  if shown is none { @next_id += 1 }
+  none
+}
+
+fn save_in_both(edit log: Log, edit model: Model, owner: Int, shown: Note?, says: Circumstance) {
+  var refusal: NoteRefusal? = none
+  log.save_note(owner, shown, says) catch reason { refusal = reason }
+  expect refusal == model.save_note(owner, shown, says)
+}
+
+// The forms have every purchase and note as it has ever been, since one may have been open from any
+// time.
+fn take_step(
+  edit log: Log,
+  edit model: Model,
+  step: Step,
+  forms: [(Int, Purchase)],
+  note_forms: [(Int, Note)],
+) {
   match step {
     :add_person => {
       log.add_person("New", today - 40)
@@ -144,6 +218,7 @@ fn take_step(edit log: Log, edit model: Model, step: Step, forms: [(Int, Purchas
       model.people.retain(it => it.0 != id)
       model.ticks.retain(it => it.0 != id)
       model.bought.retain(it => it.0 != id)
+      model.notes.retain(it => it.0 != id)
     }
     :tick(id, ago, is_used) => {
       log.set_used(id, [today - ago], is_used)
@@ -194,6 +269,16 @@ fn take_step(edit log: Log, edit model: Model, step: Step, forms: [(Int, Purchas
         }
       }
     }
+    :add_note(owner, says) => save_in_both(edit log, edit model, owner, none, says)
+    :correct_note(form, says) => {
+      (owner, shown) = note_forms[form % note_forms.size]
+      save_in_both(edit log, edit model, owner, shown, says)
+    }
+    :remove_note(form) => {
+      (owner, shown) = note_forms[form % note_forms.size]
+      log.remove_note(owner, shown.id)
+      model.notes.retain(it => it.1.id != shown.id)
+    }
   }
 }
 
@@ -204,19 +289,27 @@ fn flattened(log: Log) -> Model {
     bought: log.people
       .flat_map(it => it.purchases.map(purchase => (it.id, purchase)))
       .sorted_by(it => it.1.id),
+    notes: log.people.flat_map(it => it.notes.map(note => (it.id, note))).sorted_by(it => it.1.id),
     next_id: log.next_id,
   }
 }
 
-test "the log agrees with three plain lists, and always reads back" (steps: List<Step>) {
+test "the log agrees with four plain lists, and always reads back" (steps: List<Step>) {
   var log = Log { program: "Draftline", currency: :usd, prices }, model = Model {}
   setup: List<Step> = [
-    :add_person, :add_person, :buy(2, renewing(:month, "2027-01-04")),
-    :buy(1, renewing(:year, "2027-02-28")), :tick(1, 2, true), :tick(1, 1, true),
+    :add_person,
+    :add_person,
+    :buy(2, renewing(:month, "2027-01-04")),
+    :buy(1, renewing(:year, "2027-02-28")),
+    :tick(1, 2, true),
+    :tick(1, 1, true),
+    :add_note(1, leaving("2027-06-16")),
+    :add_note(1, away("2027-02-01", "2027-02-05")),
   ]
-  var forms = Set<(Int, Purchase)>()
+  var forms = Set<(Int, Purchase)>(), note_forms = Set<(Int, Note)>()
   for step in setup + steps {
-    take_step(edit log, edit model, step, forms.keys())
+    take_step(edit log, edit model, step, forms.keys(), note_forms.keys())
+    for it in model.notes { note_forms.add(it) }
     for it in model.bought { forms.add(it) }
     expect flattened(log) == Model { ..model, ticks: model.ticks.sorted() }
     expect Log.read(json.encode(log)) == log

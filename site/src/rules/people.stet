@@ -1,5 +1,6 @@
-// One person's side of the log: the days they used the program, and what was bought for them.
+// One person's side of the log: the days they used the program, what was bought, and any notes.
 import ./calendar { Day, LogDay }
+import ./notes { Notes }
 import ./passes { Pass, exact_cost }
 import ./purchases { Purchase }
 
@@ -12,6 +13,7 @@ pub data Person {
   since: LogDay,
   days: Set<LogDay> = Set(),
   purchases: List<Purchase> = [],
+  notes: Notes = [],
 }
 
 // `end` is the first day that isn't in the period.
