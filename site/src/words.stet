@@ -2,6 +2,7 @@
 import locale
 import time
 import ./rules/calendar { Term, date_of }
+import ./rules/notes { Circumstance, every_weekday }
 import ./rules/passes { Pass }
 import ./state
 
@@ -49,4 +50,15 @@ pub fn mix(plan: [Pass]) -> Text {
   })
 
   if parts.is_empty() { "Nothing" } else { locale.list(parts) }
+}
+
+pub fn note_line(says: Circumstance) -> Text {
+  match says {
+    :away(span) => "Away from {date(span.first)} to {date(span.last)}"
+    :project(span, weekdays) => {
+      names = every_weekday.filter(it => weekdays.has(it)).map(it => locale.weekday_name(it, short: true))
+      "Project from {date(span.first)} to {date(span.last)}, on {locale.list(names)}"
+    }
+    :leaving(last_day) => "Leaving, with a last working day of {date(last_day)}"
+  }
 }

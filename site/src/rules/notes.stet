@@ -8,6 +8,8 @@ pub data Span { first: LogDay, last: LogDay } where first <= last, "must not end
 pub type Weekday = Int where 1 <= it <= 7, "must be from 1 to 7"
 pub type Weekdays = List<Weekday> where not it.is_empty(), "must have a day of the week"
 
+pub const every_weekday: List<Weekday> = [1, 2, 3, 4, 5, 6, 7]
+
 pub type Circumstance =
   | away(span: Span)
   | project(span: Span, weekdays: Weekdays)
@@ -17,3 +19,10 @@ pub data Note { key id: Int, says: Circumstance }
 
 pub type Notes = List<Note>
   where it.count(note => note.says is :leaving(_)) <= 1, "must have one last working day at most"
+
+pub fn by_date(notes: [Note]) -> List<Note> {
+  notes.sorted_by(note => match note.says {
+    :away(span) | :project(span, _) => span.first
+    :leaving(last_day) => last_day
+  })
+}

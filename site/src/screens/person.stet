@@ -6,6 +6,7 @@ import ../advice_words { trend_line }
 import ../parts/advice_card { AdviceCard }
 import ../parts/cost_bar { CostBar }
 import ../parts/layout { Layout }
+import ../parts/note_list { NoteList }
 import ../parts/plan_table { PlanTable }
 import ../parts/spending_chart { SpendingChart }
 import ../parts/timeline { Timeline }
@@ -59,6 +60,7 @@ view PersonReport(report: Report) {
       <Plans review={@review}/>
     </section>
   </div>
+  <NoteList key={report.id} person={report.person}/>
   for decision in state.decisions if decision.person_id == report.id {
     <AdviceCard decision={decision}/>
   }
