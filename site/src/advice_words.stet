@@ -1,6 +1,7 @@
 // Advice, put into sentences.
 import ./rules/advice { Advice, least_percent_saved }
-import ./rules/calendar { Day, Term }
+import ./rules/calendar { Term }
+import ./rules/notes { Note, bearing_on }
 import ./rules/passes { cost_of }
 import ./rules/people { Silence }
 import ./rules/trend { Trend, least_weeks }
@@ -40,29 +41,38 @@ pub fn trend_line(trend: Trend) -> Text {
   }
 }
 
+// The notes that bear on the year that's compared.
+pub fn notes_for(advice: Advice, trend: Trend) -> List<Note> {
+  starts = advice.first_day(state.today)
+  bearing_on(trend.pace.notes, starts, Term.year.end_from(starts))
+}
+
 pub fn forecast_line(advice: Advice, trend: Trend) -> Text {
-  if advice.needed.is_empty() and not trend.pace.days.is_empty() {
+  starts = advice.first_day(state.today)
+  expected = trend.pace.forecast(starts, Term.year.end_from(starts)).size
+  if advice.needed.is_empty() and expected > 0 {
     return "Other purchases cover the days that are expected."
   }
 
-  (starts, which) = match advice.habit {
-    :subscription(_, renewal) => (Day(renewal.starts), "from {date(renewal.starts)}")
-    :lapsing(day) => (day, "from {date(day)}")
-    :day_passes => (Day(state.today + 1), "ahead")
-  }
-
-  expected = trend.pace.forecast(starts, Term.year.end_from(starts)).size
+  noted = if notes_for(advice, trend).is_empty() { "" } else { ", and allowing for what's noted" }
+  which = if advice.habit == :day_passes { "ahead" } else { "from {date(starts)}" }
   covered = expected - advice.needed.size
-  line = "If the last {trend.pace.weeks} weeks repeat, the year {which} will have {days(expected)} of use."
+  line = "If the last {trend.pace.weeks} weeks repeat{noted}, the year {which} will have {days(expected)} of use."
   if covered == 0 { line } else { "{line} Other purchases cover {covered} of them." }
 }
 
 // What someone should know before they act on the verdict, if anything.
-pub fn caution(advice: Advice) -> Text? {
+pub fn caution(advice: Advice, trend: Trend) -> Text? {
   (before, instead) = (cost_of(advice.as_before), cost_of(advice.instead))
   match advice.verdict {
     :keep if instead < before =>
       "A change would save under {least_percent_saved}%, which is less than a forecast can promise."
+
+    // Notes bunch the days together, so a share of them is no longer that share of the year.
+    :go_yearly if advice.habit == :day_passes and not notes_for(advice, trend).is_empty() => {
+      least = (advice.needed.size * instead).ceil_div(before)
+      "A year only pays off if it's used on about {days(least)} or more."
+    }
     :go_yearly if advice.as_before.all(pass => pass.term != :year) => {
       months = (12 * instead).ceil_div(before).with_noun("month", "months")
       "A year only pays off if this pace lasts for about {months}."

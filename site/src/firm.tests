@@ -2,9 +2,10 @@
 // A day pass costs $40, a month $300 and a year $2,400.
 import json
 import test_tabs { BrowserTab, open_blank_tab }
-import ./rules/calendar { Day, LogDay }
+import ./rules/calendar { Day, LogDay, date_of }
 import ./rules/helpers { bought, on, prices, renewing, weekly }
 import ./rules/log { Log }
+import ./rules/notes { Circumstance }
 import ./rules/purchases { Purchase }
 
 pub fn add(edit log: Log, name: Str, since: Str, days: [Day], purchases: [Purchase]) {
@@ -57,5 +58,22 @@ pub fn awkward_firm() -> Log {
   // Flo's 52 Mondays would cost $2,080, which is only $20 less than her year.
   cheap = Purchase { ..renewing(:year, "2026-04-01"), price: 2100_00 }
   add(edit log, "Flo", "2026-09-14", weekly("2026-09-14", 24, 1), [cheap])
+  log
+}
+
+// A year at the list price, whose next renewal is on April 15, 2027.
+pub const seat = renewing(:year, "2026-04-15", notice: 30)
+
+// The days from `first` to `last` that fall on these days of the week, where Monday is 1.
+pub fn days_between(first: Str, last: Str, weekdays: List<Int> = [1, 2, 3, 4, 5]) -> List<Day> {
+  List.filled_by(on(last) - on(first) + 1, i => Day(on(first) + i))
+    .filter(day => weekdays.has(date_of(day).weekday()))
+}
+
+// A firm of one person, whose id is 1.
+pub fn firm_of(name: Str, days: [Day], purchases: [Purchase], notes: [Circumstance], since: Str = "2026-04-15") -> Log {
+  var log = empty_firm()
+  add(edit log, name, since, days, purchases)
+  for says in notes { log.save_note(1, none, says) catch _ { panic("a note was refused") } }
   log
 }

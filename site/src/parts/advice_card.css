@@ -8,7 +8,9 @@
 h3 { margin: 0; font-family: var(--font-heading); font-size: 1.4rem }
 p { margin: 0 }
 .habit b { font-weight: 600 }
-.reasons { font-size: 0.875rem }
+.reasons, .noted { font-size: 0.875rem }
+.noted { display: flex; gap: 0.4rem }
+.noted :global(svg) { flex: none; margin-top: 0.2em }
 
 .comparison { display: grid; align-content: center; gap: 0.75rem }
 .cost-bars { margin: 0 }

@@ -1,11 +1,11 @@
 import icons { Icon }
-import ../advice_words { caution, forecast_line, habit_line, headline, trend_line }
+import ../advice_words { caution, forecast_line, habit_line, headline, notes_for, trend_line }
 import ../rules/advice { Advice }
 import ../rules/passes { cost_of }
 import ../rules/purchases { Purchase, Renewal }
 import ../rules/report { Decision }
 import ../state
-import ../words { date, money, time_left }
+import ../words { date, money, note_line, time_left }
 import ./cancel_dialog { ask_when_canceled }
 import ./cost_bar { CostBar }
 import ./deadline { DeadlineLeaf }
@@ -32,8 +32,11 @@ pub view AdviceCard(decision: Decision) {
       <p class="reasons muted">
         {trend_line(trend)}
         if advice.verdict != :too_early { " {forecast_line(advice, trend)}" }
-        if caution(advice) is some(words) { " {words}" }
+        if caution(advice, trend) is some(words) { " {words}" }
       </p>
+      for note in notes_for(advice, trend) {
+        <p class="noted"><Icon name={icons.sticky_note}/>"{note_line(note.says)}."</p>
+      }
       if decision.silence is some(silence) {
         <SilenceWarning name={decision.name} silence={silence}/>
       }

@@ -65,6 +65,17 @@ pub fn Advice.deadline(self) -> Int? {
   if @habit is :subscription(_, renewal) { renewal.deadline } else { none }
 }
 
+// The first day of the year that's compared.
+pub fn Advice.first_day(self, today: LogDay) -> Day {
+  claim result == @starts(today)
+
+  match @habit {
+    :subscription(_, renewal) => renewal.starts
+    :day_passes => today + 1
+    :lapsing(starts) => starts
+  }
+}
+
 pub fn Advice.saving(self) -> Int {
   claim 0 <= result <= exact_cost(@as_before)
   claim (result > 0) == @is_change()
@@ -218,8 +229,7 @@ fn weigh_day_passes(paid: [Pass], trend: Trend, prices: Prices, today: LogDay) -
   claim result.offers_the_cheapest(prices)
   claim result.habit == :day_passes and result.needed == unpaid_in_year(today + 1, paid, trend.pace)
   claim exact_cost(result.as_before) == result.needed.size * prices.day
-  claim exact_cost(result.as_before)
-    <= if trend.pace.days.is_empty() { 0 } else { 366 * prices.day }
+  claim exact_cost(result.as_before) <= if trend.pace.is_idle() { 0 } else { 366 * prices.day }
   claim (result.verdict == :too_early) == (trend.direction == :too_early)
 
   expected = trend.pace.forecast(today + 1, Term.year.end_from(today + 1))

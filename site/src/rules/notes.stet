@@ -1,5 +1,5 @@
 // What the purchaser knows about a person's days, and the ticks can't show.
-import ./calendar { LogDay }
+import ./calendar { Day, LogDay, date_of }
 
 // Both ends count.
 pub data Span { first: LogDay, last: LogDay } where first <= last, "must not end before it starts"
@@ -25,4 +25,29 @@ pub fn by_date(notes: [Note]) -> List<Note> {
     :away(span) | :project(span, _) => span.first
     :leaving(last_day) => last_day
   })
+}
+
+// `end` is the first day that isn't asked about.
+fn Span.overlaps(self, start: Int, end: Int) -> Bool { @first < end and start <= @last }
+
+pub fn has_left(notes: [Note], day: Int) -> Bool {
+  notes.any(note => note.says is :leaving(last_day) and last_day < day)
+}
+
+// They're away, or have left.
+pub fn is_absent(notes: [Note], day: Int) -> Bool {
+  has_left(notes, day) or notes.any(note => note.says is :away(span) and span.overlaps(day, day + 1))
+}
+
+pub fn is_project_day(notes: [Note], day: Day) -> Bool {
+  notes.any(note => note.says is :project(span, weekdays)
+    and span.overlaps(day, day + 1) and weekdays.has(date_of(day).weekday()))
+}
+
+// The notes that have something to say about the days from `start` until `end`.
+pub fn bearing_on(notes: [Note], start: Int, end: Int) -> List<Note> {
+  by_date(notes.filter(note => match note.says {
+    :away(span) | :project(span, _) => span.overlaps(start, end)
+    :leaving(last_day) => last_day < end
+  }))
 }

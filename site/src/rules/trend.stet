@@ -1,5 +1,6 @@
 // Spots use that's growing or dying away, and guesses at the days to come.
 import ./calendar { Day, LogDay, monday_of }
+import ./notes { Note, is_absent, is_project_day }
 import ./people { Person }
 
 // With fewer weeks than this in the log, nothing is said about the future.
@@ -19,8 +20,9 @@ pub table Direction | title: Str {
 // `recent` is the days of use in the latest `weeks`, and `earlier` in as many weeks before those.
 pub data Trend { direction: Direction, weeks: Int, recent: Int, earlier: Int, pace: Pace }
 
-// The weeks that end just before `end`, which a forecast repeats, and the days of use in them.
-pub data Pace { end: Day, weeks: Size, days: List<Day> }
+// The weeks that end just before `end`, which a forecast repeats, the days of use in them, and the
+// notes that overrule them.
+pub data Pace { end: Day, weeks: Size, days: List<Day>, notes: List<Note> }
 
 pub fn trend_of(person: Person, today: LogDay) -> Trend {
   spec pace = result.pace
@@ -34,6 +36,7 @@ pub fn trend_of(person: Person, today: LogDay) -> Trend {
     pace.days.has(day) == (pace.end - 7 * pace.weeks <= day < pace.end)
   }
 
+  claim pace.notes == person.notes
   claim 0 <= pace.weeks <= 24 and monday_of(today) <= pace.end <= today + 1
   claim pace.weeks == 0 or person.period(today).start <= pace.end - 7 * pace.weeks
   claim (result.direction == :too_early) == (pace.end - person.period(today).start < 28)
@@ -70,7 +73,13 @@ pub fn trend_of(person: Person, today: LogDay) -> Trend {
 
   // Old weeks say little about use that's changing.
   pace_weeks = min(logged_weeks, if direction == :steady { 24 } else { 6 })
-  pace = Pace { end, weeks: pace_weeks, days: weeks_before(end, pace_weeks, days) }
+  pace = Pace {
+    end,
+    weeks: pace_weeks,
+    days: weeks_before(end, pace_weeks, days),
+    notes: person.notes,
+  }
+
   Trend { direction, weeks, recent, earlier, pace }
 }
 
@@ -87,29 +96,39 @@ fn direction_of(earlier: Int, recent: Int, weeks: Int) -> Direction {
 }
 
 // Whether the day would be used, if these weeks went on repeating.
-pub spec fn Pace.expects(self, day: Int) -> Bool {
+spec fn Pace.repeats(self, day: Int) -> Bool {
   @weeks > 0 and any used in @days {
     @end - 7 * @weeks <= used < @end and (day - used).floor_mod(7 * @weeks) == 0
   }
 }
 
-// The days from `start` until `end` that would be used if these weeks went on repeating.
+pub spec fn Pace.expects(self, day: Day) -> Bool {
+  not is_absent(@notes, day) and (is_project_day(@notes, day) or @repeats(day))
+}
+
+// There's no use to repeat, and no project.
+pub spec fn Pace.is_idle(self) -> Bool {
+  @days.is_empty() and every note in @notes { note.says is not :project(_, _) }
+}
+
+// The days from `start` until `end` on which use is expected.
 pub fn Pace.forecast(self, start: Day, end: Day) -> List<Day> {
   claim every day in result { start <= day < end and @expects(day) }
   claim every day in start..end {
     if @expects(day) { result.has(day) }
   }
 
-  claim result.size <= if @days.is_empty() { 0 } else { max(0, end - start) }
+  claim result.size <= if @is_idle() { 0 } else { max(0, end - start) }
   claim every late in 0..result.size {
     every early in 0..late { result[early] < result[late] }
   }
 
   length = 7 * @weeks
-  if length == 0 { return [] }
   var expected = List<Day>()
   for day in start..end {
-    if @days.has(Day(@end - length + (day - @end).floor_mod(length))) { expected.push(day) }
+    if is_absent(@notes, day) { continue }
+    is_repeated = length > 0 and @days.has(Day(@end - length + (day - @end).floor_mod(length)))
+    if is_repeated or is_project_day(@notes, day) { expected.push(day) }
   }
 
   expected

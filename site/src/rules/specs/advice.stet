@@ -156,7 +156,7 @@ pub spec fn subjects_of(all: [Advice]) -> [Purchase] {
 pub spec fn most_to_save(person: Person, trend: Trend, prices: Prices) -> Int {
   if any purchase in person.purchases { purchase.run is :renewing(_) } {
     person.purchases.sum(purchase => purchase.renewals_a_year() * purchase.price)
-  } else if trend.pace.days.is_empty() {
+  } else if trend.pace.is_idle() {
     0
   } else {
     366 * prices.day

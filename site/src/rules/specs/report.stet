@@ -33,7 +33,7 @@ spec fn Report.judges_only_the_past(self, today: LogDay) -> Bool {
   @review.committed == to_come and exact_cost(@review.spent) + to_come <= @person.total_paid(today)
 }
 
-// No saving comes out of committed money, and no use is expected of someone who has had none.
+// No saving comes out of committed money, and no use is repeated for someone who has had none.
 spec fn Report.spares_committed(self, prices: Prices, today: LogDay) -> Bool {
   paid = @person.paid_passes(today)
   (every advice in @advice {

@@ -1,0 +1,88 @@
+// What notes do to the advice. Today is Monday, March 1, 2027.
+import test_tabs { BrowserTab, css }
+import ../firm { days_between, firm_of, open_with, seat }
+import ../rules/helpers { away, bought, leaving, project }
+import ../rules/notes { Circumstance }
+
+with test_tabs
+
+fn card(tab: BrowserTab, part: Str) -> List<Text> { tab.texts(css(".advice {part}")) }
+
+fn reasons(tab: BrowserTab) -> Text { card(tab, ".reasons").join("") }
+
+// As bought, cheapest, overspent, committed, and the saving.
+fn figures(tab: BrowserTab) -> List<Text> {
+  tab.click("Overview")
+  tab.texts(css(".stats dd:first-of-type"))
+}
+
+fn open_ana(notes: [Circumstance]) -> BrowserTab {
+  open_with(firm_of("Ana", days_between("2026-04-15", "2027-02-26"), [seat], notes), "/renewals")
+}
+
+test "a leaver only needs passes up to their last working day" {
+  (last_day, expected, verdict, saving) = each(
+    ("2027-06-16", "45 days", "Cancel, and buy months as they're needed", "$1,800"),
+    ("2027-04-15", "1 day", "Cancel, and buy day passes", "$2,360"),
+    ("2027-04-14", "0 days", "Cancel it", "$2,400"),
+    ("2027-02-26", "0 days", "Cancel it", "$2,400"),
+  )
+  tab = open_ana([leaving(last_day)])
+  expect card(tab, "h3") == [verdict] and card(tab, ".noted").size == 1
+  expect reasons(tab)
+    == "Used on 60 days in the last 12 weeks, against 60 in the 12 before. If the "
+      + "last 24 weeks repeat, and allowing for what's noted, the year from Apr 15, 2027 will have "
+      + "{expected} of use."
+  expect figures(tab)[3..] == ["$289.32", saving]
+}
+
+fn open_flo(notes: [Circumstance]) -> BrowserTab {
+  open_with(
+    firm_of("Flo", days_between("2026-04-15", "2027-02-22", [1]), [seat], notes),
+    "/renewals",
+  )
+}
+
+const midweek = project("2027-05-03", "2027-07-30", [2, 3, 4])
+
+test "a project adds its days to those that are repeated" {
+  before = open_flo([])
+  expect card(before, "h3") == ["Cancel, and buy day passes"]
+  expect card(before, ".saving") == ["Could save $320 in that year"]
+  tab = open_flo([midweek])
+  expect card(tab, "h3") == ["Let it renew"] and reasons(tab).contains("will have 91 days of use.")
+}
+
+test "leave takes away both project days and repeated ones" {
+  tab = open_flo([away("2027-07-01", "2027-09-30"), midweek])
+  expect card(tab, ".noted") == [
+    "Project from May 3, 2027 to Jul 30, 2027, on Tue, Wed, and Thu.",
+    "Away from Jul 1, 2027 to Sep 30, 2027.",
+  ]
+  expect reasons(tab).contains("will have 65 days of use.")
+  expect card(tab, ".cost-bar")[1] == "Buy afresh 2 months and 30 day passes $1,800"
+  expect card(tab, ".saving") == ["Could save $600 in that year"]
+}
+
+test "a card names just the notes that reach into its year" {
+  (says, is_named) = each(
+    (away("2027-04-01", "2027-04-14"), false),
+    (away("2027-04-01", "2027-04-15"), true),
+    (project("2028-04-14", "2028-05-01"), true),
+    (project("2028-04-15", "2028-05-01"), false),
+    (leaving("2028-04-14"), true),
+    (leaving("2028-04-15"), false),
+  )
+  tab = open_ana([says])
+  expect card(tab, ".noted").size == if is_named { 1 } else { 0 }
+  expect reasons(tab).contains("what's noted") == is_named
+}
+
+test "when a project makes a year worth buying, the caution counts days and not months" {
+  notes = [project("2027-03-02", "2027-12-31")]
+  tab = open_with(firm_of("Di", [], [bought(:day, "2027-02-22")], notes), "/renewals")
+  expect card(tab, "h3") == ["Switch to yearly"]
+  expect reasons(tab).ends_with(
+    "will have 219 days of use. A year only pays off if it's used on about 60 days or more."
+  )
+}
