@@ -33,12 +33,22 @@ pub fn habit_line(advice: Advice) -> Text {
 }
 
 pub fn trend_line(trend: Trend) -> Text {
-  match trend.direction {
+  line = match trend.direction {
     :too_early => "Advice needs {least_weeks} whole weeks in the log."
     :unused => "No day of use has been logged."
-    else => "Used on {days(trend.recent)} in the last {trend.weeks} weeks, "
+    else => "Used on {days(trend.recent)} in {last_weeks(trend.weeks, trend)}, "
       + "against {trend.earlier} in the {trend.weeks} before."
   }
+
+  match trend.skipped {
+    0 => line
+    1 => "{line} 1 week with leave or a project was skipped."
+    else => "{line} {trend.skipped} weeks with leave or a project were skipped."
+  }
+}
+
+fn last_weeks(count: Int, trend: Trend) -> Text {
+  if trend.skipped == 0 { "the last {count} weeks" } else { "the last {count} weeks that count" }
 }
 
 // The notes that bear on the year that's compared.
@@ -57,7 +67,7 @@ pub fn forecast_line(advice: Advice, trend: Trend) -> Text {
   noted = if notes_for(advice, trend).is_empty() { "" } else { ", and allowing for what's noted" }
   which = if advice.habit == :day_passes { "ahead" } else { "from {date(starts)}" }
   covered = expected - advice.needed.size
-  line = "If the last {trend.pace.weeks} weeks repeat{noted}, the year {which} will have {days(expected)} of use."
+  line = "If {last_weeks(trend.pace.weeks.size, trend)} repeat{noted}, the year {which} will have {days(expected)} of use."
   if covered == 0 { line } else { "{line} Other purchases cover {covered} of them." }
 }
 

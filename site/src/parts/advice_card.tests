@@ -1,6 +1,7 @@
 // What notes do to the advice. Today is Monday, March 1, 2027.
 import test_tabs { BrowserTab, css }
 import ../firm { days_between, firm_of, open_with, seat }
+import ../rules/calendar { date_of }
 import ../rules/helpers { away, bought, leaving, project }
 import ../rules/notes { Circumstance }
 
@@ -85,4 +86,51 @@ test "when a project makes a year worth buying, the caution counts days and not 
   expect reasons(tab).ends_with(
     "will have 219 days of use. A year only pays off if it's used on about 60 days or more."
   )
+}
+
+test "weeks of leave are skipped, so a daily user keeps his seat until the note is undone" {
+  tab = open_with(firm_of("Cy", days_between("2026-04-15", "2027-01-15"), [seat], []), "/people/1")
+  expect card(tab, "h3") == ["Cancel it"]
+  tab.click("Add a note")
+  tab.type("First day", "2027-01-18")
+  tab.type("Last day", "2027-03-05")
+  tab.click("Save")
+  expect card(tab, "h3") == ["Let it renew"] and card(tab, ".noted") == []
+  expect reasons(tab)
+    == "Used on 60 days in the last 12 weeks that count, against 60 in the 12 "
+      + "before. 6 weeks with leave or a project were skipped. If the last 24 weeks that count "
+      + "repeat, the year from Apr 15, 2027 will have 262 days of use."
+  expect figures(tab) == ["$2,110.68", "$2,110.68", "$0", "$289.32", "$0"]
+  tab.click("Undo")
+  expect figures(tab) == ["$2,110.68", "$2,110.68", "$0", "$289.32", "$2,400"]
+  tab.click("Renewals")
+  expect card(tab, "h3") == ["Cancel it"]
+}
+
+fn open_gil(notes: [Circumstance]) -> BrowserTab {
+  days = days_between("2026-09-14", "2027-01-11", [1]) + days_between("2027-01-18", "2027-02-26")
+  passes = days.map(day => bought(:day, "{date_of(day)}"))
+  open_with(firm_of("Gil", days, passes, notes, since: "2026-09-14"), "/people/1")
+}
+
+test "a finished project isn't taken for growth" {
+  tab = open_gil([project("2027-01-18", "2027-02-26")])
+  expect tab.texts(css("hgroup p")) == [
+    "Steady Used on 9 days in the last 9 weeks that count, against 9 in the 9 before. "
+      + "6 weeks with leave or a project were skipped.",
+  ]
+  expect card(tab, "h3") == [] and figures(tab)[2] == "$720"
+}
+
+test "weeks are only skipped if four remain" {
+  (notes, is_skipped): (List<Circumstance>, Bool) = each(
+    ([], false),
+    ([project("2026-10-12", "2027-02-26")], true),
+    ([project("2026-10-11", "2027-02-26")], false),
+  )
+  tab = open_gil(notes)
+  expect tab.has_text(css("main"), "skipped") == is_skipped
+  expect card(tab, "h3") + card(tab, ".saving")
+    == if is_skipped { [] } else { ["Switch to yearly", "Could save $8,080 in that year"] }
+  expect figures(tab)[2] == "$720"
 }

@@ -173,7 +173,7 @@ fn buys_day_passes(paid: [Pass], pace: Pace) -> Bool {
   claim result == is_on_day_passes(paid, pace)
 
   paid.max_by(pass => (pass.end, Int(pass.term)))?.term == :day
-    and paid.all(pass => pass.term == :day or pass.end <= pace.end - 7 * pace.weeks)
+    and paid.all(pass => pass.term == :day or pass.end <= pace.start())
 }
 
 // The cheapest seat that's worth keeping goes first. If there's none, it's the one that renews

@@ -1,5 +1,5 @@
 import ./calendar { date_of }
-import ./helpers { bought, on, outline, person, prices, renewing, weekly }
+import ./helpers { away, bought, noted, on, outline, person, prices, renewing, weekly }
 import ./trend { trend_of }
 
 // The advice on Monday, March 1, 2027, for someone whose log began 24 weeks before.
@@ -98,6 +98,18 @@ test "a month or year from the first of the repeated weeks on rules out a saving
   all = advice_for(days, [bought(term, "{start}"), bought(:day, "2027-02-24")])
   expect all.map(it => it.verdict)
     == [if last_day < first_repeated { :go_yearly } else { :buy_next }]
+}
+
+test "a month in the weeks that are reached by skipping rules out that saving too" {
+  purchases = [bought(:month, "2026-08-01"), bought(:day, "2027-02-22")]
+  (last_away, verdict) = each(("2027-01-17", Verdict.buy_next), ("2027-01-10", :go_yearly))
+
+  // Two skipped weeks take the forecast back to August 31, which is the month's last day.
+  ann = noted(person("2026-04-13", weekly("2026-04-13", 46, 2), purchases), [
+    away("2027-01-04", last_away),
+  ])
+  all = advise(ann, trend_of(ann, on("2027-03-01")), prices, on("2027-03-01"))
+  expect all.map(it => it.verdict) == [verdict]
 }
 
 test "someone on day passes is only told to change when it pays" {

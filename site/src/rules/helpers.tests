@@ -1,6 +1,6 @@
 import time
 import ./calendar { Day, LogDay, Term }
-import ./notes { Circumstance, Span, Weekday }
+import ./notes { Circumstance, Note, Span, Weekday }
 import ./passes { Pass, Prices }
 import ./people { Person }
 import ./purchases { Notice, Purchase, TermCount }
@@ -50,3 +50,7 @@ pub fn project(first: Str, last: Str, weekdays: List<Weekday> = [1, 2, 3, 4, 5])
 }
 
 pub fn leaving(last_day: Str) -> Circumstance { :leaving(on(last_day)) }
+
+pub fn noted(was: Person, notes: [Circumstance]) -> Person {
+  Person { ..was, notes: List.filled_by(notes.size, id => Note { id, says: notes[id] }) }
+}

@@ -44,6 +44,11 @@ pub fn is_project_day(notes: [Note], day: Day) -> Bool {
     and span.overlaps(day, day + 1) and weekdays.has(date_of(day).weekday()))
 }
 
+// Some of the seven days from `week` are within an Away or a Project.
+pub fn interrupts(notes: [Note], week: Day) -> Bool {
+  notes.any(note => note.says is (:away(span) | :project(span, _)) and span.overlaps(week, week + 7))
+}
+
 // The notes that have something to say about the days from `start` until `end`.
 pub fn bearing_on(notes: [Note], start: Int, end: Int) -> List<Note> {
   by_date(notes.filter(note => match note.says {

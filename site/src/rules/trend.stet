@@ -1,12 +1,13 @@
 // Spots use that's growing or dying away, and guesses at the days to come.
 import ./calendar { Day, LogDay, monday_of }
-import ./notes { Note, is_absent, is_project_day }
+import ./notes { Note, interrupts, is_absent, is_project_day }
 import ./people { Person }
 
 // With fewer weeks than this in the log, nothing is said about the future.
 pub const least_weeks = 4
 
 const most_weeks_compared = 12
+const most_weeks_taken = 2 * most_weeks_compared
 
 pub table Direction | title: Str {
   too_early         | "Too early to say"
@@ -17,36 +18,44 @@ pub table Direction | title: Str {
   growing           | "Growing"
 }
 
-// `recent` is the days of use in the latest `weeks`, and `earlier` in as many weeks before those.
-pub data Trend { direction: Direction, weeks: Int, recent: Int, earlier: Int, pace: Pace }
+// `recent` is the days of use in the latest `weeks` that count, and `earlier` in as many before
+// those. `skipped` is how many weeks were passed over in counting back.
+pub data Trend {
+  direction: Direction,
+  weeks: Size,
+  recent: Int,
+  earlier: Int,
+  skipped: Int,
+  pace: Pace,
+}
 
-// The weeks that end just before `end`, which a forecast repeats, the days of use in them, and the
-// notes that overrule them.
-pub data Pace { end: Day, weeks: Size, days: List<Day>, notes: List<Note> }
+// The weeks that a forecast repeats from `end` on, the days of use in them, and the notes that
+// overrule them. A week is known by its first day, and the oldest comes first.
+pub data Pace { end: Day, weeks: List<Day>, days: List<Day>, notes: List<Note> }
 
 pub fn trend_of(person: Person, today: LogDay) -> Trend {
   spec pace = result.pace
+  spec counted = weeks_that_count(person.period(today).start, pace.end, person.notes)
 
-  // A forecast repeats the person's own days of use, from whole weeks that the log speaks for.
+  // A forecast repeats the person's own days of use, from the latest weeks that count.
   claim every day in pace.days {
     any logged in person.days { logged == day }
   }
 
-  claim every day in person.days {
-    pace.days.has(day) == (pace.end - 7 * pace.weeks <= day < pace.end)
-  }
-
+  claim every day in person.days { pace.days.has(day) == falls_in(day, pace.weeks) }
   claim pace.notes == person.notes
-  claim 0 <= pace.weeks <= 24 and monday_of(today) <= pace.end <= today + 1
-  claim pace.weeks == 0 or person.period(today).start <= pace.end - 7 * pace.weeks
+  claim pace.weeks.size <= 24 and monday_of(today) <= pace.end <= today + 1
+  claim pace.weeks.size <= counted.size and pace.weeks == counted[counted.size - pace.weeks.size..]
   claim (result.direction == :too_early) == (pace.end - person.period(today).start < 28)
 
   // The direction never contradicts the two counts that are shown beside it.
-  claim result.recent == person.used_days().count(day => 0 < pace.end - day <= 7 * result.weeks)
+  spec middle = counted.size - result.weeks
+  claim 2 * result.weeks <= counted.size
+  claim result.recent == person.used_days().count(day => falls_in(day, counted[middle..]))
   claim result.earlier
-    == person.used_days().count(day => 7 * result.weeks < pace.end - day <= 14 * result.weeks)
+    == person.used_days().count(day => falls_in(day, counted[middle - result.weeks..middle]))
   claim match result.direction {
-    :too_early => pace.weeks < 4
+    :too_early => pace.weeks.size < 4
     :unused => person.days.is_empty()
     :stopped => result.recent == 0 and not person.days.is_empty()
     :fading => 0 < result.recent < result.earlier
@@ -54,16 +63,16 @@ pub fn trend_of(person: Person, today: LogDay) -> Trend {
     :growing => result.recent > result.earlier
   }
 
-  days = person.used_days()
+  (start, days) = (person.period(today).start, person.used_days())
 
   // This week may not have been filled in yet, so it only counts as far as its last tick.
   end = max(monday_of(today), (days.last_where(day => day <= today) else 0) + 1)
-  logged_weeks = max(0, (end - person.period(today).start) / 7)
-  weeks = min(most_weeks_compared, logged_weeks / 2)
-  recent = weeks_before(end, weeks, days).size
-  earlier = weeks_before(end - 7 * weeks, weeks, days).size
+  all = weeks_that_count(start, end, person.notes)
+  weeks = min(most_weeks_compared, all.size / 2)
+  recent = days.count(day => falls_in(day, all[all.size - weeks..]))
+  earlier = days.count(day => falls_in(day, all[all.size - 2 * weeks..all.size - weeks]))
 
-  direction = if logged_weeks < least_weeks {
+  direction = if all.size < least_weeks {
     Direction.too_early
   } else if days.is_empty() {
     :unused
@@ -72,20 +81,38 @@ pub fn trend_of(person: Person, today: LogDay) -> Trend {
   }
 
   // Old weeks say little about use that's changing.
-  pace_weeks = min(logged_weeks, if direction == :steady { 24 } else { 6 })
+  repeated =
+    all[all.size - min(all.size, if direction == :steady { most_weeks_taken } else { 6 })..]
   pace = Pace {
     end,
-    weeks: pace_weeks,
-    days: weeks_before(end, pace_weeks, days),
+    weeks: repeated,
+    days: days.filter(day => falls_in(day, repeated)),
     notes: person.notes,
   }
 
-  Trend { direction, weeks, recent, earlier, pace }
+  // Counting back stops when it has enough weeks, or else where the log begins.
+  reach = if all.size >= most_weeks_taken { all[all.size - most_weeks_taken] } else { start }
+  skipped = max(0, end - reach) / 7 - min(all.size, most_weeks_taken)
+  Trend { direction, weeks, recent, earlier, skipped, pace }
 }
 
-fn weeks_before(end: Int, weeks: Int, days: [Day]) -> List<Day> {
-  days.filter(day => end - 7 * weeks <= day < end)
+// The whole weeks back from `end` that begin no earlier than `start`.
+fn logged_weeks(start: Day, end: Day) -> List<Day> {
+  claim result.size == max(0, end - start) / 7
+  claim every at, week in result { week == end - 7 * (result.size - at) }
+
+  count = max(0, end - start) / 7
+  List.filled_by(count, at => Day(end - 7 * (count - at)))
 }
+
+// Leave and projects say little about the other weeks, so they're skipped if enough would remain.
+fn weeks_that_count(start: Day, end: Day, notes: [Note]) -> List<Day> {
+  logged = logged_weeks(start, end)
+  ordinary = logged.filter(week => not interrupts(notes, week))
+  if ordinary.size < least_weeks { logged } else { ordinary }
+}
+
+fn falls_in(day: Int, weeks: [Day]) -> Bool { weeks.any(week => week <= day < week + 7) }
 
 // A change has to be large both as a share and in days, so that a holiday isn't taken for one.
 fn direction_of(earlier: Int, recent: Int, weeks: Int) -> Direction {
@@ -95,11 +122,23 @@ fn direction_of(earlier: Int, recent: Int, weeks: Int) -> Direction {
   if recent > earlier { :growing } else { :fading }
 }
 
-// Whether the day would be used, if these weeks went on repeating.
+// The first day of the weeks that are repeated.
+pub fn Pace.start(self) -> Day { @weeks.first() else @end }
+
+// Whether the day would be used, if these weeks went on repeating in order.
 spec fn Pace.repeats(self, day: Int) -> Bool {
-  @weeks > 0 and any used in @days {
-    @end - 7 * @weeks <= used < @end and (day - used).floor_mod(7 * @weeks) == 0
+  any at in 0..@weeks.size {
+    (day - @end).floor_div(7).floor_mod(@weeks.size) == at
+      and any used in @days { used == @weeks[at] + (day - @end).floor_mod(7) }
   }
+}
+
+fn Pace.is_repeated(self, day: Day) -> Bool {
+  claim result == @repeats(day)
+
+  if @weeks.is_empty() { return false }
+  week = @weeks[(day - @end).floor_div(7).floor_mod(@weeks.size)]
+  @days.has(Day(week + (day - @end).floor_mod(7)))
 }
 
 pub spec fn Pace.expects(self, day: Day) -> Bool {
@@ -123,12 +162,10 @@ pub fn Pace.forecast(self, start: Day, end: Day) -> List<Day> {
     every early in 0..late { result[early] < result[late] }
   }
 
-  length = 7 * @weeks
   var expected = List<Day>()
   for day in start..end {
     if is_absent(@notes, day) { continue }
-    is_repeated = length > 0 and @days.has(Day(@end - length + (day - @end).floor_mod(length)))
-    if is_repeated or is_project_day(@notes, day) { expected.push(day) }
+    if @is_repeated(day) or is_project_day(@notes, day) { expected.push(day) }
   }
 
   expected

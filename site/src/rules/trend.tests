@@ -1,4 +1,4 @@
-import ./helpers { on, person, weekly }
+import ./helpers { away, leaving, noted, on, person, project, weekly }
 
 // September 14 and December 7 are 24 and 12 weeks before Monday, March 1.
 fn trend_after(earlier: Size, recent: Size) -> Trend {
@@ -47,4 +47,30 @@ test "use that ended six weeks ago isn't expected again" {
   found = trend_of(person("2026-09-14", weekly("2026-09-14", 18, 5)), on("2027-03-01"))
   expect found.direction == :fading
   expect found.pace.forecast(on("2027-04-01"), on("2028-04-01")).is_empty()
+}
+
+test "a week is skipped if even one of its days is within an Away or a Project" {
+  (says, skipped) = each(
+    (away("2027-02-21", "2027-02-21"), 1),
+    (away("2027-02-21", "2027-02-22"), 2),
+    (project("2027-02-22", "2027-02-22", [3]), 1),
+    (project("2027-03-01", "2027-04-01"), 0),
+    (leaving("2027-01-01"), 0),
+    // The 24 weeks that are taken begin on September 14.
+    (away("2026-09-14", "2026-09-14"), 1),
+    (away("2026-05-01", "2026-09-13"), 0),
+  )
+  found =
+    trend_of(noted(person("2026-04-13", weekly("2026-04-13", 46, 5)), [says]), on("2027-03-01"))
+  expect (found.skipped, found.recent, found.earlier) == (skipped, 60, 60)
+  expect found.pace.start() == on("2026-09-14") - 7 * skipped
+}
+
+test "the weeks that are taken repeat in order, from the day after the last tick" {
+  // Her weeks run from Thursday to Wednesday, and the third of five is skipped.
+  days =
+    ["2027-01-28", "2027-02-05", "2027-02-11", "2027-02-22", "2027-03-03"].map(date => on(date))
+  ann = noted(person("2027-01-28", days), [away("2027-02-17", "2027-02-17")])
+  expect trend_of(ann, on("2027-03-05")).pace.forecast(on("2027-03-04"), on("2027-04-02"))
+    == ["2027-03-04", "2027-03-12", "2027-03-22", "2027-03-31", "2027-04-01"].map(date => on(date))
 }

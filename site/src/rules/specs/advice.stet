@@ -40,7 +40,7 @@ pub spec fn Advice.carries_on(self, prices: Prices, today: LogDay) -> Bool {
 pub spec fn is_on_day_passes(paid: [Pass], pace: Pace) -> Bool {
   any latest in paid {
     latest.term == :day and every pass in paid {
-      pass.term == :day or (pass.end < latest.end and pass.end <= pace.end - 7 * pace.weeks)
+      pass.term == :day or (pass.end < latest.end and pass.end <= pace.start())
     }
   }
 }
