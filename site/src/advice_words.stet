@@ -32,8 +32,10 @@ pub fn habit_line(advice: Advice) -> Text {
   }
 }
 
-pub fn trend_line(trend: Trend) -> Text {
+// `is_advised` says that there's a verdict beside it.
+pub fn trend_line(trend: Trend, is_advised: Bool) -> Text {
   line = match trend.direction {
+    :too_early if is_advised => "The log is too short for a trend, which needs {least_weeks} whole weeks."
     :too_early => "Advice needs {least_weeks} whole weeks in the log."
     :unused => "No day of use has been logged."
     else => "Used on {days(trend.recent)} in {last_weeks(trend.weeks, trend)}, "
@@ -64,10 +66,18 @@ pub fn forecast_line(advice: Advice, trend: Trend) -> Text {
     return "Other purchases cover the days that are expected."
   }
 
-  noted = if notes_for(advice, trend).is_empty() { "" } else { ", and allowing for what's noted" }
+  repeating = "If {last_weeks(trend.pace.weeks.size, trend)} repeat"
+  basis = if trend.direction == :too_early {
+    "Going by the notes alone"
+  } else if notes_for(advice, trend).is_empty() {
+    repeating
+  } else {
+    "{repeating}, and allowing for what's noted"
+  }
+
   which = if advice.habit == :day_passes { "ahead" } else { "from {date(starts)}" }
   covered = expected - advice.needed.size
-  line = "If {last_weeks(trend.pace.weeks.size, trend)} repeat{noted}, the year {which} will have {days(expected)} of use."
+  line = "{basis}, the year {which} will have {days(expected)} of use."
   if covered == 0 { line } else { "{line} Other purchases cover {covered} of them." }
 }
 

@@ -30,7 +30,7 @@ pub view AdviceCard(decision: Decision) {
         }
       </p>
       <p class="reasons muted">
-        {trend_line(trend)}
+        {trend_line(trend, advice.verdict != :too_early)}
         if advice.verdict != :too_early { " {forecast_line(advice, trend)}" }
         if caution(advice, trend) is some(words) { " {words}" }
       </p>

@@ -134,3 +134,36 @@ test "weeks are only skipped if four remain" {
     == if is_skipped { [] } else { ["Switch to yearly", "Could save $8,080 in that year"] }
   expect figures(tab)[2] == "$720"
 }
+
+test "a newcomer gets a plan for her project, with no saving" {
+  expect card(open_with(firm_of("Ivy", [], [], [], since: "2027-03-01"), "/renewals"), "h3") == []
+  notes = [project("2027-04-05", "2027-06-08")]
+  tab = open_with(firm_of("Ivy", [], [], notes, since: "2027-03-01"), "/people/1")
+  expect card(tab, "h3") == ["Plan on 2 months and 2 day passes"]
+  expect card(tab, ".cost-bar b") == ["$680"]
+  expect reasons(tab)
+    == "The log is too short for a trend, which needs 4 whole weeks. Going by the "
+      + "notes alone, the year from Mar 2, 2027 will have 47 days of use."
+  expect not tab.has_text(css("main"), "Advice needs") and figures(tab)[4] == "$0"
+}
+
+test "a short log's ticks and day passes add nothing to that plan" {
+  (days, passes) = (days_between("2027-02-08", "2027-02-26"), [bought(:day, "2027-02-26")])
+  notes = [project("2027-04-05", "2027-06-08"), away("2027-06-08", "2027-06-08")]
+  tab = open_with(firm_of("Ivy", days, passes, notes, since: "2027-02-08"), "/renewals")
+  expect card(tab, "h3") == ["Plan on 2 months and 1 day pass"] and card(tab, ".saving") == []
+}
+
+test "a newcomer's seat only gets a verdict if she has left when its year begins" {
+  days = days_between("2027-02-22", "2027-02-26")
+  (says, verdict, saving) = each(
+    (leaving("2027-04-14"), "Cancel it", "$2,400"),
+    (leaving("2027-04-15"), "Too early to advise", "$0"),
+    (away("2027-03-01", "2029-01-01"), "Too early to advise", "$0"),
+    (project("2027-04-05", "2027-06-08"), "Too early to advise", "$0"),
+  )
+  tab = open_with(firm_of("Jo", days, [seat], [says], since: "2027-02-22"), "/people/1")
+  expect card(tab, "h3") == [verdict]
+  expect tab.has_text(css("main"), "Advice needs 4 whole weeks") == (saving == "$0")
+  expect figures(tab)[4] == saving
+}

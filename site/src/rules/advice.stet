@@ -2,6 +2,7 @@
 // the same year of expected use. That year begins where the committed money ends.
 import ./calendar { Day, LogDay, Term }
 import ./cheapest { Shop }
+import ./notes { has_left }
 import ./passes { Pass, Prices, cost_of, covers_all, exact_cost, is_covered }
 import ./people { Person }
 import ./purchases { Purchase, Renewal }
@@ -89,9 +90,7 @@ pub fn advise(person: Person, trend: Trend, prices: Prices, today: LogDay) -> Li
   claim every advice in result { advice.spares_committed(person.paid_passes(today), today) }
   claim every advice in result { advice.carries_on(prices, today) }
   claim every advice in result { advice.offers_the_cheapest(prices) }
-  claim every advice in result {
-    (advice.verdict == :too_early) == (trend.direction == :too_early)
-  }
+  claim every advice in result { advice.waits_only_if_it_must(trend) }
 
   claim every advice in result {
     advice.needs_only_unpaid(trend, person.paid_passes(today), today)
@@ -119,7 +118,7 @@ pub fn advise(person: Person, trend: Trend, prices: Prices, today: LogDay) -> Li
   }
 
   // With no subscription, there's advice just when there's something to change or to buy.
-  claim if trend.direction != :too_early and person.purchases.all(it => it.run is :fixed(_)) {
+  claim if person.purchases.all(it => it.run is :fixed(_)) {
     result.is_empty() != has_cause_for_advice(person.paid_passes(today), trend.pace, prices, today)
   }
 
@@ -154,7 +153,7 @@ pub fn advise(person: Person, trend: Trend, prices: Prices, today: LogDay) -> Li
 
   proof permutation_sum(in_turn, person.purchases, it => it.renewals_a_year() * it.price)
   prove all.is_empty() == every purchase in person.purchases { purchase.run is :fixed(_) }
-  if not all.is_empty() or trend.direction == :too_early { return all }
+  if not all.is_empty() { return all }
 
   if buys_day_passes(paid, trend.pace) {
     advice = weigh_day_passes(paid, trend, prices, today)
@@ -172,7 +171,8 @@ pub fn advise(person: Person, trend: Trend, prices: Prices, today: LogDay) -> Li
 fn buys_day_passes(paid: [Pass], pace: Pace) -> Bool {
   claim result == is_on_day_passes(paid, pace)
 
-  paid.max_by(pass => (pass.end, Int(pass.term)))?.term == :day
+  not pace.weeks.is_empty()
+    and paid.max_by(pass => (pass.end, Int(pass.term)))?.term == :day
     and paid.all(pass => pass.term == :day or pass.end <= pace.start())
 }
 
@@ -213,14 +213,15 @@ fn weigh_subscription(
   claim result.needs_only_unpaid(trend, paid, today)
     and result.leans_on(earlier, trend, paid, today)
   claim result.offers_the_cheapest(prices)
-  claim (result.verdict == :too_early) == (trend.direction == :too_early)
+  claim result.waits_only_if_it_must(trend)
 
   end = Term.year.end_from(renewal.starts)
   needed = trend.pace.forecast(renewal.starts, end).filter(
     day => not is_covered(day, paid) and not earlier.any(advice => advice.leaves_covered(day))
   )
   renewals = purchase.avoidable_passes(today, end)
-  weigh(:subscription(purchase, renewal), renewals, needed, trend, prices)
+  is_too_early = trend.direction == :too_early and not has_left(trend.pace.notes, renewal.starts)
+  weigh(:subscription(purchase, renewal), renewals, needed, is_too_early, prices)
 }
 
 fn weigh_day_passes(paid: [Pass], trend: Trend, prices: Prices, today: LogDay) -> Advice {
@@ -230,13 +231,13 @@ fn weigh_day_passes(paid: [Pass], trend: Trend, prices: Prices, today: LogDay) -
   claim result.habit == :day_passes and result.needed == unpaid_in_year(today + 1, paid, trend.pace)
   claim exact_cost(result.as_before) == result.needed.size * prices.day
   claim exact_cost(result.as_before) <= if trend.pace.is_idle() { 0 } else { 366 * prices.day }
-  claim (result.verdict == :too_early) == (trend.direction == :too_early)
+  claim result.verdict != :too_early
 
   expected = trend.pace.forecast(today + 1, Term.year.end_from(today + 1))
   needed = expected.filter(day => not is_covered(day, paid))
   day_passes = needed.map(day => prices.pass(:day, day))
   proof sum_bounds(day_passes, pass => pass.cost, 0, prices.day)
-  weigh(:day_passes, day_passes, needed, trend, prices)
+  weigh(:day_passes, day_passes, needed, false, prices)
 }
 
 // There's no habit to compare this with, so it promises no saving.
@@ -256,15 +257,21 @@ fn plan_next_purchase(paid: [Pass], trend: Trend, prices: Prices, today: LogDay)
   Advice { habit: :lapsing(starts), verdict: :buy_next, needed, as_before: [], instead }
 }
 
-fn weigh(habit: Habit, as_before: [Pass], needed: [Day], trend: Trend, prices: Prices) -> Advice {
+fn weigh(
+  habit: Habit,
+  as_before: [Pass],
+  needed: [Day],
+  is_too_early: Bool,
+  prices: Prices,
+) -> Advice {
   proved require covers_all(as_before, needed) and habit is not :lapsing(_)
   claim result.offers_the_cheapest(prices)
-  claim (result.verdict == :too_early) == (trend.direction == :too_early)
+  claim (result.verdict == :too_early) == is_too_early
   claim result.habit == habit and result.as_before == as_before and result.needed == needed
 
   instead = Shop { prices }.cheapest_plan(needed)
   saved = cost_of(as_before) - cost_of(instead)
-  verdict = if trend.direction == :too_early {
+  verdict = if is_too_early {
     Verdict.too_early
   } else if saved <= 0 or 100 * saved < least_percent_saved * cost_of(as_before) {
     :keep

@@ -3,7 +3,7 @@ import ./calendar { Day, LogDay, monday_of }
 import ./notes { Note, interrupts, is_absent, is_project_day }
 import ./people { Person }
 
-// With fewer weeks than this in the log, nothing is said about the future.
+// With fewer weeks than this in the log, only notes say anything about the future.
 pub const least_weeks = 4
 
 const most_weeks_compared = 12
@@ -27,7 +27,7 @@ pub data Trend {
   earlier: Int,
   skipped: Int,
   pace: Pace,
-}
+} where (direction == :too_early) == pace.weeks.is_empty()
 
 // The weeks that a forecast repeats from `end` on, the days of use in them, and the notes that
 // overrule them. A week is known by its first day, and the oldest comes first.
@@ -55,7 +55,7 @@ pub fn trend_of(person: Person, today: LogDay) -> Trend {
   claim result.earlier
     == person.used_days().count(day => falls_in(day, counted[middle - result.weeks..middle]))
   claim match result.direction {
-    :too_early => pace.weeks.size < 4
+    :too_early => pace.weeks.is_empty()
     :unused => person.days.is_empty()
     :stopped => result.recent == 0 and not person.days.is_empty()
     :fading => 0 < result.recent < result.earlier
@@ -80,9 +80,7 @@ pub fn trend_of(person: Person, today: LogDay) -> Trend {
     direction_of(earlier, recent, weeks)
   }
 
-  // Old weeks say little about use that's changing.
-  repeated =
-    all[all.size - min(all.size, if direction == :steady { most_weeks_taken } else { 6 })..]
+  repeated = all[all.size - min(all.size, weeks_to_repeat(direction))..]
   pace = Pace {
     end,
     weeks: repeated,
@@ -94,6 +92,13 @@ pub fn trend_of(person: Person, today: LogDay) -> Trend {
   reach = if all.size >= most_weeks_taken { all[all.size - most_weeks_taken] } else { start }
   skipped = max(0, end - reach) / 7 - min(all.size, most_weeks_taken)
   Trend { direction, weeks, recent, earlier, skipped, pace }
+}
+
+// Old weeks say little about use that's changing, and a short log says too little to repeat.
+table weeks_to_repeat(direction: Direction) -> Size {
+  :too_early => 0
+  :steady    => most_weeks_taken
+  else       => 6
 }
 
 // The whole weeks back from `end` that begin no earlier than `start`.

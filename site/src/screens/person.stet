@@ -36,12 +36,13 @@ view PersonReport(report: Report) {
   var open: Form? = none
   live review = report.review
   live points = running_totals([@review])
+  live is_advised = report.advice.any(advice => advice.verdict != :too_early)
 
   <title>"{report.person.name} · Seat Log"</title>
   <header>
     <hgroup>
       <h1>{report.person.name}</h1>
-      <p><TrendBadge direction={report.trend.direction}/> " {trend_line(report.trend)}"</p>
+      <p><TrendBadge direction={report.trend.direction}/> " {trend_line(report.trend, @is_advised)}"</p>
     </hgroup>
     <button class="ghost" on.click={@open = :person}><Icon name={icons.pencil}/>"Edit"</button>
     <button on.click={@open = :purchase}><Icon name={icons.plus}/>"Log a purchase"</button>

@@ -35,10 +35,22 @@ pub spec fn Advice.carries_on(self, prices: Prices, today: LogDay) -> Bool {
   }
 }
 
+// A short log gives no verdict on a subscription, unless the person has left when its year begins.
+// With no subscription, it gives nothing but a plan.
+pub spec fn Advice.waits_only_if_it_must(self, trend: Trend) -> Bool {
+  match @habit {
+    :subscription(_, renewal) => (@verdict == :too_early)
+      == (trend.direction == :too_early and not has_left(trend.pace.notes, renewal.starts))
+    :day_passes => trend.direction != :too_early and @verdict != :too_early
+    :lapsing(_) => @verdict == :buy_next
+  }
+}
+
 // A saving on day passes is only real for someone who has bought one since their last month or year
-// ran out. Nor may a month or year cover any day from the start of the weeks that are repeated.
+// ran out. Nor may a month or year cover any day from the start of the weeks that are repeated,
+// and a log that's too short to repeat shows no habit.
 pub spec fn is_on_day_passes(paid: [Pass], pace: Pace) -> Bool {
-  any latest in paid {
+  not pace.weeks.is_empty() and any latest in paid {
     latest.term == :day and every pass in paid {
       pass.term == :day or (pass.end < latest.end and pass.end <= pace.start())
     }
