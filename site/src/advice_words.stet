@@ -101,11 +101,18 @@ pub fn caution(advice: Advice, trend: Trend) -> Text? {
   }
 }
 
-pub fn silence_line(name: Str, silence: Silence) -> Text {
+pub fn silence_line(name: Str, silence: Silence, trend: Trend) -> Text {
   when = match silence {
     :since(last_tick) => "since {date(last_tick)}"
     :never_ticked => "any day so far"
   }
 
-  "{name} hasn't ticked {when}, and the advice takes that to mean no use."
+  // Advice on a short log doesn't go by the ticks.
+  if trend.direction == :too_early { return "{name} hasn't ticked {when}." }
+  "{name} hasn't ticked {when}, and {taken_as_no_use(trend.skipped > 0)}."
+}
+
+pub table taken_as_no_use(has_skipped: Bool) -> Str {
+  false => "the advice takes that to mean no use"
+  true  => "the advice takes that to mean no use, except in weeks that were skipped"
 }

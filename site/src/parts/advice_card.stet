@@ -38,7 +38,7 @@ pub view AdviceCard(decision: Decision) {
         <p class="noted"><Icon name={icons.sticky_note}/>"{note_line(note.says)}."</p>
       }
       if decision.silence is some(silence) {
-        <SilenceWarning name={decision.name} silence={silence}/>
+        <SilenceWarning name={decision.name} silence={silence} trend={trend}/>
       }
     </div>
     if advice.verdict != :too_early { <Comparison advice={advice}/> }

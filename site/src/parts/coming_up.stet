@@ -23,7 +23,7 @@ pub view ComingUp() {
             }
           </p>
           if decision.silence is some(silence) {
-            <p class="warning">{silence_line(decision.name, silence)}</p>
+            <p class="warning">{silence_line(decision.name, silence, decision.trend)}</p>
           }
         </div>
       </li>

@@ -1,9 +1,10 @@
 // Gaps in the log that would make its figures mislead.
 import icons { Icon }
-import ../advice_words { silence_line }
+import ../advice_words { silence_line, taken_as_no_use }
 import ../rules/calendar { date_of }
 import ../rules/people { Silence, most_quiet_days }
 import ../rules/report { Report }
+import ../rules/trend { Trend }
 import ../state
 import ../words { date, days, money }
 import ../rules/passes { cost_of }
@@ -13,12 +14,14 @@ pub view StaleWarning() {
   live ticks = state.reports.flat_map(report => report.review.days)
   live log_start = state.reports.map(report => report.review.period.start).min()
   live quiet_since = @ticks.filter(day => day <= state.today).max() else @log_start
+  live is_anyone_due = state.log.people.any(person => not person.is_excused(state.today))
+  live has_skipped = state.reports.any(report => report.trend.skipped > 0)
 
-  if @quiet_since is some(day) and state.today - day > most_quiet_days {
+  if @is_anyone_due and @quiet_since is some(day) and state.today - day > most_quiet_days {
     <p class="alert warning">
       <Icon name={icons.calendar_clock}/>
       <span>
-        "Nobody has ticked a day since {date(day)}, and the advice takes that to mean no use. "
+        "Nobody has ticked a day since {date(day)}, and {taken_as_no_use(@has_skipped)}. "
         <a href="/week?of={date_of(day)}">"Catch up on the sheet"</a>
       </span>
     </p>
@@ -26,11 +29,11 @@ pub view StaleWarning() {
 }
 
 // So does one person's row, while the others go on ticking.
-pub view SilenceWarning(name: Str, silence: Silence) {
+pub view SilenceWarning(name: Str, silence: Silence, trend: Trend) {
   <p class="alert warning">
     <Icon name={icons.calendar_clock}/>
     <span>
-      "{silence_line(name, silence)} "
+      "{silence_line(name, silence, trend)} "
       match silence {
         :since(last_tick) => <a href="/week?of={date_of(last_tick)}">"Check the sheet"</a>
         :never_ticked => <a href="/week">"Check the sheet"</a>

@@ -1,7 +1,7 @@
 import test_tabs { BrowserTab, css, wait }
-import ../firm { add, empty_firm, open_with }
+import ../firm { add, days_between, empty_firm, firm_of, open_with }
 import ../rules/calendar { Day }
-import ../rules/helpers { bought, on, renewing, weekly }
+import ../rules/helpers { away, bought, leaving, on, project, renewing, weekly }
 import ../rules/log { Log }
 import ../rules/purchases { Purchase }
 
@@ -75,4 +75,51 @@ test "a card's warning leads to the week of the last tick, or else to this week"
   tab = open_with(firm_with_cy(days, yearly), each("/renewals", "/people/2"))
   tab.click("Check the sheet")
   expect tab.address() == address
+}
+
+const mondays: List<Day> = days_between("2026-04-15", "2027-01-25", [1])
+
+test "leave that ended within two weeks takes the warning away, and leave before that doesn't" {
+  (last_away, passes, saving, is_warned) =
+    each(("2027-02-14", 48, "$480", true), ("2027-02-15", 50, "$400", false))
+  var log = firm_with_cy(mondays, yearly)
+  log.save_note(2, none, away("2027-01-26", last_away))
+  said = everywhere(open_with(log, "/"))
+  expect said[0].contains("{passes} day passes") and said[0].contains("Could save {saving} ")
+  for words in said {
+    expect words.contains("hasn't ticked") == is_warned
+    expect words.contains(
+      "Cy hasn't ticked since Jan 25, 2027, and the advice takes that to mean no use, except in "
+        + "weeks that were skipped."
+    ) == is_warned
+  }
+}
+
+test "only having left, or leave that has begun, excuses a quiet person or a quiet firm" {
+  (says, is_warned) = each(
+    (leaving("2027-02-28"), false),
+    (leaving("2027-03-01"), true),
+    (away("2027-03-01", "2027-03-05"), false),
+    (away("2027-03-02", "2027-03-05"), true),
+    (project("2027-02-22", "2027-03-05"), true),
+  )
+  tab = open_with(firm_of("Hal", mondays, [yearly], [says]), "/renewals")
+  expect tab.count(css(".advice .saving")) == 1
+  expect tab.is_visible("Check the sheet") == is_warned
+  expect tab.is_visible("Catch up on the sheet") == is_warned
+}
+
+test "the firm's warning stays while anyone has no excuse" {
+  var log = firm_of("Hal", mondays, [yearly], [away("2027-01-26", "2027-02-15")])
+  add(edit log, "Bo", "2026-09-14", [], [])
+  expect open_with(log, "/renewals").texts(css(".alert")) == [
+    "Nobody has ticked a day since Jan 25, 2027, and the advice takes that to mean no use, except "
+      + "in weeks that were skipped. Catch up on the sheet",
+  ]
+}
+
+test "the warning doesn't say that a short log's advice goes by the ticks" {
+  log = firm_of("Jo", [], [yearly], [leaving("2027-04-14")], since: "2027-02-22")
+  expect open_with(log, "/renewals").texts(css(".alert"))
+    == ["Jo hasn't ticked any day so far. Check the sheet"]
 }

@@ -34,9 +34,13 @@ pub fn has_left(notes: [Note], day: Int) -> Bool {
   notes.any(note => note.says is :leaving(last_day) and last_day < day)
 }
 
-// They're away, or have left.
+// They're away on some day from `start` until `end`.
+pub fn is_away_in(notes: [Note], start: Int, end: Int) -> Bool {
+  notes.any(note => note.says is :away(span) and span.overlaps(start, end))
+}
+
 pub fn is_absent(notes: [Note], day: Int) -> Bool {
-  has_left(notes, day) or notes.any(note => note.says is :away(span) and span.overlaps(day, day + 1))
+  has_left(notes, day) or is_away_in(notes, day, day + 1)
 }
 
 pub fn is_project_day(notes: [Note], day: Day) -> Bool {

@@ -21,7 +21,7 @@ view Renewals() at "/renewals" in Layout {
     <hgroup>
       <h1>"Before the next renewal"</h1>
       <p>
-        "The nearest deadline comes first. Savings are estimates, from each person's recent use."
+        "The nearest deadline comes first. Savings are estimates, from each person's recent use and notes."
       </p>
     </hgroup>
     <button disabled={@reminders.is_empty()} on.click={download_reminders()}>
@@ -39,7 +39,9 @@ view Renewals() at "/renewals" in Layout {
 
 fn reminder_for(decision: Decision) -> Reminder? {
   day = try decision.advice.deadline()
-  warning = decision.silence.map(silence => " {silence_line(decision.name, silence)}") else ""
+  warning = decision.silence.map(
+    silence => " {silence_line(decision.name, silence, decision.trend)}"
+  ) else ""
   Reminder {
     uid: "seat-log-{decision.id}-{day}-{state.log.program}",
     day,
