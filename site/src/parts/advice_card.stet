@@ -20,7 +20,7 @@ pub view AdviceCard(decision: Decision) {
     <div class="story">
       <p class="row">
         <a class="who" href="/people/{decision.person_id}">{decision.name}</a>
-        <TrendBadge direction={trend.direction}/>
+        <TrendBadge direction={trend.direction} standing={decision.standing}/>
       </p>
       <h3>{headline(advice)}</h3>
       <p class="habit">

@@ -1,6 +1,7 @@
 import avatar { Avatar }
 import fields
 import extra/data_table
+import ../rules/notes { Standing }
 import ../rules/passes { cost_of }
 import ../rules/report { Report }
 import ../rules/trend { Direction }
@@ -12,6 +13,9 @@ data Row {
   id: Int,
   name: Text,
   trend: Direction,
+  standing: Standing?,
+  // What the badges are sorted by. It's text, since a column of numbers is aligned to its end.
+  badge: Text,
   days: Int,
   bought: Int,
   cheapest: Int,
@@ -25,6 +29,8 @@ fn row_for(report: Report) -> Row {
     id: report.id,
     name: report.person.name,
     trend: report.trend.direction,
+    standing: report.standing,
+    badge: if report.standing is some(noted) { "2.{Int(noted)}" } else { "1.{Int(report.trend.direction)}" },
     days: report.review.days.size,
     bought: cost_of(report.review.as_bought),
     cheapest: cost_of(report.review.cheapest),
@@ -37,7 +43,7 @@ pub view PeopleTable() {
   live most = max(1, @rows.map(row => row.bought).max() else 0)
   live columns = [
     data_table.column("name", "Person"),
-    data_table.column("trend", "Use"),
+    data_table.column("badge", "Use"),
     data_table.column("days", "Days used"),
     data_table.column("bought", "As bought"),
     data_table.column("cheapest", "Cheapest"),
@@ -53,7 +59,7 @@ pub view PeopleTable() {
           <Avatar name={row.name} aria-hidden="true"/>
           {row.name}
         </a>
-        "trend" => <TrendBadge direction={row.trend}/>
+        "badge" => <TrendBadge direction={row.trend} standing={row.standing}/>
         "days" => "{row.days}"
         "bought" => "{money(row.bought)}"
         "cheapest" => "{money(row.cheapest)}"

@@ -1,7 +1,24 @@
 import icons { Icon }
+import ../rules/notes { Standing }
 import ../rules/trend { Direction }
 
-pub view TrendBadge(direction: Direction) {
+// What the notes say of today takes the place of the trend.
+pub view TrendBadge(direction: Direction, standing: Standing?) {
+  if standing is some(noted) {
+    <span class="badge">
+      match noted {
+        :on_project => <Icon name={icons.briefcase}/>
+        :away => <Icon name={icons.plane}/>
+        :left => <Icon name={icons.log_out}/>
+      }
+      {noted.title}
+    </span>
+  } else {
+    <DirectionBadge direction={direction}/>
+  }
+}
+
+view DirectionBadge(direction: Direction) {
   <span
     class="badge"
     class.success={direction == :growing}

@@ -60,3 +60,17 @@ pub fn bearing_on(notes: [Note], start: Int, end: Int) -> List<Note> {
     :leaving(last_day) => last_day < end
   }))
 }
+
+pub table Standing | title: Str {
+  on_project | "On a project"
+  away       | "Away"
+  left       | "Left"
+}
+
+// What the notes say of someone on a day, if anything.
+pub fn standing_on(notes: [Note], day: Day) -> Standing? {
+  if has_left(notes, day) { return :left }
+  if is_away_in(notes, day, day + 1) { return :away }
+  is_on_project = notes.any(note => note.says is :project(span, _) and span.overlaps(day, day + 1))
+  if is_on_project { :on_project } else { none }
+}

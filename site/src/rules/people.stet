@@ -63,6 +63,13 @@ pub fn Person.silence(self, today: LogDay) -> Silence? {
   if today - last_tick > most_quiet_days { :since(last_tick) } else { none }
 }
 
+// A leaver stays on a later week's sheet only for a tick, so that it can be taken back.
+pub fn Person.is_on_sheet(self, monday: Day) -> Bool {
+  claim result == (not has_left(@notes, monday) or any day in @days { monday <= day < monday + 7 })
+
+  not has_left(@notes, monday) or @days.keys().any(day => monday <= day < monday + 7)
+}
+
 // The stretch whose money is judged. It reaches back to the first tick, and always ends with today.
 pub fn Person.period(self, today: LogDay) -> Period {
   claim result.start <= today and result.end == today + 1

@@ -3,6 +3,7 @@ import ./advice { Advice, advise, most_to_save }
 import ./calendar { LogDay }
 import ./hindsight { Review, cost_before, review }
 import ./log { Log }
+import ./notes { Standing, standing_on }
 import ./passes { Prices, cost_of, exact_cost, is_covered }
 import ./people { Person, Silence }
 import ./trend { Trend, trend_of }
@@ -14,6 +15,7 @@ pub data Report {
   person: Person,
   review: Review,
   trend: Trend,
+  standing: Standing?,
   silence: Silence?,
   advice: List<Advice>,
 }
@@ -47,8 +49,8 @@ fn report_for(person: Person, prices: Prices, today: LogDay) -> Report {
 
   trend = trend_of(person, today)
   advice = advise(person, trend, prices, today)
-  silence = person.silence(today)
-  Report { id: person.id, person, review: review(person, prices, today), trend, silence, advice }
+  (standing, silence) = (standing_on(person.notes, today), person.silence(today))
+  Report { id: person.id, person, review: review(person, prices, today), trend, standing, silence, advice }
 }
 
 pub fn totals_of(reports: [Report]) -> Totals {
@@ -77,6 +79,7 @@ pub data Decision {
   person_id: Int,
   name: Text,
   trend: Trend,
+  standing: Standing?,
   silence: Silence?,
   advice: Advice,
 }
@@ -103,6 +106,7 @@ pub fn decisions_in(reports: [Report]) -> List<Decision> {
     person_id: report.id,
     name: report.person.name,
     trend: report.trend,
+    standing: report.standing,
     silence: if advice.is_change() { report.silence } else { none },
     advice,
   }))

@@ -33,6 +33,7 @@ view Sheet(edit of: time.Date?) {
   live first_monday = monday_of(min(first_log_day + 6, @ticks.min() else state.today))
   live last_monday = monday_of(max(state.today, @ticks.max() else state.today))
   live monday = monday_of((@of?.day_number() else state.today).clamp(@first_monday, @last_monday))
+  live staff = state.log.people.filter(person => person.is_on_sheet(@monday))
 
   fn go_to(day: Int) {
     @of = if day == @this_monday { none } else { date_of(day) }
@@ -62,7 +63,10 @@ view Sheet(edit of: time.Date?) {
     <input type="date" class="jump wide-only" aria-label="Go to a date" value={edit @of}/>
   </div>
   <div class="sheet">
-    for person in state.log.people { <PersonWeek person={person} monday={@monday}/> }
+    for person in @staff { <PersonWeek person={person} monday={@monday}/> }
+    if @staff.is_empty() {
+      <p class="empty">"Everyone in the log had left before this week."</p>
+    }
   </div>
   <p class="legend muted">
     <span><i class="day covered"></i>"Paid for"</span>

@@ -1,8 +1,8 @@
 import json
 import test_tabs { BrowserTab, css, in_row, open_tab, wait }
-import ../firm { empty_firm, open_with, small_firm }
+import ../firm { empty_firm, firm_of, open_with, small_firm }
 import ../rules/calendar { LogDay, date_of }
-import ../rules/helpers { on }
+import ../rules/helpers { away, leaving, on }
 
 with test_tabs
 
@@ -112,4 +112,34 @@ test "a tab that's left open moves on to the next day" {
   tab = open_with(small_firm(), "/week")
   wait(16h)
   expect tab.is_enabled("Ann, Tue Mar 2")
+}
+
+test "a leaver is dropped from the weeks that begin after their last working day" {
+  (last_day, is_here) = each(("2027-02-26", false), ("2027-02-28", false), ("2027-03-01", true))
+  var log = small_firm()
+  log.save_note(3, none, leaving(last_day))
+  tab = open_with(log, "/week")
+  expect tab.is_visible("Bo") == is_here and tab.is_visible("Ann")
+  tab.click("Previous week")
+  expect days_of(tab, "Bo", ".used").size == 5
+  tab.click("Overview")
+  expect tab.texts(css(".stats dd:first-of-type"))[..4] == ["$5,070", "$2,680", "$2,390", "$340"]
+}
+
+test "a day is ticked whatever a note says, and keeps a leaver on that week's sheet" {
+  tab = open_with(firm_of("Kit", [], [], [away("2027-02-22", "2027-02-26")]), "/week?of=2027-02-22")
+  tab.click("Kit, Wed Feb 24")
+  tab.click("Kit")
+  expect tab.has_text(css("main"), "That's counted as $40 owed.")
+  tab.click("Add a note")
+  tab.type("Kind", "Leaving")
+  tab.type("Last working day", "2027-02-19")
+  tab.click("Save")
+  expect tab.has_text(css("main"), "That's counted as $40 owed.")
+  tab.visit("/week?of=2027-02-22")
+  tab.click("Kit, Sun Feb 28")
+  tab.click("Kit, Wed Feb 24")
+  expect days_of(tab, "Kit", ".used") == ["Sun"]
+  tab.click("Next week")
+  expect tab.is_visible("Everyone in the log had left before this week.")
 }

@@ -6,6 +6,7 @@ spec fn Report.is_worked_out(self, prices: Prices, today: LogDay) -> Bool {
   @id == @person.id
     and @review == review(@person, prices, today)
     and @trend == trend_of(@person, today)
+    and @standing == standing_on(@person.notes, today)
     and @silence == @person.silence(today)
     and @advice == advise(@person, @trend, prices, today)
 }
@@ -47,6 +48,7 @@ spec fn Decision.is_from(self, report: Report) -> Bool {
   @person_id == report.id
     and @name == report.person.name
     and @trend == report.trend
+    and @standing == report.standing
     and @silence == (if @advice.is_change() { report.silence } else { none })
     and report.advice.has(@advice)
     and @id == if @advice.habit is :subscription(purchase, _) { purchase.id } else { report.id }
