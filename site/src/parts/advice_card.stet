@@ -9,6 +9,7 @@ import ../words { date, money, note_line, time_left }
 import ./cancel_dialog { ask_when_canceled }
 import ./cost_bar { CostBar }
 import ./deadline { DeadlineLeaf }
+import ./shopping_list { ShoppingList }
 import ./trend_badge { TrendBadge }
 import ./warnings { SilenceWarning }
 
@@ -42,6 +43,7 @@ pub view AdviceCard(decision: Decision) {
       }
     </div>
     if advice.verdict != :too_early { <Comparison advice={advice}/> }
+    if not advice.to_buy().is_empty() { <ShoppingList plan={advice.to_buy()}/> }
     if advice.habit is :subscription(purchase, renewal) {
       <Commitment key={purchase.id} purchase={purchase} renewal={renewal}/>
     }

@@ -59,6 +59,13 @@ pub fn Advice.is_change(self) -> Bool {
   @verdict is not (:too_early | :keep | :buy_next)
 }
 
+// The passes that someone has to buy to follow the advice.
+pub fn Advice.to_buy(self) -> List<Pass> {
+  claim result == if @verdict is (:too_early | :keep) { [] } else { @instead }
+
+  if @is_change() or @verdict == :buy_next { @instead } else { [] }
+}
+
 pub fn Advice.deadline(self) -> Int? {
   claim (result is none) == (@habit is not :subscription(_, _))
   claim if @habit is :subscription(_, renewal) { result == renewal.deadline }
