@@ -106,7 +106,7 @@ pub view NoteDialog(owner: Int, shown: Note?, on.close) {
       if @fields.kind == :project {
         <fieldset>
           <legend>"Days that it needs the program"</legend>
-          <div class="row">
+          <div class="weekdays">
             for weekday in every_weekday {
               <label>
                 <input
