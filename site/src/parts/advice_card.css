@@ -7,6 +7,7 @@
 .story { display: grid; align-content: start; gap: 0.35rem }
 h3 { margin: 0; font-family: var(--font-heading); font-size: 1.4rem }
 p { margin: 0 }
+.story :global(.alert) { margin: 0.5rem 0 0 }
 .habit b { font-weight: 600 }
 .reasons, .noted { font-size: 0.875rem }
 .noted { display: flex; gap: 0.4rem }

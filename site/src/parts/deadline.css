@@ -22,3 +22,4 @@ small {
 .near small { background: var(--overspent); color: var(--background) }
 
 b { font-size: 1.1rem; line-height: 1.6 }
+.year { margin-top: -0.2rem; padding-bottom: 2px; font-size: 0.7rem }

@@ -65,7 +65,7 @@ view Figures() {
     <Figure
       name="You could still save"
       cents={@totals.saving}
-      note="A year, at the recent pace"
+      note="Adds up years that start on different dates"
       class="saving"
     />
   </dl>

@@ -15,7 +15,7 @@ test "the firm's figures" {
     "Cheapest in hindsight $2,680 For the same days",
     "Overspent $2,390 Already gone",
     "Committed $340 Too late to cancel",
-    "You could still save $2,530 A year, at the recent pace",
+    "You could still save $2,530 Adds up years that start on different dates",
   ]
 }
 

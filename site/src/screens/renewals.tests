@@ -1,5 +1,5 @@
 import test_tabs { BrowserTab, css, in_row, wait }
-import ../firm { add, awkward_firm, empty_firm, open_with, small_firm }
+import ../firm { add, awkward_firm, empty_firm, firm_of, open_with, seat, small_firm }
 import ../rules/calendar { Day, LogDay, Term, date_of }
 import ../rules/helpers { bought, on, renewing, weekly }
 import ../rules/log { Log }
@@ -182,9 +182,29 @@ test "a change that saves too little isn't offered as a saving" {
   tab = open_with(awkward_firm(), "/renewals")
   expect card(tab, "Flo", "h3") == ["Let it renew"] and card(tab, "Flo", ".saving") == []
   expect card(tab, "Flo", "li") == ["Carry on 1 year $2,100", "Buy afresh 52 day passes $2,080"]
-  expect card(tab, "Flo", ".best b") == ["$2,100"]
+  expect card(tab, "Flo", ".best b") == ["$2,100", "$2,080"]
   expect card(tab, "Flo", ".reasons")[0]
     .ends_with("A change would save under 5%, which is less than a forecast can promise.")
+}
+
+test "beside a seat that's kept, only a dearer plan has the color of waste" {
+  (price, best): (Int, List<Text>) = each((2400_00, ["$2,400", "$2,400"]), (2399_00, ["$2,399"]))
+  tab = open_with(
+    firm_of("Di", weekly("2026-09-14", 24, 5), [Purchase { ..seat, price }], []),
+    "/renewals",
+  )
+  expect card(tab, "Di", "h3") == ["Let it renew"] and card(tab, "Di", ".best b") == best
+}
+
+test "a leaf has its year when that isn't this one" {
+  expect open_with(awkward_firm(), "/renewals").texts(css(".leaf"))
+    == ["Mar 2", "Mar 31", "Sep 2", "Feb 14 2028"]
+}
+
+test "a card's warning stands clear of the text above it" {
+  tab = open_with(firm_of("Di", [], [seat], []), "/renewals")
+  (above, warning) = (tab.bounding_box(css(".reasons")), tab.bounding_box(css(".advice .alert")))
+  expect warning.y - (above.y + above.height) >= 12.0
 }
 
 test "each of a person's two seats has a card, and the cards add up to the overview's saving" {
@@ -204,7 +224,7 @@ test "each of a person's two seats has a card, and the cards add up to the overv
     "Mar 2 Ed Tomorrow Cancel it to save $3,600 a year",
     "Mar 31 Flo In 30 days Let it renew",
     "Sep 2 Ed In 185 days Cancel, and buy again at the list price to save $1,250 a year",
-    "Feb 14 Di In 350 days Cancel it to save $3,650 a year Di hasn't ticked any day so far, and "
+    "Feb 14 2028 Di In 350 days Cancel it to save $3,650 a year Di hasn't ticked any day so far, and "
       + "the advice takes that to mean no use.",
   ]
 }
