@@ -50,7 +50,15 @@ fn report_for(person: Person, prices: Prices, today: LogDay) -> Report {
   trend = trend_of(person, today)
   advice = advise(person, trend, prices, today)
   (standing, silence) = (standing_on(person.notes, today), person.silence(today))
-  Report { id: person.id, person, review: review(person, prices, today), trend, standing, silence, advice }
+  Report {
+    id: person.id,
+    person,
+    review: review(person, prices, today),
+    trend,
+    standing,
+    silence,
+    advice,
+  }
 }
 
 pub fn totals_of(reports: [Report]) -> Totals {

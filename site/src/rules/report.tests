@@ -1,5 +1,5 @@
 import ./calendar { Term }
-import ./helpers { bought, on, person, prices, renewing }
+import ./helpers { away, bought, leaving, noted, on, person, prices, project, renewing }
 import ./purchases { Purchase, Run }
 import ./spending { running_totals }
 
@@ -31,6 +31,20 @@ test "any log can be worked out, on any day" (log: Log, day: LogDay) {
   expect decisions_in(reports).sum(decision => decision.advice.saving()) == totals.saving
   expect (running_totals(reports.map(report => report.review)).last()?.as_bought else 0)
     == totals.as_bought
+}
+
+test "notes change nothing in hindsight" (log: Log, day: LogDay) {
+  without = Log { ..log, people: log.people.map(it => Person { ..it, notes: [] }) }
+  expect reports_for(log, day).map(it => it.review)
+    == reports_for(without, day).map(it => it.review)
+}
+
+test "notes that span the century can be worked out, at either end of it" {
+  (first, last) = ("2000-01-01", "2099-12-31")
+  says = each(away(first, last), project(first, last), leaving(first), leaving(last))
+  ann = noted(person(first, [on(first), on(last)], [renewing(:year, first)]), [says])
+  log = Log { program: "Draftline", currency: :usd, prices, people: [ann] }
+  expect decisions_in(reports_for(log, on(each(first, last)))).size == 1
 }
 
 test "the longest and dearest purchases can be worked out, at either end of the century" {

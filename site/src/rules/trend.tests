@@ -1,3 +1,5 @@
+import ./calendar { date_of }
+import ./notes { Circumstance, Span, Weekday }
 import ./helpers { away, leaving, noted, on, person, project, weekly }
 
 // September 14 and December 7 are 24 and 12 weeks before Monday, March 1.
@@ -73,4 +75,73 @@ test "the weeks that are taken repeat in order, from the day after the last tick
   ann = noted(person("2027-01-28", days), [away("2027-02-17", "2027-02-17")])
   expect trend_of(ann, on("2027-03-05")).pace.forecast(on("2027-03-04"), on("2027-04-02"))
     == ["2027-03-04", "2027-03-12", "2027-03-22", "2027-03-31", "2027-04-01"].map(date => on(date))
+}
+
+// Days are counted from Monday, March 1, 2027, and are few enough for notes and ticks to meet.
+type Offset = Int where -250 <= it <= 100
+type Length = Int where 0 <= it <= 90
+type Age = Int where 0 <= it <= 400
+
+// With no days of the week it's leave, and otherwise a project.
+data Spell { first: Offset, length: Length, weekdays: List<Weekday> }
+
+fn Spell.has(self, offset: Int) -> Bool { @first <= offset <= @first + @length }
+
+test "a trend and its forecast agree with counting back a day at a time" (
+  age: Age,
+  weekday: Weekday,
+  regular: Weekday,
+  odd_days: [Offset],
+  spells: [Spell],
+  last_day: Offset?,
+) {
+  (monday, today) = (on("2027-03-01"), weekday - 1)
+  regular_days = List.filled_by(age / 7, back => regular - 1 - 7 * (back + 1))
+  ticks = regular_days + odd_days.map(day => Int(day))
+  notes = spells.map(spell => {
+    span = Span { first: monday + spell.first, last: monday + spell.first + spell.length }
+    if spell.weekdays.is_empty() { Circumstance.away(span) } else { :project(span, spell.weekdays) }
+  })
+
+  leaver: List<Circumstance> = if last_day is some(day) { [:leaving(monday + day)] } else { [] }
+  ann = person("{date_of(monday - age)}", ticks.map(day => Day(monday + day)))
+  found = trend_of(noted(ann, notes + leaver), monday + today)
+
+  // Each week as its seven days, latest first.
+  first_logged = (ticks + [-age]).min() else 0
+  end = (ticks.filter(day => day <= today).map(day => day + 1) + [0]).max() else 0
+  var weeks = List<List<Int>>(), first = end - 7
+  while first >= first_logged {
+    weeks.push(List.filled_by(7, i => first + i))
+    first -= 7
+  }
+
+  var taken = List<List<Int>>(), skipped = 0
+  for week in weeks {
+    if taken.size == 24 { break }
+    if week.any(day => spells.any(spell => spell.has(day))) {
+      skipped += 1
+    } else {
+      taken.push(week)
+    }
+  }
+
+  if taken.size < 4 { (taken, skipped) = (weeks[..min(24, weeks.size)], 0) }
+  half = taken.size / 2
+  counts = taken.map(week => week.count(day => ticks.has(day)))
+  expect (found.weeks, found.skipped) == (half, skipped)
+  expect (found.recent, found.earlier) == (counts[..half].sum(), counts[half..2 * half].sum())
+  expect (found.direction == :too_early) == (weeks.size < 4)
+
+  most = if weeks.size < 4 { 0 } else if found.direction == :steady { 24 } else { 6 }
+  pattern = taken[..min(most, taken.size)].reversed().flat_map(week => week)
+  expected = List.filled_by(400, i => end + i).filter(day => {
+    holding = spells.filter(spell => spell.has(day))
+    is_there = holding.all(spell => not spell.weekdays.is_empty()) and day <= (last_day else day)
+    is_repeated = not pattern.is_empty() and ticks.has(pattern[(day - end) % pattern.size])
+    is_there and (is_repeated or holding.any(spell => spell.weekdays.has(day % 7 + 1)))
+  })
+
+  expect found.pace.forecast(monday + end, monday + end + 400)
+    == expected.map(day => Day(monday + day))
 }
