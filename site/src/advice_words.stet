@@ -35,7 +35,8 @@ pub fn habit_line(advice: Advice) -> Text {
 // `is_advised` says that there's a verdict beside it.
 pub fn trend_line(trend: Trend, is_advised: Bool) -> Text {
   line = match trend.direction {
-    :too_early if is_advised => "The log is too short for a trend, which needs {least_weeks} whole weeks."
+    :too_early if is_advised =>
+      "The log is too short for a trend, which needs {least_weeks} whole weeks."
     :too_early => "Advice needs {least_weeks} whole weeks in the log."
     :unused => "No day of use has been logged."
     else => "Used on {days(trend.recent)} in {last_weeks(trend.weeks, trend)}, "

@@ -66,14 +66,24 @@ pub const seat = renewing(:year, "2026-04-15", notice: 30)
 
 // The days from `first` to `last` that fall on these days of the week, where Monday is 1.
 pub fn days_between(first: Str, last: Str, weekdays: List<Int> = [1, 2, 3, 4, 5]) -> List<Day> {
-  List.filled_by(on(last) - on(first) + 1, i => Day(on(first) + i))
+  List
+    .filled_by(on(last) - on(first) + 1, i => Day(on(first) + i))
     .filter(day => weekdays.has(date_of(day).weekday()))
 }
 
 // A firm of one person, whose id is 1.
-pub fn firm_of(name: Str, days: [Day], purchases: [Purchase], notes: [Circumstance], since: Str = "2026-04-15") -> Log {
+pub fn firm_of(
+  name: Str,
+  days: [Day],
+  purchases: [Purchase],
+  notes: [Circumstance],
+  since: Str = "2026-04-15",
+) -> Log {
   var log = empty_firm()
   add(edit log, name, since, days, purchases)
-  for says in notes { log.save_note(1, none, says) catch _ { panic("a note was refused") } }
+  for says in notes {
+    log.save_note(1, none, says) catch _ { panic("a note was refused") }
+  }
+
   log
 }

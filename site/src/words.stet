@@ -56,7 +56,8 @@ pub fn note_line(says: Circumstance) -> Text {
   match says {
     :away(span) => "Away from {date(span.first)} to {date(span.last)}"
     :project(span, weekdays) => {
-      names = every_weekday.filter(it => weekdays.has(it)).map(it => locale.weekday_name(it, short: true))
+      names =
+        every_weekday.filter(it => weekdays.has(it)).map(it => locale.weekday_name(it, short: true))
       "Project from {date(span.first)} to {date(span.last)}, on {locale.list(names)}"
     }
     :leaving(last_day) => "Leaving, with a last working day of {date(last_day)}"

@@ -64,7 +64,12 @@ view Comparison(advice: Advice) {
           most={most}
           is_best={not advice.is_change()}
         />
-        <CostBar label="Buy afresh" plan={advice.instead} most={most} is_best={cost_of(advice.instead) <= cost_of(advice.as_before)}/>
+        <CostBar
+          label="Buy afresh"
+          plan={advice.instead}
+          most={most}
+          is_best={cost_of(advice.instead) <= cost_of(advice.as_before)}
+        />
       }
     </ul>
     if advice.is_change() {

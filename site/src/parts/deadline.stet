@@ -15,7 +15,9 @@ pub view DeadlineLeaf(deadline: Int?) {
     if deadline is some(day) {
       <small>{locale.month_name(date_of(day).month, short: true)}</small>
       <b>"{date_of(day).day}"</b>
-      if date_of(day).year != date_of(state.today).year { <span class="year">"{date_of(day).year}"</span> }
+      if date_of(day).year != date_of(state.today).year {
+        <span class="year">"{date_of(day).year}"</span>
+      }
     } else {
       <small>"Any"</small>
       <b>"day"</b>

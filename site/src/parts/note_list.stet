@@ -13,7 +13,9 @@ pub view NoteList(person: Person) {
   <section class="notes">
     <div class="row">
       <h2>"Notes"</h2>
-      <button class="small end" on.click={@open = :adding}><Icon name={icons.plus}/>"Add a note"</button>
+      <button class="small end" on.click={@open = :adding}>
+        <Icon name={icons.plus}/>"Add a note"
+      </button>
     </div>
     if person.notes.is_empty() {
       <p class="muted">"Tell the advice about leave, a project or a last working day."</p>

@@ -30,7 +30,11 @@ fn row_for(report: Report) -> Row {
     name: report.person.name,
     trend: report.trend.direction,
     standing: report.standing,
-    badge: if report.standing is some(noted) { "2.{Int(noted)}" } else { "1.{Int(report.trend.direction)}" },
+    badge: if report.standing is some(noted) {
+      "2.{Int(noted)}"
+    } else {
+      "1.{Int(report.trend.direction)}"
+    },
     days: report.review.days.size,
     bought: cost_of(report.review.as_bought),
     cheapest: cost_of(report.review.cheapest),

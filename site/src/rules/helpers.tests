@@ -43,7 +43,9 @@ pub fn weekly(monday: Str, weeks: Size, per_week: Size) -> List<Day> {
   days_from(monday, weeks, step: 7).flat_map(start => List.filled_by(per_week, i => Day(start + i)))
 }
 
-pub fn away(first: Str, last: Str) -> Circumstance { :away(Span { first: on(first), last: on(last) }) }
+pub fn away(first: Str, last: Str) -> Circumstance {
+  :away(Span { first: on(first), last: on(last) })
+}
 
 pub fn project(first: Str, last: Str, weekdays: List<Weekday> = [1, 2, 3, 4, 5]) -> Circumstance {
   :project(Span { first: on(first), last: on(last) }, weekdays)

@@ -53,7 +53,8 @@ pub fn Person.is_excused(self, today: LogDay) -> Bool {
 // It's none if they have ticked lately, or are excused. A tick after today doesn't count.
 pub fn Person.silence(self, today: LogDay) -> Silence? {
   claim (result is none) == (@is_excused(today) or any day in @days { today - 14 <= day <= today })
-  claim (result is some(:never_ticked)) == (not @is_excused(today) and every day in @days { day > today })
+  claim (result is some(:never_ticked))
+    == (not @is_excused(today) and every day in @days { day > today })
   claim if result is some(:since(last)) {
     @days.has(last) and last <= today and every day in @days { day <= last or day > today }
   }

@@ -42,7 +42,10 @@ view PersonReport(report: Report) {
   <header>
     <hgroup>
       <h1>{report.person.name}</h1>
-      <p><TrendBadge direction={report.trend.direction} standing={report.standing}/> " {trend_line(report.trend, @is_advised)}"</p>
+      <p>
+        <TrendBadge direction={report.trend.direction} standing={report.standing}/>
+        " {trend_line(report.trend, @is_advised)}"
+      </p>
     </hgroup>
     <button class="ghost" on.click={@open = :person}><Icon name={icons.pencil}/>"Edit"</button>
     <button on.click={@open = :purchase}><Icon name={icons.plus}/>"Log a purchase"</button>
