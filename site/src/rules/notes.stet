@@ -44,13 +44,23 @@ pub fn is_absent(notes: [Note], day: Int) -> Bool {
 }
 
 pub fn is_project_day(notes: [Note], day: Day) -> Bool {
-  notes.any(note => note.says is :project(span, weekdays)
-    and span.overlaps(day, day + 1) and weekdays.has(date_of(day).weekday()))
+  notes.any(
+    note => note.says is :project(span, weekdays)
+      and span.overlaps(day, day + 1)
+      and weekdays.has(date_of(day).weekday())
+  )
 }
 
 // Some of the seven days from `week` are within an Away or a Project.
 pub fn interrupts(notes: [Note], week: Day) -> Bool {
-  notes.any(note => note.says is (:away(span) | :project(span, _)) and span.overlaps(week, week + 7))
+  claim result == any note in notes {
+    note.says is (:away(span) | :project(span, _))
+      and any day in week..week + 7 { span.first <= day <= span.last }
+  }
+
+  notes.any(
+    note => note.says is (:away(span) | :project(span, _)) and span.overlaps(week, week + 7)
+  )
 }
 
 // The notes that have something to say about the days from `start` until `end`.
@@ -62,9 +72,9 @@ pub fn bearing_on(notes: [Note], start: Int, end: Int) -> List<Note> {
 }
 
 pub table Standing | title: Str {
-  on_project | "On a project"
-  away       | "Away"
-  left       | "Left"
+  on_project       | "On a project"
+  away             | "Away"
+  left             | "Left"
 }
 
 // What the notes say of someone on a day, if anything.

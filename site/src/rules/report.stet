@@ -1,9 +1,9 @@
 // All that's worked out from the log, for each person and for the firm.
 import ./advice { Advice, advise, most_to_save }
-import ./calendar { LogDay }
+import ./calendar { Day, LogDay, Term, date_of }
 import ./hindsight { Review, cost_before, review }
 import ./log { Log }
-import ./notes { Standing, standing_on }
+import ./notes { Notes, Standing, standing_on }
 import ./passes { Prices, cost_of, exact_cost, is_covered }
 import ./people { Person, Silence }
 import ./trend { Trend, trend_of }
@@ -36,6 +36,7 @@ pub fn reports_for(log: Log, today: LogDay) -> List<Report> {
   claim every report in result { report.covers_every_day() and report.is_within_paid(today) }
   claim every report in result { report.judges_only_the_past(today) }
   claim every report in result { report.spares_committed(log.prices, today) }
+  claim every report in result { heeds_notes(report.person, report.advice, today) }
 
   log.people.map(person => report_for(person, log.prices, today))
 }
@@ -46,9 +47,11 @@ fn report_for(person: Person, prices: Prices, today: LogDay) -> Report {
   claim result.is_within_paid(today)
   claim result.judges_only_the_past(today)
   claim result.spares_committed(prices, today)
+  claim heeds_notes(person, result.advice, today)
 
   trend = trend_of(person, today)
   advice = advise(person, trend, prices, today)
+  proof heeds_by_its_pace(person, trend, advice, today)
   (standing, silence) = (standing_on(person.notes, today), person.silence(today))
   Report {
     id: person.id,

@@ -43,10 +43,17 @@ pub fn trend_of(person: Person, today: LogDay) -> Trend {
   }
 
   claim every day in person.days { pace.days.has(day) == falls_in(day, pace.weeks) }
+  claim every week in pace.weeks { person.period(today).start <= week <= pace.end - 7 }
   claim pace.notes == person.notes
   claim pace.weeks.size <= 24 and monday_of(today) <= pace.end <= today + 1
   claim pace.weeks.size <= counted.size and pace.weeks == counted[counted.size - pace.weeks.size..]
   claim (result.direction == :too_early) == (pace.end - person.period(today).start < 28)
+
+  // With no notes, they're the weeks just before the end.
+  claim if person.notes.is_empty() {
+    result.skipped == 0
+      and every at, week in pace.weeks { week == pace.end - 7 * (pace.weeks.size - at) }
+  }
 
   // The direction never contradicts the two counts that are shown beside it.
   spec middle = counted.size - result.weeks
@@ -112,6 +119,13 @@ fn logged_weeks(start: Day, end: Day) -> List<Day> {
 
 // Leave and projects say little about the other weeks, so they're skipped if enough would remain.
 fn weeks_that_count(start: Day, end: Day, notes: [Note]) -> List<Day> {
+  spec whole = logged_weeks(start, end)
+  spec is_enough = whole.count(week => not interrupts(notes, week)) >= 4
+  claim result == if is_enough { whole.filter(week => not interrupts(notes, week)) } else { whole }
+  claim if notes.is_empty() { result == whole }
+  claim (result.size < 4) == (end - start < 28)
+  claim every week in result { start <= week <= end - 7 }
+
   logged = logged_weeks(start, end)
   ordinary = logged.filter(week => not interrupts(notes, week))
   if ordinary.size < least_weeks { logged } else { ordinary }
@@ -132,9 +146,9 @@ pub fn Pace.start(self) -> Day { @weeks.first() else @end }
 
 // Whether the day would be used, if these weeks went on repeating in order.
 spec fn Pace.repeats(self, day: Int) -> Bool {
-  any at in 0..@weeks.size {
-    (day - @end).floor_div(7).floor_mod(@weeks.size) == at
-      and any used in @days { used == @weeks[at] + (day - @end).floor_mod(7) }
+  ahead = day - @end
+  not @weeks.is_empty() and any used in @days {
+    used == @weeks[ahead.floor_div(7).floor_mod(@weeks.size)] + ahead.floor_mod(7)
   }
 }
 
@@ -144,6 +158,28 @@ fn Pace.is_repeated(self, day: Day) -> Bool {
   if @weeks.is_empty() { return false }
   week = @weeks[(day - @end).floor_div(7).floor_mod(@weeks.size)]
   @days.has(Day(week + (day - @end).floor_mod(7)))
+}
+
+// With no gap between the weeks, each day of use just comes round again every so many weeks.
+pub proof fn repeats_evenly(pace: Pace, day: Day) {
+  spec length = 7 * pace.weeks.size
+
+  require every at, week in pace.weeks { week == pace.end - length + 7 * at }
+
+  claim pace.repeats(day)
+    == (length > 0 and any used in pace.days {
+      pace.end - length <= used < pace.end and (day - used).floor_mod(length) == 0
+    })
+
+  if length == 0 { return }
+  ahead = day - pace.end
+  prove ahead.floor_mod(length)
+    == 7 * ahead.floor_div(7).floor_mod(pace.weeks.size) + ahead.floor_mod(7)
+  prove pace.repeats(day)
+    == any used in pace.days { used == pace.end - length + ahead.floor_mod(length) }
+  prove every used in pace.end - length..pace.end {
+    ((day - used).floor_mod(length) == 0) == (used == pace.end - length + ahead.floor_mod(length))
+  }
 }
 
 pub spec fn Pace.expects(self, day: Day) -> Bool {

@@ -44,6 +44,64 @@ spec fn Report.spares_committed(self, prices: Prices, today: LogDay) -> Bool {
     and if @person.days.is_empty() { @trend.pace.days.is_empty() }
 }
 
+// Nobody is advised to pay for a day when they're away or have left, and nobody who follows their
+// advice is without a pass on any other project day of a year that's compared.
+spec fn heeds_notes(person: Person, all: [Advice], today: LogDay) -> Bool {
+  every advice in all {
+    (every day in advice.needed { is_at_work(person, day) }) and every day: Day {
+      if 0 <= advice.starts(today) <= day < Term.year.end_from(advice.starts(today))
+          and is_at_work(person, day)
+          and has_project_on(person, day) {
+        is_covered(day, person.paid_passes(today)) or any it in all { it.provides_for(day) }
+      }
+    }
+  }
+}
+
+proof fn heeds_by_its_pace(person: Person, trend: Trend, all: [Advice], today: LogDay) {
+  spec paid = person.paid_passes(today)
+
+  require trend.pace.notes == person.notes
+  require every advice in all { advice.needs_only_unpaid(trend, paid, today) }
+  require every advice in all { advice.strands_nobody(all, trend, paid, today) }
+
+  claim heeds_notes(person, all, today)
+
+  prove every day: Day {
+    if trend.pace.expects(day) { is_at_work(person, day) }
+  }
+
+  prove every day: Day {
+    if is_at_work(person, day) and has_project_on(person, day) { trend.pace.expects(day) }
+  }
+}
+
+spec fn is_at_work(person: Person, day: Day) -> Bool {
+  every note in person.notes {
+    match note.says {
+      :away(span) => day < span.first or span.last < day
+      :project(_, _) => true
+      :leaving(last_day) => day <= last_day
+    }
+  }
+}
+
+spec fn has_project_on(person: Person, day: Day) -> Bool {
+  any note in person.notes {
+    note.says is :project(span, weekdays)
+      and span.first <= day <= span.last
+      and any weekday in weekdays { weekday == date_of(day).weekday() }
+  }
+}
+
+// A review has the hindsight plan, and all that was bought, owed, overspent or committed.
+pub proof fn notes_change_no_review(person: Person, notes: Notes, prices: Prices, today: LogDay) {
+  claim if review(person, prices, today) returns plain
+      and review(Person { ..person, notes }, prices, today) returns noted {
+    noted == plain
+  }
+}
+
 spec fn Decision.is_from(self, report: Report) -> Bool {
   @person_id == report.id
     and @name == report.person.name
