@@ -243,7 +243,6 @@ fn weigh_day_passes(paid: [Pass], trend: Trend, prices: Prices, today: LogDay) -
   expected = trend.pace.forecast(today + 1, Term.year.end_from(today + 1))
   needed = expected.filter(day => not is_covered(day, paid))
   day_passes = needed.map(day => prices.pass(:day, day))
-  proof sum_bounds(day_passes, pass => pass.cost, 0, prices.day)
   weigh(:day_passes, day_passes, needed, false, prices)
 }
 

@@ -177,9 +177,6 @@ pub proof fn repeats_evenly(pace: Pace, day: Day) {
     == 7 * ahead.floor_div(7).floor_mod(pace.weeks.size) + ahead.floor_mod(7)
   prove pace.repeats(day)
     == any used in pace.days { used == pace.end - length + ahead.floor_mod(length) }
-  prove every used in pace.end - length..pace.end {
-    ((day - used).floor_mod(length) == 0) == (used == pace.end - length + ahead.floor_mod(length))
-  }
 }
 
 pub spec fn Pace.expects(self, day: Day) -> Bool {

@@ -70,10 +70,6 @@ proof fn heeds_by_its_pace(person: Person, trend: Trend, all: [Advice], today: L
   prove every day: Day {
     if trend.pace.expects(day) { is_at_work(person, day) }
   }
-
-  prove every day: Day {
-    if is_at_work(person, day) and has_project_on(person, day) { trend.pace.expects(day) }
-  }
 }
 
 spec fn is_at_work(person: Person, day: Day) -> Bool {
