@@ -30,6 +30,7 @@ test "a leaver only needs passes up to their last working day" {
   )
   tab = open_ana([leaving(last_day)])
   expect card(tab, "h3") == [verdict] and card(tab, ".noted").size == 1
+  expect card(tab, ".badge") == [if last_day == "2027-02-26" { "Left" } else { "Steady" }]
   expect reasons(tab)
     == "Used on 60 days in the last 12 weeks, against 60 in the 12 before. If the "
       + "last 24 weeks repeat, and allowing for what's noted, the year from Apr 15, 2027 will have "
@@ -96,6 +97,7 @@ test "weeks of leave are skipped, so a daily user keeps his seat until the note 
   tab.type("Last day", "2027-03-05")
   tab.click("Save")
   expect card(tab, "h3") == ["Let it renew"] and card(tab, ".noted") == []
+  expect card(tab, ".badge") == ["Away"]
   expect reasons(tab)
     == "Used on 60 days in the last 12 weeks that count, against 60 in the 12 "
       + "before. 6 weeks with leave or a project were skipped. If the last 24 weeks that count "
