@@ -13,7 +13,7 @@ It has no server, and keeps the log in the browser. It's written in Stet, whose 
 - **A tick from before "Logged since" moves the start of the log,** so filling in one old week makes all the blank weeks after it count as unused.
 - **The log is in the browser's plain storage.** A browser that's killed can lose its last minute of changes, and of two tabs that save within a few milliseconds, one may lose its change.
 - **A term's share of its price on the timeline** is only in a tooltip for the pointer.
-- **A backup whose `next_id` was edited by hand to 2^56** can be restored, but adding a person or a purchase to it fails, and changes nothing.
+- **A backup whose `next_id` was edited by hand to 2^56** can be restored, but adding a person, a purchase or a note to it fails, and changes nothing.
 
 ## Using it
 
@@ -45,10 +45,10 @@ A note changes the advice, and never what was bought, owed, overspent or committ
 - **Days to come.** No use is expected while someone is away or has left. Otherwise it's expected on each project day, and on the days that the repeated weeks give.
 - **Past weeks.** Trends and forecasts skip each week that overlaps an Away or a Project, and reach further back instead. The weeks that are taken repeat in order.
 - **A log of under 4 weeks** is too early for advice, with two exceptions. A subscription gets its verdict if its compared year begins when the person has left. Someone with no subscription gets a plan for their project days alone, with no saving.
-- **The warning** that a person hasn't ticked is left out if they have left, or were away on any day from 14 days ago up to today.
+- **The warning** that a person hasn't ticked is left out if they have left, or were away on any day from 14 days ago up to today. The warning that nobody has ticked is left out when that's so of everyone.
 - **The sheet** drops a leaver from the weeks that begin after their last working day, unless they have a tick in that week. Any day on it up to today can be ticked, whatever a note says.
 - **The badge** is "Left", or else "Away", or else "On a project", while that's so today. Otherwise it's the trend.
-- **A card** names the notes that bear on its year, and says if weeks were skipped. If it advises buying passes, it opens to list them by date.
+- **A card** names each Away and Project that overlaps its year, and a last working day that's in or before it. It says how many weeks were skipped in counting back 24, if any were. If it advises buying passes, it opens to list them by date.
 
 ## The rules it keeps
 
@@ -61,25 +61,29 @@ These are proved for every log and every date, for calculations that finish with
    - For someone on day passes, it's one at the list price for each expected day of the next year that nothing has been bought for. Nobody is taken to be on day passes unless they have one from after their last month or year ran out, and no month or year of theirs covers the first day of the weeks that their forecast repeats, or any later day.
    - No saving is offered twice. Money for the days after today is no part of the overspending either, whatever is ticked.
 4. **The hindsight plan is the cheapest there is,** among all mixes of the real purchases and of passes at the list price, starting on any day. It's such a mix itself, and each plan with one kind of pass is the cheapest of that kind.
-5. **Every subscription that renews gets just one entry of advice,** with its next deadline, which is never in the past. Once the log has 4 weeks, a change is advised exactly when the cheapest passes at the list price save at least 5%. Someone who follows all their advice has a pass for each expected day of each year that's compared, given that a seat which is kept goes on renewing.
-   - Someone with no subscription and 4 weeks of log gets advice just when they're on day passes and a change saves at least 5%, or they're not and some expected day of their compared year isn't paid for. On day passes, it's that change. Otherwise it's a plan with no saving, for the year from where their cover ends.
+5. **Every subscription that renews gets just one entry of advice,** with its next deadline, which is never in the past. Once the log has 4 weeks, or if the person has left when the compared year begins, a change is advised exactly when the cheapest passes at the list price save at least 5%. Someone who follows all their advice has a pass for each expected day of each year that's compared, given that a seat which is kept goes on renewing.
+   - Someone with no subscription gets advice just when they're on day passes and a change saves at least 5%, or they're not and some expected day of their compared year isn't paid for. On day passes, it's that change. Otherwise it's a plan with no saving, for the year from where their cover ends. With under 4 weeks of log, nobody is taken to be on day passes, and only project days are expected.
 6. **Canceling keeps every term that was committed on the date that you give, and no other.** The first term always stays. That's **Mark as canceled**, which changes no other purchase, and only acts on the date that its question about that purchase came back with. That the question takes a yes, and shows the last day that's paid for, is only tested. A term that's committed stays so as the days go by, unless the purchase is corrected, removed, or marked as canceled on an earlier date.
 7. **The firm's figures are the sums of each person's,** and each person's come from their own log, so rules 2 and 3 hold for the totals too. Each piece of advice is listed once, for the right person, with the nearest deadline first. The chart's points start at zero and end at the totals.
-8. **The figures are made of the right days.** Months and years follow the calendar, and a price is shared equally over its days, to the cent. A forecast repeats the person's own recent weeks, and a trend never contradicts the two counts beside it. A tick changes only that person's day.
-9. **A saving comes with a warning just when its person has no tick from 14 days ago up to today.** The warning has the date of their last tick up to today, or says that they have none. It changes no verdict and no figure. That it's shown on the cards, among the overview's deadlines and in the calendar file is only tested.
+8. **The figures are made of the right days.** Months and years follow the calendar, and a price is shared equally over its days, to the cent. A forecast repeats the person's own latest weeks that count, in order, and a trend never contradicts the two counts beside it. A week counts unless it overlaps an Away or a Project, and all count if fewer than 4 would. A tick changes only that person's day.
+9. **A saving comes with a warning just when its person has no tick from 14 days ago up to today,** wasn't away on any of those days, and hasn't left. The warning has the date of their last tick up to today, or says that they have none. It changes no verdict and no figure. That it's shown on the cards, among the overview's deadlines and in the calendar file is only tested.
 10. **Saving a purchase never undoes a change that its form didn't show.** It's refused, and the log stays as it was, just when the purchase has changed, gone to someone else or left the log. Otherwise it takes away nothing but the purchase that was shown. That the form remembers what it showed, says why it can't save, and otherwise saves what was typed, is only tested.
+11. **No use is expected on a day when someone is away or has left.** Someone who follows all their advice has a pass for every other project day in each year that's compared.
+12. **A note never changes the hindsight plan, or what was bought, owed, overspent or committed.** Saving or removing one changes no tick, no purchase and nobody else's notes. Saving one loses no note but the one that its form showed, and is refused if that has changed or gone. That nothing else is refused, apart from a second last working day and a mistake in the form, is only tested.
+13. **With no notes, no week is skipped,** and each day of use in the repeated weeks comes round again at even steps, as it did before there were notes. That every verdict and figure is the same as it was then is only tested.
 
 The proofs start from the log and today's date, and stop at the values that the screens are given. The rest is only tested:
 
 - that no calculation panics, on generated logs and at the ends of the century. That's proved only for the end of one term and for a purchase's committed terms;
-- how many weeks a trend or a forecast looks at, and how large a change has to be to count;
+- how many weeks a trend or a forecast looks at, how many it says were skipped, and how large a change has to be to count;
+- which badge is shown, which notes a card names, and that the sheet and a card's list of passes show what the rules give them;
 - which of several overlapping seats is kept. Generated tests check that the advice pays for just one of those that have begun, and never for more than one that's worth keeping would cost;
 - all that's drawn or written, which includes the chart between its ends, the figures that a table works out for its rows, and the calendar file. The page tests read these back against firms that were worked out by hand;
 - that today's date follows the device's clock and time zone. It's read every 20 seconds;
-- adding, correcting and removing people and purchases, and that the log always reads back afterward. These are compared with a plain model;
+- adding, correcting and removing people, purchases and notes, and that the log always reads back afterward. These are compared with a plain model;
 - the forms, saving, backups, damaged logs, Undo, and two tabs at once.
 
-A saved log or a backup is checked each time that it's read. It's refused if a value is out of range or an id is repeated. A saved log that's refused is kept, and for as long as it is, **Prices** offers its text as a file, exactly as it was stored. If that has happened more than once, each text is offered.
+A saved log or a backup is checked each time that it's read. It's refused if a value is out of range, an id is repeated, or it has a note that the form would refuse. One from before there were notes opens with none. A saved log that's refused is kept, and for as long as it is, **Prices** offers its text as a file, exactly as it was stored. If that has happened more than once, each text is offered.
 
 ## What the brief left open
 
@@ -88,8 +92,8 @@ A saved log or a backup is checked each time that it's read. It's refused if a v
 - **There's one price list,** which is used for the past too.
 - **A deadline** is the renewal date less the days of notice, and canceling on that day is in time. After it, the whole renewal is committed. Canceling never brings a refund.
 - **Mark as canceled** asks for the date on which you canceled with the vendor. It offers today, and refuses a later date, an empty one, or one before 2000. If it's left open overnight, it keeps the date that it shows.
-- **A trend** compares the last 12 weeks with the 12 before, or the two halves of a shorter log. It takes a gap of a third of the busier count, and of 3 to 6 days, to be called a change. There's no verdict until the log has 4 whole weeks.
-- **Advice** repeats the last 24 weeks of steady use, or the last 6 of changing use, over the year from the first renewal that can still be stopped. It only suggests a change that saves at least 5%.
+- **A trend** compares the last 12 weeks that count with the 12 before, or the two halves of a shorter log. It takes a gap of a third of the busier count, and of 3 to 6 days, to be called a change. There's no trend until the log has 4 whole weeks.
+- **Advice** repeats the last 24 weeks that count if use is steady, or the last 6 if it's changing, over the year from the first renewal that can still be stopped. It only suggests a change that saves at least 5%.
 - **Of overlapping seats,** the cheapest that's worth keeping is kept, and the others are dropped. If none is, the one that renews last is replaced.
 - **A log is for one program,** with weeks that begin on Monday and dates from 2000 to 2099. Changing its currency converts nothing.
 
@@ -98,6 +102,7 @@ A saved log or a backup is checked each time that it's read. It's refused if a v
 The page uses the starter's look, extra/data_table, extra/undo, uploads, icons and avatar, and the dialog, toasts, tooltips and shortcuts widgets. It leaves out these:
 
 - extra/data_table for the weekly sheet, which is a form of checkboxes with nothing to sort. On a phone, a person's seven days have to stay side by side, where the table would stack them or scroll.
+- extra/data_table for a person's notes too, which are a sentence each and have no columns.
 - widgets/tabs, since each screen has an address, and widgets/menus, since a plain select does for the few short lists.
 
 The charts are drawn by hand, as there's no part for them.
