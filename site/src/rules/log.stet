@@ -65,12 +65,17 @@ pub fn Log.set_used(edit self, id: Int, days: [LogDay], is_used: Bool) {
     }
   }
 
-  @change_person(
-    id,
-    person => for day in days {
+  @change_person(id, person => {
+    spec before = person.days
+    for done, day in days {
+      // This isn't needed, but it makes the proof quick and steady.
+      invariant every other: LogDay {
+        person.days.has(other) == if days[..done].has(other) { is_used } else { before.has(other) }
+      }
+
       if is_used { person.days.add(day) } else { person.days.swap_remove(day) }
-    },
-  )
+    }
+  })
 }
 
 // The purchase gets a new id, whichever one it came with.
