@@ -4,12 +4,17 @@ A small firm buys design software by the day, month or year, and renews out of h
 
 It has no server, and keeps the log in the browser. It's written in Stet, whose pages are experimental, and has only been tried in Chromium.
 
+## Open question
+
+**Should the line under an Away note mention the months that are already committed?** It was asked to count every month or year within the leave, but the brief says that committed money is never presented as a possible saving. So it leaves out those that are past, bought outright or beyond their deadline, and a leave that has only those has no line. They could be named in a sentence of their own, which offers no saving.
+
 ## Limits
 
 - **A subscription has one price.** Editing it changes all its past terms, and so what was "actually paid". When it rises, end the subscription and log a new one.
 - **The hindsight plan can cost more than was paid when some days have no purchase,** since it has to cover them. They count as owed.
 - **A forecast only knows recent weeks and your notes.** Six quiet weeks with no note give "Cancel it" for any use that isn't steady, even beside a "Growing" badge. The page can't tell a forgotten sheet from no use, so it warns of two weeks with no tick.
 - **No week is skipped if fewer than 4 weeks of the log would remain.** Weeks of leave or of a project then count as ordinary ones, and are repeated.
+- **What pausing could save takes it that the seat is bought again afterward at the same price.**
 - **A tick from before "Logged since" moves the start of the log,** so filling in one old week makes all the blank weeks after it count as unused.
 - **The log is in the browser's plain storage.** A browser that's killed can lose its last minute of changes, and of two tabs that save within a few milliseconds, one may lose its change.
 - **A term's share of its price on the timeline** is only in a tooltip for the pointer.
@@ -49,6 +54,17 @@ A note changes the advice, and never what was bought, owed, overspent or committ
 - **The sheet** drops a leaver from the weeks that begin after their last working day, unless they have a tick in that week. Any day on it up to today can be ticked, whatever a note says.
 - **The badge** is "Left", or else "Away", or else "On a project", while that's so today. Otherwise it's the trend.
 - **A card** names each Away and Project that overlaps its year, and a last working day that's in or before it. It says how many weeks were skipped in counting back 24, if any were. If it advises buying passes, it opens to list them by date.
+
+### Pausing a seat for leave
+
+A line under an Away note says how many months or years of the person's seat it takes in, from when, and what pausing could save. A Project or a Leaving never has one.
+
+- **What counts** is each month or year of their subscriptions whose days all lie within the note, in full and at its own subscription's price. A subscription that renews is taken to go on renewing. Day passes don't count.
+- **What's committed doesn't count** in the number, the date or the amount. So a renewal drops out on the day after its deadline, and a subscription that's canceled or doesn't renew adds nothing.
+- **Several subscriptions** are added up in the one line, whose date is the first day of the earliest month or year that counts.
+- **Notes are never joined.** A month or year that lies within two counts under the one that's listed first. They're listed by their first day, and then in the order that they were last saved.
+- **There's no line** if nothing counts, or it all costs nothing.
+- **The advice already allows for leave,** so the amount is no part of "You could still save", and isn't on the cards or in the calendar file.
 
 ## The rules it keeps
 
