@@ -4,6 +4,7 @@ import time
 import ./rules/calendar { Term, date_of }
 import ./rules/notes { Circumstance, every_weekday }
 import ./rules/passes { Pass }
+import ./rules/pauses { Pause }
 import ./state
 
 fn currency() -> Text { state.log.currency.name.upper_ascii() }
@@ -62,4 +63,9 @@ pub fn note_line(says: Circumstance) -> Text {
     }
     :leaving(last_day) => "Leaving, with a last working day of {date(last_day)}"
   }
+}
+
+pub fn pause_line(counted: [Pass], pause: Pause) -> Text {
+  "This leave takes in {mix(counted)} of their seat, from {date(pause.from)}. Pausing could save "
+    + "{money(pause.saving)}, which isn't on top of any saving in the advice."
 }

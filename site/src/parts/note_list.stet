@@ -1,14 +1,17 @@
 // A person's notes, with the buttons that add and correct them.
 import icons { Icon }
-import ../rules/notes { Note, by_date }
+import ../rules/notes { Note }
+import ../rules/pauses { listed_notes }
 import ../rules/people { Person }
-import ../words { note_line }
+import ../state
+import ../words { note_line, pause_line }
 import ./note_dialog { NoteDialog }
 
 type Form = adding | correcting(Note)
 
 pub view NoteList(person: Person) {
   var open: Form? = none
+  live notes = listed_notes(person, state.today)
 
   <section class="notes">
     <div class="row">
@@ -21,9 +24,15 @@ pub view NoteList(person: Person) {
       <p class="muted">"Tell the advice about leave, a project or a last working day."</p>
     } else {
       <ul class="list">
-        for note in by_date(person.notes) {
+        for listed in @notes key listed.note.id {
+          note = listed.note
           <li>
-            <div>{note_line(note.says)}</div>
+            <div>
+              {note_line(note.says)}
+              if listed.pause() is some(pause) {
+                <small class="pause">{pause_line(listed.counted, pause)}</small>
+              }
+            </div>
             <button
               class="ghost icon small"
               aria-label="Edit the note: {note_line(note.says)}"
