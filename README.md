@@ -87,6 +87,7 @@ These are proved for every log and every date, for calculations that finish with
 11. **No use is expected on a day when someone is away or has left.** Someone who follows all their advice has a pass for every other project day in each year that's compared.
 12. **A note never changes the hindsight plan, or what was bought, owed, overspent or committed.** Saving or removing one changes no tick, no purchase and nobody else's notes. Saving one loses no note but the one that its form showed, and is refused if that has changed or gone. That nothing else is refused, apart from a second last working day and a mistake in the form, is only tested.
 13. **With no notes, no week is skipped,** and each day of use in the repeated weeks comes round again at even steps, as it did before there were notes. That every verdict and figure is the same as it was then is only tested.
+14. **No month or year is counted under a note if it has a day outside that note or is committed, and none is counted twice.** Every other one of a subscription that renews counts, at that subscription's price, under the first Away in the list that has all its days. The amount is their sum and the date is their earliest first day, and there's neither just when they cost nothing. The order of the list, the line's words and numbers of months and years, and that the amount stays out of the advice, the totals and the calendar file, are only tested.
 
 The proofs start from the log and today's date, and stop at the values that the screens are given. The rest is only tested:
 

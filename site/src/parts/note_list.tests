@@ -83,6 +83,18 @@ test "a month within two notes counts under the first, until that's deleted" {
   expect tab.texts(css(".notes li")) == rows
 }
 
+test "of two notes that begin together, the one that was saved first has the months they share" {
+  tab = open_notes([summer, away("2027-06-20", "2027-07-19")])
+  expect lines(tab) == [whole_summer]
+  tab.click("Edit the note: Away from Jun 20, 2027 to Sep 19, 2027")
+  tab.type("Last day", "2027-08-19")
+  tab.click("Save")
+  expect tab.texts(css(".notes li")) == [
+    "Away from Jun 20, 2027 to Jul 19, 2027 {line("1 month", "Jun 20, 2027", "$300")}",
+    "Away from Jun 20, 2027 to Aug 19, 2027 {line("1 month", "Jul 20, 2027", "$300")}",
+  ]
+}
+
 test "a seat from the 31st renews on the last day of a short month" {
   (first, expected) = each(
     ("2027-04-30", line("2 months", "Apr 30, 2027", "$600")),
