@@ -68,43 +68,70 @@ A line under an Away note says how many months or years of the person's seat it 
 
 ## The rules it keeps
 
-These are proved for every log and every date, for calculations that finish without a panic. The code is in site/src/rules, and specs/report.stet there has the brief's three rules.
+These are proved for every log and every date, for calculations that finish without a panic. The proofs stop at the values that the screens are given, and what's only tested is listed afterward. The code is in site/src/rules, and specs/report.stet there has the brief's three rules.
 
-1. **Every compared plan covers every logged day of that person's use.** That's the cheapest mix, the plan as bought, and one plan for each kind of pass. In advice, both carrying on and buying afresh cover the expected days that are compared.
-2. **The hindsight plan never costs more than was paid,** when the purchases cover the days. If some days have no purchase, it never costs more than what was spent plus the least that would cover them. The overspending is never below zero, or above what was spent. "Paid" is every committed term of every purchase, each once and at its own price, and nothing else.
-3. **Committed money is never a possible saving.** A saving is what carrying on would cost, less the passes that are advised in its place.
-   - For a subscription, carrying on is its own next 12 monthly renewals or one yearly one, at its price. They follow the last committed term, and their deadlines haven't passed.
-   - For someone on day passes, it's one at the list price for each expected day of the next year that nothing has been bought for. Nobody is taken to be on day passes unless they have one from after their last month or year ran out, and no month or year of theirs covers the first day of the weeks that their forecast repeats, or any later day.
-   - No saving is offered twice. Money for the days after today is no part of the overspending either, whatever is ticked.
-4. **The hindsight plan is the cheapest there is,** among all mixes of the real purchases and of passes at the list price, starting on any day. It's such a mix itself, and each plan with one kind of pass is the cheapest of that kind.
-5. **Every subscription that renews gets just one entry of advice,** with its next deadline, which is never in the past. Once the log has 4 weeks, or if the person has left when the compared year begins, a change is advised exactly when the cheapest passes at the list price save at least 5%. Someone who follows all their advice has a pass for each expected day of each year that's compared, given that a seat which is kept goes on renewing.
-   - Someone with no subscription gets advice just when they're on day passes and a change saves at least 5%, or they're not and some expected day of their compared year isn't paid for. On day passes, it's that change. Otherwise it's a plan with no saving, for the year from where their cover ends. With under 4 weeks of log, nobody is taken to be on day passes, and only project days are expected.
-6. **Canceling keeps every term that was committed on the date that you give, and no other.** The first term always stays. That's **Mark as canceled**, which changes no other purchase, and only acts on the date that its question about that purchase came back with. That the question takes a yes, and shows the last day that's paid for, is only tested. A term that's committed stays so as the days go by, unless the purchase is corrected, removed, or marked as canceled on an earlier date.
-7. **The firm's figures are the sums of each person's,** and each person's come from their own log, so rules 2 and 3 hold for the totals too. Each piece of advice is listed once, for the right person, with the nearest deadline first. The chart's points start at zero and end at the totals.
-8. **The figures are made of the right days.** Months and years follow the calendar, and a price is shared equally over its days, to the cent. A forecast repeats the person's own latest weeks that count, in order, and a trend never contradicts the two counts beside it. A week counts unless it overlaps an Away or a Project, and all count if fewer than 4 would. A tick changes only that person's day.
-9. **A saving comes with a warning just when its person has no tick from 14 days ago up to today,** wasn't away on any of those days, and hasn't left. The warning has the date of their last tick up to today, or says that they have none. It changes no verdict and no figure. That it's shown on the cards, among the overview's deadlines and in the calendar file is only tested.
-10. **Saving a purchase never undoes a change that its form didn't show.** It's refused, and the log stays as it was, just when the purchase has changed, gone to someone else or left the log. Otherwise it takes away nothing but the purchase that was shown. That the form remembers what it showed, says why it can't save, and otherwise saves what was typed, is only tested.
-11. **No use is expected on a day when someone is away or has left.** Someone who follows all their advice has a pass for every other project day in each year that's compared.
-12. **A note never changes the hindsight plan, or what was bought, owed, overspent or committed.** Saving or removing one changes no tick, no purchase and nobody else's notes. Saving one loses no note but the one that its form showed, and is refused if that has changed or gone. That nothing else is refused, apart from a second last working day and a mistake in the form, is only tested.
-13. **With no notes, no week is skipped,** and each day of use in the repeated weeks comes round again at even steps, as it did before there were notes. That every verdict and figure is the same as it was then is only tested.
-14. **No month or year is counted under a note if it has a day outside that note or is committed, and none is counted twice.** Every other one of a subscription that renews counts, at that subscription's price, under the first Away in the list that has all its days. The amount is their sum and the date is their earliest first day, and there's neither just when they cost nothing. The order of the list, the line's words and numbers of months and years, and that the amount stays out of the advice, the totals and the calendar file, are only tested.
+The rules use these words:
 
-The proofs start from the log and today's date, and stop at the values that the screens are given. The rest is only tested:
+- A **term** is one day, month or year of a purchase. It's **committed** if it was bought outright, or its deadline for canceling has passed.
+- **Spent** is the share of the committed terms' prices that falls on the days in the log, up to today.
+- **Owed** is the least that it would cost to cover the ticked days that have no purchase.
+- An **expected day** is one on which the forecast expects use.
+- A **compared year** is the year that a piece of advice is about. It begins at the first renewal that can still be stopped. With no subscription, it begins tomorrow for someone on day passes, and otherwise when their cover ends.
 
-- that no calculation panics, on generated logs and at the ends of the century. That's proved only for the end of one term and for a purchase's committed terms;
-- how many weeks a trend or a forecast looks at, how many it says were skipped, and how large a change has to be to count;
-- which badge is shown, which notes a card names, and that the sheet and a card's list of passes show what the rules give them;
-- which of several overlapping seats is kept. Generated tests check that the advice pays for just one of those that have begun, and never for more than one that's worth keeping would cost;
-- all that's drawn or written, which includes the chart between its ends, the figures that a table works out for its rows, and the calendar file. The page tests read these back against firms that were worked out by hand;
-- that today's date follows the device's clock and time zone. It's read every 20 seconds;
-- adding, correcting and removing people, purchases and notes, and that the log always reads back afterward. These are compared with a plain model;
-- the forms, saving, backups, damaged logs, Undo, and two tabs at once.
+### Looking back
+
+1. **Every compared plan covers every logged day of that person's use.** That's the cheapest mix, the plan as bought, and one plan for each kind of pass.
+2. **The hindsight plan never costs more than was spent,** plus anything that's owed. The overspending is the difference, and is never below zero or above what was spent. Money that's committed for the days after today is no part of it.
+   - What's owed should never count as overspent. **That isn't proved, and isn't always so:** a ticked day with no purchase can raise the overspending. REVIEWS.md has the case.
+3. **The hindsight plan is the cheapest there is.** It may mix real purchases, at what was spent on them, with passes at the full list price that start on any day. Each plan with one kind of pass is the cheapest of that kind.
+4. **Months and years follow the calendar,** and a price is shared equally over its days, to the cent.
+5. **The firm's figures are the sums of each person's,** and each person's come from their own log. The chart starts at zero and ends at the totals.
+
+### Advice
+
+6. **Committed money is never a possible saving,** and the advice offers no saving twice. A saving is what carrying on would cost, less the passes that are advised in its place. Both cover the expected days that are compared.
+   - For a subscription, carrying on is its next 12 monthly renewals, or one yearly one, at its own price. None is past its deadline.
+   - For someone on day passes, it's a pass for each expected day that isn't paid for yet. These are at the list price, whatever they paid before.
+7. **Every subscription that renews gets just one piece of advice,** with its next deadline, which is never in the past. Advice is listed under the right person, with the nearest deadline first.
+8. **A change to a subscription is advised exactly when it saves at least 5%,** with the cheapest passes at the list price. There's no verdict until the person's log has 4 weeks, unless they will have left when the compared year begins.
+9. **Someone with no subscription gets advice just when there's something to change or to buy.**
+   - They're on day passes if their log has 4 weeks, the pass that runs out last is a day pass, and any month or year ran out before the weeks that their forecast repeats. They're then advised of a change just when it saves at least 5%.
+   - Anyone else gets a plan, with no saving, just when an expected day of their compared year isn't paid for.
+10. **Someone who follows all their advice has a pass for each expected day of each compared year,** given that a seat which is kept goes on renewing. Earlier days aren't checked, so nothing points out a gap before a subscription that has yet to begin.
+11. **A forecast repeats the person's own latest weeks, in order.** It skips those that overlap an Away or a Project, unless fewer than 4 would remain. With under 4 weeks of log, it repeats nothing.
+12. **No use is expected on a day when someone is away or has left.** Apart from those, each project day is an expected day.
+13. **"Growing", "Dying away" and "Stopped" always agree with the two counts beside them.** That a real change is never called "Steady" is only tested.
+14. **Advice that offers a saving has a warning just when its person has no tick from 14 days ago up to today,** wasn't away on any of those days, and hasn't left. The warning gives their last tick, if they have one, and changes no verdict or figure.
+
+### Notes and pausing
+
+15. **A note never changes the hindsight plan,** or what was bought, owed, overspent or committed.
+16. **No month or year is counted under a note if it has a day outside that note or is committed, and none is counted twice.** Apart from those, each renewal that lies within an Away counts, at its subscription's price, under the first such note in the list. The line has their total and their earliest day, and is left out just when they cost nothing.
+
+### Changing the log
+
+17. **A tick changes only that person's day.** Saving or removing a note changes no tick, no purchase and nobody else's notes.
+18. **Mark as canceled keeps every term that was committed on the date that you give, and no other.** The first term always stays. It acts only on an answer to its question, and changes no other purchase.
+19. **Time never frees committed money.** Only correcting or removing the purchase can, or marking it as canceled on an earlier date.
+20. **Save never undoes a change that its form didn't show.** If the purchase or note has changed or gone since the form opened, Save is refused and the log stays as it was. Otherwise it replaces no purchase or note but that one. Delete makes no such check.
+
+### What's only tested
+
+- All that's drawn or written. That includes the warnings, the chart between its ends, the figures that a table works out for its rows, which badge is shown, which notes a card names, the sheet, a card's list of passes and the calendar file. The page tests read these back against firms that were worked out by hand.
+- The order of a person's notes, the numbers of months and years in the line about pausing, and that its amount stays out of the advice, the totals and the calendar file.
+- How many weeks a trend or a forecast looks at, how many it says were skipped, and how large a change has to be to count.
+- Which of several overlapping seats is kept, and that only one is. Generated tests check that the advice pays for just one of those that have begun, and never for more than one that's worth keeping would cost.
+- That each form remembers what it showed, saves what was typed, and refuses only what it should. That includes the question that Mark as canceled asks.
+- The rest of adding, correcting and removing people, purchases and notes, and that the log always reads back afterward. These are compared with a plain model.
+- Saving, backups, damaged logs, Undo, and two tabs at once.
+- That today's date follows the device's clock and time zone. It's read every 20 seconds.
+- That no calculation panics, on generated logs and at the ends of the century. That's proved only for the end of one term and for a purchase's committed terms.
 
 A saved log or a backup is checked each time that it's read. It's refused if a value is out of range, an id is repeated, or it has a note that the form would refuse. One from before there were notes opens with none. A saved log that's refused is kept, and for as long as it is, **Prices** offers its text as a file, exactly as it was stored. If that has happened more than once, each text is offered.
 
 ## What the brief left open
 
-- **A day of use with nothing bought** would leave the real plan short of rule 1. So it's pointed out, and the cheapest way to cover it is added to "As bought" as money owed. That never counts as overspent.
+- **A day of use with nothing bought** would leave the real plan short of rule 1. So it's pointed out, and the cheapest way to cover it is added to "As bought" as money owed. That should never count as overspent, but see rule 2.
 - **A real purchase counts only for its days in the log,** from the person's "Logged since" date or first tick up to today. The rest of a running term is shown as committed. The hindsight plan may keep a real purchase at that same share, but pays in full for any other pass, so the overspending errs on the low side. The sheet can't tick a day after today, but a backup or a wrong clock can bring one, and it's then pointed out so that it can be taken back. Until then every plan covers it, and the money for later days stays committed.
 - **There's one price list,** which is used for the past too.
 - **A deadline** is the renewal date less the days of notice, and canceling on that day is in time. After it, the whole renewal is committed. Canceling never brings a refund.
