@@ -124,17 +124,88 @@ test "a finished project isn't taken for growth" {
   expect card(tab, "h3") == [] and figures(tab)[2] == "$720"
 }
 
-test "weeks are only skipped if four remain" {
-  (notes, is_skipped): (List<Circumstance>, Bool) = each(
-    ([], false),
-    ([project("2026-10-12", "2027-02-26")], true),
-    ([project("2026-10-11", "2027-02-26")], false),
-  )
-  tab = open_gil(notes)
-  expect tab.has_text(css("main"), "skipped") == is_skipped
+test "with no note, those busy weeks are taken for growth" {
+  tab = open_gil([])
+  expect not tab.has_text(css("main"), "skipped")
   expect card(tab, "h3") + card(tab, ".saving")
-    == if is_skipped { [] } else { ["Switch to yearly", "Could save $8,080 in that year"] }
+    == ["Switch to yearly", "Could save $8,080 in that year"]
   expect figures(tab)[2] == "$720"
+}
+
+fn tick_today(tab: BrowserTab, name: Str) {
+  tab.click("Tick days")
+  tab.click("{name}, Mon Mar 1")
+}
+
+const blames_notes = "Because of leave or a project, too few weeks count."
+
+test "a project is never repeated, however few weeks it leaves, and whatever is ticked today" {
+  (first_day, heading) = each(
+    (
+      "2026-10-12",
+      "Steady Used on 2 days in the last 2 weeks that count, against 2 in the 2 before. 20",
+    ),
+    ("2026-10-11", "Too early to say {blames_notes} Advice needs 4 whole weeks without either. 21"),
+  )
+  tab = open_gil([project(first_day, "2027-02-26")])
+  if each(false, true) {
+    tick_today(tab, "Gil")
+    tab.click(css("button.unpaid"))
+    tab.visit("/people/1")
+  }
+
+  expect card(tab, "h3") == []
+  expect tab.texts(css("hgroup p")) == ["{heading} weeks with leave or a project were skipped."]
+  expect figures(tab)[2] == "$720"
+}
+
+fn open_ann(notes: [Circumstance]) -> BrowserTab {
+  (days, leave) = (days_between("2026-12-21", "2027-01-08"), away("2027-01-11", "2027-02-28"))
+  open_with(firm_of("Ann", days, [seat], [leave] + notes, since: "2026-12-21"), "/renewals")
+}
+
+test "leave that leaves under four weeks makes it too early, and the card says so" {
+  tab = open_ann([])
+  expect card(tab, "h3") == ["Too early to advise"]
+  expect reasons(tab)
+    == "{blames_notes} Advice needs 4 whole weeks without either. 7 weeks with leave or a project "
+      + "were skipped."
+  expect figures(tab)[4] == "$0"
+}
+
+test "she still gets a verdict if she has left when the seat renews" {
+  tab = open_ann([leaving("2027-04-14")])
+  expect card(tab, "h3") + card(tab, ".saving") == ["Cancel it", "Could save $2,400 in that year"]
+  expect reasons(tab)
+    == "{blames_notes} A trend needs 4 whole weeks without either. 7 weeks with leave or a project "
+      + "were skipped. Going by the notes alone, the year from Apr 15, 2027 will have 0 days of use."
+}
+
+test "with too few weeks and no subscription, there's a plan for the project days alone" {
+  tab = open_gil([project("2026-10-11", "2027-03-03")])
+  expect card(tab, "h3") == ["Plan on 2 day passes"] and card(tab, ".saving") == []
+  expect reasons(tab).starts_with(blames_notes)
+}
+
+test "leave is only blamed if the log would be long enough without it" {
+  (since, is_blamed) = each(("2027-02-01", true), ("2027-02-02", false))
+  notes = [away("2027-02-15", "2027-02-15")]
+  log = firm_of("Ann", days_between(since, "2027-02-26"), [seat], notes, since: since)
+  tab = open_with(log, "/renewals")
+  expect card(tab, "h3") == ["Too early to advise"]
+  expect reasons(tab)
+    .starts_with(if is_blamed { blames_notes } else { "Advice needs 4 whole weeks in the log." })
+}
+
+test "ticking her first day back doesn't cost a daily user her seat" {
+  (days, leave) = (days_between("2026-11-02", "2026-11-27"), away("2026-11-30", "2027-02-26"))
+  tab = open_with(firm_of("Bea", days, [seat], [leave], since: "2026-11-02"), "/renewals")
+  if each(false, true) {
+    tick_today(tab, "Bea")
+    tab.click("Renewals")
+  }
+
+  expect card(tab, "h3") == ["Let it renew"] and reasons(tab).ends_with("have 262 days of use.")
 }
 
 test "a newcomer gets a plan for her project, with no saving" {
