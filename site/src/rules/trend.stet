@@ -31,11 +31,26 @@ pub data Trend {
 
 // The weeks that a forecast repeats from `end` on, the days of use in them, and the notes that
 // overrule them. A week is known by its first day, and the oldest comes first.
-pub data Pace { end: Day, weeks: List<Day>, days: List<Day>, notes: List<Note> }
+pub type Pace {
+  pub readonly end: Day,
+  pub readonly weeks: List<Day>,
+  pub readonly days: List<Day>,
+  pub readonly notes: List<Note>,
+}
+  claim every week in @weeks { not interrupts(@notes, week) }
 
 pub fn trend_of(person: Person, today: LogDay) -> Trend {
   spec pace = result.pace
-  spec counted = weeks_that_count(person.period(today).start, pace.end, person.notes)
+  spec first_day = person.period(today).start
+  spec counted = weeks_that_count(first_day, pace.end, person.notes)
+
+  // No trend or forecast uses a week that overlaps an Away or a Project.
+  claim every week in counted { not interrupts(person.notes, week) }
+
+  // Four whole weeks before this one are always enough, whatever is ticked this week.
+  claim if weeks_that_count(first_day, monday_of(today), person.notes).size >= 4 {
+    result.direction != :too_early
+  }
 
   // A forecast repeats the person's own days of use, from the latest weeks that count.
   claim every day in pace.days {
@@ -43,11 +58,11 @@ pub fn trend_of(person: Person, today: LogDay) -> Trend {
   }
 
   claim every day in person.days { pace.days.has(day) == falls_in(day, pace.weeks) }
-  claim every week in pace.weeks { person.period(today).start <= week <= pace.end - 7 }
+  claim every week in pace.weeks { first_day <= week <= pace.end - 7 }
   claim pace.notes == person.notes
   claim pace.weeks.size <= 24 and monday_of(today) <= pace.end <= today + 1
   claim pace.weeks.size <= counted.size and pace.weeks == counted[counted.size - pace.weeks.size..]
-  claim (result.direction == :too_early) == (pace.end - person.period(today).start < 28)
+  claim (result.direction == :too_early) == (counted.size < 4)
 
   // With no notes, they're the weeks just before the end.
   claim if person.notes.is_empty() {

@@ -87,6 +87,23 @@ data Spell { first: Offset, length: Length, weekdays: List<Weekday> }
 
 fn Spell.has(self, offset: Int) -> Bool { @first <= offset <= @first + @length }
 
+// The weeks that are taken, latest first and each as its seven days, and how many were skipped.
+fn count_back(end: Int, first_logged: Int, spells: [Spell]) -> (List<List<Int>>, Int) {
+  var taken = List<List<Int>>(), skipped = 0, first = end - 7
+  while first >= first_logged and taken.size < 24 {
+    week = List.filled_by(7, i => first + i)
+    if week.any(day => spells.any(spell => spell.has(day))) {
+      skipped += 1
+    } else {
+      taken.push(week)
+    }
+
+    first -= 7
+  }
+
+  (taken, skipped)
+}
+
 test "a trend and its forecast agree with counting back a day at a time" (
   age: Age,
   weekday: Weekday,
@@ -107,33 +124,17 @@ test "a trend and its forecast agree with counting back a day at a time" (
   ann = person("{date_of(monday - age)}", ticks.map(day => Day(monday + day)))
   found = trend_of(noted(ann, notes + leaver), monday + today)
 
-  // Each week as its seven days, latest first.
   first_logged = (ticks + [-age]).min() else 0
-  end = (ticks.filter(day => day <= today).map(day => day + 1) + [0]).max() else 0
-  var weeks = List<List<Int>>(), first = end - 7
-  while first >= first_logged {
-    weeks.push(List.filled_by(7, i => first + i))
-    first -= 7
-  }
-
-  var taken = List<List<Int>>(), skipped = 0
-  for week in weeks {
-    if taken.size == 24 { break }
-    if week.any(day => spells.any(spell => spell.has(day))) {
-      skipped += 1
-    } else {
-      taken.push(week)
-    }
-  }
-
-  if taken.size < 4 { (taken, skipped) = (weeks[..min(24, weeks.size)], 0) }
+  after_tick = (ticks.filter(day => day <= today).map(day => day + 1) + [0]).max() else 0
+  end = if count_back(after_tick, first_logged, spells).0.size < 4 { 0 } else { after_tick }
+  (taken, skipped) = count_back(end, first_logged, spells)
   half = taken.size / 2
   counts = taken.map(week => week.count(day => ticks.has(day)))
   expect (found.weeks, found.skipped) == (half, skipped)
   expect (found.recent, found.earlier) == (counts[..half].sum(), counts[half..2 * half].sum())
-  expect (found.direction == :too_early) == (weeks.size < 4)
+  expect (found.direction == :too_early) == (taken.size < 4)
 
-  most = if weeks.size < 4 { 0 } else if found.direction == :steady { 24 } else { 6 }
+  most = if taken.size < 4 { 0 } else if found.direction == :steady { 24 } else { 6 }
   pattern = taken[..min(most, taken.size)].reversed().flat_map(week => week)
   expected = List.filled_by(400, i => end + i).filter(day => {
     holding = spells.filter(spell => spell.has(day))
