@@ -13,7 +13,7 @@ It has no server, and keeps the log in the browser. It's written in Stet, whose 
 - **A subscription has one price.** Editing it changes all its past terms, and so what was "actually paid". When it rises, end the subscription and log a new one.
 - **The hindsight plan can cost more than was paid when some days have no purchase,** since it has to cover them. They count as owed.
 - **A forecast only knows recent weeks and your notes.** Six quiet weeks with no note give "Cancel it" for any use that isn't steady, even beside a "Growing" badge. The page can't tell a forgotten sheet from no use, so it warns of two weeks with no tick.
-- **No week is skipped if fewer than 4 weeks of the log would remain.** Weeks of leave or of a project then count as ordinary ones, and are repeated.
+- **Weeks of leave or of a project never count,** so someone who is always on a project is always too early for advice, however much they tick.
 - **What pausing could save takes it that the seat is bought again afterward at the same price.**
 - **A tick from before "Logged since" moves the start of the log,** so filling in one old week makes all the blank weeks after it count as unused.
 - **The log is in the browser's plain storage.** A browser that's killed can lose its last minute of changes, and of two tabs that save within a few milliseconds, one may lose its change.
@@ -48,8 +48,8 @@ On a person's screen you add, correct and remove dated notes, past or future. Th
 A note changes the advice, and never what was bought, owed, overspent or committed, or the hindsight plan.
 
 - **Days to come.** No use is expected while someone is away or has left. Otherwise it's expected on each project day, and on the days that the repeated weeks give.
-- **Past weeks.** Trends and forecasts skip each week that overlaps an Away or a Project, and reach further back instead. The weeks that are taken repeat in order.
-- **A log of under 4 weeks** is too early for advice, with two exceptions. A subscription gets its verdict if its compared year begins when the person has left. Someone with no subscription gets a plan for their project days alone, with no saving.
+- **Past weeks.** Trends and forecasts skip each week that overlaps an Away or a Project, and reach further back instead. They count back from this week's last tick, or from this week's Monday if there's no such tick or that would leave fewer than 4 weeks. The weeks that are taken repeat in order.
+- **With under 4 weeks that count,** it's too early for advice. The page says that leave or a project is why, unless the log would be too short anyway. There are two exceptions. A subscription gets its verdict if its compared year begins when the person has left. Someone with no subscription gets a plan for their project days alone, with no saving.
 - **The warning** that a person hasn't ticked is left out if they have left, or were away on any day from 14 days ago up to today. The warning that nobody has ticked is left out when that's so of everyone.
 - **The sheet** drops a leaver from the weeks that begin after their last working day, unless they have a tick in that week. Any day on it up to today can be ticked, whatever a note says.
 - **The badge** is "Left", or else "Away", or else "On a project", while that's so today. Otherwise it's the trend.
@@ -93,12 +93,12 @@ The rules use these words:
    - For a subscription, carrying on is its next 12 monthly renewals, or one yearly one, at its own price. None is past its deadline.
    - For someone on day passes, it's a pass for each expected day that isn't paid for yet. These are at the list price, whatever they paid before.
 7. **Every subscription that renews gets just one piece of advice,** with its next deadline, which is never in the past. Advice is listed under the right person, with the nearest deadline first.
-8. **A change to a subscription is advised exactly when it saves at least 5%,** with the cheapest passes at the list price. There's no verdict until the person's log has 4 weeks, unless they will have left when the compared year begins.
+8. **A change to a subscription is advised exactly when it saves at least 5%,** with the cheapest passes at the list price. There's no verdict until the person has 4 weeks that count, unless they will have left when the compared year begins.
 9. **Someone with no subscription gets advice just when there's something to change or to buy.**
-   - They're on day passes if their log has 4 weeks, the pass that runs out last is a day pass, and any month or year ran out before the weeks that their forecast repeats. They're then advised of a change just when it saves at least 5%.
+   - They're on day passes if they have 4 weeks that count, the pass that runs out last is a day pass, and any month or year ran out before the weeks that their forecast repeats. They're then advised of a change just when it saves at least 5%.
    - Anyone else gets a plan, with no saving, just when an expected day of their compared year isn't paid for.
 10. **Someone who follows all their advice has a pass for each expected day of each compared year,** given that a seat which is kept goes on renewing. Earlier days aren't checked, so nothing points out a gap before a subscription that has yet to begin.
-11. **A forecast repeats the person's own latest weeks, in order.** It skips those that overlap an Away or a Project, unless fewer than 4 would remain. With under 4 weeks of log, it repeats nothing.
+11. **A forecast repeats the person's own latest weeks, in order.** No trend or forecast uses a week that overlaps an Away or a Project. With under 4 weeks that count, a forecast repeats nothing. Four that count before this week's Monday are always enough, whatever is ticked this week.
 12. **No use is expected on a day when someone is away or has left.** Apart from those, each project day is an expected day.
 13. **"Growing", "Dying away" and "Stopped" always agree with the two counts beside them.** That a real change is never called "Steady" is only tested.
 14. **Advice that offers a saving has a warning just when its person has no tick from 14 days ago up to today,** wasn't away on any of those days, and hasn't left. The warning gives their last tick, if they have one, and changes no verdict or figure.
@@ -136,7 +136,7 @@ A saved log or a backup is checked each time that it's read. It's refused if a v
 - **There's one price list,** which is used for the past too.
 - **A deadline** is the renewal date less the days of notice, and canceling on that day is in time. After it, the whole renewal is committed. Canceling never brings a refund.
 - **Mark as canceled** asks for the date on which you canceled with the vendor. It offers today, and refuses a later date, an empty one, or one before 2000. If it's left open overnight, it keeps the date that it shows.
-- **A trend** compares the last 12 weeks that count with the 12 before, or the two halves of a shorter log. It takes a gap of a third of the busier count, and of 3 to 6 days, to be called a change. There's no trend until the log has 4 whole weeks.
+- **A trend** compares the last 12 weeks that count with the 12 before, or the two halves of a shorter log. It takes a gap of a third of the busier count, and of 3 to 6 days, to be called a change. There's no trend until 4 whole weeks count.
 - **Advice** repeats the last 24 weeks that count if use is steady, or the last 6 if it's changing, over the year from the first renewal that can still be stopped. It only suggests a change that saves at least 5%.
 - **Of overlapping seats,** the cheapest that's worth keeping is kept, and the others are dropped. If none is, the one that renews last is replaced.
 - **A log is for one program,** with weeks that begin on Monday and dates from 2000 to 2099. Changing its currency converts nothing.

@@ -35,6 +35,11 @@ pub fn habit_line(advice: Advice) -> Text {
 // `is_advised` says that there's a verdict beside it.
 pub fn trend_line(trend: Trend, is_advised: Bool) -> Text {
   line = match trend.direction {
+    :too_early if not trend.is_short_log => {
+      what = if is_advised { "A trend" } else { "Advice" }
+      "Because of leave or a project, too few weeks count. "
+        + "{what} needs {least_weeks} whole weeks without either."
+    }
     :too_early if is_advised =>
       "The log is too short for a trend, which needs {least_weeks} whole weeks."
     :too_early => "Advice needs {least_weeks} whole weeks in the log."
@@ -108,7 +113,7 @@ pub fn silence_line(name: Str, silence: Silence, trend: Trend) -> Text {
     :never_ticked => "any day so far"
   }
 
-  // Advice on a short log doesn't go by the ticks.
+  // With too few weeks, advice doesn't go by the ticks.
   if trend.direction == :too_early { return "{name} hasn't ticked {when}." }
   "{name} hasn't ticked {when}, and {taken_as_no_use(trend.skipped > 0)}."
 }

@@ -3,7 +3,7 @@ import ./calendar { Day, LogDay, monday_of }
 import ./notes { Note, interrupts, is_absent, is_project_day }
 import ./people { Person }
 
-// With fewer weeks than this in the log, only notes say anything about the future.
+// With fewer weeks than this that count, only notes say anything about the future.
 pub const least_weeks = 4
 
 const most_weeks_compared = 12
@@ -19,13 +19,15 @@ pub table Direction | title: Str {
 }
 
 // `recent` is the days of use in the latest `weeks` that count, and `earlier` in as many before
-// those. `skipped` is how many weeks were passed over in counting back.
+// those. `skipped` is how many weeks were passed over in counting back. With `is_short_log`, it
+// would be too early even if none were.
 pub data Trend {
   direction: Direction,
   weeks: Size,
   recent: Int,
   earlier: Int,
   skipped: Int,
+  is_short_log: Bool,
   pace: Pace,
 } where (direction == :too_early) == pace.weeks.is_empty()
 
@@ -44,9 +46,6 @@ pub fn trend_of(person: Person, today: LogDay) -> Trend {
   spec first_day = person.period(today).start
   spec counted = weeks_that_count(first_day, pace.end, person.notes)
 
-  // No trend or forecast uses a week that overlaps an Away or a Project.
-  claim every week in counted { not interrupts(person.notes, week) }
-
   // Four whole weeks before this one are always enough, whatever is ticked this week.
   claim if weeks_that_count(first_day, monday_of(today), person.notes).size >= 4 {
     result.direction != :too_early
@@ -63,6 +62,8 @@ pub fn trend_of(person: Person, today: LogDay) -> Trend {
   claim pace.weeks.size <= 24 and monday_of(today) <= pace.end <= today + 1
   claim pace.weeks.size <= counted.size and pace.weeks == counted[counted.size - pace.weeks.size..]
   claim (result.direction == :too_early) == (counted.size < 4)
+  claim if person.notes.is_empty() { result.is_short_log == (result.direction == :too_early) }
+  claim if result.is_short_log { result.direction == :too_early }
 
   // With no notes, they're the weeks just before the end.
   claim if person.notes.is_empty() {
@@ -87,9 +88,17 @@ pub fn trend_of(person: Person, today: LogDay) -> Trend {
 
   (start, days) = (person.period(today).start, person.used_days())
 
-  // This week may not have been filled in yet, so it only counts as far as its last tick.
-  end = max(monday_of(today), (days.last_where(day => day <= today) else 0) + 1)
-  all = weeks_that_count(start, end, person.notes)
+  // This week may not have been filled in yet, so it only counts as far as its last tick. That
+  // shifts every week, and can push one into a note. If too few are left, it doesn't count at all.
+  monday = monday_of(today)
+  filled_to = max(monday, (days.last_where(day => day <= today) else 0) + 1)
+  from_tick = weeks_that_count(start, filled_to, person.notes)
+  (end, all) = if from_tick.size >= least_weeks {
+    (filled_to, from_tick)
+  } else {
+    (monday, weeks_that_count(start, monday, person.notes))
+  }
+
   weeks = min(most_weeks_compared, all.size / 2)
   recent = days.count(day => falls_in(day, all[all.size - weeks..]))
   earlier = days.count(day => falls_in(day, all[all.size - 2 * weeks..all.size - weeks]))
@@ -113,7 +122,8 @@ pub fn trend_of(person: Person, today: LogDay) -> Trend {
   // Counting back stops when it has enough weeks, or else where the log begins.
   reach = if all.size >= most_weeks_taken { all[all.size - most_weeks_taken] } else { start }
   skipped = max(0, end - reach) / 7 - min(all.size, most_weeks_taken)
-  Trend { direction, weeks, recent, earlier, skipped, pace }
+  is_short_log = filled_to - start < 7 * least_weeks
+  Trend { direction, weeks, recent, earlier, skipped, is_short_log, pace }
 }
 
 // Old weeks say little about use that's changing, and a short log says too little to repeat.
@@ -132,18 +142,15 @@ fn logged_weeks(start: Day, end: Day) -> List<Day> {
   List.filled_by(count, at => Day(end - 7 * (count - at)))
 }
 
-// Leave and projects say little about the other weeks, so they're skipped if enough would remain.
+// Leave and projects say nothing about the other weeks, so they're skipped.
 fn weeks_that_count(start: Day, end: Day, notes: [Note]) -> List<Day> {
   spec whole = logged_weeks(start, end)
-  spec is_enough = whole.count(week => not interrupts(notes, week)) >= 4
-  claim result == if is_enough { whole.filter(week => not interrupts(notes, week)) } else { whole }
+  claim result == whole.filter(week => not interrupts(notes, week))
   claim if notes.is_empty() { result == whole }
-  claim (result.size < 4) == (end - start < 28)
-  claim every week in result { start <= week <= end - 7 }
+  claim result.size <= max(0, end - start) / 7
+  claim every week in result { start <= week <= end - 7 and not interrupts(notes, week) }
 
-  logged = logged_weeks(start, end)
-  ordinary = logged.filter(week => not interrupts(notes, week))
-  if ordinary.size < least_weeks { logged } else { ordinary }
+  logged_weeks(start, end).filter(week => not interrupts(notes, week))
 }
 
 fn falls_in(day: Int, weeks: [Day]) -> Bool { weeks.any(week => week <= day < week + 7) }

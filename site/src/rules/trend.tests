@@ -133,6 +133,7 @@ test "a trend and its forecast agree with counting back a day at a time" (
   expect (found.weeks, found.skipped) == (half, skipped)
   expect (found.recent, found.earlier) == (counts[..half].sum(), counts[half..2 * half].sum())
   expect (found.direction == :too_early) == (taken.size < 4)
+  expect found.is_short_log == (count_back(after_tick, first_logged, []).0.size < 4)
 
   most = if taken.size < 4 { 0 } else if found.direction == :steady { 24 } else { 6 }
   pattern = taken[..min(most, taken.size)].reversed().flat_map(week => week)
