@@ -3,6 +3,7 @@ import ../firm { add, days_between, empty_firm, firm_of, open_with }
 import ../rules/calendar { Day }
 import ../rules/helpers { away, bought, leaving, on, project, renewing, weekly }
 import ../rules/log { Log }
+import ../rules/notes { Circumstance }
 import ../rules/purchases { Purchase }
 
 with test_tabs
@@ -122,4 +123,73 @@ test "the warning doesn't say that a short log's advice goes by the ticks" {
   log = firm_of("Jo", [], [yearly], [leaving("2027-04-14")], since: "2027-02-22")
   expect open_with(log, "/renewals").texts(css(".alert"))
     == ["Jo hasn't ticked any day so far. Check the sheet"]
+}
+
+test "one day away doesn't hide ten blank weeks" {
+  var log = firm_with_cy(days_between("2026-04-15", "2026-12-18"), yearly)
+  log.save_note(2, none, away("2027-02-19", "2027-02-19"))
+  tab = open_with(log, "/")
+  expect tab.texts(css(".stats .saving")) == ["$2,400"]
+  for said in everywhere(tab) {
+    expect said.contains("Cancel it")
+      and said.contains(
+        "Cy has no tick from Dec 19, 2026 to Feb 28, 2027, and the advice takes that to mean no use, "
+          + "except in weeks that were skipped."
+      )
+  }
+}
+
+const until_january_8: List<Day> = days_between("2026-04-15", "2027-01-08")
+
+test "nor does a tick today, which the warning doesn't deny" {
+  tab = open_with(firm_of("Di", until_january_8 + [on("2027-03-01")], [yearly], []), "/renewals")
+  expect tab.texts(css(".cost-bar"))[1] == "Buy afresh 8 day passes $320"
+  expect tab.texts(css(".saving")) == ["Could save $2,080 in that year"]
+  expect tab.texts(css(".alert")) == [
+    "Di has no tick from Jan 9, 2027 to Feb 28, 2027, and the advice takes that to mean no use. "
+      + "Check the sheet",
+  ]
+  tab.click("Check the sheet")
+  expect tab.address() == "/week?of=2027-01-09"
+}
+
+test "the blank weeks of someone who has left get no warning" {
+  log = firm_of("Di", until_january_8, [yearly], [leaving("2027-01-08")])
+  tab = open_with(log, "/renewals")
+  expect tab.texts(css("h3")) == ["Cancel it"] and tab.texts(css(".alert")) == []
+}
+
+// Flo ticks on every Monday but the `missed` ones.
+fn open_flo(missed: [Text], notes: [Circumstance]) -> BrowserTab {
+  days =
+    days_between("2026-04-15", "2027-02-22", [1]).filter(day => not missed.any(it => on(it) == day))
+  open_with(firm_of("Flo", days, [yearly], notes), "/renewals")
+}
+
+test "it takes two blank weeks in a row, both among the last six" {
+  (missed, saving, when): (List<Text>, Text, Text?) = each(
+    (["2027-02-01"], "$400", none),
+    (["2027-01-18", "2027-01-25"], "$480", "from Jan 12, 2027 to Jan 31, 2027"),
+    (["2027-01-11", "2027-01-18"], "$480", none),
+    (["2027-01-25", "2027-02-08"], "$480", none),
+  )
+  tab = open_flo(missed, [])
+  expect tab.texts(css(".saving")) == ["Could save {saving} in that year"]
+  expect tab.texts(css(".alert")).first() == when.map(
+    it => "Flo has no tick {it}, and the advice takes that to mean no use. Check the sheet"
+  )
+}
+
+test "weeks are in a row across one that's skipped, and a tick in that one isn't denied" {
+  tab = open_flo(["2027-01-25", "2027-02-08"], [project("2027-02-01", "2027-02-01")])
+  expect tab.texts(css(".alert")) == [
+    "Flo has no tick from Jan 19, 2027 to Jan 31, 2027 or from Feb 2, 2027 to Feb 14, 2027, and the "
+      + "advice takes that to mean no use, except in weeks that were skipped. Check the sheet",
+  ]
+}
+
+test "a leaver's saving has the warning even when it's too early for a trend" {
+  log = firm_of("Jo", [on("2027-03-01")], [yearly], [leaving("2027-04-14")], since: "2027-02-15")
+  expect open_with(log, "/renewals").texts(css(".alert"))
+    == ["Jo has no tick from Feb 15, 2027 to Feb 28, 2027. Check the sheet"]
 }
