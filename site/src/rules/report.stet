@@ -3,7 +3,7 @@ import ./advice { Advice, advise, most_to_save }
 import ./calendar { Day, LogDay, Term, date_of }
 import ./hindsight { Review, cost_before, review }
 import ./log { Log }
-import ./notes { Notes, Standing, standing_on }
+import ./notes { Notes, Standing, has_left, standing_on }
 import ./passes { Prices, cost_of, exact_cost, is_covered }
 import ./people { Person, Silence }
 import ./trend { Trend, trend_of }
@@ -37,6 +37,9 @@ pub fn reports_for(log: Log, today: LogDay) -> List<Report> {
   claim every report in result { report.judges_only_the_past(today) }
   claim every report in result { report.spares_committed(log.prices, today) }
   claim every report in result { heeds_notes(report.person, report.advice, today) }
+  claim every report in result {
+    report.warns_of_blanks(today) and report.questions_no_use(today)
+  }
 
   log.people.map(person => report_for(person, log.prices, today))
 }
@@ -48,6 +51,8 @@ fn report_for(person: Person, prices: Prices, today: LogDay) -> Report {
   claim result.judges_only_the_past(today)
   claim result.spares_committed(prices, today)
   claim heeds_notes(person, result.advice, today)
+  claim result.warns_of_blanks(today)
+  claim result.questions_no_use(today)
 
   trend = trend_of(person, today)
   advice = advise(person, trend, prices, today)

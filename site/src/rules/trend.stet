@@ -133,6 +133,17 @@ table weeks_to_repeat(direction: Direction) -> Size {
   else       => 6
 }
 
+// Two weeks in a row, among the last 6 that count, have no tick.
+pub spec fn Trend.has_blank_weeks(self, person: Person, today: LogDay) -> Bool {
+  counted = weeks_that_count(person.period(today).start, @pace.end, person.notes)
+  any at in max(1, counted.size - 5)..counted.size {
+    every day in person.days {
+      not (counted[at - 1] <= day < counted[at - 1] + 7)
+        and not (counted[at] <= day < counted[at] + 7)
+    }
+  }
+}
+
 // The whole weeks back from `end` that begin no earlier than `start`.
 fn logged_weeks(start: Day, end: Day) -> List<Day> {
   claim result.size == max(0, end - start) / 7

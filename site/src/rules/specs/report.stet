@@ -44,6 +44,20 @@ spec fn Report.spares_committed(self, prices: Prices, today: LogDay) -> Bool {
     and if @person.days.is_empty() { @trend.pace.days.is_empty() }
 }
 
+// There's a warning just when they haven't ticked lately, or have blank weeks and haven't left.
+spec fn Report.warns_of_blanks(self, today: LogDay) -> Bool {
+  (@silence is not none)
+    == (@person.silence(today) is not none
+      or (@trend.has_blank_weeks(@person, today) and not has_left(@person.notes, today)))
+}
+
+// Nobody who's still here is taken to have no use for the program without a word about the sheet.
+spec fn Report.questions_no_use(self, today: LogDay) -> Bool {
+  if @trend.direction != :too_early and @trend.pace.days.is_empty() {
+    @silence is not none or has_left(@person.notes, today)
+  }
+}
+
 // Nobody is advised to pay for a day when they're away or have left, and nobody who follows their
 // advice is without a pass on any other project day of a year that's compared.
 spec fn heeds_notes(person: Person, all: [Advice], today: LogDay) -> Bool {
