@@ -13,6 +13,7 @@ It has no server, and keeps the log in the browser. It's written in Stet, whose 
 - **A subscription has one price.** Editing it changes all its past terms, and so what was "actually paid". When it rises, end the subscription and log a new one.
 - **The hindsight plan can cost more than was paid when some days have no purchase,** since it has to cover them. They count as owed.
 - **A forecast only knows recent weeks and your notes.** Six quiet weeks with no note give "Cancel it" for any use that isn't steady, even beside a "Growing" badge. The page can't tell a forgotten sheet from no use, so it warns of two weeks with no tick.
+- **An occasional user can get that warning** with a sheet that's complete, since two weeks with no use look the same.
 - **Weeks of leave or of a project never count,** so someone who is always on a project is always too early for advice, however much they tick.
 - **What pausing could save takes it that the seat is bought again afterward at the same price.**
 - **A tick from before "Logged since" moves the start of the log,** so filling in one old week makes all the blank weeks after it count as unused.
@@ -51,6 +52,7 @@ A note changes the advice, and never what was bought, owed, overspent or committ
 - **Past weeks.** Trends and forecasts skip each week that overlaps an Away or a Project, and reach further back instead. They count back from this week's last tick, or from this week's Monday if there's no such tick or that would leave fewer than 4 weeks. The weeks that are taken repeat in order.
 - **With under 4 weeks that count,** it's too early for advice. The page says that leave or a project is why, unless the log would be too short anyway. There are two exceptions. A subscription gets its verdict if its compared year begins when the person has left. Someone with no subscription gets a plan for their project days alone, with no saving.
 - **The warning** that a person hasn't ticked is left out if they have left, or were away on any day from 14 days ago up to today. The warning that nobody has ticked is left out when that's so of everyone.
+- **The warning about blank weeks** is only left out if they have left. It's for two weeks in a row with no tick, among the last 6 that count, even with a skipped week between them. It gives each stretch that those weeks are in, from tick to tick. Someone who is due both warnings gets the one that they haven't ticked.
 - **The sheet** drops a leaver from the weeks that begin after their last working day, unless they have a tick in that week. Any day on it up to today can be ticked, whatever a note says.
 - **The badge** is "Left", or else "Away", or else "On a project", while that's so today. Otherwise it's the trend.
 - **A card** names each Away and Project that overlaps its year, and a last working day that's in or before it. It says how many weeks were skipped in counting back 24, if any were. If it advises buying passes, it opens to list them by date.
@@ -101,7 +103,9 @@ The rules use these words:
 11. **A forecast repeats the person's own latest weeks, in order.** No trend or forecast uses a week that overlaps an Away or a Project. With under 4 weeks that count, a forecast repeats nothing. Four that count before this week's Monday are always enough, whatever is ticked this week.
 12. **No use is expected on a day when someone is away or has left.** Apart from those, each project day is an expected day.
 13. **"Growing", "Dying away" and "Stopped" always agree with the two counts beside them.** That a real change is never called "Steady" is only tested.
-14. **Advice that offers a saving has a warning just when its person has no tick from 14 days ago up to today,** wasn't away on any of those days, and hasn't left. The warning gives their last tick, if they have one, and changes no verdict or figure.
+14. **Advice that offers a saving has a warning just when its person hasn't left, and one of these is so.** A warning changes no verdict or figure.
+    - They have no tick from 14 days ago up to today, and weren't away on any of those days. The warning gives their last tick, if they have one.
+    - Two weeks in a row, among the last 6 that count, have no tick. The dates that the warning gives never take in a tick. That they take in those weeks is only tested.
 
 ### Notes and pausing
 

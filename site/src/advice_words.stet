@@ -108,14 +108,18 @@ pub fn caution(advice: Advice, trend: Trend) -> Text? {
 }
 
 pub fn silence_line(name: Str, silence: Silence, trend: Trend) -> Text {
-  when = match silence {
-    :since(last_tick) => "since {date(last_tick)}"
-    :never_ticked => "any day so far"
+  missing = match silence {
+    :since(last_tick) => "{name} hasn't ticked since {date(last_tick)}"
+    :never_ticked => "{name} hasn't ticked any day so far"
+    :gaps(periods) => {
+      when = periods.map(gap => "from {date(gap.start)} to {date(gap.end - 1)}")
+      "{name} has no tick {when.join(" or ")}"
+    }
   }
 
   // With too few weeks, advice doesn't go by the ticks.
-  if trend.direction == :too_early { return "{name} hasn't ticked {when}." }
-  "{name} hasn't ticked {when}, and {taken_as_no_use(trend.skipped > 0)}."
+  if trend.direction == :too_early { return "{missing}." }
+  "{missing}, and {taken_as_no_use(trend.skipped > 0)}."
 }
 
 pub table taken_as_no_use(has_skipped: Bool) -> Str {

@@ -37,6 +37,7 @@ pub view SilenceWarning(name: Str, silence: Silence, trend: Trend) {
       match silence {
         :since(last_tick) => <a href="/week?of={date_of(last_tick)}">"Check the sheet"</a>
         :never_ticked => <a href="/week">"Check the sheet"</a>
+        :gaps(periods) => <a href="/week?of={date_of(periods[0].start)}">"Check the sheet"</a>
       }
     </span>
   </p>

@@ -46,8 +46,9 @@ test "advice to cancel says that the person has stopped ticking, while others go
 test "wherever a saving is advised, two weeks with no tick are pointed out, and nothing else is" {
   (days, warning): (List<Day>, Text?) = each(
     (until_january + [on("2027-02-14")], "Cy hasn't ticked since Feb 14, 2027"),
-    (until_january + [on("2027-02-15")], none),
-    (until_january + [on("2027-03-01")], none),
+    (until_january + [on("2027-02-15")], "Cy has no tick from Jan 16, 2027 to Feb 14, 2027"),
+    (until_january + [on("2027-03-01")], "Cy has no tick from Jan 16, 2027 to Feb 28, 2027"),
+    (until_january + [on("2027-01-25"), on("2027-02-08"), on("2027-02-15")], none),
     ([on("2027-03-02")] + until_january.reversed(), "Cy hasn't ticked since Jan 15, 2027"),
     ([on("2027-03-02")], "Cy hasn't ticked any day so far"),
     ([], "Cy hasn't ticked any day so far"),
@@ -58,7 +59,8 @@ test "wherever a saving is advised, two weeks with no tick are pointed out, and 
   seat = Purchase { ..yearly, price: if is_saving { 2400_00 } else { 0 } }
   for said in everywhere(open_with(firm_with_cy(days, seat), "/")) {
     expect said.contains("Let it renew") != is_saving
-    expect said.contains("hasn't ticked") == (is_saving and warning is not none)
+    expect said.split_text(" tick").list().size
+      == if is_saving and warning is not none { 2 } else { 1 }
     if is_saving and warning is some(words) { expect said.contains(words) }
   }
 }
@@ -88,7 +90,7 @@ test "leave that ended within two weeks takes the warning away, and leave before
   said = everywhere(open_with(log, "/"))
   expect said[0].contains("{passes} day passes") and said[0].contains("Could save {saving} ")
   for words in said {
-    expect words.contains("hasn't ticked") == is_warned
+    expect words.contains(" tick") == is_warned
     expect words.contains(
       "Cy hasn't ticked since Jan 25, 2027, and the advice takes that to mean no use, except in "
         + "weeks that were skipped."
@@ -106,7 +108,10 @@ test "only having left, or leave that has begun, excuses a quiet person or a qui
   )
   tab = open_with(firm_of("Hal", mondays, [yearly], [says]), "/renewals")
   expect tab.count(css(".advice .saving")) == 1
-  expect tab.is_visible("Check the sheet") == is_warned
+  expect tab.has_text(css(".advice"), "Hal hasn't ticked since Jan 25, 2027") == is_warned
+
+  // Leave that begins today doesn't explain the four blank weeks before it.
+  expect tab.has_text(css(".advice"), "Hal has no tick") == (not is_warned and says is :away(_))
   expect tab.is_visible("Catch up on the sheet") == is_warned
 }
 

@@ -35,7 +35,8 @@ pub fn Person.used_days(self) -> List<Day> {
 // After this many days with no tick, the sheet may just have been forgotten.
 pub const most_quiet_days = 14
 
-pub type Silence = since(last_tick: LogDay) | never_ticked
+// With `gaps`, they have ticked lately or are excused, but the weeks before that have blanks.
+pub type Silence = since(last_tick: LogDay) | never_ticked | gaps(periods: List<Period>)
 
 // A note explains why they may not have ticked lately.
 pub fn Person.is_excused(self, today: LogDay) -> Bool {
@@ -55,6 +56,7 @@ pub fn Person.silence(self, today: LogDay) -> Silence? {
   claim (result is none) == (@is_excused(today) or any day in @days { today - 14 <= day <= today })
   claim (result is some(:never_ticked))
     == (not @is_excused(today) and every day in @days { day > today })
+  claim result is not some(:gaps(_))
   claim if result is some(:since(last)) {
     @days.has(last) and last <= today and every day in @days { day <= last or day > today }
   }

@@ -57,7 +57,7 @@ fn report_for(person: Person, prices: Prices, today: LogDay) -> Report {
   trend = trend_of(person, today)
   advice = advise(person, trend, prices, today)
   proof heeds_by_its_pace(person, trend, advice, today)
-  (standing, silence) = (standing_on(person.notes, today), person.silence(today))
+  (standing, silence) = (standing_on(person.notes, today), silence_of(person, trend, today))
   Report {
     id: person.id,
     person,
@@ -67,6 +67,12 @@ fn report_for(person: Person, prices: Prices, today: LogDay) -> Report {
     silence,
     advice,
   }
+}
+
+// One warning is enough, so gaps are only given for someone who would otherwise have none.
+fn silence_of(person: Person, trend: Trend, today: LogDay) -> Silence? {
+  if person.silence(today) is some(silence) { return silence }
+  if trend.gaps.is_empty() or has_left(person.notes, today) { none } else { :gaps(trend.gaps) }
 }
 
 pub fn totals_of(reports: [Report]) -> Totals {

@@ -1,7 +1,8 @@
 // Spots use that's growing or dying away, and guesses at the days to come.
 import ./calendar { Day, LogDay, monday_of }
+import ./gaps { gaps_in, has_no_tick, is_blank }
 import ./notes { Note, interrupts, is_absent, is_project_day }
-import ./people { Person }
+import ./people { Period, Person }
 
 // With fewer weeks than this that count, only notes say anything about the future.
 pub const least_weeks = 4
@@ -20,7 +21,7 @@ pub table Direction | title: Str {
 
 // `recent` is the days of use in the latest `weeks` that count, and `earlier` in as many before
 // those. `skipped` is how many weeks were passed over in counting back. With `is_short_log`, it
-// would be too early even if none were.
+// would be too early even if none were. `gaps` is where the latest weeks look forgotten.
 pub data Trend {
   direction: Direction,
   weeks: Size,
@@ -28,6 +29,7 @@ pub data Trend {
   earlier: Int,
   skipped: Int,
   is_short_log: Bool,
+  gaps: List<Period>,
   pace: Pace,
 } where (direction == :too_early) == pace.weeks.is_empty()
 
@@ -65,7 +67,12 @@ pub fn trend_of(person: Person, today: LogDay) -> Trend {
   claim if person.notes.is_empty() { result.is_short_log == (result.direction == :too_early) }
   claim if result.is_short_log { result.direction == :too_early }
 
-  // With no notes, they're the weeks just before the end.
+  // Blank weeks are always found, and a gap never takes in a day that was ticked.
+  claim result.gaps.is_empty() != result.has_blank_weeks(person, today)
+  claim every gap in result.gaps { has_no_tick(gap, person.used_days()) }
+  claim if not pace.weeks.is_empty() and pace.days.is_empty() { not result.gaps.is_empty() }
+
+  // With no notes, the weeks that are repeated are those just before the end.
   claim if person.notes.is_empty() {
     result.skipped == 0
       and every at, week in pace.weeks { week == pace.end - 7 * (pace.weeks.size - at) }
@@ -123,7 +130,18 @@ pub fn trend_of(person: Person, today: LogDay) -> Trend {
   reach = if all.size >= most_weeks_taken { all[all.size - most_weeks_taken] } else { start }
   skipped = max(0, end - reach) / 7 - min(all.size, most_weeks_taken)
   is_short_log = filled_to - start < 7 * least_weeks
-  Trend { direction, weeks, recent, earlier, skipped, is_short_log, pace }
+  gaps = gaps_in(days, all, start, end)
+  prove if not repeated.is_empty() {
+    repeated.size >= 2
+      and repeated[repeated.size - 1] == all[all.size - 1]
+      and repeated[repeated.size - 2] == all[all.size - 2]
+  }
+
+  prove if not repeated.is_empty() and not days.any(day => falls_in(day, repeated)) {
+    is_blank(all[all.size - 2], days) and is_blank(all[all.size - 1], days)
+  }
+
+  Trend { direction, weeks, recent, earlier, skipped, is_short_log, gaps, pace }
 }
 
 // Old weeks say little about use that's changing, and a short log says too little to repeat.

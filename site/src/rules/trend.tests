@@ -135,6 +135,18 @@ test "a trend and its forecast agree with counting back a day at a time" (
   expect (found.direction == :too_early) == (taken.size < 4)
   expect found.is_short_log == (count_back(after_tick, first_logged, []).0.size < 4)
 
+  var blank_days = List<Int>()
+  for at in 1..min(6, taken.size) {
+    if counts[at - 1] + counts[at] == 0 { blank_days.extend(taken[at - 1] + taken[at]) }
+  }
+
+  // Each such day is in just one gap, and each gap has some of them and no tick.
+  expect blank_days.all(day => found.gaps.count(gap => gap.start <= monday + day < gap.end) == 1)
+  for gap in found.gaps {
+    expect blank_days.any(day => gap.start <= monday + day < gap.end)
+    expect not ticks.any(day => gap.start <= monday + day < gap.end)
+  }
+
   most = if taken.size < 4 { 0 } else if found.direction == :steady { 24 } else { 6 }
   pattern = taken[..min(most, taken.size)].reversed().flat_map(week => week)
   expected = List.filled_by(400, i => end + i).filter(day => {

@@ -7,7 +7,8 @@ spec fn Report.is_worked_out(self, prices: Prices, today: LogDay) -> Bool {
     and @review == review(@person, prices, today)
     and @trend == trend_of(@person, today)
     and @standing == standing_on(@person.notes, today)
-    and @silence == @person.silence(today)
+    and (@silence == @person.silence(today)
+      or (@person.silence(today) is none and @silence == some(:gaps(@trend.gaps))))
     and @advice == advise(@person, @trend, prices, today)
 }
 
