@@ -1,8 +1,7 @@
 // What notes do to the advice. Today is Monday, March 1, 2027.
 import test_tabs { BrowserTab, css }
 import ../firm { days_between, firm_of, open_with, seat }
-import ../rules/calendar { date_of }
-import ../rules/helpers { away, bought, leaving, project }
+import ../rules/helpers { away, bought, day_passes_for, leaving, project }
 import ../rules/notes { Circumstance }
 
 with test_tabs
@@ -111,8 +110,7 @@ test "weeks of leave are skipped, so a daily user keeps his seat until the note 
 
 fn open_gil(notes: [Circumstance]) -> BrowserTab {
   days = days_between("2026-09-14", "2027-01-11", [1]) + days_between("2027-01-18", "2027-02-26")
-  passes = days.map(day => bought(:day, "{date_of(day)}"))
-  open_with(firm_of("Gil", days, passes, notes, since: "2026-09-14"), "/people/1")
+  open_with(firm_of("Gil", days, day_passes_for(days), notes, since: "2026-09-14"), "/people/1")
 }
 
 test "a finished project isn't taken for growth" {

@@ -28,6 +28,10 @@ pub fn bought(term: Term, start: Str, count: TermCount = 1) -> Purchase {
   Purchase { id: 0, term, start: on(start), price: prices.for_term(term), run: :fixed(count) }
 }
 
+pub fn day_passes_for(days: [Day]) -> List<Purchase> {
+  days.map(day => bought(:day, "{time.Date.from_day_number(day)}"))
+}
+
 pub fn person(since: Str, days: [Day], purchases: List<Purchase> = []) -> Person {
   Person {
     id: 0,

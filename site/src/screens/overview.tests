@@ -1,7 +1,9 @@
-import test_tabs { css }
-import ../rules/helpers { on }
+import test_tabs { BrowserTab, css }
+import ../rules/calendar { Day }
+import ../rules/helpers { day_passes_for, on }
+import ../rules/log { Log }
 import ../rules/passes { Prices }
-import ../firm { open_with, small_firm }
+import ../firm { add, days_between, firm_of, open_with, small_firm }
 
 with test_tabs
 
@@ -110,4 +112,75 @@ test "long figures stay in their columns" {
   tab = open_with(log, "/")
   tab.resize(each(360, 1280), 800)
   expect not tab.overflows_horizontally(css(".stats dd"))
+}
+
+fn eve(paid: [Day], unpaid: [Day]) -> Log {
+  firm_of("Eve", paid + unpaid, day_passes_for(paid), [], since: "2027-02-01")
+}
+
+const first_seven: List<Day> = days_between("2027-02-01", "2027-02-09")
+const later_seven: List<Day> = days_between("2027-02-15", "2027-02-23")
+
+// What's overspent in the totals, in Eve's row, and at the end of each chart.
+fn overspent_everywhere(tab: BrowserTab) -> List<Text> {
+  tab.visit("/")
+  overview = tab.texts(css(".stats .overspent, tbody strong, .key.gap b"))
+  tab.visit("/people/1")
+  overview + tab.texts(css(".key.gap b"))
+}
+
+test "money that's only owed isn't overspent, until it's spent" {
+  tab = open_with(eve(first_seven, later_seven), "/")
+  expect tab.texts(css(".stats > div"))[..2]
+    == ["As bought $560 Includes $280 owed", "Cheapest in hindsight $300 For the same days"]
+  expect overspent_everywhere(tab) == ["$0", "$0", "$0", "$0"]
+  for monday in ["2027-02-15", "2027-02-22"] {
+    tab.visit("/week?of={monday}")
+    tab.click(css("button.unpaid"))
+  }
+
+  expect overspent_everywhere(tab) == ["$260", "$260", "$260", "$260"]
+}
+
+test "a tick with nothing bought leaves what's overspent as it was" {
+  (unpaid, rest): (List<Day>, Text?) =
+    each(([], none), ([on("2027-02-15")], "$40"), ([on("2027-03-01")], none))
+  tab = open_with(eve(days_between("2027-02-01", "2027-02-10"), unpaid), "/")
+  expect tab.texts(css(".rest")).first() == rest.map(
+    it => "As bought is $60 more than the cheapest plan. Of that, $20 is overspent, and the other "
+      + "{it} comes from what's owed."
+  )
+  expect overspent_everywhere(tab) == ["$20", "$20", "$20", "$20"]
+}
+
+test "the rest is put down to what's owed, for the firm and for each person" {
+  var log = eve(first_seven, later_seven)
+  eight = days_between("2027-02-01", "2027-02-10")
+  add(edit log, "Gus", "2027-02-01", eight, day_passes_for(eight))
+  tab = open_with(log, "/")
+  expect tab.texts(css(".rest")) == [
+    "As bought is $280 more than the cheapest plan. Of that, $20 is overspent, and the other $260 "
+      + "comes from what's owed.",
+  ]
+  expect tab.texts(css("figcaption .key"))
+    == ["As bought $880", "Cheapest $600", "Overspent $20", "From what's owed $260"]
+
+  warning = "Eve has 7 days of use with nothing bought. That's counted as $280 owed. As bought is "
+    + "$260 more than the cheapest plan. Of that, $0 is overspent, and the other $260 comes from "
+    + "what's owed. Go to Feb 23, 2027"
+  expect tab.texts(css(".alert")) == [warning]
+  tab.click("Eve")
+  expect tab.texts(css(".alert")) == [warning]
+  expect tab.texts(css("figcaption .key b")) == ["$560", "$300", "$0", "$260"]
+  expect tab.texts(css(".plans .best b")) == ["$300", "$300"]
+}
+
+test "a chart shades nothing, and reads nothing overspent, on any day of money that's only owed" {
+  tab = open_with(eve(first_seven, later_seven), each("/", "/people/1"))
+  line = (tab.attribute(css("polyline.bought"), "points") else "").words().list()
+  expect tab.attribute(css("polygon.gap"), "points") == (line + line.reversed()).join(" ")
+  for _ in 0..tab.count(css(".slice")) {
+    expect tab.texts(css(".key.gap b")) == ["$0"]
+    tab.press_in("Day to read off", "left")
+  }
 }

@@ -1,7 +1,7 @@
 import test_tabs { BrowserTab, css, in_row, wait }
 import ../firm { add, awkward_firm, empty_firm, firm_of, open_with, seat, small_firm }
-import ../rules/calendar { Day, LogDay, Term, date_of }
-import ../rules/helpers { bought, on, renewing, weekly }
+import ../rules/calendar { Day, LogDay, Term }
+import ../rules/helpers { bought, day_passes_for, on, renewing, weekly }
 import ../rules/log { Log }
 import ../rules/purchases { Purchase }
 
@@ -283,8 +283,6 @@ test "a year is called a risk just when carrying on could be stopped sooner" {
 // Di has two busy spells, and two odd days. Her forecast repeats the 24 weeks from September 14.
 const busy_spells: List<Day> =
   weekly("2026-10-05", 4, 5) + weekly("2027-01-04", 4, 5) + [on("2026-11-16"), on("2027-02-15")]
-
-fn day_passes_for(days: [Day]) -> List<Purchase> { days.map(day => bought(:day, "{date_of(day)}")) }
 
 fn open_with_busy_spells(purchases: [Purchase]) -> BrowserTab {
   var log = empty_firm()
