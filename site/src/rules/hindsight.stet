@@ -82,6 +82,30 @@ pub fn review(person: Person, prices: Prices, today: LogDay) -> Review {
   compare_plans(period, days, spent, committed, prices)
 }
 
+// Ticking days that no purchase covers, from "Logged since" on, never changes what's overspent. Nor
+// does taking such ticks back.
+pub proof fn unpaid_ticks_waste_nothing(
+  person: Person,
+  days: Set<LogDay>,
+  prices: Prices,
+  today: LogDay,
+) {
+  spec ticked = Person { ..person, days }
+
+  require every day: LogDay {
+    if days.has(day) != person.days.has(day) {
+      day >= person.since and not is_covered(day, person.paid_passes(today))
+    }
+  }
+
+  claim if review(person, prices, today) returns before
+      and review(ticked, prices, today) returns after
+      and before.overspent() returns was
+      and after.overspent() returns now {
+    now == was
+  }
+}
+
 fn compare_plans(
   period: Period,
   days: [Day],
