@@ -83,8 +83,10 @@ The rules use these words:
 ### Looking back
 
 1. **Every compared plan covers every logged day of that person's use.** That's the cheapest mix, the plan as bought, and one plan for each kind of pass.
-2. **The hindsight plan never costs more than was spent,** plus anything that's owed. The overspending is the difference, and is never below zero or above what was spent. Money that's committed for the days after today is no part of it.
-   - What's owed should never count as overspent. **That isn't proved, and isn't always so:** a ticked day with no purchase can raise the overspending. REVIEWS.md has the case.
+2. **The hindsight plan never costs more than was spent,** plus anything that's owed.
+   - **Overspent** is what was spent, less the cheapest plan for just the ticked days that purchases cover. It's never below zero or above what was spent. Money that's committed for the days after today is no part of it.
+   - **Ticking a day that no purchase covers, from "Logged since" on, never changes what's overspent.**
+   - The rest of As bought less Cheapest is never below zero or above what's owed.
 3. **The hindsight plan is the cheapest there is.** It may mix real purchases, at what was spent on them, with passes at the full list price that start on any day. Each plan with one kind of pass is the cheapest of that kind.
 4. **Months and years follow the calendar,** and a price is shared equally over its days, to the cent.
 5. **The firm's figures are the sums of each person's,** and each person's come from their own log. The chart starts at zero and ends at the totals.
@@ -135,7 +137,7 @@ A saved log or a backup is checked each time that it's read. It's refused if a v
 
 ## What the brief left open
 
-- **A day of use with nothing bought** would leave the real plan short of rule 1. So it's pointed out, and the cheapest way to cover it is added to "As bought" as money owed. That should never count as overspent, but see rule 2.
+- **A day of use with nothing bought** would leave the real plan short of rule 1. So it's pointed out, and the cheapest way to cover it is added to "As bought" as money owed. That never counts as overspent. Where As bought less Cheapest exceeds Overspent, the page says that the rest comes from what's owed, under the totals and in that person's notice. A chart reads it off, and shades only what's overspent.
 - **A real purchase counts only for its days in the log,** from the person's "Logged since" date or first tick up to today. The rest of a running term is shown as committed. The hindsight plan may keep a real purchase at that same share, but pays in full for any other pass, so the overspending errs on the low side. The sheet can't tick a day after today, but a backup or a wrong clock can bring one, and it's then pointed out so that it can be taken back. Until then every plan covers it, and the money for later days stays committed.
 - **There's one price list,** which is used for the past too.
 - **A deadline** is the renewal date less the days of notice, and canceling on that day is in time. After it, the whole renewal is committed. Canceling never brings a refund.

@@ -69,3 +69,8 @@ pub fn pause_line(counted: [Pass], pause: Pause) -> Text {
   "This leave takes in {mix(counted)} of their seat, from {date(pause.from)}. Pausing could save "
     + "{money(pause.saving)}, which isn't on top of any saving in the advice."
 }
+
+pub fn rest_line(overspent: Int, from_owed: Int) -> Text {
+  "As bought is {money(overspent + from_owed)} more than the cheapest plan. Of that, "
+    + "{money(overspent)} is overspent, and the other {money(from_owed)} comes from what's owed."
+}

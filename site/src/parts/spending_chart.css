@@ -23,6 +23,7 @@ figcaption b { display: block; color: var(--foreground) }
 .key.bought::before { background: var(--overspent) }
 .key.cheapest::before { background: var(--cheapest) }
 .key.gap::before { height: 0.7rem; background: var(--overspent-fill) }
+.key.owed::before { height: 0.7rem; box-shadow: inset 0 0 0 1px var(--muted-foreground) }
 
 .plot {
   position: relative;

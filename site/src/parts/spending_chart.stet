@@ -1,4 +1,4 @@
-// Two running totals. The gap between them is the overspending.
+// Two running totals. The overspending is shaded, and any other gap comes from what's owed.
 import ../rules/spending { Point }
 import ../words { date, money, month_label, short_date, short_money }
 import ./axes { amount_ticks, month_ticks, percent_along }
@@ -25,9 +25,10 @@ pub view SpendingChart(points: List<Point>) {
   frame = Frame { start: first.day, end: last.day, top: ticks[ticks.size - 1] }
   bought = points.map(point => frame.corner(point.day, point.as_bought))
   cheapest = points.map(point => frame.corner(point.day, point.cheapest))
+  unwasted = points.map(point => frame.corner(point.day, point.as_bought - point.overspent))
 
   <figure class="chart">
-    <Readout point={shown}/>
+    <Readout point={shown} has_rest={points.any(point => point.from_owed() > 0)}/>
     <div class="plot" on.pointerleave={@pointed_day = none}>
       for tick in ticks {
         <span class="level" style.top="{frame.y(tick)}%"><span>{short_money(tick)}</span></span>
@@ -39,7 +40,7 @@ pub view SpendingChart(points: List<Point>) {
         aria-label="Running cost as bought, and of the cheapest plan"
       >
         <polygon class="needed" points="{cheapest.join(" ")} 100,100"/>
-        <polygon class="gap" points={(bought + cheapest.reversed()).join(" ")}/>
+        <polygon class="gap" points={(bought + unwasted.reversed()).join(" ")}/>
         <polyline class="bought" points={bought.join(" ")}/>
         <polyline class="cheapest" points={cheapest.join(" ")}/>
       </svg>
@@ -82,16 +83,16 @@ view DateLabels(frame: Frame) {
   }
 }
 
-view Readout(point: Point) {
-  gap = point.as_bought - point.cheapest
-
+// `has_rest` goes by the whole chart, so that the plot stays put as the pointer moves.
+view Readout(point: Point, has_rest: Bool) {
   <figcaption>
     <span>"By " <b>{date(point.day - 1)}</b></span>
     <span class="key bought">"As bought " <b>{money(point.as_bought)}</b></span>
     <span class="key cheapest">"Cheapest " <b>{money(point.cheapest)}</b></span>
-
-    // Partway through, the cheapest plan may have just paid for a pass that pays off later.
-    <span class="key gap">"Overspent " <b>{money(max(0, gap))}</b></span>
+    <span class="key gap">"Overspent " <b>{money(point.overspent)}</b></span>
+    if has_rest {
+      <span class="key owed">"From what's owed " <b>{money(point.from_owed())}</b></span>
+    }
   </figcaption>
 }
 

@@ -6,7 +6,7 @@ import ../rules/people { Silence, most_quiet_days }
 import ../rules/report { Report }
 import ../rules/trend { Trend }
 import ../state
-import ../words { date, days, money }
+import ../words { date, days, money, rest_line }
 import ../rules/passes { cost_of }
 
 // A sheet that nobody has filled in looks just like a program that nobody needs.
@@ -46,12 +46,14 @@ pub view SilenceWarning(name: Str, silence: Silence, trend: Trend) {
 pub view UnpaidWarning(report: Report) {
   unpaid = report.review.unpaid_days
   latest = unpaid.last() else return
+  from_owed = report.review.from_owed()
 
   <p class="alert warning">
     <Icon name={icons.receipt}/>
     <span>
       "{report.person.name} has {days(unpaid.size)} of use with nothing bought. "
       "That's counted as {money(cost_of(report.review.owed))} owed. "
+      if from_owed > 0 { "{rest_line(report.review.overspent(), from_owed)} " }
       <a href="/week?of={date_of(latest)}">"Go to {date(latest)}"</a>
     </span>
   </p>

@@ -33,7 +33,7 @@ data Step { pass: Pass, next: Size, total: Int }
 
 pub fn Shop.cheapest_plan(self, days: [Day]) -> List<Pass> {
   claim covers_all(result, days)
-  claim @sells_all(result)
+  claim @sells_all(result) and result.size <= days.size
   claim every other: List<Pass> {
     if @sells_all(other) and covers_all(other, days) { exact_cost(result) <= exact_cost(other) }
   }
@@ -96,7 +96,7 @@ fn best_step(shop: Shop, days: [Day], steps: [Step], at: Size) -> Step {
 fn follow(shop: Shop, days: [Day], steps: [Step]) -> List<Pass> {
   proved require is_in_order(days) and steps.size == days.size
   proved require every at in 0..days.size { is_best_step(shop, days, steps, at) }
-  claim covers_all(result, days) and shop.sells_all(result)
+  claim covers_all(result, days) and shop.sells_all(result) and result.size <= days.size
   claim exact_cost(result) == total_from(steps, 0)
 
   var plan = List<Pass>(), at: Size = 0

@@ -4,6 +4,8 @@ import ./cheapest { Shop }
 import ./passes { Cents, Pass, Prices, cost_of, covers_all, exact_cost, is_covered }
 import ./people { Period, Person }
 
+part proofs/hindsight
+
 // A plan that makes do with one kind of pass.
 pub data SimplePlan { key term: Term, passes: List<Pass> }
 
@@ -17,6 +19,8 @@ pub type Review {
   pub readonly owed: List<Pass>,
   pub readonly as_bought: List<Pass>,
   pub readonly cheapest: List<Pass>,
+  // The cheapest plan for just the days of use that purchases cover.
+  pub readonly cheapest_paid: List<Pass>,
   pub readonly simple_plans: List<SimplePlan>,
   // What has been paid or promised for the days still to come.
   pub readonly committed: Int,
@@ -33,14 +37,26 @@ pub type Review {
   claim exact_cost(@cheapest) <= exact_cost(@spent) + exact_cost(@owed)
   claim every plan in @simple_plans { exact_cost(@cheapest) <= exact_cost(plan.passes) }
   claim if @unpaid_days.is_empty() { exact_cost(@owed) == 0 }
-  // What's owed never counts as overspent, since nobody has spent it.
   claim exact_cost(@owed) <= exact_cost(@cheapest)
+  claim exact_cost(@cheapest_paid) <= exact_cost(@spent)
+  // The days with no purchase add no more than what's owed for them.
+  claim 0 <= exact_cost(@cheapest) - exact_cost(@cheapest_paid) <= exact_cost(@owed)
 
+// What's owed is no part of this, since nobody has spent it.
 pub fn Review.overspent(self) -> Int {
-  claim result == exact_cost(@spent) + exact_cost(@owed) - exact_cost(@cheapest)
+  claim result == exact_cost(@spent) - exact_cost(@cheapest_paid)
   claim 0 <= result <= exact_cost(@spent)
 
-  cost_of(@spent) + cost_of(@owed) - cost_of(@cheapest)
+  cost_of(@spent) - cost_of(@cheapest_paid)
+}
+
+// The rest of the difference between the plan as bought and the cheapest. It comes from what's
+// owed.
+pub fn Review.from_owed(self) -> Int {
+  claim result == exact_cost(@owed) + exact_cost(@cheapest_paid) - exact_cost(@cheapest)
+  claim 0 <= result <= exact_cost(@owed)
+
+  cost_of(@as_bought) - cost_of(@cheapest) - @overspent()
 }
 
 pub fn review(person: Person, prices: Prices, today: LogDay) -> Review {
@@ -61,6 +77,9 @@ pub fn review(person: Person, prices: Prices, today: LogDay) -> Review {
     on_sale.sells_all(plan.passes) and plan.is_cheapest(on_sale, result.days)
   }
 
+  // What was spent is only judged by the days that it covers.
+  claim on_sale.is_cheapest(result.cheapest_paid, result.days.filter(day => is_covered(day, paid)))
+
   // When the purchases cover every day, the hindsight plan costs no more than they did.
   claim if covers_all(paid, result.days) {
     exact_cost(result.owed) == 0 and exact_cost(result.cheapest) <= exact_cost(paid)
@@ -78,32 +97,9 @@ pub fn review(person: Person, prices: Prices, today: LogDay) -> Review {
   // On a day of use, the shares cover just what the passes do.
   prove every day in days { is_covered(day, spent) == is_covered(day, paid) }
   proof filter_same(days, day => not is_covered(day, spent), day => not is_covered(day, paid))
+  proof filter_same(days, day => is_covered(day, spent), day => is_covered(day, paid))
   prove covers_all(paid, days) == every day in person.days { is_covered(day, paid) }
   compare_plans(period, days, spent, committed, prices)
-}
-
-// Ticking days that no purchase covers, from "Logged since" on, never changes what's overspent. Nor
-// does taking such ticks back.
-pub proof fn unpaid_ticks_waste_nothing(
-  person: Person,
-  days: Set<LogDay>,
-  prices: Prices,
-  today: LogDay,
-) {
-  spec ticked = Person { ..person, days }
-
-  require every day: LogDay {
-    if days.has(day) != person.days.has(day) {
-      day >= person.since and not is_covered(day, person.paid_passes(today))
-    }
-  }
-
-  claim if review(person, prices, today) returns before
-      and review(ticked, prices, today) returns after
-      and before.overspent() returns was
-      and after.overspent() returns now {
-    now == was
-  }
 }
 
 fn compare_plans(
@@ -120,6 +116,7 @@ fn compare_plans(
   claim result.unpaid_days.is_empty() == covers_all(spent, days)
   claim on_sale.is_cheapest(result.owed, result.unpaid_days)
     and on_sale.is_cheapest(result.cheapest, days)
+  claim on_sale.is_cheapest(result.cheapest_paid, days.filter(day => is_covered(day, spent)))
   claim every plan in result.simple_plans {
     on_sale.sells_all(plan.passes) and plan.is_cheapest(on_sale, days)
   }
@@ -131,11 +128,30 @@ fn compare_plans(
   owed = shop.cheapest_plan(unpaid_days)
   as_bought = spent + owed
   cheapest = shop.cheapest_plan(days)
+  paid_days = days.filter(day => is_covered(day, spent))
+  cheapest_paid = if unpaid_days.is_empty() { cheapest } else { shop.cheapest_plan(paid_days) }
   simple_plans = Term.all.map(term => simple_plan(shop, term, days))
   prove shop.sells_all(as_bought) and covers_all(as_bought, days)
-  prove covers_all(cheapest, unpaid_days)
+  prove covers_all(cheapest, unpaid_days) and covers_all(cheapest, paid_days)
+  prove shop.is_cheapest(cheapest_paid, paid_days)
+  prove shop.sells_all(spent) and covers_all(spent, paid_days)
+  prove shop.sells_all(cheapest_paid + owed) and covers_all(cheapest_paid + owed, days)
+  prove if not unpaid_days.is_empty() { cheapest_paid.size + owed.size <= days.size }
+  prove if not unpaid_days.is_empty() { exact_cost(cheapest) <= exact_cost(cheapest_paid + owed) }
+  prove exact_cost(cheapest_paid + owed) == exact_cost(cheapest_paid) + exact_cost(owed)
   prove if unpaid_days.is_empty() { covers_all([], unpaid_days) }
-  Review { period, days, spent, unpaid_days, owed, as_bought, cheapest, simple_plans, committed }
+  Review {
+    period,
+    days,
+    spent,
+    unpaid_days,
+    owed,
+    as_bought,
+    cheapest,
+    cheapest_paid,
+    simple_plans,
+    committed,
+  }
 }
 
 fn simple_plan(shop: Shop, term: Term, days: [Day]) -> SimplePlan {

@@ -25,6 +25,7 @@ pub data Totals {
   owed: Int,
   cheapest: Int,
   overspent: Int,
+  from_owed: Int,
   committed: Int,
   saving: Int,
 }
@@ -79,7 +80,10 @@ pub fn totals_of(reports: [Report]) -> Totals {
   claim result.as_bought == reports.sum(it => exact_cost(it.review.spent)) + result.owed
   claim result.owed == reports.sum(it => exact_cost(it.review.owed))
   claim result.cheapest == reports.sum(it => exact_cost(it.review.cheapest))
-  claim result.overspent == result.as_bought - result.cheapest
+  claim result.overspent
+    == reports.sum(it => exact_cost(it.review.spent) - exact_cost(it.review.cheapest_paid))
+  claim result.overspent + result.from_owed == result.as_bought - result.cheapest
+  claim 0 <= result.from_owed <= result.owed
   claim 0 <= result.overspent <= result.as_bought - result.owed
   claim result.committed == reports.sum(it => it.review.committed)
   claim result.saving == reports.sum(it => it.advice.sum(advice => advice.saving()))
@@ -89,6 +93,7 @@ pub fn totals_of(reports: [Report]) -> Totals {
     owed: reports.sum(report => cost_of(report.review.owed)),
     cheapest: reports.sum(report => cost_of(report.review.cheapest)),
     overspent: reports.sum(report => report.review.overspent()),
+    from_owed: reports.sum(report => report.review.from_owed()),
     committed: reports.sum(report => report.review.committed),
     saving: reports.sum(report => report.advice.sum(advice => advice.saving())),
   }

@@ -6,14 +6,19 @@ import ./people { Period }
 
 const most_steps = 100
 
-// What the two plans had cost by the start of `day`.
-pub data Point { key day: Day, as_bought: Int, cheapest: Int }
+// What the two plans had cost by the start of `day`, and how much had been overspent.
+pub data Point { key day: Day, as_bought: Int, cheapest: Int, overspent: Int }
 
-spec fn Point.is_zero(self) -> Bool { @as_bought == 0 and @cheapest == 0 }
+// The rest of the difference between the two plans, which comes from what's owed.
+pub fn Point.from_owed(self) -> Int { max(0, @as_bought - @cheapest - @overspent) }
+
+spec fn Point.is_zero(self) -> Bool { @as_bought == 0 and @cheapest == 0 and @overspent == 0 }
 
 spec fn Point.is_whole_cost(self, reviews: [Review]) -> Bool {
   @as_bought == reviews.sum(review => exact_cost(review.as_bought))
     and @cheapest == reviews.sum(review => exact_cost(review.cheapest))
+    and @overspent
+      == reviews.sum(review => exact_cost(review.spent) - exact_cost(review.cheapest_paid))
 }
 
 // The first point is zero, and the last has each plan's whole cost.
@@ -31,10 +36,27 @@ fn point_on(day: Day, reviews: [Review]) -> Point {
   claim if every review in reviews { day <= review.period.start } { result.is_zero() }
   claim if every review in reviews { day >= review.period.end } { result.is_whole_cost(reviews) }
 
+  prove every review in reviews {
+    exact_cost(review.as_bought) == exact_cost(review.spent) + exact_cost(review.owed)
+  }
+
+  prove reviews.sum(review => exact_cost(review.as_bought))
+    == reviews.sum(review => exact_cost(review.spent))
+      + reviews.sum(review => exact_cost(review.owed))
+  prove reviews.sum(review => exact_cost(review.spent) - exact_cost(review.cheapest_paid))
+    == reviews.sum(review => exact_cost(review.spent))
+      - reviews.sum(review => exact_cost(review.cheapest_paid))
+  prove reviews.sum(review => exact_cost(review.spent) - exact_cost(review.cheapest_paid)) >= 0
+  spent = reviews.sum(review => cost_by(day, review.spent, review.period))
   Point {
     day,
-    as_bought: reviews.sum(review => cost_by(day, review.as_bought, review.period)),
+    as_bought: spent + reviews.sum(review => cost_by(day, review.owed, review.period)),
     cheapest: reviews.sum(review => cost_by(day, review.cheapest, review.period)),
+    // Partway through, the cheapest plan may have just paid for a pass that pays off later.
+    overspent: max(
+      0,
+      spent - reviews.sum(review => cost_by(day, review.cheapest_paid, review.period)),
+    ),
   }
 }
 

@@ -1,4 +1,4 @@
-import ./helpers { bought, on, person, prices }
+import ./helpers { bought, day_passes_for, on, person, prices }
 import ./hindsight { review }
 import ./passes { Prices, cost_of }
 import ./purchases { Purchase }
@@ -27,7 +27,29 @@ test "the lines rise from zero to the totals" (
   expect points.size <= most_steps + 1 and (points[0].as_bought, points[0].cheapest) == (0, 0)
   expect points.last()?.as_bought == cost_of(found.as_bought)
   expect points.last()?.cheapest == cost_of(found.cheapest)
+  expect points.last()?.overspent == found.overspent()
+    and points.last()?.from_owed() == found.from_owed()
   for i in 1..points.size {
     expect points[i - 1].day < points[i].day and points[i - 1].as_bought <= points[i].as_bought
   }
+}
+
+// Days are close enough together for a month to beat day passes.
+type Recent = Int where -45 <= it <= 10
+
+test "a tick with nothing bought changes what's overspent on no day of the chart" (
+  paid: [Recent],
+  unpaid: [Recent],
+  month_price: u16,
+) {
+  today = on("2027-03-01")
+  (paid_days, later) = (paid.map(it => Day(today + it)), unpaid.map(it => Day(today + it)))
+  list = Prices { ..prices, month: month_price }
+  charts = [paid_days, paid_days + later].map(days => {
+    ann = person("2027-01-15", days, day_passes_for(paid_days))
+    running_totals([review(ann, list, today)])
+  })
+
+  expect charts[0].map(point => point.overspent) == charts[1].map(point => point.overspent)
+  expect charts[0].all(point => point.from_owed() == 0)
 }

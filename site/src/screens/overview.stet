@@ -6,7 +6,7 @@ import ../parts/people_table { PeopleTable }
 import ../parts/spending_chart { SpendingChart }
 import ../rules/spending { running_totals }
 import ../state
-import ../words { date, money }
+import ../words { date, money, rest_line }
 
 view Overview() at "/" in Layout {
   live since = state.reports.map(report => report.review.period.start).min()
@@ -69,6 +69,9 @@ view Figures() {
       class="saving"
     />
   </dl>
+  if @totals.from_owed > 0 {
+    <p class="rest muted">{rest_line(@totals.overspent, @totals.from_owed)}</p>
+  }
 }
 
 view Figure(name: Str, cents: Int, note: Str, ...dd) {

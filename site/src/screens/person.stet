@@ -95,7 +95,7 @@ view Plans(review: Review) {
       label={if review.owed.is_empty() { "As bought" } else { "As bought and owed" }}
       plan={review.as_bought}
       most={most}
-      is_best={review.overspent() == 0}
+      is_best={cost_of(review.as_bought) == cost_of(review.cheapest)}
     />
     for plan in review.simple_plans {
       is_best = cost_of(plan.passes) == cost_of(review.cheapest)

@@ -127,7 +127,7 @@ spec fn Decision.is_from(self, report: Report) -> Bool {
 pub proof fn totals_keep_the_rules(log: Log, today: LogDay) {
   claim if reports_for(log, today) returns reports and totals_of(reports) returns totals {
     paid = reports.sum(it => it.person.total_paid(today))
-    totals.cheapest + totals.overspent + totals.committed <= paid + totals.owed
+    totals.cheapest + totals.overspent + totals.from_owed + totals.committed <= paid + totals.owed
       and (if reports.all(it => it.review.unpaid_days.is_empty()) { totals.owed == 0 })
       and totals.saving <= reports.sum(it => most_to_save(it.person, it.trend, log.prices))
   }

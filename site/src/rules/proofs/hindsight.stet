@@ -1,0 +1,68 @@
+// Why what's owed is never overspent.
+part of hindsight
+
+// Ticking days that no purchase covers, from "Logged since" on, never changes what's overspent. Nor
+// does taking such ticks back.
+pub proof fn unpaid_ticks_waste_nothing(
+  person: Person,
+  days: Set<LogDay>,
+  prices: Prices,
+  today: LogDay,
+) {
+  spec ticked = Person { ..person, days }
+
+  require every day: LogDay {
+    if days.has(day) != person.days.has(day) {
+      day >= person.since and not is_covered(day, person.paid_passes(today))
+    }
+  }
+
+  claim if review(person, prices, today) returns first
+      and review(ticked, prices, today) returns second
+      and first.overspent() returns was
+      and second.overspent() returns now {
+    now == was
+  }
+
+  paid = person.paid_passes(today)
+  prove ticked.period(today) == person.period(today)
+  prove ticked.paid_passes(today) == paid
+  (before, after) = (review(person, prices, today), review(ticked, prices, today))
+  prove every day: Day {
+    if is_covered(day, paid) { before.days.has(day) == after.days.has(day) }
+  }
+
+  prove every pass in paid {
+    before.days.any(day => pass.start <= day < pass.end)
+      == after.days.any(day => pass.start <= day < pass.end)
+  }
+
+  proof shares_go_by_covered_days(paid, before.period, before.days, after.days)
+  prove before.spent == after.spent
+  paid_before = before.days.filter(day => is_covered(day, paid))
+  paid_after = after.days.filter(day => is_covered(day, paid))
+  prove every day in paid_before { paid_after.has(day) }
+  prove every day in paid_after { paid_before.has(day) }
+  shop = Shop { prices, held: before.spent }
+  prove shop.is_cheapest(before.cheapest_paid, paid_before)
+  prove shop.is_cheapest(after.cheapest_paid, paid_after)
+  prove covers_all(before.cheapest_paid, paid_after)
+    and covers_all(after.cheapest_paid, paid_before)
+  prove exact_cost(before.cheapest_paid) == exact_cost(after.cheapest_paid)
+}
+
+proof fn shares_go_by_covered_days(paid: [Pass], period: Period, days: [Day], others: [Day]) {
+  require every pass in paid {
+    days.any(day => pass.start <= day < pass.end) == others.any(day => pass.start <= day < pass.end)
+  }
+
+  claim shares_in(paid, period, days) == shares_in(paid, period, others)
+
+  filter_same(
+    paid,
+    pass => max(pass.start, period.start) < min(pass.end, period.end)
+      or days.any(day => pass.start <= day < pass.end),
+    pass => max(pass.start, period.start) < min(pass.end, period.end)
+      or others.any(day => pass.start <= day < pass.end),
+  )
+}
