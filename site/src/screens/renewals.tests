@@ -1,5 +1,5 @@
 import test_tabs { BrowserTab, css, in_row, wait }
-import ../firm { add, awkward_firm, empty_firm, firm_of, open_with, seat, small_firm }
+import ../firm { add, awkward_firm, days_between, empty_firm, firm_of, open_with, seat, small_firm }
 import ../rules/calendar { Day, LogDay, Term }
 import ../rules/helpers { bought, day_passes_for, on, renewing, weekly }
 import ../rules/log { Log }
@@ -319,4 +319,48 @@ test "someone whose months have lapsed gets a plan, however few days are expecte
   tab = open_with(log, "/renewals")
   expect card(tab, "Eve", "h3") == ["Plan on 5 day passes"]
   expect card(tab, "Eve", "li") == ["Cheapest 5 day passes $200"]
+}
+
+// Hal has a day pass for each Tuesday and Thursday, at `usual` but for the last one or ones.
+fn open_hal(usual: Int, latest: [Int]) -> BrowserTab {
+  days = days_between("2026-09-14", "2027-02-25", [2, 4])
+  earlier = day_passes_for(days[..days.size - 1]).map(it => Purchase { ..it, price: usual })
+  last = latest.map(price => Purchase { ..bought(:day, "2027-02-25"), price })
+  open_with(firm_of("Hal", days, last + earlier, [], since: "2026-09-14"), "/renewals")
+}
+
+test "day passes go on at what the latest one cost, or at the list price if that's lower" {
+  (usual, latest, cost, saving, months): (Int, List<Int>, Text, Text, Int) = each(
+    (20_00, [30_00], "$3,150", "$750", 10),
+    (50_00, [30_00], "$3,150", "$750", 10),
+    (50_00, [50_00], "$4,200", "$1,800", 7),
+    (20_00, [35_00, 30_00, 40_00], "$3,150", "$750", 10),
+  )
+  tab = open_hal(usual, latest)
+  expect card(tab, "Hal", "h3") == ["Switch to yearly"]
+  expect card(tab, "Hal", "li") == ["Carry on 105 day passes {cost}", "Buy afresh 1 year $2,400"]
+  expect card(tab, "Hal", ".saving") == ["Could save {saving} in that year"]
+  expect card(tab, "Hal", ".reasons")[0].ends_with("lasts for about {months} months.")
+}
+
+test "someone whose day passes are cheaper than a year has no card" {
+  expect open_hal(each(20_00, 40_00), [each(20_00, 0)]).count(css(".advice")) == 0
+}
+
+test "the day passes that are advised instead are at the list price" {
+  passes = day_passes_for(busy_spells).map(it => Purchase { ..it, price: 30_00 })
+  expect card(open_with_busy_spells(passes), "Di", "li")
+    == ["Carry on 92 day passes $2,760", "Buy afresh 5 months and 4 day passes $1,660"]
+}
+
+test "a day pass from before the weeks that are repeated is no habit" {
+  (day, is_habit) = each(("2026-04-15", false), ("2026-09-13", false), ("2026-09-14", true))
+  log = firm_of("Ivy", days_between("2026-04-15", "2027-02-26"), [bought(:day, day)], [])
+  tab = open_with(log, "/renewals")
+  expect card(tab, "Ivy", "h3") + card(tab, "Ivy", ".saving")
+    == if is_habit {
+      ["Switch to yearly", "Could save $8,080 in that year"]
+    } else {
+      ["Plan on 1 year"]
+    }
 }
