@@ -96,6 +96,10 @@ pub fn advise(person: Person, trend: Trend, prices: Prices, today: LogDay) -> Li
   // specs/advice.stet says what each of these means.
   claim every advice in result { advice.spares_committed(person.paid_passes(today), today) }
   claim every advice in result { advice.carries_on(prices, today) }
+  claim every advice in result {
+    advice.invents_no_passes(person.paid_passes(today), trend.pace)
+  }
+
   claim every advice in result { advice.offers_the_cheapest(prices) }
   claim every advice in result { advice.waits_only_if_it_must(trend) }
 

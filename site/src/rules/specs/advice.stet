@@ -35,6 +35,22 @@ pub spec fn Advice.carries_on(self, prices: Prices, today: LogDay) -> Bool {
   }
 }
 
+// Carrying on with day passes takes one that was bought lately, and never prices one above the
+// latest, or above any that ties for latest.
+pub spec fn Advice.invents_no_passes(self, paid: [Pass], pace: Pace) -> Bool {
+  if @habit == :day_passes {
+    (any pass in paid { pass.term == :day and pass.end > pace.start() }) and every pass in paid {
+      if is_latest_day_pass(pass, paid) {
+        every more in @as_before { more.cost <= pass.cost }
+      }
+    }
+  }
+}
+
+spec fn is_latest_day_pass(pass: Pass, paid: [Pass]) -> Bool {
+  pass.term == :day and every other in paid { other.term != :day or other.end <= pass.end }
+}
+
 // A short log gives no verdict on a subscription, unless the person has left when its year begins.
 // With no subscription, it gives nothing but a plan.
 pub spec fn Advice.waits_only_if_it_must(self, trend: Trend) -> Bool {
