@@ -15,6 +15,7 @@ It has no server, and keeps the log in the browser. It's written in Stet, whose 
 - **A forecast only knows recent weeks and your notes.** Six quiet weeks with no note give "Cancel it" for any use that isn't steady, even beside a "Growing" badge. The page can't tell a forgotten sheet from no use, so it warns of two weeks with no tick.
 - **An occasional user can get that warning** with a sheet that's complete, since two weeks with no use look the same.
 - **Weeks of leave or of a project never count,** so someone who is always on a project is always too early for advice, however much they tick.
+- **One cheap day pass can hide a saving,** since carrying on is priced at the latest one.
 - **What pausing could save takes it that the seat is bought again afterward at the same price.**
 - **A tick from before "Logged since" moves the start of the log,** so filling in one old week makes all the blank weeks after it count as unused.
 - **The log is in the browser's plain storage.** A browser that's killed can lose its last minute of changes, and of two tabs that save within a few milliseconds, one may lose its change.
@@ -95,11 +96,11 @@ The rules use these words:
 
 6. **Committed money is never a possible saving,** and the advice offers no saving twice. A saving is what carrying on would cost, less the passes that are advised in its place. Both cover the expected days that are compared.
    - For a subscription, carrying on is its next 12 monthly renewals, or one yearly one, at its own price. None is past its deadline.
-   - For someone on day passes, it's a pass for each expected day that isn't paid for yet. These are at the list price, whatever they paid before.
+   - For someone on day passes, it's a pass for each expected day that isn't paid for yet. Each is at what their latest day pass cost, or at the list price if that's lower. Of passes that tie for latest, it's the cheapest. The passes that are advised instead are at the list price.
 7. **Every subscription that renews gets just one piece of advice,** with its next deadline, which is never in the past. Advice is listed under the right person, with the nearest deadline first.
 8. **A change to a subscription is advised exactly when it saves at least 5%,** with the cheapest passes at the list price. There's no verdict until the person has 4 weeks that count, unless they will have left when the compared year begins.
 9. **Someone with no subscription gets advice just when there's something to change or to buy.**
-   - They're on day passes if they have 4 weeks that count, the pass that runs out last is a day pass, and any month or year ran out before the weeks that their forecast repeats. They're then advised of a change just when it saves at least 5%.
+   - They're on day passes if they have 4 weeks that count, the pass that runs out last is a day pass, that pass isn't from before the weeks that their forecast repeats, and any month or year ran out before those weeks. They're then advised of a change just when it saves at least 5%.
    - Anyone else gets a plan, with no saving, just when an expected day of their compared year isn't paid for.
 10. **Someone who follows all their advice has a pass for each expected day of each compared year,** given that a seat which is kept goes on renewing. Earlier days aren't checked, so nothing points out a gap before a subscription that has yet to begin.
 11. **A forecast repeats the person's own latest weeks, in order.** No trend or forecast uses a week that overlaps an Away or a Project. With under 4 weeks that count, a forecast repeats nothing. Four that count before this week's Monday are always enough, whatever is ticked this week.

@@ -3,7 +3,7 @@
 import ./calendar { Day, LogDay, Term }
 import ./cheapest { Shop }
 import ./notes { has_left }
-import ./passes { Pass, Prices, cost_of, covers_all, exact_cost, is_covered }
+import ./passes { Cents, Pass, Prices, cost_of, covers_all, exact_cost, is_covered }
 import ./people { Person }
 import ./purchases { Purchase, Renewal }
 import ./trend { Pace, Trend }
@@ -95,7 +95,7 @@ pub fn Advice.saving(self) -> Int {
 pub fn advise(person: Person, trend: Trend, prices: Prices, today: LogDay) -> List<Advice> {
   // specs/advice.stet says what each of these means.
   claim every advice in result { advice.spares_committed(person.paid_passes(today), today) }
-  claim every advice in result { advice.carries_on(prices, today) }
+  claim every advice in result { advice.carries_on(person.paid_passes(today), prices, today) }
   claim every advice in result {
     advice.invents_no_passes(person.paid_passes(today), trend.pace)
   }
@@ -168,9 +168,12 @@ pub fn advise(person: Person, trend: Trend, prices: Prices, today: LogDay) -> Li
 
   if buys_day_passes(paid, trend.pace) {
     advice = weigh_day_passes(paid, trend, prices, today)
+    prove advice.is_change() == has_cause_for_advice(paid, trend.pace, prices, today)
+    prove if advice.is_change() { advice.strands_nobody([advice], trend, paid, today) }
     if advice.is_change() { all.push(advice) }
   } else {
     advice = plan_next_purchase(paid, trend, prices, today)
+    prove advice.needed.is_empty() != has_cause_for_advice(paid, trend.pace, prices, today)
     if not advice.needed.is_empty() { all.push(advice) }
   }
 
@@ -178,13 +181,31 @@ pub fn advise(person: Person, trend: Trend, prices: Prices, today: LogDay) -> Li
 }
 
 // The habit is whatever runs out last, and on a tie it's the longer pass. But the forecast's days
-// can't all be priced as day passes if a month or year was held for the weeks that it repeats.
+// can't all be priced as day passes if a month or year was held for the weeks that it repeats, or
+// if no day pass has been bought since they began.
 fn buys_day_passes(paid: [Pass], pace: Pace) -> Bool {
   claim result == is_on_day_passes(paid, pace)
 
+  latest = paid.max_by(pass => (pass.end, Int(pass.term))) else return false
   not pace.weeks.is_empty()
-    and paid.max_by(pass => (pass.end, Int(pass.term)))?.term == :day
+    and latest.term == :day
+    and latest.end > pace.start()
     and paid.all(pass => pass.term == :day or pass.end <= pace.start())
+}
+
+// What their next day pass is taken to cost: the least of the list price and of their latest ones.
+fn day_rate(paid: [Pass], prices: Prices) -> Cents {
+  claim result <= prices.day
+  claim every pass in paid {
+    if is_latest_day_pass(pass, paid) { result <= pass.cost }
+  }
+
+  claim result == prices.day
+    or any pass in paid { is_latest_day_pass(pass, paid) and result == pass.cost }
+
+  day_passes = paid.filter(pass => pass.term == :day)
+  latest = day_passes.max_by(pass => (pass.end, -pass.cost)) else return prices.day
+  min(latest.cost, prices.day)
 }
 
 // The cheapest seat that's worth keeping goes first. If there's none, it's the one that renews
@@ -220,7 +241,7 @@ fn weigh_subscription(
 ) -> Advice {
   proved require purchase.next_renewal(today) == renewal
   claim result.habit == :subscription(purchase, renewal)
-  claim result.spares_committed(paid, today) and result.carries_on(prices, today)
+  claim result.spares_committed(paid, today) and result.carries_on(paid, prices, today)
   claim result.needs_only_unpaid(trend, paid, today)
     and result.leans_on(earlier, trend, paid, today)
   claim result.offers_the_cheapest(prices)
@@ -236,17 +257,18 @@ fn weigh_subscription(
 }
 
 fn weigh_day_passes(paid: [Pass], trend: Trend, prices: Prices, today: LogDay) -> Advice {
-  claim result.spares_committed(paid, today) and result.carries_on(prices, today)
+  claim result.spares_committed(paid, today) and result.carries_on(paid, prices, today)
   claim result.needs_only_unpaid(trend, paid, today) and result.leans_on([], trend, paid, today)
   claim result.offers_the_cheapest(prices)
   claim result.habit == :day_passes and result.needed == unpaid_in_year(today + 1, paid, trend.pace)
-  claim exact_cost(result.as_before) == result.needed.size * prices.day
+  claim exact_cost(result.as_before) == result.needed.size * day_rate(paid, prices)
   claim exact_cost(result.as_before) <= if trend.pace.is_idle() { 0 } else { 366 * prices.day }
   claim result.verdict != :too_early
 
   expected = trend.pace.forecast(today + 1, Term.year.end_from(today + 1))
   needed = expected.filter(day => not is_covered(day, paid))
-  day_passes = needed.map(day => prices.pass(:day, day))
+  rate = day_rate(paid, prices)
+  day_passes = needed.map(day => Pass { ..prices.pass(:day, day), cost: rate })
   weigh(:day_passes, day_passes, needed, false, prices)
 }
 

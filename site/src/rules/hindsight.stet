@@ -126,7 +126,7 @@ fn compare_plans(
   shop = Shop { prices, held: spent }
   unpaid_days = days.filter(day => not is_covered(day, spent))
   owed = shop.cheapest_plan(unpaid_days)
-  as_bought = spent + owed
+  as_bought = shop.held + owed
   cheapest = shop.cheapest_plan(days)
   paid_days = days.filter(day => is_covered(day, spent))
   cheapest_paid = if unpaid_days.is_empty() { cheapest } else { shop.cheapest_plan(paid_days) }
@@ -143,7 +143,7 @@ fn compare_plans(
   Review {
     period,
     days,
-    spent,
+    spent: shop.held,
     unpaid_days,
     owed,
     as_bought,

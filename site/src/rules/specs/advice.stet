@@ -19,8 +19,8 @@ pub spec fn Advice.spares_committed(self, paid: [Pass], today: LogDay) -> Bool {
 
 // Nor may `as_before` be padded. For a subscription it's that one's own renewals, in order from the
 // first that can be stopped, each once and at its price, for just one year. For day passes it's one
-// at the list price for each day that's needed.
-pub spec fn Advice.carries_on(self, prices: Prices, today: LogDay) -> Bool {
+// at their own rate for each day that's needed.
+pub spec fn Advice.carries_on(self, paid: [Pass], prices: Prices, today: LogDay) -> Bool {
   match @habit {
     :subscription(purchase, renewal) => purchase.next_renewal(today) == renewal
       and @as_before.size == purchase.renewals_a_year()
@@ -29,8 +29,9 @@ pub spec fn Advice.carries_on(self, prices: Prices, today: LogDay) -> Bool {
         pass == purchase.pass(purchase.committed_count(today) + at)
           and renewal.starts <= pass.start < Term.year.end_from(renewal.starts)
       }
-    :day_passes => @as_before.size == @needed.size
-      and every at, pass in @as_before { pass == prices.pass(:day, @needed[at]) }
+    :day_passes => @as_before.size == @needed.size and every at, pass in @as_before {
+      pass == Pass { ..prices.pass(:day, @needed[at]), cost: day_rate(paid, prices) }
+    }
     :lapsing(_) => @as_before.is_empty()
   }
 }
@@ -63,11 +64,11 @@ pub spec fn Advice.waits_only_if_it_must(self, trend: Trend) -> Bool {
 }
 
 // A saving on day passes is only real for someone who has bought one since their last month or year
-// ran out. Nor may a month or year cover any day from the start of the weeks that are repeated,
-// and a log that's too short to repeat shows no habit.
+// ran out, and since the start of the weeks that are repeated. Nor may a month or year cover any
+// day from that start on, and a log that's too short to repeat shows no habit.
 pub spec fn is_on_day_passes(paid: [Pass], pace: Pace) -> Bool {
   not pace.weeks.is_empty() and any latest in paid {
-    latest.term == :day and every pass in paid {
+    latest.term == :day and latest.end > pace.start() and every pass in paid {
       pass.term == :day or (pass.end < latest.end and pass.end <= pace.start())
     }
   }
@@ -81,7 +82,7 @@ pub spec fn has_cause_for_advice(paid: [Pass], pace: Pace, prices: Prices, today
     any plan: List<Pass> {
       Shop { prices }.sells_all(plan)
         and covers_all(plan, unpaid)
-        and is_worth_changing(unpaid.size * prices.day, exact_cost(plan))
+        and is_worth_changing(unpaid.size * day_rate(paid, prices), exact_cost(plan))
     }
   } else {
     any starts: Day {
