@@ -1,8 +1,9 @@
 // What notes do to the advice. Today is Monday, March 1, 2027.
 import test_tabs { BrowserTab, css }
 import ../firm { days_between, firm_of, open_with, seat }
-import ../rules/helpers { away, bought, day_passes_for, leaving, project }
+import ../rules/helpers { away, bought, day_passes_for, leaving, project, renewing }
 import ../rules/notes { Circumstance }
+import ../rules/purchases { Notice, Purchase }
 
 with test_tabs
 
@@ -269,4 +270,49 @@ test "a plan has a list too, and a card that advises buying nothing has none" {
     firm_of("Jo", [], [seat], [project("2027-05-03", "2027-05-03")], since: "2027-03-01"),
     "/renewals",
   ).is_visible(opener)
+}
+
+// Lee uses it daily, and has a month that renews on the 20th.
+fn open_lee(price: Int, last_day: Str, notice: Notice = 1) -> BrowserTab {
+  month = Purchase { ..renewing(:month, "2026-04-20", notice: notice), price }
+  days = days_between("2026-04-20", "2027-02-26")
+  open_with(firm_of("Lee", days, [month], [leaving(last_day)], since: "2026-04-20"), "/renewals")
+}
+
+test "a leaver's seat is kept until they leave, and the card says when to cancel it" {
+  (price, last_day, notice, carrying_on, deadline, renews) = each(
+    (150_00, "2027-07-19", 1, "4 months $600", "Jul 19, 2027", "Jul 20, 2027"),
+    (150_00, "2027-07-20", 1, "5 months $750", "Aug 19, 2027", "Aug 20, 2027"),
+    (150_00, "2027-07-19", 30, "3 months $450", "Jun 20, 2027", "Jul 20, 2027"),
+    (220_00, "2027-12-17", 1, "9 months $1,980", "Dec 19, 2027", "Dec 20, 2027"),
+    (150_00, "2028-02-19", 1, "11 months $1,650", "Feb 19, 2028", "Feb 20, 2028"),
+  )
+  tab = open_lee(price, last_day, notice: notice)
+  expect card(tab, "h3") == ["Let it renew"] and card(tab, ".saving") == []
+  expect card(tab, ".cost-bar")[0] == "Carry on {carrying_on}"
+  expect card(tab, ".stop")
+    == ["Then cancel by {deadline}, or it renews on {renews}, when they have left."]
+}
+
+test "there's no such date if every renewal of the year is needed" {
+  tab = open_lee(150_00, "2028-02-20")
+  expect card(tab, "h3") == ["Let it renew"] and card(tab, ".stop") == []
+  expect card(tab, ".cost-bar")[0] == "Carry on 12 months $1,800"
+  yearly = open_ana([leaving("2028-02-20")])
+  expect card(yearly, "h3") == ["Let it renew"] and card(yearly, ".stop") == []
+}
+
+test "a leaver's saving, and the time that a year takes to pay off, go by the months that are left" {
+  tab = open_lee(300_00, "2027-12-17")
+  expect card(tab, "h3") + card(tab, ".saving")
+    == ["Switch to yearly", "Could save $300 in that year"]
+  expect card(tab, ".cost-bar") == ["Carry on 9 months $2,700", "Buy afresh 1 year $2,400"]
+  expect reasons(tab).ends_with("A year only pays off if this pace lasts for about 8 months.")
+  expect card(tab, ".stop") == []
+}
+
+test "a whole year is compared only if they have left before its first renewal" {
+  (last_day, saving) = each(("2027-03-19", "$1,800"), ("2027-03-20", "$150"))
+  tab = open_lee(150_00, last_day)
+  expect card(tab, "h3") + card(tab, ".saving") == ["Cancel it", "Could save {saving} in that year"]
 }
