@@ -2,7 +2,7 @@
 // the same year of expected use. That year begins where the committed money ends.
 import ./calendar { Day, LogDay, Term }
 import ./cheapest { Shop }
-import ./notes { has_left }
+import ./notes { Note, has_left }
 import ./passes { Cents, Pass, Prices, cost_of, covers_all, exact_cost, is_covered }
 import ./people { Person }
 import ./purchases { Purchase, Renewal }
@@ -100,6 +100,7 @@ pub fn advise(person: Person, trend: Trend, prices: Prices, today: LogDay) -> Li
     advice.invents_no_passes(person.paid_passes(today), trend.pace)
   }
 
+  claim every advice in result { advice.beats_keeping_until_gone(trend.pace.notes, today) }
   claim every advice in result { advice.offers_the_cheapest(prices) }
   claim every advice in result { advice.waits_only_if_it_must(trend) }
 
@@ -246,6 +247,7 @@ fn weigh_subscription(
     and result.leans_on(earlier, trend, paid, today)
   claim result.offers_the_cheapest(prices)
   claim result.waits_only_if_it_must(trend)
+  claim result.beats_keeping_until_gone(trend.pace.notes, today)
 
   end = Term.year.end_from(renewal.starts)
   needed = trend.pace.forecast(renewal.starts, end).filter(

@@ -36,6 +36,18 @@ pub spec fn Advice.carries_on(self, paid: [Pass], prices: Prices, today: LogDay)
   }
 }
 
+// Someone could keep their seat, and stop it at any renewal that begins when they have left. What
+// they're told to buy in its place never costs more than that.
+pub spec fn Advice.beats_keeping_until_gone(self, notes: [Note], today: LogDay) -> Bool {
+  if @habit is :subscription(purchase, _) and @is_change() {
+    every kept in 0..=purchase.renewals_a_year() {
+      if has_left(notes, purchase.start_of(purchase.committed_count(today) + kept)) {
+        exact_cost(@instead) <= kept * purchase.price
+      }
+    }
+  }
+}
+
 // Carrying on with day passes takes one that was bought lately, and never prices one above the
 // latest, or above any that ties for latest.
 pub spec fn Advice.invents_no_passes(self, paid: [Pass], pace: Pace) -> Bool {
