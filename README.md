@@ -96,6 +96,7 @@ The rules use these words:
 
 6. **Committed money is never a possible saving,** and the advice offers no saving twice. A saving is what carrying on would cost, less the passes that are advised in its place. Both cover the expected days that are compared.
    - For a subscription, carrying on is its next 12 monthly renewals, or one yearly one, at its own price. None is past its deadline.
+   - For a leaver, those end with the last renewal that begins on or before the last working day, if any does. So a change never costs more than keeping that seat until they have left. When "Let it renew" rests on such a shortened year, the card gives the last day to cancel the first renewal after they leave.
    - For someone on day passes, it's a pass for each expected day that isn't paid for yet. Each is at what their latest day pass cost, or at the list price if that's lower. Of passes that tie for latest, it's the cheapest. The passes that are advised instead are at the list price.
 7. **Every subscription that renews gets just one piece of advice,** with its next deadline, which is never in the past. Advice is listed under the right person, with the nearest deadline first.
 8. **A change to a subscription is advised exactly when it saves at least 5%,** with the cheapest passes at the list price. There's no verdict until the person has 4 weeks that count, unless they will have left when the compared year begins.

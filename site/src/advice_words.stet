@@ -32,6 +32,13 @@ pub fn habit_line(advice: Advice) -> Text {
   }
 }
 
+// A leaver's seat may only be worth keeping if it's stopped when they go.
+pub fn stop_line(advice: Advice) -> Text? {
+  if advice.verdict != :keep { return none }
+  renewal = try advice.renewal_after_leaving()
+  "Then cancel by {date(renewal.deadline)}, or it renews on {date(renewal.starts)}, after they have left."
+}
+
 // `is_advised` says that there's a verdict beside it.
 pub fn trend_line(trend: Trend, is_advised: Bool) -> Text {
   line = match trend.direction {
@@ -100,7 +107,8 @@ pub fn caution(advice: Advice, trend: Trend) -> Text? {
       "A year only pays off if it's used on about {days(least)} or more."
     }
     :go_yearly if advice.as_before.all(pass => pass.term != :year) => {
-      months = (12 * instead).ceil_div(before).with_noun("month", "months")
+      compared = if advice.habit == :day_passes { 12 } else { advice.as_before.size }
+      months = (compared * instead).ceil_div(before).with_noun("month", "months")
       "A year only pays off if this pace lasts for about {months}."
     }
     else => none

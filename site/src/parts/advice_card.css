@@ -8,7 +8,7 @@
 h3 { margin: 0; font-family: var(--font-heading); font-size: 1.4rem }
 p { margin: 0 }
 .story :global(.alert) { margin: 0.5rem 0 0 }
-.habit b { font-weight: 600 }
+.habit b, .stop { font-weight: 600 }
 .reasons, .noted { font-size: 0.875rem }
 .noted { display: flex; gap: 0.4rem }
 .noted :global(svg) { flex: none; margin-top: 0.2em }

@@ -1,5 +1,7 @@
 import icons { Icon }
-import ../advice_words { caution, forecast_line, habit_line, headline, notes_for, trend_line }
+import ../advice_words {
+  caution, forecast_line, habit_line, headline, notes_for, stop_line, trend_line,
+}
 import ../rules/advice { Advice }
 import ../rules/passes { cost_of }
 import ../rules/purchases { Purchase, Renewal }
@@ -24,6 +26,7 @@ pub view AdviceCard(decision: Decision) {
         <TrendBadge direction={trend.direction} standing={decision.standing}/>
       </p>
       <h3>{headline(advice)}</h3>
+      if stop_line(advice) is some(words) { <p class="stop">{words}</p> }
       <p class="habit">
         "{habit_line(advice)}. "
         if advice.deadline() is some(deadline) {

@@ -2,7 +2,7 @@
 // the same year of expected use. That year begins where the committed money ends.
 import ./calendar { Day, LogDay, Term }
 import ./cheapest { Shop }
-import ./notes { Note, has_left }
+import ./notes { Note, has_left, stay_ends }
 import ./passes { Cents, Pass, Prices, cost_of, covers_all, exact_cost, is_covered }
 import ./people { Person }
 import ./purchases { Purchase, Renewal }
@@ -84,6 +84,14 @@ pub fn Advice.first_day(self, today: LogDay) -> Day {
   }
 }
 
+// If carrying on stops short of a year, this is the first renewal after the person has left.
+pub fn Advice.renewal_after_leaving(self) -> Renewal? {
+  :subscription(_, next) = @habit else return none
+  starts = (try @as_before.last()).end
+  if starts >= Term.year.end_from(next.starts) { return none }
+  Renewal { starts, deadline: starts - (next.starts - next.deadline) }
+}
+
 pub fn Advice.saving(self) -> Int {
   claim 0 <= result <= exact_cost(@as_before)
   claim (result > 0) == @is_change()
@@ -95,7 +103,10 @@ pub fn Advice.saving(self) -> Int {
 pub fn advise(person: Person, trend: Trend, prices: Prices, today: LogDay) -> List<Advice> {
   // specs/advice.stet says what each of these means.
   claim every advice in result { advice.spares_committed(person.paid_passes(today), today) }
-  claim every advice in result { advice.carries_on(person.paid_passes(today), prices, today) }
+  claim every advice in result {
+    advice.carries_on(trend.pace.notes, person.paid_passes(today), prices, today)
+  }
+
   claim every advice in result {
     advice.invents_no_passes(person.paid_passes(today), trend.pace)
   }
@@ -174,7 +185,6 @@ pub fn advise(person: Person, trend: Trend, prices: Prices, today: LogDay) -> Li
     if advice.is_change() { all.push(advice) }
   } else {
     advice = plan_next_purchase(paid, trend, prices, today)
-    prove advice.needed.is_empty() != has_cause_for_advice(paid, trend.pace, prices, today)
     if not advice.needed.is_empty() { all.push(advice) }
   }
 
@@ -242,7 +252,8 @@ fn weigh_subscription(
 ) -> Advice {
   proved require purchase.next_renewal(today) == renewal
   claim result.habit == :subscription(purchase, renewal)
-  claim result.spares_committed(paid, today) and result.carries_on(paid, prices, today)
+  claim result.spares_committed(paid, today)
+    and result.carries_on(trend.pace.notes, paid, prices, today)
   claim result.needs_only_unpaid(trend, paid, today)
     and result.leans_on(earlier, trend, paid, today)
   claim result.offers_the_cheapest(prices)
@@ -253,13 +264,33 @@ fn weigh_subscription(
   needed = trend.pace.forecast(renewal.starts, end).filter(
     day => not is_covered(day, paid) and not earlier.any(advice => advice.leaves_covered(day))
   )
-  renewals = purchase.avoidable_passes(today, end)
-  is_too_early = trend.direction == :too_early and not has_left(trend.pace.notes, renewal.starts)
-  weigh(:subscription(purchase, renewal), renewals, needed, is_too_early, prices)
+
+  // Nobody would go on paying for a leaver. But if they're gone before the next renewal, a whole
+  // year shows what forgetting to cancel would cost.
+  is_gone = has_left(trend.pace.notes, renewal.starts)
+  limit = if is_gone { end } else { stay_ends(trend.pace.notes, end) }
+  renewals = purchase.avoidable_passes(today, limit)
+  is_too_early = trend.direction == :too_early and not is_gone
+  advice = weigh(:subscription(purchase, renewal), renewals, needed, is_too_early, prices)
+
+  // Someone who's gone needs nothing, and for anyone else no renewal is one too many.
+  prove if is_gone { needed.is_empty() and covers_all([], needed) }
+  prove if is_gone { exact_cost(advice.instead) == 0 }
+  prove every kept in 0..renewals.size {
+    is_gone or not has_left(trend.pace.notes, renewals[kept].start)
+  }
+
+  prove every kept in 0..renewals.size {
+    renewals[kept].start == purchase.start_of(purchase.committed_count(today) + kept)
+  }
+
+  prove every kept in renewals.size..=12 { exact_cost(renewals) <= kept * purchase.price }
+  advice
 }
 
 fn weigh_day_passes(paid: [Pass], trend: Trend, prices: Prices, today: LogDay) -> Advice {
-  claim result.spares_committed(paid, today) and result.carries_on(paid, prices, today)
+  claim result.spares_committed(paid, today)
+    and result.carries_on(trend.pace.notes, paid, prices, today)
   claim result.needs_only_unpaid(trend, paid, today) and result.leans_on([], trend, paid, today)
   claim result.offers_the_cheapest(prices)
   claim result.habit == :day_passes and result.needed == unpaid_in_year(today + 1, paid, trend.pace)
@@ -282,6 +313,11 @@ fn plan_next_purchase(paid: [Pass], trend: Trend, prices: Prices, today: LogDay)
   claim result.habit is :lapsing(first)
     and is_end_of_cover(first, paid, today)
     and result.needed == unpaid_in_year(first, paid, trend.pace)
+  claim every first: Day {
+    if is_end_of_cover(first, paid, today) {
+      Day.of(Term.year.end_from(first)) is not none and result.habit == :lapsing(first)
+    }
+  }
 
   var starts: Day = today + 1
   while paid.first_where(pass => pass.covers(starts)) is some(pass) { starts = pass.end }

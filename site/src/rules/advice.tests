@@ -1,10 +1,15 @@
 import ./calendar { date_of }
 import ./helpers { away, bought, noted, on, outline, person, prices, renewing, weekly }
+import ./notes { Circumstance }
 import ./trend { trend_of }
 
 // The advice on Monday, March 1, 2027, for someone whose log began 24 weeks before.
-fn advice_for(days: [Day], purchases: List<Purchase>) -> List<Advice> {
-  ann = person("2026-09-14", days, purchases)
+fn advice_for(
+  days: [Day],
+  purchases: List<Purchase>,
+  notes: List<Circumstance> = [],
+) -> List<Advice> {
+  ann = noted(person("2026-09-14", days, purchases), notes)
   advise(ann, trend_of(ann, on("2027-03-01")), prices, on("2027-03-01"))
 }
 
@@ -166,10 +171,17 @@ fn Seat.purchase(self) -> Purchase {
 test "however many seats someone has, the advice pays for one, and drops no bargain" (
   per_week: PerWeek,
   seats: [Seat],
+  leaves_in: Age?,
 ) {
+  notes: List<Circumstance> = if leaves_in is some(count) {
+    [:leaving(on("2027-03-01") + count)]
+  } else {
+    []
+  }
+
   days = weekly("2026-09-14", 24, per_week)
   purchases = seats.map(seat => seat.purchase())
-  all = advice_for(days, purchases)
+  all = advice_for(days, purchases, notes: notes)
   expect all.count(advice => advice.verdict != :drop) <= 1
 
   // A seat that would be worth keeping if the others were canceled isn't given up for more.
@@ -177,7 +189,7 @@ test "however many seats someone has, the advice pays for one, and drops no barg
   for at, purchase in purchases {
     var with_one = purchases.map(it => it.canceled(on("2027-03-01")))
     with_one[at] = purchase
-    alone = advice_for(days, with_one)[0]
+    alone = advice_for(days, with_one, notes: notes)[0]
     if alone.verdict == :keep { expect still_to_pay <= cost_of(alone.as_before) }
   }
 }

@@ -105,6 +105,10 @@ pub fn Purchase.avoidable_passes(self, today: LogDay, limit: Int) -> List<Pass> 
     result.size == @renewals_a_year()
   }
 
+  claim if limit <= Term.year.end_from(@start_of(@committed_count(today))) {
+    result.size <= @renewals_a_year()
+  }
+
   :renewing(notice) = @run else return []
   first = @committed_count(today)
   var passes = List<Pass>()

@@ -18,13 +18,19 @@ pub spec fn Advice.spares_committed(self, paid: [Pass], today: LogDay) -> Bool {
 }
 
 // Nor may `as_before` be padded. For a subscription it's that one's own renewals, in order from the
-// first that can be stopped, each once and at its price, for just one year. For day passes it's one
-// at their own rate for each day that's needed.
-pub spec fn Advice.carries_on(self, paid: [Pass], prices: Prices, today: LogDay) -> Bool {
+// first that can be stopped, each once and at its price, for one year or until the person leaves.
+// For day passes it's one at their own rate for each day that's needed.
+pub spec fn Advice.carries_on(
+  self,
+  notes: [Note],
+  paid: [Pass],
+  prices: Prices,
+  today: LogDay,
+) -> Bool {
   match @habit {
     :subscription(purchase, renewal) => purchase.next_renewal(today) == renewal
-      and @as_before.size == purchase.renewals_a_year()
-      and exact_cost(@as_before) == purchase.renewals_a_year() * purchase.price
+      and is_count_compared(@as_before.size, purchase, notes, today)
+      and exact_cost(@as_before) == @as_before.size * purchase.price
       and every at, pass in @as_before {
         pass == purchase.pass(purchase.committed_count(today) + at)
           and renewal.starts <= pass.start < Term.year.end_from(renewal.starts)
@@ -33,6 +39,36 @@ pub spec fn Advice.carries_on(self, paid: [Pass], prices: Prices, today: LogDay)
       pass == Pass { ..prices.pass(:day, @needed[at]), cost: day_rate(paid, prices) }
     }
     :lapsing(_) => @as_before.is_empty()
+  }
+}
+
+// A year's renewals end with the last that begins on or before the last working day, if any does.
+spec fn is_count_compared(count: Size, purchase: Purchase, notes: [Note], today: LogDay) -> Bool {
+  (first, most) = (purchase.committed_count(today), purchase.renewals_a_year())
+  if has_left(notes, purchase.start_of(first)) { return count == most }
+  1 <= count <= most
+    and not has_left(notes, purchase.start_of(first + count - 1))
+    and (count == most or has_left(notes, purchase.start_of(first + count)))
+}
+
+// A card gives a later date for canceling just when its year was cut short. That's the deadline of
+// the first renewal that was left out.
+pub proof fn says_when_to_stop(
+  advice: Advice,
+  notes: [Note],
+  paid: [Pass],
+  prices: Prices,
+  today: LogDay,
+) {
+  require advice.carries_on(notes, paid, prices, today)
+
+  claim if advice.habit is :subscription(purchase, _) and purchase.run is :renewing(notice) {
+    starts = purchase.start_of(purchase.committed_count(today) + advice.as_before.size)
+    match advice.renewal_after_leaving() {
+      some(last) =>
+        last.starts == starts and last.deadline == starts - notice and has_left(notes, starts)
+      none => advice.as_before.size == purchase.renewals_a_year()
+    }
   }
 }
 

@@ -39,7 +39,7 @@ spec fn Report.judges_only_the_past(self, today: LogDay) -> Bool {
 spec fn Report.spares_committed(self, prices: Prices, today: LogDay) -> Bool {
   paid = @person.paid_passes(today)
   (every advice in @advice {
-    advice.spares_committed(paid, today) and advice.carries_on(paid, prices, today)
+    advice.spares_committed(paid, today) and advice.carries_on(@person.notes, paid, prices, today)
   })
     and @advice.sum(advice => advice.saving()) <= most_to_save(@person, @trend, prices)
     and if @person.days.is_empty() { @trend.pace.days.is_empty() }
