@@ -1,9 +1,9 @@
 import test_tabs { BrowserTab, css }
 import ../rules/calendar { Day }
-import ../rules/helpers { day_passes_for, on }
+import ../rules/helpers { day_passes_for, leaving, on }
 import ../rules/log { Log }
 import ../rules/passes { Prices }
-import ../firm { add, days_between, firm_of, open_with, small_firm }
+import ../firm { add, days_between, firm_of, open_with, seat, small_firm }
 
 with test_tabs
 
@@ -183,4 +183,9 @@ test "a chart shades nothing, and reads nothing overspent, on any day of money t
     expect tab.texts(css(".key.gap b")) == ["$0"]
     tab.press_in("Day to read off", "left")
   }
+}
+
+test "a saving that comes once isn't called yearly" {
+  log = firm_of("Jo", days_between("2026-04-15", "2027-02-26"), [seat], [leaving("2027-06-16")])
+  expect open_with(log, "/").texts(css(".coming-up .saving")) == ["to save $1,800 in that year"]
 }
