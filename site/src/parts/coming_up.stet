@@ -19,7 +19,8 @@ pub view ComingUp() {
           <p>
             {headline(decision.advice)}
             if decision.advice.is_change() {
-              " " <span class="saving">"to save {money(decision.advice.saving())} a year"</span>
+              " "
+              <span class="saving">"to save {money(decision.advice.saving())} in that year"</span>
             }
           </p>
           if decision.silence is some(silence) {

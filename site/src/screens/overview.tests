@@ -98,8 +98,8 @@ test "the arrow keys reach all that pointing at a chart can show" {
 test "the next deadlines, and the days that nothing was bought for" {
   tab = open_with(small_firm(), "/")
   expect tab.texts(css(".coming-up li")) == [
-    "Mar 1 Ann Today Cancel, and buy day passes to save $1,570 a year",
-    "Mar 5 Bo In 4 days Switch to yearly to save $960 a year",
+    "Mar 1 Ann Today Cancel, and buy day passes to save $1,570 in that year",
+    "Mar 5 Bo In 4 days Switch to yearly to save $960 in that year",
   ]
   expect tab.texts(css(".alert"))
     == ["Cy has 1 day of use with nothing bought. That's counted as $40 owed. Go to Feb 23, 2027"]

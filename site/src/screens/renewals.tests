@@ -221,10 +221,10 @@ test "each of a person's two seats has a card, and the cards add up to the overv
   tab.click("Overview")
   expect tab.texts(css(".stats .saving")) == ["$8,500"]
   expect tab.texts(css(".coming-up li")) == [
-    "Mar 2 Ed Tomorrow Cancel it to save $3,600 a year",
+    "Mar 2 Ed Tomorrow Cancel it to save $3,600 in that year",
     "Mar 31 Flo In 30 days Let it renew",
-    "Sep 2 Ed In 185 days Cancel, and buy again at the list price to save $1,250 a year",
-    "Feb 14 2028 Di In 350 days Cancel it to save $3,650 a year Di hasn't ticked any day so far, and "
+    "Sep 2 Ed In 185 days Cancel, and buy again at the list price to save $1,250 in that year",
+    "Feb 14 2028 Di In 350 days Cancel it to save $3,650 in that year Di hasn't ticked any day so far, and "
       + "the advice takes that to mean no use.",
   ]
 }
