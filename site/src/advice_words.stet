@@ -36,7 +36,8 @@ pub fn habit_line(advice: Advice) -> Text {
 pub fn stop_line(advice: Advice) -> Text? {
   if advice.verdict != :keep { return none }
   renewal = try advice.renewal_after_leaving()
-  "Then cancel by {date(renewal.deadline)}, or it renews on {date(renewal.starts)}, after they have left."
+  "To stop the first renewal after they leave, on {date(renewal.starts)}, "
+    + "cancel by {date(renewal.deadline)}."
 }
 
 // `is_advised` says that there's a verdict beside it.

@@ -26,13 +26,13 @@ pub view AdviceCard(decision: Decision) {
         <TrendBadge direction={trend.direction} standing={decision.standing}/>
       </p>
       <h3>{headline(advice)}</h3>
-      if stop_line(advice) is some(words) { <p class="stop">{words}</p> }
       <p class="habit">
         "{habit_line(advice)}. "
         if advice.deadline() is some(deadline) {
           <b>"The last day to cancel is {date(deadline)} ({time_left(deadline).lower_ascii()})."</b>
         }
       </p>
+      if stop_line(advice) is some(words) { <p class="stop">{words}</p> }
       <p class="reasons muted">
         {trend_line(trend, advice.verdict != :too_early)}
         if advice.verdict != :too_early { " {forecast_line(advice, trend)}" }

@@ -291,7 +291,7 @@ test "a leaver's seat is kept until they leave, and the card says when to cancel
   expect card(tab, "h3") == ["Let it renew"] and card(tab, ".saving") == []
   expect card(tab, ".cost-bar")[0] == "Carry on {carrying_on}"
   expect card(tab, ".stop")
-    == ["Then cancel by {deadline}, or it renews on {renews}, after they have left."]
+    == ["To stop the first renewal after they leave, on {renews}, cancel by {deadline}."]
 }
 
 test "there's no such date if every renewal of the year is needed" {
