@@ -128,14 +128,20 @@ fn compare_plans(
   owed = shop.cheapest_plan(unpaid_days)
   as_bought = shop.held + owed
   cheapest = shop.cheapest_plan(days)
-  paid_days = days.filter(day => is_covered(day, spent))
-  cheapest_paid = if unpaid_days.is_empty() { cheapest } else { shop.cheapest_plan(paid_days) }
+  spec paid_days = days.filter(day => is_covered(day, spent))
+  cheapest_paid = if unpaid_days.is_empty() {
+    cheapest
+  } else {
+    shop.cheapest_plan(days.filter(day => is_covered(day, spent)))
+  }
+
   simple_plans = Term.all.map(term => simple_plan(shop, term, days))
   prove shop.sells_all(as_bought) and covers_all(as_bought, days)
   prove covers_all(cheapest, unpaid_days) and covers_all(cheapest, paid_days)
   prove shop.is_cheapest(cheapest_paid, paid_days)
   prove shop.sells_all(spent) and covers_all(spent, paid_days)
   prove shop.sells_all(cheapest_paid + owed) and covers_all(cheapest_paid + owed, days)
+  prove paid_days.size + unpaid_days.size == days.size
   prove if not unpaid_days.is_empty() { cheapest_paid.size + owed.size <= days.size }
   prove if not unpaid_days.is_empty() { exact_cost(cheapest) <= exact_cost(cheapest_paid + owed) }
   prove exact_cost(cheapest_paid + owed) == exact_cost(cheapest_paid) + exact_cost(owed)
