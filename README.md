@@ -4,18 +4,15 @@ A small firm buys design software by the day, month or year, and renews out of h
 
 It has no server, and keeps the log in the browser. It's written in Stet, whose pages are experimental, and has only been tried in Chromium.
 
-## Open question
-
-**Should the line under an Away note mention the months that are already committed?** It was asked to count every month or year within the leave, but the brief says that committed money is never presented as a possible saving. So it leaves out those that are past, bought outright or beyond their deadline, and a leave that has only those has no line. They could be named in a sentence of their own, which offers no saving.
-
 ## Limits
 
 - **A subscription has one price.** Editing it changes all its past terms, and so what was "actually paid". When it rises, end the subscription and log a new one.
 - **The hindsight plan can cost more than was paid when some days have no purchase,** since it has to cover them. They count as owed.
-- **A forecast only knows recent weeks and your notes.** Six quiet weeks with no note give "Cancel it" for any use that isn't steady, even beside a "Growing" badge. The page can't tell a forgotten sheet from no use, so it warns of two weeks with no tick.
+- **A forecast only knows recent weeks and your notes.** Six quiet weeks with no note give "Cancel it" for any use that isn't steady, even beside a "Growing" badge. The page can't tell a forgotten sheet from no use, so it warns of two weeks in a row with no tick.
 - **An occasional user can get that warning** with a sheet that's complete, since two weeks with no use look the same.
 - **Weeks of leave or of a project never count,** so someone who is always on a project is always too early for advice, however much they tick.
 - **One cheap day pass can hide a saving,** since carrying on is priced at the latest one.
+- **A leaver's later deadline is only on their card.** The overview and the calendar file have just each seat's next one.
 - **What pausing could save takes it that the seat is bought again afterward at the same price.**
 - **A tick from before "Logged since" moves the start of the log,** so filling in one old week makes all the blank weeks after it count as unused.
 - **The log is in the browser's plain storage.** A browser that's killed can lose its last minute of changes, and of two tabs that save within a few milliseconds, one may lose its change.
@@ -32,7 +29,7 @@ The first visit shows a made-up studio. Press **Start my own log**, enter the pr
 - **Renewals** has the advice, and can put the deadlines in your calendar.
 - **Prices** has the price list, and saves or restores a backup. A backup is the only way to move the log to another computer.
 
-Undo takes back a change, until the page is reloaded or another tab changes the log. An open form for the prices or a person is refilled when another tab changes what it's about.
+Undo takes back the last 100 changes, until the page is reloaded or another tab changes the log. An open form for the prices or a person is refilled when another tab changes what it's about.
 
     stet run --watch    # serves it at http://127.0.0.1:8080
     stet test           # needs Node 22.15 or later, and Chromium
@@ -63,7 +60,7 @@ A note changes the advice, and never what was bought, owed, overspent or committ
 A line under an Away note says how many months or years of the person's seat it takes in, from when, and what pausing could save. A Project or a Leaving never has one.
 
 - **What counts** is each month or year of their subscriptions whose days all lie within the note, in full and at its own subscription's price. A subscription that renews is taken to go on renewing. Day passes don't count.
-- **What's committed doesn't count** in the number, the date or the amount. So a renewal drops out on the day after its deadline, and a subscription that's canceled or doesn't renew adds nothing.
+- **What's committed doesn't count** in the number, the date or the amount. So a renewal drops out on the day after its deadline, and a subscription that's canceled or doesn't renew adds nothing. Committed months get no sentence of their own either.
 - **Several subscriptions** are added up in the one line, whose date is the first day of the earliest month or year that counts.
 - **Notes are never joined.** A month or year that lies within two counts under the one that's listed first. They're listed by their first day, and then in the order that they were last saved.
 - **There's no line** if nothing counts, or it all costs nothing.
@@ -125,9 +122,9 @@ The rules use these words:
 
 ### What's only tested
 
-- All that's drawn or written. That includes the warnings, the chart between its ends, the figures that a table works out for its rows, which badge is shown, which notes a card names, the sheet, a card's list of passes and the calendar file. The page tests read these back against firms that were worked out by hand.
+- All that's drawn or written. That includes the warnings, the chart between its ends, the figures that a table works out for its rows, how long a year takes to pay off, which badge is shown, which notes a card names, the sheet, a card's list of passes and the calendar file. The page tests read these back against firms that were worked out by hand.
 - The order of a person's notes, the numbers of months and years in the line about pausing, and that its amount stays out of the advice, the totals and the calendar file.
-- How many weeks a trend or a forecast looks at, how many it says were skipped, and how large a change has to be to count.
+- Which day of this week a trend or a forecast counts back from, how many weeks it looks at, how many it says were skipped, whether it blames leave or a project, and how large a change has to be to count.
 - Which of several overlapping seats is kept, and that only one is. Generated tests check that the advice pays for just one of those that have begun, and never for more than one that's worth keeping would cost.
 - That each form remembers what it showed, saves what was typed, and refuses only what it should. That includes the question that Mark as canceled asks.
 - The rest of adding, correcting and removing people, purchases and notes, and that the log always reads back afterward. These are compared with a plain model.
