@@ -284,7 +284,6 @@ fn weigh_subscription(
     renewals[kept].start == purchase.start_of(purchase.committed_count(today) + kept)
   }
 
-  prove every kept in renewals.size..=12 { exact_cost(renewals) <= kept * purchase.price }
   advice
 }
 

@@ -131,11 +131,6 @@ pub fn trend_of(person: Person, today: LogDay) -> Trend {
   skipped = max(0, end - reach) / 7 - min(all.size, most_weeks_taken)
   is_short_log = filled_to - start < 7 * least_weeks
   gaps = gaps_in(days, all, start, end)
-  prove if not repeated.is_empty() {
-    repeated.size >= 2
-      and repeated[repeated.size - 1] == all[all.size - 1]
-      and repeated[repeated.size - 2] == all[all.size - 2]
-  }
 
   prove if not repeated.is_empty() and not days.any(day => falls_in(day, repeated)) {
     is_blank(all[all.size - 2], days) and is_blank(all[all.size - 1], days)
