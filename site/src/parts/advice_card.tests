@@ -1,21 +1,14 @@
 // What notes do to the advice. Today is Monday, March 1, 2027.
 import test_tabs { BrowserTab, css }
 import ../firm { days_between, firm_of, open_with, seat }
+import ../page { Figures, card, figures }
 import ../rules/helpers { away, bought, day_passes_for, leaving, project, renewing }
 import ../rules/notes { Circumstance }
 import ../rules/purchases { Notice, Purchase }
 
 with test_tabs
 
-fn card(tab: BrowserTab, part: Str) -> List<Text> { tab.texts(css(".advice {part}")) }
-
 fn reasons(tab: BrowserTab) -> Text { card(tab, ".reasons").join("") }
-
-// As bought, cheapest, overspent, committed, and the saving.
-fn figures(tab: BrowserTab) -> List<Text> {
-  tab.click("Overview")
-  tab.texts(css(".stats dd:first-of-type"))
-}
 
 fn open_ana(notes: [Circumstance]) -> BrowserTab {
   open_with(firm_of("Ana", days_between("2026-04-15", "2027-02-26"), [seat], notes), "/renewals")
@@ -35,7 +28,7 @@ test "a leaver only needs passes up to their last working day" {
     == "Used on 60 days in the last 12 weeks, against 60 in the 12 before. If the "
       + "last 24 weeks repeat, and allowing for what's noted, the year from Apr 15, 2027 will have "
       + "{expected} of use."
-  expect figures(tab)[3..] == ["$289.32", saving]
+  expect figures(tab).committed == "$289.32" and figures(tab).saving == saving
 }
 
 fn open_flo(notes: [Circumstance]) -> BrowserTab {
@@ -102,9 +95,17 @@ test "weeks of leave are skipped, so a daily user keeps his seat until the note 
     == "Used on 60 days in the last 12 weeks that count, against 60 in the 12 "
       + "before. 6 weeks with leave or a project were skipped. If the last 24 weeks that count "
       + "repeat, the year from Apr 15, 2027 will have 262 days of use."
-  expect figures(tab) == ["$2,110.68", "$2,110.68", "$0", "$289.32", "$0"]
+  kept = Figures {
+    as_bought: "$2,110.68",
+    cheapest: "$2,110.68",
+    overspent: "$0",
+    committed: "$289.32",
+    saving: "$0",
+  }
+
+  expect figures(tab) == kept
   tab.click("Undo")
-  expect figures(tab) == ["$2,110.68", "$2,110.68", "$0", "$289.32", "$2,400"]
+  expect figures(tab) == Figures { ..kept, saving: "$2,400" }
   tab.click("Renewals")
   expect card(tab, "h3") == ["Cancel it"]
 }
@@ -120,7 +121,7 @@ test "a finished project isn't taken for growth" {
     "Steady Used on 9 days in the last 9 weeks that count, against 9 in the 9 before. "
       + "6 weeks with leave or a project were skipped.",
   ]
-  expect card(tab, "h3") == [] and figures(tab)[2] == "$720"
+  expect card(tab, "h3") == [] and figures(tab).overspent == "$720"
 }
 
 test "with no note, those busy weeks are taken for growth" {
@@ -128,7 +129,7 @@ test "with no note, those busy weeks are taken for growth" {
   expect not tab.has_text(css("main"), "skipped")
   expect card(tab, "h3") + card(tab, ".saving")
     == ["Switch to yearly", "Could save $8,080 in that year"]
-  expect figures(tab)[2] == "$720"
+  expect figures(tab).overspent == "$720"
 }
 
 fn tick_today(tab: BrowserTab, name: Str) {
@@ -155,7 +156,7 @@ test "a project is never repeated, however few weeks it leaves, and whatever is 
 
   expect card(tab, "h3") == []
   expect tab.texts(css("hgroup p")) == ["{heading} weeks with leave or a project were skipped."]
-  expect figures(tab)[2] == "$720"
+  expect figures(tab).overspent == "$720"
 }
 
 fn open_ann(notes: [Circumstance]) -> BrowserTab {
@@ -169,7 +170,7 @@ test "leave that leaves under four weeks makes it too early, and the card says s
   expect reasons(tab)
     == "{blames_notes} Advice needs 4 whole weeks without either. 7 weeks with leave or a project "
       + "were skipped."
-  expect figures(tab)[4] == "$0"
+  expect figures(tab).saving == "$0"
 }
 
 test "she still gets a verdict if she has left when the seat renews" {
@@ -216,7 +217,7 @@ test "a newcomer gets a plan for her project, with no saving" {
   expect reasons(tab)
     == "The log is too short for a trend, which needs 4 whole weeks. Going by the "
       + "notes alone, the year from Mar 2, 2027 will have 47 days of use."
-  expect not tab.has_text(css("main"), "Advice needs") and figures(tab)[4] == "$0"
+  expect not tab.has_text(css("main"), "Advice needs") and figures(tab).saving == "$0"
 }
 
 test "a short log's ticks and day passes add nothing to that plan" {
@@ -237,7 +238,7 @@ test "a newcomer's seat only gets a verdict if she has left when its year begins
   tab = open_with(firm_of("Jo", days, [seat], [says], since: "2027-02-22"), "/people/1")
   expect card(tab, "h3") == [verdict]
   expect tab.has_text(css("main"), "Advice needs 4 whole weeks") == (saving == "$0")
-  expect figures(tab)[4] == saving
+  expect figures(tab).saving == saving
 }
 
 const opener = "What to buy, and when"

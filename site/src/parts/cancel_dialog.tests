@@ -1,5 +1,6 @@
 import test_tabs { BrowserTab, css, open_tab }
 import ../firm { add, empty_firm, open_with }
+import ../page { figures }
 import ../rules/calendar { Term, date_of }
 import ../rules/helpers { on, renewing, weekly }
 import ../rules/log { Log }
@@ -16,18 +17,13 @@ fn begin_canceling_for_ana() -> BrowserTab {
   tab
 }
 
-fn committed(tab: BrowserTab) -> Text {
-  tab.click("Overview")
-  tab.texts(css(".stats dd:first-of-type"))[3]
-}
-
 test "a seat that was canceled on its deadline can be marked the next morning" {
   tab = begin_canceling_for_ana()
   tab.type("Canceled on", "2027-02-28")
   expect tab.texts(css("dialog .alert")) == ["That comes to $2,400, paid for up to Mar 29, 2027."]
   tab.click("Yes, it's canceled")
   expect tab.texts(css("h3")) == ["Plan on 52 day passes"]
-  expect committed(tab) == "$184.11"
+  expect figures(tab).committed == "$184.11"
 }
 
 test "today is offered, and it's too late for a deadline that has gone" {
@@ -35,7 +31,7 @@ test "today is offered, and it's too late for a deadline that has gone" {
   expect tab.value("Canceled on") == "2027-03-01"
   expect tab.texts(css("dialog .alert")) == ["That comes to $4,800, paid for up to Mar 29, 2028."]
   tab.click("Yes, it's canceled")
-  expect committed(tab) == "$2,584.11"
+  expect figures(tab).committed == "$2,584.11"
 }
 
 test "a date that's later than today, empty or before 2000 is refused" {

@@ -1,6 +1,7 @@
 // What pausing a seat for leave could save. Today is Monday, March 1, 2027.
 import test_tabs { BrowserTab, css, open_tab, wait }
 import ../firm { days_between, firm_of, open_with, seat }
+import ../page { calendar_text, figures }
 import ../rules/helpers { away, leaving, project, renewing }
 import ../rules/notes { Circumstance }
 import ../rules/purchases { Purchase }
@@ -113,11 +114,9 @@ test "the amount is no part of the advice, the total or the calendar file" {
   tab = open_busy_lee("/people/1")
   expect lines(tab) == [whole_summer] and tab.texts(css(".advice h3")) == ["Switch to yearly"]
   expect tab.texts(css(".advice .saving")) == ["Could save $1,200 in that year"]
-  tab.click("Overview")
-  expect tab.texts(css(".stats dd:first-of-type"))[4] == "$1,200"
+  expect figures(tab).saving == "$1,200"
   tab.click("Renewals")
-  tab.click("Add deadlines to my calendar")
-  for text in [tab.screen(), tab.downloads()[0].text().replace("\r\n ", "")] {
+  for text in [calendar_text(tab), tab.screen()] {
     expect text.contains("Switch to yearly")
     expect not text.contains("$900") and not text.contains("Pausing")
   }

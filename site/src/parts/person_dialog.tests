@@ -1,5 +1,6 @@
 import test_tabs { css, open_tab }
 import ../firm { empty_firm, open_with, small_firm }
+import ../page { figures }
 
 with test_tabs
 
@@ -50,7 +51,7 @@ test "a person who's removed comes back with Undo" {
   tab.click("Remove")
   expect tab.is_visible("2 people, logged since Sep 6, 2026")
   tab.click("Undo")
-  expect tab.texts(css(".stats .overspent")) == ["$2,390"]
+  expect figures(tab).overspent == "$2,390"
 }
 
 test "Save doesn't undo another tab's correction of the same person" {

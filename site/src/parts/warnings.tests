@@ -1,5 +1,6 @@
 import test_tabs { BrowserTab, css, wait }
 import ../firm { add, days_between, empty_firm, firm_of, open_with }
+import ../page { calendar_text, figures }
 import ../rules/calendar { Day }
 import ../rules/helpers { away, bought, leaving, on, project, renewing, weekly }
 import ../rules/log { Log }
@@ -24,9 +25,7 @@ fn everywhere(tab: BrowserTab) -> List<Text> {
   tab.click("Overview")
   overview = tab.texts(css(".coming-up")).join("")
   tab.click("Renewals")
-  tab.click("Add deadlines to my calendar")
-  file = tab.downloads().last() else panic("a calendar was downloaded")
-  calendar = file.text().replace("\r\n ", "").replace(`\,`, ",")
+  calendar = calendar_text(tab)
   [tab.texts(card).join(""), own, overview, calendar]
 }
 
@@ -37,7 +36,7 @@ const yearly = renewing(:year, "2026-04-15", notice: 30)
 
 test "advice to cancel says that the person has stopped ticking, while others go on" {
   tab = open_with(firm_with_cy(until_january, yearly), "/")
-  expect tab.texts(css(".stats .saving")) == ["$2,400"]
+  expect figures(tab).saving == "$2,400"
   for said in everywhere(tab) {
     expect said.contains("Cancel it") and said.contains("Cy hasn't ticked since Jan 15, 2027")
   }
@@ -134,7 +133,7 @@ test "one day away doesn't hide ten blank weeks" {
   var log = firm_with_cy(days_between("2026-04-15", "2026-12-18"), yearly)
   log.save_note(2, none, away("2027-02-19", "2027-02-19"))
   tab = open_with(log, "/")
-  expect tab.texts(css(".stats .saving")) == ["$2,400"]
+  expect figures(tab).saving == "$2,400"
   for said in everywhere(tab) {
     expect said.contains("Cancel it")
       and said.contains(

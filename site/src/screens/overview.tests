@@ -1,4 +1,5 @@
 import test_tabs { BrowserTab, css }
+import ../page { Figures, figures }
 import ../rules/calendar { Day }
 import ../rules/helpers { day_passes_for, leaving, on }
 import ../rules/log { Log }
@@ -19,6 +20,10 @@ test "the firm's figures" {
     "Committed $340 Too late to cancel",
     "You could still save $2,530 Adds up years that start on different dates",
   ]
+
+  // Just these two have a color.
+  expect tab.texts(css(".stats .overspent")) == ["$2,390"]
+  expect tab.texts(css(".stats .saving")) == ["$2,530"]
 }
 
 test "a tick that's dated after today leaves the money for later days committed" {
@@ -26,8 +31,13 @@ test "a tick that's dated after today leaves the money for later days committed"
   log.set_used(1, [on("2027-03-30")], true)
 
   // Ann's cheapest plan needs one more day pass, and her year still has 30 days to run.
-  expect open_with(log, "/").texts(css(".stats dd:first-of-type"))[..4]
-    == ["$5,070", "$2,720", "$2,350", "$340"]
+  expect figures(open_with(log, "/")) is Figures {
+    as_bought: "$5,070",
+    cheapest: "$2,720",
+    overspent: "$2,350",
+    committed: "$340",
+    ..,
+  }
 }
 
 test "each person's figures, with the most overspent first" {
@@ -124,7 +134,7 @@ const later_seven: List<Day> = days_between("2027-02-15", "2027-02-23")
 // What's overspent in the totals, in Eve's row, and at the end of each chart.
 fn overspent_everywhere(tab: BrowserTab) -> List<Text> {
   tab.visit("/")
-  overview = tab.texts(css(".stats .overspent, tbody strong, .key.gap b"))
+  overview = [figures(tab).overspent] + tab.texts(css("tbody strong, .key.gap b"))
   tab.visit("/people/1")
   overview + tab.texts(css(".key.gap b"))
 }

@@ -1,15 +1,12 @@
 import test_tabs { BrowserTab, css, in_row, wait }
 import ../firm { add, awkward_firm, days_between, empty_firm, firm_of, open_with, seat, small_firm }
+import ../page { Figures, calendar_lines, card, figures }
 import ../rules/calendar { Day, LogDay, Term }
 import ../rules/helpers { bought, day_passes_for, on, renewing, weekly }
 import ../rules/log { Log }
 import ../rules/purchases { Purchase }
 
 with test_tabs
-
-fn card(tab: BrowserTab, name: Str, part: Str) -> List<Text> {
-  tab.texts(css("[aria-label='Advice for {name}'] {part}"))
-}
 
 test "each subscription has its advice, with the nearest deadline first" {
   tab = open_with(small_firm(), "/renewals")
@@ -22,11 +19,12 @@ test "each subscription has its advice, with the nearest deadline first" {
 
 test "the advice shows its working" {
   tab = open_with(small_firm(), "/renewals")
-  expect card(tab, "Ann", "li") == ["Carry on 1 year $3,650", "Buy afresh 52 day passes $2,080"]
-  expect card(tab, "Ann", ".best b") == ["$2,080"]
-  expect card(tab, "Ann", ".saving") == ["Could save $1,570 in that year"]
-  expect card(tab, "Bo", "li") == ["Carry on 12 months $3,360", "Buy afresh 1 year $2,400"]
-  expect card(tab, "Bo", ".reasons") == [
+  expect card(tab, "li", name: "Ann")
+    == ["Carry on 1 year $3,650", "Buy afresh 52 day passes $2,080"]
+  expect card(tab, ".best b", name: "Ann") == ["$2,080"]
+  expect card(tab, ".saving", name: "Ann") == ["Could save $1,570 in that year"]
+  expect card(tab, "li", name: "Bo") == ["Carry on 12 months $3,360", "Buy afresh 1 year $2,400"]
+  expect card(tab, ".reasons", name: "Bo") == [
     "Used on 60 days in the last 12 weeks, against 60 in the 12 before. If the last 24 weeks "
       + "repeat, the year from Mar 6, 2027 will have 260 days of use. A year only pays off "
       + "if this pace lasts for about 9 months.",
@@ -39,8 +37,9 @@ test "a deadline that goes by overnight turns that renewal into committed money"
   wait(16h)
   expect tab.texts(css(".leaf.near")) == ["Mar 5"]
   expect tab.texts(css(".advice .who")) == ["Bo", "Ann"]
-  expect card(tab, "Ann", ".habit b") == ["The last day to cancel is Mar 1, 2028 (in 365 days)."]
-  expect card(tab, "Ann", "footer small") == [
+  expect card(tab, ".habit b", name: "Ann")
+    == ["The last day to cancel is Mar 1, 2028 (in 365 days)."]
+  expect card(tab, "footer small", name: "Ann") == [
     "It's too late to stop the $3,650 due from Apr 1, 2027. Everything up to Mar 31, 2028 is "
       + "committed, and isn't counted as a saving.",
   ]
@@ -53,13 +52,14 @@ test "a canceled subscription has no more to save, and stays committed to its en
   expect tab.count(css(".advice")) == 2
   tab.click(in_row("Ann", "Mark as canceled"))
   tab.click("Yes, it's canceled")
-  expect card(tab, "Ann", "h3") == ["Plan on 52 day passes"] and card(tab, "Ann", ".saving") == []
-  expect card(tab, "Ann", ".habit") == ["Nothing renews, and nothing is paid for from Apr 1, 2027."]
+  expect card(tab, "h3", name: "Ann") == ["Plan on 52 day passes"]
+    and card(tab, ".saving", name: "Ann") == []
+  expect card(tab, ".habit", name: "Ann")
+    == ["Nothing renews, and nothing is paid for from Apr 1, 2027."]
   wait(16h)
-  tab.click("Overview")
 
   // Ann has 29 days left at $10, and Bo has 3. Only Bo's $960 is still to be saved.
-  expect tab.texts(css(".stats dd:first-of-type"))[3..] == ["$320", "$960"]
+  expect figures(tab) is Figures { committed: "$320", saving: "$960", .. }
 }
 
 test "a cancellation that's confirmed after midnight goes by the date in the form" {
@@ -71,7 +71,7 @@ test "a cancellation that's confirmed after midnight goes by the date in the for
   if is_late { tab.type("Canceled on", "2027-03-02") }
   tab.click("Yes, it's canceled")
   year = if is_late { 2028 } else { 2027 }
-  expect card(tab, "Ann", ".habit")
+  expect card(tab, ".habit", name: "Ann")
     == ["Nothing renews, and nothing is paid for from Apr 1, {year}."]
 }
 
@@ -83,7 +83,7 @@ test "a deadline goes by at the purchaser's own midnight" {
   )
   tab = open_with(small_firm(), "/renewals", zone: zone)
   wait(hours)
-  expect card(tab, "Ann", ".habit b") == ["The last day to cancel is {deadline}."]
+  expect card(tab, ".habit b", name: "Ann") == ["The last day to cancel is {deadline}."]
 }
 
 test "with no subscriptions there's no deadline" {
@@ -93,9 +93,7 @@ test "with no subscriptions there's no deadline" {
 
 test "the deadlines can be put in a calendar" {
   tab = open_with(small_firm(), "/renewals")
-  tab.click("Add deadlines to my calendar")
-  lines = tab.downloads()[0].text().lines()
-  expect lines.filter(line => line.starts_with("DTSTART") or line.starts_with("SUMMARY")) == [
+  expect calendar_lines(tab, ["DTSTART", "SUMMARY"]) == [
     "DTSTART;VALUE=DATE:20270301",
     "SUMMARY:Last day to cancel Draftline for Ann",
     "DTSTART;VALUE=DATE:20270305",
@@ -103,13 +101,7 @@ test "the deadlines can be put in a calendar" {
   ]
 }
 
-fn event_ids(log: Log) -> List<Text> {
-  tab = open_with(log, "/renewals")
-  tab.click("Add deadlines to my calendar")
-  file = tab.downloads().last() else panic("a calendar was downloaded")
-  lines = file.text().replace("\r\n ", "").lines()
-  lines.filter(line => line.starts_with("UID:")).map(line => Text(line))
-}
+fn event_ids(log: Log) -> List<Text> { calendar_lines(open_with(log, "/renewals"), ["UID:"]) }
 
 test "another program's deadline on the same day is another event" {
   expect event_ids(small_firm())[0] != event_ids(Log { ..small_firm(), program: "Inkwell" })[0]
@@ -145,7 +137,7 @@ test "a sheet that has never been filled in is pointed out too" {
   var log = empty_firm()
   log.add_purchase(log.add_person("Di", on("2026-09-14")), renewing(:year, "2026-04-01"))
   tab = open_with(log, "/renewals")
-  expect card(tab, "Di", "h3") == ["Cancel it"]
+  expect card(tab, "h3", name: "Di") == ["Cancel it"]
   expect tab.texts(css(".alert")) == [
     "Nobody has ticked a day since Sep 14, 2026, and the advice takes that to mean no use. Catch up on the sheet",
     "Di hasn't ticked any day so far, and the advice takes that to mean no use. Check the sheet",
@@ -167,12 +159,12 @@ test "wherever there's advice, a sheet with no tick in the last two weeks is poi
 
 test "someone who never used it can only save the renewal that isn't committed" {
   tab = open_with(awkward_firm(), "/renewals")
-  expect card(tab, "Di", "h3") == ["Cancel it"]
-  expect card(tab, "Di", ".saving") == ["Could save $3,650 in that year"]
-  expect card(tab, "Di", ".reasons") == [
+  expect card(tab, "h3", name: "Di") == ["Cancel it"]
+  expect card(tab, ".saving", name: "Di") == ["Could save $3,650 in that year"]
+  expect card(tab, ".reasons", name: "Di") == [
     "No day of use has been logged. If the last 6 weeks repeat, the year from Mar 15, 2028 will have 0 days of use.",
   ]
-  expect card(tab, "Di", "footer small") == [
+  expect card(tab, "footer small", name: "Di") == [
     "It's too late to stop the $3,650 due from Mar 15, 2027. Everything up to Mar 14, 2028 is "
       + "committed, and isn't counted as a saving.",
   ]
@@ -180,10 +172,12 @@ test "someone who never used it can only save the renewal that isn't committed" 
 
 test "a change that saves too little isn't offered as a saving" {
   tab = open_with(awkward_firm(), "/renewals")
-  expect card(tab, "Flo", "h3") == ["Let it renew"] and card(tab, "Flo", ".saving") == []
-  expect card(tab, "Flo", "li") == ["Carry on 1 year $2,100", "Buy afresh 52 day passes $2,080"]
-  expect card(tab, "Flo", ".best b") == ["$2,100", "$2,080"]
-  expect card(tab, "Flo", ".reasons")[0]
+  expect card(tab, "h3", name: "Flo") == ["Let it renew"]
+    and card(tab, ".saving", name: "Flo") == []
+  expect card(tab, "li", name: "Flo")
+    == ["Carry on 1 year $2,100", "Buy afresh 52 day passes $2,080"]
+  expect card(tab, ".best b", name: "Flo") == ["$2,100", "$2,080"]
+  expect card(tab, ".reasons", name: "Flo")[0]
     .ends_with("A change would save under 5%, which is less than a forecast can promise.")
 }
 
@@ -193,7 +187,8 @@ test "beside a seat that's kept, only a dearer plan has the color of waste" {
     firm_of("Di", weekly("2026-09-14", 24, 5), [Purchase { ..seat, price }], []),
     "/renewals",
   )
-  expect card(tab, "Di", "h3") == ["Let it renew"] and card(tab, "Di", ".best b") == best
+  expect card(tab, "h3", name: "Di") == ["Let it renew"]
+    and card(tab, ".best b", name: "Di") == best
 }
 
 test "a leaf has its year when that isn't this one" {
@@ -210,16 +205,15 @@ test "a card's warning stands clear of the text above it" {
 test "each of a person's two seats has a card, and the cards add up to the overview's saving" {
   tab = open_with(awkward_firm(), "/renewals")
   expect tab.texts(css(".advice .who")) == ["Ed", "Flo", "Ed", "Di"]
-  expect card(tab, "Ed", "h3") == ["Cancel it", "Cancel, and buy again at the list price"]
-  expect card(tab, "Ed", ".reasons")[0]
+  expect card(tab, "h3", name: "Ed") == ["Cancel it", "Cancel, and buy again at the list price"]
+  expect card(tab, ".reasons", name: "Ed")[0]
     .ends_with("Other purchases cover the days that are expected.")
   expect tab.texts(css(".saving")) == [
     "Could save $3,600 in that year",
     "Could save $1,250 in that year",
     "Could save $3,650 in that year",
   ]
-  tab.click("Overview")
-  expect tab.texts(css(".stats .saving")) == ["$8,500"]
+  expect figures(tab).saving == "$8,500"
   expect tab.texts(css(".coming-up li")) == [
     "Mar 2 Ed Tomorrow Cancel it to save $3,600 in that year",
     "Mar 31 Flo In 30 days Let it renew",
@@ -233,13 +227,13 @@ test "marking one of two seats as canceled leaves the other" {
   tab = open_with(awkward_firm(), "/renewals")
   tab.click(css(".advice:first-of-type button"))
   tab.click("Yes, it's canceled")
-  expect card(tab, "Ed", "h3") == ["Cancel, and buy again at the list price"]
+  expect card(tab, "h3", name: "Ed") == ["Cancel, and buy again at the list price"]
 }
 
 test "a term that began today isn't called due" {
   var log = small_firm()
   log.add_purchase(5, renewing(:month, "2027-02-01"))
-  expect card(open_with(log, "/renewals"), "Cy", "footer small")
+  expect card(open_with(log, "/renewals"), "footer small", name: "Cy")
     == ["Everything up to Mar 31, 2027 is committed, and isn't counted as a saving."]
 }
 
@@ -249,7 +243,7 @@ fn reasons_with(purchases: [Purchase]) -> Text {
   id = log.add_person("Di", on("2026-09-14"))
   log.set_used(id, weekly("2026-09-14", 24, 5).map(day => LogDay(day)), true)
   for purchase in purchases { log.add_purchase(id, purchase) }
-  card(open_with(log, "/renewals"), "Di", ".reasons")[0]
+  card(open_with(log, "/renewals"), ".reasons", name: "Di")[0]
 }
 
 test "the forecast counts the days that another purchase covers" {
@@ -293,23 +287,22 @@ fn open_with_busy_spells(purchases: [Purchase]) -> BrowserTab {
 test "someone who buys a month for each busy spell isn't offered a saving for doing so" {
   months = [bought(:month, "2026-10-05"), bought(:month, "2027-01-04")]
   tab = open_with_busy_spells(months + [bought(:day, "2026-11-16"), bought(:day, "2027-02-15")])
-  expect card(tab, "Di", "h3") == ["Plan on 5 months and 4 day passes"]
-  expect card(tab, "Di", "li") == ["Cheapest 5 months and 4 day passes $1,660"]
-  tab.click("Overview")
-  expect tab.texts(css(".stats .saving")) == ["$0"]
+  expect card(tab, "h3", name: "Di") == ["Plan on 5 months and 4 day passes"]
+  expect card(tab, "li", name: "Di") == ["Cheapest 5 months and 4 day passes $1,660"]
+  expect figures(tab).saving == "$0"
 }
 
 test "someone who buys a day pass for each day of a busy spell is told to buy months" {
   earlier: List<Purchase> = each([], [bought(:month, "2026-08-14")])
   tab = open_with_busy_spells(earlier + day_passes_for(busy_spells))
-  expect card(tab, "Di", "h3") == ["Buy a month for each busy spell"]
-  expect card(tab, "Di", ".saving") == ["Could save $2,020 in that year"]
+  expect card(tab, "h3", name: "Di") == ["Buy a month for each busy spell"]
+  expect card(tab, ".saving", name: "Di") == ["Could save $2,020 in that year"]
 }
 
 test "a month that ends on the first of the repeated days takes that saving away" {
   tab = open_with_busy_spells([bought(:month, "2026-08-15")] + day_passes_for(busy_spells))
-  expect card(tab, "Di", "h3") == ["Plan on 5 months and 4 day passes"]
-  expect card(tab, "Di", ".saving") == []
+  expect card(tab, "h3", name: "Di") == ["Plan on 5 months and 4 day passes"]
+  expect card(tab, ".saving", name: "Di") == []
 }
 
 test "someone whose months have lapsed gets a plan, however few days are expected" {
@@ -317,8 +310,8 @@ test "someone whose months have lapsed gets a plan, however few days are expecte
   months = [bought(:month, "2026-10-05"), bought(:month, "2027-02-22")]
   add(edit log, "Eve", "2026-09-14", [on("2026-10-05"), on("2027-02-22")], months)
   tab = open_with(log, "/renewals")
-  expect card(tab, "Eve", "h3") == ["Plan on 5 day passes"]
-  expect card(tab, "Eve", "li") == ["Cheapest 5 day passes $200"]
+  expect card(tab, "h3", name: "Eve") == ["Plan on 5 day passes"]
+  expect card(tab, "li", name: "Eve") == ["Cheapest 5 day passes $200"]
 }
 
 // Hal has a day pass for each Tuesday and Thursday, at `usual` but for the last one or ones.
@@ -337,10 +330,11 @@ test "day passes go on at what the latest one cost, or at the list price if that
     (20_00, [35_00, 30_00, 40_00], "$3,150", "$750", 10),
   )
   tab = open_hal(usual, latest)
-  expect card(tab, "Hal", "h3") == ["Switch to yearly"]
-  expect card(tab, "Hal", "li") == ["Carry on 105 day passes {cost}", "Buy afresh 1 year $2,400"]
-  expect card(tab, "Hal", ".saving") == ["Could save {saving} in that year"]
-  expect card(tab, "Hal", ".reasons")[0].ends_with("lasts for about {months} months.")
+  expect card(tab, "h3", name: "Hal") == ["Switch to yearly"]
+  expect card(tab, "li", name: "Hal")
+    == ["Carry on 105 day passes {cost}", "Buy afresh 1 year $2,400"]
+  expect card(tab, ".saving", name: "Hal") == ["Could save {saving} in that year"]
+  expect card(tab, ".reasons", name: "Hal")[0].ends_with("lasts for about {months} months.")
 }
 
 test "someone whose day passes are cheaper than a year has no card" {
@@ -349,7 +343,7 @@ test "someone whose day passes are cheaper than a year has no card" {
 
 test "the day passes that are advised instead are at the list price" {
   passes = day_passes_for(busy_spells).map(it => Purchase { ..it, price: 30_00 })
-  expect card(open_with_busy_spells(passes), "Di", "li")
+  expect card(open_with_busy_spells(passes), "li", name: "Di")
     == ["Carry on 92 day passes $2,760", "Buy afresh 5 months and 4 day passes $1,660"]
 }
 
@@ -357,7 +351,7 @@ test "a day pass from before the weeks that are repeated is no habit" {
   (day, is_habit) = each(("2026-04-15", false), ("2026-09-13", false), ("2026-09-14", true))
   log = firm_of("Ivy", days_between("2026-04-15", "2027-02-26"), [bought(:day, day)], [])
   tab = open_with(log, "/renewals")
-  expect card(tab, "Ivy", "h3") + card(tab, "Ivy", ".saving")
+  expect card(tab, "h3", name: "Ivy") + card(tab, ".saving", name: "Ivy")
     == if is_habit {
       ["Switch to yearly", "Could save $8,080 in that year"]
     } else {

@@ -1,13 +1,9 @@
 import test_tabs { BrowserTab, css, open_blank_tab, open_tab, wait }
 import ../firm { empty_firm, open_with, small_firm }
+import ../page { Figures, figures }
 import ../rules/log { Log }
 
 with test_tabs
-
-fn figures(tab: BrowserTab) -> List<Text> {
-  tab.click("Overview")
-  tab.texts(css(".stats dd:first-of-type"))[..3]
-}
 
 fn choose_backup(tab: BrowserTab, contents: [u8]) {
   tab.add_file("backup.json", "application/json", contents)
@@ -22,7 +18,8 @@ test "a new price list changes the hindsight, and not what was paid" {
   tab.click("Save prices")
 
   // All 151 days are now cheapest at €10, and Cy's unpaid one is owed at that.
-  expect figures(tab) == ["€5,040", "€1,510", "€3,530"]
+  expect figures(tab)
+    is Figures { as_bought: "€5,040", cheapest: "€1,510", overspent: "€3,530", .. }
 }
 
 test "prices that have soared can't make the hindsight dearer than what was paid" {
@@ -31,7 +28,7 @@ test "prices that have soared can't make the hindsight dearer than what was paid
   tab = open_with(log, "/settings")
   for term in ["day", "month", "year"] { tab.type("Price of a {term}", "99999") }
   tab.click("Save prices")
-  expect figures(tab) == ["$4,990", "$4,990", "$0"]
+  expect figures(tab) is Figures { as_bought: "$4,990", cheapest: "$4,990", overspent: "$0", .. }
 }
 
 test "the form follows Undo, and a blank price isn't saved" {
@@ -80,7 +77,8 @@ test "a backup restores the log in another browser" {
   choose_backup(second, first.downloads()[0].body)
   expect second.is_visible("It's for Draftline, and has 3 people.")
   second.click("Replace")
-  expect figures(second) == ["$5,070", "$2,680", "$2,390"]
+  expect figures(second)
+    is Figures { as_bought: "$5,070", cheapest: "$2,680", overspent: "$2,390", .. }
 }
 
 test "a wrong file, or a change of mind, leaves the log alone" {
@@ -89,7 +87,8 @@ test "a wrong file, or a change of mind, leaves the log alone" {
   expect tab.is_visible("That file isn't a Seat Log backup, so nothing was changed.")
   choose_backup(tab, json.encode(empty_firm()))
   tab.click("Cancel")
-  expect figures(tab) == ["$5,070", "$2,680", "$2,390"]
+  expect figures(tab)
+    is Figures { as_bought: "$5,070", cheapest: "$2,680", overspent: "$2,390", .. }
 }
 
 test "a damaged log is reported, and its text isn't thrown away" {

@@ -1,6 +1,7 @@
 import json
 import test_tabs { BrowserTab, css, in_row, open_tab, wait }
 import ../firm { empty_firm, firm_of, open_with, small_firm }
+import ../page { Figures, figures }
 import ../rules/calendar { LogDay, date_of }
 import ../rules/helpers { away, leaving, on }
 
@@ -24,8 +25,7 @@ test "a tick is saved, and changes the figures" {
   tab.click("Ann, Mon Mar 1")
   tab.reload()
   expect tab.is_checked("Ann, Mon Mar 1") and not tab.is_checked("Bo, Mon Mar 1")
-  tab.click("Overview")
-  expect tab.texts(css(".stats .overspent")) == ["$2,350"]
+  expect figures(tab).overspent == "$2,350"
 }
 
 test "days to come can't be ticked, even by filling the week or by its address" {
@@ -46,8 +46,7 @@ test "a tick that's dated after today is pointed out, and can be taken back" {
   expect tab.is_disabled("Ann, Wed Mar 31") and tab.is_disabled(in_row("Ann", "All weekdays"))
   tab.click("Ann, Tue Mar 30")
   expect tab.texts(css("h2")) == ["Mar 1 – Mar 7, 2027"]
-  tab.click("Overview")
-  expect tab.texts(css(".stats .overspent")) == ["$2,390"]
+  expect figures(tab).overspent == "$2,390"
 }
 
 fn can_take_back(day: LogDay) -> Bool {
@@ -122,8 +121,13 @@ test "a leaver is dropped from the weeks that begin after their last working day
   expect tab.is_visible("Bo") == is_here and tab.is_visible("Ann")
   tab.click("Previous week")
   expect days_of(tab, "Bo", ".used").size == 5
-  tab.click("Overview")
-  expect tab.texts(css(".stats dd:first-of-type"))[..4] == ["$5,070", "$2,680", "$2,390", "$340"]
+  expect figures(tab) is Figures {
+    as_bought: "$5,070",
+    cheapest: "$2,680",
+    overspent: "$2,390",
+    committed: "$340",
+    ..,
+  }
 }
 
 test "a day is ticked whatever a note says, and keeps a leaver on that week's sheet" {
