@@ -87,3 +87,20 @@ pub fn firm_of(
 
   log
 }
+
+// A firm of one person, who has ticked every weekday from `since` up to last Friday.
+pub fn daily_user(
+  name: Str,
+  purchases: [Purchase],
+  notes: [Circumstance],
+  since: Str = "2026-04-15",
+) -> Log {
+  firm_of(name, days_between(since, "2027-02-26"), purchases, notes, since: since)
+}
+
+// Flo has the seat, and ticks on every Monday but the `missed` ones.
+pub fn open_flo(notes: [Circumstance], missed: List<Text> = []) -> BrowserTab {
+  days =
+    days_between("2026-04-15", "2027-02-22", [1]).filter(day => not missed.any(it => on(it) == day))
+  open_with(firm_of("Flo", days, [seat], notes), "/renewals")
+}

@@ -1,4 +1,4 @@
-// Reads back what the page shows, for the tests of more than one screen or part.
+// Ways to read and work the page, for the tests of more than one screen or part.
 import test_tabs { BrowserTab, css }
 
 // The texts of one part of the cards of advice, such as "h3", or just of the cards for `name`.
@@ -37,4 +37,11 @@ pub fn calendar_text(tab: BrowserTab) -> Text {
 pub fn calendar_lines(tab: BrowserTab, properties: [Text]) -> List<Text> {
   text = calendar_text(tab)
   text.lines().filter(line => properties.any(it => line.starts_with(it))).map(line => Text(line))
+}
+
+// Picks a backup on Prices, which then asks whether to restore it.
+pub fn choose_backup(tab: BrowserTab, contents: [u8]) {
+  tab.add_file("backup.json", "application/json", contents)
+  tab.click("Restore a backup")
+  tab.type(css("[type=file]"), "backup.json")
 }

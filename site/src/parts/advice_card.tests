@@ -1,6 +1,6 @@
 // What notes do to the advice. Today is Monday, March 1, 2027.
 import test_tabs { BrowserTab, css }
-import ../firm { days_between, firm_of, open_with, seat }
+import ../firm { daily_user, days_between, firm_of, open_flo, open_with, seat }
 import ../page { Figures, card, figures }
 import ../rules/helpers { away, bought, day_passes_for, leaving, project, renewing }
 import ../rules/notes { Circumstance }
@@ -11,7 +11,7 @@ with test_tabs
 fn reasons(tab: BrowserTab) -> Text { card(tab, ".reasons").join("") }
 
 fn open_ana(notes: [Circumstance]) -> BrowserTab {
-  open_with(firm_of("Ana", days_between("2026-04-15", "2027-02-26"), [seat], notes), "/renewals")
+  open_with(daily_user("Ana", [seat], notes), "/renewals")
 }
 
 test "a leaver only needs passes up to their last working day" {
@@ -29,13 +29,6 @@ test "a leaver only needs passes up to their last working day" {
       + "last 24 weeks repeat, and allowing for what's noted, the year from Apr 15, 2027 will have "
       + "{expected} of use."
   expect figures(tab).committed == "$289.32" and figures(tab).saving == saving
-}
-
-fn open_flo(notes: [Circumstance]) -> BrowserTab {
-  open_with(
-    firm_of("Flo", days_between("2026-04-15", "2027-02-22", [1]), [seat], notes),
-    "/renewals",
-  )
 }
 
 const midweek = project("2027-05-03", "2027-07-30", [2, 3, 4])
@@ -190,7 +183,7 @@ test "with too few weeks and no subscription, there's a plan for the project day
 test "leave is only blamed if the log would be long enough without it" {
   (since, is_blamed) = each(("2027-02-01", true), ("2027-02-02", false))
   notes = [away("2027-02-15", "2027-02-15")]
-  log = firm_of("Ann", days_between(since, "2027-02-26"), [seat], notes, since: since)
+  log = daily_user("Ann", [seat], notes, since: since)
   tab = open_with(log, "/renewals")
   expect card(tab, "h3") == ["Too early to advise"]
   expect reasons(tab)
@@ -276,8 +269,7 @@ test "a plan has a list too, and a card that advises buying nothing has none" {
 // Lee uses it daily, and has a month that renews on the 20th.
 fn open_lee(price: Int, last_day: Str, notice: Notice = 1) -> BrowserTab {
   month = Purchase { ..renewing(:month, "2026-04-20", notice: notice), price }
-  days = days_between("2026-04-20", "2027-02-26")
-  open_with(firm_of("Lee", days, [month], [leaving(last_day)], since: "2026-04-20"), "/renewals")
+  open_with(daily_user("Lee", [month], [leaving(last_day)], since: "2026-04-20"), "/renewals")
 }
 
 test "a leaver's seat is kept until they leave, and the card says when to cancel it" {

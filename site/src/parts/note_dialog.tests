@@ -1,6 +1,7 @@
 import json
 import test_tabs { BrowserTab, css, open_tab }
 import ../firm { open_with, small_firm }
+import ../page { choose_backup }
 import ../rules/helpers { away, leaving, on, project }
 import ../rules/log { Log }
 
@@ -145,9 +146,7 @@ test "notes are the same after a new name, a reload and a backup" {
   tab.click("Save a backup")
 
   other = open_tab("/settings", browser: "laptop")
-  other.add_file("backup.json", "application/json", tab.downloads()[0].body)
-  other.click("Restore a backup")
-  other.type(css("[type=file]"), "backup.json")
+  choose_backup(other, tab.downloads()[0].body)
   other.click("Replace")
   other.visit("/people/1")
   expect other.texts(css("h1")) == ["Kit"] and listed(other) == before

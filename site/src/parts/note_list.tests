@@ -1,6 +1,6 @@
 // What pausing a seat for leave could save. Today is Monday, March 1, 2027.
 import test_tabs { BrowserTab, css, open_tab, wait }
-import ../firm { days_between, firm_of, open_with, seat }
+import ../firm { daily_user, firm_of, open_with, seat }
 import ../page { calendar_text, figures }
 import ../rules/helpers { away, leaving, project, renewing }
 import ../rules/notes { Circumstance }
@@ -106,8 +106,7 @@ test "a seat from the 31st renews on the last day of a short month" {
 }
 
 fn open_busy_lee(address: Str) -> BrowserTab {
-  days = days_between("2026-04-20", "2027-02-26")
-  open_with(firm_of("Lee", days, [monthly], [summer], since: "2026-04-20"), address)
+  open_with(daily_user("Lee", [monthly], [summer], since: "2026-04-20"), address)
 }
 
 test "the amount is no part of the advice, the total or the calendar file" {

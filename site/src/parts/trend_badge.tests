@@ -1,5 +1,5 @@
 import test_tabs { css }
-import ../firm { days_between, firm_of, open_with, seat, small_firm }
+import ../firm { daily_user, open_with, seat, small_firm }
 import ../rules/helpers { away, leaving, on, project }
 import ../rules/notes { Circumstance }
 
@@ -14,7 +14,7 @@ test "having left comes before being away, that before a project, and that befor
     ([weekends, away("2027-03-02", "2027-03-05")], "On a project"),
     ([away("2027-02-22", "2027-02-28"), project("2027-03-02", "2027-03-05")], "Steady"),
   )
-  tab = open_with(firm_of("Ana", days_between("2026-04-15", "2027-02-26"), [seat], notes), "/")
+  tab = open_with(daily_user("Ana", [seat], notes), "/")
   expect tab.texts(css("tbody .badge")) == [badge]
   tab.click("Ana")
   expect tab.texts(css("hgroup .badge, .advice .badge")) == [badge, badge]

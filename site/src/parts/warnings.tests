@@ -1,10 +1,9 @@
 import test_tabs { BrowserTab, css, wait }
-import ../firm { add, days_between, empty_firm, firm_of, open_with }
+import ../firm { add, days_between, empty_firm, firm_of, open_flo, open_with, seat }
 import ../page { calendar_text, figures }
 import ../rules/calendar { Day }
-import ../rules/helpers { away, bought, leaving, on, project, renewing, weekly }
+import ../rules/helpers { away, bought, leaving, on, project, weekly }
 import ../rules/log { Log }
-import ../rules/notes { Circumstance }
 import ../rules/purchases { Purchase }
 
 with test_tabs
@@ -32,10 +31,8 @@ fn everywhere(tab: BrowserTab) -> List<Text> {
 // Every weekday from April 15, 2026 to January 15, 2027.
 const until_january: List<Day> = weekly("2026-04-13", 40, 5)[2..]
 
-const yearly = renewing(:year, "2026-04-15", notice: 30)
-
 test "advice to cancel says that the person has stopped ticking, while others go on" {
-  tab = open_with(firm_with_cy(until_january, yearly), "/")
+  tab = open_with(firm_with_cy(until_january, seat), "/")
   expect figures(tab).saving == "$2,400"
   for said in everywhere(tab) {
     expect said.contains("Cancel it") and said.contains("Cy hasn't ticked since Jan 15, 2027")
@@ -55,8 +52,8 @@ test "wherever a saving is advised, two weeks with no tick are pointed out, and 
 
   // A seat that's free is always kept.
   is_saving = each(true, false)
-  seat = Purchase { ..yearly, price: if is_saving { 2400_00 } else { 0 } }
-  for said in everywhere(open_with(firm_with_cy(days, seat), "/")) {
+  priced = Purchase { ..seat, price: if is_saving { 2400_00 } else { 0 } }
+  for said in everywhere(open_with(firm_with_cy(days, priced), "/")) {
     expect said.contains("Let it renew") != is_saving
     expect said.split_text(" tick").list().size
       == if is_saving and warning is not none { 2 } else { 1 }
@@ -74,7 +71,7 @@ test "a saving on day passes has the warning too, from the day that it's due" {
 
 test "a card's warning leads to the week of the last tick, or else to this week" {
   (days, address): (List<Day>, Text) = each((until_january, "/week?of=2027-01-15"), ([], "/week"))
-  tab = open_with(firm_with_cy(days, yearly), each("/renewals", "/people/2"))
+  tab = open_with(firm_with_cy(days, seat), each("/renewals", "/people/2"))
   tab.click("Check the sheet")
   expect tab.address() == address
 }
@@ -84,7 +81,7 @@ const mondays: List<Day> = days_between("2026-04-15", "2027-01-25", [1])
 test "leave that ended within two weeks takes the warning away, and leave before that doesn't" {
   (last_away, passes, saving, is_warned) =
     each(("2027-02-14", 48, "$480", true), ("2027-02-15", 50, "$400", false))
-  var log = firm_with_cy(mondays, yearly)
+  var log = firm_with_cy(mondays, seat)
   log.save_note(2, none, away("2027-01-26", last_away))
   said = everywhere(open_with(log, "/"))
   expect said[0].contains("{passes} day passes") and said[0].contains("Could save {saving} ")
@@ -105,7 +102,7 @@ test "only having left, or leave that has begun, excuses a quiet person or a qui
     (away("2027-03-02", "2027-03-05"), true),
     (project("2027-02-22", "2027-03-05"), true),
   )
-  tab = open_with(firm_of("Hal", mondays, [yearly], [says]), "/renewals")
+  tab = open_with(firm_of("Hal", mondays, [seat], [says]), "/renewals")
   expect tab.count(css(".advice .saving")) == 1
   expect tab.has_text(css(".advice"), "Hal hasn't ticked since Jan 25, 2027") == is_warned
 
@@ -115,7 +112,7 @@ test "only having left, or leave that has begun, excuses a quiet person or a qui
 }
 
 test "the firm's warning stays while anyone has no excuse" {
-  var log = firm_of("Hal", mondays, [yearly], [away("2027-01-26", "2027-02-15")])
+  var log = firm_of("Hal", mondays, [seat], [away("2027-01-26", "2027-02-15")])
   add(edit log, "Bo", "2026-09-14", [], [])
   expect open_with(log, "/renewals").texts(css(".alert")) == [
     "Nobody has ticked a day since Jan 25, 2027, and the advice takes that to mean no use, except "
@@ -124,13 +121,13 @@ test "the firm's warning stays while anyone has no excuse" {
 }
 
 test "the warning doesn't say that a short log's advice goes by the ticks" {
-  log = firm_of("Jo", [], [yearly], [leaving("2027-04-14")], since: "2027-02-22")
+  log = firm_of("Jo", [], [seat], [leaving("2027-04-14")], since: "2027-02-22")
   expect open_with(log, "/renewals").texts(css(".alert"))
     == ["Jo hasn't ticked any day so far. Check the sheet"]
 }
 
 test "one day away doesn't hide ten blank weeks" {
-  var log = firm_with_cy(days_between("2026-04-15", "2026-12-18"), yearly)
+  var log = firm_with_cy(days_between("2026-04-15", "2026-12-18"), seat)
   log.save_note(2, none, away("2027-02-19", "2027-02-19"))
   tab = open_with(log, "/")
   expect figures(tab).saving == "$2,400"
@@ -146,7 +143,7 @@ test "one day away doesn't hide ten blank weeks" {
 const until_january_8: List<Day> = days_between("2026-04-15", "2027-01-08")
 
 test "nor does a tick today, which the warning doesn't deny" {
-  tab = open_with(firm_of("Di", until_january_8 + [on("2027-03-01")], [yearly], []), "/renewals")
+  tab = open_with(firm_of("Di", until_january_8 + [on("2027-03-01")], [seat], []), "/renewals")
   expect tab.texts(css(".cost-bar"))[1] == "Buy afresh 8 day passes $320"
   expect tab.texts(css(".saving")) == ["Could save $2,080 in that year"]
   expect tab.texts(css(".alert")) == [
@@ -158,16 +155,9 @@ test "nor does a tick today, which the warning doesn't deny" {
 }
 
 test "the blank weeks of someone who has left get no warning" {
-  log = firm_of("Di", until_january_8, [yearly], [leaving("2027-01-08")])
+  log = firm_of("Di", until_january_8, [seat], [leaving("2027-01-08")])
   tab = open_with(log, "/renewals")
   expect tab.texts(css("h3")) == ["Cancel it"] and tab.texts(css(".alert")) == []
-}
-
-// Flo ticks on every Monday but the `missed` ones.
-fn open_flo(missed: [Text], notes: [Circumstance]) -> BrowserTab {
-  days =
-    days_between("2026-04-15", "2027-02-22", [1]).filter(day => not missed.any(it => on(it) == day))
-  open_with(firm_of("Flo", days, [yearly], notes), "/renewals")
 }
 
 test "it takes two blank weeks in a row, both among the last six" {
@@ -177,7 +167,7 @@ test "it takes two blank weeks in a row, both among the last six" {
     (["2027-01-11", "2027-01-18"], "$480", none),
     (["2027-01-25", "2027-02-08"], "$480", none),
   )
-  tab = open_flo(missed, [])
+  tab = open_flo([], missed: missed)
   expect tab.texts(css(".saving")) == ["Could save {saving} in that year"]
   expect tab.texts(css(".alert")).first() == when.map(
     it => "Flo has no tick {it}, and the advice takes that to mean no use. Check the sheet"
@@ -185,7 +175,7 @@ test "it takes two blank weeks in a row, both among the last six" {
 }
 
 test "weeks are in a row across one that's skipped, and a tick in that one isn't denied" {
-  tab = open_flo(["2027-01-25", "2027-02-08"], [project("2027-02-01", "2027-02-01")])
+  tab = open_flo([project("2027-02-01", "2027-02-01")], missed: ["2027-01-25", "2027-02-08"])
   expect tab.texts(css(".alert")) == [
     "Flo has no tick from Jan 19, 2027 to Jan 31, 2027 or from Feb 2, 2027 to Feb 14, 2027, and the "
       + "advice takes that to mean no use, except in weeks that were skipped. Check the sheet",
@@ -193,7 +183,7 @@ test "weeks are in a row across one that's skipped, and a tick in that one isn't
 }
 
 test "a leaver's saving has the warning even when it's too early for a trend" {
-  log = firm_of("Jo", [on("2027-03-01")], [yearly], [leaving("2027-04-14")], since: "2027-02-15")
+  log = firm_of("Jo", [on("2027-03-01")], [seat], [leaving("2027-04-14")], since: "2027-02-15")
   expect open_with(log, "/renewals").texts(css(".alert"))
     == ["Jo has no tick from Feb 15, 2027 to Feb 28, 2027. Check the sheet"]
 }

@@ -2,7 +2,7 @@ import ./helpers { away, bought, leaving, on, outline, prices, project, renewing
 import ./report { decisions_in, reports_for }
 
 // Ann's id is 1, Bo's is 2, and Ann's subscription's is 3.
-fn small_firm() -> Log {
+fn ann_and_bo() -> Log {
   var log = Log { program: "Draftline", currency: :usd, prices }
   log.add_person("Ann", on("2027-01-04"))
   log.add_person("Bo", on("2027-01-04"))
@@ -11,7 +11,7 @@ fn small_firm() -> Log {
 }
 
 test "ticking twice is the same as once, and is only for that person" {
-  var log = small_firm()
+  var log = ann_and_bo()
   log.set_used(2, [on("2027-01-05"), on("2027-01-06")], true)
   log.set_used(2, [on("2027-01-05")], true)
   log.set_used(2, [on("2027-01-06"), on("2027-01-07")], false)
@@ -24,32 +24,32 @@ const subscription = Holding {
 }
 
 test "a corrected purchase can move to someone else" {
-  var log = small_firm()
+  var log = ann_and_bo()
   yearly = Purchase { ..bought(:year, "2027-01-04"), id: 3 }
   log.correct_purchase(subscription, Holding { owner: 2, purchase: yearly })
   expect log.people.map(person => person.purchases) == [[], [yearly]]
 }
 
 test "a change to something that has gone loses nothing and brings nothing back" {
-  var log = small_firm()
+  var log = ann_and_bo()
   log.correct_purchase(subscription, Holding { ..subscription, owner: 9 })
   gone = Holding { owner: 1, purchase: Purchase { ..bought(:year, "2027-01-04"), id: 9 } }
   expect log.correct_purchase(gone, gone) fails :gone
   log.set_used(9, [on("2027-01-05")], true)
   log.add_purchase(9, bought(:year, "2027-01-04"))
   log.add_day_passes(9, [on("2027-01-05")], on("2027-01-10"))
-  expect log == small_firm()
+  expect log == ann_and_bo()
 }
 
 test "canceling ends a subscription after its committed terms" {
-  var log = small_firm()
+  var log = ann_and_bo()
   log.cancel_purchase(3, on("2027-02-10"))
   expect outline(log.people[0].paid_passes(on("2028-01-01")))
     == ["month 2027-01-04", "month 2027-02-04"]
 }
 
 test "day passes are only logged for days that need one, and only once" {
-  var log = small_firm()
+  var log = ann_and_bo()
   log.set_used(1, [on("2027-01-02"), on("2027-01-05")], true)
   days: List<LogDay> = [on("2027-01-01"), on("2027-01-02"), on("2027-01-05")]
   log.add_day_passes(1, days, on("2027-01-10"))
@@ -59,7 +59,7 @@ test "day passes are only logged for days that need one, and only once" {
 }
 
 test "a log reads back, unless an id is repeated" {
-  var log = small_firm()
+  var log = ann_and_bo()
   log.set_used(1, [on("2027-01-05")], true)
   text = json.encode(log)
   expect Log.read(text) == log
@@ -75,7 +75,7 @@ test "a backup with an id or a value that's out of range is refused" {
     (`"term":"month"`, `"term":"day"`),
     (`"since":20822`, `"since":47482`),
   )
-  text = json.encode(small_firm())
+  text = json.encode(ann_and_bo())
   expect text.contains(sound) and Log.read(text.replace(sound, damaged)) is none
 }
 
@@ -87,7 +87,7 @@ test "a log from before there were notes opens with none" {
 }
 
 test "a backup with a note that no form would take is refused" {
-  var log = small_firm()
+  var log = ann_and_bo()
   log.save_note(1, none, away("2027-03-10", "2027-03-10"))
   log.save_note(1, none, project("2027-04-01", "2027-04-02", [3]))
   log.save_note(1, none, leaving("2027-06-16"))
@@ -108,7 +108,7 @@ test "a backup with a note that no form would take is refused" {
 }
 
 test "a person has one last working day, which can be corrected" {
-  var log = small_firm()
+  var log = ann_and_bo()
   log.save_note(1, none, leaving("2027-06-16"))
   log.save_note(1, none, away("2027-03-10", "2027-03-10"))
   [last_day, leave] = copy log.people[0].notes else panic("both were saved")

@@ -4,7 +4,7 @@ import ../rules/calendar { Day }
 import ../rules/helpers { day_passes_for, leaving, on }
 import ../rules/log { Log }
 import ../rules/passes { Prices }
-import ../firm { add, awkward_firm, days_between, firm_of, open_with, seat, small_firm }
+import ../firm { add, awkward_firm, daily_user, days_between, firm_of, open_with, seat, small_firm }
 
 with test_tabs
 
@@ -196,7 +196,7 @@ test "a chart shades nothing, and reads nothing overspent, on any day of money t
 }
 
 test "a saving that comes once isn't called yearly" {
-  log = firm_of("Jo", days_between("2026-04-15", "2027-02-26"), [seat], [leaving("2027-06-16")])
+  log = daily_user("Jo", [seat], [leaving("2027-06-16")])
   expect open_with(log, "/").texts(css(".coming-up .saving")) == ["to save $1,800 in that year"]
 }
 

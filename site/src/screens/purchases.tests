@@ -1,7 +1,7 @@
 import json
 import test_tabs { BrowserTab, css, open_tab, role }
-import ../firm { add, empty_firm, open_with, small_firm }
-import ../rules/helpers { bought, on, renewing, weekly }
+import ../firm { add, empty_firm, open_with, seat, small_firm }
+import ../rules/helpers { bought, on, weekly }
 import ../rules/log { Log }
 
 with test_tabs
@@ -104,8 +104,7 @@ test "a deleted purchase comes back with Undo, and not by saving it in another t
 
 test "Save doesn't undo a cancellation that was marked in another tab" {
   var log = empty_firm()
-  yearly = renewing(:year, "2026-04-15", notice: 30)
-  add(edit log, "Cy", "2026-04-15", weekly("2026-04-13", 40, 5)[2..], [yearly])
+  add(edit log, "Cy", "2026-04-15", weekly("2026-04-13", 40, 5)[2..], [seat])
   tab = open_with(log, "/purchases")
   tab.click("Edit Cy's purchase of Apr 15, 2026")
   other = open_tab("/renewals")

@@ -1,5 +1,7 @@
 import test_tabs { BrowserTab, css, in_row, wait }
-import ../firm { add, awkward_firm, days_between, empty_firm, firm_of, open_with, seat, small_firm }
+import ../firm {
+  add, awkward_firm, daily_user, days_between, empty_firm, firm_of, open_with, seat, small_firm,
+}
 import ../page { Figures, calendar_lines, card, figures }
 import ../rules/calendar { Day, LogDay, Term }
 import ../rules/helpers { bought, day_passes_for, on, renewing, weekly }
@@ -239,10 +241,7 @@ test "a term that began today isn't called due" {
 
 // Di has used it on every weekday.
 fn reasons_with(purchases: [Purchase]) -> Text {
-  var log = empty_firm()
-  id = log.add_person("Di", on("2026-09-14"))
-  log.set_used(id, weekly("2026-09-14", 24, 5).map(day => LogDay(day)), true)
-  for purchase in purchases { log.add_purchase(id, purchase) }
+  log = daily_user("Di", purchases, [], since: "2026-09-14")
   card(open_with(log, "/renewals"), ".reasons", name: "Di")[0]
 }
 
@@ -349,7 +348,7 @@ test "the day passes that are advised instead are at the list price" {
 
 test "a day pass from before the weeks that are repeated is no habit" {
   (day, is_habit) = each(("2026-04-15", false), ("2026-09-13", false), ("2026-09-14", true))
-  log = firm_of("Ivy", days_between("2026-04-15", "2027-02-26"), [bought(:day, day)], [])
+  log = daily_user("Ivy", [bought(:day, day)], [])
   tab = open_with(log, "/renewals")
   expect card(tab, "h3", name: "Ivy") + card(tab, ".saving", name: "Ivy")
     == if is_habit {

@@ -1,15 +1,9 @@
 import test_tabs { BrowserTab, css, open_blank_tab, open_tab, wait }
 import ../firm { empty_firm, open_with, small_firm }
-import ../page { Figures, figures }
+import ../page { Figures, choose_backup, figures }
 import ../rules/log { Log }
 
 with test_tabs
-
-fn choose_backup(tab: BrowserTab, contents: [u8]) {
-  tab.add_file("backup.json", "application/json", contents)
-  tab.click("Restore a backup")
-  tab.type(css("[type=file]"), "backup.json")
-}
 
 test "a new price list changes the hindsight, and not what was paid" {
   tab = open_with(small_firm(), "/settings")
