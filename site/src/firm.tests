@@ -3,7 +3,7 @@
 import json
 import test_tabs { BrowserTab, open_blank_tab }
 import ./rules/calendar { Day, LogDay, date_of }
-import ./rules/helpers { bought, on, prices, renewing, weekly }
+import ./rules/helpers { bought, on, prices, project, renewing, weekly }
 import ./rules/log { Log }
 import ./rules/notes { Circumstance }
 import ./rules/purchases { Purchase }
@@ -104,3 +104,10 @@ pub fn open_flo(notes: [Circumstance], missed: List<Text> = []) -> BrowserTab {
     days_between("2026-04-15", "2027-02-22", [1]).filter(day => not missed.any(it => on(it) == day))
   open_with(firm_of("Flo", days, [seat], notes), "/renewals")
 }
+
+// Ana is a daily user with the seat.
+pub fn open_ana(notes: [Circumstance]) -> BrowserTab {
+  open_with(daily_user("Ana", [seat], notes), "/renewals")
+}
+
+pub const midweek = project("2027-05-03", "2027-07-30", [2, 3, 4])

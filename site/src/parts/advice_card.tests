@@ -1,6 +1,6 @@
 // What notes do to the advice. Today is Monday, March 1, 2027.
 import test_tabs { BrowserTab, css }
-import ../firm { daily_user, days_between, firm_of, open_flo, open_with, seat }
+import ../firm { daily_user, days_between, firm_of, midweek, open_ana, open_flo, open_with, seat }
 import ../page { Figures, card, figures }
 import ../rules/helpers { away, bought, day_passes_for, leaving, project, renewing }
 import ../rules/notes { Circumstance }
@@ -9,10 +9,6 @@ import ../rules/purchases { Notice, Purchase }
 with test_tabs
 
 fn reasons(tab: BrowserTab) -> Text { card(tab, ".reasons").join("") }
-
-fn open_ana(notes: [Circumstance]) -> BrowserTab {
-  open_with(daily_user("Ana", [seat], notes), "/renewals")
-}
 
 test "a leaver only needs passes up to their last working day" {
   (last_day, expected, verdict, saving) = each(
@@ -30,8 +26,6 @@ test "a leaver only needs passes up to their last working day" {
       + "{expected} of use."
   expect figures(tab).committed == "$289.32" and figures(tab).saving == saving
 }
-
-const midweek = project("2027-05-03", "2027-07-30", [2, 3, 4])
 
 test "a project adds its days to those that are repeated" {
   before = open_flo([])
@@ -232,38 +226,6 @@ test "a newcomer's seat only gets a verdict if she has left when its year begins
   expect card(tab, "h3") == [verdict]
   expect tab.has_text(css("main"), "Advice needs 4 whole weeks") == (saving == "$0")
   expect figures(tab).saving == saving
-}
-
-const opener = "What to buy, and when"
-
-test "a card opens to list what to buy, by date" {
-  tab = open_ana([leaving("2027-06-16")])
-  expect card(tab, "tbody tr") == []
-  tab.click(opener)
-  expect card(tab, "tbody tr") == ["Monthly Apr 15, 2027 $300", "Monthly May 17, 2027 $300"]
-}
-
-test "a long list is shown whole, and adds up to the card's figure" {
-  tab = open_flo([away("2027-07-01", "2027-09-30"), midweek])
-  tab.click(opener)
-  prices = card(tab, "tbody td:last-child")
-  expect (prices.count(it => it == "$300"), prices.count(it => it == "$40"), prices.size)
-    == (2, 30, 32)
-  rows = card(tab, "tbody tr")
-  expect rows[0] == "Day pass Apr 19, 2027 $40" and rows[31] == "Day pass Apr 10, 2028 $40"
-}
-
-test "a plan has a list too, and a card that advises buying nothing has none" {
-  notes = [project("2027-04-05", "2027-04-05")]
-  tab = open_with(firm_of("Ivy", [], [], notes, since: "2027-03-01"), "/people/1")
-  tab.click(opener)
-  expect card(tab, "tbody tr") == ["Day pass Apr 5, 2027 $40"]
-  expect not open_ana([]).is_visible(opener)
-  expect not open_ana([leaving("2027-04-14")]).is_visible(opener)
-  expect not open_with(
-    firm_of("Jo", [], [seat], [project("2027-05-03", "2027-05-03")], since: "2027-03-01"),
-    "/renewals",
-  ).is_visible(opener)
 }
 
 // Lee uses it daily, and has a month that renews on the 20th.

@@ -1,6 +1,6 @@
-import test_tabs { BrowserTab, css, open_tab }
-import ../firm { add, empty_firm, open_with }
-import ../page { figures }
+import test_tabs { BrowserTab, css, in_row, open_tab, wait }
+import ../firm { add, awkward_firm, empty_firm, open_with, small_firm }
+import ../page { Figures, card, figures }
 import ../rules/calendar { Term, date_of }
 import ../rules/helpers { on, renewing, weekly }
 import ../rules/log { Log }
@@ -114,4 +114,41 @@ fn written(day: Int) -> Text {
   date = date_of(day)
   month = "Jan Feb Mar Apr May Jun Jul Aug Sep Oct Nov Dec".words().list()[date.month - 1]
   "{month} {date.day}, {date.year}"
+}
+
+test "a canceled subscription has no more to save, and stays committed to its end" {
+  tab = open_with(small_firm(), "/renewals")
+  tab.click(in_row("Ann", "Mark as canceled"))
+  tab.click("Not yet")
+  expect tab.count(css(".advice")) == 2
+  tab.click(in_row("Ann", "Mark as canceled"))
+  tab.click("Yes, it's canceled")
+  expect card(tab, "h3", name: "Ann") == ["Plan on 52 day passes"]
+    and card(tab, ".saving", name: "Ann") == []
+  expect card(tab, ".habit", name: "Ann")
+    == ["Nothing renews, and nothing is paid for from Apr 1, 2027."]
+  wait(16h)
+
+  // Ann has 29 days left at $10, and Bo has 3. Only Bo's $960 is still to be saved.
+  expect figures(tab) is Figures { committed: "$320", saving: "$960", .. }
+}
+
+test "a cancellation that's confirmed after midnight goes by the date in the form" {
+  tab = open_with(small_firm(), "/renewals")
+  tab.click(in_row("Ann", "Mark as canceled"))
+  wait(16h)
+  expect tab.value("Canceled on") == "2027-03-01"
+  is_late = each(false, true)
+  if is_late { tab.type("Canceled on", "2027-03-02") }
+  tab.click("Yes, it's canceled")
+  year = if is_late { 2028 } else { 2027 }
+  expect card(tab, ".habit", name: "Ann")
+    == ["Nothing renews, and nothing is paid for from Apr 1, {year}."]
+}
+
+test "marking one of two seats as canceled leaves the other" {
+  tab = open_with(awkward_firm(), "/renewals")
+  tab.click(css(".advice:first-of-type button"))
+  tab.click("Yes, it's canceled")
+  expect card(tab, "h3", name: "Ed") == ["Cancel, and buy again at the list price"]
 }

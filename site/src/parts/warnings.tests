@@ -1,8 +1,8 @@
 import test_tabs { BrowserTab, css, wait }
-import ../firm { add, days_between, empty_firm, firm_of, open_flo, open_with, seat }
-import ../page { calendar_text, figures }
-import ../rules/calendar { Day }
-import ../rules/helpers { away, bought, leaving, on, project, weekly }
+import ../firm { add, days_between, empty_firm, firm_of, open_flo, open_with, seat, small_firm }
+import ../page { calendar_text, card, figures }
+import ../rules/calendar { Day, LogDay }
+import ../rules/helpers { away, bought, leaving, on, project, renewing, weekly }
 import ../rules/log { Log }
 import ../rules/purchases { Purchase }
 
@@ -186,4 +186,46 @@ test "a leaver's saving has the warning even when it's too early for a trend" {
   log = firm_of("Jo", [on("2027-03-01")], [seat], [leaving("2027-04-14")], since: "2027-02-15")
   expect open_with(log, "/renewals").texts(css(".alert"))
     == ["Jo has no tick from Feb 15, 2027 to Feb 28, 2027. Check the sheet"]
+}
+
+test "a sheet that hasn't been filled in for over two weeks is pointed out" {
+  var log = small_firm()
+  log.remove_person(3)
+  log.remove_person(5)
+  log.set_used(1, [on("2027-02-22")], false)
+  tab = open_with(log, "/renewals")
+  expect not tab.is_visible("Catch up on the sheet")
+  wait(16h)
+  tab.click("Catch up on the sheet")
+  expect tab.address() == "/week?of=2027-02-15"
+}
+
+test "a sheet that has never been filled in is pointed out too" {
+  var log = empty_firm()
+  log.add_purchase(log.add_person("Di", on("2026-09-14")), renewing(:year, "2026-04-01"))
+  tab = open_with(log, "/renewals")
+  expect card(tab, "h3", name: "Di") == ["Cancel it"]
+  expect tab.texts(css(".alert")) == [
+    "Nobody has ticked a day since Sep 14, 2026, and the advice takes that to mean no use. Catch up on the sheet",
+    "Di hasn't ticked any day so far, and the advice takes that to mean no use. Check the sheet",
+  ]
+}
+
+test "wherever there's advice, a sheet with no tick in the last two weeks is pointed out" {
+  var log = empty_firm()
+  (today, logged) = (on("2027-03-01"), each(14, 100))
+  id = log.add_person("Di", today - logged)
+  log.add_purchase(id, renewing(:year, "2026-04-01"))
+  ticks: List<Int> = each([], [0], [14], [15], [-1], [40, -30], [40, 3])
+  log.set_used(id, ticks.map(ago => LogDay(today - ago)), true)
+  tab = open_with(log, each("/", "/renewals", "/people/{id}"))
+
+  is_new = logged <= 14 and ticks.all(ago => ago <= 14)
+  expect tab.is_visible("Catch up on the sheet") == not (is_new or ticks.any(ago => 0 <= ago <= 14))
+}
+
+test "a card's warning stands clear of the text above it" {
+  tab = open_with(firm_of("Di", [], [seat], []), "/renewals")
+  (above, warning) = (tab.bounding_box(css(".reasons")), tab.bounding_box(css(".advice .alert")))
+  expect warning.y - (above.y + above.height) >= 12.0
 }

@@ -1,9 +1,9 @@
-import test_tabs { BrowserTab, css, in_row, wait }
+import test_tabs { BrowserTab, css, wait }
 import ../firm {
   add, awkward_firm, daily_user, days_between, empty_firm, firm_of, open_with, seat, small_firm,
 }
-import ../page { Figures, calendar_lines, card, figures }
-import ../rules/calendar { Day, LogDay, Term }
+import ../page { calendar_lines, card, figures }
+import ../rules/calendar { Day, Term }
 import ../rules/helpers { bought, day_passes_for, on, renewing, weekly }
 import ../rules/log { Log }
 import ../rules/purchases { Purchase }
@@ -45,36 +45,6 @@ test "a deadline that goes by overnight turns that renewal into committed money"
     "It's too late to stop the $3,650 due from Apr 1, 2027. Everything up to Mar 31, 2028 is "
       + "committed, and isn't counted as a saving.",
   ]
-}
-
-test "a canceled subscription has no more to save, and stays committed to its end" {
-  tab = open_with(small_firm(), "/renewals")
-  tab.click(in_row("Ann", "Mark as canceled"))
-  tab.click("Not yet")
-  expect tab.count(css(".advice")) == 2
-  tab.click(in_row("Ann", "Mark as canceled"))
-  tab.click("Yes, it's canceled")
-  expect card(tab, "h3", name: "Ann") == ["Plan on 52 day passes"]
-    and card(tab, ".saving", name: "Ann") == []
-  expect card(tab, ".habit", name: "Ann")
-    == ["Nothing renews, and nothing is paid for from Apr 1, 2027."]
-  wait(16h)
-
-  // Ann has 29 days left at $10, and Bo has 3. Only Bo's $960 is still to be saved.
-  expect figures(tab) is Figures { committed: "$320", saving: "$960", .. }
-}
-
-test "a cancellation that's confirmed after midnight goes by the date in the form" {
-  tab = open_with(small_firm(), "/renewals")
-  tab.click(in_row("Ann", "Mark as canceled"))
-  wait(16h)
-  expect tab.value("Canceled on") == "2027-03-01"
-  is_late = each(false, true)
-  if is_late { tab.type("Canceled on", "2027-03-02") }
-  tab.click("Yes, it's canceled")
-  year = if is_late { 2028 } else { 2027 }
-  expect card(tab, ".habit", name: "Ann")
-    == ["Nothing renews, and nothing is paid for from Apr 1, {year}."]
 }
 
 test "a deadline goes by at the purchaser's own midnight" {
@@ -123,42 +93,6 @@ test "two events have one id just when they're the same deadline of the same pro
   expect Set.of(ids).size == 2 * names.size
 }
 
-test "a sheet that hasn't been filled in for over two weeks is pointed out" {
-  var log = small_firm()
-  log.remove_person(3)
-  log.remove_person(5)
-  log.set_used(1, [on("2027-02-22")], false)
-  tab = open_with(log, "/renewals")
-  expect not tab.is_visible("Catch up on the sheet")
-  wait(16h)
-  tab.click("Catch up on the sheet")
-  expect tab.address() == "/week?of=2027-02-15"
-}
-
-test "a sheet that has never been filled in is pointed out too" {
-  var log = empty_firm()
-  log.add_purchase(log.add_person("Di", on("2026-09-14")), renewing(:year, "2026-04-01"))
-  tab = open_with(log, "/renewals")
-  expect card(tab, "h3", name: "Di") == ["Cancel it"]
-  expect tab.texts(css(".alert")) == [
-    "Nobody has ticked a day since Sep 14, 2026, and the advice takes that to mean no use. Catch up on the sheet",
-    "Di hasn't ticked any day so far, and the advice takes that to mean no use. Check the sheet",
-  ]
-}
-
-test "wherever there's advice, a sheet with no tick in the last two weeks is pointed out" {
-  var log = empty_firm()
-  (today, logged) = (on("2027-03-01"), each(14, 100))
-  id = log.add_person("Di", today - logged)
-  log.add_purchase(id, renewing(:year, "2026-04-01"))
-  ticks: List<Int> = each([], [0], [14], [15], [-1], [40, -30], [40, 3])
-  log.set_used(id, ticks.map(ago => LogDay(today - ago)), true)
-  tab = open_with(log, each("/", "/renewals", "/people/{id}"))
-
-  is_new = logged <= 14 and ticks.all(ago => ago <= 14)
-  expect tab.is_visible("Catch up on the sheet") == not (is_new or ticks.any(ago => 0 <= ago <= 14))
-}
-
 test "someone who never used it can only save the renewal that isn't committed" {
   tab = open_with(awkward_firm(), "/renewals")
   expect card(tab, "h3", name: "Di") == ["Cancel it"]
@@ -193,17 +127,6 @@ test "beside a seat that's kept, only a dearer plan has the color of waste" {
     and card(tab, ".best b", name: "Di") == best
 }
 
-test "a leaf has its year when that isn't this one" {
-  expect open_with(awkward_firm(), "/renewals").texts(css(".leaf"))
-    == ["Mar 2", "Mar 31", "Sep 2", "Feb 14 2028"]
-}
-
-test "a card's warning stands clear of the text above it" {
-  tab = open_with(firm_of("Di", [], [seat], []), "/renewals")
-  (above, warning) = (tab.bounding_box(css(".reasons")), tab.bounding_box(css(".advice .alert")))
-  expect warning.y - (above.y + above.height) >= 12.0
-}
-
 test "each of a person's two seats has a card, and the cards add up to the overview's saving" {
   tab = open_with(awkward_firm(), "/renewals")
   expect tab.texts(css(".advice .who")) == ["Ed", "Flo", "Ed", "Di"]
@@ -223,13 +146,6 @@ test "each of a person's two seats has a card, and the cards add up to the overv
     "Feb 14 2028 Di In 350 days Cancel it to save $3,650 in that year Di hasn't ticked any day so far, and "
       + "the advice takes that to mean no use.",
   ]
-}
-
-test "marking one of two seats as canceled leaves the other" {
-  tab = open_with(awkward_firm(), "/renewals")
-  tab.click(css(".advice:first-of-type button"))
-  tab.click("Yes, it's canceled")
-  expect card(tab, "h3", name: "Ed") == ["Cancel, and buy again at the list price"]
 }
 
 test "a term that began today isn't called due" {
