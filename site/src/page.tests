@@ -45,3 +45,6 @@ pub fn choose_backup(tab: BrowserTab, contents: [u8]) {
   tab.click("Restore a backup")
   tab.type(css("[type=file]"), "backup.json")
 }
+
+// The rows of the screen's table.
+pub fn rows(tab: BrowserTab) -> List<Text> { tab.texts(css("tbody tr")) }

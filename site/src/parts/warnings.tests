@@ -229,3 +229,8 @@ test "a card's warning stands clear of the text above it" {
   (above, warning) = (tab.bounding_box(css(".reasons")), tab.bounding_box(css(".advice .alert")))
   expect warning.y - (above.y + above.height) >= 12.0
 }
+
+test "the overview points out the days that nothing was bought for" {
+  expect open_with(small_firm(), "/").texts(css(".alert"))
+    == ["Cy has 1 day of use with nothing bought. That's counted as $40 owed. Go to Feb 23, 2027"]
+}

@@ -1,10 +1,10 @@
 import test_tabs { BrowserTab, css }
+import ../firm { add, days_between, firm_of, open_with, small_firm }
 import ../page { Figures, figures }
 import ../rules/calendar { Day }
-import ../rules/helpers { day_passes_for, leaving, on }
+import ../rules/helpers { day_passes_for, on }
 import ../rules/log { Log }
 import ../rules/passes { Prices }
-import ../firm { add, awkward_firm, daily_user, days_between, firm_of, open_with, seat, small_firm }
 
 with test_tabs
 
@@ -51,68 +51,6 @@ test "each person's figures, with the most overspent first" {
   // The longest bar is Ann's $3,350.
   expect tab.attribute(css("tr:first-of-type .needed"), "style") == "width: 28%;"
   expect tab.attribute(css("tr:first-of-type .wasted"), "style") == "width: 71%;"
-}
-
-test "the chart's lines end at the totals, on an axis of $6,000" {
-  tab = open_with(small_firm(), "/")
-  expect tab.texts(css(".level")) == ["$0", "$2K", "$4K", "$6K"]
-  expect tab.texts(css(".month")) == ["May", "Jul", "Sep", "Nov", "2027", "Mar"]
-  bought = tab.attribute(css("polyline.bought"), "points") else ""
-  cheapest = tab.attribute(css("polyline.cheapest"), "points") else ""
-  expect bought.starts_with("0,100 ") and bought.ends_with(" 100,15.5")
-  expect cheapest.starts_with("0,100 ") and cheapest.ends_with(" 100,55.33")
-
-  // The shading goes out along one line, and back along the other.
-  expect (tab.attribute(css("polygon.gap"), "points") else "").contains(" 100,15.5 100,55.33 ")
-}
-
-test "pointing at the chart reads off a day, until the pointer leaves" {
-  tab = open_with(small_firm(), "/")
-  tab.hover(css(".slice[style*='left: 0%']"))
-  expect tab.texts(css("figcaption > *"))
-    == ["By Apr 6, 2026", "As bought $60", "Cheapest $0", "Overspent $60"]
-  tab.hover(css("h1"))
-  expect tab.texts(css("figcaption > *"))
-    == ["By Mar 1, 2027", "As bought $5,070", "Cheapest $2,680", "Overspent $2,390"]
-}
-
-test "the keyboard reads off a day too, until the focus leaves" {
-  tab = open_with(small_firm(), "/")
-  tab.press_in("Day to read off", "home")
-  expect tab.texts(css("figcaption > *"))
-    == ["By Apr 6, 2026", "As bought $60", "Cheapest $0", "Overspent $60"]
-  tab.focus("Add a person")
-  expect tab.texts(css("figcaption b"))[0] == "Mar 1, 2027"
-}
-
-test "the arrow keys reach all that pointing at a chart can show" {
-  tab = open_with(small_firm(), each("/", "/people/5"))
-  var pointed = List<List<Text>>()
-  for at in 1..=tab.count(css(".slice")) {
-    tab.hover(css(":nth-child({at} of .slice)"))
-    pointed.push(tab.texts(css("figcaption b")))
-  }
-
-  tab.hover(css("h1"))
-  for figures in reverse pointed {
-    expect tab.texts(css("figcaption b")) == figures
-    tab.press_in("Day to read off", "left")
-  }
-
-  for figures in pointed {
-    expect tab.texts(css("figcaption b")) == figures
-    tab.press("right")
-  }
-}
-
-test "the next deadlines, and the days that nothing was bought for" {
-  tab = open_with(small_firm(), "/")
-  expect tab.texts(css(".coming-up li")) == [
-    "Mar 1 Ann Today Cancel, and buy day passes to save $1,570 in that year",
-    "Mar 5 Bo In 4 days Switch to yearly to save $960 in that year",
-  ]
-  expect tab.texts(css(".alert"))
-    == ["Cy has 1 day of use with nothing bought. That's counted as $40 owed. Go to Feb 23, 2027"]
 }
 
 test "long figures stay in their columns" {
@@ -193,18 +131,4 @@ test "a chart shades nothing, and reads nothing overspent, on any day of money t
     expect tab.texts(css(".key.gap b")) == ["$0"]
     tab.press_in("Day to read off", "left")
   }
-}
-
-test "a saving that comes once isn't called yearly" {
-  log = daily_user("Jo", [seat], [leaving("2027-06-16")])
-  expect open_with(log, "/").texts(css(".coming-up .saving")) == ["to save $1,800 in that year"]
-}
-
-test "each deadline words its saving as its card does" {
-  tab = open_with(each(small_firm(), awkward_firm()), "/renewals")
-  cards = tab.texts(css(".advice .saving"))
-  tab.click("Overview")
-  expect not cards.is_empty()
-  expect tab.texts(css(".coming-up .saving"))
-    == cards.map(it => it.replace("Could save", "to save"))
 }

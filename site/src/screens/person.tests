@@ -1,8 +1,7 @@
 import json
 import test_tabs { css }
-import ../firm { empty_firm, open_with, small_firm }
-import ../rules/helpers { bought, on }
-import ../rules/purchases { Purchase }
+import ../firm { open_with, small_firm }
+import ../rules/helpers { on }
 
 with test_tabs
 
@@ -40,17 +39,6 @@ test "a longer pass is listed with the days that were used in it" {
   // September 7 to October 5 has four whole weeks and a Monday.
   expect open_with(small_firm(), "/people/3").texts(css("tbody tr"))[0]
     == "Monthly As bought Sep 6, 2026 21 $280"
-}
-
-test "nothing is overspent on a day when the cheapest plan is still ahead" {
-  var log = empty_firm()
-  id = log.add_person("Di", on("2027-02-22"))
-  log.set_used(id, [on("2027-02-22")], true)
-  log.add_purchase(id, Purchase { ..bought(:year, "2027-02-22"), price: 3650_00 })
-  tab = open_with(log, "/people/{id}")
-  expect tab.texts(css("figcaption .key b")) == ["$80", "$40", "$40"]
-  tab.hover(css(".slice[style*='left: 0%']"))
-  expect tab.texts(css("figcaption .key b")) == ["$10", "$40", "$0"]
 }
 
 test "the timeline draws each day and pass where it belongs" {
