@@ -178,7 +178,7 @@ test "someone who buys a day pass for each day of a busy spell is told to buy mo
   expect card(tab, ".saving", name: "Di") == ["Could save $2,020 in that year"]
 }
 
-test "a month that ends on the first of the repeated days takes that saving away" {
+test "a month that ends on the first of the repeated days rules out a saving on day passes" {
   tab = open_with_busy_spells([bought(:month, "2026-08-15")] + day_passes_for(busy_spells))
   expect card(tab, "h3", name: "Di") == ["Plan on 5 months and 4 day passes"]
   expect card(tab, ".saving", name: "Di") == []
@@ -324,7 +324,7 @@ test "a finished project isn't taken for growth" {
   expect card(tab, "h3") == [] and figures(tab).overspent == "$720"
 }
 
-test "with no note, those busy weeks are taken for growth" {
+test "six busy weeks with no note are taken for growth" {
   tab = open_gil([])
   expect not tab.has_text(css("main"), "skipped")
   expect card(tab, "h3") + card(tab, ".saving")
@@ -375,7 +375,7 @@ test "leave that leaves under four weeks makes it too early, and the card says s
   expect figures(tab).saving == "$0"
 }
 
-test "she still gets a verdict if she has left when the seat renews" {
+test "with too few weeks after leave, someone who has left when the seat renews gets a verdict" {
   tab = open_ann([leaving("2027-04-14")])
   expect card(tab, "h3") + card(tab, ".saving") == ["Cancel it", "Could save $2,400 in that year"]
   expect reasons(tab)
@@ -422,7 +422,7 @@ test "a newcomer gets a plan for her project, with no saving" {
   expect not tab.has_text(css("main"), "Advice needs") and figures(tab).saving == "$0"
 }
 
-test "a short log's ticks and day passes add nothing to that plan" {
+test "a short log's ticks and day passes add nothing to the plan for a project" {
   (days, passes) = (days_between("2027-02-08", "2027-02-26"), [bought(:day, "2027-02-26")])
   notes = [project("2027-04-05", "2027-06-08"), away("2027-06-08", "2027-06-08")]
   tab = open_with(firm_of("Ivy", days, passes, notes, since: "2027-02-08"), "/renewals")
@@ -483,7 +483,7 @@ test "a leaver's seat is kept until they leave, and the card says when to cancel
     == ["To stop the first renewal after they leave, on {renews}, cancel by {deadline}."]
 }
 
-test "there's no such date if every renewal of the year is needed" {
+test "a leaver's card gives no later date for canceling if every renewal of the year is needed" {
   tab = open_lee(150_00, "2028-02-20")
   expect card(tab, "h3") == ["Let it renew"] and card(tab, ".stop") == []
   expect card(tab, ".cost-bar")[0] == "Carry on 12 months $1,800"
@@ -500,7 +500,7 @@ test "a leaver's saving, and the time that a year takes to pay off, go by the mo
   expect card(tab, ".stop") == []
 }
 
-test "a whole year is compared only if they have left before its first renewal" {
+test "a leaver's whole year is compared only if they have left before its first renewal" {
   (last_day, saving) = each(("2027-03-19", "$1,800"), ("2027-03-20", "$150"))
   tab = open_lee(150_00, last_day)
   expect card(tab, "h3") + card(tab, ".saving") == ["Cancel it", "Could save {saving} in that year"]

@@ -26,7 +26,7 @@ test "a seat that was canceled on its deadline can be marked the next morning" {
   expect figures(tab).committed == "$184.11"
 }
 
-test "today is offered, and it's too late for a deadline that has gone" {
+test "the form offers today, which is too late for a deadline that has gone" {
   tab = begin_canceling_for_ana()
   expect tab.value("Canceled on") == "2027-03-01"
   expect tab.texts(css("dialog .alert")) == ["That comes to $4,800, paid for up to Mar 29, 2028."]

@@ -39,7 +39,7 @@ test "a month counts only if all its days are within the leave, as the note is c
   expect lines(tab) == [expected]
 }
 
-test "notes are never joined, and a project or a last working day has no line" {
+test "notes are never joined, and a project or a last working day has no line about pausing" {
   (july, august) = (away("2027-07-01", "2027-07-31"), away("2027-08-01", "2027-08-31"))
   notes: List<Circumstance> =
     each([july], [july, august], [project("2027-06-20", "2027-09-19")], [leaving("2027-06-19")])
@@ -47,7 +47,7 @@ test "notes are never joined, and a project or a last working day has no line" {
   expect tab.count(css(".notes li")) == notes.size and lines(tab) == []
 }
 
-test "the line follows the subscription's own price, and not the list's" {
+test "what pausing could save follows the subscription's own price, and not the list's" {
   tab = open_notes([summer])
   other = open_tab("/purchases")
   other.click("Edit Lee's purchase of Apr 20, 2026")
@@ -109,7 +109,7 @@ fn open_busy_lee(address: Str) -> BrowserTab {
   open_with(daily_user("Lee", [monthly], [summer], since: "2026-04-20"), address)
 }
 
-test "the amount is no part of the advice, the total or the calendar file" {
+test "what pausing could save is no part of the advice, the total or the calendar file" {
   tab = open_busy_lee("/people/1")
   expect lines(tab) == [whole_summer] and tab.texts(css(".advice h3")) == ["Switch to yearly"]
   expect tab.texts(css(".advice .saving")) == ["Could save $1,200 in that year"]
@@ -121,7 +121,7 @@ test "the amount is no part of the advice, the total or the calendar file" {
   }
 }
 
-test "the line goes when the subscription is canceled, and Undo brings it back" {
+test "the line about pausing goes when the subscription is canceled, and Undo brings it back" {
   tab = open_busy_lee("/people/1")
   tab.click("Mark as canceled")
   tab.click("Yes, it's canceled")

@@ -24,7 +24,7 @@ test "a long list is shown whole, and adds up to the card's figure" {
   expect rows[0] == "Day pass Apr 19, 2027 $40" and rows[31] == "Day pass Apr 10, 2028 $40"
 }
 
-test "a plan has a list too, and a card that advises buying nothing has none" {
+test "a plan with no saving has a list, and a card that advises buying nothing has none" {
   notes = [project("2027-04-05", "2027-04-05")]
   tab = open_with(firm_of("Ivy", [], [], notes, since: "2027-03-01"), "/people/1")
   tab.click(opener)

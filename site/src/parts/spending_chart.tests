@@ -28,7 +28,7 @@ test "pointing at the chart reads off a day, until the pointer leaves" {
     == ["By Mar 1, 2027", "As bought $5,070", "Cheapest $2,680", "Overspent $2,390"]
 }
 
-test "the keyboard reads off a day too, until the focus leaves" {
+test "the keyboard reads a day off the chart, until the focus leaves" {
   tab = open_with(small_firm(), "/")
   tab.press_in("Day to read off", "home")
   expect tab.texts(css("figcaption > *"))

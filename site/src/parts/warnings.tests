@@ -8,6 +8,60 @@ import ../rules/purchases { Purchase }
 
 with test_tabs
 
+const mondays: List<Day> = days_between("2026-04-15", "2027-01-25", [1])
+
+// Nobody has ticked lately.
+
+test "a sheet that hasn't been filled in for over two weeks is pointed out" {
+  var log = small_firm()
+  log.remove_person(3)
+  log.remove_person(5)
+  log.set_used(1, [on("2027-02-22")], false)
+  tab = open_with(log, "/renewals")
+  expect not tab.is_visible("Catch up on the sheet")
+  wait(16h)
+  tab.click("Catch up on the sheet")
+  expect tab.address() == "/week?of=2027-02-15"
+}
+
+test "a sheet that has never been filled in is pointed out" {
+  var log = empty_firm()
+  log.add_purchase(log.add_person("Di", on("2026-09-14")), renewing(:year, "2026-04-01"))
+  tab = open_with(log, "/renewals")
+  expect card(tab, "h3", name: "Di") == ["Cancel it"]
+  expect tab.texts(css(".alert")) == [
+    "Nobody has ticked a day since Sep 14, 2026, and the advice takes that to mean no use. Catch up on the sheet",
+    "Di hasn't ticked any day so far, and the advice takes that to mean no use. Check the sheet",
+  ]
+}
+
+test "wherever there's advice, a sheet with no tick in the last two weeks is pointed out" {
+  var log = empty_firm()
+  (today, logged) = (on("2027-03-01"), each(14, 100))
+  id = log.add_person("Di", today - logged)
+  log.add_purchase(id, renewing(:year, "2026-04-01"))
+  ticks: List<Int> = each([], [0], [14], [15], [-1], [40, -30], [40, 3])
+  log.set_used(id, ticks.map(ago => LogDay(today - ago)), true)
+  tab = open_with(log, each("/", "/renewals", "/people/{id}"))
+
+  is_new = logged <= 14 and ticks.all(ago => ago <= 14)
+  expect tab.is_visible("Catch up on the sheet") == not (is_new or ticks.any(ago => 0 <= ago <= 14))
+}
+
+test "the firm's warning stays while anyone has no excuse" {
+  var log = firm_of("Hal", mondays, [seat], [away("2027-01-26", "2027-02-15")])
+  add(edit log, "Bo", "2026-09-14", [], [])
+  expect open_with(log, "/renewals").texts(css(".alert")) == [
+    "Nobody has ticked a day since Jan 25, 2027, and the advice takes that to mean no use, except "
+      + "in weeks that were skipped. Catch up on the sheet",
+  ]
+}
+
+// One person hasn't ticked lately.
+
+// Every weekday from April 15, 2026 to January 15, 2027.
+const until_january: List<Day> = weekly("2026-04-13", 40, 5)[2..]
+
 // Bo ticks every weekday, so the sheet as a whole is up to date. Cy's id is 2.
 fn firm_with_cy(days: [Day], purchase: Purchase) -> Log {
   var log = empty_firm()
@@ -27,9 +81,6 @@ fn everywhere(tab: BrowserTab) -> List<Text> {
   calendar = calendar_text(tab)
   [tab.texts(card).join(""), own, overview, calendar]
 }
-
-// Every weekday from April 15, 2026 to January 15, 2027.
-const until_january: List<Day> = weekly("2026-04-13", 40, 5)[2..]
 
 test "advice to cancel says that the person has stopped ticking, while others go on" {
   tab = open_with(firm_with_cy(until_january, seat), "/")
@@ -61,7 +112,7 @@ test "wherever a saving is advised, two weeks with no tick are pointed out, and 
   }
 }
 
-test "a saving on day passes has the warning too, from the day that it's due" {
+test "a saving on day passes has the warning about ticks from the day that it's due" {
   days = weekly("2026-09-14", 22, 5) + [on("2027-02-15")]
   tab = open_with(firm_with_cy(days, bought(:day, "2027-02-15")), "/people/2")
   expect tab.count(css(".advice .saving")) == 1 and tab.count(css(".advice .alert")) == 0
@@ -75,8 +126,6 @@ test "a card's warning leads to the week of the last tick, or else to this week"
   tab.click("Check the sheet")
   expect tab.address() == address
 }
-
-const mondays: List<Day> = days_between("2026-04-15", "2027-01-25", [1])
 
 test "leave that ended within two weeks takes the warning away, and leave before that doesn't" {
   (last_away, passes, saving, is_warned) =
@@ -111,20 +160,13 @@ test "only having left, or leave that has begun, excuses a quiet person or a qui
   expect tab.is_visible("Catch up on the sheet") == is_warned
 }
 
-test "the firm's warning stays while anyone has no excuse" {
-  var log = firm_of("Hal", mondays, [seat], [away("2027-01-26", "2027-02-15")])
-  add(edit log, "Bo", "2026-09-14", [], [])
-  expect open_with(log, "/renewals").texts(css(".alert")) == [
-    "Nobody has ticked a day since Jan 25, 2027, and the advice takes that to mean no use, except "
-      + "in weeks that were skipped. Catch up on the sheet",
-  ]
-}
-
 test "the warning doesn't say that a short log's advice goes by the ticks" {
   log = firm_of("Jo", [], [seat], [leaving("2027-04-14")], since: "2027-02-22")
   expect open_with(log, "/renewals").texts(css(".alert"))
     == ["Jo hasn't ticked any day so far. Check the sheet"]
 }
+
+// Someone has blank weeks.
 
 test "one day away doesn't hide ten blank weeks" {
   var log = firm_with_cy(days_between("2026-04-15", "2026-12-18"), seat)
@@ -142,7 +184,7 @@ test "one day away doesn't hide ten blank weeks" {
 
 const until_january_8: List<Day> = days_between("2026-04-15", "2027-01-08")
 
-test "nor does a tick today, which the warning doesn't deny" {
+test "a tick today doesn't hide seven blank weeks, and the warning doesn't deny it" {
   tab = open_with(firm_of("Di", until_january_8 + [on("2027-03-01")], [seat], []), "/renewals")
   expect tab.texts(css(".cost-bar"))[1] == "Buy afresh 8 day passes $320"
   expect tab.texts(css(".saving")) == ["Could save $2,080 in that year"]
@@ -160,7 +202,7 @@ test "the blank weeks of someone who has left get no warning" {
   expect tab.texts(css("h3")) == ["Cancel it"] and tab.texts(css(".alert")) == []
 }
 
-test "it takes two blank weeks in a row, both among the last six" {
+test "a warning of blank weeks takes two in a row, both among the last six" {
   (missed, saving, when): (List<Text>, Text, Text?) = each(
     (["2027-02-01"], "$400", none),
     (["2027-01-18", "2027-01-25"], "$480", "from Jan 12, 2027 to Jan 31, 2027"),
@@ -174,7 +216,7 @@ test "it takes two blank weeks in a row, both among the last six" {
   )
 }
 
-test "weeks are in a row across one that's skipped, and a tick in that one isn't denied" {
+test "blank weeks are in a row across one that's skipped, and a tick in that one isn't denied" {
   tab = open_flo([project("2027-02-01", "2027-02-01")], missed: ["2027-01-25", "2027-02-08"])
   expect tab.texts(css(".alert")) == [
     "Flo has no tick from Jan 19, 2027 to Jan 31, 2027 or from Feb 2, 2027 to Feb 14, 2027, and the "
@@ -188,41 +230,7 @@ test "a leaver's saving has the warning even when it's too early for a trend" {
     == ["Jo has no tick from Feb 15, 2027 to Feb 28, 2027. Check the sheet"]
 }
 
-test "a sheet that hasn't been filled in for over two weeks is pointed out" {
-  var log = small_firm()
-  log.remove_person(3)
-  log.remove_person(5)
-  log.set_used(1, [on("2027-02-22")], false)
-  tab = open_with(log, "/renewals")
-  expect not tab.is_visible("Catch up on the sheet")
-  wait(16h)
-  tab.click("Catch up on the sheet")
-  expect tab.address() == "/week?of=2027-02-15"
-}
-
-test "a sheet that has never been filled in is pointed out too" {
-  var log = empty_firm()
-  log.add_purchase(log.add_person("Di", on("2026-09-14")), renewing(:year, "2026-04-01"))
-  tab = open_with(log, "/renewals")
-  expect card(tab, "h3", name: "Di") == ["Cancel it"]
-  expect tab.texts(css(".alert")) == [
-    "Nobody has ticked a day since Sep 14, 2026, and the advice takes that to mean no use. Catch up on the sheet",
-    "Di hasn't ticked any day so far, and the advice takes that to mean no use. Check the sheet",
-  ]
-}
-
-test "wherever there's advice, a sheet with no tick in the last two weeks is pointed out" {
-  var log = empty_firm()
-  (today, logged) = (on("2027-03-01"), each(14, 100))
-  id = log.add_person("Di", today - logged)
-  log.add_purchase(id, renewing(:year, "2026-04-01"))
-  ticks: List<Int> = each([], [0], [14], [15], [-1], [40, -30], [40, 3])
-  log.set_used(id, ticks.map(ago => LogDay(today - ago)), true)
-  tab = open_with(log, each("/", "/renewals", "/people/{id}"))
-
-  is_new = logged <= 14 and ticks.all(ago => ago <= 14)
-  expect tab.is_visible("Catch up on the sheet") == not (is_new or ticks.any(ago => 0 <= ago <= 14))
-}
+// The other warnings, and how they look.
 
 test "a card's warning stands clear of the text above it" {
   tab = open_with(firm_of("Di", [], [seat], []), "/renewals")

@@ -105,7 +105,7 @@ test "a month or year from the first of the repeated weeks on rules out a saving
     == [if last_day < first_repeated { :go_yearly } else { :buy_next }]
 }
 
-test "a month in the weeks that are reached by skipping rules out that saving too" {
+test "a month in the weeks that are reached by skipping rules out a saving on day passes" {
   purchases = [bought(:month, "2026-08-01"), bought(:day, "2027-02-22")]
   (last_away, verdict) = each(("2027-01-17", Verdict.buy_next), ("2027-01-10", :go_yearly))
 

@@ -47,7 +47,7 @@ fn least_by_trying_all(days: [Day], list: Prices) -> Int {
   least
 }
 
-test "matches trying every plan" (
+test "the cheapest plan costs what trying every plan finds" (
   offsets: [Offset; 5],
   day: SmallPrice,
   month: SmallPrice,

@@ -10,7 +10,7 @@ test "a month is spread over its days, and a day pass falls on its own" {
   expect points.map(point => point.cheapest) == [0, 0, 40_00, 40_00, 40_00, 40_00]
 }
 
-test "nobody has no points" { expect running_totals([]).is_empty() }
+test "a firm with nobody in it has no points" { expect running_totals([]).is_empty() }
 
 type Offset = Int where -900 <= it <= 60
 

@@ -101,7 +101,7 @@ test "a tick with nothing bought leaves what's overspent as it was" {
   expect overspent_everywhere(tab) == ["$20", "$20", "$20", "$20"]
 }
 
-test "the rest is put down to what's owed, for the firm and for each person" {
+test "a difference that isn't overspent is put down to what's owed, for the firm and each person" {
   var log = eve(first_seven, later_seven)
   eight = days_between("2027-02-01", "2027-02-10")
   add(edit log, "Gus", "2027-02-01", eight, day_passes_for(eight))
