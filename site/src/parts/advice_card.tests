@@ -399,6 +399,17 @@ test "leave is only blamed if the log would be long enough without it" {
     .starts_with(if is_blamed { blames_notes } else { "Advice needs 4 whole weeks in the log." })
 }
 
+test "someone who is always on a project is always too early for advice" {
+  tab = open_with(daily_user("Pat", [seat], [project("2026-04-15", "2028-12-31")]), "/renewals")
+  expect card(tab, ".badge") + card(tab, "h3") == ["On a project", "Too early to advise"]
+  expect reasons(tab)
+    == "{blames_notes} Advice needs 4 whole weeks without either. 45 weeks with leave or a project "
+      + "were skipped."
+  expect card(tab, ".noted")
+    == ["Project from Apr 15, 2026 to Dec 31, 2028, on Mon, Tue, Wed, Thu, and Fri."]
+  expect tab.count(css(".alert")) == 0 and card(tab, ".saving") == []
+}
+
 test "ticking her first day back doesn't cost a daily user her seat" {
   (days, leave) = (days_between("2026-11-02", "2026-11-27"), away("2026-11-30", "2027-02-26"))
   tab = open_with(firm_of("Bea", days, [seat], [leave], since: "2026-11-02"), "/renewals")

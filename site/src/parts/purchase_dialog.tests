@@ -1,8 +1,8 @@
 import json
 import test_tabs { css, open_tab, role }
-import ../firm { add, empty_firm, open_with, seat, small_firm }
+import ../firm { add, empty_firm, firm_of, open_with, seat, small_firm }
 import ../page { rows }
-import ../rules/helpers { bought, on, weekly }
+import ../rules/helpers { bought, on, renewing, weekly }
 import ../rules/log { Log }
 
 with test_tabs
@@ -158,4 +158,35 @@ test "whatever another tab has done, Save keeps it, and is refused just if it wa
   }
 
   expect Log.read(tab.stored(:local, "seat-log") else "") == expected
+}
+
+test "Delete removes a purchase that another tab has given to someone else" {
+  var log = firm_of("Ann", [], [seat], [])
+  add(edit log, "Bo", "2026-04-15", [], [])
+  tab = open_with(log, "/purchases")
+  tab.click("Edit Ann's purchase of Apr 15, 2026")
+  other = open_tab("/purchases")
+  other.click("Edit Ann's purchase of Apr 15, 2026")
+  other.type("For", "Bo")
+  other.click("Save")
+  expect tab.texts(css("dialog .alert.danger")) == [
+    "This purchase has changed since you opened it, so it can't be saved. Close the form, and open "
+      + "it again.",
+  ]
+  tab.click("Delete")
+  expect tab.is_visible("Nothing has been bought yet.")
+  expect other.is_visible("Nothing has been bought yet.")
+}
+
+test "a canceled seat that's set to renew again has forgotten its notice" {
+  year = renewing(:year, "2026-06-15", notice: 90)
+  tab = open_with(firm_of("Ann", [], [year], []), "/renewals")
+  tab.click("Mark as canceled")
+  tab.click("Yes, it's canceled")
+  tab.click("Purchases")
+  tab.click("Edit Ann's purchase of Jun 15, 2026")
+  tab.click("Renews until it's canceled")
+  expect tab.value("Days of notice to cancel") == "30"
+  expect tab.texts(css("dialog .alert"))
+    == ["That comes to $2,400, up to Jun 14, 2027. It renews unless it's canceled by May 16, 2027."]
 }

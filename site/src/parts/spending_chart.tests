@@ -1,6 +1,6 @@
 import test_tabs { css }
-import ../firm { empty_firm, open_with, small_firm }
-import ../rules/helpers { bought, on }
+import ../firm { days_between, empty_firm, firm_of, open_with, small_firm }
+import ../rules/helpers { bought, day_passes_for, on }
 import ../rules/purchases { Purchase }
 
 with test_tabs
@@ -66,4 +66,15 @@ test "nothing is overspent on a day when the cheapest plan is still ahead" {
   expect tab.texts(css("figcaption .key b")) == ["$80", "$40", "$40"]
   tab.hover(css(".slice[style*='left: 0%']"))
   expect tab.texts(css("figcaption .key b")) == ["$10", "$40", "$0"]
+}
+
+test "partway along, a chart can show more overspent than at its end" {
+  days = days_between("2027-01-04", "2027-01-13")
+  log = firm_of("Gus", days, day_passes_for(days), [], since: "2027-01-04")
+  tab = open_with(log, each("/", "/people/1"))
+  expect tab.texts(css("figcaption b")) == ["Mar 1, 2027", "$320", "$300", "$20"]
+
+  // The month that would have done is spread over its 31 days, and this is the tenth.
+  tab.hover(css(":nth-child(10 of .slice)"))
+  expect tab.texts(css("figcaption b")) == ["Jan 13, 2027", "$320", "$96.77", "$223.23"]
 }

@@ -97,6 +97,27 @@ test "a change can be undone and redone" {
   expect days_of(tab, "Bo", ".used").is_empty()
 }
 
+test "Undo takes back the last 100 changes, and no more" {
+  set_time_limit(120s)
+  tab = open_with(firm_of("Ann", [], [], []), "/week")
+  for _ in 0..101 { tab.click("Ann, Mon Mar 1") }
+  expect tab.is_checked("Ann, Mon Mar 1")
+  for _ in 0..99 { tab.click("Undo") }
+  expect tab.is_enabled("Undo")
+  tab.click("Undo")
+  expect tab.is_disabled("Undo") and tab.is_checked("Ann, Mon Mar 1")
+}
+
+test "a new change leaves nothing to redo" {
+  tab = open_with(firm_of("Ann", [], [], []), "/week")
+  tab.click("Ann, Mon Mar 1")
+  tab.click("Undo")
+  tab.click("Previous week")
+  expect tab.is_enabled("Redo")
+  tab.click("Ann, Mon Feb 22")
+  expect tab.is_disabled("Redo")
+}
+
 test "two tabs keep each other's ticks, and neither can undo past them" {
   first = open_with(small_firm(), "/week")
   second = open_tab("/week")
