@@ -4,7 +4,8 @@ import ./rules/calendar { Term }
 import ./rules/notes { Note, bearing_on }
 import ./rules/passes { cost_of }
 import ./rules/people { Silence }
-import ./rules/trend { Trend, least_weeks }
+import ./rules/trend { Trend }
+import ./rules/weeks { least_weeks }
 import ./state
 import ./words { date, days, mix, money }
 

@@ -2,6 +2,12 @@ import ./calendar { date_of }
 import ./helpers { away, bought, noted, on, outline, person, prices, renewing, weekly }
 import ./notes { Circumstance }
 import ./trend { trend_of }
+import ./weeks { weeks_of }
+
+fn advice_on_monday(ann: Person) -> List<Advice> {
+  today = on("2027-03-01")
+  advise(ann, trend_of(weeks_of(ann, today), ann.notes), prices, today)
+}
 
 // The advice on Monday, March 1, 2027, for someone whose log began 24 weeks before.
 fn advice_for(
@@ -10,7 +16,7 @@ fn advice_for(
   notes: List<Circumstance> = [],
 ) -> List<Advice> {
   ann = noted(person("2026-09-14", days, purchases), notes)
-  advise(ann, trend_of(ann, on("2027-03-01")), prices, on("2027-03-01"))
+  advice_on_monday(ann)
 }
 
 fn verdicts(per_week: Size, purchases: List<Purchase>) -> List<(Verdict, Int)> {
@@ -113,7 +119,7 @@ test "a month in the weeks that are reached by skipping rules out a saving on da
   ann = noted(person("2026-04-13", weekly("2026-04-13", 46, 2), purchases), [
     away("2027-01-04", last_away),
   ])
-  all = advise(ann, trend_of(ann, on("2027-03-01")), prices, on("2027-03-01"))
+  all = advice_on_monday(ann)
   expect all.map(it => it.verdict) == [verdict]
 }
 
@@ -133,7 +139,7 @@ test "day passes that are bought already aren't a saving" {
 
 test "a new log gets its deadline, but no verdict" {
   ann = person("2027-02-22", [], [renewing(:year, "2026-04-01")])
-  all = advise(ann, trend_of(ann, on("2027-03-01")), prices, on("2027-03-01"))
+  all = advice_on_monday(ann)
   expect all.map(it => (it.verdict, it.saving())) == [(:too_early, 0)]
 }
 

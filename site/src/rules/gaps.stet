@@ -1,26 +1,21 @@
 // Finds the stretches in which a sheet may have been forgotten, even if it has been ticked since.
 import ./calendar { Day }
 import ./people { Period }
+import ./weeks { Weeks, weeks_for_changing_use }
 
-// A forecast of use that's changing repeats this many weeks, so blanks there weigh the most.
-const weeks_checked = 6
+// The stretches with no tick that take in two blank weeks in a row, among the latest. Weeks are in
+// a row even if one between them was skipped, and that one may have ticks, so two weeks can give
+// two stretches.
+pub fn gaps_in(weeks: Weeks) -> List<Period> {
+  claim result.is_empty() != has_blank_weeks(weeks)
+  claim every gap in result { has_no_tick(gap, weeks.ticks) }
 
-// The stretches with no tick that take in two blank weeks in a row, among the last of `weeks`.
-// Those lie from `start` until `end`. Weeks are in a row even if one between them was skipped, and
-// that one may have ticks, so two weeks can give two stretches.
-pub fn gaps_in(days: [Day], weeks: [Day], start: Day, end: Day) -> List<Period> {
-  require every week in weeks { start <= week <= end - 7 }
-  claim result.is_empty() != any at in max(1, weeks.size - 5)..weeks.size {
-    is_blank(weeks[at - 1], days) and is_blank(weeks[at], days)
-  }
-
-  claim every gap in result { has_no_tick(gap, days) }
-
+  (counted, ticks) = (weeks.counted, weeks.ticks)
   var gaps = List<Period>()
-  for at in max(1, weeks.size - weeks_checked + 1)..weeks.size {
-    if not (is_blank(weeks[at - 1], days) and is_blank(weeks[at], days)) { continue }
-    for week in weeks[at - 1..=at] {
-      gap = gap_around(week, days, start, end)
+  for at in max(1, counted.size - weeks_for_changing_use + 1)..counted.size {
+    if not (is_blank(counted[at - 1], ticks) and is_blank(counted[at], ticks)) { continue }
+    for week in counted[at - 1..=at] {
+      gap = gap_around(week, ticks, weeks.start, weeks.end)
       if not gaps.has(gap) { gaps.push(gap) }
     }
   }
@@ -28,7 +23,18 @@ pub fn gaps_in(days: [Day], weeks: [Day], start: Day, end: Day) -> List<Period> 
   gaps
 }
 
-pub fn is_blank(week: Day, days: [Day]) -> Bool { not days.any(day => week <= day < week + 7) }
+// Two weeks in a row, among the last 6 that count, have no tick.
+pub spec fn has_blank_weeks(weeks: Weeks) -> Bool {
+  counted = weeks.counted
+  any at in max(1, counted.size - 5)..counted.size {
+    every day in weeks.ticks {
+      not (counted[at - 1] <= day < counted[at - 1] + 7)
+        and not (counted[at] <= day < counted[at] + 7)
+    }
+  }
+}
+
+fn is_blank(week: Day, days: [Day]) -> Bool { not days.any(day => week <= day < week + 7) }
 
 pub spec fn has_no_tick(gap: Period, days: [Day]) -> Bool {
   every day in days { day < gap.start or gap.end <= day }

@@ -1,12 +1,14 @@
 // All that's worked out from the log, for each person and for the firm.
 import ./advice { Advice, advise, most_to_save }
 import ./calendar { Day, LogDay, Term, date_of }
+import ./gaps { has_blank_weeks }
 import ./hindsight { Review, cost_before, review }
 import ./log { Log }
 import ./notes { Notes, Standing, has_left, standing_on }
 import ./passes { Prices, cost_of, exact_cost, is_covered }
 import ./people { Person, Silence }
 import ./trend { Trend, trend_of }
+import ./weeks { weeks_of }
 
 part specs/report
 
@@ -55,7 +57,7 @@ fn report_for(person: Person, prices: Prices, today: LogDay) -> Report {
   claim result.warns_of_blanks(today)
   claim result.questions_no_use(today)
 
-  trend = trend_of(person, today)
+  trend = trend_of(weeks_of(person, today), person.notes)
   advice = advise(person, trend, prices, today)
   proof heeds_by_its_pace(person, trend, advice, today)
   (standing, silence) = (standing_on(person.notes, today), silence_of(person, trend, today))

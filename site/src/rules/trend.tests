@@ -1,11 +1,15 @@
-import ./calendar { date_of }
+import ./calendar { LogDay, date_of }
 import ./notes { Circumstance, Span, Weekday }
 import ./helpers { away, leaving, noted, on, person, project, weekly }
+import ./people { Person }
+import ./weeks { weeks_of }
+
+fn trend_on(ann: Person, today: LogDay) -> Trend { trend_of(weeks_of(ann, today), ann.notes) }
 
 // September 14 and December 7 are 24 and 12 weeks before Monday, March 1.
 fn trend_after(earlier: Size, recent: Size) -> Trend {
   days = weekly("2026-09-14", 12, earlier) + weekly("2026-12-07", 12, recent)
-  trend_of(person("2026-09-14", days), on("2027-03-01"))
+  trend_on(person("2026-09-14", days), on("2027-03-01"))
 }
 
 test "the latest twelve weeks are compared with the twelve before" {
@@ -25,19 +29,19 @@ test "a few days more or less are no trend" {
 
 test "four whole weeks are needed" {
   ann = person("2027-02-01", weekly("2027-02-01", 3, 5))
-  expect trend_of(ann, on("2027-02-28")).direction == :too_early
-  expect trend_of(ann, on("2027-03-01")).direction == :fading
-  expect trend_of(person("2027-06-01", []), on("2027-03-03")).direction == :too_early
+  expect trend_on(ann, on("2027-02-28")).direction == :too_early
+  expect trend_on(ann, on("2027-03-01")).direction == :fading
+  expect trend_on(person("2027-06-01", []), on("2027-03-03")).direction == :too_early
 }
 
 test "a week that isn't filled in yet isn't a quiet week" {
   ann = person("2026-09-14", weekly("2026-09-14", 24, 5))
-  expect trend_of(ann, on("2027-03-05")).recent == 60
+  expect trend_on(ann, on("2027-03-05")).recent == 60
 }
 
 test "a tick this week ends a stop" {
   ann = person("2026-01-05", weekly("2026-01-05", 10, 5) + [on("2027-03-02")])
-  expect trend_of(ann, on("2027-03-05")).direction == :steady
+  expect trend_on(ann, on("2027-03-05")).direction == :steady
 }
 
 test "a forecast keeps the days of the week" {
@@ -46,7 +50,7 @@ test "a forecast keeps the days of the week" {
 }
 
 test "use that ended six weeks ago isn't expected again" {
-  found = trend_of(person("2026-09-14", weekly("2026-09-14", 18, 5)), on("2027-03-01"))
+  found = trend_on(person("2026-09-14", weekly("2026-09-14", 18, 5)), on("2027-03-01"))
   expect found.direction == :fading
   expect found.pace.forecast(on("2027-04-01"), on("2028-04-01")).is_empty()
 }
@@ -63,7 +67,7 @@ test "a week is skipped if even one of its days is within an Away or a Project" 
     (away("2026-05-01", "2026-09-13"), 0),
   )
   found =
-    trend_of(noted(person("2026-04-13", weekly("2026-04-13", 46, 5)), [says]), on("2027-03-01"))
+    trend_on(noted(person("2026-04-13", weekly("2026-04-13", 46, 5)), [says]), on("2027-03-01"))
   expect (found.skipped, found.recent, found.earlier) == (skipped, 60, 60)
   expect found.pace.start() == on("2026-09-14") - 7 * skipped
 }
@@ -73,7 +77,7 @@ test "the weeks that are taken repeat in order, from the day after the last tick
   days =
     ["2027-01-28", "2027-02-05", "2027-02-11", "2027-02-22", "2027-03-03"].map(date => on(date))
   ann = noted(person("2027-01-28", days), [away("2027-02-17", "2027-02-17")])
-  expect trend_of(ann, on("2027-03-05")).pace.forecast(on("2027-03-04"), on("2027-04-02"))
+  expect trend_on(ann, on("2027-03-05")).pace.forecast(on("2027-03-04"), on("2027-04-02"))
     == ["2027-03-04", "2027-03-12", "2027-03-22", "2027-03-31", "2027-04-01"].map(date => on(date))
 }
 
@@ -122,7 +126,7 @@ test "a trend and its forecast agree with counting back a day at a time" (
 
   leaver: List<Circumstance> = if last_day is some(day) { [:leaving(monday + day)] } else { [] }
   ann = person("{date_of(monday - age)}", ticks.map(day => Day(monday + day)))
-  found = trend_of(noted(ann, notes + leaver), monday + today)
+  found = trend_on(noted(ann, notes + leaver), monday + today)
 
   first_logged = (ticks + [-age]).min() else 0
   after_tick = (ticks.filter(day => day <= today).map(day => day + 1) + [0]).max() else 0

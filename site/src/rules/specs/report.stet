@@ -5,7 +5,7 @@ part of report
 spec fn Report.is_worked_out(self, prices: Prices, today: LogDay) -> Bool {
   @id == @person.id
     and @review == review(@person, prices, today)
-    and @trend == trend_of(@person, today)
+    and @trend == trend_of(weeks_of(@person, today), @person.notes)
     and @standing == standing_on(@person.notes, today)
     and (@silence == @person.silence(today)
       or (@person.silence(today) is none and @silence == some(:gaps(@trend.gaps))))
@@ -49,7 +49,7 @@ spec fn Report.spares_committed(self, prices: Prices, today: LogDay) -> Bool {
 spec fn Report.warns_of_blanks(self, today: LogDay) -> Bool {
   (@silence is not none)
     == (@person.silence(today) is not none
-      or (@trend.has_blank_weeks(@person, today) and not has_left(@person.notes, today)))
+      or (has_blank_weeks(weeks_of(@person, today)) and not has_left(@person.notes, today)))
 }
 
 // Nobody who's still here is taken to have no use for the program without a word about the sheet.
