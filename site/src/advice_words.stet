@@ -3,7 +3,7 @@ import ./rules/advice { Advice, least_percent_saved }
 import ./rules/calendar { Term }
 import ./rules/notes { Note, bearing_on }
 import ./rules/passes { cost_of }
-import ./rules/people { Silence }
+import ./rules/silence { Silence }
 import ./rules/trend { Trend }
 import ./rules/weeks { least_weeks }
 import ./state

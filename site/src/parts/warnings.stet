@@ -1,23 +1,21 @@
-// Gaps in the log that would make its figures mislead.
+// Points out what would make the log's figures mislead. rules/silence.stet decides who is warned
+// about the sheet.
 import icons { Icon }
 import ../advice_words { silence_line, taken_as_no_use }
 import ../rules/calendar { date_of }
-import ../rules/people { Silence, most_quiet_days }
+import ../rules/passes { cost_of }
 import ../rules/report { Report }
+import ../rules/silence { Silence, firm_silent_since }
 import ../rules/trend { Trend }
 import ../state
 import ../words { date, days, money, rest_line }
-import ../rules/passes { cost_of }
 
-// A sheet that nobody has filled in looks just like a program that nobody needs.
+// Nobody has filled in the sheet lately.
 pub view StaleWarning() {
-  live ticks = state.reports.flat_map(report => report.review.days)
-  live log_start = state.reports.map(report => report.review.period.start).min()
-  live quiet_since = @ticks.filter(day => day <= state.today).max() else @log_start
-  live is_anyone_due = state.log.people.any(person => not person.is_excused(state.today))
+  live silent_since = firm_silent_since(state.log.people, state.today)
   live has_skipped = state.reports.any(report => report.trend.skipped > 0)
 
-  if @is_anyone_due and @quiet_since is some(day) and state.today - day > most_quiet_days {
+  if @silent_since is some(day) {
     <p class="alert warning">
       <Icon name={icons.calendar_clock}/>
       <span>
@@ -28,7 +26,7 @@ pub view StaleWarning() {
   }
 }
 
-// So does one person's row, while the others go on ticking.
+// One person's row looks forgotten, even if the others go on ticking.
 pub view SilenceWarning(name: Str, silence: Silence, trend: Trend) {
   <p class="alert warning">
     <Icon name={icons.calendar_clock}/>

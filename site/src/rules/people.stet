@@ -1,6 +1,6 @@
 // One person's side of the log: the days they used the program, what was bought, and any notes.
 import ./calendar { Day, LogDay }
-import ./notes { Notes, has_left, is_away_in }
+import ./notes { Notes, has_left }
 import ./passes { Pass, exact_cost }
 import ./purchases { Purchase }
 
@@ -30,40 +30,6 @@ pub fn Person.used_days(self) -> List<Day> {
   claim every at in 1..result.size { result[at - 1] < result[at] }
 
   @days.keys().sorted().map(day => Day(day))
-}
-
-// After this many days with no tick, the sheet may just have been forgotten.
-pub const most_quiet_days = 14
-
-// With `gaps`, they have ticked lately or are excused, but the weeks before that have blanks.
-pub type Silence = since(last_tick: LogDay) | never_ticked | gaps(periods: List<Period>)
-
-// A note explains why they may not have ticked lately.
-pub fn Person.is_excused(self, today: LogDay) -> Bool {
-  claim result == any note in @notes {
-    match note.says {
-      :away(span) => any day in today - 14..=today { span.first <= day <= span.last }
-      :project(_, _) => false
-      :leaving(last_day) => last_day < today
-    }
-  }
-
-  has_left(@notes, today) or is_away_in(@notes, today - most_quiet_days, today + 1)
-}
-
-// It's none if they have ticked lately, or are excused. A tick after today doesn't count.
-pub fn Person.silence(self, today: LogDay) -> Silence? {
-  claim (result is none) == (@is_excused(today) or any day in @days { today - 14 <= day <= today })
-  claim (result is some(:never_ticked))
-    == (not @is_excused(today) and every day in @days { day > today })
-  claim result is not some(:gaps(_))
-  claim if result is some(:since(last)) {
-    @days.has(last) and last <= today and every day in @days { day <= last or day > today }
-  }
-
-  if @is_excused(today) { return none }
-  last_tick = @days.keys().filter(day => day <= today).max() else return :never_ticked
-  if today - last_tick > most_quiet_days { :since(last_tick) } else { none }
 }
 
 // A leaver stays on a later week's sheet only for a tick, so that it can be taken back.

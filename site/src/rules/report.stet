@@ -1,12 +1,12 @@
 // All that's worked out from the log, for each person and for the firm.
 import ./advice { Advice, advise, most_to_save }
 import ./calendar { Day, LogDay, Term, date_of }
-import ./gaps { has_blank_weeks }
 import ./hindsight { Review, cost_before, review }
 import ./log { Log }
 import ./notes { Notes, Standing, has_left, standing_on }
 import ./passes { Prices, cost_of, exact_cost, is_covered }
-import ./people { Person, Silence }
+import ./people { Person }
+import ./silence { Silence, has_blank_weeks, is_quiet, silence_beside, silence_of }
 import ./trend { Trend, trend_of }
 import ./weeks { weeks_of }
 
@@ -57,10 +57,11 @@ fn report_for(person: Person, prices: Prices, today: LogDay) -> Report {
   claim result.warns_of_blanks(today)
   claim result.questions_no_use(today)
 
-  trend = trend_of(weeks_of(person, today), person.notes)
+  weeks = weeks_of(person, today)
+  trend = trend_of(weeks, person.notes)
   advice = advise(person, trend, prices, today)
   proof heeds_by_its_pace(person, trend, advice, today)
-  (standing, silence) = (standing_on(person.notes, today), silence_of(person, trend, today))
+  (standing, silence) = (standing_on(person.notes, today), silence_of(person, weeks, today))
   Report {
     id: person.id,
     person,
@@ -70,12 +71,6 @@ fn report_for(person: Person, prices: Prices, today: LogDay) -> Report {
     silence,
     advice,
   }
-}
-
-// One warning is enough, so gaps are only given for someone who would otherwise have none.
-fn silence_of(person: Person, trend: Trend, today: LogDay) -> Silence? {
-  if person.silence(today) is some(silence) { return silence }
-  if trend.gaps.is_empty() or has_left(person.notes, today) { none } else { :gaps(trend.gaps) }
 }
 
 pub fn totals_of(reports: [Report]) -> Totals {
@@ -102,7 +97,6 @@ pub fn totals_of(reports: [Report]) -> Totals {
 }
 
 // One piece of advice, and whom it's for. Its key is its subscription's id, or else the person's.
-// It has a `silence` to warn of only if it offers a saving.
 pub data Decision {
   key id: Int,
   person_id: Int,
@@ -136,7 +130,7 @@ pub fn decisions_in(reports: [Report]) -> List<Decision> {
     name: report.person.name,
     trend: report.trend,
     standing: report.standing,
-    silence: if advice.is_change() { report.silence } else { none },
+    silence: silence_beside(advice, report.silence),
     advice,
   }))
 

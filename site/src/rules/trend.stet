@@ -1,8 +1,6 @@
 // Spots use that's growing or dying away, and guesses at the days to come.
 import ./calendar { Day }
-import ./gaps { gaps_in, has_blank_weeks, has_no_tick }
 import ./notes { Note, interrupts, is_absent, is_project_day }
-import ./people { Period }
 import ./weeks { Weeks, falls_in, least_weeks, most_weeks_taken, weeks_for_changing_use }
 
 pub table Direction | title: Str {
@@ -16,7 +14,7 @@ pub table Direction | title: Str {
 
 // `recent` is the days of use in the latest `weeks` that count, and `earlier` in as many before
 // those. `skipped` is how many weeks were passed over in counting back. With `is_short_log`, it
-// would be too early even if none were. `gaps` is where the latest weeks look forgotten.
+// would be too early even if none were.
 pub data Trend {
   direction: Direction,
   weeks: Size,
@@ -24,7 +22,6 @@ pub data Trend {
   earlier: Int,
   skipped: Int,
   is_short_log: Bool,
-  gaps: List<Period>,
   pace: Pace,
 } where (direction == :too_early) == pace.weeks.is_empty()
 
@@ -52,11 +49,6 @@ pub fn trend_of(weeks: Weeks, notes: [Note]) -> Trend {
   claim pace.weeks.size <= counted.size and pace.weeks == counted[counted.size - pace.weeks.size..]
   claim (result.direction == :too_early) == (counted.size < 4)
   claim result.skipped == weeks.skipped() and result.is_short_log == weeks.is_short_log
-
-  // Blank weeks are always found, and a gap never takes in a day that was ticked.
-  claim result.gaps.is_empty() != has_blank_weeks(weeks)
-  claim every gap in result.gaps { has_no_tick(gap, weeks.ticks) }
-  claim if not pace.weeks.is_empty() and pace.days.is_empty() { not result.gaps.is_empty() }
 
   // The direction never contradicts the two counts that are shown beside it.
   spec middle = counted.size - result.weeks
@@ -94,7 +86,6 @@ pub fn trend_of(weeks: Weeks, notes: [Note]) -> Trend {
     earlier,
     skipped: weeks.skipped(),
     is_short_log: weeks.is_short_log,
-    gaps: gaps_in(weeks),
     pace: Pace { end: weeks.end, weeks: repeated, days, notes },
   }
 }

@@ -1,5 +1,5 @@
-import ./calendar { LogDay, date_of }
-import ./notes { Circumstance, Span, Weekday }
+import ./calendar { LogDay }
+import ./drawn { Drawn, Model, monday }
 import ./helpers { away, leaving, noted, on, person, project, weekly }
 import ./people { Person }
 import ./weeks { weeks_of }
@@ -81,81 +81,25 @@ test "the weeks that are taken repeat in order, from the day after the last tick
     == ["2027-03-04", "2027-03-12", "2027-03-22", "2027-03-31", "2027-04-01"].map(date => on(date))
 }
 
-// Days are counted from Monday, March 1, 2027, and are few enough for notes and ticks to meet.
-type Offset = Int where -250 <= it <= 100
-type Length = Int where 0 <= it <= 90
-type Age = Int where 0 <= it <= 400
-
-// With no days of the week it's leave, and otherwise a project.
-data Spell { first: Offset, length: Length, weekdays: List<Weekday> }
-
-fn Spell.has(self, offset: Int) -> Bool { @first <= offset <= @first + @length }
-
-// The weeks that are taken, latest first and each as its seven days, and how many were skipped.
-fn count_back(end: Int, first_logged: Int, spells: [Spell]) -> (List<List<Int>>, Int) {
-  var taken = List<List<Int>>(), skipped = 0, first = end - 7
-  while first >= first_logged and taken.size < 24 {
-    week = List.filled_by(7, i => first + i)
-    if week.any(day => spells.any(spell => spell.has(day))) {
-      skipped += 1
-    } else {
-      taken.push(week)
-    }
-
-    first -= 7
-  }
-
-  (taken, skipped)
+test "a trend agrees with counting back a day at a time" (drawn: Drawn) {
+  (found, model) = (trend_on(drawn.person(), drawn.today()), drawn.model())
+  (half, counts) = (model.taken.size / 2, model.counts)
+  expect (found.weeks, found.skipped) == (half, model.skipped)
+  expect (found.recent, found.earlier) == (counts[..half].sum(), counts[half..2 * half].sum())
+  expect (found.direction == :too_early) == (model.taken.size < 4)
+  expect found.is_short_log == model.is_short_log
 }
 
-test "a trend and its forecast agree with counting back a day at a time" (
-  age: Age,
-  weekday: Weekday,
-  regular: Weekday,
-  odd_days: [Offset],
-  spells: [Spell],
-  last_day: Offset?,
-) {
-  (monday, today) = (on("2027-03-01"), weekday - 1)
-  regular_days = List.filled_by(age / 7, back => regular - 1 - 7 * (back + 1))
-  ticks = regular_days + odd_days.map(day => Int(day))
-  notes = spells.map(spell => {
-    span = Span { first: monday + spell.first, last: monday + spell.first + spell.length }
-    if spell.weekdays.is_empty() { Circumstance.away(span) } else { :project(span, spell.weekdays) }
-  })
-
-  leaver: List<Circumstance> = if last_day is some(day) { [:leaving(monday + day)] } else { [] }
-  ann = person("{date_of(monday - age)}", ticks.map(day => Day(monday + day)))
-  found = trend_on(noted(ann, notes + leaver), monday + today)
-
-  first_logged = (ticks + [-age]).min() else 0
-  after_tick = (ticks.filter(day => day <= today).map(day => day + 1) + [0]).max() else 0
-  end = if count_back(after_tick, first_logged, spells).0.size < 4 { 0 } else { after_tick }
-  (taken, skipped) = count_back(end, first_logged, spells)
-  half = taken.size / 2
-  counts = taken.map(week => week.count(day => ticks.has(day)))
-  expect (found.weeks, found.skipped) == (half, skipped)
-  expect (found.recent, found.earlier) == (counts[..half].sum(), counts[half..2 * half].sum())
-  expect (found.direction == :too_early) == (taken.size < 4)
-  expect found.is_short_log == (count_back(after_tick, first_logged, []).0.size < 4)
-
-  var blank_days = List<Int>()
-  for at in 1..min(6, taken.size) {
-    if counts[at - 1] + counts[at] == 0 { blank_days.extend(taken[at - 1] + taken[at]) }
-  }
-
-  // Each such day is in just one gap, and each gap has some of them and no tick.
-  expect blank_days.all(day => found.gaps.count(gap => gap.start <= monday + day < gap.end) == 1)
-  for gap in found.gaps {
-    expect blank_days.any(day => gap.start <= monday + day < gap.end)
-    expect not ticks.any(day => gap.start <= monday + day < gap.end)
-  }
-
+test "a forecast agrees with counting back a day at a time" (drawn: Drawn) {
+  found = trend_on(drawn.person(), drawn.today())
+  Model { end, taken, .. } = drawn.model()
+  ticks = drawn.ticks()
   most = if taken.size < 4 { 0 } else if found.direction == :steady { 24 } else { 6 }
   pattern = taken[..min(most, taken.size)].reversed().flat_map(week => week)
   expected = List.filled_by(400, i => end + i).filter(day => {
-    holding = spells.filter(spell => spell.has(day))
-    is_there = holding.all(spell => not spell.weekdays.is_empty()) and day <= (last_day else day)
+    holding = drawn.spells.filter(spell => spell.has(day))
+    is_there =
+      holding.all(spell => not spell.weekdays.is_empty()) and day <= (drawn.last_day else day)
     is_repeated = not pattern.is_empty() and ticks.has(pattern[(day - end) % pattern.size])
     is_there and (is_repeated or holding.any(spell => spell.weekdays.has(day % 7 + 1)))
   })

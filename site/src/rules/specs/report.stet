@@ -7,8 +7,7 @@ spec fn Report.is_worked_out(self, prices: Prices, today: LogDay) -> Bool {
     and @review == review(@person, prices, today)
     and @trend == trend_of(weeks_of(@person, today), @person.notes)
     and @standing == standing_on(@person.notes, today)
-    and (@silence == @person.silence(today)
-      or (@person.silence(today) is none and @silence == some(:gaps(@trend.gaps))))
+    and @silence == silence_of(@person, weeks_of(@person, today), today)
     and @advice == advise(@person, @trend, prices, today)
 }
 
@@ -48,7 +47,7 @@ spec fn Report.spares_committed(self, prices: Prices, today: LogDay) -> Bool {
 // There's a warning just when they haven't ticked lately, or have blank weeks and haven't left.
 spec fn Report.warns_of_blanks(self, today: LogDay) -> Bool {
   (@silence is not none)
-    == (@person.silence(today) is not none
+    == (is_quiet(@person, today)
       or (has_blank_weeks(weeks_of(@person, today)) and not has_left(@person.notes, today)))
 }
 
