@@ -3,6 +3,7 @@ import ./rules/advice { Advice, least_percent_saved }
 import ./rules/calendar { Term }
 import ./rules/notes { Note, bearing_on }
 import ./rules/passes { cost_of }
+import ./rules/report { Decision }
 import ./rules/silence { Silence }
 import ./rules/trend { Trend }
 import ./rules/weeks { least_weeks }
@@ -69,22 +70,23 @@ fn last_weeks(count: Int, trend: Trend) -> Text {
 }
 
 // The notes that bear on the year that's compared.
-pub fn notes_for(advice: Advice, trend: Trend) -> List<Note> {
-  starts = advice.first_day(state.today)
-  bearing_on(trend.pace.notes, starts, Term.year.end_from(starts))
+pub fn notes_for(decision: Decision) -> List<Note> {
+  starts = decision.advice.first_day(state.today)
+  bearing_on(decision.notes, starts, Term.year.end_from(starts))
 }
 
-pub fn forecast_line(advice: Advice, trend: Trend) -> Text {
+pub fn forecast_line(decision: Decision) -> Text {
+  (advice, trend) = (decision.advice, decision.trend)
   starts = advice.first_day(state.today)
-  expected = trend.pace.forecast(starts, Term.year.end_from(starts)).size
+  expected = decision.pace.forecast(starts, Term.year.end_from(starts)).size
   if advice.needed.is_empty() and expected > 0 {
     return "Other purchases cover the days that are expected."
   }
 
-  repeating = "If {last_weeks(trend.pace.weeks.size, trend)} repeat"
+  repeating = "If {last_weeks(decision.pace.weeks.size, trend)} repeat"
   basis = if trend.direction == :too_early {
     "Going by the notes alone"
-  } else if notes_for(advice, trend).is_empty() {
+  } else if notes_for(decision).is_empty() {
     repeating
   } else {
     "{repeating}, and allowing for what's noted"
@@ -97,14 +99,15 @@ pub fn forecast_line(advice: Advice, trend: Trend) -> Text {
 }
 
 // What someone should know before they act on the verdict, if anything.
-pub fn caution(advice: Advice, trend: Trend) -> Text? {
+pub fn caution(decision: Decision) -> Text? {
+  advice = decision.advice
   (before, instead) = (cost_of(advice.as_before), cost_of(advice.instead))
   match advice.verdict {
     :keep if instead < before =>
       "A change would save under {least_percent_saved}%, which is less than a forecast can promise."
 
     // Notes bunch the days together, so a share of them is no longer that share of the year.
-    :go_yearly if advice.habit == :day_passes and not notes_for(advice, trend).is_empty() => {
+    :go_yearly if advice.habit == :day_passes and not notes_for(decision).is_empty() => {
       least = (advice.needed.size * instead).ceil_div(before)
       "A year only pays off if it's used on about {days(least)} or more."
     }

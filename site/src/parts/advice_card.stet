@@ -35,10 +35,10 @@ pub view AdviceCard(decision: Decision) {
       if stop_line(advice) is some(words) { <p class="stop">{words}</p> }
       <p class="reasons muted">
         {trend_line(trend, advice.verdict != :too_early)}
-        if advice.verdict != :too_early { " {forecast_line(advice, trend)}" }
-        if caution(advice, trend) is some(words) { " {words}" }
+        if advice.verdict != :too_early { " {forecast_line(decision)}" }
+        if caution(decision) is some(words) { " {words}" }
       </p>
-      for note in notes_for(advice, trend) {
+      for note in notes_for(decision) {
         <p class="noted"><Icon name={icons.sticky_note}/>"{note_line(note.says)}."</p>
       }
       if decision.silence is some(silence) {

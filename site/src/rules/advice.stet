@@ -2,11 +2,11 @@
 // the same year of expected use. That year begins where the committed money ends.
 import ./calendar { Day, LogDay, Term }
 import ./cheapest { Shop }
+import ./forecast { Pace }
 import ./notes { Note, has_left, stay_ends }
 import ./passes { Cents, Pass, Prices, cost_of, covers_all, exact_cost, is_covered }
 import ./people { Person }
 import ./purchases { Purchase, Renewal }
-import ./trend { Pace, Trend }
 
 part specs/advice
 
@@ -100,27 +100,31 @@ pub fn Advice.saving(self) -> Int {
   if @is_change() { cost_of(@as_before) - cost_of(@instead) } else { 0 }
 }
 
-pub fn advise(person: Person, trend: Trend, prices: Prices, today: LogDay) -> List<Advice> {
+// All that one person's advice goes by. `paid` has each pass that's bought or committed.
+type Facts { notes: List<Note>, paid: List<Pass>, pace: Pace, prices: Prices, today: LogDay }
+  claim @pace.allows_for(@notes)
+
+pub fn advise(person: Person, pace: Pace, prices: Prices, today: LogDay) -> List<Advice> {
+  proved require pace.allows_for(person.notes)
+
   // specs/advice.stet says what each of these means.
   claim every advice in result { advice.spares_committed(person.paid_passes(today), today) }
   claim every advice in result {
-    advice.carries_on(trend.pace.notes, person.paid_passes(today), prices, today)
+    advice.carries_on(person.notes, person.paid_passes(today), prices, today)
   }
 
-  claim every advice in result {
-    advice.invents_no_passes(person.paid_passes(today), trend.pace)
-  }
+  claim every advice in result { advice.invents_no_passes(person.paid_passes(today), pace) }
 
-  claim every advice in result { advice.beats_keeping_until_gone(trend.pace.notes, today) }
+  claim every advice in result { advice.beats_keeping_until_gone(person.notes, today) }
   claim every advice in result { advice.offers_the_cheapest(prices) }
-  claim every advice in result { advice.waits_only_if_it_must(trend) }
+  claim every advice in result { advice.waits_only_if_it_must(person.notes, pace) }
 
   claim every advice in result {
-    advice.needs_only_unpaid(trend, person.paid_passes(today), today)
+    advice.needs_only_unpaid(pace, person.paid_passes(today), today)
   }
 
   claim every advice in result {
-    advice.strands_nobody(result, trend, person.paid_passes(today), today)
+    advice.strands_nobody(result, pace, person.paid_passes(today), today)
   }
 
   claim every purchase in person.purchases {
@@ -137,12 +141,12 @@ pub fn advise(person: Person, trend: Trend, prices: Prices, today: LogDay) -> Li
   }
 
   claim if any advice in result { advice.habit == :day_passes } {
-    is_on_day_passes(person.paid_passes(today), trend.pace)
+    is_on_day_passes(person.paid_passes(today), pace)
   }
 
   // With no subscription, there's advice just when there's something to change or to buy.
   claim if person.purchases.all(it => it.run is :fixed(_)) {
-    result.is_empty() != has_cause_for_advice(person.paid_passes(today), trend.pace, prices, today)
+    result.is_empty() != has_cause_for_advice(person.paid_passes(today), pace, prices, today)
   }
 
   // That's the change for someone on day passes, and for anyone else a plan from where cover ends.
@@ -152,39 +156,40 @@ pub fn advise(person: Person, trend: Trend, prices: Prices, today: LogDay) -> Li
       :subscription(_, _) => true
       :day_passes => advice.is_change()
       :lapsing(starts) =>
-        not is_on_day_passes(paid_for, trend.pace) and is_end_of_cover(starts, paid_for, today)
+        not is_on_day_passes(paid_for, pace) and is_end_of_cover(starts, paid_for, today)
     }
   }
 
-  claim result.sum(advice => advice.saving()) <= most_to_save(person, trend, prices)
+  claim result.sum(advice => advice.saving()) <= most_to_save(person, pace, prices)
 
-  paid = person.paid_passes(today)
+  facts = Facts { notes: person.notes, paid: person.paid_passes(today), pace, prices, today }
+  spec paid = facts.paid
   var all = List<Advice>()
 
   // Each subscription may lean on what's advised for the ones before it. So of two that overlap,
   // one is kept and the other dropped, and their savings can be added up.
-  in_turn = person.purchases.sorted_by(purchase => turn_of(purchase, paid, trend, prices, today))
+  in_turn = person.purchases.sorted_by(purchase => facts.turn_of(purchase))
   for at, purchase in in_turn {
     invariant subjects_of(all) == in_turn[..at].filter(it => it.is_renewing())
     invariant all.sum(advice => advice.saving())
       <= in_turn[..at].sum(it => it.renewals_a_year() * it.price)
-    invariant every advice in all { advice.strands_nobody(all, trend, paid, today) }
+    invariant every advice in all { advice.strands_nobody(all, pace, paid, today) }
 
     renewal = purchase.next_renewal(today) else continue
-    all.push(weigh_subscription(purchase, renewal, paid, all, trend, prices, today))
+    all.push(facts.weigh_subscription(purchase, renewal, all))
   }
 
   proof permutation_sum(in_turn, person.purchases, it => it.renewals_a_year() * it.price)
   prove all.is_empty() == every purchase in person.purchases { purchase.run is :fixed(_) }
   if not all.is_empty() { return all }
 
-  if buys_day_passes(paid, trend.pace) {
-    advice = weigh_day_passes(paid, trend, prices, today)
-    prove advice.is_change() == has_cause_for_advice(paid, trend.pace, prices, today)
-    prove if advice.is_change() { advice.strands_nobody([advice], trend, paid, today) }
+  if buys_day_passes(facts.paid, pace) {
+    advice = facts.weigh_day_passes()
+    prove advice.is_change() == has_cause_for_advice(paid, pace, prices, today)
+    prove if advice.is_change() { advice.strands_nobody([advice], pace, paid, today) }
     if advice.is_change() { all.push(advice) }
   } else {
-    advice = plan_next_purchase(paid, trend, prices, today)
+    advice = facts.plan_next_purchase()
     if not advice.needed.is_empty() { all.push(advice) }
   }
 
@@ -221,15 +226,9 @@ fn day_rate(paid: [Pass], prices: Prices) -> Cents {
 
 // The cheapest seat that's worth keeping goes first. If there's none, it's the one that renews
 // last, since that one is paid for until then, and what replaces it will do for the others too.
-fn turn_of(
-  purchase: Purchase,
-  paid: [Pass],
-  trend: Trend,
-  prices: Prices,
-  today: LogDay,
-) -> (Int, Int) {
-  renewal = purchase.next_renewal(today) else return (0, 0)
-  alone = weigh_subscription(purchase, renewal, paid, [], trend, prices, today)
+fn Facts.turn_of(self, purchase: Purchase) -> (Int, Int) {
+  renewal = purchase.next_renewal(@today) else return (0, 0)
+  alone = @weigh_subscription(purchase, renewal, [])
   (if alone.is_change() { Int.max_value() } else { cost_of(alone.as_before) }, -renewal.starts)
 }
 
@@ -241,88 +240,81 @@ fn Advice.leaves_covered(self, day: Day) -> Bool {
   is_covered(day, @as_before) or (@habit is :subscription(_, renewal) and renewal.starts <= day)
 }
 
-fn weigh_subscription(
+fn Facts.weigh_subscription(
+  self,
   purchase: Purchase,
   renewal: Renewal,
-  paid: [Pass],
   earlier: [Advice],
-  trend: Trend,
-  prices: Prices,
-  today: LogDay,
 ) -> Advice {
-  proved require purchase.next_renewal(today) == renewal
+  proved require purchase.next_renewal(@today) == renewal
   claim result.habit == :subscription(purchase, renewal)
-  claim result.spares_committed(paid, today)
-    and result.carries_on(trend.pace.notes, paid, prices, today)
-  claim result.needs_only_unpaid(trend, paid, today)
-    and result.leans_on(earlier, trend, paid, today)
-  claim result.offers_the_cheapest(prices)
-  claim result.waits_only_if_it_must(trend)
-  claim result.beats_keeping_until_gone(trend.pace.notes, today)
+  claim result.spares_committed(@paid, @today) and result.carries_on(@notes, @paid, @prices, @today)
+  claim result.needs_only_unpaid(@pace, @paid, @today)
+    and result.leans_on(earlier, @pace, @paid, @today)
+  claim result.offers_the_cheapest(@prices)
+  claim result.waits_only_if_it_must(@notes, @pace)
+  claim result.beats_keeping_until_gone(@notes, @today)
 
   end = Term.year.end_from(renewal.starts)
-  needed = trend.pace.forecast(renewal.starts, end).filter(
-    day => not is_covered(day, paid) and not earlier.any(advice => advice.leaves_covered(day))
+  needed = @pace.forecast(renewal.starts, end).filter(
+    day => not is_covered(day, @paid) and not earlier.any(advice => advice.leaves_covered(day))
   )
 
   // Nobody would go on paying for a leaver. But if they're gone before the next renewal, a whole
   // year shows what forgetting to cancel would cost.
-  is_gone = has_left(trend.pace.notes, renewal.starts)
-  limit = if is_gone { end } else { stay_ends(trend.pace.notes, end) }
-  renewals = purchase.avoidable_passes(today, limit)
-  is_too_early = trend.direction == :too_early and not is_gone
-  advice = weigh(:subscription(purchase, renewal), renewals, needed, is_too_early, prices)
+  is_gone = has_left(@notes, renewal.starts)
+  limit = if is_gone { end } else { stay_ends(@notes, end) }
+  renewals = purchase.avoidable_passes(@today, limit)
+  is_too_early = @pace.is_too_early() and not is_gone
+  advice = weigh(:subscription(purchase, renewal), renewals, needed, is_too_early, @prices)
 
   // Someone who's gone needs nothing, and for anyone else no renewal is one too many.
   prove if is_gone { needed.is_empty() and covers_all([], needed) }
   prove if is_gone { exact_cost(advice.instead) == 0 }
-  prove every kept in 0..renewals.size {
-    is_gone or not has_left(trend.pace.notes, renewals[kept].start)
-  }
+  prove every kept in 0..renewals.size { is_gone or not has_left(@notes, renewals[kept].start) }
 
   prove every kept in 0..renewals.size {
-    renewals[kept].start == purchase.start_of(purchase.committed_count(today) + kept)
+    renewals[kept].start == purchase.start_of(purchase.committed_count(@today) + kept)
   }
 
   advice
 }
 
-fn weigh_day_passes(paid: [Pass], trend: Trend, prices: Prices, today: LogDay) -> Advice {
-  claim result.spares_committed(paid, today)
-    and result.carries_on(trend.pace.notes, paid, prices, today)
-  claim result.needs_only_unpaid(trend, paid, today) and result.leans_on([], trend, paid, today)
-  claim result.offers_the_cheapest(prices)
-  claim result.habit == :day_passes and result.needed == unpaid_in_year(today + 1, paid, trend.pace)
-  claim exact_cost(result.as_before) == result.needed.size * day_rate(paid, prices)
-  claim exact_cost(result.as_before) <= if trend.pace.is_idle() { 0 } else { 366 * prices.day }
+fn Facts.weigh_day_passes(self) -> Advice {
+  claim result.spares_committed(@paid, @today) and result.carries_on(@notes, @paid, @prices, @today)
+  claim result.needs_only_unpaid(@pace, @paid, @today) and result.leans_on([], @pace, @paid, @today)
+  claim result.offers_the_cheapest(@prices)
+  claim result.habit == :day_passes and result.needed == unpaid_in_year(@today + 1, @paid, @pace)
+  claim exact_cost(result.as_before) == result.needed.size * day_rate(@paid, @prices)
+  claim exact_cost(result.as_before) <= if @pace.is_idle() { 0 } else { 366 * @prices.day }
   claim result.verdict != :too_early
 
-  expected = trend.pace.forecast(today + 1, Term.year.end_from(today + 1))
-  needed = expected.filter(day => not is_covered(day, paid))
-  rate = day_rate(paid, prices)
-  day_passes = needed.map(day => Pass { ..prices.pass(:day, day), cost: rate })
-  weigh(:day_passes, day_passes, needed, false, prices)
+  expected = @pace.forecast(@today + 1, Term.year.end_from(@today + 1))
+  needed = expected.filter(day => not is_covered(day, @paid))
+  rate = day_rate(@paid, @prices)
+  day_passes = needed.map(day => Pass { ..@prices.pass(:day, day), cost: rate })
+  weigh(:day_passes, day_passes, needed, false, @prices)
 }
 
 // There's no habit to compare this with, so it promises no saving.
-fn plan_next_purchase(paid: [Pass], trend: Trend, prices: Prices, today: LogDay) -> Advice {
+fn Facts.plan_next_purchase(self) -> Advice {
   claim result.habit is :lapsing(_) and result.as_before.is_empty()
-  claim result.needs_only_unpaid(trend, paid, today) and result.leans_on([], trend, paid, today)
-  claim result.offers_the_cheapest(prices)
+  claim result.needs_only_unpaid(@pace, @paid, @today) and result.leans_on([], @pace, @paid, @today)
+  claim result.offers_the_cheapest(@prices)
   claim result.habit is :lapsing(first)
-    and is_end_of_cover(first, paid, today)
-    and result.needed == unpaid_in_year(first, paid, trend.pace)
+    and is_end_of_cover(first, @paid, @today)
+    and result.needed == unpaid_in_year(first, @paid, @pace)
   claim every first: Day {
-    if is_end_of_cover(first, paid, today) {
+    if is_end_of_cover(first, @paid, @today) {
       Day.of(Term.year.end_from(first)) is not none and result.habit == :lapsing(first)
     }
   }
 
-  var starts: Day = today + 1
-  while paid.first_where(pass => pass.covers(starts)) is some(pass) { starts = pass.end }
-  expected = trend.pace.forecast(starts, Term.year.end_from(starts))
-  needed = expected.filter(day => not is_covered(day, paid))
-  instead = Shop { prices }.cheapest_plan(needed)
+  var starts: Day = @today + 1
+  while @paid.first_where(pass => pass.covers(starts)) is some(pass) { starts = pass.end }
+  expected = @pace.forecast(starts, Term.year.end_from(starts))
+  needed = expected.filter(day => not is_covered(day, @paid))
+  instead = Shop { prices: @prices }.cheapest_plan(needed)
   Advice { habit: :lapsing(starts), verdict: :buy_next, needed, as_before: [], instead }
 }
 

@@ -1,12 +1,10 @@
 import ./calendar { date_of }
-import ./helpers { away, bought, noted, on, outline, person, prices, renewing, weekly }
+import ./helpers { away, bought, noted, on, outline, pace_on, person, prices, renewing, weekly }
 import ./notes { Circumstance }
-import ./trend { trend_of }
-import ./weeks { weeks_of }
 
 fn advice_on_monday(ann: Person) -> List<Advice> {
   today = on("2027-03-01")
-  advise(ann, trend_of(weeks_of(ann, today), ann.notes), prices, today)
+  advise(ann, pace_on(ann, today), prices, today)
 }
 
 // The advice on Monday, March 1, 2027, for someone whose log began 24 weeks before.

@@ -1,9 +1,12 @@
 import time
 import ./calendar { Day, LogDay, Term }
+import ./forecast { Pace, pace_of }
 import ./notes { Circumstance, Note, Span, Weekday }
 import ./passes { Pass, Prices }
 import ./people { Person }
 import ./purchases { Notice, Purchase, TermCount }
+import ./trend { Trend, trend_of }
+import ./weeks { weeks_of }
 
 // A month is worth seven days and a bit, and a year is worth eight months.
 pub const prices = Prices { day: 40_00, month: 300_00, year: 2400_00 }
@@ -59,4 +62,10 @@ pub fn leaving(last_day: Str) -> Circumstance { :leaving(on(last_day)) }
 
 pub fn noted(was: Person, notes: [Circumstance]) -> Person {
   Person { ..was, notes: List.filled_by(notes.size, id => Note { id, says: notes[id] }) }
+}
+
+pub fn trend_on(ann: Person, today: LogDay) -> Trend { trend_of(weeks_of(ann, today)) }
+
+pub fn pace_on(ann: Person, today: LogDay) -> Pace {
+  pace_of(weeks_of(ann, today), trend_on(ann, today).direction, ann.notes)
 }

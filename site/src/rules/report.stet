@@ -1,9 +1,10 @@
 // All that's worked out from the log, for each person and for the firm.
 import ./advice { Advice, advise, most_to_save }
 import ./calendar { Day, LogDay, Term, date_of }
+import ./forecast { Pace, pace_of }
 import ./hindsight { Review, cost_before, review }
 import ./log { Log }
-import ./notes { Notes, Standing, has_left, standing_on }
+import ./notes { Note, Notes, Standing, has_left, standing_on }
 import ./passes { Prices, cost_of, exact_cost, is_covered }
 import ./people { Person }
 import ./silence { Silence, has_blank_weeks, is_quiet, silence_beside, silence_of }
@@ -17,10 +18,11 @@ pub data Report {
   person: Person,
   review: Review,
   trend: Trend,
+  pace: Pace,
   standing: Standing?,
   silence: Silence?,
   advice: List<Advice>,
-}
+} where (trend.direction == :too_early) == pace.weeks.is_empty()
 
 pub data Totals {
   as_bought: Int,
@@ -58,15 +60,17 @@ fn report_for(person: Person, prices: Prices, today: LogDay) -> Report {
   claim result.questions_no_use(today)
 
   weeks = weeks_of(person, today)
-  trend = trend_of(weeks, person.notes)
-  advice = advise(person, trend, prices, today)
-  proof heeds_by_its_pace(person, trend, advice, today)
+  trend = trend_of(weeks)
+  pace = pace_of(weeks, trend.direction, person.notes)
+  advice = advise(person, pace, prices, today)
+  proof heeds_by_its_pace(person, pace, advice, today)
   (standing, silence) = (standing_on(person.notes, today), silence_of(person, weeks, today))
   Report {
     id: person.id,
     person,
     review: review(person, prices, today),
     trend,
+    pace,
     standing,
     silence,
     advice,
@@ -101,7 +105,9 @@ pub data Decision {
   key id: Int,
   person_id: Int,
   name: Text,
+  notes: List<Note>,
   trend: Trend,
+  pace: Pace,
   standing: Standing?,
   silence: Silence?,
   advice: Advice,
@@ -128,7 +134,9 @@ pub fn decisions_in(reports: [Report]) -> List<Decision> {
     id: if advice.habit is :subscription(purchase, _) { purchase.id } else { report.id },
     person_id: report.id,
     name: report.person.name,
+    notes: report.person.notes,
     trend: report.trend,
+    pace: report.pace,
     standing: report.standing,
     silence: silence_beside(advice, report.silence),
     advice,

@@ -1,10 +1,5 @@
-import ./calendar { LogDay }
-import ./drawn { Drawn, Model, monday }
-import ./helpers { away, leaving, noted, on, person, project, weekly }
-import ./people { Person }
-import ./weeks { weeks_of }
-
-fn trend_on(ann: Person, today: LogDay) -> Trend { trend_of(weeks_of(ann, today), ann.notes) }
+import ./drawn { Drawn }
+import ./helpers { away, leaving, noted, on, pace_on, person, project, trend_on, weekly }
 
 // September 14 and December 7 are 24 and 12 weeks before Monday, March 1.
 fn trend_after(earlier: Size, recent: Size) -> Trend {
@@ -44,17 +39,6 @@ test "a tick this week ends a stop" {
   expect trend_on(ann, on("2027-03-05")).direction == :steady
 }
 
-test "a forecast keeps the days of the week" {
-  expect trend_after(2, 2).pace.forecast(on("2027-06-01"), on("2027-06-09"))
-    == [on("2027-06-01"), on("2027-06-07"), on("2027-06-08")]
-}
-
-test "use that ended six weeks ago isn't expected again" {
-  found = trend_on(person("2026-09-14", weekly("2026-09-14", 18, 5)), on("2027-03-01"))
-  expect found.direction == :fading
-  expect found.pace.forecast(on("2027-04-01"), on("2028-04-01")).is_empty()
-}
-
 test "a week is skipped if even one of its days is within an Away or a Project" {
   (says, skipped) = each(
     (away("2027-02-21", "2027-02-21"), 1),
@@ -66,19 +50,10 @@ test "a week is skipped if even one of its days is within an Away or a Project" 
     (away("2026-09-14", "2026-09-14"), 1),
     (away("2026-05-01", "2026-09-13"), 0),
   )
-  found =
-    trend_on(noted(person("2026-04-13", weekly("2026-04-13", 46, 5)), [says]), on("2027-03-01"))
+  ann = noted(person("2026-04-13", weekly("2026-04-13", 46, 5)), [says])
+  found = trend_on(ann, on("2027-03-01"))
   expect (found.skipped, found.recent, found.earlier) == (skipped, 60, 60)
-  expect found.pace.start() == on("2026-09-14") - 7 * skipped
-}
-
-test "the weeks that are taken repeat in order, from the day after the last tick" {
-  // Her weeks run from Thursday to Wednesday, and the third of five is skipped.
-  days =
-    ["2027-01-28", "2027-02-05", "2027-02-11", "2027-02-22", "2027-03-03"].map(date => on(date))
-  ann = noted(person("2027-01-28", days), [away("2027-02-17", "2027-02-17")])
-  expect trend_on(ann, on("2027-03-05")).pace.forecast(on("2027-03-04"), on("2027-04-02"))
-    == ["2027-03-04", "2027-03-12", "2027-03-22", "2027-03-31", "2027-04-01"].map(date => on(date))
+  expect pace_on(ann, on("2027-03-01")).start() == on("2026-09-14") - 7 * skipped
 }
 
 test "a trend agrees with counting back a day at a time" (drawn: Drawn) {
@@ -88,22 +63,4 @@ test "a trend agrees with counting back a day at a time" (drawn: Drawn) {
   expect (found.recent, found.earlier) == (counts[..half].sum(), counts[half..2 * half].sum())
   expect (found.direction == :too_early) == (model.taken.size < 4)
   expect found.is_short_log == model.is_short_log
-}
-
-test "a forecast agrees with counting back a day at a time" (drawn: Drawn) {
-  found = trend_on(drawn.person(), drawn.today())
-  Model { end, taken, .. } = drawn.model()
-  ticks = drawn.ticks()
-  most = if taken.size < 4 { 0 } else if found.direction == :steady { 24 } else { 6 }
-  pattern = taken[..min(most, taken.size)].reversed().flat_map(week => week)
-  expected = List.filled_by(400, i => end + i).filter(day => {
-    holding = drawn.spells.filter(spell => spell.has(day))
-    is_there =
-      holding.all(spell => not spell.weekdays.is_empty()) and day <= (drawn.last_day else day)
-    is_repeated = not pattern.is_empty() and ticks.has(pattern[(day - end) % pattern.size])
-    is_there and (is_repeated or holding.any(spell => spell.weekdays.has(day % 7 + 1)))
-  })
-
-  expect found.pace.forecast(monday + end, monday + end + 400)
-    == expected.map(day => Day(monday + day))
 }

@@ -102,11 +102,11 @@ spec fn is_latest_day_pass(pass: Pass, paid: [Pass]) -> Bool {
 
 // A short log gives no verdict on a subscription, unless the person has left when its year begins.
 // With no subscription, it gives nothing but a plan.
-pub spec fn Advice.waits_only_if_it_must(self, trend: Trend) -> Bool {
+pub spec fn Advice.waits_only_if_it_must(self, notes: [Note], pace: Pace) -> Bool {
   match @habit {
-    :subscription(_, renewal) => (@verdict == :too_early)
-      == (trend.direction == :too_early and not has_left(trend.pace.notes, renewal.starts))
-    :day_passes => trend.direction != :too_early and @verdict != :too_early
+    :subscription(_, renewal) =>
+      (@verdict == :too_early) == (pace.weeks.is_empty() and not has_left(notes, renewal.starts))
+    :day_passes => not pace.weeks.is_empty() and @verdict != :too_early
     :lapsing(_) => @verdict == :buy_next
   }
 }
@@ -161,27 +161,21 @@ pub spec fn Advice.starts(self, today: LogDay) -> Int {
 }
 
 // The day is in that year, and use is expected on it.
-pub spec fn Advice.is_expected(self, day: Day, trend: Trend, today: LogDay) -> Bool {
-  0 <= @starts(today) <= day < Term.year.end_from(@starts(today)) and trend.pace.expects(day)
+pub spec fn Advice.is_expected(self, day: Day, pace: Pace, today: LogDay) -> Bool {
+  0 <= @starts(today) <= day < Term.year.end_from(@starts(today)) and pace.expects(day)
 }
 
 // `needed` has only expected days that aren't paid for, each once.
-pub spec fn Advice.needs_only_unpaid(self, trend: Trend, paid: [Pass], today: LogDay) -> Bool {
-  @starts(today) > today and @needed.all_distinct(day => day) and every day in @needed {
-    @is_expected(day, trend, today) and not is_covered(day, paid)
-  }
+pub spec fn Advice.needs_only_unpaid(self, pace: Pace, paid: [Pass], today: LogDay) -> Bool {
+  @starts(today) > today
+    and @needed.all_distinct(day => day)
+    and every day in @needed { @is_expected(day, pace, today) and not is_covered(day, paid) }
 }
 
 // Each other expected day is paid for, or is left to the `earlier` advice.
-spec fn Advice.leans_on(
-  self,
-  earlier: [Advice],
-  trend: Trend,
-  paid: [Pass],
-  today: LogDay,
-) -> Bool {
+spec fn Advice.leans_on(self, earlier: [Advice], pace: Pace, paid: [Pass], today: LogDay) -> Bool {
   every day: Day {
-    if @is_expected(day, trend, today) {
+    if @is_expected(day, pace, today) {
       @needed.has(day)
         or is_covered(day, paid)
         or any advice in earlier { advice.provides_for(day) }
@@ -203,12 +197,12 @@ pub spec fn Advice.provides_for(self, day: Day) -> Bool {
 pub spec fn Advice.strands_nobody(
   self,
   all: [Advice],
-  trend: Trend,
+  pace: Pace,
   paid: [Pass],
   today: LogDay,
 ) -> Bool {
   every day: Day {
-    if @is_expected(day, trend, today) {
+    if @is_expected(day, pace, today) {
       is_covered(day, paid) or any advice in all { advice.provides_for(day) }
     }
   }
@@ -230,10 +224,10 @@ pub spec fn subjects_of(all: [Advice]) -> [Purchase] {
 
 // What a person's habit could cost in a year, out of money that nobody has promised yet. A purchase
 // that doesn't renew adds nothing to it, however much is committed there.
-pub spec fn most_to_save(person: Person, trend: Trend, prices: Prices) -> Int {
+pub spec fn most_to_save(person: Person, pace: Pace, prices: Prices) -> Int {
   if any purchase in person.purchases { purchase.run is :renewing(_) } {
     person.purchases.sum(purchase => purchase.renewals_a_year() * purchase.price)
-  } else if trend.pace.is_idle() {
+  } else if pace.is_idle() {
     0
   } else {
     366 * prices.day

@@ -3,12 +3,14 @@ part of report
 
 // Each part is for this report's own person, so all that's claimed of that part holds here too.
 spec fn Report.is_worked_out(self, prices: Prices, today: LogDay) -> Bool {
+  weeks = weeks_of(@person, today)
   @id == @person.id
     and @review == review(@person, prices, today)
-    and @trend == trend_of(weeks_of(@person, today), @person.notes)
+    and @trend == trend_of(weeks)
+    and @pace == pace_of(weeks, @trend.direction, @person.notes)
     and @standing == standing_on(@person.notes, today)
-    and @silence == silence_of(@person, weeks_of(@person, today), today)
-    and @advice == advise(@person, @trend, prices, today)
+    and @silence == silence_of(@person, weeks, today)
+    and @advice == advise(@person, @pace, prices, today)
 }
 
 // Every compared plan covers every day that was ticked.
@@ -40,8 +42,8 @@ spec fn Report.spares_committed(self, prices: Prices, today: LogDay) -> Bool {
   (every advice in @advice {
     advice.spares_committed(paid, today) and advice.carries_on(@person.notes, paid, prices, today)
   })
-    and @advice.sum(advice => advice.saving()) <= most_to_save(@person, @trend, prices)
-    and if @person.days.is_empty() { @trend.pace.days.is_empty() }
+    and @advice.sum(advice => advice.saving()) <= most_to_save(@person, @pace, prices)
+    and if @person.days.is_empty() { @pace.days.is_empty() }
 }
 
 // There's a warning just when they haven't ticked lately, or have blank weeks and haven't left.
@@ -53,7 +55,7 @@ spec fn Report.warns_of_blanks(self, today: LogDay) -> Bool {
 
 // Nobody who's still here is taken to have no use for the program without a word about the sheet.
 spec fn Report.questions_no_use(self, today: LogDay) -> Bool {
-  if @trend.direction != :too_early and @trend.pace.days.is_empty() {
+  if @trend.direction != :too_early and @pace.days.is_empty() {
     @silence is not none or has_left(@person.notes, today)
   }
 }
@@ -72,17 +74,17 @@ spec fn heeds_notes(person: Person, all: [Advice], today: LogDay) -> Bool {
   }
 }
 
-proof fn heeds_by_its_pace(person: Person, trend: Trend, all: [Advice], today: LogDay) {
+proof fn heeds_by_its_pace(person: Person, pace: Pace, all: [Advice], today: LogDay) {
   spec paid = person.paid_passes(today)
 
-  require trend.pace.notes == person.notes
-  require every advice in all { advice.needs_only_unpaid(trend, paid, today) }
-  require every advice in all { advice.strands_nobody(all, trend, paid, today) }
+  require pace.allows_for(person.notes)
+  require every advice in all { advice.needs_only_unpaid(pace, paid, today) }
+  require every advice in all { advice.strands_nobody(all, pace, paid, today) }
 
   claim heeds_notes(person, all, today)
 
   prove every day: Day {
-    if trend.pace.expects(day) { is_at_work(person, day) }
+    if pace.expects(day) { is_at_work(person, day) }
   }
 }
 
@@ -115,7 +117,9 @@ pub proof fn notes_change_no_review(person: Person, notes: Notes, prices: Prices
 spec fn Decision.is_from(self, report: Report) -> Bool {
   @person_id == report.id
     and @name == report.person.name
+    and @notes == report.person.notes
     and @trend == report.trend
+    and @pace == report.pace
     and @standing == report.standing
     and @silence == (if @advice.is_change() { report.silence } else { none })
     and report.advice.has(@advice)
@@ -128,6 +132,6 @@ pub proof fn totals_keep_the_rules(log: Log, today: LogDay) {
     paid = reports.sum(it => it.person.total_paid(today))
     totals.cheapest + totals.overspent + totals.from_owed + totals.committed <= paid + totals.owed
       and (if reports.all(it => it.review.unpaid_days.is_empty()) { totals.owed == 0 })
-      and totals.saving <= reports.sum(it => most_to_save(it.person, it.trend, log.prices))
+      and totals.saving <= reports.sum(it => most_to_save(it.person, it.pace, log.prices))
   }
 }
