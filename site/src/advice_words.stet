@@ -1,13 +1,11 @@
 // Advice, put into sentences.
 import ./rules/advice { Advice, least_percent_saved }
 import ./rules/calendar { Term }
-import ./rules/notes { Note, bearing_on }
 import ./rules/passes { cost_of }
 import ./rules/report { Decision }
 import ./rules/silence { Silence }
 import ./rules/trend { Trend }
 import ./rules/weeks { least_weeks }
-import ./state
 import ./words { date, days, mix, money }
 
 pub fn headline(advice: Advice) -> Text {
@@ -69,30 +67,23 @@ fn last_weeks(count: Int, trend: Trend) -> Text {
   if trend.skipped == 0 { "the last {count} weeks" } else { "the last {count} weeks that count" }
 }
 
-// The notes that bear on the year that's compared.
-pub fn notes_for(decision: Decision) -> List<Note> {
-  starts = decision.advice.first_day(state.today)
-  bearing_on(decision.notes, starts, Term.year.end_from(starts))
-}
-
 pub fn forecast_line(decision: Decision) -> Text {
   (advice, trend) = (decision.advice, decision.trend)
-  starts = advice.first_day(state.today)
-  expected = decision.pace.forecast(starts, Term.year.end_from(starts)).size
+  expected = advice.year.expected.size
   if advice.needed.is_empty() and expected > 0 {
     return "Other purchases cover the days that are expected."
   }
 
-  repeating = "If {last_weeks(decision.pace.weeks.size, trend)} repeat"
+  repeating = "If {last_weeks(advice.year.weeks_repeated, trend)} repeat"
   basis = if trend.direction == :too_early {
     "Going by the notes alone"
-  } else if notes_for(decision).is_empty() {
+  } else if decision.notes.is_empty() {
     repeating
   } else {
     "{repeating}, and allowing for what's noted"
   }
 
-  which = if advice.habit == :day_passes { "ahead" } else { "from {date(starts)}" }
+  which = if advice.habit == :day_passes { "ahead" } else { "from {date(advice.year.start)}" }
   covered = expected - advice.needed.size
   line = "{basis}, the year {which} will have {days(expected)} of use."
   if covered == 0 { line } else { "{line} Other purchases cover {covered} of them." }
@@ -101,22 +92,14 @@ pub fn forecast_line(decision: Decision) -> Text {
 // What someone should know before they act on the verdict, if anything.
 pub fn caution(decision: Decision) -> Text? {
   advice = decision.advice
-  (before, instead) = (cost_of(advice.as_before), cost_of(advice.instead))
-  match advice.verdict {
-    :keep if instead < before =>
-      "A change would save under {least_percent_saved}%, which is less than a forecast can promise."
+  if advice.verdict == :keep and cost_of(advice.instead) < cost_of(advice.as_before) {
+    return "A change would save under {least_percent_saved}%, which is less than a forecast can promise."
+  }
 
-    // Notes bunch the days together, so a share of them is no longer that share of the year.
-    :go_yearly if advice.habit == :day_passes and not notes_for(decision).is_empty() => {
-      least = (advice.needed.size * instead).ceil_div(before)
-      "A year only pays off if it's used on about {days(least)} or more."
-    }
-    :go_yearly if advice.as_before.all(pass => pass.term != :year) => {
-      compared = if advice.habit == :day_passes { 12 } else { advice.as_before.size }
-      months = (compared * instead).ceil_div(before).with_noun("month", "months")
-      "A year only pays off if this pace lasts for about {months}."
-    }
-    else => none
+  match try advice.payoff(not decision.notes.is_empty()) {
+    :days(least) => "A year only pays off if it's used on about {days(least)} or more."
+    :months(least) =>
+      "A year only pays off if this pace lasts for about {least.with_noun("month", "months")}."
   }
 }
 

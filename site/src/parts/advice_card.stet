@@ -1,7 +1,5 @@
 import icons { Icon }
-import ../advice_words {
-  caution, forecast_line, habit_line, headline, notes_for, stop_line, trend_line,
-}
+import ../advice_words { caution, forecast_line, habit_line, headline, stop_line, trend_line }
 import ../rules/advice { Advice }
 import ../rules/passes { cost_of }
 import ../rules/purchases { Purchase, Renewal }
@@ -38,7 +36,7 @@ pub view AdviceCard(decision: Decision) {
         if advice.verdict != :too_early { " {forecast_line(decision)}" }
         if caution(decision) is some(words) { " {words}" }
       </p>
-      for note in notes_for(decision) {
+      for note in decision.notes {
         <p class="noted"><Icon name={icons.sticky_note}/>"{note_line(note.says)}."</p>
       }
       if decision.silence is some(silence) {

@@ -2,7 +2,7 @@
 // the same year of expected use. That year begins where the committed money ends.
 import ./calendar { Day, LogDay, Term }
 import ./cheapest { Shop }
-import ./forecast { Pace }
+import ./forecast { Pace, Year }
 import ./notes { Note, has_left, stay_ends }
 import ./passes { Cents, Pass, Prices, cost_of, covers_all, exact_cost, is_covered }
 import ./people { Person }
@@ -24,7 +24,8 @@ pub type Verdict = too_early | keep | buy_next | drop | go_daily | go_mixed | go
 pub type Advice {
   pub readonly habit: Habit,
   pub readonly verdict: Verdict,
-  // The days of use that are expected, apart from those that something else will cover.
+  // The year that's compared, and those of its expected days that nothing else will cover.
+  pub readonly year: Year,
   pub readonly needed: List<Day>,
   // What the habit would go on to buy, and the cheapest passes that would do in its place.
   pub readonly as_before: List<Pass>,
@@ -73,23 +74,26 @@ pub fn Advice.deadline(self) -> Int? {
   if @habit is :subscription(_, renewal) { renewal.deadline } else { none }
 }
 
-// The first day of the year that's compared.
-pub fn Advice.first_day(self, today: LogDay) -> Day {
-  claim result == @starts(today)
-
-  match @habit {
-    :subscription(_, renewal) => renewal.starts
-    :day_passes => today + 1
-    :lapsing(starts) => starts
-  }
-}
-
 // If carrying on stops short of a year, this is the first renewal after the person has left.
 pub fn Advice.renewal_after_leaving(self) -> Renewal? {
   :subscription(_, next) = @habit else return none
   starts = (try @as_before.last()).end
   if starts >= Term.year.end_from(next.starts) { return none }
   Renewal { starts, deadline: starts - (next.starts - next.deadline) }
+}
+
+// How much use it takes before a year costs no more than carrying on.
+pub type Payoff = days(Int) | months(Int)
+
+// It's none unless a year is advised in place of something that could be stopped sooner. `is_noted`
+// says that a note bears on the year. Notes bunch the days together, so a share of the day passes
+// is then no longer that share of the year.
+pub fn Advice.payoff(self, is_noted: Bool) -> Payoff? {
+  if @verdict != :go_yearly or @as_before.any(pass => pass.term == :year) { return none }
+  (before, instead) = (cost_of(@as_before), cost_of(@instead))
+  if @habit == :day_passes and is_noted { return :days((@needed.size * instead).ceil_div(before)) }
+  months = if @habit == :day_passes { 12 } else { @as_before.size }
+  :months((months * instead).ceil_div(before))
 }
 
 pub fn Advice.saving(self) -> Int {
@@ -119,6 +123,7 @@ pub fn advise(person: Person, pace: Pace, prices: Prices, today: LogDay) -> List
   claim every advice in result { advice.offers_the_cheapest(prices) }
   claim every advice in result { advice.waits_only_if_it_must(person.notes, pace) }
 
+  claim every advice in result { advice.has_its_year(pace, today) }
   claim every advice in result {
     advice.needs_only_unpaid(pace, person.paid_passes(today), today)
   }
@@ -251,22 +256,20 @@ fn Facts.weigh_subscription(
   claim result.spares_committed(@paid, @today) and result.carries_on(@notes, @paid, @prices, @today)
   claim result.needs_only_unpaid(@pace, @paid, @today)
     and result.leans_on(earlier, @pace, @paid, @today)
-  claim result.offers_the_cheapest(@prices)
+  claim result.has_its_year(@pace, @today) and result.offers_the_cheapest(@prices)
   claim result.waits_only_if_it_must(@notes, @pace)
   claim result.beats_keeping_until_gone(@notes, @today)
 
-  end = Term.year.end_from(renewal.starts)
-  needed = @pace.forecast(renewal.starts, end).filter(
-    day => not is_covered(day, @paid) and not earlier.any(advice => advice.leaves_covered(day))
-  )
+  year = @pace.year_from(renewal.starts)
+  needed = @unpaid_in(year).filter(day => not earlier.any(advice => advice.leaves_covered(day)))
 
   // Nobody would go on paying for a leaver. But if they're gone before the next renewal, a whole
   // year shows what forgetting to cancel would cost.
   is_gone = has_left(@notes, renewal.starts)
-  limit = if is_gone { end } else { stay_ends(@notes, end) }
+  limit = if is_gone { year.end } else { stay_ends(@notes, year.end) }
   renewals = purchase.avoidable_passes(@today, limit)
   is_too_early = @pace.is_too_early() and not is_gone
-  advice = weigh(:subscription(purchase, renewal), renewals, needed, is_too_early, @prices)
+  advice = @weigh(:subscription(purchase, renewal), year, needed, renewals, is_too_early)
 
   // Someone who's gone needs nothing, and for anyone else no renewal is one too many.
   prove if is_gone { needed.is_empty() and covers_all([], needed) }
@@ -283,24 +286,24 @@ fn Facts.weigh_subscription(
 fn Facts.weigh_day_passes(self) -> Advice {
   claim result.spares_committed(@paid, @today) and result.carries_on(@notes, @paid, @prices, @today)
   claim result.needs_only_unpaid(@pace, @paid, @today) and result.leans_on([], @pace, @paid, @today)
-  claim result.offers_the_cheapest(@prices)
+  claim result.has_its_year(@pace, @today) and result.offers_the_cheapest(@prices)
   claim result.habit == :day_passes and result.needed == unpaid_in_year(@today + 1, @paid, @pace)
   claim exact_cost(result.as_before) == result.needed.size * day_rate(@paid, @prices)
   claim exact_cost(result.as_before) <= if @pace.is_idle() { 0 } else { 366 * @prices.day }
   claim result.verdict != :too_early
 
-  expected = @pace.forecast(@today + 1, Term.year.end_from(@today + 1))
-  needed = expected.filter(day => not is_covered(day, @paid))
+  year = @pace.year_from(@today + 1)
+  needed = @unpaid_in(year)
   rate = day_rate(@paid, @prices)
   day_passes = needed.map(day => Pass { ..@prices.pass(:day, day), cost: rate })
-  weigh(:day_passes, day_passes, needed, false, @prices)
+  @weigh(:day_passes, year, needed, day_passes, false)
 }
 
 // There's no habit to compare this with, so it promises no saving.
 fn Facts.plan_next_purchase(self) -> Advice {
   claim result.habit is :lapsing(_) and result.as_before.is_empty()
   claim result.needs_only_unpaid(@pace, @paid, @today) and result.leans_on([], @pace, @paid, @today)
-  claim result.offers_the_cheapest(@prices)
+  claim result.has_its_year(@pace, @today) and result.offers_the_cheapest(@prices)
   claim result.habit is :lapsing(first)
     and is_end_of_cover(first, @paid, @today)
     and result.needed == unpaid_in_year(first, @paid, @pace)
@@ -312,25 +315,31 @@ fn Facts.plan_next_purchase(self) -> Advice {
 
   var starts: Day = @today + 1
   while @paid.first_where(pass => pass.covers(starts)) is some(pass) { starts = pass.end }
-  expected = @pace.forecast(starts, Term.year.end_from(starts))
-  needed = expected.filter(day => not is_covered(day, @paid))
+  year = @pace.year_from(starts)
+  needed = @unpaid_in(year)
   instead = Shop { prices: @prices }.cheapest_plan(needed)
-  Advice { habit: :lapsing(starts), verdict: :buy_next, needed, as_before: [], instead }
+  Advice { habit: :lapsing(starts), verdict: :buy_next, year, needed, as_before: [], instead }
 }
 
-fn weigh(
+fn Facts.unpaid_in(self, year: Year) -> List<Day> {
+  year.expected.filter(day => not is_covered(day, @paid))
+}
+
+fn Facts.weigh(
+  self,
   habit: Habit,
-  as_before: [Pass],
+  year: Year,
   needed: [Day],
+  as_before: [Pass],
   is_too_early: Bool,
-  prices: Prices,
 ) -> Advice {
   proved require covers_all(as_before, needed) and habit is not :lapsing(_)
-  claim result.offers_the_cheapest(prices)
+  claim result.offers_the_cheapest(@prices)
   claim (result.verdict == :too_early) == is_too_early
-  claim result.habit == habit and result.as_before == as_before and result.needed == needed
+  claim result.habit == habit and result.year == year
+  claim result.as_before == as_before and result.needed == needed
 
-  instead = Shop { prices }.cheapest_plan(needed)
+  instead = Shop { prices: @prices }.cheapest_plan(needed)
   saved = cost_of(as_before) - cost_of(instead)
   verdict = if is_too_early {
     Verdict.too_early
@@ -340,7 +349,7 @@ fn weigh(
     change_to(instead)
   }
 
-  Advice { habit, verdict, needed, as_before, instead }
+  Advice { habit, verdict, year, needed, as_before, instead }
 }
 
 fn change_to(plan: [Pass]) -> Verdict {

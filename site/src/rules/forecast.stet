@@ -1,5 +1,5 @@
 // Guesses at a person's days to come, by repeating their latest weeks and allowing for their notes.
-import ./calendar { Day }
+import ./calendar { Day, Term }
 import ./notes { Note, interrupts, is_absent, is_project_day }
 import ./trend { Direction }
 import ./weeks { Weeks, falls_in, most_weeks_taken, weeks_for_changing_use }
@@ -110,4 +110,16 @@ pub fn Pace.forecast(self, start: Day, end: Day) -> List<Day> {
   }
 
   expected
+}
+
+// The year from `start` until `end`, and the days of it on which use is expected if so many weeks
+// repeat.
+pub data Year { start: Day, end: Day, expected: List<Day>, weeks_repeated: Size }
+
+pub fn Pace.year_from(self, start: Day) -> Year {
+  claim result.start == start and result.end == Term.year.end_from(start)
+  claim result.expected == @forecast(start, result.end) and result.weeks_repeated == @weeks.size
+
+  end = Term.year.end_from(start)
+  Year { start, end, expected: @forecast(start, end), weeks_repeated: @weeks.size }
 }

@@ -4,7 +4,7 @@ import ./calendar { Day, LogDay, Term, date_of }
 import ./forecast { Pace, pace_of }
 import ./hindsight { Review, cost_before, review }
 import ./log { Log }
-import ./notes { Note, Notes, Standing, has_left, standing_on }
+import ./notes { Note, Notes, Standing, bearing_on, has_left, standing_on }
 import ./passes { Prices, cost_of, exact_cost, is_covered }
 import ./people { Person }
 import ./silence { Silence, has_blank_weeks, is_quiet, silence_beside, silence_of }
@@ -105,9 +105,9 @@ pub data Decision {
   key id: Int,
   person_id: Int,
   name: Text,
+  // Just the notes that bear on the year that's compared.
   notes: List<Note>,
   trend: Trend,
-  pace: Pace,
   standing: Standing?,
   silence: Silence?,
   advice: Advice,
@@ -134,9 +134,8 @@ pub fn decisions_in(reports: [Report]) -> List<Decision> {
     id: if advice.habit is :subscription(purchase, _) { purchase.id } else { report.id },
     person_id: report.id,
     name: report.person.name,
-    notes: report.person.notes,
+    notes: bearing_on(report.person.notes, advice.year.start, advice.year.end),
     trend: report.trend,
-    pace: report.pace,
     standing: report.standing,
     silence: silence_beside(advice, report.silence),
     advice,

@@ -160,6 +160,11 @@ pub spec fn Advice.starts(self, today: LogDay) -> Int {
   }
 }
 
+// `year` is that year, with all the days that the forecast expects in it.
+pub spec fn Advice.has_its_year(self, pace: Pace, today: LogDay) -> Bool {
+  @year.start == @starts(today) and @year == pace.year_from(@year.start)
+}
+
 // The day is in that year, and use is expected on it.
 pub spec fn Advice.is_expected(self, day: Day, pace: Pace, today: LogDay) -> Bool {
   0 <= @starts(today) <= day < Term.year.end_from(@starts(today)) and pace.expects(day)

@@ -117,9 +117,8 @@ pub proof fn notes_change_no_review(person: Person, notes: Notes, prices: Prices
 spec fn Decision.is_from(self, report: Report) -> Bool {
   @person_id == report.id
     and @name == report.person.name
-    and @notes == report.person.notes
+    and @notes == bearing_on(report.person.notes, @advice.year.start, @advice.year.end)
     and @trend == report.trend
-    and @pace == report.pace
     and @standing == report.standing
     and @silence == (if @advice.is_change() { report.silence } else { none })
     and report.advice.has(@advice)
