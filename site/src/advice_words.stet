@@ -35,7 +35,7 @@ pub fn habit_line(advice: Advice) -> Text {
 // A leaver's seat may only be worth keeping if it's stopped when they go.
 pub fn stop_line(advice: Advice) -> Text? {
   if advice.verdict != :keep { return none }
-  renewal = try advice.renewal_after_leaving()
+  renewal = try advice.renewal_after_leaving
   "To stop the first renewal after they leave, on {date(renewal.starts)}, "
     + "cancel by {date(renewal.deadline)}."
 }

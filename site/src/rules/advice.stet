@@ -1,9 +1,10 @@
 // What to do before each deadline. Carrying on as before is compared with the cheapest passes for
 // the same year of expected use. That year begins where the committed money ends.
 import ./calendar { Day, LogDay, Term }
+import ./carrying_on { CarryingOn, carry_on, is_count_compared, is_first_left_out }
 import ./cheapest { Shop }
 import ./forecast { Pace, Year }
-import ./notes { Note, has_left, stay_ends }
+import ./notes { Note, has_left }
 import ./passes { Cents, Pass, Prices, cost_of, covers_all, exact_cost, is_covered }
 import ./people { Person }
 import ./purchases { Purchase, Renewal }
@@ -30,6 +31,8 @@ pub type Advice {
   // What the habit would go on to buy, and the cheapest passes that would do in its place.
   pub readonly as_before: List<Pass>,
   pub readonly instead: List<Pass>,
+  // If `as_before` stops short of a year, this is the first renewal after the person has left.
+  pub readonly renewal_after_leaving: Renewal? = none,
 }
   claim covers_all(@instead, @needed)
   claim if @habit is not :lapsing(_) { covers_all(@as_before, @needed) }
@@ -74,14 +77,6 @@ pub fn Advice.deadline(self) -> Int? {
   if @habit is :subscription(_, renewal) { renewal.deadline } else { none }
 }
 
-// If carrying on stops short of a year, this is the first renewal after the person has left.
-pub fn Advice.renewal_after_leaving(self) -> Renewal? {
-  :subscription(_, next) = @habit else return none
-  starts = (try @as_before.last()).end
-  if starts >= Term.year.end_from(next.starts) { return none }
-  Renewal { starts, deadline: starts - (next.starts - next.deadline) }
-}
-
 // How much use it takes before a year costs no more than carrying on.
 pub type Payoff = days(Int) | months(Int)
 
@@ -118,7 +113,7 @@ pub fn advise(person: Person, pace: Pace, prices: Prices, today: LogDay) -> List
   }
 
   claim every advice in result { advice.invents_no_passes(person.paid_passes(today), pace) }
-
+  claim every advice in result { advice.says_when_to_stop(person.notes, today) }
   claim every advice in result { advice.beats_keeping_until_gone(person.notes, today) }
   claim every advice in result { advice.offers_the_cheapest(prices) }
   claim every advice in result { advice.waits_only_if_it_must(person.notes, pace) }
@@ -130,12 +125,6 @@ pub fn advise(person: Person, pace: Pace, prices: Prices, today: LogDay) -> List
 
   claim every advice in result {
     advice.strands_nobody(result, pace, person.paid_passes(today), today)
-  }
-
-  claim every purchase in person.purchases {
-    if purchase.is_renewing() {
-      any advice in result { advice.is_about(purchase) }
-    }
   }
 
   // No saving is offered twice. There's one entry for each subscription, and for nothing else. With
@@ -258,29 +247,16 @@ fn Facts.weigh_subscription(
     and result.leans_on(earlier, @pace, @paid, @today)
   claim result.has_its_year(@pace, @today) and result.offers_the_cheapest(@prices)
   claim result.waits_only_if_it_must(@notes, @pace)
-  claim result.beats_keeping_until_gone(@notes, @today)
+  claim result.says_when_to_stop(@notes, @today) and result.beats_keeping_until_gone(@notes, @today)
 
   year = @pace.year_from(renewal.starts)
   needed = @unpaid_in(year).filter(day => not earlier.any(advice => advice.leaves_covered(day)))
+  CarryingOn { renewals, after_leaving } = carry_on(purchase, @notes, @today, year.end)
 
-  // Nobody would go on paying for a leaver. But if they're gone before the next renewal, a whole
-  // year shows what forgetting to cancel would cost.
-  is_gone = has_left(@notes, renewal.starts)
-  limit = if is_gone { year.end } else { stay_ends(@notes, year.end) }
-  renewals = purchase.avoidable_passes(@today, limit)
-  is_too_early = @pace.is_too_early() and not is_gone
+  // It takes no weeks of ticks to tell that someone who has left won't need a seat.
+  is_too_early = @pace.is_too_early() and not has_left(@notes, renewal.starts)
   advice = @weigh(:subscription(purchase, renewal), year, needed, renewals, is_too_early)
-
-  // Someone who's gone needs nothing, and for anyone else no renewal is one too many.
-  prove if is_gone { needed.is_empty() and covers_all([], needed) }
-  prove if is_gone { exact_cost(advice.instead) == 0 }
-  prove every kept in 0..renewals.size { is_gone or not has_left(@notes, renewals[kept].start) }
-
-  prove every kept in 0..renewals.size {
-    renewals[kept].start == purchase.start_of(purchase.committed_count(@today) + kept)
-  }
-
-  advice
+  Advice { ..advice, renewal_after_leaving: after_leaving }
 }
 
 fn Facts.weigh_day_passes(self) -> Advice {
@@ -338,6 +314,7 @@ fn Facts.weigh(
   claim (result.verdict == :too_early) == is_too_early
   claim result.habit == habit and result.year == year
   claim result.as_before == as_before and result.needed == needed
+  claim result.renewal_after_leaving is none
 
   instead = Shop { prices: @prices }.cheapest_plan(needed)
   saved = cost_of(as_before) - cost_of(instead)

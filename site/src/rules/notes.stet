@@ -34,19 +34,6 @@ pub fn has_left(notes: [Note], day: Int) -> Bool {
   notes.any(note => note.says is :leaving(last_day) and last_day < day)
 }
 
-// The first day on which they have left, or `limit` if that comes sooner.
-pub fn stay_ends(notes: [Note], limit: Day) -> Int {
-  claim result <= limit and (result == limit or has_left(notes, result))
-  claim not has_left(notes, result - 1)
-
-  var end: Int = limit
-  for note in notes {
-    if note.says is :leaving(last_day) { end = min(end, last_day + 1) }
-  }
-
-  end
-}
-
 // They're away on some day from `start` until `end`.
 pub fn is_away_in(notes: [Note], start: Int, end: Int) -> Bool {
   notes.any(note => note.says is :away(span) and span.overlaps(start, end))

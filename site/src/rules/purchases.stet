@@ -65,9 +65,17 @@ pub fn Purchase.committed_passes(self, today: LogDay) -> List<Pass> {
   List.filled_by(@committed_count(today), number => @pass(number))
 }
 
-// The next renewal that can still be stopped, and the last day on which to stop it.
+// The first day of a renewal, and the last day on which to stop it.
 pub data Renewal { starts: time.DayNumber, deadline: time.DayNumber }
 
+// The renewal that begins the term with this number. It's none if the purchase doesn't renew.
+pub fn Purchase.renewal(self, number: Size) -> Renewal? {
+  :renewing(notice) = @run else return none
+  starts = @start_of(number)
+  Renewal { starts, deadline: starts - notice }
+}
+
+// The next renewal that can still be stopped.
 pub fn Purchase.next_renewal(self, today: LogDay) -> Renewal? {
   claim (result is none) == (@run is :fixed(_))
   claim if result is some(renewal) { today <= renewal.deadline < renewal.starts }
@@ -76,9 +84,7 @@ pub fn Purchase.next_renewal(self, today: LogDay) -> Renewal? {
       and renewal.deadline == renewal.starts - notice
   }
 
-  :renewing(notice) = @run else return none
-  starts = @start_of(@committed_count(today))
-  Renewal { starts, deadline: starts - notice }
+  @renewal(@committed_count(today))
 }
 
 // The renewals that canceling today would stop, of those that begin before `limit`.

@@ -42,33 +42,13 @@ pub spec fn Advice.carries_on(
   }
 }
 
-// A year's renewals end with the last that begins on or before the last working day, if any does.
-spec fn is_count_compared(count: Size, purchase: Purchase, notes: [Note], today: LogDay) -> Bool {
-  (first, most) = (purchase.committed_count(today), purchase.renewals_a_year())
-  if has_left(notes, purchase.start_of(first)) { return count == most }
-  1 <= count <= most
-    and not has_left(notes, purchase.start_of(first + count - 1))
-    and (count == most or has_left(notes, purchase.start_of(first + count)))
-}
-
 // A card gives a later date for canceling just when its year was cut short. That's the deadline of
 // the first renewal that was left out.
-pub proof fn says_when_to_stop(
-  advice: Advice,
-  notes: [Note],
-  paid: [Pass],
-  prices: Prices,
-  today: LogDay,
-) {
-  require advice.carries_on(notes, paid, prices, today)
-
-  claim if advice.habit is :subscription(purchase, _) and purchase.run is :renewing(notice) {
-    starts = purchase.start_of(purchase.committed_count(today) + advice.as_before.size)
-    match advice.renewal_after_leaving() {
-      some(last) =>
-        last.starts == starts and last.deadline == starts - notice and has_left(notes, starts)
-      none => advice.as_before.size == purchase.renewals_a_year()
-    }
+pub spec fn Advice.says_when_to_stop(self, notes: [Note], today: LogDay) -> Bool {
+  if @habit is :subscription(purchase, _) {
+    is_first_left_out(@renewal_after_leaving, @as_before.size, purchase, notes, today)
+  } else {
+    @renewal_after_leaving is none
   }
 }
 
@@ -216,10 +196,6 @@ pub spec fn Advice.strands_nobody(
 // `instead` can be bought at the list prices, and nothing cheaper can.
 pub spec fn Advice.offers_the_cheapest(self, prices: Prices) -> Bool {
   Shop { prices }.is_cheapest(@instead, @needed)
-}
-
-pub spec fn Advice.is_about(self, purchase: Purchase) -> Bool {
-  @habit is :subscription(subject, _) and subject == purchase
 }
 
 // The subscriptions that the advice is about.
