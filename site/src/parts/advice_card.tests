@@ -86,7 +86,7 @@ test "a change that saves too little isn't offered as a saving" {
     .ends_with("A change would save under 5%, which is less than a forecast can promise.")
 }
 
-test "beside a seat that's kept, only a dearer plan has the color of waste" {
+test "beside a seat that's kept, only a dearer plan has the color of overspending" {
   (price, best): (Int, List<Text>) = each((2400_00, ["$2,400", "$2,400"]), (2399_00, ["$2,399"]))
   tab = open_with(
     firm_of("Di", weekly("2026-09-14", 24, 5), [Purchase { ..seat, price }], []),

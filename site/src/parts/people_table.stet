@@ -70,7 +70,7 @@ pub view PeopleTable() {
         "overspent" => <strong class.overspent={row.overspent > 0}>{money(row.overspent)}</strong>
         else => <span class="split-bar">
           <i class="needed" style.width="{100 * row.cheapest / @most}%"></i>
-          <i class="wasted" style.width="{100 * row.overspent / @most}%"></i>
+          <i class="overspent-fill" style.width="{100 * row.overspent / @most}%"></i>
         </span>
       }
     }

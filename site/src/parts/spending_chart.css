@@ -22,7 +22,7 @@ figcaption b { display: block; color: var(--foreground) }
 }
 .key.bought::before { background: var(--overspent) }
 .key.cheapest::before { background: var(--cheapest) }
-.key.gap::before { height: 0.7rem; background: var(--overspent-fill) }
+.key.overspent-fill::before { height: 0.7rem; background: var(--overspent-fill) }
 .key.owed::before { height: 0.7rem; box-shadow: inset 0 0 0 1px var(--muted-foreground) }
 
 .plot {
@@ -37,7 +37,7 @@ figcaption b { display: block; color: var(--foreground) }
 
 svg { inset: 0; width: 100%; height: 100%; overflow: visible }
 polygon.needed { fill: var(--cheapest); opacity: 0.1 }
-polygon.gap { fill: var(--overspent-fill); opacity: 0.75 }
+polygon.overspent-fill { fill: var(--overspent-fill); opacity: 0.75 }
 polyline { fill: none; stroke-width: 2.5; stroke-linejoin: round; vector-effect: non-scaling-stroke }
 polyline.bought { stroke: var(--overspent) }
 polyline.cheapest { stroke: var(--cheapest) }

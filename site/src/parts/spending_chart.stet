@@ -1,4 +1,5 @@
-// Two running totals. The overspending is shaded, and any other gap comes from what's owed.
+// Two running totals. The overspending is shaded, and the rest of the gap between them comes from
+// what's owed.
 import ../rules/spending { Point }
 import ../words { date, money, month_label, short_date, short_money }
 import ./axes { amount_ticks, month_ticks, percent_along }
@@ -25,7 +26,7 @@ pub view SpendingChart(points: List<Point>) {
   frame = Frame { start: first.day, end: last.day, top: ticks[ticks.size - 1] }
   bought = points.map(point => frame.corner(point.day, point.as_bought))
   cheapest = points.map(point => frame.corner(point.day, point.cheapest))
-  unwasted = points.map(point => frame.corner(point.day, point.as_bought - point.overspent))
+  less_overspent = points.map(point => frame.corner(point.day, point.as_bought - point.overspent))
 
   <figure class="chart">
     <Readout point={shown} has_rest={points.any(point => point.from_owed() > 0)}/>
@@ -40,7 +41,7 @@ pub view SpendingChart(points: List<Point>) {
         aria-label="Running cost as bought, and of the cheapest plan"
       >
         <polygon class="needed" points="{cheapest.join(" ")} 100,100"/>
-        <polygon class="gap" points={(bought + unwasted.reversed()).join(" ")}/>
+        <polygon class="overspent-fill" points={(bought + less_overspent.reversed()).join(" ")}/>
         <polyline class="bought" points={bought.join(" ")}/>
         <polyline class="cheapest" points={cheapest.join(" ")}/>
       </svg>
@@ -89,7 +90,7 @@ view Readout(point: Point, has_rest: Bool) {
     <span>"By " <b>{date(point.day - 1)}</b></span>
     <span class="key bought">"As bought " <b>{money(point.as_bought)}</b></span>
     <span class="key cheapest">"Cheapest " <b>{money(point.cheapest)}</b></span>
-    <span class="key gap">"Overspent " <b>{money(point.overspent)}</b></span>
+    <span class="key overspent-fill">"Overspent " <b>{money(point.overspent)}</b></span>
     if has_rest {
       <span class="key owed">"From what's owed " <b>{money(point.from_owed())}</b></span>
     }

@@ -15,7 +15,9 @@ test "the chart's lines end at the totals, on an axis of $6,000" {
   expect cheapest.starts_with("0,100 ") and cheapest.ends_with(" 100,55.33")
 
   // The shading goes out along one line, and back along the other.
-  expect (tab.attribute(css("polygon.gap"), "points") else "").contains(" 100,15.5 100,55.33 ")
+  expect (tab.attribute(css("polygon.overspent-fill"), "points") else "").contains(
+    " 100,15.5 100,55.33 "
+  )
 }
 
 test "pointing at the chart reads off a day, until the pointer leaves" {

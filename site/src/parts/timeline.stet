@@ -52,7 +52,7 @@ pub view Timeline(review: Review) {
 
 // A column for each week, from Monday at the top.
 view Calendar(review: Review, start: Int) {
-  (used, unpaid) = (Set.of(review.days), Set.of(review.unpaid_days))
+  (used, unpaid) = (Set.of(review.days), Set.of(review.uncovered_days))
   count = review.days.count(day => start <= day < start + days_shown)
 
   <div class="calendar" role="img" aria-label="Days used: {count}">

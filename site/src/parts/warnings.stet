@@ -42,7 +42,7 @@ pub view SilenceWarning(name: Str, silence: Silence, trend: Trend) {
 }
 
 pub view UnpaidWarning(report: Report) {
-  unpaid = report.review.unpaid_days
+  unpaid = report.review.uncovered_days
   latest = unpaid.last() else return
   from_owed = report.review.from_owed()
 

@@ -15,12 +15,12 @@ pub type Review {
   // The passes that were paid for, each at the share of its price that falls in the period.
   pub readonly spent: List<Pass>,
   // The days of use that no purchase covers, and the cheapest way to put that right.
-  pub readonly unpaid_days: List<Day>,
+  pub readonly uncovered_days: List<Day>,
   pub readonly owed: List<Pass>,
   pub readonly as_bought: List<Pass>,
   pub readonly cheapest: List<Pass>,
   // The cheapest plan for just the days of use that purchases cover.
-  pub readonly cheapest_paid: List<Pass>,
+  pub readonly cheapest_for_covered: List<Pass>,
   pub readonly simple_plans: List<SimplePlan>,
   // What has been paid or promised for the days still to come.
   pub readonly committed: Int,
@@ -36,24 +36,24 @@ pub type Review {
   // None of them beats the hindsight plan.
   claim exact_cost(@cheapest) <= exact_cost(@spent) + exact_cost(@owed)
   claim every plan in @simple_plans { exact_cost(@cheapest) <= exact_cost(plan.passes) }
-  claim if @unpaid_days.is_empty() { exact_cost(@owed) == 0 }
+  claim if @uncovered_days.is_empty() { exact_cost(@owed) == 0 }
   claim exact_cost(@owed) <= exact_cost(@cheapest)
-  claim exact_cost(@cheapest_paid) <= exact_cost(@spent)
+  claim exact_cost(@cheapest_for_covered) <= exact_cost(@spent)
   // The days with no purchase add no more than what's owed for them.
-  claim 0 <= exact_cost(@cheapest) - exact_cost(@cheapest_paid) <= exact_cost(@owed)
+  claim 0 <= exact_cost(@cheapest) - exact_cost(@cheapest_for_covered) <= exact_cost(@owed)
 
 // What's owed is no part of this, since nobody has spent it.
 pub fn Review.overspent(self) -> Int {
-  claim result == exact_cost(@spent) - exact_cost(@cheapest_paid)
+  claim result == exact_cost(@spent) - exact_cost(@cheapest_for_covered)
   claim 0 <= result <= exact_cost(@spent)
 
-  cost_of(@spent) - cost_of(@cheapest_paid)
+  cost_of(@spent) - cost_of(@cheapest_for_covered)
 }
 
 // The rest of the difference between the plan as bought and the cheapest. It comes from what's
 // owed.
 pub fn Review.from_owed(self) -> Int {
-  claim result == exact_cost(@owed) + exact_cost(@cheapest_paid) - exact_cost(@cheapest)
+  claim result == exact_cost(@owed) + exact_cost(@cheapest_for_covered) - exact_cost(@cheapest)
   claim 0 <= result <= exact_cost(@owed)
 
   cost_of(@as_bought) - cost_of(@cheapest) - @overspent()
@@ -67,9 +67,9 @@ pub fn review(person: Person, prices: Prices, today: LogDay) -> Review {
 
   // "As bought" is the real purchases, and the least that would cover the days which they miss.
   claim result.spent == shares_in(paid, result.period, result.days)
-  claim result.unpaid_days == result.days.filter(day => not is_covered(day, paid))
-  claim result.unpaid_days.is_empty() == every day in person.days { is_covered(day, paid) }
-  claim on_sale.is_cheapest(result.owed, result.unpaid_days)
+  claim result.uncovered_days == result.days.filter(day => not is_covered(day, paid))
+  claim result.uncovered_days.is_empty() == every day in person.days { is_covered(day, paid) }
+  claim on_sale.is_cheapest(result.owed, result.uncovered_days)
 
   // The hindsight plan could really have been bought, and so could those with one kind of pass.
   claim on_sale.is_cheapest(result.cheapest, result.days)
@@ -78,7 +78,10 @@ pub fn review(person: Person, prices: Prices, today: LogDay) -> Review {
   }
 
   // What was spent is only judged by the days that it covers.
-  claim on_sale.is_cheapest(result.cheapest_paid, result.days.filter(day => is_covered(day, paid)))
+  claim on_sale.is_cheapest(
+    result.cheapest_for_covered,
+    result.days.filter(day => is_covered(day, paid)),
+  )
 
   // When the purchases cover every day, the hindsight plan costs no more than they did.
   claim if covers_all(paid, result.days) {
@@ -112,11 +115,11 @@ fn compare_plans(
   spec on_sale = Shop { prices, held: spent }
   claim result.period == period and result.committed == committed
   claim result.days == days and result.spent == spent
-  claim result.unpaid_days == days.filter(day => not is_covered(day, spent))
-  claim result.unpaid_days.is_empty() == covers_all(spent, days)
-  claim on_sale.is_cheapest(result.owed, result.unpaid_days)
+  claim result.uncovered_days == days.filter(day => not is_covered(day, spent))
+  claim result.uncovered_days.is_empty() == covers_all(spent, days)
+  claim on_sale.is_cheapest(result.owed, result.uncovered_days)
     and on_sale.is_cheapest(result.cheapest, days)
-  claim on_sale.is_cheapest(result.cheapest_paid, days.filter(day => is_covered(day, spent)))
+  claim on_sale.is_cheapest(result.cheapest_for_covered, days.filter(day => is_covered(day, spent)))
   claim every plan in result.simple_plans {
     on_sale.sells_all(plan.passes) and plan.is_cheapest(on_sale, days)
   }
@@ -124,12 +127,12 @@ fn compare_plans(
   // The hindsight plan may keep any real purchase at its real price. Otherwise a discount, or a
   // price that has gone up since, could make it dearer than what was paid.
   shop = Shop { prices, held: spent }
-  unpaid_days = days.filter(day => not is_covered(day, spent))
-  owed = shop.cheapest_plan(unpaid_days)
+  uncovered_days = days.filter(day => not is_covered(day, spent))
+  owed = shop.cheapest_plan(uncovered_days)
   as_bought = shop.held + owed
   cheapest = shop.cheapest_plan(days)
-  spec paid_days = days.filter(day => is_covered(day, spent))
-  cheapest_paid = if unpaid_days.is_empty() {
+  spec covered_days = days.filter(day => is_covered(day, spent))
+  cheapest_for_covered = if uncovered_days.is_empty() {
     cheapest
   } else {
     shop.cheapest_plan(days.filter(day => is_covered(day, spent)))
@@ -137,24 +140,29 @@ fn compare_plans(
 
   simple_plans = Term.all.map(term => simple_plan(shop, term, days))
   prove shop.sells_all(as_bought) and covers_all(as_bought, days)
-  prove covers_all(cheapest, unpaid_days) and covers_all(cheapest, paid_days)
-  prove shop.is_cheapest(cheapest_paid, paid_days)
-  prove shop.sells_all(spent) and covers_all(spent, paid_days)
-  prove shop.sells_all(cheapest_paid + owed) and covers_all(cheapest_paid + owed, days)
-  prove paid_days.size + unpaid_days.size == days.size
-  prove if not unpaid_days.is_empty() { cheapest_paid.size + owed.size <= days.size }
-  prove if not unpaid_days.is_empty() { exact_cost(cheapest) <= exact_cost(cheapest_paid + owed) }
-  prove exact_cost(cheapest_paid + owed) == exact_cost(cheapest_paid) + exact_cost(owed)
-  prove if unpaid_days.is_empty() { covers_all([], unpaid_days) }
+  prove covers_all(cheapest, uncovered_days) and covers_all(cheapest, covered_days)
+  prove shop.is_cheapest(cheapest_for_covered, covered_days)
+  prove shop.sells_all(spent) and covers_all(spent, covered_days)
+  prove shop.sells_all(cheapest_for_covered + owed)
+    and covers_all(cheapest_for_covered + owed, days)
+  prove covered_days.size + uncovered_days.size == days.size
+  prove if not uncovered_days.is_empty() { cheapest_for_covered.size + owed.size <= days.size }
+  prove if not uncovered_days.is_empty() {
+    exact_cost(cheapest) <= exact_cost(cheapest_for_covered + owed)
+  }
+
+  prove exact_cost(cheapest_for_covered + owed)
+    == exact_cost(cheapest_for_covered) + exact_cost(owed)
+  prove if uncovered_days.is_empty() { covers_all([], uncovered_days) }
   Review {
     period,
     days,
     spent: shop.held,
-    unpaid_days,
+    uncovered_days,
     owed,
     as_bought,
     cheapest,
-    cheapest_paid,
+    cheapest_for_covered,
     simple_plans,
     committed,
   }

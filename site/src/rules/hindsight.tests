@@ -41,7 +41,7 @@ test "what was paid for the time before the log began isn't judged" {
 
 test "days with no purchase are owed at their cheapest, and aren't overspent" {
   found = review(person("2026-01-01", days_from("2026-01-05", 10)), prices, on("2026-06-01"))
-  expect found.unpaid_days.size == 10 and outline(found.owed) == ["month 2026-01-05"]
+  expect found.uncovered_days.size == 10 and outline(found.owed) == ["month 2026-01-05"]
   expect found.overspent() == 0
 }
 
@@ -54,7 +54,7 @@ test "ticks from before the log began, or after today, are covered too" {
 test "a committed term covers a tick that's dated after today, and none of it is spent yet" {
   ann = person("2026-03-01", [on("2026-07-06")], [bought(:month, "2026-07-01")])
   found = review(ann, prices, on("2026-06-01"))
-  expect found.unpaid_days.is_empty() and outline(found.cheapest) == ["month 2026-07-01"]
+  expect found.uncovered_days.is_empty() and outline(found.cheapest) == ["month 2026-07-01"]
   expect cost_of(found.as_bought) == 0 and found.committed == 300_00
 }
 

@@ -82,7 +82,7 @@ pub fn totals_of(reports: [Report]) -> Totals {
   claim result.owed == reports.sum(it => exact_cost(it.review.owed))
   claim result.cheapest == reports.sum(it => exact_cost(it.review.cheapest))
   claim result.overspent
-    == reports.sum(it => exact_cost(it.review.spent) - exact_cost(it.review.cheapest_paid))
+    == reports.sum(it => exact_cost(it.review.spent) - exact_cost(it.review.cheapest_for_covered))
   claim result.overspent + result.from_owed == result.as_bought - result.cheapest
   claim 0 <= result.from_owed <= result.owed
   claim 0 <= result.overspent <= result.as_bought - result.owed

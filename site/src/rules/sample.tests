@@ -9,6 +9,6 @@ test "the sample tells the same story on any day" {
     == [:steady, :fading, :steady, :stopped, :steady, :growing]
   expect reports.flat_map(it => it.advice.map(advice => advice.verdict))
     == [:keep, :go_daily, :go_yearly, :drop, :go_mixed, :go_yearly]
-  expect reports.map(it => it.review.unpaid_days.is_empty())
+  expect reports.map(it => it.review.uncovered_days.is_empty())
     == [true, true, true, true, true, false]
 }

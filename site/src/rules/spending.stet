@@ -18,7 +18,7 @@ spec fn Point.is_whole_cost(self, reviews: [Review]) -> Bool {
   @as_bought == reviews.sum(review => exact_cost(review.as_bought))
     and @cheapest == reviews.sum(review => exact_cost(review.cheapest))
     and @overspent
-      == reviews.sum(review => exact_cost(review.spent) - exact_cost(review.cheapest_paid))
+      == reviews.sum(review => exact_cost(review.spent) - exact_cost(review.cheapest_for_covered))
 }
 
 // The first point is zero, and the last has each plan's whole cost.
@@ -43,10 +43,11 @@ fn point_on(day: Day, reviews: [Review]) -> Point {
   prove reviews.sum(review => exact_cost(review.as_bought))
     == reviews.sum(review => exact_cost(review.spent))
       + reviews.sum(review => exact_cost(review.owed))
-  prove reviews.sum(review => exact_cost(review.spent) - exact_cost(review.cheapest_paid))
+  prove reviews.sum(review => exact_cost(review.spent) - exact_cost(review.cheapest_for_covered))
     == reviews.sum(review => exact_cost(review.spent))
-      - reviews.sum(review => exact_cost(review.cheapest_paid))
-  prove reviews.sum(review => exact_cost(review.spent) - exact_cost(review.cheapest_paid)) >= 0
+      - reviews.sum(review => exact_cost(review.cheapest_for_covered))
+  prove reviews.sum(review => exact_cost(review.spent) - exact_cost(review.cheapest_for_covered))
+    >= 0
   spent = reviews.sum(review => cost_by(day, review.spent, review.period))
   Point {
     day,
@@ -55,7 +56,7 @@ fn point_on(day: Day, reviews: [Review]) -> Point {
     // Partway through, the cheapest plan may have just paid for a pass that pays off later.
     overspent: max(
       0,
-      spent - reviews.sum(review => cost_by(day, review.cheapest_paid, review.period)),
+      spent - reviews.sum(review => cost_by(day, review.cheapest_for_covered, review.period)),
     ),
   }
 }

@@ -50,7 +50,7 @@ test "each person's figures, with the most overspent first" {
 
   // The longest bar is Ann's $3,350.
   expect tab.attribute(css("tr:first-of-type .needed"), "style") == "width: 28%;"
-  expect tab.attribute(css("tr:first-of-type .wasted"), "style") == "width: 71%;"
+  expect tab.attribute(css("tr:first-of-type .overspent-fill"), "style") == "width: 71%;"
 }
 
 test "long figures stay in their columns" {
@@ -72,9 +72,9 @@ const later_seven: List<Day> = days_between("2027-02-15", "2027-02-23")
 // What's overspent in the totals, in Eve's row, and at the end of each chart.
 fn overspent_everywhere(tab: BrowserTab) -> List<Text> {
   tab.visit("/")
-  overview = [figures(tab).overspent] + tab.texts(css("tbody strong, .key.gap b"))
+  overview = [figures(tab).overspent] + tab.texts(css("tbody strong, .key.overspent-fill b"))
   tab.visit("/people/1")
-  overview + tab.texts(css(".key.gap b"))
+  overview + tab.texts(css(".key.overspent-fill b"))
 }
 
 test "money that's only owed isn't overspent, until it's spent" {
@@ -126,9 +126,10 @@ test "a difference that isn't overspent is put down to what's owed, for the firm
 test "a chart shades nothing, and reads nothing overspent, on any day of money that's only owed" {
   tab = open_with(eve(first_seven, later_seven), each("/", "/people/1"))
   line = (tab.attribute(css("polyline.bought"), "points") else "").words().list()
-  expect tab.attribute(css("polygon.gap"), "points") == (line + line.reversed()).join(" ")
+  expect tab.attribute(css("polygon.overspent-fill"), "points")
+    == (line + line.reversed()).join(" ")
   for _ in 0..tab.count(css(".slice")) {
-    expect tab.texts(css(".key.gap b")) == ["$0"]
+    expect tab.texts(css(".key.overspent-fill b")) == ["$0"]
     tab.press_in("Day to read off", "left")
   }
 }

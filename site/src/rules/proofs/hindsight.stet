@@ -3,7 +3,7 @@ part of hindsight
 
 // Ticking days that no purchase covers, from "Logged since" on, never changes what's overspent. Nor
 // does taking such ticks back.
-pub proof fn unpaid_ticks_waste_nothing(
+pub proof fn uncovered_ticks_overspend_nothing(
   person: Person,
   days: Set<LogDay>,
   prices: Prices,
@@ -39,16 +39,16 @@ pub proof fn unpaid_ticks_waste_nothing(
 
   proof shares_go_by_covered_days(paid, before.period, before.days, after.days)
   prove before.spent == after.spent
-  paid_before = before.days.filter(day => is_covered(day, paid))
-  paid_after = after.days.filter(day => is_covered(day, paid))
-  prove every day in paid_before { paid_after.has(day) }
-  prove every day in paid_after { paid_before.has(day) }
+  covered_before = before.days.filter(day => is_covered(day, paid))
+  covered_after = after.days.filter(day => is_covered(day, paid))
+  prove every day in covered_before { covered_after.has(day) }
+  prove every day in covered_after { covered_before.has(day) }
   shop = Shop { prices, held: before.spent }
-  prove shop.is_cheapest(before.cheapest_paid, paid_before)
-  prove shop.is_cheapest(after.cheapest_paid, paid_after)
-  prove covers_all(before.cheapest_paid, paid_after)
-    and covers_all(after.cheapest_paid, paid_before)
-  prove exact_cost(before.cheapest_paid) == exact_cost(after.cheapest_paid)
+  prove shop.is_cheapest(before.cheapest_for_covered, covered_before)
+  prove shop.is_cheapest(after.cheapest_for_covered, covered_after)
+  prove covers_all(before.cheapest_for_covered, covered_after)
+    and covers_all(after.cheapest_for_covered, covered_before)
+  prove exact_cost(before.cheapest_for_covered) == exact_cost(after.cheapest_for_covered)
 }
 
 proof fn shares_go_by_covered_days(paid: [Pass], period: Period, days: [Day], others: [Day]) {

@@ -26,7 +26,7 @@ spec fn Report.covers_every_day(self) -> Bool {
 // ticked day that nothing was bought for.
 spec fn Report.is_within_paid(self, today: LogDay) -> Bool {
   exact_cost(@review.spent) + @review.committed <= @person.total_paid(today)
-    and @review.unpaid_days.is_empty()
+    and @review.uncovered_days.is_empty()
       == every day in @person.days { is_covered(day, @person.paid_passes(today)) }
 }
 
@@ -130,7 +130,7 @@ pub proof fn totals_keep_the_rules(log: Log, today: LogDay) {
   claim if reports_for(log, today) returns reports and totals_of(reports) returns totals {
     paid = reports.sum(it => it.person.total_paid(today))
     totals.cheapest + totals.overspent + totals.from_owed + totals.committed <= paid + totals.owed
-      and (if reports.all(it => it.review.unpaid_days.is_empty()) { totals.owed == 0 })
+      and (if reports.all(it => it.review.uncovered_days.is_empty()) { totals.owed == 0 })
       and totals.saving <= reports.sum(it => most_to_save(it.person, it.pace, log.prices))
   }
 }
