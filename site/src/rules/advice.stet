@@ -250,12 +250,31 @@ fn Facts.weigh_subscription(
   claim result.says_when_to_stop(@notes, @today) and result.beats_keeping_until_gone(@notes, @today)
 
   year = @pace.year_from(renewal.starts)
-  needed = @unpaid_in(year).filter(day => not earlier.any(advice => advice.leaves_covered(day)))
+  needed = @needed_in(year, earlier)
   CarryingOn { renewals, after_leaving } = carry_on(purchase, @notes, @today, year.end)
+  prove every day in needed {
+    renewal.starts <= day < year.end and not has_left(@notes, day)
+  }
+
+  prove every day in needed { is_covered(day, renewals) }
 
   // It takes no weeks of ticks to tell that someone who has left won't need a seat.
   is_too_early = @pace.is_too_early() and not has_left(@notes, renewal.starts)
   advice = @weigh(:subscription(purchase, renewal), year, needed, renewals, is_too_early)
+
+  // Someone who's gone needs nothing, so what they're told to buy costs nothing.
+  prove if has_left(@notes, renewal.starts) {
+    covers_all([], needed) and exact_cost(advice.instead) == 0
+  }
+
+  prove every kept in 0..renewals.size {
+    has_left(@notes, renewal.starts) or not has_left(@notes, renewals[kept].start)
+  }
+
+  prove every kept in 0..renewals.size {
+    renewals[kept].start == purchase.start_of(purchase.committed_count(@today) + kept)
+  }
+
   Advice { ..advice, renewal_after_leaving: after_leaving }
 }
 
@@ -266,10 +285,10 @@ fn Facts.weigh_day_passes(self) -> Advice {
   claim result.habit == :day_passes and result.needed == unpaid_in_year(@today + 1, @paid, @pace)
   claim exact_cost(result.as_before) == result.needed.size * day_rate(@paid, @prices)
   claim exact_cost(result.as_before) <= if @pace.is_idle() { 0 } else { 366 * @prices.day }
-  claim result.verdict != :too_early
+  claim result.verdict != :too_early and result.renewal_after_leaving is none
 
   year = @pace.year_from(@today + 1)
-  needed = @unpaid_in(year)
+  needed = @needed_in(year, [])
   rate = day_rate(@paid, @prices)
   day_passes = needed.map(day => Pass { ..@prices.pass(:day, day), cost: rate })
   @weigh(:day_passes, year, needed, day_passes, false)
@@ -277,7 +296,9 @@ fn Facts.weigh_day_passes(self) -> Advice {
 
 // There's no habit to compare this with, so it promises no saving.
 fn Facts.plan_next_purchase(self) -> Advice {
-  claim result.habit is :lapsing(_) and result.as_before.is_empty()
+  claim result.habit is :lapsing(_)
+    and result.as_before.is_empty()
+    and result.renewal_after_leaving is none
   claim result.needs_only_unpaid(@pace, @paid, @today) and result.leans_on([], @pace, @paid, @today)
   claim result.has_its_year(@pace, @today) and result.offers_the_cheapest(@prices)
   claim result.habit is :lapsing(first)
@@ -292,13 +313,31 @@ fn Facts.plan_next_purchase(self) -> Advice {
   var starts: Day = @today + 1
   while @paid.first_where(pass => pass.covers(starts)) is some(pass) { starts = pass.end }
   year = @pace.year_from(starts)
-  needed = @unpaid_in(year)
+  needed = @needed_in(year, [])
   instead = Shop { prices: @prices }.cheapest_plan(needed)
   Advice { habit: :lapsing(starts), verdict: :buy_next, year, needed, as_before: [], instead }
 }
 
-fn Facts.unpaid_in(self, year: Year) -> List<Day> {
-  year.expected.filter(day => not is_covered(day, @paid))
+// The year's expected days that aren't paid for, or left to the `earlier` advice.
+fn Facts.needed_in(self, year: Year, earlier: [Advice]) -> List<Day> {
+  proved require @pace.gives(year)
+  claim result.all_distinct(day => day)
+  claim every day in result {
+    year.start <= day < year.end and @pace.expects(day) and not is_covered(day, @paid)
+  }
+
+  claim every day in year.start..year.end {
+    if @pace.expects(day) {
+      result.has(day)
+        or is_covered(day, @paid)
+        or any advice in earlier { advice.provides_for(day) }
+    }
+  }
+
+  claim if earlier.is_empty() { result == unpaid_in_year(year.start, @paid, @pace) }
+
+  unpaid = year.expected.filter(day => not is_covered(day, @paid))
+  unpaid.filter(day => not earlier.any(advice => advice.leaves_covered(day)))
 }
 
 fn Facts.weigh(

@@ -29,7 +29,7 @@ pub fn carry_on(purchase: Purchase, notes: [Note], today: LogDay, year_end: Day)
     // If they're gone before the first, a whole year shows what forgetting to cancel would cost.
     none | some(0) => CarryingOn { renewals: whole_year, after_leaving: none }
     some(kept) => CarryingOn {
-      renewals: whole_year[..kept],
+      renewals: purchase.avoidable_passes(today, whole_year[kept].start),
       after_leaving: purchase.renewal(purchase.committed_count(today) + kept),
     }
   }

@@ -24,7 +24,12 @@ pub fn pace_of(weeks: Weeks, direction: Direction, notes: [Note]) -> Pace {
   // It repeats the person's own days of use, from the latest weeks that count.
   claim result.weeks.size <= min(24, counted.size)
     and result.weeks == counted[counted.size - result.weeks.size..]
-  claim result.weeks.is_empty() == (direction == :too_early or counted.is_empty())
+  claim if direction == :too_early {
+    result.weeks.is_empty()
+  } else {
+    result.weeks.size >= min(4, counted.size)
+  }
+
   claim every day: Day {
     result.days.has(day) == (weeks.ticks.has(day) and falls_in(day, result.weeks))
   }
@@ -117,9 +122,16 @@ pub fn Pace.forecast(self, start: Day, end: Day) -> List<Day> {
 pub data Year { start: Day, end: Day, expected: List<Day>, weeks_repeated: Size }
 
 pub fn Pace.year_from(self, start: Day) -> Year {
-  claim result.start == start and result.end == Term.year.end_from(start)
-  claim result.expected == @forecast(start, result.end) and result.weeks_repeated == @weeks.size
+  claim result.start == start and @gives(result)
 
   end = Term.year.end_from(start)
   Year { start, end, expected: @forecast(start, end), weeks_repeated: @weeks.size }
+}
+
+// It's a whole year, with all the days that this pace expects in it.
+pub spec fn Pace.gives(self, year: Year) -> Bool {
+  year.end == Term.year.end_from(year.start)
+    and year.expected == @forecast(year.start, year.end)
+    and year.weeks_repeated == @weeks.size
+    and every day in year.start..year.end { year.expected.has(day) == @expects(day) }
 }

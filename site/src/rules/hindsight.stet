@@ -62,7 +62,6 @@ pub fn Review.from_owed(self) -> Int {
 pub fn review(person: Person, prices: Prices, today: LogDay) -> Review {
   spec paid = person.paid_passes(today)
   spec on_sale = Shop { prices, held: result.spent }
-  claim every day in person.days { result.days.has(day) }
   claim result.days == person.used_days()
 
   // "As bought" is the real purchases, and the least that would cover the days which they miss.
@@ -129,41 +128,29 @@ fn compare_plans(
   shop = Shop { prices, held: spent }
   uncovered_days = days.filter(day => not is_covered(day, spent))
   owed = shop.cheapest_plan(uncovered_days)
-  as_bought = shop.held + owed
   cheapest = shop.cheapest_plan(days)
-  spec covered_days = days.filter(day => is_covered(day, spent))
+
+  // Usually every day is covered. It's then the same search, and doing it twice slows a large log.
   cheapest_for_covered = if uncovered_days.is_empty() {
     cheapest
   } else {
     shop.cheapest_plan(days.filter(day => is_covered(day, spent)))
   }
 
-  simple_plans = Term.all.map(term => simple_plan(shop, term, days))
-  prove shop.sells_all(as_bought) and covers_all(as_bought, days)
-  prove covers_all(cheapest, uncovered_days) and covers_all(cheapest, covered_days)
-  prove shop.is_cheapest(cheapest_for_covered, covered_days)
-  prove shop.sells_all(spent) and covers_all(spent, covered_days)
-  prove shop.sells_all(cheapest_for_covered + owed)
-    and covers_all(cheapest_for_covered + owed, days)
-  prove covered_days.size + uncovered_days.size == days.size
-  prove if not uncovered_days.is_empty() { cheapest_for_covered.size + owed.size <= days.size }
-  prove if not uncovered_days.is_empty() {
-    exact_cost(cheapest) <= exact_cost(cheapest_for_covered + owed)
-  }
+  proof plans_bound_each_other(shop, days, owed, cheapest, cheapest_for_covered)
 
-  prove exact_cost(cheapest_for_covered + owed)
-    == exact_cost(cheapest_for_covered) + exact_cost(owed)
-  prove if uncovered_days.is_empty() { covers_all([], uncovered_days) }
+  // `shop.held` is `spent` as a List. Where each field makes its own copy of the slice, the prover
+  // runs out of time in showing that `as_bought == spent + owed`.
   Review {
     period,
     days,
     spent: shop.held,
     uncovered_days,
     owed,
-    as_bought,
+    as_bought: shop.held + owed,
     cheapest,
     cheapest_for_covered,
-    simple_plans,
+    simple_plans: Term.all.map(term => simple_plan(shop, term, days)),
     committed,
   }
 }

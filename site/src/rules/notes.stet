@@ -39,7 +39,7 @@ pub fn is_away_in(notes: [Note], start: Int, end: Int) -> Bool {
   notes.any(note => note.says is :away(span) and span.overlaps(start, end))
 }
 
-pub fn is_absent(notes: [Note], day: Int) -> Bool {
+pub fn is_absent(notes: [Note], day: Day) -> Bool {
   has_left(notes, day) or is_away_in(notes, day, day + 1)
 }
 

@@ -9,7 +9,7 @@ import ./passes { Prices, cost_of, exact_cost, is_covered }
 import ./people { Person }
 import ./silence { Silence, has_blank_weeks, is_quiet, silence_beside, silence_of }
 import ./trend { Trend, trend_of }
-import ./weeks { weeks_of }
+import ./weeks { Weeks, falls_in, weeks_of }
 
 part specs/report
 
@@ -63,6 +63,7 @@ fn report_for(person: Person, prices: Prices, today: LogDay) -> Report {
   trend = trend_of(weeks)
   pace = pace_of(weeks, trend.direction, person.notes)
   advice = advise(person, pace, prices, today)
+  proof no_use_has_blank_weeks(weeks, pace)
   proof heeds_by_its_pace(person, pace, advice, today)
   (standing, silence) = (standing_on(person.notes, today), silence_of(person, weeks, today))
   Report {

@@ -36,18 +36,7 @@ fn point_on(day: Day, reviews: [Review]) -> Point {
   claim if every review in reviews { day <= review.period.start } { result.is_zero() }
   claim if every review in reviews { day >= review.period.end } { result.is_whole_cost(reviews) }
 
-  prove every review in reviews {
-    exact_cost(review.as_bought) == exact_cost(review.spent) + exact_cost(review.owed)
-  }
-
-  prove reviews.sum(review => exact_cost(review.as_bought))
-    == reviews.sum(review => exact_cost(review.spent))
-      + reviews.sum(review => exact_cost(review.owed))
-  prove reviews.sum(review => exact_cost(review.spent) - exact_cost(review.cheapest_for_covered))
-    == reviews.sum(review => exact_cost(review.spent))
-      - reviews.sum(review => exact_cost(review.cheapest_for_covered))
-  prove reviews.sum(review => exact_cost(review.spent) - exact_cost(review.cheapest_for_covered))
-    >= 0
+  proof totals_add_up(reviews)
   spent = reviews.sum(review => cost_by(day, review.spent, review.period))
   Point {
     day,
@@ -81,4 +70,20 @@ fn cost_by(day: Day, plan: [Pass], period: Period) -> Int {
     (start, end) = (pass.start.clamp(period.start, period.end - 1), min(pass.end, period.end))
     cost_before(Pass { ..pass, start, end }, day)
   })
+}
+
+// A point adds up each plan over the firm, and then takes one sum from another. That comes to the
+// same as adding up each person's figures.
+proof fn totals_add_up(reviews: [Review]) {
+  spec spent = reviews.sum(review => exact_cost(review.spent))
+  spec overspent =
+    reviews.sum(review => exact_cost(review.spent) - exact_cost(review.cheapest_for_covered))
+  claim reviews.sum(review => exact_cost(review.as_bought))
+    == spent + reviews.sum(review => exact_cost(review.owed))
+  claim overspent == spent - reviews.sum(review => exact_cost(review.cheapest_for_covered))
+  claim overspent >= 0
+
+  prove every review in reviews {
+    exact_cost(review.as_bought) == exact_cost(review.spent) + exact_cost(review.owed)
+  }
 }

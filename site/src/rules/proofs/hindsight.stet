@@ -1,5 +1,45 @@
-// Why what's owed is never overspent.
+// Why the plans' costs come in the order that they do, and why what's owed is never overspent.
 part of hindsight
+
+// Each of the three plans is the cheapest for its days, so it costs no more than any other way to
+// cover them. Review's claims about costs all come from picking such a way.
+proof fn plans_bound_each_other(
+  shop: Shop,
+  days: [Day],
+  owed: [Pass],
+  cheapest: [Pass],
+  for_covered: [Pass],
+) {
+  spec spent = shop.held
+  spec covered = days.filter(day => is_covered(day, spent))
+  spec uncovered = days.filter(day => not is_covered(day, spent))
+
+  require shop.is_cheapest(owed, uncovered) and shop.is_cheapest(cheapest, days)
+  require shop.is_cheapest(for_covered, covered)
+  require uncovered.is_empty() or (owed.size <= uncovered.size and for_covered.size <= covered.size)
+
+  claim exact_cost(cheapest) <= exact_cost(spent) + exact_cost(owed)
+  claim exact_cost(for_covered) <= exact_cost(spent)
+  claim exact_cost(owed) <= exact_cost(cheapest) and exact_cost(for_covered) <= exact_cost(cheapest)
+  claim exact_cost(cheapest) <= exact_cost(for_covered) + exact_cost(owed)
+  claim if uncovered.is_empty() { exact_cost(owed) == 0 }
+
+  // What was bought does for the covered days, and with what's owed it does for them all.
+  prove shop.sells_all(spent) and covers_all(spent, covered)
+  prove shop.sells_all(spent + owed) and covers_all(spent + owed, days)
+
+  // A plan for all the days does for either part of them.
+  prove covers_all(cheapest, uncovered) and covers_all(cheapest, covered)
+
+  // The plans for the two parts do for all the days, and are short enough to make one list.
+  prove shop.sells_all(for_covered + owed) and covers_all(for_covered + owed, days)
+  prove covered.size + uncovered.size == days.size
+  prove if not uncovered.is_empty() { exact_cost(cheapest) <= exact_cost(for_covered + owed) }
+  prove exact_cost(for_covered + owed) == exact_cost(for_covered) + exact_cost(owed)
+
+  // With no day uncovered, buying nothing will do.
+  prove if uncovered.is_empty() { covers_all([], uncovered) }
+}
 
 // Ticking days that no purchase covers, from "Logged since" on, never changes what's overspent. Nor
 // does taking such ticks back.

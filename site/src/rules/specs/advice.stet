@@ -142,7 +142,7 @@ pub spec fn Advice.starts(self, today: LogDay) -> Int {
 
 // `year` is that year, with all the days that the forecast expects in it.
 pub spec fn Advice.has_its_year(self, pace: Pace, today: LogDay) -> Bool {
-  @year.start == @starts(today) and @year == pace.year_from(@year.start)
+  @year.start == @starts(today) and pace.gives(@year)
 }
 
 // The day is in that year, and use is expected on it.

@@ -60,6 +60,23 @@ spec fn Report.questions_no_use(self, today: LogDay) -> Bool {
   }
 }
 
+// If the weeks that a forecast repeats have no use, the last two of them are blank.
+proof fn no_use_has_blank_weeks(weeks: Weeks, pace: Pace) {
+  spec counted = weeks.counted
+
+  require pace.weeks.size != 1 and pace.weeks.size <= counted.size
+  require pace.weeks == counted[counted.size - pace.weeks.size..]
+  require every day in weeks.ticks {
+    if falls_in(day, pace.weeks) { pace.days.has(day) }
+  }
+
+  claim if not pace.weeks.is_empty() and pace.days.is_empty() { has_blank_weeks(weeks) }
+
+  if pace.weeks.is_empty() or not pace.days.is_empty() { return }
+  prove pace.weeks[pace.weeks.size - 1] == counted[counted.size - 1]
+  prove pace.weeks[pace.weeks.size - 2] == counted[counted.size - 2]
+}
+
 // Nobody is advised to pay for a day when they're away or have left, and nobody who follows their
 // advice is without a pass on any other project day of a year that's compared.
 spec fn heeds_notes(person: Person, all: [Advice], today: LogDay) -> Bool {
