@@ -2,6 +2,7 @@
 import locale
 import time
 import ./rules/calendar { Term, date_of }
+import ./rules/log { Conflict }
 import ./rules/notes { Circumstance, every_weekday }
 import ./rules/passes { Pass }
 import ./rules/pauses { Pause }
@@ -73,4 +74,13 @@ pub fn pause_line(counted: [Pass], pause: Pause) -> Text {
 pub fn rest_line(overspent: Int, from_owed: Int) -> Text {
   "As bought is {money(overspent + from_owed)} more than the cheapest plan. Of that, "
     + "{money(overspent)} is overspent, and the other {money(from_owed)} comes from what's owed."
+}
+
+// Why a form can't be saved, where `noun` is what it's about.
+pub fn conflict_line(noun: Str, conflict: Conflict) -> Text {
+  match conflict {
+    :changed => "This {noun} has changed since you opened it, so it can't be saved. "
+      + "Close the form, and open it again."
+    :gone => "This {noun} is no longer in the log, so it can't be saved."
+  }
 }

@@ -4,10 +4,9 @@ import widgets/dialog
 import widgets/toasts
 import ../entries { log_day }
 import ../rules/calendar { date_of }
-import ../rules/log { NoteRefusal }
 import ../rules/notes { Circumstance, Note, Span, Weekday, Weekdays, every_weekday }
 import ../state
-import ../words { note_line }
+import ../words { conflict_line, note_line }
 
 table Kind | title: Str {
   away     | "Away"
@@ -53,18 +52,24 @@ fn Fields.read(self) -> Circumstance {
   :project(span, Weekdays.of(@weekdays.sorted()) else fail Mistake.no_weekday)
 }
 
+// The note that Save would save, or the reason why it wouldn't.
+type Status = ready(Circumstance) | refused(Text)
+
+fn status_of(fields: Fields, owner: Int, shown: Note?) -> Status {
+  entered = fields.read() catch mistake { return :refused(mistake.words) }
+  match state.log.note_refusal(owner, shown, entered) {
+    none => :ready(entered)
+    some(:conflict(conflict)) => :refused(conflict_line("note", conflict))
+    some(:leaves_twice) =>
+      :refused("They have a last working day already. Close the form, and correct that note.")
+  }
+}
+
 // With no note `shown`, it adds one.
 pub view NoteDialog(owner: Int, shown: Note?, on.close) {
   var fields = fields_for(shown)
   live title = if shown is none { "Add a note" } else { "Edit a note" }
-  live status = try_saving()
-
-  // Whether Save would work, and the note that it would save or the reason why not.
-  fn try_saving() -> (Bool, Text) {
-    entered = @fields.read() catch mistake { return (false, mistake.words) }
-    _ = state.log.notes_with(owner, shown, entered) catch reason { return (false, refusal(reason)) }
-    (true, "{note_line(entered)}.")
-  }
+  live status = status_of(@fields, owner, shown)
 
   fn set_needed(weekday: Weekday, is_needed: Bool) {
     @fields.weekdays.retain(other => other != weekday)
@@ -120,7 +125,12 @@ pub view NoteDialog(owner: Int, shown: Note?, on.close) {
           </div>
         </fieldset>
       }
-      <p class="alert" class.danger={not @status.0} role="status">{@status.1}</p>
+      <p class="alert" class.danger={@status is :refused(_)} role="status">
+        match @status {
+          :ready(entered) => "{note_line(entered)}."
+          :refused(reason) => "{reason}"
+        }
+      </p>
       <footer>
         if shown is some(note) {
           <button type="button" class="ghost danger" on.click={delete(note.id)}>"Delete"</button>
@@ -136,10 +146,4 @@ view DateField(label: Str, edit date: time.Date?) {
   <label>
     {label} <input type="date" required min="2000-01-01" max="2099-12-31" value={edit @date}/>
   </label>
-}
-
-table refusal(reason: NoteRefusal) -> Str {
-  :changed      => "This note has changed since you opened it, so it can't be saved. Close the form, and open it again."
-  :gone         => "This note is no longer in the log, so it can't be saved."
-  :leaves_twice => "They have a last working day already. Close the form, and correct that note."
 }

@@ -3,11 +3,11 @@ import widgets/dialog
 import widgets/toasts
 import ../entries { Amount, amount_of, log_day }
 import ../rules/calendar { Term, date_of }
-import ../rules/log { Conflict, Holding }
+import ../rules/log { Holding }
 import ../rules/passes { cost_of }
 import ../rules/purchases { Notice, Purchase, Run, TermCount }
 import ../state
-import ../words { date, money }
+import ../words { conflict_line, date, money }
 
 // A purchase, and whom it's for. One that's new isn't in the log yet.
 pub data Draft { owner: Int, purchase: Purchase, is_new: Bool }
@@ -124,7 +124,7 @@ pub view PurchaseDialog(draft: Draft, on.close) {
       }
       <p class="alert" class.danger={@conflict is not none} role="status">
         if @conflict is some(conflict) {
-          "{refusal(conflict)}"
+          {conflict_line("purchase", conflict)}
         } else if @entered is some(purchase) {
           "{consequence(purchase)}"
         } else {
@@ -147,9 +147,4 @@ fn consequence(purchase: Purchase) -> Text {
   total = "That comes to {money(cost_of(passes))}, up to {date(passes[passes.size - 1].end - 1)}."
   renewal = purchase.next_renewal(state.today) else return total
   "{total} It renews unless it's canceled by {date(renewal.deadline)}."
-}
-
-table refusal(conflict: Conflict) -> Str {
-  :changed => "This purchase has changed since you opened it, so it can't be saved. Close the form, and open it again."
-  :gone    => "This purchase is no longer in the log, so it can't be saved."
 }

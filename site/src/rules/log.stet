@@ -2,7 +2,7 @@
 // isn't there changes nothing, since another tab may have just removed it.
 import json { Json }
 import ./calendar { LogDay }
-import ./notes { Circumstance, Note, Notes }
+import ./notes { Circumstance, Note }
 import ./passes { Prices, is_covered }
 import ./people { Name, Person }
 import ./purchases { Purchase }
@@ -88,6 +88,7 @@ pub fn Log.add_purchase(edit self, owner: Int, purchase: Purchase) {
 // A purchase, and the id of the person that it's for.
 pub data Holding { owner: Int, purchase: Purchase }
 
+// Why a form can't correct the purchase or the note that it showed.
 pub type Conflict = changed | gone
 
 // What has become of a purchase since a form showed it. It's none if that's still how it is.
@@ -163,21 +164,20 @@ spec fn Log.differs_only_in_notes(self, was: Log, owner: Int) -> Bool {
     }
 }
 
-pub type NoteRefusal = changed | gone | leaves_twice
+pub type NoteRefusal = conflict(Conflict) | leaves_twice
 
-// The owner's notes with `entered` in place of the one that a form showed, or added if it showed
-// none.
-pub fn Log.notes_with(self, owner: Int, shown: Note?, entered: Circumstance) -> Notes {
-  person = @people.first_where(person => person.id == owner) else fail NoteRefusal.gone
+// Why saving this note would be refused, if it would.
+pub fn Log.note_refusal(self, owner: Int, shown: Note?, entered: Circumstance) -> NoteRefusal? {
+  person = @people.first_where(person => person.id == owner) else return :conflict(:gone)
   if shown is some(was) and not person.notes.has(was) {
-    fail if person.notes.any(note => note.id == was.id) { NoteRefusal.changed } else { :gone }
+    return :conflict(if person.notes.any(note => note.id == was.id) { :changed } else { :gone })
   }
 
-  others = person.notes.filter(note => note != shown)
-  Notes.of(others + [Note { id: shown?.id else @next_id, says: entered }])
-    else fail NoteRefusal.leaves_twice
+  is_leaving_already = person.notes.any(note => note != shown and note.says is :leaving(_))
+  if is_leaving_already and entered is :leaving(_) { :leaves_twice } else { none }
 }
 
+// Puts `entered` in place of the note that a form showed, or adds it if the form showed none.
 pub fn Log.save_note(edit self, owner: Int, shown: Note?, entered: Circumstance) {
   claim @differs_only_in_notes(old self, owner)
   claim if fails { identical(self, old self) }
@@ -197,9 +197,9 @@ pub fn Log.save_note(edit self, owner: Int, shown: Note?, entered: Circumstance)
     }
   }
 
-  notes = @notes_with(owner, shown, entered)
-  if shown is none { @next_id += 1 }
-  @change_person(owner, person => person.notes = copy notes)
+  if @note_refusal(owner, shown, entered) is some(refusal) { fail refusal }
+  saved = Note { id: shown?.id else @new_id(), says: entered }
+  @change_person(owner, person => person.notes = person.notes.filter(it => it != shown) + [saved])
 }
 
 pub fn Log.remove_note(edit self, owner: Int, id: Int) {

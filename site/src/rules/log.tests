@@ -171,11 +171,11 @@ fn Model.buy(edit self, owner: Int, purchase: Purchase) {
 }
 
 fn Model.save_note(edit self, owner: Int, shown: Note?, says: Circumstance) -> NoteRefusal? {
-  if not @has_person(owner) { return :gone }
+  if not @has_person(owner) { return :conflict(:gone) }
   id = shown?.id else @next_id
   now = @notes.first_where(it => it.1.id == id)?.1
   if now != shown {
-    return if now is none { :gone } else { :changed }
+    return :conflict(if now is none { :gone } else { :changed })
   }
 
   leaves = @notes.any(it => it.0 == owner and it.1.id != id and it.1.says is :leaving(_))
