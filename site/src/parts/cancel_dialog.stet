@@ -3,10 +3,10 @@ import time
 import widgets/dialog
 import ../entries { day_up_to }
 import ../rules/calendar { LogDay, date_of }
-import ../rules/passes { cost_of }
 import ../rules/purchases { Purchase }
 import ../state
 import ../words { date, money }
+import ./date_field { DateField }
 
 // The id of the purchase that's being asked about.
 var asked: Int? = none
@@ -46,20 +46,11 @@ view Question(name: Str, purchase: Purchase) {
       <p>
         "This page can't do that for you. What was committed when you canceled still has to be paid."
       </p>
-      <label>
-        "Canceled on"
-        <input
-          type="date"
-          required
-          min="2000-01-01"
-          max="{date_of(state.today)}"
-          value={edit @typed}
-        />
-      </label>
+      <DateField label="Canceled on" date={edit @typed} latest={state.today}/>
       <p class="alert" role="status">
         if @canceled_on is some(day) {
-          kept = purchase.committed_passes(day)
-          "That comes to {money(cost_of(kept))}, paid for up to {date(kept[kept.size - 1].end - 1)}."
+          kept = purchase.committed_on(day)
+          "That comes to {money(kept.cost)}, paid for up to {date(kept.last_day)}."
         } else {
           "Enter a date from the year 2000 up to today."
         }

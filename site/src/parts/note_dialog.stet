@@ -7,6 +7,7 @@ import ../rules/calendar { date_of }
 import ../rules/notes { Circumstance, Note, Span, Weekday, Weekdays, every_weekday }
 import ../state
 import ../words { conflict_line, note_line }
+import ./date_field { DateField }
 
 table Kind | title: Str {
   away     | "Away"
@@ -140,10 +141,4 @@ pub view NoteDialog(owner: Int, shown: Note?, on.close) {
       </footer>
     </form>
   </dialog.AlertDialog>
-}
-
-view DateField(label: Str, edit date: time.Date?) {
-  <label>
-    {label} <input type="date" required min="2000-01-01" max="2099-12-31" value={edit @date}/>
-  </label>
 }

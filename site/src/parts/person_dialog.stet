@@ -8,6 +8,11 @@ import ../entries { log_day, name_in }
 import ../rules/calendar { date_of, monday_of }
 import ../rules/people { Person }
 import ../state
+import ./date_field { DateField }
+
+const since_hint =
+  "From this day on, or from their first tick if that's earlier, no tick means no use. "
+    + "Money spent before then isn't judged."
 
 pub view AddPersonButton(is_primary: Bool = false) {
   var is_open = false
@@ -66,20 +71,7 @@ pub view PersonDialog(person: Person?, on.close) {
       <label>
         "Name" <input autofocus maxlength="60" value={edit @name} on.input={@problem = ""}/>
       </label>
-      <label>
-        "Logged since"
-        <input
-          type="date"
-          required
-          min="2000-01-01"
-          max="{date_of(state.today)}"
-          value={edit @since}
-        />
-        <small>
-          "From this day on, or from their first tick if that's earlier, no tick means no use. "
-          "Money spent before then isn't judged."
-        </small>
-      </label>
+      <DateField label="Logged since" date={edit @since} latest={state.today} hint={since_hint}/>
       if not @problem.is_empty() { <p class="alert danger" role="alert">{@problem}</p> }
       <footer>
         if person is some(leaver) {

@@ -4,10 +4,10 @@ import widgets/toasts
 import ../entries { Amount, amount_of, log_day }
 import ../rules/calendar { Term, date_of }
 import ../rules/log { Holding }
-import ../rules/passes { cost_of }
 import ../rules/purchases { Notice, Purchase, Run, TermCount }
 import ../state
 import ../words { conflict_line, date, money }
+import ./date_field { DateField }
 
 // A purchase, and whom it's for. One that's new isn't in the log yet.
 pub data Draft { owner: Int, purchase: Purchase, is_new: Bool }
@@ -99,10 +99,7 @@ pub view PurchaseDialog(draft: Draft, on.close) {
             for choice in Term.all { <option value={choice.name}>{choice.title}</option> }
           </select>
         </label>
-        <label>
-          "First day"
-          <input type="date" required min="2000-01-01" max="2099-12-31" value={edit @start}/>
-        </label>
+        <DateField label="First day" date={edit @start}/>
         <label>
           "Price per {@term.noun}" <input required inputmode="decimal" value={edit @price}/>
         </label>
@@ -143,8 +140,8 @@ pub view PurchaseDialog(draft: Draft, on.close) {
 }
 
 fn consequence(purchase: Purchase) -> Text {
-  passes = purchase.committed_passes(state.today)
-  total = "That comes to {money(cost_of(passes))}, up to {date(passes[passes.size - 1].end - 1)}."
+  committed = purchase.committed_on(state.today)
+  total = "That comes to {money(committed.cost)}, up to {date(committed.last_day)}."
   renewal = purchase.next_renewal(state.today) else return total
   "{total} It renews unless it's canceled by {date(renewal.deadline)}."
 }

@@ -65,6 +65,17 @@ pub fn Purchase.committed_passes(self, today: LogDay) -> List<Pass> {
   List.filled_by(@committed_count(today), number => @pass(number))
 }
 
+// What the committed terms come to, and the last day that they pay for.
+pub data Committed { cost: Int, last_day: time.DayNumber }
+
+pub fn Purchase.committed_on(self, day: LogDay) -> Committed {
+  spec passes = @committed_passes(day)
+  claim result.cost == exact_cost(passes) and result.last_day == passes[passes.size - 1].end - 1
+
+  count = @committed_count(day)
+  Committed { cost: count * @price, last_day: @start_of(count) - 1 }
+}
+
 // The first day of a renewal, and the last day on which to stop it.
 pub data Renewal { starts: time.DayNumber, deadline: time.DayNumber }
 

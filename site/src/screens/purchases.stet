@@ -7,9 +7,8 @@ import ../parts/person_dialog { AddPersonButton }
 import ../parts/layout { Layout }
 import ../parts/purchase_dialog { Draft, PurchaseDialog, new_draft }
 import ../rules/calendar { date_of }
-import ../rules/passes { cost_of }
 import ../rules/people { Person }
-import ../rules/purchases { Purchase }
+import ../rules/purchases { Committed, Purchase }
 import ../state
 import ../words { date, money }
 
@@ -29,8 +28,7 @@ data Row {
 Row is fields.Fields
 
 fn row_for(person: Person, purchase: Purchase) -> Row {
-  passes = purchase.committed_passes(state.today)
-  last_day = passes[passes.size - 1].end - 1
+  Committed { cost, last_day } = purchase.committed_on(state.today)
   Row {
     id: purchase.id,
     name: person.name,
@@ -38,7 +36,7 @@ fn row_for(person: Person, purchase: Purchase) -> Row {
     from: date_of(purchase.start),
     until: date_of(last_day),
     price: purchase.price,
-    total: cost_of(passes),
+    total: cost,
     status: if purchase.is_renewing() {
       :renewing
     } else if last_day >= state.today {
