@@ -7,7 +7,8 @@ import ../state
 import ../words { note_line, pause_line }
 import ./note_dialog { NoteDialog }
 
-type Form = adding | correcting(Note)
+// What the open form is about.
+data Form { shown: Note? }
 
 pub view NoteList(person: Person) {
   var open: Form? = none
@@ -16,7 +17,7 @@ pub view NoteList(person: Person) {
   <section class="notes">
     <div class="row">
       <h2>"Notes"</h2>
-      <button class="small end" on.click={@open = :adding}>
+      <button class="small end" on.click={@open = Form { shown: none }}>
         <Icon name={icons.plus}/>"Add a note"
       </button>
     </div>
@@ -36,7 +37,7 @@ pub view NoteList(person: Person) {
             <button
               class="ghost icon small"
               aria-label="Edit the note: {note_line(note.says)}"
-              on.click={@open = :correcting(note)}
+              on.click={@open = Form { shown: note }}
             >
               <Icon name={icons.pencil}/>
             </button>
@@ -46,11 +47,6 @@ pub view NoteList(person: Person) {
     }
   </section>
   if @open is some(form) {
-    <NoteDialog
-      key={form}
-      owner={person.id}
-      shown={if form is :correcting(note) { note } else { none }}
-      on.close={@open = none}
-    />
+    <NoteDialog key={form} owner={person.id} shown={form.shown} on.close={@open = none}/>
   }
 }

@@ -21,20 +21,20 @@ pub view AddPersonButton(is_primary: Bool = false) {
     <Icon name={icons.user_plus}/>"Add a person"
   </button>
   if @is_open {
-    <PersonDialog key="new" person={none} on.close={@is_open = false}/>
+    <PersonDialog key="new" shown={none} on.close={@is_open = false}/>
   }
 }
 
-// With no `person`, it adds one.
-pub view PersonDialog(person: Person?, on.close) {
-  var name: Text = person?.name else ""
-  var since: time.Date? = date_of(person?.since else monday_of(state.today))
+// With no person `shown`, it adds one.
+pub view PersonDialog(shown: Person?, on.close) {
+  var name: Text = shown?.name else ""
+  var since: time.Date? = date_of(shown?.since else monday_of(state.today))
   var problem = ""
-  live title = if person is none { "Add a person" } else { "Edit this person" }
+  live title = if shown is none { "Add a person" } else { "Edit this person" }
 
   // Two rows with one name would get each other's ticks.
   live is_taken = state.log.people.any(other => {
-    other.id != person?.id and unicode.name_key(other.name) == unicode.name_key(unicode.trim(@name))
+    other.id != shown?.id and unicode.name_key(other.name) == unicode.name_key(unicode.trim(@name))
   })
 
   fn save() {
@@ -49,7 +49,7 @@ pub view PersonDialog(person: Person?, on.close) {
       return
     }
 
-    known_id = person?.id
+    known_id = shown?.id
     state.change(log => match known_id {
       some(id) => log.correct_person(id, chosen, first_day)
       none => { log.add_person(chosen, first_day) }
@@ -58,9 +58,9 @@ pub view PersonDialog(person: Person?, on.close) {
     on.close()
   }
 
-  fn remove(leaver: Person) {
-    id = leaver.id
-    toasts.show("{leaver.name} was removed, with their days and purchases. Undo brings them back.")
+  fn remove(person: Person) {
+    id = person.id
+    toasts.show("{person.name} was removed, with their days and purchases. Undo brings them back.")
     state.change(log => log.remove_person(id))
     router.replace("/")
   }
@@ -74,8 +74,8 @@ pub view PersonDialog(person: Person?, on.close) {
       <DateField label="Logged since" date={edit @since} latest={state.today} hint={since_hint}/>
       if not @problem.is_empty() { <p class="alert danger" role="alert">{@problem}</p> }
       <footer>
-        if person is some(leaver) {
-          <button type="button" class="ghost danger" on.click={remove(leaver)}>"Remove"</button>
+        if shown is some(person) {
+          <button type="button" class="ghost danger" on.click={remove(person)}>"Remove"</button>
         }
         <button type="button" on.click={on.close()}>"Close"</button>
         <button class="primary">"Save"</button>

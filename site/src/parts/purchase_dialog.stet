@@ -9,66 +9,64 @@ import ../state
 import ../words { conflict_line, date, money }
 import ./date_field { DateField }
 
-// A purchase, and whom it's for. One that's new isn't in the log yet.
-pub data Draft { owner: Int, purchase: Purchase, is_new: Bool }
+// What's in the form, which may not make a purchase yet.
+data Fields {
+  owner: Int,
+  term: Term,
+  start: time.Date?,
+  price: Amount?,
+  is_renewing: Bool,
+  notice: Notice?,
+  count: TermCount?,
+}
 
-pub fn new_draft(owner: Int) -> Draft {
-  (start, price) = (state.today, state.log.prices.month)
-  run = Run.renewing(usual_notice(:month))
-  Draft { owner, purchase: Purchase { id: 0, term: :month, start, price, run }, is_new: true }
+fn fields_for(owner: Int, shown: Purchase?) -> Fields {
+  purchase = shown
+    else Purchase(:month, state.today, state.log.prices.month, :renewing(usual_notice(:month)))
+  Fields {
+    owner,
+    term: purchase.term,
+    start: date_of(purchase.start),
+    price: amount_of(purchase.price),
+    is_renewing: purchase.is_renewing(),
+    notice: if purchase.run is :renewing(days) { days } else { usual_notice(purchase.term) },
+    count: purchase.committed_count(state.today),
+  }
 }
 
 fn usual_notice(term: Term) -> Notice {
   if term == :year { 30 } else { 1 }
 }
 
-pub view PurchaseDialog(draft: Draft, on.close) {
-  var owner = draft.owner
-  var term = draft.purchase.term
-  var start: time.Date? = date_of(draft.purchase.start)
-  var price: Amount? = amount_of(draft.purchase.price)
-  var is_renewing = draft.purchase.is_renewing()
-  var notice: Notice? = if draft.purchase.run is :renewing(days) {
-    days
-  } else {
-    usual_notice(@term)
-  }
+fn Fields.renews(self) -> Bool { @is_renewing and @term != :day }
 
-  var count: TermCount? = draft.purchase.committed_count(state.today)
+fn Fields.read(self) -> Purchase? {
+  run = if @renews() { Run.renewing(try @notice) } else { Run.fixed(try @count) }
+  Purchase(@term, try log_day(@start), (try @price).units, run)
+}
 
-  live renews = @is_renewing and @term != :day
-  live entered = read_form()
-  live shown = Holding { owner: draft.owner, purchase: draft.purchase }
-  live conflict = if draft.is_new { none } else { state.log.conflict_with(@shown) }
-  live title = if draft.is_new { "Log a purchase" } else { "Edit a purchase" }
-
-  fn read_form() -> Purchase? {
-    run = if @renews { Run.renewing(try @notice) } else { Run.fixed(try @count) }
-    Purchase {
-      id: draft.purchase.id,
-      term: @term,
-      start: try log_day(@start),
-      price: (try @price).units,
-      run,
-    }
-  }
+// With no purchase `shown`, it adds one, which is for `owner` unless someone else is chosen.
+pub view PurchaseDialog(owner: Int, shown: Purchase?, on.close) {
+  var fields = fields_for(owner, shown)
+  live title = if shown is none { "Log a purchase" } else { "Edit a purchase" }
+  live entered = @fields.read()
+  live held = shown.map(purchase => Holding { owner, purchase })
+  live conflict = if @held is some(holding) { state.log.conflict_with(holding) } else { none }
 
   // A price or a notice that was typed for another term would be wrong for this one.
   fn suggest_for_term() {
-    @price = amount_of(state.log.prices.for_term(@term))
-    @notice = usual_notice(@term)
-    @count = 1
+    @fields.price = amount_of(state.log.prices.for_term(@fields.term))
+    @fields.notice = usual_notice(@fields.term)
+    @fields.count = 1
   }
 
+  // The form stays open on a conflict, and says what it is.
   fn save() {
     purchase = @entered else return
-    (id, is_new, was) = (@owner, draft.is_new, @shown)
-
-    // The form stays open on a conflict, and says what it is.
-    state.change(log => if is_new {
-      log.add_purchase(id, purchase)
-    } else {
-      log.correct_purchase(was, Holding { owner: id, purchase })
+    (id, was) = (@fields.owner, @held)
+    state.change(log => match was {
+      some(holding) => log.correct_purchase(holding, Holding { owner: id, purchase })
+      none => log.add_purchase(id, purchase)
     }) catch _ {
       return
     }
@@ -76,8 +74,7 @@ pub view PurchaseDialog(draft: Draft, on.close) {
     on.close()
   }
 
-  fn delete() {
-    id = draft.purchase.id
+  fn delete(id: Int) {
     state.change(log => log.remove_purchase(id))
     toasts.show("The purchase was deleted. Undo brings it back.")
     on.close()
@@ -89,34 +86,36 @@ pub view PurchaseDialog(draft: Draft, on.close) {
       <div class="pair">
         <label>
           "For"
-          <select required value={edit @owner}>
+          <select required value={edit @fields.owner}>
             for person in state.log.people { <option value="{person.id}">{person.name}</option> }
           </select>
         </label>
         <label>
           "Kind"
-          <select value={edit @term} on.change={suggest_for_term()}>
+          <select value={edit @fields.term} on.change={suggest_for_term()}>
             for choice in Term.all { <option value={choice.name}>{choice.title}</option> }
           </select>
         </label>
-        <DateField label="First day" date={edit @start}/>
+        <DateField label="First day" date={edit @fields.start}/>
         <label>
-          "Price per {@term.noun}" <input required inputmode="decimal" value={edit @price}/>
+          "Price per {@fields.term.noun}"
+          <input required inputmode="decimal" value={edit @fields.price}/>
         </label>
       </div>
-      if @term != :day {
+      if @fields.term != :day {
         <label>
-          <input type="checkbox" checked={edit @is_renewing}/>"Renews until it's canceled"
+          <input type="checkbox" checked={edit @fields.is_renewing}/>"Renews until it's canceled"
         </label>
       }
-      if @renews {
+      if @fields.renews() {
         <label>
-          "Days of notice to cancel" <input required inputmode="numeric" value={edit @notice}/>
+          "Days of notice to cancel"
+          <input required inputmode="numeric" value={edit @fields.notice}/>
         </label>
       } else {
         <label>
-          "Number of {@term.noun}s in a row"
-          <input required inputmode="numeric" value={edit @count}/>
+          "Number of {@fields.term.noun}s in a row"
+          <input required inputmode="numeric" value={edit @fields.count}/>
         </label>
       }
       <p class="alert" class.danger={@conflict is not none} role="status">
@@ -129,8 +128,10 @@ pub view PurchaseDialog(draft: Draft, on.close) {
         }
       </p>
       <footer>
-        if not draft.is_new {
-          <button type="button" class="ghost danger" on.click={delete()}>"Delete"</button>
+        if shown is some(purchase) {
+          <button type="button" class="ghost danger" on.click={delete(purchase.id)}>
+            "Delete"
+          </button>
         }
         <button type="button" on.click={on.close()}>"Close"</button>
         <button class="primary">"Save"</button>

@@ -148,8 +148,7 @@ pub fn Log.add_day_passes(edit self, owner: Int, days: [LogDay], today: LogDay) 
   for day in days {
     person = @people.first_where(person => person.id == owner) else return
     if person.days.has(day) and not is_covered(day, person.paid_passes(today)) {
-      pass = Purchase { id: 0, term: :day, start: day, price: @prices.day, run: :fixed(1) }
-      @add_purchase(owner, pass)
+      @add_purchase(owner, Purchase(:day, day, @prices.day, :fixed(1)))
     }
   }
 }

@@ -15,6 +15,11 @@ pub type Run = fixed(count: TermCount) | renewing(notice: Notice)
 pub data Purchase { key id: Int, term: Term, start: LogDay, price: Cents, run: Run }
   where term != :day or run is :fixed(_), "a day pass can't renew"
 
+// It has no id yet. The log gives it one when it's saved.
+pub fn Purchase.new(term: Term, start: LogDay, price: Cents, run: Run) -> Purchase {
+  Purchase { id: 0, term, start, price, run }
+}
+
 pub fn Purchase.is_renewing(self) -> Bool { @run is :renewing(_) }
 
 pub fn Purchase.start_of(self, number: Size) -> time.DayNumber {

@@ -83,11 +83,5 @@ fn subscribe(
   months = if term == :year { 12 * terms_before } else { terms_before }
   start = date_of(renews_on).plus_months(-months) else panic("the sample is within the calendar")
   price = log.prices.for_term(term)
-  log.add_purchase(owner, Purchase {
-    id: 0,
-    term,
-    start: start.day_number(),
-    price,
-    run: :renewing(notice),
-  })
+  log.add_purchase(owner, Purchase(term, start.day_number(), price, :renewing(notice)))
 }

@@ -1,7 +1,7 @@
 // One person's use, and the plans that would have covered it.
 import icons { Icon }
 import ../parts/person_dialog { PersonDialog }
-import ../parts/purchase_dialog { PurchaseDialog, new_draft }
+import ../parts/purchase_dialog { PurchaseDialog }
 import ../advice_words { trend_line }
 import ../parts/advice_card { AdviceCard }
 import ../parts/cost_bar { CostBar }
@@ -76,12 +76,12 @@ view PersonReport(report: Report) {
     // The key refills the form when another tab changes what it's about.
     <PersonDialog
       key={(report.id, report.person.name, report.person.since)}
-      person={copy report.person}
+      shown={copy report.person}
       on.close={@open = none}
     />
   }
   if @open == :purchase {
-    <PurchaseDialog draft={new_draft(report.id)} on.close={@open = none}/>
+    <PurchaseDialog key="new" owner={report.id} shown={none} on.close={@open = none}/>
   }
 }
 

@@ -5,7 +5,7 @@ import time
 import extra/data_table
 import ../parts/person_dialog { AddPersonButton }
 import ../parts/layout { Layout }
-import ../parts/purchase_dialog { Draft, PurchaseDialog, new_draft }
+import ../parts/purchase_dialog { PurchaseDialog }
 import ../rules/calendar { date_of }
 import ../rules/people { Person }
 import ../rules/purchases { Committed, Purchase }
@@ -47,8 +47,11 @@ fn row_for(person: Person, purchase: Purchase) -> Row {
   }
 }
 
+// What the open form is about.
+data Form { owner: Int, shown: Purchase? }
+
 view Purchases() at "/purchases" in Layout {
-  var draft: Draft? = none
+  var open: Form? = none
   live rows = state.log.people.flat_map(person => person.purchases.map(it => row_for(person, it)))
   live columns = [
     data_table.column("name", "Person", filter: true),
@@ -65,7 +68,7 @@ view Purchases() at "/purchases" in Layout {
   fn correct(id: Int) {
     for person in state.log.people {
       purchase = person.purchases.first_where(it => it.id == id) else continue
-      @draft = Draft { owner: person.id, purchase, is_new: false }
+      @open = Form { owner: person.id, shown: purchase }
     }
   }
 
@@ -76,7 +79,7 @@ view Purchases() at "/purchases" in Layout {
       <p>"Log a subscription once, and its renewals are counted for you."</p>
     </hgroup>
     if state.log.people.first() is some(person) {
-      <button class="primary" on.click={@draft = new_draft(person.id)}>
+      <button class="primary" on.click={@open = Form { owner: person.id, shown: none }}>
         <Icon name={icons.plus}/>"Log a purchase"
       </button>
     } else {
@@ -102,7 +105,9 @@ view Purchases() at "/purchases" in Layout {
       }
     }
   </data_table.DataTable>
-  if @draft is some(draft) { <PurchaseDialog draft={draft} on.close={@draft = none}/> }
+  if @open is some(form) {
+    <PurchaseDialog key={form} owner={form.owner} shown={form.shown} on.close={@open = none}/>
+  }
 }
 
 view StatusBadge(status: Status) {
