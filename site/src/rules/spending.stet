@@ -82,8 +82,4 @@ proof fn totals_add_up(reviews: [Review]) {
     == spent + reviews.sum(review => exact_cost(review.owed))
   claim overspent == spent - reviews.sum(review => exact_cost(review.cheapest_for_covered))
   claim overspent >= 0
-
-  prove every review in reviews {
-    exact_cost(review.as_bought) == exact_cost(review.spent) + exact_cost(review.owed)
-  }
 }

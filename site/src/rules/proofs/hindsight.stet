@@ -24,8 +24,10 @@ proof fn plans_bound_each_other(
   claim exact_cost(cheapest) <= exact_cost(for_covered) + exact_cost(owed)
   claim if uncovered.is_empty() { exact_cost(owed) == 0 }
 
-  // What was bought does for the covered days, and with what's owed it does for them all.
+  // What was bought does for the covered days.
   prove shop.sells_all(spent) and covers_all(spent, covered)
+
+  // With what's owed, it does for all the days.
   prove shop.sells_all(spent + owed) and covers_all(spent + owed, days)
 
   // A plan for all the days does for either part of them.
@@ -34,8 +36,6 @@ proof fn plans_bound_each_other(
   // The plans for the two parts do for all the days, and are short enough to make one list.
   prove shop.sells_all(for_covered + owed) and covers_all(for_covered + owed, days)
   prove covered.size + uncovered.size == days.size
-  prove if not uncovered.is_empty() { exact_cost(cheapest) <= exact_cost(for_covered + owed) }
-  prove exact_cost(for_covered + owed) == exact_cost(for_covered) + exact_cost(owed)
 
   // With no day uncovered, buying nothing will do.
   prove if uncovered.is_empty() { covers_all([], uncovered) }

@@ -71,10 +71,6 @@ proof fn no_use_has_blank_weeks(weeks: Weeks, pace: Pace) {
   }
 
   claim if not pace.weeks.is_empty() and pace.days.is_empty() { has_blank_weeks(weeks) }
-
-  if pace.weeks.is_empty() or not pace.days.is_empty() { return }
-  prove pace.weeks[pace.weeks.size - 1] == counted[counted.size - 1]
-  prove pace.weeks[pace.weeks.size - 2] == counted[counted.size - 2]
 }
 
 // Nobody is advised to pay for a day when they're away or have left, and nobody who follows their
