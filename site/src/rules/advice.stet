@@ -10,6 +10,7 @@ import ./people { Person }
 import ./purchases { Purchase, Renewal }
 
 part specs/advice
+part proofs/advice
 
 // A forecast is rough, so a change that saves less than this isn't worth the trouble.
 pub const least_percent_saved = 5
@@ -197,7 +198,7 @@ fn buys_day_passes(paid: [Pass], pace: Pace) -> Bool {
   claim result == is_on_day_passes(paid, pace)
 
   latest = paid.max_by(pass => (pass.end, Int(pass.term))) else return false
-  not pace.weeks.is_empty()
+  not pace.is_too_early()
     and latest.term == :day
     and latest.end > pace.start()
     and paid.all(pass => pass.term == :day or pass.end <= pace.start())
@@ -252,6 +253,8 @@ fn Facts.weigh_subscription(
   year = @pace.year_from(renewal.starts)
   needed = @needed_in(year, earlier)
   CarryingOn { renewals, after_leaving } = carry_on(purchase, @notes, @today, year.end)
+
+  // No use is expected once they have left, so the renewals cover every day that's needed.
   prove every day in needed {
     renewal.starts <= day < year.end and not has_left(@notes, day)
   }
@@ -261,20 +264,7 @@ fn Facts.weigh_subscription(
   // It takes no weeks of ticks to tell that someone who has left won't need a seat.
   is_too_early = @pace.is_too_early() and not has_left(@notes, renewal.starts)
   advice = @weigh(:subscription(purchase, renewal), year, needed, renewals, is_too_early)
-
-  // Someone who's gone needs nothing, so what they're told to buy costs nothing.
-  prove if has_left(@notes, renewal.starts) {
-    covers_all([], needed) and exact_cost(advice.instead) == 0
-  }
-
-  prove every kept in 0..renewals.size {
-    has_left(@notes, renewal.starts) or not has_left(@notes, renewals[kept].start)
-  }
-
-  prove every kept in 0..renewals.size {
-    renewals[kept].start == purchase.start_of(purchase.committed_count(@today) + kept)
-  }
-
+  proof no_change_costs_a_leaver_more(self, advice)
   Advice { ..advice, renewal_after_leaving: after_leaving }
 }
 
